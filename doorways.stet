@@ -1,0 +1,1 @@
+// Steers a crowd of walkers to their goals, and makes them take turns at narrow passages.
