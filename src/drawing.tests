@@ -1,0 +1,19 @@
+// Floors for tests, drawn with # for a wall.
+
+import random
+import ./floor { Floor }
+
+pub data Drawing { width: Size, height: Size, cells: List<u8> }
+
+pub fn Drawing.of(text: Str) -> Drawing {
+  rows = text.lines()
+  cells = rows.flat_map(row => row.bytes.map(mark => u8(Int(mark == '#'))))
+  Drawing { width: rows[0].size, height: rows.size, cells }
+}
+
+// Returns a floor on which each cell is a wall with the given chance.
+pub fn Drawing.scattered(edit rng: random.Rng, width: Size, height: Size, chance: F64) -> Drawing {
+  Drawing { width, height, cells: List.filled_by(width * height, _ => u8(Int(rng.chance(chance)))) }
+}
+
+pub fn Drawing.floor(self) -> Floor { Floor.new(@width, @height, @cells) }

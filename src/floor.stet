@@ -1,0 +1,35 @@
+// The walls, and what fits between them.
+
+import ./geometry { Area, Body, Cell, Point, cell_size }
+import ./grid { Grid }
+
+pub type Floor { walls: Grid<Bool> }
+
+// Takes a byte for each cell, row by row, which is 0 for open floor and anything else for a wall.
+pub fn Floor.new(width: Size, height: Size, cells: [u8]) -> Floor {
+  require cells.size == width * height
+
+  Floor { walls: Grid.new(width, height, cells.map(cell => cell != 0)) }
+}
+
+pub fn Floor.width(self) -> Size { @walls.width }
+pub fn Floor.height(self) -> Size { @walls.height }
+
+// Everything outside the floor is a wall.
+pub fn Floor.is_wall(self, cell: Cell) -> Bool { @walls.get(cell) != some(false) }
+
+pub fn Floor.is_open(self, area: Area) -> Bool {
+  for row in area.row..area.row + area.height {
+    for column in area.column..area.column + area.width {
+      if @is_wall(Cell { column, row }) { return false }
+    }
+  }
+
+  true
+}
+
+// Returns whether the body can move straight to `target` without overlapping a wall. Near a corner
+// it may refuse a slanted move that would just have cleared it.
+pub fn Floor.allows(self, body: Body, target: Point) -> Bool {
+  @is_open(body.sweep(target).cells())
+}

@@ -1,0 +1,59 @@
+// Positions and shapes. They're all whole numbers, so that a test for contact is exact.
+
+// The length of a cell's side, in the units that positions, radii and speeds use.
+export const cell_size = 1000
+
+// A position. Cell (0, 0) reaches from (0, 0) to (cell_size, cell_size).
+pub data Point { x: Int, y: Int }
+
+pub data Cell { column: Int, row: Int }
+
+// A rectangle of cells, whose first cell is at `column` and `row`.
+pub data Area { column: Int, row: Int, width: Int, height: Int }
+
+// A rectangle in the units of positions.
+pub data Bounds { left: Int, top: Int, right: Int, bottom: Int }
+
+// A walker is a disc to other walkers. To walls, it's the square around that disc.
+pub data Body { center: Point, radius: Int }
+
+pub fn Point.cell(self) -> Cell {
+  Cell { column: @x.floor_div(cell_size), row: @y.floor_div(cell_size) }
+}
+
+pub fn Cell.shifted(self, columns: Int, rows: Int) -> Cell {
+  Cell { column: @column + columns, row: @row + rows }
+}
+
+// Returns the square of `span` cells a side that begins at this cell.
+pub fn Cell.block(self, span: Int) -> Area {
+  Area { column: @column, row: @row, width: span, height: span }
+}
+
+pub fn Area.has(self, cell: Cell) -> Bool {
+  @column <= cell.column < @column + @width and @row <= cell.row < @row + @height
+}
+
+// Returns the cells that these bounds overlap. Sharing an edge with a cell isn't overlapping it.
+pub fn Bounds.cells(self) -> Area {
+  first = Point { x: @left, y: @top }.cell()
+  last = Point { x: @right - 1, y: @bottom - 1 }.cell()
+  Area {
+    column: first.column,
+    row: first.row,
+    width: last.column - first.column + 1,
+    height: last.row - first.row + 1,
+  }
+}
+
+pub fn Body.bounds(self) -> Bounds { @sweep(@center) }
+
+// Returns bounds that hold the body all along a straight move to `target`.
+pub fn Body.sweep(self, target: Point) -> Bounds {
+  Bounds {
+    left: min(@center.x, target.x) - @radius,
+    top: min(@center.y, target.y) - @radius,
+    right: max(@center.x, target.x) + @radius,
+    bottom: max(@center.y, target.y) + @radius,
+  }
+}

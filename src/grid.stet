@@ -1,0 +1,28 @@
+// A value for each cell of a rectangle.
+
+import ./geometry { Cell }
+
+pub type Grid<T: Plain> { pub readonly width: Size, pub readonly height: Size, values: List<T> }
+  where values.size == width * height
+
+// Takes the values row by row.
+pub fn Grid.new(width: Size, height: Size, take values: List<T>) -> Grid<T> {
+  Grid { width, height, values }
+}
+
+pub fn Grid.filled(width: Size, height: Size, value: T) -> Grid<T> {
+  Grid { width, height, values: List.filled(width * height, value) }
+}
+
+pub fn Grid.has(self, cell: Cell) -> Bool { 0 <= cell.column < @width and 0 <= cell.row < @height }
+
+// Returns none outside the grid.
+pub fn Grid.get(self, cell: Cell) -> T? {
+  if @has(cell) { @values[cell.row * @width + cell.column] } else { none }
+}
+
+pub fn Grid.set(edit self, cell: Cell, value: T) {
+  require @has(cell)
+
+  @values[cell.row * @width + cell.column] = value
+}
