@@ -14,6 +14,15 @@ pub fn Grid.filled(width: Size, height: Size, value: T) -> Grid<T> {
   Grid { width, height, values: List.filled(width * height, value) }
 }
 
+pub fn Grid.filled_by(width: Size, height: Size, value_at: fn(Cell) -> T) -> Grid<T> {
+  var values = List<T>()
+  for row in 0..height {
+    for column in 0..width { values.push(value_at(Cell { column, row })) }
+  }
+
+  Grid { width, height, values }
+}
+
 pub fn Grid.has(self, cell: Cell) -> Bool { 0 <= cell.column < @width and 0 <= cell.row < @height }
 
 // Returns none outside the grid.

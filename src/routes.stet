@@ -1,0 +1,116 @@
+// Distance maps, which give the way to a goal from everywhere.
+//
+// A body whose width rounds up to `span` cells always overlaps a square block of that many cells a
+// side. So a route is a chain of open blocks, and a gap that's narrower than the body holds none.
+// A block is named by its first cell.
+
+import ./floor { Floor }
+import ./geometry { Area, Cell, Point, cell_size }
+import ./grid { Grid }
+
+// Distances are stored in tenths of a cell, so that those of the largest floor fit in 32 bits.
+const straight_cost = 10
+const diagonal_cost = 14
+const unreachable = u32.max_value()
+
+data Move { columns: Int, rows: Int, cost: Int }
+
+const moves: [Move; 8] = [
+  Move { columns: 1, rows: 0, cost: straight_cost },
+  Move { columns: 0, rows: 1, cost: straight_cost },
+  Move { columns: -1, rows: 0, cost: straight_cost },
+  Move { columns: 0, rows: -1, cost: straight_cost },
+  Move { columns: 1, rows: 1, cost: diagonal_cost },
+  Move { columns: -1, rows: 1, cost: diagonal_cost },
+  Move { columns: -1, rows: -1, cost: diagonal_cost },
+  Move { columns: 1, rows: -1, cost: diagonal_cost },
+]
+
+// Returns the width of a body in cells, rounded up.
+pub fn span_of(radius: Int) -> Int { (2 * radius).ceil_div(cell_size) }
+
+pub type DistanceMap { pub readonly goal: Area, pub readonly span: Int, costs: Grid<u32> }
+
+data Visit { block: Cell, cost: Int }
+
+fn is_cheaper(a: Visit, b: Visit) -> Bool { a.cost < b.cost }
+
+// Runs Dijkstra's algorithm outward from the open blocks that overlap the goal.
+pub fn DistanceMap.new(floor: Floor, goal: Area, span: Int) -> DistanceMap {
+  open = Grid.filled_by(floor.width(), floor.height(), block => floor.is_open(block.block(span)))
+  var costs = Grid.filled(floor.width(), floor.height(), unreachable), frontier = Heap<Visit>()
+  for row in goal.row - span + 1..goal.row + goal.height {
+    for column in goal.column - span + 1..goal.column + goal.width {
+      block = Cell { column, row }
+      if open.get(block) != some(true) { continue }
+      costs.set(block, 0)
+      frontier.push(Visit { block, cost: 0 }, is_cheaper)
+    }
+  }
+
+  while frontier.pop(is_cheaper) is some(visit) {
+    // A shorter way was found since.
+    if costs.get(visit.block) != some(u32(visit.cost)) { continue }
+    for move in moves {
+      block = visit.block.shifted(move.columns, move.rows)
+      cost = visit.cost + move.cost
+      known = costs.get(block) else continue
+      if cost >= known or not can_make(move, visit.block, at => open.get(at) == some(true)) {
+        continue
+      }
+
+      costs.set(block, u32(cost))
+      frontier.push(Visit { block, cost }, is_cheaper)
+    }
+  }
+
+  DistanceMap { goal, span, costs }
+}
+
+// A diagonal move sweeps the two blocks beside it too, so it never cuts a corner.
+fn can_make(move: Move, start: Cell, is_open: fn(Cell) -> Bool) -> Bool {
+  is_open(start.shifted(move.columns, move.rows))
+    and is_open(start.shifted(move.columns, 0))
+    and is_open(start.shifted(0, move.rows))
+}
+
+// Returns the block whose middle is nearest to a body's center.
+pub fn DistanceMap.block_at(self, center: Point) -> Cell {
+  offset = (@span - 1) * (cell_size / 2)
+  Point { x: center.x - offset, y: center.y - offset }.cell()
+}
+
+pub fn DistanceMap.middle_of(self, block: Cell) -> Point {
+  offset = @span * (cell_size / 2)
+  Point { x: block.column * cell_size + offset, y: block.row * cell_size + offset }
+}
+
+// Returns the length of the route from a block, in the units of positions, or none if there's none.
+pub fn DistanceMap.distance(self, block: Cell) -> Int? {
+  cost = try @costs.get(block)
+  if cost == unreachable { none } else { Int(cost) * (cell_size / straight_cost) }
+}
+
+// Returns the block after this one on a shortest route, or none at the goal or if there's no route.
+// Of equally short routes it takes the one that heads most directly for the goal.
+pub fn DistanceMap.next(self, block: Cell) -> Cell? {
+  cost = try @costs.get(block)
+  var best: Cell? = none
+  for move in moves {
+    next = block.shifted(move.columns, move.rows)
+    rest = @costs.get(next) else continue
+    if Int(rest) + move.cost != cost { continue }
+    if not can_make(move, block, at => @distance(at) is not none) { continue }
+    if best is some(other) and @beeline(other) <= @beeline(next) { continue }
+    best = next
+  }
+
+  best
+}
+
+// Returns the square of the straight distance from a block to the goal, in cells.
+fn DistanceMap.beeline(self, block: Cell) -> Int {
+  columns = max(@goal.column - block.column, block.column - (@goal.column + @goal.width - 1))
+  rows = max(@goal.row - block.row, block.row - (@goal.row + @goal.height - 1))
+  max(columns, 0).pow(2) + max(rows, 0).pow(2)
+}
