@@ -1,3 +1,131 @@
 // Steers a crowd of walkers to their goals, and makes them take turns at narrow passages.
+//
+// Positions, radii and speeds are whole numbers, in thousandths of a cell. Time is counted in
+// steps. A call that fails changes nothing.
 
-import ./src/routes
+import ./src/floor { Floor }
+import ./src/geometry { Area, Body, Point, cell_size }
+import ./src/moves
+import ./src/routes { DistanceMap, span_of }
+import ./src/walkers { Trip, Walker, WalkerId }
+
+// The most cells along a floor's side. It keeps the longest route within a distance map's 32 bits.
+export const max_side = 4096
+
+// The most that `max_radius` can be, which is a body 8 cells wide. Work grows with its square.
+export const radius_limit = 4 * cell_size
+
+pub data Settings {
+  // The radius of the largest walker that may be added, from 1 to `radius_limit`.
+  max_radius: Int,
+}
+
+pub type Problem =
+  // A side isn't from 1 to `max_side`, or there isn't exactly one byte for each cell.
+  | bad_floor
+  | bad_settings
+  // The radius isn't from 1 to the crowd's `max_radius`.
+  | bad_radius
+  // The speed isn't from 1 to the walker's radius. A faster one could jump over another walker.
+  | bad_speed
+  // The walker would overlap a wall or the floor's edge.
+  | in_wall
+  // The walker would overlap another.
+  | occupied
+  // The goal is empty, or reaches outside the floor.
+  | bad_goal
+  | unknown_walker
+
+pub type EventKind =
+  // The walker has reached its goal, and now has none.
+  | arrived
+
+pub data Event { kind: EventKind, walker: WalkerId, center: Point }
+
+pub data Position { walker: WalkerId, center: Point }
+
+// The walkers are kept in the order of their ids.
+pub type Crowd {
+  floor: Floor,
+  settings: Settings,
+  walkers: List<Walker> = [],
+  next_id: WalkerId = 0,
+}
+
+// Makes an empty crowd. `cells` has a byte for each cell, row by row, which is 0 for open floor and
+// anything else for a wall. It's copied.
+export fn Crowd.new(width: Int, height: Int, cells: [u8], settings: Settings) -> Crowd
+    fails Problem {
+  if not (1 <= width <= max_side and 1 <= height <= max_side) { fail :bad_floor }
+  if cells.size != width * height { fail :bad_floor }
+  if not 1 <= settings.max_radius <= radius_limit { fail :bad_settings }
+
+  Crowd { floor: Floor.new(width, height, cells), settings }
+}
+
+// Adds a walker that has no goal yet. `speed` is how far it goes in a step.
+export fn Crowd.add(edit self, center: Point, radius: Int, speed: Int) -> WalkerId fails Problem {
+  if not 1 <= radius <= @settings.max_radius { fail :bad_radius }
+  if not 1 <= speed <= radius { fail :bad_speed }
+
+  body = Body { center, radius }
+  if @floor.is_wall(center.cell()) or not @floor.allows(body, center) { fail :in_wall }
+  if @walkers.any(other => other.body.overlaps(body)) { fail :occupied }
+
+  @walkers.push(Walker { id: @next_id, body, speed })
+  @next_id += 1
+  @next_id - 1
+}
+
+export fn Crowd.remove(edit self, walker: WalkerId) fails Problem {
+  _ = @walkers.remove(@index_of(walker))
+}
+
+// Gives a walker a goal, in place of any that it had. It arrives when it stands on any cell of it.
+// This builds a distance map, unless a walker of the same width in cells is on its way there.
+export fn Crowd.send(edit self, walker: WalkerId, goal: Area) fails Problem {
+  index = @index_of(walker)
+  if not @floor.contains(goal) { fail :bad_goal }
+
+  @walkers[index].trip = Trip { map: @map_for(goal, span_of(@walkers[index].body.radius)) }
+}
+
+// Takes away a walker's goal, if it has one. No arrival is reported for it.
+export fn Crowd.halt(edit self, walker: WalkerId) fails Problem {
+  @walkers[@index_of(walker)].trip = none
+}
+
+// Moves every walker once, and then calls `on_event` for each event, in the order of the walkers'
+// ids. `on_event` must not use this crowd, so note what to do, and do it when the step has
+// returned.
+export fn Crowd.step(edit self, on_event: fn(Event)) {
+  targets = moves.plan(@floor, @walkers)
+  for index, edit walker in @walkers {
+    walker.body.center = targets[index]
+    if walker.is_at_goal() {
+      walker.trip = none
+      on_event(Event { kind: :arrived, walker: walker.id, center: walker.body.center })
+    }
+  }
+}
+
+// Returns where every walker is, in the order of their ids.
+export fn Crowd.positions(self) -> List<Position> {
+  @walkers.map(walker => Position { walker: walker.id, center: walker.body.center })
+}
+
+fn Crowd.index_of(self, id: WalkerId) -> Size fails Problem {
+  index = @walkers.partition_point(walker => walker.id < id)
+  if index == @walkers.size or @walkers[index].id != id { fail :unknown_walker }
+  index
+}
+
+fn Crowd.map_for(self, goal: Area, span: Int) -> Frozen<DistanceMap> {
+  for walker in @walkers {
+    if walker.trip is some(trip) and trip.map.goal == goal and trip.map.span == span {
+      return trip.map
+    }
+  }
+
+  Frozen.of(DistanceMap.new(@floor, goal, span))
+}

@@ -33,3 +33,11 @@ pub fn Floor.is_open(self, area: Area) -> Bool {
 pub fn Floor.allows(self, body: Body, target: Point) -> Bool {
   @is_open(body.sweep(target).cells())
 }
+
+// Returns whether the area has some cells, and they're all on the floor. It may be any numbers.
+pub fn Floor.contains(self, area: Area) -> Bool {
+  0 <= area.column
+    and 1 <= area.width <= @width() - area.column
+    and 0 <= area.row
+    and 1 <= area.height <= @height() - area.row
+}

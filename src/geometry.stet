@@ -1,10 +1,15 @@
 // Positions and shapes. They're all whole numbers, so that a test for contact is exact.
 
+import vectors { Vec2 }
+
 // The length of a cell's side, in the units that positions, radii and speeds use.
 export const cell_size = 1000
 
 // A position. Cell (0, 0) reaches from (0, 0) to (cell_size, cell_size).
 pub data Point { x: Int, y: Int }
+
+// An offset or a velocity. Floats only ever propose a move, and never decide whether it's allowed.
+pub type Vector = Vec2<F64>
 
 pub data Cell { column: Int, row: Int }
 
@@ -20,6 +25,17 @@ pub data Body { center: Point, radius: Int }
 pub fn Point.cell(self) -> Cell {
   Cell { column: @x.floor_div(cell_size), row: @y.floor_div(cell_size) }
 }
+
+pub fn Point.offset_to(self, other: Point) -> Vector {
+  Vector { x: F64(other.x - @x), y: F64(other.y - @y) }
+}
+
+// Returns the point that's nearest to this one plus `offset`.
+pub fn Point.moved(self, offset: Vector) -> Point {
+  Point { x: @x + rounded(offset.x), y: @y + rounded(offset.y) }
+}
+
+fn rounded(length: F64) -> Int { length.round().to_int() else panic("an offset is finite") }
 
 pub fn Cell.shifted(self, columns: Int, rows: Int) -> Cell {
   Cell { column: @column + columns, row: @row + rows }
@@ -56,4 +72,13 @@ pub fn Body.sweep(self, target: Point) -> Bounds {
     right: max(@center.x, target.x) + @radius,
     bottom: max(@center.y, target.y) + @radius,
   }
+}
+
+pub fn Body.at(self, center: Point) -> Body { Body { center, radius: @radius } }
+
+// Bodies that only touch don't overlap.
+pub fn Body.overlaps(self, other: Body) -> Bool {
+  (dx, dy) = (@center.x - other.center.x, @center.y - other.center.y)
+  reach = @radius + other.radius
+  dx * dx + dy * dy < reach * reach
 }
