@@ -6,7 +6,9 @@
 import ./src/floor { Floor }
 import ./src/geometry { Area, Body, Point, cell_size }
 import ./src/moves
+import ./src/neighbors { Neighbors }
 import ./src/routes { DistanceMap, span_of }
+import ./src/steering
 import ./src/walkers { Trip, Walker, WalkerId }
 
 // The most cells along a floor's side. It keeps the longest route within a distance map's 32 bits.
@@ -99,9 +101,18 @@ export fn Crowd.halt(edit self, walker: WalkerId) fails Problem {
 // ids. `on_event` must not use this crowd, so note what to do, and do it when the step has
 // returned.
 export fn Crowd.step(edit self, on_event: fn(Event)) {
-  targets = moves.plan(@floor, @walkers)
+  bodies = @walkers.map(walker => walker.body)
+  neighbors = Neighbors.find(bodies)
+  movers = @walkers.map(walker => walker.mover(@floor))
+  proposals = steering.propose(
+    movers,
+    walkers.by_right_of_way(@walkers),
+    neighbors,
+    (index, target) => @floor.allows(bodies[index], target),
+  )
+  moved = moves.apply(@floor, bodies, neighbors, proposals)
   for index, edit walker in @walkers {
-    walker.body.center = targets[index]
+    walker.move_to(moved[index].center)
     if walker.is_at_goal() {
       walker.trip = none
       on_event(Event { kind: :arrived, walker: walker.id, center: walker.body.center })

@@ -82,3 +82,8 @@ pub fn Body.overlaps(self, other: Body) -> Bool {
   reach = @radius + other.radius
   dx * dx + dy * dy < reach * reach
 }
+
+// Returns the distance between two bodies' edges, which is negative if they overlap.
+pub fn Body.gap(self, other: Body) -> F64 {
+  @center.offset_to(other.center).length() - F64(@radius + other.radius)
+}

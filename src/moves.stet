@@ -1,18 +1,32 @@
-// Turns the walkers' velocities into moves that are allowed.
+// Turns proposals into moves that are allowed. Nothing here trusts the steering.
 
 import ./floor { Floor }
-import ./geometry { Point, Vector }
-import ./walkers { Walker }
+import ./geometry { Body }
+import ./neighbors { Neighbors }
+import ./steering { Proposal }
 
-// Returns where each walker ends this step.
-pub fn plan(floor: Floor, walkers: [Walker]) -> List<Point> {
-  walkers.map(walker => {
-    wish = walker.wished_velocity(floor)
+// Returns the bodies after each has gone to the first of its targets that keeps it off the walls
+// and off the others. One that has no such target stays where it is.
+pub fn apply(
+  floor: Floor,
+  bodies: [Body],
+  neighbors: Neighbors,
+  proposals: [Proposal],
+) -> List<Body> {
+  var moved = copy bodies
 
-    // A slanted move that grazes a corner slides along it instead.
-    [wish, Vector { x: wish.x, y: 0.0 }, Vector { x: 0.0, y: wish.y }]
-        .map(velocity => walker.body.center.moved(velocity))
-        .first_where(target => target != walker.body.center and floor.allows(walker.body, target))
-      else walker.body.center
-  })
+  // Those who chose last are making way for the others, so they move first.
+  for proposal in reverse proposals {
+    index = proposal.index
+    for target in proposal.targets {
+      body = bodies[index].at(target)
+      if neighbors.of(index).any(near => moved[near.index].overlaps(body)) { continue }
+      if floor.allows(bodies[index], target) {
+        moved[index] = body
+        break
+      }
+    }
+  }
+
+  moved
 }

@@ -53,6 +53,6 @@ pub fn Neighbors.of(self, index: Size) -> [Neighbor] { @all[@starts[index]..@sta
 fn neighbor_distance(a: Body, b: Body) -> Int { (1 + reach_in_radii) * (a.radius + b.radius) }
 
 fn gap_if_near(a: Body, b: Body) -> F64? {
-  distance = a.center.offset_to(b.center).length()
-  if distance <= F64(neighbor_distance(a, b)) { distance - F64(a.radius + b.radius) } else { none }
+  gap = a.gap(b)
+  if gap <= F64(reach_in_radii * (a.radius + b.radius)) { gap } else { none }
 }
