@@ -1,0 +1,205 @@
+// Finds the places on a floor that are too narrow to share.
+//
+// A cell is narrow if no open square of the roomy size covers it, or if it lies between two corners
+// that such a square can't pass between. Narrow cells that adjoin form one passage, which may be a
+// door, a corridor, a dead end or a whole warren. Its mouths are the stretches of floor around it.
+
+import arrays
+import ./floor { Floor }
+import ./geometry { Cell, cell_size }
+import ./grid { Grid }
+
+pub type PassageId = Int
+
+// Tells one passage's mouths apart.
+pub type MouthId = Int
+
+// `labels` has each narrow cell's passage. `mouths` has the cells that adjoin a passage.
+pub type Passages { labels: Grid<i32>, mouths: Map<(PassageId, Cell), MouthId> }
+
+const unlabeled: i32 = -1
+const sides: [(Int, Int); 4] = [(1, 0), (0, 1), (-1, 0), (0, -1)]
+
+// Returns how many cells wide a place has to be for two of the largest walkers to pass, with a
+// radius to spare. Without that, they could wedge each other.
+pub fn roomy_width(max_radius: Int) -> Int { (5 * max_radius).ceil_div(cell_size) }
+
+pub fn Passages.find(floor: Floor, roomy: Int) -> Passages {
+  var narrow = uncovered_cells(floor, roomy)
+  mark_pinches(edit narrow, floor, roomy)
+  mark_vestibules(edit narrow, floor, roomy)
+
+  var passages = Passages {
+    labels: Grid.filled(floor.width(), floor.height(), unlabeled),
+    mouths: Map(),
+  }
+
+  for id, cells in regions(floor, cell => narrow.get(cell) == some(true)) {
+    for cell in cells { passages.labels.set(cell, i32(id)) }
+    passages.add_mouths(floor, id, cells)
+  }
+
+  passages
+}
+
+pub fn Passages.at(self, cell: Cell) -> PassageId? {
+  label = try @labels.get(cell)
+  if label == unlabeled { none } else { Int(label) }
+}
+
+// Returns the mouth that a cell belongs to, or none unless it's just outside the passage.
+pub fn Passages.mouth_at(self, passage: PassageId, cell: Cell) -> MouthId? {
+  @mouths.get((passage, cell))
+}
+
+// Marks the open cells that no open square of `side` cells covers.
+fn uncovered_cells(floor: Floor, side: Int) -> Grid<Bool> {
+  // First find the largest open square that begins at each cell, up to the size that matters.
+  var squares = Grid.filled(floor.width(), floor.height(), u8(0))
+  for row in reverse 0..floor.height() {
+    for column in reverse 0..floor.width() {
+      cell = Cell { column, row }
+      if floor.is_wall(cell) { continue }
+      size_at = arrays.map(
+        [(1, 0), (0, 1), (1, 1)],
+        to => Int(squares.get(cell.shifted(to.0, to.1)) else 0),
+      )
+      squares.set(cell, u8(min(1 + min(size_at[0], min(size_at[1], size_at[2])), side)))
+    }
+  }
+
+  // Then carry each full square's cover rightward and downward, counting down the cells that are
+  // left.
+  var across = Grid.filled(floor.width(), floor.height(), u8(0)), down = copy across
+  Grid.filled_by(floor.width(), floor.height(), cell => {
+    left = Int(across.get(cell.shifted(-1, 0)) else 0)
+    across.set(cell, u8(if squares.get(cell) == some(u8(side)) { side } else { max(left - 1, 0) }))
+    above = Int(down.get(cell.shifted(0, -1)) else 0)
+    down.set(cell, u8(if across.get(cell) != some(0) { side } else { max(above - 1, 0) }))
+    not floor.is_wall(cell) and down.get(cell) == some(0)
+  })
+}
+
+// Marks the cells between each pair of corners that face each other across a narrow gap.
+fn mark_pinches(edit narrow: Grid<Bool>, floor: Floor, roomy: Int) {
+  for row in 0..floor.height() {
+    for column in 0..floor.width() {
+      corner = Cell { column, row }
+      if not floor.is_wall(corner) { continue }
+      for toward in [-1, 1] {
+        mark_pinches_below(edit narrow, floor, roomy, corner, toward)
+      }
+    }
+  }
+}
+
+// Looks down from a wall, and left or right by `toward`, for walls that have only floor between.
+fn mark_pinches_below(
+  edit narrow: Grid<Bool>,
+  floor: Floor,
+  roomy: Int,
+  corner: Cell,
+  toward: Int,
+) {
+  // The rectangle that's open so far reaches this many columns from the corner.
+  var reach = 0
+  while reach < roomy and not floor.is_wall(corner.shifted((reach + 1) * toward, 0)) { reach += 1 }
+
+  for rows in 1..=roomy {
+    if reach == 0 or floor.is_wall(corner.shifted(0, rows)) { return }
+    for columns in 1..=reach {
+      if not floor.is_wall(corner.shifted(columns * toward, rows)) { continue }
+      reach = columns - 1
+      if columns == 1 and rows == 1 { break }  // These corners touch, so there's no way through.
+      for down in between(rows).0..=between(rows).1 {
+        for across in between(columns).0..=between(columns).1 {
+          narrow.set(corner.shifted(across * toward, down), true)
+        }
+      }
+
+      break
+    }
+  }
+}
+
+// Returns the first and last lines of cells between line 0 and this one, or those two if they
+// adjoin.
+fn between(line: Int) -> (Int, Int) {
+  if line == 1 { (0, 1) } else { (1, line - 1) }
+}
+
+// Marks each small room that has several narrow ways in. If those were granted separately, the room
+// would fill from both ends with walkers waiting to leave it, and neither end could clear.
+fn mark_vestibules(edit narrow: Grid<Bool>, floor: Floor, roomy: Int) {
+  rooms = regions(floor, cell => not floor.is_wall(cell) and narrow.get(cell) == some(false))
+  for room in rooms.filter(room => room.size < (2 * roomy).pow(2)) {
+    ways_in = stretches(surroundings(room, cell => narrow.get(cell) == some(true)))
+    if ways_in.size < 2 { continue }
+    for cell in room { narrow.set(cell, true) }
+  }
+}
+
+fn Passages.add_mouths(edit self, floor: Floor, passage: PassageId, cells: [Cell]) {
+  outside = surroundings(cells, cell => not floor.is_wall(cell) and @at(cell) != some(passage))
+  for mouth, stretch in stretches(outside) {
+    for cell in stretch { @mouths[(passage, cell)] = mouth }
+  }
+}
+
+// Returns the cells that pass a test and share a side or a corner with any of these. Some may
+// repeat.
+fn surroundings(cells: [Cell], is_wanted: fn(Cell) -> Bool) -> List<Cell> {
+  var around = List<Cell>()
+  for cell in cells {
+    for row in cell.row - 1..=cell.row + 1 {
+      for column in cell.column - 1..=cell.column + 1 {
+        if is_wanted(Cell { column, row }) { around.push(Cell { column, row }) }
+      }
+    }
+  }
+
+  around
+}
+
+// Groups all of the floor's cells that pass a test into regions that are joined by their sides.
+fn regions(floor: Floor, is_member: fn(Cell) -> Bool) -> List<List<Cell>> {
+  var left = Grid.filled_by(floor.width(), floor.height(), is_member), found = List<List<Cell>>()
+  for row in 0..floor.height() {
+    for column in 0..floor.width() {
+      if left.get(Cell { column, row }) != some(true) { continue }
+      found.push(flood(Cell { column, row }, cell => {
+        is_left = left.get(cell) == some(true)
+        if is_left { left.set(cell, false) }
+        is_left
+      }))
+    }
+  }
+
+  found
+}
+
+// Groups a few cells in the same way.
+fn stretches(cells: [Cell]) -> List<List<Cell>> {
+  var left = Set.of(cells), found = List<List<Cell>>()
+  for start in cells {
+    if left.has(start) { found.push(flood(start, cell => left.swap_remove(cell))) }
+  }
+
+  found
+}
+
+// Returns the cells that are joined to `start`. `take_cell` must return true just once for each.
+fn flood(start: Cell, take_cell: fn(Cell) -> Bool) -> List<Cell> {
+  _ = take_cell(start)
+  var cells: List<Cell> = [start], done = 0
+  while done < cells.size {
+    for (columns, rows) in sides {
+      next = cells[done].shifted(columns, rows)
+      if take_cell(next) { cells.push(next) }
+    }
+
+    done += 1
+  }
+
+  cells
+}

@@ -1,0 +1,113 @@
+import random
+import ./drawing { Drawing }
+
+// Expects the passages that are drawn, with a letter for each.
+fn expect_passages(roomy: Int, text: Str) {
+  drawing = Drawing.of(text)
+  floor = drawing.floor()
+  passages = Passages.find(floor, roomy)
+  var found = ""
+  for row in 0..drawing.height {
+    for column in 0..drawing.width {
+      cell = Cell { column, row }
+      found.push_char(match passages.at(cell) {
+        some(id) => Char(u8('a' + id))
+        none => if floor.is_wall(cell) { '#' } else { '.' }
+      })
+    }
+
+    found.add("\n")
+  }
+
+  expect found.trim() == text
+}
+
+test roomy_width {
+  200 => 1
+  201 => 2
+  400 => 2
+  500 => 3
+}
+
+test "a door is narrow only for bodies that couldn't share it" {
+  expect_passages(2, """
+    ....#....
+    ....a....
+    ....#....
+    .........
+    .........
+    ....#....
+    """)
+
+  expect_passages(3, """
+    ......#......
+    ......a......
+    ......#......
+    ......b......
+    ......b......
+    ......#......
+    """)
+}
+
+test "a corridor is one passage, with its bends and branches" {
+  expect_passages(2, """
+    ..######..
+    ..aaa###..
+    ..##aaaa..
+    ..##a###..
+    """)
+}
+
+test "a gap between two corners is a passage" {
+  expect_passages(2, """
+    ....#....
+    ....#....
+    .....a...
+    ......#..
+    ......#..
+    """)
+
+  expect_passages(2, """
+    .....#...
+    ....a#...
+    ...#a....
+    ...#.....
+    """)
+}
+
+test "a small room between two doors joins them, and a closet is left alone" {
+  expect_passages(2, """
+    ....#aa#....#..
+    ....aaaa....b..
+    ....#aa#....#..
+    ....####....###
+    """)
+}
+
+test "each end of a door is one mouth" {
+  passages = Passages.find(Drawing.of("..#..\n.....\n..#..").floor(), 2)
+  row = each(0..3)
+  expect passages.mouth_at(0, Cell { column: 1, row }) == some(0)
+  expect passages.mouth_at(0, Cell { column: 3, row }) == some(1)
+  expect passages.mouth_at(0, Cell { column: each(0, 2, 4), row }) is none
+}
+
+test "a cell is uncovered exactly if no open square holds it" (seed: u32) {
+  var rng = random.new(seed)
+  side = rng.between(1, 4)
+  floor = Drawing.scattered(edit rng, 9, 8, 0.1).floor()
+  uncovered = uncovered_cells(floor, side)
+  for row in 0..8 {
+    for column in 0..9 {
+      cell = Cell { column, row }
+      var is_covered = false
+      for up in 0..side {
+        for left in 0..side {
+          if floor.is_open(cell.shifted(-left, -up).block(side)) { is_covered = true }
+        }
+      }
+
+      expect uncovered.get(cell) == some(not floor.is_wall(cell) and not is_covered)
+    }
+  }
+}
