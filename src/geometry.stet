@@ -50,6 +50,17 @@ pub fn Area.has(self, cell: Cell) -> Bool {
   @column <= cell.column < @column + @width and @row <= cell.row < @row + @height
 }
 
+// Looks at the cells row by row, and returns the first thing that `look` finds.
+pub fn Area.first_found<T: Plain>(self, look: fn(Cell) -> T?) -> T? {
+  for row in @row..@row + @height {
+    for column in @column..@column + @width {
+      if look(Cell { column, row }) is some(found) { return found }
+    }
+  }
+
+  none
+}
+
 // Returns the cells that these bounds overlap. Sharing an edge with a cell isn't overlapping it.
 pub fn Bounds.cells(self) -> Area {
   first = Point { x: @left, y: @top }.cell()

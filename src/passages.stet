@@ -6,7 +6,7 @@
 
 import arrays
 import ./floor { Floor }
-import ./geometry { Cell, cell_size }
+import ./geometry { Area, Cell, cell_size }
 import ./grid { Grid }
 
 pub type PassageId = Int
@@ -47,9 +47,22 @@ pub fn Passages.at(self, cell: Cell) -> PassageId? {
   if label == unlabeled { none } else { Int(label) }
 }
 
-// Returns the mouth that a cell belongs to, or none unless it's just outside the passage.
-pub fn Passages.mouth_at(self, passage: PassageId, cell: Cell) -> MouthId? {
-  @mouths.get((passage, cell))
+// Returns a passage that has a cell in the area, and passes a test.
+pub fn Passages.first_in(self, area: Area, is_wanted: fn(PassageId) -> Bool) -> PassageId? {
+  area.first_found(cell => if @at(cell) is some(passage) and is_wanted(passage) {
+    passage
+  } else {
+    none
+  })
+}
+
+pub fn Passages.overlaps(self, passage: PassageId, area: Area) -> Bool {
+  @first_in(area, other => other == passage) is not none
+}
+
+// Returns a mouth of the passage that has a cell in the area.
+pub fn Passages.mouth_in(self, passage: PassageId, area: Area) -> MouthId? {
+  area.first_found(cell => @mouths.get((passage, cell)))
 }
 
 // Marks the open cells that no open square of `side` cells covers.

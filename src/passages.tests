@@ -87,9 +87,9 @@ test "a small room between two doors joins them, and a closet is left alone" {
 test "each end of a door is one mouth" {
   passages = Passages.find(Drawing.of("..#..\n.....\n..#..").floor(), 2)
   row = each(0..3)
-  expect passages.mouth_at(0, Cell { column: 1, row }) == some(0)
-  expect passages.mouth_at(0, Cell { column: 3, row }) == some(1)
-  expect passages.mouth_at(0, Cell { column: each(0, 2, 4), row }) is none
+  expect passages.mouth_in(0, Cell { column: 1, row }.block(1)) == some(0)
+  expect passages.mouth_in(0, Cell { column: 3, row }.block(1)) == some(1)
+  expect passages.mouth_in(0, Cell { column: each(0, 2, 4), row }.block(1)) is none
 }
 
 test "a cell is uncovered exactly if no open square holds it" (seed: u32) {

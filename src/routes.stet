@@ -85,6 +85,16 @@ pub fn DistanceMap.middle_of(self, block: Cell) -> Point {
   Point { x: block.column * cell_size + offset, y: block.row * cell_size + offset }
 }
 
+// Returns the cells that are swept by a move from one block to the next.
+pub fn DistanceMap.swept(self, block: Cell, next: Cell) -> Area {
+  Area {
+    column: min(block.column, next.column),
+    row: min(block.row, next.row),
+    width: @span + (block.column - next.column).abs(),
+    height: @span + (block.row - next.row).abs(),
+  }
+}
+
 // Returns the length of the route from a block, in the units of positions, or none if there's none.
 pub fn DistanceMap.distance(self, block: Cell) -> Int? {
   cost = try @costs.get(block)

@@ -1,0 +1,55 @@
+// Finds the next passage on a walker's route, and which way the route goes through it.
+
+import ./geometry { Area, Cell }
+import ./passages { MouthId, PassageId, Passages }
+import ./routes { DistanceMap }
+
+// A direction is where a walker is heading, and not where it came from. That also suits one that
+// starts inside the passage, and walkers who head for the same place never meet face to face.
+pub type Direction = out_by(MouthId) | to_goal(Area)
+
+// `entry` and `exit` are how much of the route is left at the blocks just before and after it.
+pub data Crossing { passage: PassageId, direction: Direction, entry: Int, exit: Int }
+
+// How many blocks along a route to look for a passage. Nobody farther off counts as being in line.
+const lookahead = 64
+
+pub fn Crossing.is_same_way(self, other: Crossing) -> Bool {
+  @passage == other.passage and @direction == other.direction
+}
+
+// Returns the first crossing on the route from a block, which may already be inside the passage.
+pub fn next_crossing(passages: Passages, map: DistanceMap, start: Cell) -> Crossing? {
+  var block = start
+  for _ in 0..lookahead {
+    next = try map.next(block)
+    if passages.first_in(map.swept(block, next), _ => true) is some(passage) {
+      return follow(passages, map, passage, block)
+    }
+
+    block = next
+  }
+
+  none
+}
+
+fn follow(passages: Passages, map: DistanceMap, passage: PassageId, start: Cell) -> Crossing {
+  var block = start
+  while map.next(block) is some(next) and passages.overlaps(passage, map.swept(block, next)) {
+    block = next
+  }
+
+  direction = if passages.overlaps(passage, block.block(map.span)) {
+    Direction.to_goal(map.goal)
+  } else {
+    mouth = passages.mouth_in(passage, block.block(map.span))
+    Direction.out_by(mouth else panic("a block that has just left a passage adjoins it"))
+  }
+
+  entry = distance_on_route(map, start)
+  Crossing { passage, direction, entry, exit: distance_on_route(map, block) }
+}
+
+fn distance_on_route(map: DistanceMap, block: Cell) -> Int {
+  map.distance(block) else panic("the block is on a route")
+}
