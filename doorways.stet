@@ -9,7 +9,9 @@ import ./src/moves
 import ./src/neighbors { Neighbors }
 import ./src/routes { DistanceMap, span_of }
 import ./src/steering
-import ./src/walkers { Trip, Walker, WalkerId }
+import ./src/traffic { Traffic }
+import ./src/trips { Trip }
+import ./src/walkers { Walker, WalkerId }
 
 // The most cells along a floor's side. It keeps the longest route within a distance map's 32 bits.
 export const max_side = 4096
@@ -18,8 +20,13 @@ export const max_side = 4096
 export const radius_limit = 4 * cell_size
 
 pub data Settings {
-  // The radius of the largest walker that may be added, from 1 to `radius_limit`.
+  // The radius of the largest walker that may be added, from 1 to `radius_limit`. Walkers take
+  // turns wherever the floor is less than five of these wide, so don't make it larger than it has
+  // to be.
   max_radius: Int,
+  // How many walkers a passage admits in one direction before it passes to those who wait opposite.
+  // It's at least 1.
+  admissions_per_turn: Int,
 }
 
 pub type Problem =
@@ -44,12 +51,22 @@ pub type EventKind =
 
 pub data Event { kind: EventKind, walker: WalkerId, center: Point }
 
-pub data Position { walker: WalkerId, center: Point }
+pub type Status =
+  // It has no goal. It stands still, unless it has to make way.
+  | idle
+  | walking
+  // It's near a narrow passage, and waits for its turn.
+  | waiting
+  // It has been let into a narrow passage, and isn't yet clear of it.
+  | admitted
+
+pub data Position { walker: WalkerId, center: Point, status: Status }
 
 // The walkers are kept in the order of their ids.
 pub type Crowd {
   floor: Floor,
   settings: Settings,
+  traffic: Traffic,
   walkers: List<Walker> = [],
   next_id: WalkerId = 0,
 }
@@ -61,8 +78,11 @@ export fn Crowd.new(width: Int, height: Int, cells: [u8], settings: Settings) ->
   if not (1 <= width <= max_side and 1 <= height <= max_side) { fail :bad_floor }
   if cells.size != width * height { fail :bad_floor }
   if not 1 <= settings.max_radius <= radius_limit { fail :bad_settings }
+  if settings.admissions_per_turn < 1 { fail :bad_settings }
 
-  Crowd { floor: Floor.new(width, height, cells), settings }
+  floor = Floor.new(width, height, cells)
+  traffic = Traffic.new(floor, settings.max_radius, settings.admissions_per_turn)
+  Crowd { floor, settings, traffic }
 }
 
 // Adds a walker that has no goal yet. `speed` is how far it goes in a step.
@@ -89,7 +109,9 @@ export fn Crowd.send(edit self, walker: WalkerId, goal: Area) fails Problem {
   index = @index_of(walker)
   if not @floor.contains(goal) { fail :bad_goal }
 
-  @walkers[index].trip = Trip { map: @map_for(goal, span_of(@walkers[index].body.radius)) }
+  body = @walkers[index].body
+  @walkers[index].trip =
+    Trip.new(@map_for(goal, span_of(body.radius)), body.center, @traffic.passages)
 }
 
 // Takes away a walker's goal, if it has one. No arrival is reported for it.
@@ -101,18 +123,10 @@ export fn Crowd.halt(edit self, walker: WalkerId) fails Problem {
 // ids. `on_event` must not use this crowd, so note what to do, and do it when the step has
 // returned.
 export fn Crowd.step(edit self, on_event: fn(Event)) {
-  bodies = @walkers.map(walker => walker.body)
-  neighbors = Neighbors.find(bodies)
-  movers = @walkers.map(walker => walker.mover(@floor))
-  proposals = steering.propose(
-    movers,
-    walkers.by_right_of_way(@walkers),
-    neighbors,
-    (index, target) => @floor.allows(bodies[index], target),
-  )
-  moved = moves.apply(@floor, bodies, neighbors, proposals)
+  @traffic.direct(edit @walkers)
+  moved = @plan_moves()
   for index, edit walker in @walkers {
-    walker.move_to(moved[index].center)
+    walker.move_to(moved[index].center, @traffic.passages)
     if walker.is_at_goal() {
       walker.trip = none
       on_event(Event { kind: :arrived, walker: walker.id, center: walker.body.center })
@@ -122,7 +136,42 @@ export fn Crowd.step(edit self, on_event: fn(Event)) {
 
 // Returns where every walker is, in the order of their ids.
 export fn Crowd.positions(self) -> List<Position> {
-  @walkers.map(walker => Position { walker: walker.id, center: walker.body.center })
+  @walkers.map(walker => Position {
+    walker: walker.id,
+    center: walker.body.center,
+    status: status_of(walker),
+  })
+}
+
+// Returns each walker's body as it will be after this step.
+fn Crowd.plan_moves(self) -> List<Body> {
+  bodies = @walkers.map(walker => walker.body)
+  neighbors = Neighbors.find(bodies)
+  movers = @walkers.map(walker => {
+    walker.mover(@traffic.standoff, (body, target) => @allows(walker, body, target))
+  })
+
+  order = walkers.by_right_of_way(@walkers)
+  proposals = steering.propose(movers, order, neighbors, (index, target) => {
+    @allows(@walkers[index], bodies[index], target)
+  })
+
+  moves.apply(@floor, bodies, neighbors, proposals, (index, target) => {
+    @traffic.allows(@walkers[index].trip, bodies[index], target)
+  })
+}
+
+fn Crowd.allows(self, walker: Walker, body: Body, target: Point) -> Bool {
+  @floor.allows(body, target) and @traffic.allows(walker.trip, body, target)
+}
+
+fn status_of(walker: Walker) -> Status {
+  trip = walker.trip else return :idle
+  match trip.turn {
+    :approaching => :walking
+    :waiting(_) => :waiting
+    :admitted => :admitted
+  }
 }
 
 fn Crowd.index_of(self, id: WalkerId) -> Size fails Problem {

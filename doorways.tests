@@ -2,7 +2,7 @@ import random
 import ./src/drawing { Drawing }
 import ./src/geometry { Cell }
 
-const settings = Settings { max_radius: 1000 }
+const settings = Settings { max_radius: 1000, admissions_per_turn: 5 }
 
 const bend = """
   ..#..
@@ -73,7 +73,12 @@ test "walkers share a map only if they have the same goal and span" {
 test "a bad floor or bad settings are refused" {
   expect Crowd.new(each(0, -1, 3, Int.max_value()), 2, [0, 0, 0, 0], settings) fails :bad_floor
   expect Crowd.new(1, max_side + 1, List.filled(max_side + 1, u8(0)), settings) fails :bad_floor
-  expect Crowd.new(1, 1, [0], Settings { max_radius: each(0, 4001) }) fails :bad_settings
+  expect Crowd.new(1, 1, [0], Settings {
+    ..settings,
+    max_radius: each(0, 4001),
+  }) fails :bad_settings
+
+  expect Crowd.new(1, 1, [0], Settings { ..settings, admissions_per_turn: 0 }) fails :bad_settings
 }
 
 test "a bad walker is refused" {
@@ -111,5 +116,5 @@ test "a removed walker's id is never used again" {
   expect crowd.send(each(-1, 0, 2), top_right) fails :unknown_walker
   expect crowd.halt(0) fails :unknown_walker
   expect crowd.remove(0) fails :unknown_walker
-  expect crowd.positions() == [Position { walker: 1, center: start }]
+  expect crowd.positions() == [Position { walker: 1, center: start, status: :idle }]
 }

@@ -1,17 +1,18 @@
 // Turns proposals into moves that are allowed. Nothing here trusts the steering.
 
 import ./floor { Floor }
-import ./geometry { Body }
+import ./geometry { Body, Point }
 import ./neighbors { Neighbors }
 import ./steering { Proposal }
 
 // Returns the bodies after each has gone to the first of its targets that keeps it off the walls
-// and off the others. One that has no such target stays where it is.
+// and off the others, and that `may_go` accepts. One that has no such target stays where it is.
 pub fn apply(
   floor: Floor,
   bodies: [Body],
   neighbors: Neighbors,
   proposals: [Proposal],
+  may_go: fn(Size, Point) -> Bool,
 ) -> List<Body> {
   var moved = copy bodies
 
@@ -21,7 +22,7 @@ pub fn apply(
     for target in proposal.targets {
       body = bodies[index].at(target)
       if neighbors.of(index).any(near => moved[near.index].overlaps(body)) { continue }
-      if floor.allows(bodies[index], target) {
+      if floor.allows(bodies[index], target) and may_go(index, target) {
         moved[index] = body
         break
       }

@@ -1,9 +1,9 @@
 // A walker, and how it follows its route.
 
-import ./floor { Floor }
 import ./geometry { Body, Point, Vector, cell_size }
-import ./routes { DistanceMap }
+import ./passages { Passages }
 import ./steering { Mover }
+import ./trips { Trip, Turn }
 
 // Names a walker. A crowd counts up from 0, and never uses a number twice.
 pub type WalkerId = Int
@@ -16,31 +16,34 @@ pub data Walker {
   trip: Trip? = none,
 }
 
-// Walkers with the same goal and span share a map, which is freed when the last of their trips
-// ends.
-pub data Trip { map: Frozen<DistanceMap> }
-
 // How many blocks of its route a walker looks along for a straight line.
 const sight = 6
 
 // A straight line is tested against the walls in pieces of this length.
 const sight_piece = F64(cell_size) / 3.0
 
-// Returns the length of the walker's route, or none if it has no goal or no way there.
-fn Walker.distance_left(self) -> Int? {
-  trip = try @trip
-  trip.map.distance(trip.map.block_at(@body.center))
-}
+pub fn Walker.is_at_goal(self) -> Bool { @trip is some(trip) and trip.distance_left() == some(0) }
 
-pub fn Walker.is_at_goal(self) -> Bool { @distance_left() == some(0) }
-
-pub fn Walker.move_to(edit self, target: Point) {
+pub fn Walker.move_to(edit self, target: Point, passages: Passages) {
   @velocity = @body.center.offset_to(target)
   @body.center = target
+  if edit @trip is some(trip) { trip.move_to(target, passages) }
 }
 
-pub fn Walker.mover(self, floor: Floor) -> Mover {
-  Mover { body: @body, speed: @speed, velocity: @velocity, wish: @wished_velocity(floor) }
+pub fn Walker.set_turn(edit self, turn: Turn) {
+  edit trip = @trip else panic("only a walker with a goal takes turns")
+  trip.turn = turn
+}
+
+// Returns when a waiting walker began to wait, and how far it is from the passage.
+pub fn Walker.place_in_line(self) -> (Int, Int) {
+  if @trip is some(trip)
+      and trip.turn is :waiting(since)
+      and trip.distance_to_passage() is some(distance) {
+    return (since, distance)
+  }
+
+  panic("the walker is waiting")
 }
 
 // Returns the walkers' indexes, by right of way.
@@ -49,39 +52,58 @@ pub fn by_right_of_way(walkers: [Walker]) -> List<Size> {
   List.filled_by(walkers.size, index => Size(index)).sorted_by(index => precedences[index])
 }
 
-// Whoever is nearer to its goal has the right of way. Going first only brings it nearer, so two
-// walkers don't keep swapping that right.
+// Those in a passage go first, and those who are standing anyway go last. Among equals, whoever has
+// less far to go is first. Going first only brings it nearer, so two don't keep swapping that
+// right.
 fn Walker.precedence(self) -> (Int, Int) {
-  if @distance_left() is some(distance) { (0, distance) } else { (1, 0) }
+  trip = @trip else return (3, 0)
+  distance = trip.distance_left() else return (3, 0)
+  crossing = trip.crossing else return (1, distance)
+  match trip.turn {
+    :admitted => (0, distance - crossing.exit)
+    :approaching => (1, distance)
+    :waiting(_) => (2, distance - crossing.entry)
+  }
 }
 
-// Returns the velocity that the walker would take if it were alone.
-fn Walker.wished_velocity(self, floor: Floor) -> Vector {
-  trip = @trip else return Vector.zero()
-  steering.at_most(@body.center.offset_to(waypoint(trip.map, @body, floor)), @speed)
+// Returns the walker with the velocity that it would take if it were alone. While it waits, it
+// stops `standoff` short of the passage. `is_allowed` says whether it may make a straight move.
+pub fn Walker.mover(self, standoff: Int, is_allowed: fn(Body, Point) -> Bool) -> Mover {
+  var wish = Vector.zero()
+  if @trip is some(trip) and not must_stand(trip, standoff) {
+    wish = steering.at_most(@body.center.offset_to(waypoint(trip, @body, is_allowed)), @speed)
+  }
+
+  Mover { body: @body, speed: @speed, velocity: @velocity, wish }
+}
+
+fn must_stand(trip: Trip, standoff: Int) -> Bool {
+  trip.distance_left() is none
+    or (trip.turn is :waiting(_)
+      and trip.distance_to_passage() is some(distance)
+      and distance <= standoff)
 }
 
 // Returns the last point of the route ahead that's in plain sight. If none is, that's the middle of
 // the body's own block, which it can always reach, and from which it can see the next.
-fn waypoint(map: DistanceMap, body: Body, floor: Floor) -> Point {
-  var block = map.block_at(body.center)
-  if map.distance(block) is none { return body.center }
+fn waypoint(trip: Trip, body: Body, is_allowed: fn(Body, Point) -> Bool) -> Point {
+  var block = trip.block
   for _ in 0..sight {
-    next = map.next(block) else break
-    if not is_in_sight(map.middle_of(next), body, floor) { break }
+    next = trip.map.next(block) else break
+    if not is_in_sight(trip.map.middle_of(next), body, is_allowed) { break }
     block = next
   }
 
-  map.middle_of(block)
+  trip.map.middle_of(block)
 }
 
-fn is_in_sight(target: Point, body: Body, floor: Floor) -> Bool {
+fn is_in_sight(target: Point, body: Body, is_allowed: fn(Body, Point) -> Bool) -> Bool {
   offset = body.center.offset_to(target)
   pieces = 1 + ((offset.length() / sight_piece).to_int() else panic("the target is near"))
   var reached = body.center
   for piece in 1..=pieces {
     next = body.center.moved(offset * (F64(piece) / F64(pieces)))
-    if not floor.allows(body.at(reached), next) { return false }
+    if not is_allowed(body.at(reached), next) { return false }
     reached = next
   }
 

@@ -1,10 +1,16 @@
 // Runs a crowd as a game would, and checks the rules after every step, from its positions alone.
 
-import ../doorways { Crowd, EventKind, Settings }
+import ../doorways { Crowd, EventKind, Settings, Status }
 import ../src/drawing { Drawing }
 import ../src/geometry { Area, Point }
 
-pub data Actor { center: Point, radius: Int, speed: Int, goal: Area? = none }
+pub data Actor {
+  center: Point,
+  radius: Int,
+  speed: Int,
+  goal: Area? = none,
+  status: Status = :idle,
+}
 
 // Actor i is walker i.
 pub data Scene {
@@ -55,6 +61,7 @@ pub fn Scene.step(edit self) {
     expect squared_distance(actor.center, position.center) <= (actor.speed + 1).pow(2)
     expect not hits_wall(@drawing, actor, position.center)
     actor.center = position.center
+    actor.status = position.status
   }
 
   for id, actor in @actors {
@@ -79,7 +86,7 @@ pub fn Scene.step(edit self) {
 
 fn squared_distance(a: Point, b: Point) -> Int { (a.x - b.x).pow(2) + (a.y - b.y).pow(2) }
 
-fn overlaps(center: Point, radius: Int, area: Area) -> Bool {
+pub fn overlaps(center: Point, radius: Int, area: Area) -> Bool {
   area.column * 1000 - radius < center.x < (area.column + area.width) * 1000 + radius
     and area.row * 1000 - radius < center.y < (area.row + area.height) * 1000 + radius
 }

@@ -6,7 +6,7 @@
 #include <stdlib.h>
 
 static doorways_CrowdOrProblem new_crowd(int width, int height, const uint8_t *cells, size_t size) {
-  doorways_Settings settings = {.max_radius = 500};
+  doorways_Settings settings = {.max_radius = 500, .admissions_per_turn = 5};
   return doorways_Crowd_new(width, height, (doorways_Bytes){cells, size}, &settings);
 }
 

@@ -1,0 +1,99 @@
+// Makes walkers take turns at the passages.
+
+import ./floor { Floor }
+import ./geometry { Body, Point, cell_size }
+import ./grants { Grant, Request }
+import ./passages { PassageId, Passages }
+import ./trips { Trip }
+import ./walkers { Walker }
+
+// Only a passage that's in use or asked for has a grant. Walkers wait `standoff` short of a
+// passage, which leaves room for those coming out.
+pub type Traffic {
+  pub readonly passages: Passages,
+  pub readonly standoff: Int,
+  quota: Int,
+  grants: Map<PassageId, Grant> = Map(),
+  now: Int = 0,
+}
+
+// Walkers ask for a turn this far before they'd have to stop, so at a free door nobody breaks
+// stride.
+const notice = 2 * cell_size
+
+// Those who have been admitted to one passage, and those who wait for it.
+data Demand { holders: List<Size> = [], requests: List<Request> = [] }
+
+pub fn Traffic.new(floor: Floor, max_radius: Int, quota: Int) -> Traffic {
+  roomy = passages.roomy_width(max_radius)
+  Traffic { passages: Passages.find(floor, roomy), standoff: roomy * cell_size, quota }
+}
+
+// Admits whoever's turn it is, for one step.
+pub fn Traffic.direct(edit self, edit walkers: [Walker]) {
+  @now += 1
+  for edit walker in walkers {
+    if edit walker.trip is some(trip) and @should_ask(trip) { trip.turn = :waiting(@now) }
+  }
+
+  var grants = Map<PassageId, Grant>()
+  for passage, demand in demands(walkers) {
+    var grant = @grants.get(passage) else Grant { direction: demand.requests[0].direction }
+    for request in grant.admit(demand.requests, not demand.holders.is_empty(), @quota) {
+      walkers[request.walker].set_turn(:admitted)
+    }
+
+    grants[passage] = grant
+  }
+
+  @grants = grants
+}
+
+fn Traffic.should_ask(self, trip: Trip) -> Bool {
+  trip.turn is :approaching
+    and trip.distance_to_passage() is some(distance)
+    and distance <= @standoff + notice
+}
+
+// Each passage's requests have the longest wait first, and then the nearest walker.
+fn demands(walkers: [Walker]) -> Map<PassageId, Demand> {
+  var by_passage = Map<PassageId, Demand>()
+  for index, walker in walkers {
+    trip = walker.trip else continue
+    crossing = trip.crossing else continue
+    match trip.turn {
+      :approaching => {}
+      :admitted => by_passage.get_or_insert(crossing.passage, Demand {}).holders.push(index)
+      :waiting(_) => {
+        request = Request { walker: index, direction: crossing.direction }
+        by_passage.get_or_insert(crossing.passage, Demand {}).requests.push(request)
+      }
+    }
+  }
+
+  for _, edit demand in by_passage {
+    demand.requests.sort_by(request => walkers[request.walker].place_in_line())
+  }
+
+  by_passage
+}
+
+// Returns whether a move keeps a walker's body off the passages that it isn't admitted to. One
+// that's already in a passage, as when it was put there, can still be moved along it.
+pub fn Traffic.allows(self, trip: Trip?, body: Body, target: Point) -> Bool {
+  trespass = @passages.first_in(body.sweep(target).cells(), passage => {
+    not (trip is some(own) and @is_open_to(own, passage))
+      and not @passages.overlaps(passage, body.bounds().cells())
+  })
+
+  trespass is none
+}
+
+fn Traffic.is_open_to(self, trip: Trip, passage: PassageId) -> Bool {
+  if trip.turn is not :admitted { return false }
+  if trip.crossing?.passage == some(passage) { return true }
+
+  // Where two passages are so close that one stride overlaps both, a turn at either has to do.
+  trip.map.next(trip.block) is some(next)
+    and @passages.overlaps(passage, trip.map.swept(trip.block, next))
+}

@@ -1,0 +1,65 @@
+// One walker's way to one goal.
+
+import ./crossings { Crossing, next_crossing }
+import ./geometry { Cell, Point, cell_size }
+import ./passages { Passages }
+import ./routes { DistanceMap }
+
+// Where a walker stands with the next passage on its route. `waiting` has the step when it began
+// to.
+pub type Turn = approaching | waiting(Int) | admitted
+
+// Walkers with the same goal and span share a map, which is freed when the last of their trips
+// ends. `block` is where the walker stands.
+pub data Trip {
+  map: Frozen<DistanceMap>,
+  block: Cell,
+  crossing: Crossing?,
+  turn: Turn = :approaching,
+}
+
+pub fn Trip.new(take map: Frozen<DistanceMap>, center: Point, passages: Passages) -> Trip {
+  block = map.block_at(center)
+  crossing = next_crossing(passages, map, block)
+  Trip { map, block, crossing }
+}
+
+// Returns the length of the route, or none if there's no way to the goal.
+pub fn Trip.distance_left(self) -> Int? { @map.distance(@block) }
+
+// Returns how far it is to the next passage, which is negative once the walker is in it.
+pub fn Trip.distance_to_passage(self) -> Int? { (try @distance_left()) - (try @crossing).entry }
+
+// Notes where the walker now is. It loses its turn when its next crossing is a different one.
+pub fn Trip.move_to(edit self, center: Point, passages: Passages) {
+  block = @map.block_at(center)
+  if block == @block { return }
+  @block = block
+  if @is_midway(passages) { return }
+
+  next = next_crossing(passages, @map, block)
+  if @crossing is some(current) and next is some(ahead) and ahead.is_same_way(current) {
+    @crossing = next
+  } else if not @is_stepping_clear(next) {
+    @crossing = next
+    @turn = :approaching
+  }
+}
+
+// This saves tracing a long corridor again from each of its cells.
+fn Trip.is_midway(self, passages: Passages) -> Bool {
+  @crossing is some(crossing)
+    and @distance_left() is some(distance)
+    and crossing.exit < distance <= crossing.entry
+    and passages.overlaps(crossing.passage, @block.block(@map.span))
+}
+
+// A walker keeps its admission until it's a body's width past the exit, so that the next to be let
+// in don't find it in the doorway. It can't if it needs one for another passage by then.
+fn Trip.is_stepping_clear(self, next: Crossing?) -> Bool {
+  @turn is :admitted
+    and @crossing is some(crossing)
+    and @distance_left() is some(distance)
+    and crossing.exit - @map.span * cell_size < distance <= crossing.exit
+    and not (next is some(ahead) and ahead.entry == distance)
+}

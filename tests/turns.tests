@@ -1,0 +1,93 @@
+import ../doorways { Settings }
+import ../src/drawing { Drawing }
+import ../src/geometry { Area }
+import ./scene { Scene, cell, overlaps }
+
+// Two rooms of 8 by 7 cells, with a door between. Walkers with even ids go east, and the others
+// west. `turns` has the length of each run of admissions in one direction.
+data Doorway { scene: Scene, door: Area, quota: Int, turns: List<Int> = [], side: Int? = none }
+
+fn Doorway.new(door: Area, max_radius: Int, quota: Int) -> Doorway {
+  width = Size(16 + door.width)
+  cells = List.filled_by(width * 7, at => {
+    (column, row) = (at % width, at / width)
+    u8(Int(8 <= column < 8 + door.width and not door.row <= row < door.row + door.height))
+  })
+
+  settings = Settings { max_radius, admissions_per_turn: quota }
+  Doorway { scene: Scene.new(Drawing { width, height: 7, cells }, settings), door, quota }
+}
+
+// Adds a walker to each room, at mirrored places.
+fn Doorway.add_pair(edit self, x: Int, y: Int, radius: Int = 300, speed: Int = 100) {
+  width = @scene.drawing.width
+  east = @scene.add(x, y, radius, speed)
+  west = @scene.add(width * 1000 - x, y, radius, speed)
+  @scene.send(east, Area { column: width - 3, row: 0, width: 3, height: 7 })
+  @scene.send(west, Area { column: 0, row: 0, width: 3, height: 7 })
+}
+
+// Runs the scene, and watches the door as a bystander would.
+fn Doorway.clears_within(edit self, limit: Int) -> Bool {
+  while not @scene.is_done() and @scene.steps < limit {
+    before = @scene.actors.map(actor => actor.status)
+    @scene.step()
+    var is_admitted = [false; 2], is_waiting = [false; 2], has_admitted = false
+    for id, actor in @scene.actors {
+      if overlaps(actor.center, actor.radius, @door) { expect actor.status == :admitted }
+      if actor.status is :waiting { is_waiting[id % 2] = true }
+      if actor.status is not :admitted { continue }
+      is_admitted[id % 2] = true
+      if before[id] is :admitted { continue }
+      if @side != some(id % 2) { @turns.push(0) }
+      @side = id % 2
+      @turns[@turns.size - 1] += 1
+      has_admitted = true
+    }
+
+    expect not (is_admitted[0] and is_admitted[1])
+    if has_admitted and @side is some(side) and is_waiting[1 - side] {
+      expect @turns[@turns.size - 1] <= @quota
+    }
+  }
+
+  @scene.is_done()
+}
+
+const single_door = Area { column: 8, row: 3, width: 1, height: 1 }
+
+test "two groups alternate, a quota at a time" {
+  var doorway = Doorway.new(single_door, 300, 3)
+  for index in 0..8 {
+    doorway.add_pair(4500 + index / 4 * 1000, 2000 + index % 4 * 1000)
+  }
+
+  expect doorway.clears_within(900)
+  expect doorway.turns == [3, 3, 3, 3, 2, 2]
+}
+
+test "a walker with nobody opposite goes through without slowing" {
+  var scene = Doorway.new(single_door, 300, 1).scene
+  for x in [2500, 1500, 500] {
+    scene.send(scene.add(x, 3500), Area { ..cell(14, 0), height: 7 })
+  }
+
+  _ = scene.finishes_within(100)
+  expect scene.actors.map(actor => actor.center.x) == [12_500, 11_500, 10_500]
+}
+
+test "a grant passes on when its holder is removed or sent back" {
+  var scene = Doorway.new(single_door, 300, 1).scene
+  scene.send(scene.add(6500, 3500), cell(16, 3))
+  scene.send(scene.add(11_500, 3500), cell(0, 0))
+  scene.step()
+  expect scene.actors.map(actor => actor.status) == [:admitted, :waiting]
+  match each(0..3) {
+    0 => scene.crowd.remove(0)
+    1 => scene.crowd.halt(0)
+    else => scene.send(0, cell(0, 6))
+  }
+
+  scene.step()
+  expect scene.actors[1].status == :admitted
+}
