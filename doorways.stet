@@ -5,6 +5,7 @@
 
 import ./src/floor { Floor }
 import ./src/geometry { Area, Body, Point, cell_size }
+import ./src/intents
 import ./src/moves
 import ./src/neighbors { Neighbors }
 import ./src/routes { DistanceMap, span_of }
@@ -147,22 +148,15 @@ export fn Crowd.positions(self) -> List<Position> {
 fn Crowd.plan_moves(self) -> List<Body> {
   bodies = @walkers.map(walker => walker.body)
   neighbors = Neighbors.find(bodies)
-  movers = @walkers.map(walker => {
-    walker.mover(@traffic.standoff, (body, target) => @allows(walker, body, target))
-  })
-
-  order = walkers.by_right_of_way(@walkers)
+  movers = intents.movers(@walkers, neighbors, @floor, @traffic)
+  order = intents.by_right_of_way(@walkers)
   proposals = steering.propose(movers, order, neighbors, (index, target) => {
-    @allows(@walkers[index], bodies[index], target)
+    intents.is_allowed(@walkers[index].trip, bodies[index], target, @floor, @traffic)
   })
 
   moves.apply(@floor, bodies, neighbors, proposals, (index, target) => {
     @traffic.allows(@walkers[index].trip, bodies[index], target)
   })
-}
-
-fn Crowd.allows(self, walker: Walker, body: Body, target: Point) -> Bool {
-  @floor.allows(body, target) and @traffic.allows(walker.trip, body, target)
 }
 
 fn status_of(walker: Walker) -> Status {

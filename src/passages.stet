@@ -27,6 +27,7 @@ pub fn roomy_width(max_radius: Int) -> Int { (5 * max_radius).ceil_div(cell_size
 pub fn Passages.find(floor: Floor, roomy: Int) -> Passages {
   var narrow = uncovered_cells(floor, roomy)
   mark_pinches(edit narrow, floor, roomy)
+  mark_shared_corners(edit narrow, floor)
   mark_vestibules(edit narrow, floor, roomy)
 
   var passages = Passages {
@@ -139,6 +140,24 @@ fn mark_pinches_below(
 // adjoin.
 fn between(line: Int) -> (Int, Int) {
   if line == 1 { (0, 1) } else { (1, line - 1) }
+}
+
+// Marks the cell that two doors share in the corner of a room. Nobody could wait there for one of
+// them without blocking the other.
+fn mark_shared_corners(edit narrow: Grid<Bool>, floor: Floor) {
+  before = copy narrow
+  for row in 0..floor.height() {
+    for column in 0..floor.width() {
+      cell = Cell { column, row }
+      is_shared = [(1, 1), (1, -1), (-1, 1), (-1, -1)].any(((across, down)) => {
+        before.get(cell.shifted(across, 0)) == some(true)
+          and before.get(cell.shifted(0, down)) == some(true)
+          and floor.is_wall(cell.shifted(across, down))
+      })
+
+      if is_shared and not floor.is_wall(cell) { narrow.set(cell, true) }
+    }
+  }
 }
 
 // Marks each small room that has several narrow ways in. If those were granted separately, the room

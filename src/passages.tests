@@ -75,6 +75,18 @@ test "a gap between two corners is a passage" {
     """)
 }
 
+test "two doors in the corner of a room are one passage" {
+  expect_passages(2, """
+    .....#..
+    .....#..
+    .....#..
+    ....aa..
+    ####a###
+    ........
+    ........
+    """)
+}
+
 test "a small room between two doors joins them, and a closet is left alone" {
   expect_passages(2, """
     ....#aa#....#..

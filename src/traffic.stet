@@ -11,7 +11,7 @@ import ./walkers { Walker }
 // passage, which leaves room for those coming out.
 pub type Traffic {
   pub readonly passages: Passages,
-  pub readonly standoff: Int,
+  standoff: Int,
   quota: Int,
   grants: Map<PassageId, Grant> = Map(),
   now: Int = 0,
@@ -20,6 +20,10 @@ pub type Traffic {
 // Walkers ask for a turn this far before they'd have to stop, so at a free door nobody breaks
 // stride.
 const notice = 2 * cell_size
+
+// A grant is taken back if everyone that it admitted has stalled this often, and others are
+// waiting.
+const stalls_in_a_jam = 3
 
 // Those who have been admitted to one passage, and those who wait for it.
 data Demand { holders: List<Size> = [], requests: List<Request> = [] }
@@ -33,20 +37,41 @@ pub fn Traffic.new(floor: Floor, max_radius: Int, quota: Int) -> Traffic {
 pub fn Traffic.direct(edit self, edit walkers: [Walker]) {
   @now += 1
   for edit walker in walkers {
-    if edit walker.trip is some(trip) and @should_ask(trip) { trip.turn = :waiting(@now) }
+    if edit walker.trip is some(trip) and @should_ask(trip) { trip.set_turn(:waiting(@now)) }
   }
 
   var grants = Map<PassageId, Grant>()
   for passage, demand in demands(walkers) {
-    var grant = @grants.get(passage) else Grant { direction: demand.requests[0].direction }
-    for request in grant.admit(demand.requests, not demand.holders.is_empty(), @quota) {
-      walkers[request.walker].set_turn(:admitted)
-    }
-
-    grants[passage] = grant
+    grants[passage] = @serve(passage, demand, edit walkers)
   }
 
   @grants = grants
+}
+
+fn Traffic.serve(self, passage: PassageId, demand: Demand, edit walkers: [Walker]) -> Grant {
+  var grant = @grants.get(passage) else Grant { direction: demand.requests[0].direction }
+  var is_in_use = not demand.holders.is_empty()
+
+  // A walker who began inside the passage may be blocking those admitted, while it waits for them.
+  if is_in_use
+      and demand.holders.all(index => walkers[index].stalls() >= stalls_in_a_jam)
+      and grant.first_opposite(demand.requests) is some(rival) {
+    for index in demand.holders { walkers[index].set_turn(:waiting(@now)) }
+    (grant, is_in_use) = (Grant { direction: rival.direction }, false)
+  }
+
+  for request in grant.admit(demand.requests, is_in_use, @quota) {
+    walkers[request.walker].set_turn(:admitted)
+  }
+
+  grant
+}
+
+// Returns whether a walker has come as near to its passage as it may without a turn.
+pub fn Traffic.holds_back(self, trip: Trip) -> Bool {
+  trip.turn is :waiting(_)
+    and trip.distance_to_passage() is some(distance)
+    and distance <= @standoff
 }
 
 fn Traffic.should_ask(self, trip: Trip) -> Bool {
@@ -79,11 +104,12 @@ fn demands(walkers: [Walker]) -> Map<PassageId, Demand> {
 }
 
 // Returns whether a move keeps a walker's body off the passages that it isn't admitted to. One
-// that's already in a passage, as when it was put there, can still be moved along it.
+// that's already in a passage, as when it was put there, can still be moved along it. One with no
+// goal only moves to make way, and may have nowhere else to go.
 pub fn Traffic.allows(self, trip: Trip?, body: Body, target: Point) -> Bool {
+  own = trip else return true
   trespass = @passages.first_in(body.sweep(target).cells(), passage => {
-    not (trip is some(own) and @is_open_to(own, passage))
-      and not @passages.overlaps(passage, body.bounds().cells())
+    not @is_open_to(own, passage) and not @passages.overlaps(passage, body.bounds().cells())
   })
 
   trespass is none

@@ -3,6 +3,7 @@
 import ./crossings { Crossing, next_crossing }
 import ./geometry { Cell, Point, cell_size }
 import ./passages { Passages }
+import ./progress { Progress }
 import ./routes { DistanceMap }
 
 // Where a walker stands with the next passage on its route. `waiting` has the step when it began
@@ -16,6 +17,8 @@ pub data Trip {
   block: Cell,
   crossing: Crossing?,
   turn: Turn = :approaching,
+  // Progress since `turn` last changed.
+  recent: Progress = Progress {},
 }
 
 pub fn Trip.new(take map: Frozen<DistanceMap>, center: Point, passages: Passages) -> Trip {
@@ -30,10 +33,19 @@ pub fn Trip.distance_left(self) -> Int? { @map.distance(@block) }
 // Returns how far it is to the next passage, which is negative once the walker is in it.
 pub fn Trip.distance_to_passage(self) -> Int? { (try @distance_left()) - (try @crossing).entry }
 
-// Notes where the walker now is. It loses its turn when its next crossing is a different one.
-pub fn Trip.move_to(edit self, center: Point, passages: Passages) {
+pub fn Trip.set_turn(edit self, turn: Turn) {
+  if turn != @turn { (@turn, @recent) = (turn, Progress {}) }
+}
+
+// Notes where the walker is after a step.
+pub fn Trip.note_step(edit self, center: Point, speed: Int, passages: Passages) {
   block = @map.block_at(center)
-  if block == @block { return }
+  if block != @block { @enter(block, passages) }
+  if @distance_left() is some(distance) { @recent.note(distance, speed) }
+}
+
+// The walker loses its turn when its next crossing is a different one.
+fn Trip.enter(edit self, block: Cell, passages: Passages) {
   @block = block
   if @is_midway(passages) { return }
 
@@ -42,7 +54,7 @@ pub fn Trip.move_to(edit self, center: Point, passages: Passages) {
     @crossing = next
   } else if not @is_stepping_clear(next) {
     @crossing = next
-    @turn = :approaching
+    @set_turn(:approaching)
   }
 }
 

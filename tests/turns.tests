@@ -1,3 +1,4 @@
+import random
 import ../doorways { Settings }
 import ../src/drawing { Drawing }
 import ../src/geometry { Area }
@@ -90,4 +91,21 @@ test "a grant passes on when its holder is removed or sent back" {
 
   scene.step()
   expect scene.actors[1].status == :admitted
+}
+
+test "groups of any sizes and speeds take turns, and all get through" {
+  var rng = random.new(each(0..6))
+  door = Area { column: 8, row: rng.below(5), width: rng.between(1, 4), height: rng.between(1, 2) }
+  var doorway = Doorway.new(door, door.height * 500, rng.between(1, 4))
+  for index in 0..6 {
+    radius = if index == 0 { door.height * 500 } else { rng.between(200, door.height * 500) }
+    doorway.add_pair(
+      4500 + index / 3 * 2000,
+      1500 + index % 3 * 2000,
+      radius,
+      rng.between(100, 200),
+    )
+  }
+
+  expect doorway.clears_within(2000)
 }

@@ -1,0 +1,145 @@
+// Works out what each walker wants to do in a step, and who has the right of way.
+
+import math { tau }
+import random
+import ./floor { Floor }
+import ./geometry { Body, Point, Vector, cell_size }
+import ./neighbors { Neighbor, Neighbors }
+import ./steering { Mover }
+import ./traffic { Traffic }
+import ./trips { Trip }
+import ./walkers { Walker }
+
+// How many blocks of its route a walker looks along for a straight line.
+const sight = 6
+
+// A straight line is tested against the walls in pieces of this length.
+const sight_piece = F64(cell_size) / 3.0
+
+// Returns each walker with the velocity that it wishes for.
+pub fn movers(
+  walkers: [Walker],
+  neighbors: Neighbors,
+  floor: Floor,
+  traffic: Traffic,
+) -> List<Mover> {
+  List.filled_by(walkers.size, index => {
+    walker = walkers[index]
+    wish = own_wish(walker, floor, traffic) else shuffle(walker, neighbors.of(index), walkers)
+    Mover { body: walker.body, speed: walker.speed, velocity: walker.velocity, wish }
+  })
+}
+
+// Returns the walkers' indexes, by right of way.
+pub fn by_right_of_way(walkers: [Walker]) -> List<Size> {
+  precedences = walkers.map(precedence)
+  List.filled_by(walkers.size, index => Size(index)).sorted_by(index => precedences[index])
+}
+
+// Those in a passage go first, and those who are standing anyway go last. Among equals, whoever has
+// less far to go is first. Going first only brings it nearer, so two don't keep swapping that
+// right.
+fn precedence(walker: Walker) -> (Int, Int) {
+  trip = walker.trip else return (3, 0)
+  distance = trip.distance_left() else return (3, 0)
+  if tactic(walker) is :give_way { return (4, distance) }
+  crossing = trip.crossing else return (1, distance)
+  match trip.turn {
+    :admitted => (0, distance - crossing.exit)
+    :approaching => (1, distance)
+    :waiting(_) => (2, distance - crossing.entry)
+  }
+}
+
+// Returns whether a body on this trip may make a straight move, other walkers aside.
+pub fn is_allowed(trip: Trip?, body: Body, target: Point, floor: Floor, traffic: Traffic) -> Bool {
+  floor.allows(body, target) and traffic.allows(trip, body, target)
+}
+
+// Returns the velocity that a walker would take if it were alone, or none if it would stand.
+fn own_wish(walker: Walker, floor: Floor, traffic: Traffic) -> Vector? {
+  trip = try walker.trip
+  if trip.distance_left() is none { return none }
+  if traffic.holds_back(trip) { return retreat(walker, trip, traffic) }
+
+  target =
+    waypoint(trip, walker.body, (body, to) => is_allowed(walker.trip, body, to, floor, traffic))
+  onward = steering.at_most(walker.body.center.offset_to(target), walker.speed)
+  match tactic(walker) {
+    :press_on | :give_way => onward
+    :sidestep(side) => Vector { x: -onward.y, y: onward.x } * side
+  }
+}
+
+// A waiting walker that's in the doorway backs out of it, unless that's into the passage it just
+// left.
+fn retreat(walker: Walker, trip: Trip, traffic: Traffic) -> Vector? {
+  if (try trip.distance_to_passage()) >= cell_size { return none }
+
+  back = trip.map.middle_of(try trip.map.next(trip.block)).offset_to(trip.map.middle_of(trip.block))
+  behind = walker.body.sweep(walker.body.center.moved(back)).cells()
+  if traffic.passages.first_in(behind, other => trip.crossing?.passage != some(other)) is not none {
+    return none
+  }
+
+  steering.at_most(back, walker.speed)
+}
+
+// Right of way can't help a walker that has pinned another in a corner. So one that has stalled
+// tries something else each time it stalls again. The choice looks random, so that neighbors
+// differ.
+type Tactic = press_on | give_way | sidestep(F64)
+
+fn tactic(walker: Walker) -> Tactic {
+  if walker.stalls() == 0 { return :press_on }
+
+  var dice = random.stream(walker.id, walker.setbacks)
+  match dice.below(8) {
+    0 => :sidestep(1.0)
+    1 => :sidestep(-1.0)
+    2 | 3 => :give_way
+    else => :press_on
+  }
+}
+
+// A standing walker may be the one that's pinned. So while someone right beside it keeps stalling,
+// it tries one direction after another.
+fn shuffle(walker: Walker, neighbors: [Neighbor], walkers: [Walker]) -> Vector {
+  for near in neighbors {
+    if near.gap > F64(walker.body.radius) { break }
+    other = walkers[near.index]
+    if other.stalls() < 2 { continue }
+
+    var dice = random.stream(walker.id, other.setbacks)
+    angle = tau * dice.float()
+    return Vector { x: angle.cos(), y: angle.sin() } * F64(walker.speed)
+  }
+
+  Vector.zero()
+}
+
+// Returns the last point of the route ahead that's in plain sight. If none is, that's the middle of
+// the body's own block, which it can always reach, and from which it can see the next.
+fn waypoint(trip: Trip, body: Body, can_move: fn(Body, Point) -> Bool) -> Point {
+  var block = trip.block
+  for _ in 0..sight {
+    next = trip.map.next(block) else break
+    if not is_in_sight(trip.map.middle_of(next), body, can_move) { break }
+    block = next
+  }
+
+  trip.map.middle_of(block)
+}
+
+fn is_in_sight(target: Point, body: Body, can_move: fn(Body, Point) -> Bool) -> Bool {
+  offset = body.center.offset_to(target)
+  pieces = 1 + ((offset.length() / sight_piece).to_int() else panic("the target is near"))
+  var reached = body.center
+  for piece in 1..=pieces {
+    next = body.center.moved(offset * (F64(piece) / F64(pieces)))
+    if not can_move(body.at(reached), next) { return false }
+    reached = next
+  }
+
+  true
+}

@@ -1,0 +1,23 @@
+// Tells whether a walker is getting anywhere.
+
+import ./geometry { cell_size }
+
+// `closest` is the least distance that it has had left. `wasted` is how far it could have walked
+// since then, which measures time in a way that suits fast and slow walkers alike.
+pub data Progress { closest: Int? = none, wasted: Int = 0 }
+
+// Distances are only known from cell to cell, so even a walker with a clear way wastes up to half
+// this.
+const stall_length = 3 * cell_size
+
+// Call this once a step.
+pub fn Progress.note(edit self, distance_left: Int, speed: Int) {
+  if @closest is some(closest) and distance_left >= closest {
+    @wasted += speed
+  } else {
+    self = Progress { closest: distance_left }
+  }
+}
+
+// Returns how many times over the walker has had long enough to get closer, and hasn't.
+pub fn Progress.stalls(self) -> Int { @wasted / stall_length }

@@ -1,0 +1,80 @@
+import random
+import ../doorways { Settings }
+import ../src/drawing { Drawing }
+import ../src/geometry { Area }
+import ./scene { Scene, cell }
+
+fn scene_on(text: Str, max_radius: Int = 300) -> Scene {
+  Scene.new(Drawing.of(text), Settings { max_radius, admissions_per_turn: 3 })
+}
+
+const corridor = """
+  .....#######.....
+  .....#######.....
+  .................
+  .....#######.....
+  .....#######.....
+  """
+
+test "two who start face to face in a corridor sort themselves out" {
+  var scene = scene_on(corridor)
+  scene.send(scene.add(6500, 2500), cell(16, 2))
+  scene.send(scene.add(10_500, 2500), cell(0, 2))
+  expect scene.finishes_within(500)
+}
+
+test "a walker with no goal is moved out of a corridor" {
+  var scene = scene_on(corridor)
+  _ = scene.add(8500, 2500)
+  scene.send(scene.add(500, 2500), cell(16, 2))
+  expect scene.finishes_within(400)
+}
+
+test "a grant is taken back from one who can't get past a walker that's waiting to leave a dead end" {
+  var scene = scene_on(".....####\n.....####\n.........\n.....####\n.....####")
+  scene.send(scene.add(4500, 2500), cell(8, 2))
+  scene.step()
+  scene.send(scene.add(8500, 2500), cell(0, 0))
+  expect scene.finishes_within(600)
+}
+
+test "a walker with no goal gets out of a corner that it blocks a door from" {
+  var scene = scene_on(".....\n.....\n.....\n##..#\n.....\n.....\n.....", 800)
+  _ = scene.add(4200, 4800, 800)
+  scene.send(scene.add(1000, 6000, 800), cell(0, 0))
+  expect scene.finishes_within(1500)
+}
+
+// Returns six rooms of 5 by 5 cells, with a door of 1 to 3 cells anywhere in each shared wall.
+fn six_rooms(edit rng: random.Rng) -> Drawing {
+  var cells = List.filled_by(17 * 11, at => u8(Int(at % 17 % 6 == 5 or at / 17 == 5)))
+  for (column, row) in [(5, 0), (11, 0), (5, 6), (11, 6), (0, 5), (6, 5), (12, 5)] {
+    width = rng.between(1, 3)
+    first = rng.between(0, 5 - width)
+    for along in first..first + width {
+      cells[if row == 5 { row * 17 + column + along } else { (row + along) * 17 + column }] = 0
+    }
+  }
+
+  Drawing { width: 17, height: 11, cells }
+}
+
+test "everyone crosses a house of small rooms, wherever its doors are" {
+  set_time_limit(120s)
+  var rng = random.new(each(0..12))
+  settings = Settings { max_radius: rng.between(300, 500), admissions_per_turn: rng.between(1, 8) }
+  var scene = Scene.new(six_rooms(edit rng), settings)
+  for _ in 0..30 {
+    (x, y) = (rng.below(17_000), rng.below(11_000))
+    radius = rng.between(200, settings.max_radius)
+    id = scene.add(x, y, radius, rng.between(100, 200)) catch :in_wall | :occupied { continue }
+    scene.send(id, Area {
+      column: rng.below(3) * 6 + 1,
+      row: rng.below(2) * 6 + 1,
+      width: 3,
+      height: 3,
+    })
+  }
+
+  expect scene.finishes_within(3000)
+}
