@@ -5,6 +5,7 @@ import random
 import ./floor { Floor }
 import ./geometry { Body, Point, Vector, cell_size }
 import ./neighbors { Neighbor, Neighbors }
+import ./routes { DistanceMap }
 import ./steering { Mover }
 import ./traffic { Traffic }
 import ./trips { Trip }
@@ -25,7 +26,12 @@ pub fn movers(
 ) -> List<Mover> {
   List.filled_by(walkers.size, index => {
     walker = walkers[index]
-    wish = own_wish(walker, floor, traffic) else shuffle(walker, neighbors.of(index), walkers)
+    near = neighbors.of(index)
+    wish = own_wish(walker, floor, traffic)
+      else shuffle(walker, near, walkers)
+      else go_ahead(walker, near, walkers, floor, traffic)
+      else Vector.zero()
+
     Mover { body: walker.body, speed: walker.speed, velocity: walker.velocity, wish }
   })
 }
@@ -62,27 +68,53 @@ fn own_wish(walker: Walker, floor: Floor, traffic: Traffic) -> Vector? {
   if trip.distance_left() is none { return none }
   if traffic.holds_back(trip) { return retreat(walker, trip, traffic) }
 
-  target =
-    waypoint(trip, walker.body, (body, to) => is_allowed(walker.trip, body, to, floor, traffic))
-  onward = steering.at_most(walker.body.center.offset_to(target), walker.speed)
+  onward = follow(walker, trip.map, floor, traffic)
   match tactic(walker) {
     :press_on | :give_way => onward
     :sidestep(side) => Vector { x: -onward.y, y: onward.x } * side
   }
 }
 
-// A waiting walker that's in the doorway backs out of it, unless that's into the passage it just
-// left.
+// A waiting walker that's right in front of a passage backs away from it.
 fn retreat(walker: Walker, trip: Trip, traffic: Traffic) -> Vector? {
   if (try trip.distance_to_passage()) >= cell_size { return none }
 
   back = trip.map.middle_of(try trip.map.next(trip.block)).offset_to(trip.map.middle_of(trip.block))
-  behind = walker.body.sweep(walker.body.center.moved(back)).cells()
-  if traffic.passages.first_in(behind, other => trip.crossing?.passage != some(other)) is not none {
+  if traffic.passages.has_any(walker.body.sweep(walker.body.center.moved(back)).cells()) {
     return none
   }
 
   steering.at_most(back, walker.speed)
+}
+
+// A walker that stands in a passage can't step aside. So it goes ahead of whoever has been admitted
+// there, along that one's route, which takes it round bends that it couldn't be crowded round.
+fn go_ahead(
+  walker: Walker,
+  neighbors: [Neighbor],
+  walkers: [Walker],
+  floor: Floor,
+  traffic: Traffic,
+) -> Vector? {
+  if not traffic.passages.has_any(walker.body.bounds().cells()) { return none }
+
+  for near in neighbors {
+    trip = walkers[near.index].trip else continue
+    if trip.turn is not :admitted { continue }
+    distance = trip.map.distance(trip.map.block_at(walker.body.center)) else continue
+    if 0 < distance <= (try trip.distance_left()) {
+      return follow(walker, trip.map, floor, traffic)
+    }
+  }
+
+  none
+}
+
+// Returns the velocity that takes a walker along a map's route.
+fn follow(walker: Walker, map: DistanceMap, floor: Floor, traffic: Traffic) -> Vector {
+  target =
+    waypoint(map, walker.body, (body, to) => is_allowed(walker.trip, body, to, floor, traffic))
+  steering.at_most(walker.body.center.offset_to(target), walker.speed)
 }
 
 // Right of way can't help a walker that has pinned another in a corner. So one that has stalled
@@ -104,7 +136,7 @@ fn tactic(walker: Walker) -> Tactic {
 
 // A standing walker may be the one that's pinned. So while someone right beside it keeps stalling,
 // it tries one direction after another.
-fn shuffle(walker: Walker, neighbors: [Neighbor], walkers: [Walker]) -> Vector {
+fn shuffle(walker: Walker, neighbors: [Neighbor], walkers: [Walker]) -> Vector? {
   for near in neighbors {
     if near.gap > F64(walker.body.radius) { break }
     other = walkers[near.index]
@@ -115,20 +147,20 @@ fn shuffle(walker: Walker, neighbors: [Neighbor], walkers: [Walker]) -> Vector {
     return Vector { x: angle.cos(), y: angle.sin() } * F64(walker.speed)
   }
 
-  Vector.zero()
+  none
 }
 
 // Returns the last point of the route ahead that's in plain sight. If none is, that's the middle of
 // the body's own block, which it can always reach, and from which it can see the next.
-fn waypoint(trip: Trip, body: Body, can_move: fn(Body, Point) -> Bool) -> Point {
-  var block = trip.block
+fn waypoint(map: DistanceMap, body: Body, can_move: fn(Body, Point) -> Bool) -> Point {
+  var block = map.block_at(body.center)
   for _ in 0..sight {
-    next = trip.map.next(block) else break
-    if not is_in_sight(trip.map.middle_of(next), body, can_move) { break }
+    next = map.next(block) else break
+    if not is_in_sight(map.middle_of(next), body, can_move) { break }
     block = next
   }
 
-  trip.map.middle_of(block)
+  map.middle_of(block)
 }
 
 fn is_in_sight(target: Point, body: Body, can_move: fn(Body, Point) -> Bool) -> Bool {

@@ -57,6 +57,8 @@ pub fn Passages.first_in(self, area: Area, is_wanted: fn(PassageId) -> Bool) -> 
   })
 }
 
+pub fn Passages.has_any(self, area: Area) -> Bool { @first_in(area, _ => true) is not none }
+
 pub fn Passages.overlaps(self, passage: PassageId, area: Area) -> Bool {
   @first_in(area, other => other == passage) is not none
 }

@@ -30,6 +30,23 @@ test "a walker with no goal is moved out of a corridor" {
   expect scene.finishes_within(400)
 }
 
+const winding = """
+  ....#...#####....
+  ....#.#.#...#....
+  ......#.#.#.#....
+  ....###...#......
+  """
+
+test "a walker that starts in a winding corridor goes out ahead of one who's admitted" {
+  var scene = scene_on(winding, 500)
+  scene.send(scene.add(3500, 2500, 500), cell(16, 0))
+  scene.step()
+  other = scene.add(7500, 500, 500)
+  if each(true, false) { scene.send(other, cell(0, 0)) }
+  expect scene.finishes_within(750)
+  expect scene.events[0] == (:arrived, 0)
+}
+
 test "a grant is taken back from one who can't get past a walker that's waiting to leave a dead end" {
   var scene = scene_on(".....####\n.....####\n.........\n.....####\n.....####")
   scene.send(scene.add(4500, 2500), cell(8, 2))
