@@ -8,6 +8,7 @@ import ./src/geometry { Area, Body, Point, cell_size }
 import ./src/intents
 import ./src/moves
 import ./src/neighbors { Neighbors }
+import ./src/queues
 import ./src/routes { DistanceMap, span_of }
 import ./src/steering
 import ./src/traffic { Traffic }
@@ -56,7 +57,7 @@ pub type Status =
   // It has no goal. It stands still, unless it has to make way.
   | idle
   | walking
-  // It's near a narrow passage, and waits for its turn.
+  // It waits for its turn at a narrow passage, or is in line behind others who do.
   | waiting
   // It has been let into a narrow passage, and isn't yet clear of it.
   | admitted
@@ -124,8 +125,10 @@ export fn Crowd.halt(edit self, walker: WalkerId) fails Problem {
 // ids. `on_event` must not use this crowd, so note what to do, and do it when the step has
 // returned.
 export fn Crowd.step(edit self, on_event: fn(Event)) {
+  neighbors = Neighbors.find(@walkers.map(walker => walker.body))
   @traffic.direct(edit @walkers)
-  moved = @plan_moves()
+  queues.form(edit @walkers, neighbors)
+  moved = @plan_moves(neighbors)
   for index, edit walker in @walkers {
     walker.move_to(moved[index].center, @traffic.passages)
     if walker.is_at_goal() {
@@ -145,9 +148,8 @@ export fn Crowd.positions(self) -> List<Position> {
 }
 
 // Returns each walker's body as it will be after this step.
-fn Crowd.plan_moves(self) -> List<Body> {
+fn Crowd.plan_moves(self, neighbors: Neighbors) -> List<Body> {
   bodies = @walkers.map(walker => walker.body)
-  neighbors = Neighbors.find(bodies)
   movers = intents.movers(@walkers, neighbors, @floor, @traffic)
   order = intents.by_right_of_way(@walkers)
   proposals = steering.propose(movers, order, neighbors, (index, target) => {
@@ -162,7 +164,7 @@ fn Crowd.plan_moves(self) -> List<Body> {
 fn status_of(walker: Walker) -> Status {
   trip = walker.trip else return :idle
   match trip.turn {
-    :approaching => :walking
+    :approaching => if walker.is_in_line() { :waiting } else { :walking }
     :waiting(_) => :waiting
     :admitted => :admitted
   }

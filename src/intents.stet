@@ -50,11 +50,8 @@ fn precedence(walker: Walker) -> (Int, Int) {
   distance = trip.distance_left() else return (3, 0)
   if tactic(walker) is :give_way { return (4, distance) }
   crossing = trip.crossing else return (1, distance)
-  match trip.turn {
-    :admitted => (0, distance - crossing.exit)
-    :approaching => (1, distance)
-    :waiting(_) => (2, distance - crossing.entry)
-  }
+  if trip.turn is :admitted { return (0, distance - crossing.exit) }
+  if walker.is_in_line() { (2, distance - crossing.entry) } else { (1, distance) }
 }
 
 // Returns whether a body on this trip may make a straight move, other walkers aside.
@@ -68,7 +65,16 @@ fn own_wish(walker: Walker, floor: Floor, traffic: Traffic) -> Vector? {
   if trip.distance_left() is none { return none }
   if traffic.holds_back(trip) { return retreat(walker, trip, traffic) }
 
-  onward = follow(walker, trip.map, floor, traffic)
+  // A walker in line slows to a stop, about its own width short of the one ahead.
+  pace = if trip.place is :behind(gap) {
+    min(gap / F64(walker.body.radius) - 1.5, 1.0)
+  } else {
+    1.0
+  }
+
+  if pace <= 0.0 { return none }
+
+  onward = follow(walker, trip.map, floor, traffic) * pace
   match tactic(walker) {
     :press_on | :give_way => onward
     :sidestep(side) => Vector { x: -onward.y, y: onward.x } * side

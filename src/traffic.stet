@@ -97,7 +97,7 @@ fn demands(walkers: [Walker]) -> Map<PassageId, Demand> {
   }
 
   for _, edit demand in by_passage {
-    demand.requests.sort_by(request => walkers[request.walker].place_in_line())
+    demand.requests.sort_by(request => walkers[request.walker].seniority())
   }
 
   by_passage

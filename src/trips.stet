@@ -10,6 +10,10 @@ import ./routes { DistanceMap }
 // to.
 pub type Turn = approaching | waiting(Int) | admitted
 
+// Those who wait for a turn are in line, and so are those held up behind them. `behind` has the gap
+// to the nearest walker ahead.
+pub type Place = not_in_line | at_front | behind(F64)
+
 // Walkers with the same goal and span share a map, which is freed when the last of their trips
 // ends. `block` is where the walker stands.
 pub data Trip {
@@ -17,7 +21,8 @@ pub data Trip {
   block: Cell,
   crossing: Crossing?,
   turn: Turn = :approaching,
-  // Progress since `turn` last changed.
+  place: Place = :not_in_line,
+  // Progress since `turn` last changed, or the walker was last in line.
   recent: Progress = Progress {},
 }
 
@@ -41,6 +46,7 @@ pub fn Trip.set_turn(edit self, turn: Turn) {
 pub fn Trip.note_step(edit self, center: Point, speed: Int, passages: Passages) {
   block = @map.block_at(center)
   if block != @block { @enter(block, passages) }
+  if @place is not :not_in_line { @recent = Progress {} }
   if @distance_left() is some(distance) { @recent.note(distance, speed) }
 }
 

@@ -35,11 +35,25 @@ pub fn Walker.set_turn(edit self, turn: Turn) {
 // Returns how often in a row the walker has tried to get closer to its goal, and failed.
 pub fn Walker.stalls(self) -> Int {
   trip = @trip else return 0
-  if trip.turn is :waiting(_) { 0 } else { trip.recent.stalls() }
+  trip.recent.stalls()
+}
+
+pub fn Walker.is_in_line(self) -> Bool { @trip is some(trip) and trip.place is not :not_in_line }
+
+// Returns whether the other walker is nearer to the same crossing.
+pub fn Walker.is_behind(self, other: Walker) -> Bool {
+  @trip is some(own)
+    and other.trip is some(theirs)
+    and own.crossing is some(crossing)
+    and theirs.crossing is some(ahead)
+    and crossing.is_same_way(ahead)
+    and own.distance_to_passage() is some(far)
+    and theirs.distance_to_passage() is some(near)
+    and near < far
 }
 
 // Returns when a waiting walker began to wait, and how far it is from the passage.
-pub fn Walker.place_in_line(self) -> (Int, Int) {
+pub fn Walker.seniority(self) -> (Int, Int) {
   if @trip is some(trip)
       and trip.turn is :waiting(since)
       and trip.distance_to_passage() is some(distance) {

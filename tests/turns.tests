@@ -67,6 +67,16 @@ test "two groups alternate, a quota at a time" {
   expect doorway.turns == [3, 3, 3, 3, 2, 2]
 }
 
+test "latecomers line up behind those who wait, and leave the door clear" {
+  var scene = Doorway.new(single_door, 300, 1).scene
+  scene.send(scene.add(9500, 3500, speed: 5), cell(0, 3))
+  for x in [3500, 2500, 1500, 500] { scene.send(scene.add(x, 3500), cell(16, 3)) }
+  _ = scene.finishes_within(100)
+  line = scene.actors[1..]
+  expect line.all(actor => actor.status == :waiting) and line[0].center.x < 6000
+  for at in 1..line.size { expect line[at - 1].center.x - line[at].center.x >= 1000 }
+}
+
 test "a walker with nobody opposite goes through without slowing" {
   var scene = Doorway.new(single_door, 300, 1).scene
   for x in [2500, 1500, 500] {
