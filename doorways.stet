@@ -9,6 +9,7 @@ import ./src/intents
 import ./src/moves
 import ./src/neighbors { Neighbors }
 import ./src/queues
+import ./src/reports { Event }
 import ./src/routes { DistanceMap, span_of }
 import ./src/steering
 import ./src/traffic { Traffic }
@@ -29,6 +30,10 @@ pub data Settings {
   // How many walkers a passage admits in one direction before it passes to those who wait opposite.
   // It's at least 1.
   admissions_per_turn: Int,
+  // A walker is reported as stuck when it has got no closer for this many steps, on top of those
+  // that it needs to walk three cells. Waiting at a passage that others are crossing doesn't count.
+  // It's at least 1.
+  patience: Int,
 }
 
 pub type Problem =
@@ -46,12 +51,6 @@ pub type Problem =
   // The goal is empty, or reaches outside the floor.
   | bad_goal
   | unknown_walker
-
-pub type EventKind =
-  // The walker has reached its goal, and now has none.
-  | arrived
-
-pub data Event { kind: EventKind, walker: WalkerId, center: Point }
 
 pub type Status =
   // It has no goal. It stands still, unless it has to make way.
@@ -80,7 +79,7 @@ export fn Crowd.new(width: Int, height: Int, cells: [u8], settings: Settings) ->
   if not (1 <= width <= max_side and 1 <= height <= max_side) { fail :bad_floor }
   if cells.size != width * height { fail :bad_floor }
   if not 1 <= settings.max_radius <= radius_limit { fail :bad_settings }
-  if settings.admissions_per_turn < 1 { fail :bad_settings }
+  if settings.admissions_per_turn < 1 or settings.patience < 1 { fail :bad_settings }
 
   floor = Floor.new(width, height, cells)
   traffic = Traffic.new(floor, settings.max_radius, settings.admissions_per_turn)
@@ -129,13 +128,10 @@ export fn Crowd.step(edit self, on_event: fn(Event)) {
   @traffic.direct(edit @walkers)
   queues.form(edit @walkers, neighbors)
   moved = @plan_moves(neighbors)
-  for index, edit walker in @walkers {
-    walker.move_to(moved[index].center, @traffic.passages)
-    if walker.is_at_goal() {
-      walker.trip = none
-      on_event(Event { kind: :arrived, walker: walker.id, center: walker.body.center })
-    }
-  }
+  for index, edit walker in @walkers { walker.move_to(moved[index].center, @traffic.passages) }
+
+  reports.count_blocked_steps(edit @walkers, neighbors)
+  for event in reports.collect(edit @walkers, @settings.patience) { on_event(event) }
 }
 
 // Returns where every walker is, in the order of their ids.

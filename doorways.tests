@@ -1,8 +1,9 @@
 import random
 import ./src/drawing { Drawing }
 import ./src/geometry { Cell }
+import ./src/reports { EventKind }
 
-const settings = Settings { max_radius: 1000, admissions_per_turn: 5 }
+const settings = Settings { max_radius: 1000, admissions_per_turn: 5, patience: 100 }
 
 const bend = """
   ..#..
@@ -78,6 +79,7 @@ test "a bad floor or bad settings are refused" {
     max_radius: each(0, 4001),
   }) fails :bad_settings
 
+  expect Crowd.new(1, 1, [0], Settings { ..settings, patience: 0 }) fails :bad_settings
   expect Crowd.new(1, 1, [0], Settings { ..settings, admissions_per_turn: 0 }) fails :bad_settings
 }
 

@@ -24,6 +24,9 @@ pub data Trip {
   place: Place = :not_in_line,
   // Progress since `turn` last changed, or the walker was last in line.
   recent: Progress = Progress {},
+  overall: Progress = Progress {},
+  // The steps in a row for which the walker has been stalled, with no line's moving to excuse it.
+  blocked_steps: Int = 0,
 }
 
 pub fn Trip.new(take map: Frozen<DistanceMap>, center: Point, passages: Passages) -> Trip {
@@ -47,7 +50,9 @@ pub fn Trip.note_step(edit self, center: Point, speed: Int, passages: Passages) 
   block = @map.block_at(center)
   if block != @block { @enter(block, passages) }
   if @place is not :not_in_line { @recent = Progress {} }
-  if @distance_left() is some(distance) { @recent.note(distance, speed) }
+  distance = @distance_left() else return
+  @recent.note(distance, speed)
+  @overall.note(distance, speed)
 }
 
 // The walker loses its turn when its next crossing is a different one.

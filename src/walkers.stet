@@ -17,8 +17,6 @@ pub data Walker {
   setbacks: Int = 0,
 }
 
-pub fn Walker.is_at_goal(self) -> Bool { @trip is some(trip) and trip.distance_left() == some(0) }
-
 pub fn Walker.move_to(edit self, target: Point, passages: Passages) {
   @velocity = @body.center.offset_to(target)
   @body.center = target

@@ -3,7 +3,7 @@ import ../doorways { Settings }
 import ../src/drawing { Drawing }
 import ./scene { Scene, cell }
 
-const settings = Settings { max_radius: 300, admissions_per_turn: 5 }
+const settings = Settings { max_radius: 300, admissions_per_turn: 5, patience: 200 }
 
 fn open_floor(width: Size, height: Size) -> Scene {
   Scene.new(Drawing { width, height, cells: List.filled(width * height, u8(0)) }, settings)

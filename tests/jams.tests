@@ -5,7 +5,7 @@ import ../src/geometry { Area }
 import ./scene { Scene, cell }
 
 fn scene_on(text: Str, max_radius: Int = 300) -> Scene {
-  Scene.new(Drawing.of(text), Settings { max_radius, admissions_per_turn: 3 })
+  Scene.new(Drawing.of(text), Settings { max_radius, admissions_per_turn: 3, patience: 200 })
 }
 
 const corridor = """
@@ -79,7 +79,12 @@ fn six_rooms(edit rng: random.Rng) -> Drawing {
 test "everyone crosses a house of small rooms, wherever its doors are" {
   set_time_limit(120s)
   var rng = random.new(each(0..12))
-  settings = Settings { max_radius: rng.between(300, 500), admissions_per_turn: rng.between(1, 8) }
+  settings = Settings {
+    max_radius: rng.between(300, 500),
+    admissions_per_turn: rng.between(1, 8),
+    patience: 200,
+  }
+
   var scene = Scene.new(six_rooms(edit rng), settings)
   for _ in 0..30 {
     (x, y) = (rng.below(17_000), rng.below(11_000))

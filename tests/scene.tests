@@ -1,8 +1,9 @@
 // Runs a crowd as a game would, and checks the rules after every step, from its positions alone.
 
-import ../doorways { Crowd, EventKind, Settings, Status }
+import ../doorways { Crowd, Settings, Status }
 import ../src/drawing { Drawing }
 import ../src/geometry { Area, Point }
+import ../src/reports { EventKind }
 
 pub data Actor {
   center: Point,
@@ -19,6 +20,7 @@ pub data Scene {
   actors: List<Actor> = [],
   events: List<(EventKind, Int)> = [],
   steps: Int = 0,
+  expects_no_route: Bool = false,
 }
 
 pub fn Scene.new(take drawing: Drawing, settings: Settings) -> Scene {
@@ -77,8 +79,10 @@ pub fn Scene.step(edit self) {
     goal = @actors[id].goal else panic("walker {id} has no goal, but was reported as {kind}")
     if kind is :arrived {
       expect overlaps(@actors[id].center, @actors[id].radius, goal)
-      @actors[id].goal = none
     }
+
+    if kind is :no_route { expect @expects_no_route }
+    if kind is not :stuck { @actors[id].goal = none }
   }
 
   @events.extend(events)

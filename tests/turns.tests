@@ -15,7 +15,7 @@ fn Doorway.new(door: Area, max_radius: Int, quota: Int) -> Doorway {
     u8(Int(8 <= column < 8 + door.width and not door.row <= row < door.row + door.height))
   })
 
-  settings = Settings { max_radius, admissions_per_turn: quota }
+  settings = Settings { max_radius, admissions_per_turn: quota, patience: 200 }
   Doorway { scene: Scene.new(Drawing { width, height: 7, cells }, settings), door, quota }
 }
 

@@ -6,7 +6,7 @@
 #include <stdlib.h>
 
 static doorways_CrowdOrProblem new_crowd(int width, int height, const uint8_t *cells, size_t size) {
-  doorways_Settings settings = {.max_radius = 500, .admissions_per_turn = 5};
+  doorways_Settings settings = {.max_radius = 500, .admissions_per_turn = 5, .patience = 50};
   return doorways_Crowd_new(width, height, (doorways_Bytes){cells, size}, &settings);
 }
 
@@ -57,6 +57,31 @@ static void an_arrival_is_called_back_once(void) {
   doorways_drop_Crowd(&made.ok);
 }
 
+static void a_walker_that_is_stuck_is_called_back(void) {
+  const uint8_t cells[] = {0, 0, 0, 1, 0};
+  doorways_CrowdOrProblem made = new_crowd(5, 1, cells, sizeof cells);
+  assert(made.kind == doorways_CrowdOrProblem_ok);
+  int64_t walker = add(&made.ok, 500, 500);
+  send(&made.ok, walker, 4, 0);
+  Events events = run(&made.ok, 10);
+  assert(events.count == 1 && events.last.kind == doorways_EventKind_no_route);
+
+  // These three fill the dead end, until the game removes two.
+  int64_t blocker = add(&made.ok, 2100, 500);
+  add(&made.ok, 2700, 500);
+  add(&made.ok, 1500, 500);
+  send(&made.ok, walker, 2, 0);
+  events = run(&made.ok, 500);
+  assert(events.count == 1 && events.last.kind == doorways_EventKind_stuck);
+  assert(events.last.walker == walker);
+
+  assert(doorways_Crowd_remove(&made.ok, blocker).kind == doorways_NothingOrProblem_ok);
+  assert(doorways_Crowd_remove(&made.ok, blocker + 2).kind == doorways_NothingOrProblem_ok);
+  events = run(&made.ok, 500);
+  assert(events.count == 1 && events.last.kind == doorways_EventKind_arrived);
+  doorways_drop_Crowd(&made.ok);
+}
+
 static void bad_arguments_fail_without_stopping_the_game(void) {
   const uint8_t cells[] = {0, 255};
   doorways_CrowdOrProblem made = new_crowd(2, 2, cells, sizeof cells);
@@ -78,6 +103,7 @@ static void bad_arguments_fail_without_stopping_the_game(void) {
 
 int main(void) {
   an_arrival_is_called_back_once();
+  a_walker_that_is_stuck_is_called_back();
   bad_arguments_fail_without_stopping_the_game();
   puts("passed");
 }

@@ -1,0 +1,64 @@
+// Decides what to tell the game after a step.
+
+import ./geometry { Point }
+import ./neighbors { Neighbors }
+import ./passages { PassageId }
+import ./walkers { Walker, WalkerId }
+
+pub type EventKind =
+  // The walker has reached its goal, and now has none.
+  | arrived
+  // Other walkers have kept it from getting any closer for too long. It keeps trying, and isn't
+  // reported again until it has got closer, or its line has moved.
+  | stuck
+  // There's no way to the goal that's wide enough for the walker. It now has no goal.
+  | no_route
+
+pub data Event { kind: EventKind, walker: WalkerId, center: Point }
+
+// Counts this step against each walker that's stalled, unless it's only waiting on a busy passage.
+pub fn count_blocked_steps(edit walkers: [Walker], neighbors: Neighbors) {
+  flowing = Set.of(walkers.filter_map(passage_being_crossed))
+  for index in 0..walkers.size {
+    is_excused = waits_on(walkers, index, neighbors) is some(passage) and flowing.has(passage)
+    edit trip = walkers[index].trip else continue
+    trip.blocked_steps = if is_excused or trip.overall.stalls() == 0 {
+      0
+    } else {
+      trip.blocked_steps + 1
+    }
+  }
+}
+
+// Only new ground counts. Walkers who take turns walking up to the same blockage aren't a flow.
+fn passage_being_crossed(walker: Walker) -> PassageId? {
+  trip = try walker.trip
+  if trip.turn is :admitted and trip.overall.stalls() == 0 { trip.crossing?.passage } else { none }
+}
+
+fn waits_on(walkers: [Walker], index: Size, neighbors: Neighbors) -> PassageId? {
+  walker = walkers[index]
+  trip = try walker.trip
+  is_waiting = trip.turn is not :approaching
+    or neighbors.of(index).any(near => walker.is_behind(walkers[near.index]))
+
+  if is_waiting { trip.crossing?.passage } else { none }
+}
+
+// Ends the trips that are over, and returns this step's events, in the order of the walkers.
+pub fn collect(edit walkers: [Walker], patience: Int) -> List<Event> {
+  var events = List<Event>()
+  for edit walker in walkers {
+    kind = news_of(walker, patience) else continue
+    if kind is not :stuck { walker.trip = none }
+    events.push(Event { kind, walker: walker.id, center: walker.body.center })
+  }
+
+  events
+}
+
+fn news_of(walker: Walker, patience: Int) -> EventKind? {
+  trip = try walker.trip
+  distance = trip.distance_left() else return :no_route
+  if distance == 0 { :arrived } else if trip.blocked_steps == patience { :stuck } else { none }
+}

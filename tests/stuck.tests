@@ -1,0 +1,55 @@
+import ../doorways { Settings }
+import ../src/drawing { Drawing }
+import ./scene { Scene, cell }
+
+fn scene_on(text: Str, patience: Int) -> Scene {
+  Scene.new(Drawing.of(text), Settings { max_radius: 600, admissions_per_turn: 1, patience })
+}
+
+const door = """
+  .......#.......
+  .......#.......
+  ...............
+  .......#.......
+  .......#.......
+  """
+
+test "a walker that's too wide for the only door is told at once, and doesn't set off" {
+  var scene = scene_on(door, 50)
+  scene.expects_no_route = true
+  scene.send(scene.add(2500, 2500, 501), cell(14, 2))
+  for _ in 0..200 { scene.step() }
+  expect scene.events == [(:no_route, 0)]
+  expect scene.actors[0].center.x == 2500 and scene.actors[0].status == :idle
+}
+
+test "a walker that can't move is reported once, after three cells' time and its patience" {
+  var scene = scene_on("..", 50)
+  scene.send(scene.add(500, 500, 500, 100), cell(1, 0))
+  _ = scene.add(1500, 500, 500)
+  _ = scene.finishes_within(79)
+  expect scene.events == []
+  scene.step()
+  expect scene.events == [(:stuck, 0)]
+  _ = scene.finishes_within(500)
+  expect scene.events == [(:stuck, 0)]
+}
+
+test "a slow walker isn't stuck, and nor are those who wait for it at a door" {
+  var scene = scene_on(door, 30)
+  scene.send(scene.add(8500, 2500, speed: 5), cell(4, 4))
+  for x in [3500, 2500, 1500, 500] { scene.send(scene.add(x, 1500), cell(14, 2)) }
+  expect scene.finishes_within(1500)
+  expect scene.events.all(event => event.0 == :arrived)
+}
+
+test "everyone is reported when the passage that they wait for never clears" {
+  var scene = scene_on(".....##\n.....##\n.......\n.....##\n.....##", 100)
+  _ = scene.add(6500, 2500, 500, 1)
+  _ = scene.add(5500, 2500, 500, 1)
+  scene.send(scene.add(2500, 2500), cell(6, 2))
+  scene.send(scene.add(1500, 2500), cell(6, 2))
+  scene.send(scene.add(500, 2500), cell(5, 2))
+  _ = scene.finishes_within(400)
+  expect [2, 3, 4].all(id => scene.events.has((:stuck, id)))
+}
