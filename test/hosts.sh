@@ -11,3 +11,7 @@ compile() {
 
 compile tests
 dist/tests
+
+compile town
+dist/town > dist/town.txt
+tail -n 1 dist/town.txt | grep '^300 of 300 arrived, with 0 reported stuck'
