@@ -159,17 +159,21 @@ fn shuffle(walker: Walker, neighbors: [Neighbor], walkers: [Walker]) -> Vector? 
 // Returns the last point of the route ahead that's in plain sight. If none is, that's the middle of
 // the body's own block, which it can always reach, and from which it can see the next.
 fn waypoint(map: DistanceMap, body: Body, can_move: fn(Body, Point) -> Bool) -> Point {
-  var block = map.block_at(body.center)
-  for _ in 0..sight {
-    next = map.next(block) else break
-    if not is_in_sight(map.middle_of(next), body, can_move) { break }
-    block = next
+  var route = [map.block_at(body.center); sight + 1], last = 0
+  while last < sight and map.next(route[last]) is some(next) {
+    last += 1
+    route[last] = next
   }
 
-  map.middle_of(block)
+  map.middle_of(
+    route[1..=last].last_where(block => is_in_sight(map.middle_of(block), body, can_move))
+      else route[0]
+  )
 }
 
 fn is_in_sight(target: Point, body: Body, can_move: fn(Body, Point) -> Bool) -> Bool {
+  if can_move(body, target) { return true }
+
   offset = body.center.offset_to(target)
   pieces = 1 + ((offset.length() / sight_piece).to_int() else panic("the target is near"))
   var reached = body.center
