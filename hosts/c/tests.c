@@ -4,6 +4,7 @@
 #include <assert.h>
 #include <stdio.h>
 #include <stdlib.h>
+#include <string.h>
 
 static doorways_CrowdOrProblem new_crowd(int width, int height, const uint8_t *cells, size_t size) {
   doorways_Settings settings = {.max_radius = 500, .admissions_per_turn = 5, .patience = 50};
@@ -101,9 +102,32 @@ static void bad_arguments_fail_without_stopping_the_game(void) {
   doorways_drop_Crowd(&made.ok);
 }
 
+// The route winds along every other row, which makes it 8 million cells long.
+static void the_largest_floor_holds_a_winding_route(void) {
+  enum { SIDE = doorways_max_side };
+  uint8_t *cells = calloc(SIDE, SIDE);
+  assert(cells);
+  for (int row = 1; row < SIDE; row += 2) {
+    memset(cells + row * SIDE, 1, SIDE);
+    cells[row * SIDE + (row % 4 == 1 ? SIDE - 1 : 0)] = 0;
+  }
+
+  doorways_CrowdOrProblem made = new_crowd(SIDE, SIDE, cells, SIDE * SIDE);
+  assert(made.kind == doorways_CrowdOrProblem_ok);
+  free(cells);
+  send(&made.ok, add(&made.ok, 500, 500), 0, SIDE - 1);
+  assert(run(&made.ok, 100).count == 0);
+
+  doorways_PositionList positions = doorways_Crowd_positions(&made.ok);
+  assert(positions.data[0].center.x == 10500 && positions.data[0].center.y == 500);
+  doorways_drop_PositionList(&positions);
+  doorways_drop_Crowd(&made.ok);
+}
+
 int main(void) {
   an_arrival_is_called_back_once();
   a_walker_that_is_stuck_is_called_back();
   bad_arguments_fail_without_stopping_the_game();
+  the_largest_floor_holds_a_winding_route();
   puts("passed");
 }

@@ -1,0 +1,78 @@
+// Plays games at random. The scene checks the rules after every step.
+
+import random
+import ../doorways { Settings }
+import ../src/drawing { Drawing }
+import ./scene { Scene, cell }
+
+test "the rules hold for any floor, any walkers and any orders" (seed: u32) {
+  var rng = random.new(seed)
+  max_radius = try rng.choice([1, 200, 300, 500, 501, 1200])
+  settings = Settings {
+    max_radius,
+    admissions_per_turn: rng.between(1, 3),
+    patience: rng.between(1, 9),
+  }
+
+  var scene = Scene.new(Drawing.scattered(edit rng, 7, 6, 0.3 * rng.float()), settings)
+  scene.expects_no_route = true
+  for _ in 0..16 {
+    radius = try rng.choice([1, max_radius, rng.between(1, max_radius)])
+    speed = try rng.choice([radius, rng.between(1, radius)])
+    (x, y) = (rng.below(14) * 500 + rng.below(4), rng.below(12) * 500 + rng.below(4))
+    _ = scene.add(x, y, radius, speed) catch :in_wall | :occupied { continue }
+  }
+
+  if scene.actors.is_empty() { return }
+  for _ in 0..40 {
+    id = rng.below(scene.actors.size)
+    if rng.chance(0.1) {
+      scene.crowd.halt(id)
+      scene.actors[id].goal = none
+    } else if rng.chance(0.6) {
+      scene.send(id, cell(rng.below(7), rng.below(6)))
+    }
+
+    scene.step()
+    for actor in scene.actors { expect (actor.status == :idle) == (actor.goal is none) }
+  }
+}
+
+const crossroads = """
+  #####.....#####
+  #####.....#####
+  #####.....#####
+  .....##.##.....
+  .....##.##.....
+  ...............
+  .....#####.....
+  .....#####.....
+  """
+
+test "commuters who keep coming from three sides all keep getting through" {
+  set_time_limit(120s)
+  settings = Settings { max_radius: 300, admissions_per_turn: 2, patience: 300 }
+  var scene = Scene.new(Drawing.of(crossroads), settings)
+  homes = [cell(0, 5), cell(14, 5), cell(7, 0)]
+  var trips = List<Int>()
+  for home in homes {
+    for offset in [0, 1, 2] {
+      (column, row) = if home.row == 0 { (6 + offset, 0) } else { (home.column, 4 + offset) }
+      _ = scene.add(column * 1000 + 500, row * 1000 + 500, speed: 150)
+      trips.push(0)
+    }
+  }
+
+  for _ in 0..3000 {
+    for id in 0..trips.size {
+      if scene.actors[id].goal is not none { continue }
+      trips[id] += 1
+      scene.send(id, homes[(id / 3 + trips[id] * (1 + id % 2)) % 3])
+    }
+
+    scene.step()
+  }
+
+  expect trips.all(count => count >= 5)
+  expect scene.events.all(event => event.0 == :arrived)
+}
