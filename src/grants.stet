@@ -13,6 +13,25 @@ pub data Request { walker: Size, direction: Direction }
 pub fn Grant.admit(edit self, requests: [Request], is_in_use: Bool, quota: Int) -> List<Request> {
   require quota >= 1
 
+  // Everyone admitted asked for the grant's direction, which stays while the passage is in use.
+  claim every request in result { requests.has(request) and request.direction == @direction }
+  claim if is_in_use { @direction == old @direction }
+
+  // Each admission is counted, and none is past the quota if anyone waits opposite.
+  claim @admitted == result.size + if @direction == old @direction { old @admitted } else { 0 }
+  claim if @is_opposed(requests) and result.size > 0 { @admitted <= quota }
+
+  // A grant that's used up passes to the longest wait opposite, as soon as the passage is clear.
+  claim if old @admitted >= quota and not is_in_use {
+    if requests.first_where(request => request.direction != old @direction) is some(rival) {
+      @direction == rival.direction
+    }
+  }
+
+  // Nobody is kept out of a passage that's standing empty, or that nobody wants the other way.
+  claim if not is_in_use and requests.size > 0 { result.size > 0 }
+  claim if not @is_opposed(requests) { result.size == requests.size }
+
   is_over = @admitted >= quota or not requests.any(request => request.direction == @direction)
   if is_over and not is_in_use and @first_opposite(requests) is some(rival) {
     self = Grant { direction: rival.direction }
@@ -22,6 +41,10 @@ pub fn Grant.admit(edit self, requests: [Request], is_in_use: Bool, quota: Int) 
   if @first_opposite(requests) is not none { admitted.truncate(max(quota - @admitted, 0)) }
   @admitted += admitted.size
   admitted
+}
+
+spec fn Grant.is_opposed(self, requests: [Request]) -> Bool {
+  any request in requests { request.direction != @direction }
 }
 
 pub fn Grant.first_opposite(self, requests: [Request]) -> Request? {
