@@ -14,7 +14,7 @@ import ./src/routes { DistanceMap, span_of }
 import ./src/steering
 import ./src/traffic { Traffic }
 import ./src/trips { Trip }
-import ./src/walkers { Walker, WalkerId }
+import ./src/walkers { Walker, WalkerId, are_in_order }
 
 // The most cells along a floor's side. It keeps the longest route within a distance map's 32 bits.
 export const max_side = 4096
@@ -71,6 +71,10 @@ pub type Crowd {
   walkers: List<Walker> = [],
   next_id: WalkerId = 0,
 }
+  claim are_in_order(@walkers) and every walker in @walkers { walker.id < @next_id }
+  claim every walker in @walkers {
+    @floor.is_clear(walker.body.center, walker.body.center, walker.body.radius)
+  }
 
 // Makes an empty crowd. `cells` has a byte for each cell, row by row, which is 0 for open floor and
 // anything else for a wall. It's copied.
@@ -124,6 +128,27 @@ export fn Crowd.halt(edit self, walker: WalkerId) fails Problem {
 // ids. `on_event` must not use this crowd, so note what to do, and do it when the step has
 // returned.
 export fn Crowd.step(edit self, on_event: fn(Event)) {
+  claim Crowd.advance.calls.size == 1
+  claim every Crowd.advance(_) returned events { notify.calls.size == events.size }
+  claim before notify(event, _) {
+    last Crowd.advance(_) returned events and events.get(notify.calls.size) == some(event)
+  }
+
+  for event in @advance() { notify(event, on_event) }
+}
+
+// Every callback goes through here, so that a claim can speak of them.
+fn notify(event: Event, on_event: fn(Event)) { on_event(event) }
+
+fn Crowd.advance(edit self) -> List<Event> {
+  claim reports.are_faithful(result, old @walkers, @walkers)
+  claim identical(@floor, old @floor)
+  claim every index, walker in old @walkers {
+    @walkers[index].id == walker.id
+      and @walkers[index].body.radius == walker.body.radius
+      and @floor.is_clear(walker.body.center, @walkers[index].body.center, walker.body.radius)
+  }
+
   neighbors = Neighbors.find(@walkers.map(walker => walker.body))
   @traffic.direct(edit @walkers)
   queues.form(edit @walkers, neighbors)
@@ -131,7 +156,7 @@ export fn Crowd.step(edit self, on_event: fn(Event)) {
   for index, edit walker in @walkers { walker.move_to(moved[index].center, @traffic.passages) }
 
   reports.count_blocked_steps(edit @walkers, neighbors)
-  for event in reports.collect(edit @walkers, @settings.patience) { on_event(event) }
+  reports.collect(edit @walkers, @settings.patience)
 }
 
 // Returns where every walker is, in the order of their ids.
@@ -145,6 +170,8 @@ export fn Crowd.positions(self) -> List<Position> {
 
 // Returns each walker's body as it will be after this step.
 fn Crowd.plan_moves(self, neighbors: Neighbors) -> List<Body> {
+  claim moves.are_safe_moves(@floor, @walkers.map(walker => walker.body), result)
+
   bodies = @walkers.map(walker => walker.body)
   movers = intents.movers(@walkers, neighbors, @floor, @traffic)
   order = intents.by_right_of_way(@walkers)

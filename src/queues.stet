@@ -2,10 +2,12 @@
 // shove the waiting into the doorway, and leave no room for those coming out.
 
 import ./neighbors { Neighbors }
-import ./walkers { Walker }
+import ./walkers { Walker, are_undisturbed }
 
 // Gives each walker its place in line, for one step.
 pub fn form(edit walkers: [Walker], neighbors: Neighbors) {
+  claim are_undisturbed(old walkers, walkers)
+
   var bound = List<(Int, Size)>()
   for index, edit walker in walkers {
     edit trip = walker.trip else continue

@@ -3,7 +3,7 @@
 import ./geometry { Point }
 import ./neighbors { Neighbors }
 import ./passages { PassageId }
-import ./walkers { Walker, WalkerId }
+import ./walkers { Walker, WalkerId, are_in_order, are_undisturbed }
 
 pub type EventKind =
   // The walker has reached its goal, and now has none.
@@ -18,6 +18,8 @@ pub data Event { kind: EventKind, walker: WalkerId, center: Point }
 
 // Counts this step against each walker that's stalled, unless it's only waiting on a busy passage.
 pub fn count_blocked_steps(edit walkers: [Walker], neighbors: Neighbors) {
+  claim are_undisturbed(old walkers, walkers)
+
   flowing = Set.of(walkers.filter_map(passage_being_crossed))
   for index in 0..walkers.size {
     is_excused = waits_on(walkers, index, neighbors) is some(passage) and flowing.has(passage)
@@ -45,10 +47,52 @@ fn waits_on(walkers: [Walker], index: Size, neighbors: Neighbors) -> PassageId? 
   if is_waiting { trip.crossing?.passage } else { none }
 }
 
+// Says that the events tell of each trip's end exactly once, and of nobody who had no goal.
+pub spec fn are_faithful(events: [Event], before: [Walker], after: [Walker]) -> Bool {
+  after.size == before.size
+    and every later in 0..events.size {
+      every earlier in 0..later { events[earlier].walker < events[later].walker }
+    }
+    and every event in events {
+      any index in 0..before.size {
+        before[index].id == event.walker
+          and before[index].trip is not none
+          and after[index].body.center == event.center
+          and (after[index].trip is none) == (event.kind is not :stuck)
+      }
+    }
+    and every index, walker in before {
+      if walker.trip is none {
+        after[index].trip is none
+      } else if after[index].trip is none {
+        any event in events { event.walker == walker.id }
+      } else {
+        true
+      }
+    }
+}
+
+spec fn has_arrived(walker: Walker) -> Bool {
+  walker.trip is some(trip) and trip.distance_left() == some(0)
+}
+
 // Ends the trips that are over, and returns this step's events, in the order of the walkers.
 pub fn collect(edit walkers: [Walker], patience: Int) -> List<Event> {
+  proved require are_in_order(walkers)
+  claim are_faithful(result, old walkers, walkers)
+  claim every index, walker in old walkers {
+    walkers[index].id == walker.id and walkers[index].body == walker.body
+  }
+
+  claim every walker in old walkers {
+    has_arrived(walker)
+      == any event in result { event.walker == walker.id and event.kind is :arrived }
+  }
+
   var events = List<Event>()
-  for edit walker in walkers {
+  for at, edit walker in walkers {
+    invariant are_faithful(events, (old walkers)[..at], walkers[..at])
+
     kind = news_of(walker, patience) else continue
     if kind is not :stuck { walker.trip = none }
     events.push(Event { kind, walker: walker.id, center: walker.body.center })
@@ -58,6 +102,9 @@ pub fn collect(edit walkers: [Walker], patience: Int) -> List<Event> {
 }
 
 fn news_of(walker: Walker, patience: Int) -> EventKind? {
+  claim (result == some(:arrived)) == has_arrived(walker)
+  claim if walker.trip is none { result is none }
+
   trip = try walker.trip
   distance = trip.distance_left() else return :no_route
   if distance == 0 { :arrived } else if trip.blocked_steps == patience { :stuck } else { none }

@@ -5,7 +5,7 @@ import ./geometry { Body, Point, cell_size }
 import ./grants { Grant, Request }
 import ./passages { PassageId, Passages }
 import ./trips { Trip }
-import ./walkers { Walker }
+import ./walkers { Walker, are_undisturbed }
 
 // Only a passage that's in use or asked for has a grant. Walkers wait `standoff` short of a
 // passage, which leaves room for those coming out.
@@ -35,6 +35,8 @@ pub fn Traffic.new(floor: Floor, max_radius: Int, quota: Int) -> Traffic {
 
 // Admits whoever's turn it is, for one step.
 pub fn Traffic.direct(edit self, edit walkers: [Walker]) {
+  claim are_undisturbed(old walkers, walkers)
+
   @now += 1
   for edit walker in walkers {
     if edit walker.trip is some(trip) and @should_ask(trip) { trip.set_turn(:waiting(@now)) }
@@ -49,6 +51,8 @@ pub fn Traffic.direct(edit self, edit walkers: [Walker]) {
 }
 
 fn Traffic.serve(self, passage: PassageId, demand: Demand, edit walkers: [Walker]) -> Grant {
+  claim are_undisturbed(old walkers, walkers)
+
   var grant = @grants.get(passage) else Grant { direction: demand.requests[0].direction }
   var is_in_use = not demand.holders.is_empty()
 

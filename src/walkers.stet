@@ -17,7 +17,25 @@ pub data Walker {
   setbacks: Int = 0,
 }
 
+// Says that nobody has moved, and that nobody has gained or lost a goal.
+pub spec fn are_undisturbed(before: [Walker], after: [Walker]) -> Bool {
+  after.size == before.size and every index, walker in before {
+    after[index].id == walker.id
+      and after[index].body == walker.body
+      and (after[index].trip is none) == (walker.trip is none)
+  }
+}
+
+pub spec fn are_in_order(walkers: [Walker]) -> Bool {
+  every later in 0..walkers.size {
+    every earlier in 0..later { walkers[earlier].id < walkers[later].id }
+  }
+}
+
 pub fn Walker.move_to(edit self, target: Point, passages: Passages) {
+  claim @id == old @id and (@trip is none) == (old @trip is none)
+  claim @body.center == target and @body.radius == old @body.radius
+
   @velocity = @body.center.offset_to(target)
   @body.center = target
   stalls = @stalls()
