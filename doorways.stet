@@ -75,6 +75,11 @@ pub type Crowd {
   claim every walker in @walkers {
     @floor.is_clear(walker.body.center, walker.body.center, walker.body.radius)
   }
+  claim every walker in @walkers {
+    if walker.trip is some(trip) {
+      trip.map.fits(@floor) and 2 * walker.body.radius <= trip.map.span * cell_size
+    }
+  }
 
 // Makes an empty crowd. `cells` has a byte for each cell, row by row, which is 0 for open floor and
 // anything else for a wall. It's copied.
@@ -200,6 +205,8 @@ fn Crowd.index_of(self, id: WalkerId) -> Size fails Problem {
 }
 
 fn Crowd.map_for(self, goal: Area, span: Int) -> Frozen<DistanceMap> {
+  claim result.fits(@floor) and result.goal == goal and result.span == span
+
   for walker in @walkers {
     if walker.trip is some(trip) and trip.map.goal == goal and trip.map.span == span {
       return trip.map

@@ -11,6 +11,10 @@ pub fn Grid.new(width: Size, height: Size, take values: List<T>) -> Grid<T> {
 }
 
 pub fn Grid.filled(width: Size, height: Size, value: T) -> Grid<T> {
+  claim every cell: Cell {
+    if result.get(cell) is some(found) { identical(found, value) }
+  }
+
   Grid { width, height, values: List.filled(width * height, value) }
 }
 
@@ -32,6 +36,9 @@ pub fn Grid.get(self, cell: Cell) -> T? {
 
 pub fn Grid.set(edit self, cell: Cell, value: T) {
   require @has(cell)
+  claim every other: Cell {
+    identical(@get(other), if other == cell { some(value) } else { (old self).get(other) })
+  }
 
   @values[cell.row * @width + cell.column] = value
 }

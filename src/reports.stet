@@ -84,6 +84,10 @@ pub fn collect(edit walkers: [Walker], patience: Int) -> List<Event> {
     walkers[index].id == walker.id and walkers[index].body == walker.body
   }
 
+  claim every index, walker in walkers {
+    walker.trip is none or identical(walker, (old walkers)[index])
+  }
+
   claim every walker in old walkers {
     has_arrived(walker)
       == any event in result { event.walker == walker.id and event.kind is :arrived }

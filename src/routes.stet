@@ -27,7 +27,11 @@ const moves: [Move; 8] = [
 ]
 
 // Returns the width of a body in cells, rounded up.
-pub fn span_of(radius: Int) -> Int { (2 * radius).ceil_div(cell_size) }
+pub fn span_of(radius: Int) -> Int {
+  claim (result - 1) * cell_size < 2 * radius <= result * cell_size
+
+  (2 * radius).ceil_div(cell_size)
+}
 
 pub type DistanceMap { pub readonly goal: Area, pub readonly span: Int, costs: Grid<u32> }
 
@@ -35,12 +39,29 @@ data Visit { block: Cell, cost: Int }
 
 fn is_cheaper(a: Visit, b: Visit) -> Bool { a.cost < b.cost }
 
+// Says that every block that has a route is free of walls.
+pub spec fn DistanceMap.fits(self, floor: Floor) -> Bool { reaches_only_open(@costs, floor, @span) }
+
+spec fn reaches_only_open(costs: Grid<u32>, floor: Floor, span: Int) -> Bool {
+  every block: Cell {
+    if costs.get(block) is some(cost) and cost != unreachable {
+      floor.has_no_wall(block.column, block.row, span, span)
+    }
+  }
+}
+
 // Runs Dijkstra's algorithm outward from the open blocks that overlap the goal.
 pub fn DistanceMap.new(floor: Floor, goal: Area, span: Int) -> DistanceMap {
-  open = Grid.filled_by(floor.width(), floor.height(), block => floor.is_open(block.block(span)))
+  claim result.fits(floor) and result.span == span and result.goal == goal
+
+  open = open_blocks(floor, span)
   var costs = Grid.filled(floor.width(), floor.height(), unreachable), frontier = Heap<Visit>()
   for row in goal.row - span + 1..goal.row + goal.height {
+    invariant reaches_only_open(costs, floor, span)
+
     for column in goal.column - span + 1..goal.column + goal.width {
+      invariant reaches_only_open(costs, floor, span)
+
       block = Cell { column, row }
       if open.get(block) != some(true) { continue }
       costs.set(block, 0)
@@ -49,9 +70,13 @@ pub fn DistanceMap.new(floor: Floor, goal: Area, span: Int) -> DistanceMap {
   }
 
   while frontier.pop(is_cheaper) is some(visit) {
+    invariant reaches_only_open(costs, floor, span)
+
     // A shorter way was found since.
     if costs.get(visit.block) != some(u32(visit.cost)) { continue }
     for move in moves {
+      invariant reaches_only_open(costs, floor, span)
+
       block = visit.block.shifted(move.columns, move.rows)
       cost = visit.cost + move.cost
       known = costs.get(block) else continue
@@ -65,6 +90,22 @@ pub fn DistanceMap.new(floor: Floor, goal: Area, span: Int) -> DistanceMap {
   }
 
   DistanceMap { goal, span, costs }
+}
+
+fn open_blocks(floor: Floor, span: Int) -> Grid<Bool> {
+  claim every block: Cell {
+    if result.get(block) == some(true) { floor.has_no_wall(block.column, block.row, span, span) }
+  }
+
+  var open = Grid.filled(floor.width(), floor.height(), false)
+  for row in 0..floor.height() {
+    for column in 0..floor.width() {
+      block = Cell { column, row }
+      open.set(block, floor.is_open(block.block(span)))
+    }
+  }
+
+  open
 }
 
 // A diagonal move sweeps the two blocks beside it too, so it never cuts a corner.
@@ -104,9 +145,15 @@ pub fn DistanceMap.distance(self, block: Cell) -> Int? {
 // Returns the block after this one on a shortest route, or none at the goal or if there's no route.
 // Of equally short routes it takes the one that heads most directly for the goal.
 pub fn DistanceMap.next(self, block: Cell) -> Cell? {
+  claim if result is some(next) { @is_step(block, next) }
+
   cost = try @costs.get(block)
+  if cost == unreachable { return none }
+
   var best: Cell? = none
   for move in moves {
+    invariant if best is some(found) { @is_step(block, found) }
+
     next = block.shifted(move.columns, move.rows)
     rest = @costs.get(next) else continue
     if Int(rest) + move.cost != cost { continue }
@@ -116,6 +163,27 @@ pub fn DistanceMap.next(self, block: Cell) -> Cell? {
   }
 
   best
+}
+
+spec fn DistanceMap.is_step(self, block: Cell, next: Cell) -> Bool {
+  (next.column - block.column).abs() <= 1
+    and (next.row - block.row).abs() <= 1
+    and @has_route(block)
+    and @has_route(next)
+    and @has_route(Cell { column: next.column, row: block.row })
+    and @has_route(Cell { column: block.column, row: next.row })
+}
+
+spec fn DistanceMap.has_route(self, block: Cell) -> Bool {
+  @costs.get(block) is some(cost) and cost != unreachable
+}
+
+// A route never leads through a gap that's narrower than the body that it's for.
+pub proof fn routes_are_wide_enough(map: DistanceMap, floor: Floor, radius: Int, block: Cell) {
+  require map.fits(floor), 0 < 2 * radius <= map.span * cell_size
+  claim if map.next(block) is some(next) {
+    floor.is_clear(map.middle_of(block), map.middle_of(next), radius)
+  }
 }
 
 // Returns the square of the straight distance from a block to the goal, in cells.

@@ -17,12 +17,12 @@ pub data Walker {
   setbacks: Int = 0,
 }
 
-// Says that nobody has moved, and that nobody has gained or lost a goal.
+// Says that nobody has moved, and that nobody has gained, lost or changed a goal.
 pub spec fn are_undisturbed(before: [Walker], after: [Walker]) -> Bool {
   after.size == before.size and every index, walker in before {
     after[index].id == walker.id
       and after[index].body == walker.body
-      and (after[index].trip is none) == (walker.trip is none)
+      and identical(after[index].trip?.map, walker.trip?.map)
   }
 }
 
@@ -33,7 +33,7 @@ pub spec fn are_in_order(walkers: [Walker]) -> Bool {
 }
 
 pub fn Walker.move_to(edit self, target: Point, passages: Passages) {
-  claim @id == old @id and (@trip is none) == (old @trip is none)
+  claim @id == old @id and identical(@trip?.map, (old @trip)?.map)
   claim @body.center == target and @body.radius == old @body.radius
 
   @velocity = @body.center.offset_to(target)
