@@ -115,9 +115,11 @@ export fn Crowd.remove(edit self, walker: WalkerId) fails Problem {
 
 // Gives a walker a goal, in place of any that it had. It arrives when it stands on any cell of it.
 // This builds a distance map, unless a walker of the same width in cells is on its way there.
+// Repeating a walker's goal changes nothing, so it keeps its place in line.
 export fn Crowd.send(edit self, walker: WalkerId, goal: Area) fails Problem {
   index = @index_of(walker)
   if not @floor.contains(goal) { fail :bad_goal }
+  if @walkers[index].trip is some(trip) and trip.map.goal == goal { return }
 
   body = @walkers[index].body
   @walkers[index].trip =

@@ -87,6 +87,17 @@ test "a walker with nobody opposite goes through without slowing" {
   expect scene.actors.map(actor => actor.center.x) == [12_500, 11_500, 10_500]
 }
 
+test "a walker keeps its turn when it's given the same goal again" {
+  var scene = Doorway.new(single_door, 300, 1).scene
+  scene.send(scene.add(6500, 3500), cell(16, 3))
+  scene.send(scene.add(11_500, 3500), cell(0, 0))
+  for _ in 0..20 {
+    scene.send(0, cell(16, 3))
+    scene.step()
+    expect scene.actors.map(actor => actor.status) == [:admitted, :waiting]
+  }
+}
+
 test "a grant passes on when its holder is removed or sent back" {
   var scene = Doorway.new(single_door, 300, 1).scene
   scene.send(scene.add(6500, 3500), cell(16, 3))
