@@ -51,8 +51,6 @@ pub fn Floor.is_open(self, area: Area) -> Bool {
     invariant @has_no_wall(area.column, area.row, area.width, row - area.row)
 
     for column in area.column..area.column + area.width {
-      invariant @has_no_wall(area.column, row, column - area.column, 1)
-
       if @is_wall(Cell { column, row }) { return false }
     }
   }

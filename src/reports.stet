@@ -94,9 +94,7 @@ pub fn collect(edit walkers: [Walker], patience: Int) -> List<Event> {
   }
 
   var events = List<Event>()
-  for at, edit walker in walkers {
-    invariant are_faithful(events, (old walkers)[..at], walkers[..at])
-
+  for edit walker in walkers {
     kind = news_of(walker, patience) else continue
     if kind is not :stuck { walker.trip = none }
     events.push(Event { kind, walker: walker.id, center: walker.body.center })

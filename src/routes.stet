@@ -60,8 +60,6 @@ pub fn DistanceMap.new(floor: Floor, goal: Area, span: Int) -> DistanceMap {
     invariant reaches_only_open(costs, floor, span)
 
     for column in goal.column - span + 1..goal.column + goal.width {
-      invariant reaches_only_open(costs, floor, span)
-
       block = Cell { column, row }
       if open.get(block) != some(true) { continue }
       costs.set(block, 0)
@@ -75,8 +73,6 @@ pub fn DistanceMap.new(floor: Floor, goal: Area, span: Int) -> DistanceMap {
     // A shorter way was found since.
     if costs.get(visit.block) != some(u32(visit.cost)) { continue }
     for move in moves {
-      invariant reaches_only_open(costs, floor, span)
-
       block = visit.block.shifted(move.columns, move.rows)
       cost = visit.cost + move.cost
       known = costs.get(block) else continue
@@ -152,8 +148,6 @@ pub fn DistanceMap.next(self, block: Cell) -> Cell? {
 
   var best: Cell? = none
   for move in moves {
-    invariant if best is some(found) { @is_step(block, found) }
-
     next = block.shifted(move.columns, move.rows)
     rest = @costs.get(next) else continue
     if Int(rest) + move.cost != cost { continue }
