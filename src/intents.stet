@@ -38,20 +38,22 @@ pub fn movers(
 
 // Returns the walkers' indexes, by right of way.
 pub fn by_right_of_way(walkers: [Walker]) -> List<Size> {
-  precedences = walkers.map(precedence)
+  precedences = walkers.map(precedence).map(((rank, distance)) => (Int(rank), distance))
   List.filled_by(walkers.size, index => Size(index)).sorted_by(index => precedences[index])
 }
 
-// Those in a passage go first, and those who are standing anyway go last. Among equals, whoever has
-// less far to go is first. Going first only brings it nearer, so two don't keep swapping that
-// right.
-fn precedence(walker: Walker) -> (Int, Int) {
-  trip = walker.trip else return (3, 0)
-  distance = trip.distance_left() else return (3, 0)
-  if tactic(walker) is :give_way { return (4, distance) }
-  crossing = trip.crossing else return (1, distance)
-  if trip.turn is :admitted { return (0, distance - crossing.exit) }
-  if walker.is_in_line() { (2, distance - crossing.entry) } else { (1, distance) }
+// The earlier of these has the right of way.
+type Rank = admitted | walking | in_line | standing | giving_way
+
+// Within a rank, whoever has less far to go is first. Going first only brings it nearer, so two
+// don't keep swapping that right.
+fn precedence(walker: Walker) -> (Rank, Int) {
+  trip = walker.trip else return (:standing, 0)
+  distance = trip.distance_left() else return (:standing, 0)
+  if tactic(walker) is :give_way { return (:giving_way, distance) }
+  crossing = trip.crossing else return (:walking, distance)
+  if trip.turn is :admitted { return (:admitted, distance - crossing.exit) }
+  if walker.is_in_line() { (:in_line, distance - crossing.entry) } else { (:walking, distance) }
 }
 
 // Returns whether a body on this trip may make a straight move, other walkers aside.

@@ -4,7 +4,6 @@
 // that such a square can't pass between. Narrow cells that adjoin form one passage, which may be a
 // door, a corridor, a dead end or a whole warren. Its mouths are the stretches of floor around it.
 
-import arrays
 import ./floor { Floor }
 import ./geometry { Area, Cell, cell_size }
 import ./grid { Grid }
@@ -76,11 +75,10 @@ fn uncovered_cells(floor: Floor, side: Int) -> Grid<Bool> {
     for column in reverse 0..floor.width() {
       cell = Cell { column, row }
       if floor.is_wall(cell) { continue }
-      size_at = arrays.map(
-        [(1, 0), (0, 1), (1, 1)],
-        to => Int(squares.get(cell.shifted(to.0, to.1)) else 0),
-      )
-      squares.set(cell, u8(min(1 + min(size_at[0], min(size_at[1], size_at[2])), side)))
+      right = squares.get(cell.shifted(1, 0)) else 0
+      below = squares.get(cell.shifted(0, 1)) else 0
+      beyond = squares.get(cell.shifted(1, 1)) else 0
+      squares.set(cell, min(1 + min(beyond, min(right, below)), u8(side)))
     }
   }
 
