@@ -2,16 +2,42 @@
 
 ## Open questions about the spec
 - **When is a passage too narrow to share?** We say: when two of the crowd's largest bodies
-  (`max_radius`) don't fit side by side. So in a town with carts, people also take turns at a door
-  that two of them could share.
-- **What becomes of a walker that has arrived?** It stays, and is nudged aside by those who pass,
-  until the game removes it or gives it another goal.
+  (`max_radius`) don't fit side by side with a radius to spare. So in a town with carts, people also
+  take turns at a door that two of them could share.
+- **What becomes of a walker that has arrived?** It stays, and makes way for those who pass, until the
+  game removes it or gives it another goal.
+- **Can walls change?** The spec doesn't say so, and they can't. To shut a door, make a new crowd.
 
 ## Rules that must always hold
 1. No walker crosses a wall, or overlaps one.
 2. No walker is routed through a gap narrower than its body.
-3. A narrow passage is granted to one direction at a time, and nobody walks into it out of turn.
+3. A narrow passage is granted to one direction at a time, and nobody on the way to a goal walks into
+   it out of turn.
 4. A grant ends after its set number of admissions if anyone waits opposite.
 5. Each arrival is reported exactly once.
 6. Walkers don't overlap each other.
 7. Groups that meet at a door get through it. A walker that can't go on is reported as stuck.
+
+## Other rules
+- A body is a disc to other walkers, and the square around that disc to walls. It fits a gap exactly as
+  wide as itself. A slanted gap between two corners is as wide as its longer side along the grid.
+- A radius is at most 4 cells. A step may be up to a unit longer than the speed, from rounding.
+- A walker up to a cell wide arrives when its center is in the goal. A wider one arrives when the square
+  of cells that it stands on overlaps the goal.
+- A trip that's replaced, halted or removed has no event. Sending a walker to the goal that it has
+  changes nothing, and sending it to where it stands gives an arrival.
+- A walker with no route gets `no_route` in the next step, and loses its goal. One that's `stuck` keeps
+  trying, and is reported again only after it has got closer or its line has moved.
+- Routes ignore crowds, so a walker waits at the nearest door even if another is free.
+- A direction is the mouth that a walker will leave by, or its goal if that's inside the passage. All
+  other directions are opposite.
+- A small room between two narrow doors, or a corner cell that two doors share, makes them one passage.
+- A walker asks for its turn a few cells before a passage, and is admitted in the order of asking. It
+  holds the passage until it's a body's width past it, or is removed, halted or sent elsewhere.
+- Admissions count from the start of a grant, even those made before anyone waited opposite. A grant also
+  passes on early if its own direction has nobody left.
+- If everyone admitted has got no closer for as long as it takes to walk 9 cells, and someone waits
+  opposite, the grant passes on although the passage isn't clear.
+- A walker with no goal may be crowded into a passage, and one that stands in a passage goes out ahead of
+  those admitted. Where one stride overlaps two passages, a turn at one lets a walker brush the other.
+- The same calls give the same positions.
