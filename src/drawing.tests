@@ -17,3 +17,12 @@ pub fn Drawing.scattered(edit rng: random.Rng, width: Size, height: Size, chance
 }
 
 pub fn Drawing.floor(self) -> Floor { Floor.new(@width, @height, @cells) }
+
+pub fn Drawing.has_no_wall(self, x: Int, y: Int, width: Int, height: Int) -> Bool {
+  if x < 0 or y < 0 or x + width > @width or y + height > @height { return false }
+  for row in y..y + height {
+    if @cells[row * @width + x..][..width].has(1) { return false }
+  }
+
+  true
+}

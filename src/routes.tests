@@ -43,7 +43,7 @@ fn plain_distances(drawing: Drawing, goal: Cell, span: Int) -> Map<(Int, Int), I
   var distances = Map<(Int, Int), Int>()
   for x in goal.column - span + 1..=goal.column {
     for y in goal.row - span + 1..=goal.row {
-      if has_no_wall(drawing, x, y, span, span) { distances[(x, y)] = 0 }
+      if drawing.has_no_wall(x, y, span, span) { distances[(x, y)] = 0 }
     }
   }
 
@@ -52,13 +52,7 @@ fn plain_distances(drawing: Drawing, goal: Cell, span: Int) -> Map<(Int, Int), I
     for (x, y), distance in before {
       for dx in -1..=1 {
         for dy in -1..=1 {
-          if has_no_wall(
-            drawing,
-            x + min(dx, 0),
-            y + min(dy, 0),
-            span + dx.abs(),
-            span + dy.abs(),
-          ) {
+          if drawing.has_no_wall(x + min(dx, 0), y + min(dy, 0), span + dx.abs(), span + dy.abs()) {
             length = distance + if dx != 0 and dy != 0 { 1400 } else { 1000 }
             edit known = distances.get_or_insert((x + dx, y + dy), length)
             known = min(known, length)
@@ -69,15 +63,6 @@ fn plain_distances(drawing: Drawing, goal: Cell, span: Int) -> Map<(Int, Int), I
 
     if distances == before { return distances }
   }
-}
-
-fn has_no_wall(drawing: Drawing, x: Int, y: Int, width: Int, height: Int) -> Bool {
-  if x < 0 or y < 0 or x + width > drawing.width or y + height > drawing.height { return false }
-  for row in y..y + height {
-    if drawing.cells[row * drawing.width + x..][..width].has(1) { return false }
-  }
-
-  true
 }
 
 test "routes are as short as a plain search's, and the widest body can follow them" (seed: u32) {

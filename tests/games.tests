@@ -3,7 +3,37 @@
 import random
 import ../doorways { Settings }
 import ../src/drawing { Drawing }
+import ../src/geometry { Area }
 import ./scene { Scene, cell }
+
+// Tries to add a walker of any size and speed, often at the very edge or middle of a cell.
+fn add_anywhere(edit scene: Scene, edit rng: random.Rng, max_radius: Int) {
+  radius = [1, max_radius, rng.between(1, max_radius)][rng.below(3)]
+  speed = [radius, rng.between(1, radius)][rng.below(2)]
+  x = rng.below(2 * scene.drawing.width) * 500 + rng.below(4)
+  y = rng.below(2 * scene.drawing.height) * 500 + rng.below(4)
+  _ = scene.add(x, y, radius, speed) catch :in_wall | :occupied { return }
+}
+
+// Adds, removes, halts or sends a walker, or does nothing.
+fn give_any_order(edit scene: Scene, edit rng: random.Rng, max_radius: Int) {
+  if rng.chance(0.2) { add_anywhere(edit scene, edit rng, max_radius) }
+  present = scene.present()
+  id = rng.choice(present) else return
+  (column, row) = (rng.below(scene.drawing.width), rng.below(scene.drawing.height))
+  match rng.below(20) {
+    0 => scene.remove(id)
+    1 | 2 => scene.halt(id)
+    3..=10 => scene.send(id, cell(column, row))
+    11..=13 => scene.send(id, Area {
+      column,
+      row,
+      width: rng.between(1, scene.drawing.width - column),
+      height: rng.between(1, scene.drawing.height - row),
+    })
+    else => {}
+  }
+}
 
 test "the rules hold for any floor, any walkers and any orders" (seed: u32) {
   var rng = random.new(seed)
@@ -16,25 +46,10 @@ test "the rules hold for any floor, any walkers and any orders" (seed: u32) {
 
   var scene = Scene.new(Drawing.scattered(edit rng, 7, 6, 0.3 * rng.float()), settings)
   scene.expects_no_route = true
-  for _ in 0..16 {
-    radius = try rng.choice([1, max_radius, rng.between(1, max_radius)])
-    speed = try rng.choice([radius, rng.between(1, radius)])
-    (x, y) = (rng.below(14) * 500 + rng.below(4), rng.below(12) * 500 + rng.below(4))
-    _ = scene.add(x, y, radius, speed) catch :in_wall | :occupied { continue }
-  }
-
-  if scene.actors.is_empty() { return }
+  for _ in 0..16 { add_anywhere(edit scene, edit rng, max_radius) }
   for _ in 0..40 {
-    id = rng.below(scene.actors.size)
-    if rng.chance(0.1) {
-      scene.crowd.halt(id)
-      scene.actors[id].goal = none
-    } else if rng.chance(0.6) {
-      scene.send(id, cell(rng.below(7), rng.below(6)))
-    }
-
+    give_any_order(edit scene, edit rng, max_radius)
     scene.step()
-    for actor in scene.actors { expect (actor.status == :idle) == (actor.goal is none) }
   }
 }
 

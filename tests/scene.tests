@@ -3,14 +3,17 @@
 import ../doorways { Crowd, Settings, Status }
 import ../src/drawing { Drawing }
 import ../src/geometry { Area, Point }
-import ../src/reports { EventKind }
+import ../src/reports { Event, EventKind }
 
 pub data Actor {
   center: Point,
   radius: Int,
   speed: Int,
   goal: Area? = none,
+  // Whether a plain search found a way to the goal.
+  has_way: Bool = true,
   status: Status = :idle,
+  is_removed: Bool = false,
 }
 
 // Actor i is walker i.
@@ -31,6 +34,7 @@ pub fn Scene.new(take drawing: Drawing, settings: Settings) -> Scene {
 pub fn Scene.add(edit self, x: Int, y: Int, radius: Int = 300, speed: Int = 100) -> Int {
   center = Point { x, y }
   id = @crowd.add(center, radius, speed)
+  expect id == @actors.size
   @actors.push(Actor { center, radius, speed })
   id
 }
@@ -38,6 +42,22 @@ pub fn Scene.add(edit self, x: Int, y: Int, radius: Int = 300, speed: Int = 100)
 pub fn Scene.send(edit self, id: Int, goal: Area) {
   @crowd.send(id, goal)
   @actors[id].goal = goal
+  @actors[id].has_way = has_way(@drawing, @actors[id], goal)
+}
+
+pub fn Scene.halt(edit self, id: Int) {
+  @crowd.halt(id)
+  @actors[id].goal = none
+}
+
+pub fn Scene.remove(edit self, id: Int) {
+  @crowd.remove(id)
+  @actors[id] = Actor { ..@actors[id], goal: none, status: :idle, is_removed: true }
+}
+
+// Returns the ids of those who are on the floor.
+pub fn Scene.present(self) -> List<Int> {
+  List.filled_by(@actors.size, id => Int(id)).filter(id => not @actors[id].is_removed)
 }
 
 pub fn cell(column: Int, row: Int) -> Area { Area { column, row, width: 1, height: 1 } }
@@ -55,10 +75,12 @@ pub fn Scene.finishes_within(edit self, limit: Int) -> Bool {
 }
 
 pub fn Scene.step(edit self) {
-  var events = List<(EventKind, Int)>()
-  @crowd.step(event => events.push((event.kind, event.walker)))
+  var events = List<Event>()
+  @crowd.step(event => events.push(event))
   @steps += 1
-  for position in @crowd.positions() {
+  positions = @crowd.positions()
+  expect positions.map(position => position.walker) == @present()
+  for position in positions {
     edit actor = @actors[position.walker]
     expect squared_distance(actor.center, position.center) <= (actor.speed + 1).pow(2)
     expect not hits_wall(@drawing, actor, position.center)
@@ -66,26 +88,71 @@ pub fn Scene.step(edit self) {
     actor.status = position.status
   }
 
+  @expect_no_overlap()
+  for event in events { @take_event(event) }
+
+  // Every trip that's over has been reported, in this very step.
+  for actor in @actors {
+    expect (actor.status == :idle) == (actor.goal is none)
+    if actor.goal is some(goal) { expect actor.has_way and not stands_on(actor, goal) }
+  }
+}
+
+fn Scene.expect_no_overlap(self) {
   for id, actor in @actors {
+    if actor.is_removed { continue }
     for other in @actors[..id] {
       reach = actor.radius + other.radius
-      if (actor.center.x - other.center.x).abs() < reach {
+      if not other.is_removed and (actor.center.x - other.center.x).abs() < reach {
         expect squared_distance(actor.center, other.center) >= reach * reach
       }
     }
   }
+}
 
-  for (kind, id) in events {
-    goal = @actors[id].goal else panic("walker {id} has no goal, but was reported as {kind}")
-    if kind is :arrived {
-      expect overlaps(@actors[id].center, @actors[id].radius, goal)
-    }
-
-    if kind is :no_route { expect @expects_no_route }
-    if kind is not :stuck { @actors[id].goal = none }
+fn Scene.take_event(edit self, event: Event) {
+  edit actor = @actors[event.walker]
+  goal = actor.goal else panic("walker {event.walker} has no goal, but got {event.kind}")
+  expect event.center == actor.center
+  expect (event.kind is :no_route) == not actor.has_way
+  if event.kind is :arrived {
+    expect overlaps(actor.center, actor.radius, goal) and stands_on(actor, goal)
   }
 
-  @events.extend(events)
+  if event.kind is :no_route { expect @expects_no_route }
+  if event.kind is not :stuck { actor.goal = none }
+  @events.push((event.kind, event.walker))
+}
+
+// Returns an actor's width in cells, rounded up.
+fn span(actor: Actor) -> Int { (actor.radius + 499) / 500 }
+
+// An actor stands on the square of cells, as wide as itself, whose middle is nearest to its center.
+fn stands_on(actor: Actor, goal: Area) -> Bool {
+  column = (actor.center.x - span(actor) * 500 + 500) / 1000
+  row = (actor.center.y - span(actor) * 500 + 500) / 1000
+  meets(column, row, span(actor), goal)
+}
+
+fn meets(column: Int, row: Int, side: Int, goal: Area) -> Bool {
+  goal.column - side < column < goal.column + goal.width
+    and goal.row - side < row < goal.row + goal.height
+}
+
+// Slides a square as wide as the actor everywhere that it can go, a cell at a time.
+fn has_way(drawing: Drawing, actor: Actor, goal: Area) -> Bool {
+  side = span(actor)
+  start = ((actor.center.x - actor.radius) / 1000, (actor.center.y - actor.radius) / 1000)
+  var seen = Set.of([start]), left: List<(Int, Int)> = [start]
+  while left.pop() is some((column, row)) {
+    if not drawing.has_no_wall(column, row, side, side) { continue }
+    if meets(column, row, side, goal) { return true }
+    for next in [(column + 1, row), (column - 1, row), (column, row + 1), (column, row - 1)] {
+      if seen.add(next) { left.push(next) }
+    }
+  }
+
+  false
 }
 
 fn squared_distance(a: Point, b: Point) -> Int { (a.x - b.x).pow(2) + (a.y - b.y).pow(2) }

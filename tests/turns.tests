@@ -105,8 +105,8 @@ test "a grant passes on when its holder is removed or sent back" {
   scene.step()
   expect scene.actors.map(actor => actor.status) == [:admitted, :waiting]
   match each(0..3) {
-    0 => scene.crowd.remove(0)
-    1 => scene.crowd.halt(0)
+    0 => scene.remove(0)
+    1 => scene.halt(0)
     else => scene.send(0, cell(0, 6))
   }
 
