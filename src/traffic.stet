@@ -26,7 +26,10 @@ const notice = 2 * cell_size
 const stalls_in_a_jam = 3
 
 // Those who have been admitted to one passage, and those who wait for it.
-data Demand { holders: List<Size> = [], requests: List<Request> = [] }
+data Demand { holders: List<Request> = [], requests: List<Request> = [] }
+
+// What's decided about one passage in a step. `admitted` has those who are let in now.
+data Ruling { grant: Grant, admitted: List<Request>, is_taken_back: Bool }
 
 pub fn Traffic.new(floor: Floor, max_radius: Int, quota: Int) -> Traffic {
   roomy = passages.roomy_width(max_radius)
@@ -42,33 +45,41 @@ pub fn Traffic.direct(edit self, edit walkers: [Walker]) {
     if edit walker.trip is some(trip) and @should_ask(trip) { trip.set_turn(:waiting(@now)) }
   }
 
-  var grants = Map<PassageId, Grant>()
-  for passage, demand in demands(walkers) {
-    grants[passage] = @serve(passage, demand, edit walkers)
+  var rulings = Map<PassageId, Ruling>()
+  for passage, demand in demands(walkers) { rulings[passage] = @serve(passage, demand, walkers) }
+
+  for index, edit walker in walkers {
+    edit trip = walker.trip else continue
+    ruling = rulings.get(trip.crossing?.passage else continue) else continue
+    if ruling.admitted.any(request => request.walker == index) {
+      trip.set_turn(:admitted)
+    } else if ruling.is_taken_back and trip.turn is :admitted {
+      trip.set_turn(:waiting(@now))
+    }
   }
 
-  @grants = grants
+  @grants = Map()
+  for passage, ruling in rulings { @grants[passage] = ruling.grant }
 }
 
-fn Traffic.serve(self, passage: PassageId, demand: Demand, edit walkers: [Walker]) -> Grant {
-  claim are_undisturbed(old walkers, walkers)
-
+fn Traffic.serve(self, passage: PassageId, demand: Demand, walkers: [Walker]) -> Ruling {
   var grant = @grants.get(passage) else Grant { direction: demand.requests[0].direction }
-  var is_in_use = not demand.holders.is_empty()
+  is_in_use = not demand.holders.is_empty()
 
   // A walker who began inside the passage may be blocking those admitted, while it waits for them.
-  if is_in_use
-      and demand.holders.all(index => walkers[index].stalls() >= stalls_in_a_jam)
-      and grant.first_opposite(demand.requests) is some(rival) {
-    for index in demand.holders { walkers[index].set_turn(:waiting(@now)) }
-    (grant, is_in_use) = (Grant { direction: rival.direction }, false)
+  is_taken_back = is_in_use
+    and demand.holders.all(holder => walkers[holder.walker].stalls() >= stalls_in_a_jam)
+    and grant.first_opposite(demand.requests) is not none
+
+  admitted = if is_taken_back {
+    // The turn counts as used up, and those who held it wait behind everyone else.
+    grant.admitted = max(grant.admitted, @quota)
+    grant.admit(demand.requests + demand.holders, false, @quota)
+  } else {
+    grant.admit(demand.requests, is_in_use, @quota)
   }
 
-  for request in grant.admit(demand.requests, is_in_use, @quota) {
-    walkers[request.walker].set_turn(:admitted)
-  }
-
-  grant
+  Ruling { grant, admitted, is_taken_back }
 }
 
 // Returns whether a walker has come as near to its passage as it may without a turn.
@@ -90,13 +101,11 @@ fn demands(walkers: [Walker]) -> Map<PassageId, Demand> {
   for index, walker in walkers {
     trip = walker.trip else continue
     crossing = trip.crossing else continue
+    request = Request { walker: index, direction: crossing.direction }
     match trip.turn {
       :approaching => {}
-      :admitted => by_passage.get_or_insert(crossing.passage, Demand {}).holders.push(index)
-      :waiting(_) => {
-        request = Request { walker: index, direction: crossing.direction }
-        by_passage.get_or_insert(crossing.passage, Demand {}).requests.push(request)
-      }
+      :admitted => by_passage.get_or_insert(crossing.passage, Demand {}).holders.push(request)
+      :waiting(_) => by_passage.get_or_insert(crossing.passage, Demand {}).requests.push(request)
     }
   }
 

@@ -2,7 +2,7 @@
 
 import ./geometry { Body, Point, Vector }
 import ./passages { Passages }
-import ./trips { Trip, Turn }
+import ./trips { Trip }
 
 // Names a walker. A crowd counts up from 0, and never uses a number twice.
 pub type WalkerId = Int
@@ -41,11 +41,6 @@ pub fn Walker.move_to(edit self, target: Point, passages: Passages) {
   stalls = @stalls()
   if edit @trip is some(trip) { trip.note_step(target, @speed, passages) }
   if @stalls() > stalls { @setbacks += 1 }
-}
-
-pub fn Walker.set_turn(edit self, turn: Turn) {
-  edit trip = @trip else panic("only a walker with a goal takes turns")
-  trip.set_turn(turn)
 }
 
 // Returns how often in a row the walker has tried to get closer to its goal, and failed.

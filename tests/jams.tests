@@ -55,6 +55,18 @@ test "a grant is taken back from one who can't get past a walker that's waiting 
   expect scene.finishes_within(600)
 }
 
+test "a grant that's taken back passes on with its quota, since its holder now waits opposite" {
+  var scene = scene_on(".....##\n.....##\n.......\n.....##\n.....##", 500)
+  _ = scene.add(6500, 2500, 500, 1)
+  holder = scene.add(4500, 2500)
+  scene.send(holder, cell(6, 2))
+  scene.step()
+  for row in 0..5 { scene.send(scene.add(500, row * 1000 + 500), cell(5, 2)) }
+  while scene.actors[holder].status == :admitted and scene.steps < 500 { scene.step() }
+  expect scene.actors[holder].status == :waiting
+  expect scene.actors.count(actor => actor.status == :admitted) == 3
+}
+
 test "a walker with no goal gets out of a corner that it blocks a door from" {
   var scene = scene_on(".....\n.....\n.....\n##..#\n.....\n.....\n.....", 800)
   _ = scene.add(4200, 4800, 800)
