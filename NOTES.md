@@ -33,11 +33,13 @@
   other directions are opposite.
 - A small room between two narrow doors, or a corner cell that two doors share, makes them one passage.
 - A walker asks for its turn a few cells before a passage, and is admitted in the order of asking. It
-  holds the passage until it's a body's width past it, or is removed, halted or sent elsewhere.
+  holds the passage until it's a body's width past it, or is removed, halted, sent elsewhere, or pushed
+  to where its route takes another way.
 - Admissions count from the start of a grant, even those made before anyone waited opposite. A grant also
   passes on early if its own direction has nobody left.
 - If everyone admitted has got no closer for as long as it takes to walk 9 cells, and someone waits
-  opposite, the grant passes on although the passage isn't clear. They go to the back of the line.
+  opposite, the grant passes on although the passage isn't clear. Those who aren't through go to the
+  back of the line.
 - A walker with no goal may be crowded into a passage, and one that stands in a passage goes out ahead of
   those admitted. Where one stride overlaps two passages, a turn at one lets a walker brush the other.
 - The same calls give the same positions.

@@ -24,7 +24,7 @@ pub fn next_crossing(passages: Passages, map: DistanceMap, start: Cell) -> Cross
   for _ in 0..lookahead {
     next = try map.next(block)
     if passages.first_in(map.swept(block, next), _ => true) is some(passage) {
-      return follow(passages, map, passage, block)
+      return crossing_of(passages, map, passage, block)
     }
 
     block = next
@@ -33,7 +33,13 @@ pub fn next_crossing(passages: Passages, map: DistanceMap, start: Cell) -> Cross
   none
 }
 
-fn follow(passages: Passages, map: DistanceMap, passage: PassageId, start: Cell) -> Crossing {
+// Returns the crossing of one passage, from a block that's in it or a stride short of it.
+pub fn crossing_of(
+  passages: Passages,
+  map: DistanceMap,
+  passage: PassageId,
+  start: Cell,
+) -> Crossing {
   var block = start
   while map.next(block) is some(next) and passages.overlaps(passage, map.swept(block, next)) {
     block = next

@@ -16,6 +16,14 @@ pub fn Drawing.scattered(edit rng: random.Rng, width: Size, height: Size, chance
   Drawing { width, height, cells: List.filled_by(width * height, _ => u8(Int(rng.chance(chance)))) }
 }
 
+// Returns the floor with each cell made into a square of `scale` cells a side.
+pub fn Drawing.enlarged(self, scale: Size) -> Drawing {
+  (width, height) = (@width * scale, @height * scale)
+  cells =
+    List.filled_by(width * height, at => @cells[at / width / scale * @width + at % width / scale])
+  Drawing { width, height, cells }
+}
+
 pub fn Drawing.floor(self) -> Floor { Floor.new(@width, @height, @cells) }
 
 pub fn Drawing.has_no_wall(self, x: Int, y: Int, width: Int, height: Int) -> Bool {

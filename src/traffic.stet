@@ -54,7 +54,7 @@ pub fn Traffic.direct(edit self, edit walkers: [Walker]) {
     if ruling.admitted.any(request => request.walker == index) {
       trip.set_turn(:admitted)
     } else if ruling.is_taken_back and trip.turn is :admitted {
-      trip.set_turn(:waiting(@now))
+      trip.give_up_turn(@now, @passages)
     }
   }
 

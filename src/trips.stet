@@ -1,8 +1,8 @@
 // One walker's way to one goal.
 
-import ./crossings { Crossing, next_crossing }
+import ./crossings { Crossing, crossing_of, next_crossing }
 import ./geometry { Cell, Point, cell_size }
-import ./passages { Passages }
+import ./passages { PassageId, Passages }
 import ./progress { Progress }
 import ./routes { DistanceMap }
 
@@ -45,6 +45,20 @@ pub fn Trip.set_turn(edit self, turn: Turn) {
   if turn != @turn { (@turn, @recent) = (turn, Progress {}) }
 }
 
+// The walker goes to the back of the line, unless it has already left the passage behind.
+pub fn Trip.give_up_turn(edit self, now: Int, passages: Passages) {
+  if @is_through() {
+    @crossing = next_crossing(passages, @map, @block)
+    @set_turn(:approaching)
+  } else {
+    @set_turn(:waiting(now))
+  }
+}
+
+fn Trip.is_through(self) -> Bool {
+  @crossing is some(crossing) and @distance_left() is some(distance) and distance <= crossing.exit
+}
+
 // Notes where the walker is after a step.
 pub fn Trip.note_step(edit self, center: Point, speed: Int, passages: Passages) {
   block = @map.block_at(center)
@@ -57,10 +71,20 @@ pub fn Trip.note_step(edit self, center: Point, speed: Int, passages: Passages) 
 
 // The walker loses its turn when its next crossing is a different one.
 fn Trip.enter(edit self, block: Cell, passages: Passages) {
+  is_on_route = @map.next(@block) == some(block)
   @block = block
-  if @is_midway(passages) { return }
+  inside = @passage_midway(passages)
 
-  next = next_crossing(passages, @map, block)
+  // This saves tracing a long corridor again from each of its cells. A walker that has left its
+  // route may now be heading for another mouth.
+  if is_on_route and inside is not none { return }
+
+  next = if inside is some(passage) {
+    some(crossing_of(passages, @map, passage, block))
+  } else {
+    next_crossing(passages, @map, block)
+  }
+
   if @crossing is some(current) and next is some(ahead) and ahead.is_same_way(current) {
     @crossing = next
   } else if not @is_stepping_clear(next) {
@@ -69,12 +93,13 @@ fn Trip.enter(edit self, block: Cell, passages: Passages) {
   }
 }
 
-// This saves tracing a long corridor again from each of its cells.
-fn Trip.is_midway(self, passages: Passages) -> Bool {
-  @crossing is some(crossing)
-    and @distance_left() is some(distance)
-    and crossing.exit < distance <= crossing.entry
+// Returns the passage that the walker is partway through.
+fn Trip.passage_midway(self, passages: Passages) -> PassageId? {
+  crossing = try @crossing
+  is_midway = crossing.exit < (try @distance_left()) <= crossing.entry
     and passages.overlaps(crossing.passage, @block.block(@map.span))
+
+  if is_midway { crossing.passage } else { none }
 }
 
 // A walker keeps its admission until it's a body's width past the exit, so that the next to be let

@@ -53,6 +53,71 @@ test "the rules hold for any floor, any walkers and any orders" (seed: u32) {
   }
 }
 
+// Each of these is drawn for bodies up to a cell wide.
+const knots: List<Text> = [
+  // Three mouths.
+  """
+    ###...###
+    ###...###
+    ...#.#...
+    ...#.#...
+    .........
+    ...###...
+    """,
+  // Two ways round, and a dead end.
+  """
+    ...#####...
+    ...........
+    ...#.#.#...
+    ...#...#...
+    ...##.##...
+    """,
+  // Two passages with a street between them.
+  """
+    ..#..#..
+    ........
+    ..#..#..
+    ..#..#..
+    ........
+    ..#..#..
+    """,
+  // Two passages that touch at a corner.
+  """
+    ....#....
+    ....#....
+    .........
+    ##.#.####
+    .........
+    .........
+    """,
+]
+
+test "walkers take turns where passages fork, adjoin or hold their goals" (seed: u32) {
+  set_time_limit(120s)
+  var rng = random.new(seed)
+  scale = rng.between(1, 2)
+  drawing = if rng.chance(0.3) {
+    Drawing.scattered(edit rng, 9, 7, 0.2)
+  } else {
+    Drawing.of(try rng.choice(knots))
+  }
+
+  max_radius = scale * try rng.choice([300, 400, 500])
+  settings = Settings { max_radius, admissions_per_turn: rng.between(1, 3), patience: 50 }
+  var scene = Scene.new(drawing.enlarged(scale), settings)
+  scene.expects_no_route = true
+  for _ in 0..24 { add_anywhere(edit scene, edit rng, max_radius) }
+  for _ in 0..150 {
+    if rng.chance(0.1) { give_any_order(edit scene, edit rng, max_radius) }
+    for id in scene.present() {
+      if scene.actors[id].goal is not none { continue }
+      scene.send(id, cell(rng.below(scene.drawing.width), rng.below(scene.drawing.height)))
+    }
+
+    scene.step()
+  }
+}
+
 const crossroads = """
   #####.....#####
   #####.....#####

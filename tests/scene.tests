@@ -4,6 +4,7 @@ import ../doorways { Crowd, Settings, Status }
 import ../src/drawing { Drawing }
 import ../src/geometry { Area, Point }
 import ../src/reports { Event, EventKind }
+import ./warden { Warden }
 
 pub data Actor {
   center: Point,
@@ -20,6 +21,7 @@ pub data Actor {
 pub data Scene {
   drawing: Drawing,
   crowd: Crowd,
+  warden: Warden,
   actors: List<Actor> = [],
   events: List<(EventKind, Int)> = [],
   steps: Int = 0,
@@ -28,7 +30,8 @@ pub data Scene {
 
 pub fn Scene.new(take drawing: Drawing, settings: Settings) -> Scene {
   crowd = Crowd.new(drawing.width, drawing.height, drawing.cells, settings)
-  Scene { drawing, crowd }
+  warden = Warden.new(drawing.floor(), settings)
+  Scene { drawing, crowd, warden }
 }
 
 pub fn Scene.add(edit self, x: Int, y: Int, radius: Int = 300, speed: Int = 100) -> Int {
@@ -41,6 +44,8 @@ pub fn Scene.add(edit self, x: Int, y: Int, radius: Int = 300, speed: Int = 100)
 
 pub fn Scene.send(edit self, id: Int, goal: Area) {
   @crowd.send(id, goal)
+  if @actors[id].goal == goal { return }
+  @warden.follow(id, @actors[id], goal)
   @actors[id].goal = goal
   @actors[id].has_way = has_way(@drawing, @actors[id], goal)
 }
@@ -75,6 +80,7 @@ pub fn Scene.finishes_within(edit self, limit: Int) -> Bool {
 }
 
 pub fn Scene.step(edit self) {
+  before = copy @actors
   var events = List<Event>()
   @crowd.step(event => events.push(event))
   @steps += 1
@@ -90,6 +96,7 @@ pub fn Scene.step(edit self) {
 
   @expect_no_overlap()
   for event in events { @take_event(event) }
+  @warden.watch(before, @actors)
 
   // Every trip that's over has been reported, in this very step.
   for actor in @actors {

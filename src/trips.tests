@@ -1,0 +1,42 @@
+import ./geometry { Area }
+import ./drawing { Drawing }
+
+// From the middle of the alley, the two ways to the bottom row are equally long.
+const ring = """
+  .......
+  .#####.
+  .......
+  .......
+  .......
+  """
+
+const bottom = Area { column: 0, row: 4, width: 7, height: 1 }
+
+fn middle(column: Int, row: Int) -> Point { Point { x: column * 1000 + 500, y: row * 1000 + 500 } }
+
+test "a walker that's pushed toward another mouth, inside a passage, has to ask again" {
+  floor = Drawing.of(ring).floor()
+  found = Passages.find(floor, 2)
+  var trip = Trip.new(Frozen.of(DistanceMap.new(floor, bottom, 1)), middle(3, 0), found)
+  first = try trip.crossing
+  trip.set_turn(:admitted)
+  column = (try trip.map.next(trip.block)).column
+  if each(true, false) {
+    trip.note_step(middle(column, 0), 100, found)
+    expect first.is_same_way(try trip.crossing) and trip.turn == :admitted
+  } else {
+    trip.note_step(middle(6 - column, 0), 100, found)
+    expect not first.is_same_way(try trip.crossing) and trip.turn == :approaching
+  }
+}
+
+test "a walker whose turn is taken back doesn't wait for a passage that it has left" {
+  floor = Drawing.of(ring).floor()
+  found = Passages.find(floor, 2)
+  var trip = Trip.new(Frozen.of(DistanceMap.new(floor, bottom, 1)), middle(0, 1), found)
+  trip.set_turn(:admitted)
+  trip.note_step(middle(0, 2), 100, found)
+  expect trip.turn == :admitted
+  trip.give_up_turn(7, found)
+  expect trip.turn == :approaching and trip.crossing is none
+}

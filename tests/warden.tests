@@ -1,0 +1,134 @@
+// Checks that walkers take turns, on any floor. It sees only their positions and statuses, and
+// traces each route afresh, so it doesn't depend on what the crowd remembers.
+
+import ../doorways { Settings }
+import ../src/crossings { Direction, crossing_of, next_crossing }
+import ../src/floor { Floor }
+import ../src/geometry { Area, Body, Cell, Point }
+import ../src/passages { PassageId, Passages, roomy_width }
+import ../src/routes { DistanceMap, span_of }
+import ./scene { Actor, cell, overlaps }
+
+data Way { passage: PassageId, direction: Direction }
+
+// `ahead` is the next way through a passage from `block`, and `pass` is the one that the walker was
+// admitted to.
+data Traveler { map: Frozen<DistanceMap>, block: Cell, ahead: Way?, pass: Way? = none }
+
+// One step of a walker with a goal. `may_pass` is the way that it could have had a turn at. That
+// may never show in its status, if the walker was admitted and moved on within the step.
+data Stride { before: Actor, after: Actor, ahead: Way?, pass: Way?, may_pass: Way?, is_new: Bool }
+
+// The admissions that a passage has made in a row in one direction.
+data Run { direction: Direction, count: Int = 0 }
+
+pub type Warden {
+  floor: Floor,
+  passages: Passages,
+  quota: Int,
+  maps: Map<(Area, Int), Frozen<DistanceMap>> = Map(),
+  travelers: Map<Int, Traveler> = Map(),
+  runs: Map<PassageId, Run> = Map(),
+}
+
+pub fn Warden.new(take floor: Floor, settings: Settings) -> Warden {
+  found = Passages.find(floor, roomy_width(settings.max_radius))
+  Warden { floor, passages: found, quota: settings.admissions_per_turn }
+}
+
+// Call this when a walker gets a new goal.
+pub fn Warden.follow(edit self, id: Int, actor: Actor, goal: Area) {
+  span = span_of(actor.radius)
+  map = @maps.get_or_insert_by((goal, span), () => Frozen.of(DistanceMap.new(@floor, goal, span)))
+  block = map.block_at(actor.center)
+  @travelers[id] = Traveler { map, block, ahead: way_from(@passages, map, block) }
+}
+
+fn way_from(passages: Passages, map: DistanceMap, block: Cell) -> Way? {
+  crossing = try next_crossing(passages, map, block)
+  Way { passage: crossing.passage, direction: crossing.direction }
+}
+
+// Checks one step.
+pub fn Warden.watch(edit self, before: [Actor], after: [Actor]) {
+  var strides = List<Stride>(), held = Set<PassageId>()
+  for id, actor in before {
+    if actor.goal is none { continue }
+    edit traveler = @travelers[id]
+    if traveler.pass is some(pass) { held.add(pass.passage) }
+    strides.push(traveler.step(actor, after[id], @passages))
+  }
+
+  var directions = Map<PassageId, Direction>()
+  for stride in strides {
+    @expect_no_trespass(stride)
+    pass = stride.pass else continue
+    held.add(pass.passage)
+    expect directions.get_or_insert(pass.passage, pass.direction) == pass.direction
+  }
+
+  @runs.retain((passage, _) => held.has(passage))
+  @expect_quota(strides)
+}
+
+fn Traveler.step(edit self, before: Actor, after: Actor, passages: Passages) -> Stride {
+  (ahead, held) = (@ahead, @pass)
+  block = @map.block_at(after.center)
+  if block != @block { (@block, @ahead) = (block, way_from(passages, @map, block)) }
+  @pass = if after.status is :admitted { held else ahead } else { none }
+  expect (@pass is not none) == (after.status is :admitted)
+
+  // A walker that's admitted is going the way that it was admitted to, until it's through.
+  if @pass is some(pass) and passages.overlaps(pass.passage, block.block(@map.span)) {
+    expect crossing_of(passages, @map, pass.passage, block).direction == pass.direction
+  }
+
+  // A walker that's left waiting had no turn while it moved. Any other turn ends after the move.
+  unseen = if after.goal is none or @ahead != ahead { ahead } else { none }
+  may_pass = if after.status is :waiting { none } else { @pass else held else unseen }
+  Stride { before, after, ahead, pass: @pass, may_pass, is_new: held is none and @pass is not none }
+}
+
+// Nobody walks into a passage without a turn at it, or at another within the same stride.
+fn Warden.expect_no_trespass(self, stride: Stride) {
+  start = Body { center: stride.before.center, radius: stride.before.radius }
+  end = start.at(stride.after.center)
+  for passage in @passages_under(end) {
+    if @passages_under(start).has(passage) { continue }
+    way = stride.may_pass else panic("a walker entered passage {passage} out of turn")
+    reach = Body { ..start, radius: span_of(start.radius) * 500 + 1500 }
+    expect way.passage == passage or @passages_under(reach).has(way.passage)
+  }
+}
+
+fn Warden.passages_under(self, body: Body) -> List<PassageId> {
+  var found = List<PassageId>()
+  for row in (body.center.y - body.radius) / 1000..=(body.center.y + body.radius) / 1000 {
+    for column in (body.center.x - body.radius) / 1000..=(body.center.x + body.radius) / 1000 {
+      passage = @passages.at(Cell { column, row }) else continue
+      if overlaps(body.center, body.radius, cell(column, row)) { found.push_unique(passage) }
+    }
+  }
+
+  found
+}
+
+// No admission is past the quota while someone waits to go another way.
+fn Warden.expect_quota(edit self, strides: [Stride]) {
+  for stride in strides {
+    way = stride.may_pass else continue
+    edit run = @runs.get_or_insert(way.passage, Run { direction: way.direction })
+    if run.direction != way.direction { run = Run { direction: way.direction } }
+    if not stride.is_new { continue }
+
+    run.count += 1
+    is_opposed = strides.any(other => {
+      other.after.status is :waiting
+        and other.ahead is some(wanted)
+        and wanted.passage == way.passage
+        and wanted.direction != way.direction
+    })
+
+    if is_opposed { expect run.count <= @quota }
+  }
+}
