@@ -35,6 +35,8 @@
 - A walker asks for its turn a few cells before a passage, and is admitted in the order of asking. It
   holds the passage until it's a body's width past it, or is removed, halted, sent elsewhere, or pushed
   to where its route takes another way.
+- A walker that's pushed onto another route keeps the time when it first asked, until it gets through a
+  passage.
 - Admissions count from the start of a grant, even those made before anyone waited opposite. A grant also
   passes on early if its own direction has nobody left.
 - If everyone admitted has got no closer for as long as it takes to walk 9 cells, and someone waits

@@ -195,7 +195,7 @@ fn status_of(walker: Walker) -> Status {
   trip = walker.trip else return :idle
   match trip.turn {
     :approaching => if walker.is_in_line() { :waiting } else { :walking }
-    :waiting(_) => :waiting
+    :waiting => :waiting
     :admitted => :admitted
   }
 }

@@ -42,7 +42,7 @@ pub fn Traffic.direct(edit self, edit walkers: [Walker]) {
 
   @now += 1
   for edit walker in walkers {
-    if edit walker.trip is some(trip) and @should_ask(trip) { trip.set_turn(:waiting(@now)) }
+    if edit walker.trip is some(trip) and @should_ask(trip) { trip.ask_for_turn(@now) }
   }
 
   var rulings = Map<PassageId, Ruling>()
@@ -84,9 +84,7 @@ fn Traffic.serve(self, passage: PassageId, demand: Demand, walkers: [Walker]) ->
 
 // Returns whether a walker has come as near to its passage as it may without a turn.
 pub fn Traffic.holds_back(self, trip: Trip) -> Bool {
-  trip.turn is :waiting(_)
-    and trip.distance_to_passage() is some(distance)
-    and distance <= @standoff
+  trip.turn is :waiting and trip.distance_to_passage() is some(distance) and distance <= @standoff
 }
 
 fn Traffic.should_ask(self, trip: Trip) -> Bool {
@@ -105,7 +103,7 @@ fn demands(walkers: [Walker]) -> Map<PassageId, Demand> {
     match trip.turn {
       :approaching => {}
       :admitted => by_passage.get_or_insert(crossing.passage, Demand {}).holders.push(request)
-      :waiting(_) => by_passage.get_or_insert(crossing.passage, Demand {}).requests.push(request)
+      :waiting => by_passage.get_or_insert(crossing.passage, Demand {}).requests.push(request)
     }
   }
 

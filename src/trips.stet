@@ -6,9 +6,8 @@ import ./passages { PassageId, Passages }
 import ./progress { Progress }
 import ./routes { DistanceMap }
 
-// Where a walker stands with the next passage on its route. `waiting` has the step when it began
-// to.
-pub type Turn = approaching | waiting(Int) | admitted
+// Where a walker stands with the next passage on its route.
+pub type Turn = approaching | waiting | admitted
 
 // Those who wait for a turn are in line, and so are those held up behind them. `behind` has the gap
 // to the nearest walker ahead.
@@ -21,6 +20,9 @@ pub data Trip {
   block: Cell,
   crossing: Crossing?,
   turn: Turn = :approaching,
+  // The step when the walker first asked for a turn, since it last got through a passage. It
+  // outlasts a change of route, or one who's jostled between two routes would never be the next.
+  asked_at: Int? = none,
   place: Place = :not_in_line,
   // Progress since `turn` last changed, or the walker was last in line.
   recent: Progress = Progress {},
@@ -45,14 +47,25 @@ pub fn Trip.set_turn(edit self, turn: Turn) {
   if turn != @turn { (@turn, @recent) = (turn, Progress {}) }
 }
 
+pub fn Trip.ask_for_turn(edit self, now: Int) {
+  @asked_at = @asked_at else now
+  @set_turn(:waiting)
+}
+
 // The walker goes to the back of the line, unless it has already left the passage behind.
 pub fn Trip.give_up_turn(edit self, now: Int, passages: Passages) {
   if @is_through() {
-    @crossing = next_crossing(passages, @map, @block)
-    @set_turn(:approaching)
+    @approach(next_crossing(passages, @map, @block))
   } else {
-    @set_turn(:waiting(now))
+    @asked_at = now
+    @set_turn(:waiting)
   }
+}
+
+fn Trip.approach(edit self, next: Crossing?) {
+  if @is_through() { @asked_at = none }
+  @crossing = next
+  @set_turn(:approaching)
 }
 
 fn Trip.is_through(self) -> Bool {
@@ -88,8 +101,7 @@ fn Trip.enter(edit self, block: Cell, passages: Passages) {
   if @crossing is some(current) and next is some(ahead) and ahead.is_same_way(current) {
     @crossing = next
   } else if not @is_stepping_clear(next) {
-    @crossing = next
-    @set_turn(:approaching)
+    @approach(next)
   }
 }
 

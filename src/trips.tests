@@ -40,3 +40,23 @@ test "a walker whose turn is taken back doesn't wait for a passage that it has l
   trip.give_up_turn(7, found)
   expect trip.turn == :approaching and trip.crossing is none
 }
+
+test "a walker keeps its place in line until it's through, unless its turn is taken back" {
+  floor = Drawing.of(ring).floor()
+  found = Passages.find(floor, 2)
+  var trip = Trip.new(Frozen.of(DistanceMap.new(floor, bottom, 1)), middle(2, 0), found)
+  trip.ask_for_turn(5)
+  if each(true, false) { trip.set_turn(:admitted) }
+  trip.note_step(middle(4, 0), 100, found)
+  expect trip.turn == :approaching
+  trip.ask_for_turn(6)
+  expect trip.asked_at == 5
+
+  trip.set_turn(:admitted)
+  trip.give_up_turn(7, found)
+  expect trip.turn == :waiting and trip.asked_at == 7
+
+  trip.set_turn(:admitted)
+  trip.note_step(middle(6, 3), 100, found)
+  expect trip.asked_at is none
+}

@@ -66,7 +66,7 @@ pub fn Walker.is_behind(self, other: Walker) -> Bool {
 // Returns when a waiting walker began to wait, and how far it is from the passage.
 pub fn Walker.seniority(self) -> (Int, Int) {
   if @trip is some(trip)
-      and trip.turn is :waiting(since)
+      and trip.asked_at is some(since)
       and trip.distance_to_passage() is some(distance) {
     return (since, distance)
   }
