@@ -87,10 +87,11 @@ pub fn Traffic.holds_back(self, trip: Trip) -> Bool {
   trip.turn is :waiting and trip.distance_to_passage() is some(distance) and distance <= @standoff
 }
 
+// A walker at the back of a line asks too, since it may never get near if others keep cutting in.
 fn Traffic.should_ask(self, trip: Trip) -> Bool {
   trip.turn is :approaching
     and trip.distance_to_passage() is some(distance)
-    and distance <= @standoff + notice
+    and (distance <= @standoff + notice or trip.place is :behind(_))
 }
 
 // Each passage's requests have the longest wait first, and then the nearest walker.

@@ -15,3 +15,8 @@ dist/tests
 compile town
 dist/town > dist/town.txt
 tail -n 1 dist/town.txt | grep '^300 of 300 arrived, with 0 reported stuck'
+
+# In these two towns, a walker used to be passed over for more than 10,000 steps.
+compile errands
+dist/errands 6 8000
+dist/errands 16 8000

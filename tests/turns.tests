@@ -77,6 +77,20 @@ test "latecomers line up behind those who wait, and leave the door clear" {
   for at in 1..line.size { expect line[at - 1].center.x - line[at].center.x >= 1000 }
 }
 
+test "a walker at the back of a long line is admitted before one who cuts in later" {
+  var scene = Doorway.new(single_door, 300, 4).scene
+  scene.send(scene.add(9500, 3500, speed: 5), cell(0, 3))
+  for x in [3500, 2500, 1500, 500] { scene.send(scene.add(x, 3500), cell(16, 3)) }
+  _ = scene.finishes_within(100)
+  scene.send(scene.add(5500, 5500), cell(16, 3))
+  scene.send(scene.add(12_500, 3500), single_door)
+  scene.step()
+  scene.remove(0)
+  scene.step()
+  expect scene.actors[1..].map(actor => actor.status)
+    == [:admitted, :admitted, :admitted, :admitted, :waiting, :waiting]
+}
+
 test "a walker with nobody opposite goes through without slowing" {
   var scene = Doorway.new(single_door, 300, 1).scene
   for x in [2500, 1500, 500] {
