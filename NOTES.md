@@ -41,7 +41,8 @@
   passes on early if its own direction has nobody left.
 - If everyone admitted has got no closer for as long as it takes to walk 9 cells, and someone waits
   opposite, the grant passes on although the passage isn't clear. Those who aren't through go to the
-  back of the line.
+  back of the line. One that loses two turns without getting closer is reported as stuck after its
+  patience, even while others get through.
 - A walker with no goal may be crowded into a passage, and one that stands in a passage goes out ahead of
   those admitted. Where one stride overlaps two passages, a turn at one lets a walker brush the other.
 - The same calls give the same positions.

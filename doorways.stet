@@ -31,8 +31,8 @@ pub data Settings {
   // It's at least 1.
   admissions_per_turn: Int,
   // A walker is reported as stuck when it has got no closer for this many steps, on top of those
-  // that it needs to walk three cells. Waiting at a passage that others are crossing doesn't count.
-  // It's at least 1.
+  // that it needs to walk three cells. Waiting at a passage that others are crossing doesn't count,
+  // unless it has had two turns there in vain. It's at least 1.
   patience: Int,
 }
 

@@ -16,14 +16,20 @@ pub type EventKind =
 
 pub data Event { kind: EventKind, walker: WalkerId, center: Point }
 
+// A walker that has lost this many turns without getting closer is blocked, however busy the
+// passage.
+const futile_turns = 2
+
 // Counts this step against each walker that's stalled, unless it's only waiting on a busy passage.
 pub fn count_blocked_steps(edit walkers: [Walker], neighbors: Neighbors) {
   claim are_undisturbed(old walkers, walkers)
 
   flowing = Set.of(walkers.filter_map(passage_being_crossed))
   for index in 0..walkers.size {
-    is_excused = waits_on(walkers, index, neighbors) is some(passage) and flowing.has(passage)
+    is_waiting_on_flow =
+      waits_on(walkers, index, neighbors) is some(passage) and flowing.has(passage)
     edit trip = walkers[index].trip else continue
+    is_excused = is_waiting_on_flow and trip.lost_turns < futile_turns
     trip.blocked_steps = if is_excused or trip.overall.stalls() == 0 {
       0
     } else {

@@ -29,6 +29,8 @@ pub data Trip {
   overall: Progress = Progress {},
   // The steps in a row for which the walker has been stalled, with no line's moving to excuse it.
   blocked_steps: Int = 0,
+  // How many turns have been taken back since the walker last got closer.
+  lost_turns: Int = 0,
 }
 
 pub fn Trip.new(take map: Frozen<DistanceMap>, center: Point, passages: Passages) -> Trip {
@@ -58,6 +60,7 @@ pub fn Trip.give_up_turn(edit self, now: Int, passages: Passages) {
     @approach(next_crossing(passages, @map, @block))
   } else {
     @asked_at = now
+    @lost_turns += 1
     @set_turn(:waiting)
   }
 }
@@ -80,6 +83,7 @@ pub fn Trip.note_step(edit self, center: Point, speed: Int, passages: Passages) 
   distance = @distance_left() else return
   @recent.note(distance, speed)
   @overall.note(distance, speed)
+  if @overall.wasted == 0 { @lost_turns = 0 }
 }
 
 // The walker loses its turn when its next crossing is a different one.

@@ -53,3 +53,31 @@ test "everyone is reported when the passage that they wait for never clears" {
   _ = scene.finishes_within(400)
   expect [2, 3, 4].all(id => scene.events.has((:stuck, id)))
 }
+
+const blind_alley = """
+  .....###.###.....
+  .....###.###.....
+  .....###.###.....
+  .................
+  .....#######.....
+  """
+
+test "a walker that loses turn after turn is reported, although others keep getting through" {
+  var scene = scene_on(blind_alley, 200)
+  _ = scene.add(8500, 500, 500, 1)
+  _ = scene.add(8500, 1500, 500, 1)
+  blocked = scene.add(3500, 3500)
+  scene.send(blocked, cell(8, 0))
+  commuters = [scene.add(500, 500), scene.add(16_500, 500)]
+  while not scene.events.has((:stuck, blocked)) and scene.steps < 3000 {
+    for id in commuters {
+      if scene.actors[id].goal is not none { continue }
+      scene.send(id, cell(if scene.actors[id].center.x < 8000 { 14 } else { 2 }, 3))
+    }
+
+    scene.step()
+  }
+
+  expect scene.steps < 1500
+  expect scene.events.filter(event => event.0 == :stuck) == [(:stuck, blocked)]
+}
