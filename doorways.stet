@@ -75,11 +75,7 @@ pub type Crowd {
   claim every walker in @walkers {
     @floor.is_clear(walker.body.center, walker.body.center, walker.body.radius)
   }
-  claim every walker in @walkers {
-    if walker.trip is some(trip) {
-      trip.map.fits(@floor) and 2 * walker.body.radius <= trip.map.span * cell_size
-    }
-  }
+  claim every walker in @walkers { walker.body.radius >= 1 and walker.is_tracked(@floor) }
 
 // Makes an empty crowd. `cells` has a byte for each cell, row by row, which is 0 for open floor and
 // anything else for a wall. It's copied.
@@ -117,6 +113,12 @@ export fn Crowd.remove(edit self, walker: WalkerId) fails Problem {
 // This builds a distance map, unless a walker of the same width in cells is on its way there.
 // Repeating a walker's goal changes nothing, so it keeps its place in line.
 export fn Crowd.send(edit self, walker: WalkerId, goal: Area) fails Problem {
+  claim if succeeds {
+    any sent in @walkers {
+      sent.id == walker and sent.trip is some(trip) and trip.map.goal == goal
+    }
+  }
+
   index = @index_of(walker)
   if not @floor.contains(goal) { fail :bad_goal }
   if @walkers[index].trip is some(trip) and trip.map.goal == goal { return }
@@ -156,6 +158,25 @@ fn Crowd.advance(edit self) -> List<Event> {
       and @floor.is_clear(walker.body.center, @walkers[index].body.center, walker.body.radius)
   }
 
+  // An arrival is reported in exactly the step that leaves a walker standing on its goal.
+  claim every index, walker in old @walkers {
+    if walker.trip is some(trip) {
+      reports.tell_of_arrival(result, walker.id) == @walkers[index].body.stands_on(trip.map.goal)
+    }
+  }
+
+  // Nobody is told that it has arrived while it's off its goal, or is left to walk on inside it.
+  claim every index, walker in old @walkers {
+    if walker.trip is some(trip) {
+      body = @walkers[index].body
+      if reports.tell_of_arrival(result, walker.id) {
+        body.is_within(trip.map.goal, body.radius - 1)
+      } else {
+        not body.is_within(trip.map.goal, 0)
+      }
+    }
+  }
+
   neighbors = Neighbors.find(@walkers.map(walker => walker.body))
   @traffic.direct(edit @walkers)
   queues.form(edit @walkers, neighbors)
@@ -163,6 +184,16 @@ fn Crowd.advance(edit self) -> List<Event> {
   for index, edit walker in @walkers { walker.move_to(moved[index].center, @traffic.passages) }
 
   reports.count_blocked_steps(edit @walkers, neighbors)
+  prove every walker in @walkers {
+    if walker.trip is some(trip) {
+      trip.map.is_over_at(trip.block) == walker.body.stands_on(trip.map.goal)
+    }
+  } by {
+    if walker.trip is some(trip) {
+      routes.no_distance_is_on_goal(trip.map, @floor, walker.body, trip.block)
+    }
+  }
+
   reports.collect(edit @walkers, @settings.patience)
 }
 
@@ -207,7 +238,8 @@ fn Crowd.index_of(self, id: WalkerId) -> Size fails Problem {
 }
 
 fn Crowd.map_for(self, goal: Area, span: Int) -> Frozen<DistanceMap> {
-  claim result.fits(@floor) and result.goal == goal and result.span == span
+  claim result.fits(@floor) and result.ends_at_goal(@floor)
+  claim result.goal == goal and result.span == span
 
   for walker in @walkers {
     if walker.trip is some(trip) and trip.map.goal == goal and trip.map.span == span {

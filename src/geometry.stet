@@ -87,6 +87,18 @@ pub fn Body.sweep(self, target: Point) -> Bounds {
 
 pub fn Body.at(self, center: Point) -> Body { Body { center, radius: @radius } }
 
+// Says that the center is in the area. Each further cell of a body's width, rounded up, lets it be
+// half a cell outside.
+pub spec fn Body.stands_on(self, area: Area) -> Bool {
+  @is_within(area, (@radius - 1) / (cell_size / 2) * (cell_size / 2))
+}
+
+// Says that the center is in the area, with a margin added all round.
+pub spec fn Body.is_within(self, area: Area, margin: Int) -> Bool {
+  area.column * cell_size - margin <= @center.x < (area.column + area.width) * cell_size + margin
+    and area.row * cell_size - margin <= @center.y < (area.row + area.height) * cell_size + margin
+}
+
 // Bodies that only touch don't overlap.
 pub fn Body.overlaps(self, other: Body) -> Bool {
   (dx, dy) = (@center.x - other.center.x, @center.y - other.center.y)

@@ -78,8 +78,12 @@ pub spec fn are_faithful(events: [Event], before: [Walker], after: [Walker]) -> 
     }
 }
 
+pub spec fn tell_of_arrival(events: [Event], walker: WalkerId) -> Bool {
+  any event in events { event.walker == walker and event.kind is :arrived }
+}
+
 spec fn has_arrived(walker: Walker) -> Bool {
-  walker.trip is some(trip) and trip.distance_left() == some(0)
+  walker.trip is some(trip) and trip.map.is_over_at(trip.block)
 }
 
 // Ends the trips that are over, and returns this step's events, in the order of the walkers.
@@ -94,10 +98,7 @@ pub fn collect(edit walkers: [Walker], patience: Int) -> List<Event> {
     walker.trip is none or identical(walker, (old walkers)[index])
   }
 
-  claim every walker in old walkers {
-    has_arrived(walker)
-      == any event in result { event.walker == walker.id and event.kind is :arrived }
-  }
+  claim every walker in old walkers { has_arrived(walker) == tell_of_arrival(result, walker.id) }
 
   var events = List<Event>()
   for edit walker in walkers {

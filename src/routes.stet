@@ -5,7 +5,7 @@
 // A block is named by its first cell.
 
 import ./floor { Floor }
-import ./geometry { Area, Cell, Point, cell_size }
+import ./geometry { Area, Body, Cell, Point, cell_size }
 import ./grid { Grid }
 
 // Distances are stored in tenths of a cell, so that those of the largest floor fit in 32 bits.
@@ -50,16 +50,44 @@ spec fn reaches_only_open(costs: Grid<u32>, floor: Floor, span: Int) -> Bool {
   }
 }
 
+// Says that no distance is left at the open blocks that overlap the goal, and only at those.
+pub spec fn DistanceMap.ends_at_goal(self, floor: Floor) -> Bool {
+  is_zero_at(@costs, floor, @goal, @span)
+}
+
+spec fn is_zero_at(costs: Grid<u32>, floor: Floor, goal: Area, span: Int) -> Bool {
+  every block: Cell {
+    (costs.get(block) == some(0)) == is_end(block, floor, goal, span)
+  }
+}
+
+spec fn is_end(block: Cell, floor: Floor, goal: Area, span: Int) -> Bool {
+  goal.column - span < block.column < goal.column + goal.width
+    and goal.row - span < block.row < goal.row + goal.height
+    and floor.has_no_wall(block.column, block.row, span, span)
+}
+
 // Runs Dijkstra's algorithm outward from the open blocks that overlap the goal.
 pub fn DistanceMap.new(floor: Floor, goal: Area, span: Int) -> DistanceMap {
+  require span >= 1
   claim result.fits(floor) and result.span == span and result.goal == goal
+  claim result.ends_at_goal(floor)
 
   open = open_blocks(floor, span)
   var costs = Grid.filled(floor.width(), floor.height(), unreachable), frontier = Heap<Visit>()
   for row in goal.row - span + 1..goal.row + goal.height {
     invariant reaches_only_open(costs, floor, span)
+    invariant every block: Cell {
+      (costs.get(block) == some(0)) == (is_end(block, floor, goal, span) and block.row < row)
+    }
 
     for column in goal.column - span + 1..goal.column + goal.width {
+      invariant every block: Cell {
+        (costs.get(block) == some(0))
+          == (is_end(block, floor, goal, span)
+            and (block.row < row or block.row == row and block.column < column))
+      }
+
       block = Cell { column, row }
       if open.get(block) != some(true) { continue }
       costs.set(block, 0)
@@ -68,7 +96,7 @@ pub fn DistanceMap.new(floor: Floor, goal: Area, span: Int) -> DistanceMap {
   }
 
   while frontier.pop(is_cheaper) is some(visit) {
-    invariant reaches_only_open(costs, floor, span)
+    invariant reaches_only_open(costs, floor, span) and is_zero_at(costs, floor, goal, span)
 
     // A shorter way was found since.
     if costs.get(visit.block) != some(u32(visit.cost)) { continue }
@@ -89,13 +117,30 @@ pub fn DistanceMap.new(floor: Floor, goal: Area, span: Int) -> DistanceMap {
 }
 
 fn open_blocks(floor: Floor, span: Int) -> Grid<Bool> {
+  require span >= 1
   claim every block: Cell {
-    if result.get(block) == some(true) { floor.has_no_wall(block.column, block.row, span, span) }
+    (result.get(block) == some(true)) == floor.has_no_wall(block.column, block.row, span, span)
   }
 
   var open = Grid.filled(floor.width(), floor.height(), false)
   for row in 0..floor.height() {
+    invariant open.width == floor.width() and open.height == floor.height()
+    invariant every block: Cell {
+      (open.get(block) == some(true))
+        == (block.row < row
+          and open.has(block)
+          and floor.has_no_wall(block.column, block.row, span, span))
+    }
+
     for column in 0..floor.width() {
+      invariant open.width == floor.width() and open.height == floor.height()
+      invariant every block: Cell {
+        (open.get(block) == some(true))
+          == ((block.row < row or block.row == row and block.column < column)
+            and open.has(block)
+            and floor.has_no_wall(block.column, block.row, span, span))
+      }
+
       block = Cell { column, row }
       open.set(block, floor.is_open(block.block(span)))
     }
@@ -111,8 +156,16 @@ fn can_make(move: Move, start: Cell, is_open: fn(Cell) -> Bool) -> Bool {
     and is_open(start.shifted(0, move.rows))
 }
 
+// Says that a point is within half a cell of the block's middle.
+pub spec fn DistanceMap.is_block_at(self, block: Cell, center: Point) -> Bool {
+  -cell_size <= 2 * center.x - (2 * block.column + @span) * cell_size < cell_size
+    and -cell_size <= 2 * center.y - (2 * block.row + @span) * cell_size < cell_size
+}
+
 // Returns the block whose middle is nearest to a body's center.
 pub fn DistanceMap.block_at(self, center: Point) -> Cell {
+  claim @is_block_at(result, center)
+
   offset = (@span - 1) * (cell_size / 2)
   Point { x: center.x - offset, y: center.y - offset }.cell()
 }
@@ -132,8 +185,12 @@ pub fn DistanceMap.swept(self, block: Cell, next: Cell) -> Area {
   }
 }
 
+pub spec fn DistanceMap.is_over_at(self, block: Cell) -> Bool { @costs.get(block) == some(0) }
+
 // Returns the length of the route from a block, in the units of positions, or none if there's none.
 pub fn DistanceMap.distance(self, block: Cell) -> Int? {
+  claim (result == some(0)) == @is_over_at(block)
+
   cost = try @costs.get(block)
   if cost == unreachable { none } else { Int(cost) * (cell_size / straight_cost) }
 }
@@ -178,6 +235,16 @@ pub proof fn routes_are_wide_enough(map: DistanceMap, floor: Floor, radius: Int,
   claim if map.next(block) is some(next) {
     floor.is_clear(map.middle_of(block), map.middle_of(next), radius)
   }
+}
+
+// No distance is left exactly when the body stands on the goal.
+pub proof fn no_distance_is_on_goal(map: DistanceMap, floor: Floor, body: Body, block: Cell) {
+  require map.ends_at_goal(floor), map.is_block_at(block, body.center)
+  require 0 < body.radius, (map.span - 1) * cell_size < 2 * body.radius <= map.span * cell_size
+  require floor.is_clear(body.center, body.center, body.radius)
+  claim map.is_over_at(block) == body.stands_on(map.goal)
+
+  prove floor.has_no_wall(block.column, block.row, map.span, map.span)
 }
 
 // Returns the square of the straight distance from a block to the goal, in cells.

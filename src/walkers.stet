@@ -1,6 +1,7 @@
 // One walker.
 
-import ./geometry { Body, Point, Vector }
+import ./floor { Floor }
+import ./geometry { Body, Point, Vector, cell_size }
 import ./passages { Passages }
 import ./trips { Trip }
 
@@ -23,6 +24,7 @@ pub spec fn are_undisturbed(before: [Walker], after: [Walker]) -> Bool {
     after[index].id == walker.id
       and after[index].body == walker.body
       and identical(after[index].trip?.map, walker.trip?.map)
+      and after[index].trip?.block == walker.trip?.block
   }
 }
 
@@ -32,7 +34,20 @@ pub spec fn are_in_order(walkers: [Walker]) -> Bool {
   }
 }
 
+// Says that a walker's trip has the map for its width on this floor, and the block where it stands.
+pub spec fn Walker.is_tracked(self, floor: Floor) -> Bool {
+  if @trip is some(trip) {
+    trip.map.fits(floor)
+      and trip.map.ends_at_goal(floor)
+      and (trip.map.span - 1) * cell_size < 2 * @body.radius <= trip.map.span * cell_size
+      and trip.map.is_block_at(trip.block, @body.center)
+  } else {
+    true
+  }
+}
+
 pub fn Walker.move_to(edit self, target: Point, passages: Passages) {
+  claim if @trip is some(trip) { trip.map.is_block_at(trip.block, target) }
   claim @id == old @id and identical(@trip?.map, (old @trip)?.map)
   claim @body.center == target and @body.radius == old @body.radius
 
