@@ -4,7 +4,7 @@
 // steps. A call that fails changes nothing.
 
 import ./src/floor { Floor }
-import ./src/geometry { Area, Body, Point, cell_size }
+import ./src/geometry { Area, Body, Point, are_apart, cell_size }
 import ./src/intents
 import ./src/moves
 import ./src/neighbors { Neighbors }
@@ -76,6 +76,7 @@ pub type Crowd {
     @floor.is_clear(walker.body.center, walker.body.center, walker.body.radius)
   }
   claim every walker in @walkers { walker.body.radius >= 1 and walker.is_tracked(@floor) }
+  claim are_apart(@walkers.map(walker => walker.body))
 
 // Makes an empty crowd. `cells` has a byte for each cell, row by row, which is 0 for open floor and
 // anything else for a wall. It's copied.
@@ -208,6 +209,8 @@ export fn Crowd.positions(self) -> List<Position> {
 
 // Returns each walker's body as it will be after this step.
 fn Crowd.plan_moves(self, neighbors: Neighbors) -> List<Body> {
+  proved require neighbors.cover(@walkers.map(walker => walker.body))
+  claim are_apart(result)
   claim moves.are_safe_moves(@floor, @walkers.map(walker => walker.body), result)
 
   bodies = @walkers.map(walker => walker.body)

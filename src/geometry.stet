@@ -99,8 +99,34 @@ pub spec fn Body.is_within(self, area: Area, margin: Int) -> Bool {
     and area.row * cell_size - margin <= @center.y < (area.row + area.height) * cell_size + margin
 }
 
+// A step takes a body at most its radius along each axis.
+pub fn Body.can_step_to(self, target: Point) -> Bool {
+  (target.x - @center.x).abs() <= @radius and (target.y - @center.y).abs() <= @radius
+}
+
+// Says that two bodies are near enough to overlap after a step each.
+pub spec fn Body.could_meet(self, other: Body) -> Bool {
+  reach = 2 * (@radius + other.radius)
+  -reach < @center.x - other.center.x < reach and -reach < @center.y - other.center.y < reach
+}
+
+// Says that two discs have at most a point in common.
+pub spec fn Body.is_apart_from(self, other: Body) -> Bool {
+  (@center.x - other.center.x) * (@center.x - other.center.x)
+      + (@center.y - other.center.y) * (@center.y - other.center.y)
+    >= (@radius + other.radius) * (@radius + other.radius)
+}
+
+pub spec fn are_apart(bodies: [Body]) -> Bool {
+  every one in 0..bodies.size {
+    every other in 0..bodies.size { one == other or bodies[one].is_apart_from(bodies[other]) }
+  }
+}
+
 // Bodies that only touch don't overlap.
 pub fn Body.overlaps(self, other: Body) -> Bool {
+  claim result == not @is_apart_from(other)
+
   (dx, dy) = (@center.x - other.center.x, @center.y - other.center.y)
   reach = @radius + other.radius
   dx * dx + dy * dy < reach * reach
@@ -109,4 +135,9 @@ pub fn Body.overlaps(self, other: Body) -> Bool {
 // Returns the distance between two bodies' edges, which is negative if they overlap.
 pub fn Body.gap(self, other: Body) -> F64 {
   @center.offset_to(other.center).length() - F64(@radius + other.radius)
+}
+
+pub proof fn squares_keep_order(small: Int, large: Int) {
+  require -large <= small <= large or large <= small <= -large
+  claim small * small <= large * large
 }

@@ -1,0 +1,12 @@
+import ./drawing { Drawing }
+
+test "a move is refused if it's so long that it could reach a body that isn't a neighbor" {
+  bodies = [500, 2500].map(x => Body { center: Point { x, y: 500 }, radius: 100 })
+  targets = [2500, 601, 600].map(x => Point { x, y: 500 })
+  neighbors = Neighbors.find(bodies)
+  expect neighbors.of(0).is_empty()
+
+  floor = Drawing.of("...").floor()
+  moved = apply(floor, bodies, neighbors, [Proposal { index: 0, targets }], (_, _) => true)
+  expect moved.map(body => body.center.x) == [600, 2500]
+}
