@@ -77,6 +77,10 @@ pub type Crowd {
   }
   claim every walker in @walkers { walker.body.radius >= 1 and walker.is_tracked(@floor) }
   claim are_apart(@walkers.map(walker => walker.body))
+  claim @traffic.is_obeyed_by(@walkers)
+  claim every one in @walkers {
+    every other in @walkers { not one.is_admitted_against(other) }
+  }
 
 // Makes an empty crowd. `cells` has a byte for each cell, row by row, which is 0 for open floor and
 // anything else for a wall. It's copied.

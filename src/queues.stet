@@ -2,11 +2,11 @@
 // shove the waiting into the doorway, and leave no room for those coming out.
 
 import ./neighbors { Neighbors }
-import ./walkers { Walker, are_undisturbed }
+import ./walkers { Walker, are_undisturbed, gain_no_turns }
 
 // Gives each walker its place in line, for one step.
 pub fn form(edit walkers: [Walker], neighbors: Neighbors) {
-  claim are_undisturbed(old walkers, walkers)
+  claim are_undisturbed(old walkers, walkers) and gain_no_turns(old walkers, walkers)
 
   var bound = List<(Int, Size)>()
   for index, edit walker in walkers {

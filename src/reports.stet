@@ -3,7 +3,7 @@
 import ./geometry { Point }
 import ./neighbors { Neighbors }
 import ./passages { PassageId }
-import ./walkers { Walker, WalkerId, are_in_order, are_undisturbed }
+import ./walkers { Walker, WalkerId, are_in_order, are_undisturbed, gain_no_turns }
 
 pub type EventKind =
   // The walker has reached its goal, and now has none.
@@ -22,7 +22,7 @@ const futile_turns = 2
 
 // Counts this step against each walker that's stalled, unless it's only waiting on a busy passage.
 pub fn count_blocked_steps(edit walkers: [Walker], neighbors: Neighbors) {
-  claim are_undisturbed(old walkers, walkers)
+  claim are_undisturbed(old walkers, walkers) and gain_no_turns(old walkers, walkers)
 
   flowing = Set.of(walkers.filter_map(passage_being_crossed))
   for index in 0..walkers.size {

@@ -4,7 +4,7 @@ import ./floor { Floor }
 import ./geometry { Body, Point, cell_size }
 import ./grants { Grant, Request }
 import ./passages { PassageId, Passages }
-import ./trips { Trip }
+import ./trips { Trip, Turn }
 import ./walkers { Walker, are_undisturbed }
 
 // Only a passage that's in use or asked for has a grant. Walkers wait `standoff` short of a
@@ -36,17 +36,101 @@ pub fn Traffic.new(floor: Floor, max_radius: Int, quota: Int) -> Traffic {
   Traffic { passages: Passages.find(floor, roomy), standoff: roomy * cell_size, quota }
 }
 
+// Says that everyone who has been admitted is going the way that their passage is granted.
+pub spec fn Traffic.is_obeyed_by(self, walkers: [Walker]) -> Bool {
+  every walker in walkers {
+    if walker.trip is some(trip) and trip.turn is :admitted {
+      trip.crossing is some(crossing)
+        and @grants.get(crossing.passage) is some(grant)
+        and grant.direction == crossing.direction
+    }
+  }
+}
+
 // Admits whoever's turn it is, for one step.
 pub fn Traffic.direct(edit self, edit walkers: [Walker]) {
+  proved require @is_obeyed_by(walkers)
   claim are_undisturbed(old walkers, walkers)
+  claim @is_obeyed_by(walkers)
 
   @now += 1
   for edit walker in walkers {
     if edit walker.trip is some(trip) and @should_ask(trip) { trip.ask_for_turn(@now) }
   }
 
+  rulings = @rule(walkers)
+  carry_out(rulings, edit walkers, @now, @passages)
+  @grants = grants_in(rulings)
+}
+
+fn grants_in(rulings: Map<PassageId, Ruling>) -> Map<PassageId, Grant> {
+  claim every passage: PassageId { result.get(passage) == rulings.get(passage)?.grant }
+
+  var grants = Map<PassageId, Grant>()
+  for passage, ruling in rulings { grants[passage] = ruling.grant }
+  grants
+}
+
+// Returns a ruling for each passage that anyone holds or waits for.
+fn Traffic.rule(self, walkers: [Walker]) -> Map<PassageId, Ruling> {
+  proved require @is_obeyed_by(walkers)
+  claim every passage, ruling in result { @is_fair(ruling, passage, walkers) }
+  claim every walker in walkers {
+    if walker.trip is some(trip)
+        and trip.turn is not :approaching
+        and trip.crossing is some(crossing) {
+      result.has(crossing.passage)
+    }
+  }
+
   var rulings = Map<PassageId, Ruling>()
   for passage, demand in demands(walkers) { rulings[passage] = @serve(passage, demand, walkers) }
+  rulings
+}
+
+spec fn Traffic.is_fair(self, ruling: Ruling, passage: PassageId, walkers: [Walker]) -> Bool {
+  direction = ruling.grant.direction
+  are_from(ruling.admitted, passage, :waiting, walkers)
+    and every request in ruling.admitted { request.direction == direction }
+    and every walker in walkers {
+      if walker.is_at(passage, :admitted) { ruling.is_taken_back or walker.heads(direction) }
+    }
+}
+
+// Says that each request is that of a walker with this turn at the passage.
+spec fn are_from(requests: [Request], passage: PassageId, turn: Turn, walkers: [Walker]) -> Bool {
+  every request in requests {
+    request.walker < walkers.size
+      and walkers[request.walker].is_at(passage, turn)
+      and walkers[request.walker].heads(request.direction)
+  }
+}
+
+// Says that the requests are those of all the walkers with this turn at the passage.
+spec fn are_all(requests: [Request], passage: PassageId, turn: Turn, walkers: [Walker]) -> Bool {
+  are_from(requests, passage, turn, walkers) and every index, walker in walkers {
+    if walker.is_at(passage, turn) { names(requests, index) }
+  }
+}
+
+spec fn names(requests: [Request], walker: Int) -> Bool {
+  any request in requests { request.walker == walker }
+}
+
+spec fn Demand.is_for(self, passage: PassageId, walkers: [Walker]) -> Bool {
+  are_all(@holders, passage, :admitted, walkers) and are_all(@requests, passage, :waiting, walkers)
+}
+
+fn carry_out(
+  rulings: Map<PassageId, Ruling>,
+  edit walkers: [Walker],
+  now: Int,
+  passages: Passages,
+) {
+  claim are_undisturbed(old walkers, walkers)
+  claim every index, walker in old walkers {
+    is_carried_out(rulings, index, walker, walkers[index])
+  }
 
   for index, edit walker in walkers {
     edit trip = walker.trip else continue
@@ -54,15 +138,34 @@ pub fn Traffic.direct(edit self, edit walkers: [Walker]) {
     if ruling.admitted.any(request => request.walker == index) {
       trip.set_turn(:admitted)
     } else if ruling.is_taken_back and trip.turn is :admitted {
-      trip.give_up_turn(@now, @passages)
+      trip.give_up_turn(now, passages)
     }
   }
+}
 
-  @grants = Map()
-  for passage, ruling in rulings { @grants[passage] = ruling.grant }
+spec fn is_carried_out(
+  rulings: Map<PassageId, Ruling>,
+  index: Int,
+  before: Walker,
+  after: Walker,
+) -> Bool {
+  trip = before.trip else return after.trip is none
+  crossing = trip.crossing else return identical(after, before)
+  ruling = rulings.get(crossing.passage) else return identical(after, before)
+  if names(ruling.admitted, index) {
+    after.is_at(crossing.passage, :admitted) and after.heads(crossing.direction)
+  } else if ruling.is_taken_back and trip.turn is :admitted {
+    after.is_at(crossing.passage, :waiting) and after.heads(crossing.direction)
+      or after.trip?.turn == some(:approaching)
+  } else {
+    identical(after, before)
+  }
 }
 
 fn Traffic.serve(self, passage: PassageId, demand: Demand, walkers: [Walker]) -> Ruling {
+  proved require @is_obeyed_by(walkers) and demand.is_for(passage, walkers)
+  claim @is_fair(result, passage, walkers)
+
   var grant = @grants.get(passage) else Grant { direction: demand.requests[0].direction }
   is_in_use = not demand.holders.is_empty()
 
@@ -96,8 +199,21 @@ fn Traffic.should_ask(self, trip: Trip) -> Bool {
 
 // Each passage's requests have the longest wait first, and then the nearest walker.
 fn demands(walkers: [Walker]) -> Map<PassageId, Demand> {
+  claim every passage, demand in result { demand.is_for(passage, walkers) }
+  claim every walker in walkers {
+    if walker.trip is some(trip)
+        and trip.turn is not :approaching
+        and trip.crossing is some(crossing) {
+      result.has(crossing.passage)
+    }
+  }
+
   var by_passage = Map<PassageId, Demand>()
   for index, walker in walkers {
+    invariant every passage: PassageId {
+      (by_passage.get(passage) else Demand {}).is_for(passage, walkers[..index])
+    }
+
     trip = walker.trip else continue
     crossing = trip.crossing else continue
     request = Request { walker: index, direction: crossing.direction }

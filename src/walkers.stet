@@ -1,9 +1,10 @@
 // One walker.
 
+import ./crossings { Direction }
 import ./floor { Floor }
 import ./geometry { Body, Point, Vector, cell_size }
-import ./passages { Passages }
-import ./trips { Trip }
+import ./passages { PassageId, Passages }
+import ./trips { Trip, Turn }
 
 // Names a walker. A crowd counts up from 0, and never uses a number twice.
 pub type WalkerId = Int
@@ -28,6 +29,41 @@ pub spec fn are_undisturbed(before: [Walker], after: [Walker]) -> Bool {
   }
 }
 
+// Says that each walker has the same turn at the same crossing as before, or else none.
+pub spec fn gain_no_turns(before: [Walker], after: [Walker]) -> Bool {
+  after.size == before.size
+    and every index, walker in before { after[index].gained_no_turn(walker) }
+}
+
+pub spec fn Walker.gained_no_turn(self, before: Walker) -> Bool {
+  if @trip is some(trip) and trip.turn is not :approaching {
+    before.trip is some(earlier)
+      and earlier.turn == trip.turn
+      and earlier.crossing?.passage == trip.crossing?.passage
+      and earlier.crossing?.direction == trip.crossing?.direction
+  } else {
+    true
+  }
+}
+
+// Says that the walker is bound for a passage, and stands with it as `turn` says.
+pub spec fn Walker.is_at(self, passage: PassageId, turn: Turn) -> Bool {
+  @trip is some(trip) and trip.turn == turn and trip.crossing?.passage == some(passage)
+}
+
+pub spec fn Walker.heads(self, direction: Direction) -> Bool {
+  @trip is some(trip) and trip.crossing?.direction == some(direction)
+}
+
+// Says that both have been let into the same passage, to go different ways.
+pub spec fn Walker.is_admitted_against(self, other: Walker) -> Bool {
+  @trip is some(trip)
+    and trip.turn is :admitted
+    and trip.crossing is some(crossing)
+    and other.is_at(crossing.passage, :admitted)
+    and not other.heads(crossing.direction)
+}
+
 pub spec fn are_in_order(walkers: [Walker]) -> Bool {
   every later in 0..walkers.size {
     every earlier in 0..later { walkers[earlier].id < walkers[later].id }
@@ -48,6 +84,7 @@ pub spec fn Walker.is_tracked(self, floor: Floor) -> Bool {
 
 pub fn Walker.move_to(edit self, target: Point, passages: Passages) {
   claim if @trip is some(trip) { trip.map.is_block_at(trip.block, target) }
+  claim @gained_no_turn(old self)
   claim @id == old @id and identical(@trip?.map, (old @trip)?.map)
   claim @body.center == target and @body.radius == old @body.radius
 
