@@ -77,7 +77,7 @@ pub type Crowd {
   }
   claim every walker in @walkers { walker.body.radius >= 1 and walker.is_tracked(@floor) }
   claim are_apart(@walkers.map(walker => walker.body))
-  claim @traffic.is_obeyed_by(@walkers)
+  claim @traffic.is_obeyed_by(@walkers) and @traffic.quota == @settings.admissions_per_turn
   claim every one in @walkers {
     every other in @walkers { not one.is_admitted_against(other) }
   }
@@ -157,6 +157,7 @@ fn notify(event: Event, on_event: fn(Event)) { on_event(event) }
 fn Crowd.advance(edit self) -> List<Event> {
   claim reports.are_faithful(result, old @walkers, @walkers)
   claim identical(@floor, old @floor)
+  claim @traffic.keeps_quota(old @traffic, old @walkers, @walkers)
   claim every index, walker in old @walkers {
     @walkers[index].id == walker.id
       and @walkers[index].body.radius == walker.body.radius
@@ -184,6 +185,7 @@ fn Crowd.advance(edit self) -> List<Event> {
 
   neighbors = Neighbors.find(@walkers.map(walker => walker.body))
   @traffic.direct(edit @walkers)
+  spec directed = @walkers
   queues.form(edit @walkers, neighbors)
   moved = @plan_moves(neighbors)
   for index, edit walker in @walkers { walker.move_to(moved[index].center, @traffic.passages) }
@@ -199,7 +201,9 @@ fn Crowd.advance(edit self) -> List<Event> {
     }
   }
 
-  reports.collect(edit @walkers, @settings.patience)
+  events = reports.collect(edit @walkers, @settings.patience)
+  proof traffic.quota_outlasts_moves(@traffic, old @traffic, old @walkers, directed, @walkers)
+  events
 }
 
 // Returns where every walker is, in the order of their ids.

@@ -8,6 +8,12 @@ pub data Grant { direction: Direction, admitted: Size = 0 }
 // A walker that's waiting to be let in.
 pub data Request { walker: Size, direction: Direction }
 
+pub spec fn are_distinct(requests: [Request]) -> Bool {
+  every later in 0..requests.size {
+    every earlier in 0..later { requests[earlier].walker != requests[later].walker }
+  }
+}
+
 // Returns the requests to admit now, and passes the grant on if its turn is over. `requests` has
 // the longest wait first. `is_in_use` says whether anyone who was admitted has yet to leave.
 pub fn Grant.admit(edit self, requests: [Request], is_in_use: Bool, quota: Int) -> List<Request> {
@@ -15,6 +21,7 @@ pub fn Grant.admit(edit self, requests: [Request], is_in_use: Bool, quota: Int) 
 
   // Everyone admitted asked for the grant's direction, which stays while the passage is in use.
   claim every request in result { requests.has(request) and request.direction == @direction }
+  claim if are_distinct(requests) { are_distinct(result) }
   claim if is_in_use { @direction == old @direction }
 
   // Each admission is counted, and none is past the quota if anyone waits opposite.

@@ -1,18 +1,21 @@
 // Makes walkers take turns at the passages.
 
+import ./crossings { Direction }
 import ./floor { Floor }
 import ./geometry { Body, Point, cell_size }
-import ./grants { Grant, Request }
+import ./grants { Grant, Request, are_distinct }
 import ./passages { PassageId, Passages }
 import ./trips { Trip, Turn }
-import ./walkers { Walker, are_undisturbed }
+import ./walkers { Walker, are_undisturbed, gain_no_turns }
+
+part proofs/traffic
 
 // Only a passage that's in use or asked for has a grant. Walkers wait `standoff` short of a
 // passage, which leaves room for those coming out.
 pub type Traffic {
   pub readonly passages: Passages,
   standoff: Int,
-  quota: Int,
+  pub readonly quota: Int,
   grants: Map<PassageId, Grant> = Map(),
   now: Int = 0,
 }
@@ -47,11 +50,95 @@ pub spec fn Traffic.is_obeyed_by(self, walkers: [Walker]) -> Bool {
   }
 }
 
+// Returns how many have been admitted in this direction, since the passage was granted to it.
+spec fn Traffic.admissions(self, passage: PassageId, direction: Direction) -> Int {
+  if @grants.get(passage) is some(grant) and grant.direction == direction {
+    grant.admitted
+  } else {
+    0
+  }
+}
+
+// Returns how many walkers hold the passage now, and didn't before.
+spec fn newcomers(passage: PassageId, before: [Walker], after: [Walker]) -> Int {
+  range_list(0, before.size).count(index => is_newcomer(passage, before, after, index))
+}
+
+spec fn is_newcomer(passage: PassageId, before: [Walker], after: [Walker], index: Int) -> Bool {
+  0 <= index < min(before.size, after.size)
+    and after[index].is_at(passage, :admitted)
+    and not before[index].is_at(passage, :admitted)
+}
+
+spec fn is_opposed(passage: PassageId, direction: Direction, walkers: [Walker]) -> Bool {
+  any walker in walkers {
+    walker.is_at(passage, :waiting) and not walker.heads(direction)
+  }
+}
+
+// Says that since `earlier`, each admission has been counted, and none has been past the quota at a
+// passage where someone is left waiting to go another way.
+pub spec fn Traffic.keeps_quota(self, earlier: Traffic, before: [Walker], after: [Walker]) -> Bool {
+  every passage: PassageId {
+    added = newcomers(passage, before, after)
+    if @grants.get(passage) is some(grant) {
+      earlier.admissions(passage, grant.direction) + added <= grant.admitted
+        and (added == 0
+          or grant.admitted <= @quota
+          or not is_opposed(passage, grant.direction, after))
+    } else {
+      added == 0
+    }
+  }
+}
+
+// The rest of a step can end turns, and that doesn't break the quota.
+pub proof fn quota_outlasts_moves(
+  traffic: Traffic,
+  earlier: Traffic,
+  before: [Walker],
+  directed: [Walker],
+  after: [Walker],
+) {
+  require traffic.keeps_quota(earlier, before, directed), gain_no_turns(directed, after)
+  claim traffic.keeps_quota(earlier, before, after)
+
+  prove every passage: PassageId {
+    0 <= newcomers(passage, before, after) <= newcomers(passage, before, directed)
+  }
+}
+
 // Admits whoever's turn it is, for one step.
 pub fn Traffic.direct(edit self, edit walkers: [Walker]) {
   proved require @is_obeyed_by(walkers)
   claim are_undisturbed(old walkers, walkers)
-  claim @is_obeyed_by(walkers)
+  claim @is_obeyed_by(walkers) and @quota == old @quota
+
+  // A grant's count is carried from step to step, and grows by just those who are let in.
+  claim every passage: PassageId {
+    if @grants.get(passage) is some(grant) {
+      grant.admitted
+        == (old self).admissions(passage, grant.direction)
+          + newcomers(passage, old walkers, walkers)
+    }
+  }
+
+  // Nobody is let in past the quota while anyone is left waiting to go another way.
+  claim @keeps_quota(old self, old walkers, walkers)
+
+  // Nobody is left waiting at a passage that nobody holds.
+  claim every passage: PassageId {
+    if any walker in walkers { walker.is_at(passage, :waiting) } {
+      any walker in walkers { walker.is_at(passage, :admitted) }
+    }
+  }
+
+  // A turn is only taken back from a walker that has stalled again and again.
+  claim every index, walker in old walkers {
+    if walker.trip?.turn == some(:admitted) and walker.stalls() < 3 {
+      identical(walkers[index], walker)
+    }
+  }
 
   @now += 1
   for edit walker in walkers {
@@ -60,6 +147,30 @@ pub fn Traffic.direct(edit self, edit walkers: [Walker]) {
 
   rulings = @rule(walkers)
   carry_out(rulings, edit walkers, @now, @passages)
+  prove every passage: PassageId {
+    if rulings.get(passage) is some(ruling) {
+      newcomers(passage, old walkers, walkers) == ruling.admitted.size
+    }
+  } by {
+    if rulings.get(passage) is some(ruling) {
+      prove every index in 0..walkers.size {
+        is_newcomer(passage, old walkers, walkers, index) == names(ruling.admitted, index)
+      }
+
+      newcomers_are_counted(passage, old walkers, walkers, ruling.admitted)
+    }
+  }
+
+  prove every passage: PassageId {
+    if rulings.get(passage) is some(ruling) {
+      if ruling.admitted.size > 0 {
+        walkers[ruling.admitted[0].walker].is_at(passage, :admitted)
+      } else {
+        any walker in walkers { walker.is_at(passage, :admitted) }
+      }
+    }
+  }
+
   @grants = grants_in(rulings)
 }
 
@@ -88,39 +199,6 @@ fn Traffic.rule(self, walkers: [Walker]) -> Map<PassageId, Ruling> {
   rulings
 }
 
-spec fn Traffic.is_fair(self, ruling: Ruling, passage: PassageId, walkers: [Walker]) -> Bool {
-  direction = ruling.grant.direction
-  are_from(ruling.admitted, passage, :waiting, walkers)
-    and every request in ruling.admitted { request.direction == direction }
-    and every walker in walkers {
-      if walker.is_at(passage, :admitted) { ruling.is_taken_back or walker.heads(direction) }
-    }
-}
-
-// Says that each request is that of a walker with this turn at the passage.
-spec fn are_from(requests: [Request], passage: PassageId, turn: Turn, walkers: [Walker]) -> Bool {
-  every request in requests {
-    request.walker < walkers.size
-      and walkers[request.walker].is_at(passage, turn)
-      and walkers[request.walker].heads(request.direction)
-  }
-}
-
-// Says that the requests are those of all the walkers with this turn at the passage.
-spec fn are_all(requests: [Request], passage: PassageId, turn: Turn, walkers: [Walker]) -> Bool {
-  are_from(requests, passage, turn, walkers) and every index, walker in walkers {
-    if walker.is_at(passage, turn) { names(requests, index) }
-  }
-}
-
-spec fn names(requests: [Request], walker: Int) -> Bool {
-  any request in requests { request.walker == walker }
-}
-
-spec fn Demand.is_for(self, passage: PassageId, walkers: [Walker]) -> Bool {
-  are_all(@holders, passage, :admitted, walkers) and are_all(@requests, passage, :waiting, walkers)
-}
-
 fn carry_out(
   rulings: Map<PassageId, Ruling>,
   edit walkers: [Walker],
@@ -143,27 +221,9 @@ fn carry_out(
   }
 }
 
-spec fn is_carried_out(
-  rulings: Map<PassageId, Ruling>,
-  index: Int,
-  before: Walker,
-  after: Walker,
-) -> Bool {
-  trip = before.trip else return after.trip is none
-  crossing = trip.crossing else return identical(after, before)
-  ruling = rulings.get(crossing.passage) else return identical(after, before)
-  if names(ruling.admitted, index) {
-    after.is_at(crossing.passage, :admitted) and after.heads(crossing.direction)
-  } else if ruling.is_taken_back and trip.turn is :admitted {
-    after.is_at(crossing.passage, :waiting) and after.heads(crossing.direction)
-      or after.trip?.turn == some(:approaching)
-  } else {
-    identical(after, before)
-  }
-}
-
 fn Traffic.serve(self, passage: PassageId, demand: Demand, walkers: [Walker]) -> Ruling {
   proved require @is_obeyed_by(walkers) and demand.is_for(passage, walkers)
+  proved require demand.holders.size + demand.requests.size > 0
   claim @is_fair(result, passage, walkers)
 
   var grant = @grants.get(passage) else Grant { direction: demand.requests[0].direction }
@@ -200,6 +260,7 @@ fn Traffic.should_ask(self, trip: Trip) -> Bool {
 // Each passage's requests have the longest wait first, and then the nearest walker.
 fn demands(walkers: [Walker]) -> Map<PassageId, Demand> {
   claim every passage, demand in result { demand.is_for(passage, walkers) }
+  claim every _, demand in result { demand.holders.size + demand.requests.size > 0 }
   claim every walker in walkers {
     if walker.trip is some(trip)
         and trip.turn is not :approaching
