@@ -14,7 +14,7 @@ import ./src/routes { DistanceMap, span_of }
 import ./src/steering
 import ./src/traffic { Traffic }
 import ./src/trips { Trip }
-import ./src/walkers { Walker, WalkerId, are_in_order }
+import ./src/walkers { Walker, WalkerId, are_in_order, bodies_of }
 
 // The most cells along a floor's side. It keeps the longest route within a distance map's 32 bits.
 export const max_side = 4096
@@ -76,7 +76,7 @@ pub type Crowd {
     @floor.is_clear(walker.body.center, walker.body.center, walker.body.radius)
   }
   claim every walker in @walkers { walker.body.radius >= 1 and walker.is_tracked(@floor) }
-  claim are_apart(@walkers.map(walker => walker.body))
+  claim are_apart(bodies_of(@walkers))
   claim @traffic.is_obeyed_by(@walkers) and @traffic.quota == @settings.admissions_per_turn
   claim every one in @walkers {
     every other in @walkers { not one.is_admitted_against(other) }
@@ -203,6 +203,10 @@ fn Crowd.advance(edit self) -> List<Event> {
 
   events = reports.collect(edit @walkers, @settings.patience)
   proof traffic.quota_outlasts_moves(@traffic, old @traffic, old @walkers, directed, @walkers)
+
+  // Nobody has gone into a passage without the turn that it had when it moved.
+  prove moves.are_lawful_moves(@traffic, directed, bodies_of(@walkers))
+
   events
 }
 
@@ -217,20 +221,18 @@ export fn Crowd.positions(self) -> List<Position> {
 
 // Returns each walker's body as it will be after this step.
 fn Crowd.plan_moves(self, neighbors: Neighbors) -> List<Body> {
-  proved require neighbors.cover(@walkers.map(walker => walker.body))
+  proved require neighbors.cover(bodies_of(@walkers))
   claim are_apart(result)
-  claim moves.are_safe_moves(@floor, @walkers.map(walker => walker.body), result)
+  claim moves.are_lawful_moves(@traffic, @walkers, result)
+  claim moves.are_safe_moves(@floor, bodies_of(@walkers), result)
 
-  bodies = @walkers.map(walker => walker.body)
   movers = intents.movers(@walkers, neighbors, @floor, @traffic)
   order = intents.by_right_of_way(@walkers)
   proposals = steering.propose(movers, order, neighbors, (index, target) => {
-    intents.is_allowed(@walkers[index].trip, bodies[index], target, @floor, @traffic)
+    intents.is_allowed(@walkers[index].trip, @walkers[index].body, target, @floor, @traffic)
   })
 
-  moves.apply(@floor, bodies, neighbors, proposals, (index, target) => {
-    @traffic.allows(@walkers[index].trip, bodies[index], target)
-  })
+  moves.apply(@floor, @traffic, @walkers, neighbors, proposals)
 }
 
 fn status_of(walker: Walker) -> Status {

@@ -50,10 +50,25 @@ pub fn Area.has(self, cell: Cell) -> Bool {
   @column <= cell.column < @column + @width and @row <= cell.row < @row + @height
 }
 
+pub spec fn Area.holds(self, cell: Cell) -> Bool {
+  @column <= cell.column < @column + @width and @row <= cell.row < @row + @height
+}
+
 // Looks at the cells row by row, and returns the first thing that `look` finds.
 pub fn Area.first_found<T: Plain>(self, look: fn(Cell) -> T?) -> T? {
+  claim (result is none) == every cell: Cell { not @holds(cell) or look(cell) is none }
+
   for row in @row..@row + @height {
+    invariant every cell: Cell { not @holds(cell) or cell.row >= row or look(cell) is none }
+
     for column in @column..@column + @width {
+      invariant every cell: Cell {
+        not @holds(cell)
+          or cell.row > row
+          or cell.row == row and cell.column >= column
+          or look(cell) is none
+      }
+
       if look(Cell { column, row }) is some(found) { return found }
     }
   }
@@ -86,6 +101,14 @@ pub fn Body.sweep(self, target: Point) -> Bounds {
 }
 
 pub fn Body.at(self, center: Point) -> Body { Body { center, radius: @radius } }
+
+// Says that the square around the body overlaps a cell, at some point between here and `target`.
+pub spec fn Body.covers(self, cell: Cell, target: Point) -> Bool {
+  cell.column * cell_size < max(@center.x, target.x) + @radius
+    and min(@center.x, target.x) - @radius < (cell.column + 1) * cell_size
+    and cell.row * cell_size < max(@center.y, target.y) + @radius
+    and min(@center.y, target.y) - @radius < (cell.row + 1) * cell_size
+}
 
 // Says that the center is in the area. Each further cell of a body's width, rounded up, lets it be
 // half a cell outside.

@@ -4,6 +4,8 @@ import ./floor { Floor }
 import ./geometry { Body, Point, are_apart }
 import ./neighbors { Neighbors, lists_all }
 import ./steering { Proposal }
+import ./traffic { Traffic }
+import ./walkers { Walker, bodies_of }
 
 // Says that each body has stayed put, or gone straight to its new place without overlapping a wall.
 pub spec fn are_safe_moves(floor: Floor, before: [Body], after: [Body]) -> Bool {
@@ -11,6 +13,12 @@ pub spec fn are_safe_moves(floor: Floor, before: [Body], after: [Body]) -> Bool 
     after[index].radius == body.radius
       and (after[index].center == body.center
         or floor.is_clear(body.center, after[index].center, body.radius))
+  }
+}
+
+pub spec fn are_lawful_moves(traffic: Traffic, walkers: [Walker], after: [Body]) -> Bool {
+  after.size == walkers.size and every index, walker in walkers {
+    traffic.is_lawful(walker.trip, walker.body, after[index].center)
   }
 }
 
@@ -41,31 +49,36 @@ proof fn far_bodies_stay_apart(one: Body, other: Body, one_after: Body, other_af
 }
 
 // Returns the bodies after each has gone to the first of its targets that keeps it off the walls
-// and off the others, and that `may_go` accepts. One that has no such target stays where it is.
+// and off the others, and out of passages where it has no turn. One that has no such target stays
+// where it is.
 pub fn apply(
   floor: Floor,
-  bodies: [Body],
+  traffic: Traffic,
+  walkers: [Walker],
   neighbors: Neighbors,
   proposals: [Proposal],
-  may_go: fn(Size, Point) -> Bool,
 ) -> List<Body> {
-  proved require are_apart(bodies) and neighbors.cover(bodies)
-  proved require every body in bodies { body.radius >= 1 }
-  claim are_safe_moves(floor, bodies, result)
+  proved require are_apart(bodies_of(walkers)) and neighbors.cover(bodies_of(walkers))
+  proved require every walker in walkers { walker.body.radius >= 1 }
+  claim are_safe_moves(floor, bodies_of(walkers), result)
   claim are_apart(result)
+  claim are_lawful_moves(traffic, walkers, result)
 
+  bodies = walkers.map(walker => walker.body)
   var moved = copy bodies
 
   // Those who chose last are making way for the others, so they move first.
   for proposal in reverse proposals {
     invariant are_safe_moves(floor, bodies, moved) and are_steps(bodies, moved) and are_apart(moved)
+    invariant are_lawful_moves(traffic, walkers, moved)
 
     index = proposal.index
     for target in proposal.targets {
       if not bodies[index].can_step_to(target) { continue }
       body = bodies[index].at(target)
       if neighbors.of(index).any(near => moved[near.index].overlaps(body)) { continue }
-      if floor.allows(bodies[index], target) and may_go(index, target) {
+      if floor.allows(bodies[index], target)
+          and traffic.allows(walkers[index].trip, bodies[index], target) {
         prove lists_all(neighbors.of(index), bodies, index)
         prove every other in 0..bodies.size {
           other == index or moved[other].is_apart_from(body)

@@ -7,6 +7,8 @@ test "a move is refused if it's so long that it could reach a body that isn't a 
   expect neighbors.of(0).is_empty()
 
   floor = Drawing.of("...").floor()
-  moved = apply(floor, bodies, neighbors, [Proposal { index: 0, targets }], (_, _) => true)
+  walkers = [0, 1].map(id => Walker { id, body: bodies[id], speed: 100 })
+  proposals = [Proposal { index: 0, targets }]
+  moved = apply(floor, Traffic.new(floor, 100, 1), walkers, neighbors, proposals)
   expect moved.map(body => body.center.x) == [600, 2500]
 }

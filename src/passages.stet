@@ -49,6 +49,10 @@ pub fn Passages.at(self, cell: Cell) -> PassageId? {
 
 // Returns a passage that has a cell in the area, and passes a test.
 pub fn Passages.first_in(self, area: Area, is_wanted: fn(PassageId) -> Bool) -> PassageId? {
+  claim (result is none) == every cell: Cell {
+    if area.holds(cell) and @at(cell) is some(passage) { not is_wanted(passage) }
+  }
+
   area.first_found(cell => if @at(cell) is some(passage) and is_wanted(passage) {
     passage
   } else {
@@ -59,6 +63,8 @@ pub fn Passages.first_in(self, area: Area, is_wanted: fn(PassageId) -> Bool) -> 
 pub fn Passages.has_any(self, area: Area) -> Bool { @first_in(area, _ => true) is not none }
 
 pub fn Passages.overlaps(self, passage: PassageId, area: Area) -> Bool {
+  claim result == any cell: Cell { area.holds(cell) and @at(cell) == some(passage) }
+
   @first_in(area, other => other == passage) is not none
 }
 

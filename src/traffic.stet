@@ -2,7 +2,7 @@
 
 import ./crossings { Direction }
 import ./floor { Floor }
-import ./geometry { Body, Point, cell_size }
+import ./geometry { Body, Cell, Point, cell_size }
 import ./grants { Grant, Request, are_distinct }
 import ./passages { PassageId, Passages }
 import ./trips { Trip, Turn }
@@ -112,7 +112,7 @@ pub proof fn quota_outlasts_moves(
 pub fn Traffic.direct(edit self, edit walkers: [Walker]) {
   proved require @is_obeyed_by(walkers)
   claim are_undisturbed(old walkers, walkers)
-  claim @is_obeyed_by(walkers) and @quota == old @quota
+  claim @is_obeyed_by(walkers) and @quota == old @quota and identical(@passages, old @passages)
 
   // A grant's count is carried from step to step, and grows by just those who are let in.
   claim every passage: PassageId {
@@ -292,19 +292,62 @@ fn demands(walkers: [Walker]) -> Map<PassageId, Demand> {
   by_passage
 }
 
+// Says that a move takes a walker that has a goal into no passage out of turn.
+pub spec fn Traffic.is_lawful(self, trip: Trip?, body: Body, target: Point) -> Bool {
+  own = trip else return true
+  every cell: Cell { not body.covers(cell, target) or @may_cover(own, body, cell) }
+}
+
+spec fn Traffic.may_cover(self, trip: Trip, body: Body, cell: Cell) -> Bool {
+  passage = @passages.at(cell) else return true
+  @has_turn_for(trip, passage) or any under: Cell {
+    body.covers(under, body.center) and @passages.at(under) == some(passage)
+  }
+}
+
+// Says that the walker is admitted to the passage, or to another while this one adjoins its block.
+spec fn Traffic.has_turn_for(self, trip: Trip, passage: PassageId) -> Bool {
+  trip.turn is :admitted
+    and (trip.crossing?.passage == some(passage) or any cell: Cell {
+      @passages.at(cell) == some(passage)
+        and -1 <= cell.column - trip.block.column <= trip.map.span
+        and -1 <= cell.row - trip.block.row <= trip.map.span
+    })
+}
+
 // Returns whether a move keeps a walker's body off the passages that it isn't admitted to. One
 // that's already in a passage, as when it was put there, can still be moved along it. One with no
 // goal only moves to make way, and may have nowhere else to go.
 pub fn Traffic.allows(self, trip: Trip?, body: Body, target: Point) -> Bool {
-  own = trip else return true
-  trespass = @passages.first_in(body.sweep(target).cells(), passage => {
-    not @is_open_to(own, passage) and not @passages.overlaps(passage, body.bounds().cells())
-  })
+  claim if result { @is_lawful(trip, body, target) }
 
-  trespass is none
+  own = trip else return true
+  swept = body.sweep(target).cells()
+  for row in swept.row..swept.row + swept.height {
+    invariant every cell: Cell {
+      if swept.holds(cell) and cell.row < row { @may_cover(own, body, cell) }
+    }
+
+    for column in swept.column..swept.column + swept.width {
+      invariant every cell: Cell {
+        if swept.holds(cell) and (cell.row < row or cell.row == row and cell.column < column) {
+          @may_cover(own, body, cell)
+        }
+      }
+
+      passage = @passages.at(Cell { column, row }) else continue
+      if not @is_open_to(own, passage) and not @passages.overlaps(passage, body.bounds().cells()) {
+        return false
+      }
+    }
+  }
+
+  true
 }
 
 fn Traffic.is_open_to(self, trip: Trip, passage: PassageId) -> Bool {
+  claim if result { @has_turn_for(trip, passage) }
+
   if trip.turn is not :admitted { return false }
   if trip.crossing?.passage == some(passage) { return true }
 

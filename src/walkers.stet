@@ -64,6 +64,8 @@ pub spec fn Walker.is_admitted_against(self, other: Walker) -> Bool {
     and not other.heads(crossing.direction)
 }
 
+pub spec fn bodies_of(walkers: [Walker]) -> [Body] { walkers.map(walker => walker.body) }
+
 pub spec fn are_in_order(walkers: [Walker]) -> Bool {
   every later in 0..walkers.size {
     every earlier in 0..later { walkers[earlier].id < walkers[later].id }
