@@ -98,6 +98,14 @@ export fn Crowd.new(width: Int, height: Int, cells: [u8], settings: Settings) ->
 
 // Adds a walker that has no goal yet. `speed` is how far it goes in a step.
 export fn Crowd.add(edit self, center: Point, radius: Int, speed: Int) -> WalkerId fails Problem {
+  claim succeeds
+    == (1 <= speed <= radius <= @settings.max_radius
+      and @floor.is_clear(center, center, radius)
+      and every other in old @walkers { other.body.is_apart_from(Body { center, radius }) })
+  claim if succeeds {
+    @walkers.last() is some(added) and added.id == result and added.body == Body { center, radius }
+  }
+
   if not 1 <= radius <= @settings.max_radius { fail :bad_radius }
   if not 1 <= speed <= radius { fail :bad_speed }
 
@@ -212,6 +220,13 @@ fn Crowd.advance(edit self) -> List<Event> {
 
 // Returns where every walker is, in the order of their ids.
 export fn Crowd.positions(self) -> List<Position> {
+  claim result.size == @walkers.size and every index, walker in @walkers {
+    result[index].walker == walker.id
+      and result[index].center == walker.body.center
+      and (result[index].status is :idle) == (walker.trip is none)
+      and (result[index].status is :admitted) == (walker.trip?.turn == some(:admitted))
+  }
+
   @walkers.map(walker => Position {
     walker: walker.id,
     center: walker.body.center,
