@@ -60,3 +60,16 @@ test "a walker keeps its place in line until it's through, unless its turn is ta
   trip.note_step(middle(6, 3), 100, found)
   expect trip.asked_at is none
 }
+
+test "a lost turn counts against a walker only until it gets closer" {
+  floor = Drawing.of(ring).floor()
+  found = Passages.find(floor, 2)
+  var trip = Trip.new(Frozen.of(DistanceMap.new(floor, bottom, 1)), middle(2, 0), found)
+  trip.note_step(middle(2, 0), 100, found)
+  trip.set_turn(:admitted)
+  trip.give_up_turn(7, found)
+  trip.note_step(middle(2, 0), 100, found)
+  expect trip.lost_turns == 1
+  trip.note_step(middle(1, 0), 100, found)
+  expect trip.lost_turns == 0
+}
