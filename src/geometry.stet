@@ -59,16 +59,7 @@ pub fn Area.first_found<T: Plain>(self, look: fn(Cell) -> T?) -> T? {
   claim (result is none) == every cell: Cell { not @holds(cell) or look(cell) is none }
 
   for row in @row..@row + @height {
-    invariant every cell: Cell { not @holds(cell) or cell.row >= row or look(cell) is none }
-
     for column in @column..@column + @width {
-      invariant every cell: Cell {
-        not @holds(cell)
-          or cell.row > row
-          or cell.row == row and cell.column >= column
-          or look(cell) is none
-      }
-
       if look(Cell { column, row }) is some(found) { return found }
     }
   }

@@ -40,7 +40,6 @@ proof fn far_bodies_stay_apart(one: Body, other: Body, one_after: Body, other_af
   reach = other_after.radius + one_after.radius
   dx = other_after.center.x - one_after.center.x
   dy = other_after.center.y - one_after.center.y
-  prove dx * dx >= 0 and dy * dy >= 0
   if -reach < dx < reach {
     geometry.squares_keep_order(reach, dy)
   } else {
@@ -70,7 +69,6 @@ pub fn apply(
   // Those who chose last are making way for the others, so they move first.
   for proposal in reverse proposals {
     invariant are_safe_moves(floor, bodies, moved) and are_steps(bodies, moved) and are_apart(moved)
-    invariant are_lawful_moves(traffic, walkers, moved)
 
     index = proposal.index
     for target in proposal.targets {

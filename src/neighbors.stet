@@ -49,7 +49,6 @@ pub fn Neighbors.find(bodies: [Body]) -> Neighbors {
     found.clear()
     range = neighbor_distance(body, largest)
     own_band = body.center.y.floor_div(band_height)
-    prove every other in bodies { other.radius <= largest.radius }
     prove every other in bodies {
       if body.could_meet(other) {
         own_band - 1 <= other.center.y.floor_div(band_height) <= own_band + 1
@@ -71,9 +70,7 @@ pub fn Neighbors.find(bodies: [Body]) -> Neighbors {
       add_from_band(edit found, bodies, index, entries, band, range)
     }
 
-    prove lists_all(found, bodies, index)
     found.sort_by(neighbor => neighbor.gap)
-    prove lists_all(found, bodies, index)
     all.extend(found)
     starts.push(all.size)
   }
@@ -111,7 +108,6 @@ fn filed(bodies: [Body], band_height: Int) -> List<Entry> {
     Entry { band: bodies[index].center.y.floor_div(band_height), x: bodies[index].center.x, index }
   })
 
-  prove every index in 0..bodies.size { entries[index].index == index }
   entries.sort_by(entry => (entry.band, entry.x))
   entries
 }
@@ -157,13 +153,6 @@ fn add_from_band(
 
   for at in first..entries.size {
     invariant (old found).is_prefix_of(found)
-    invariant every done in first..at {
-      if entries[done].index != index
-          and entries[done].index < bodies.size
-          and body.could_meet(bodies[entries[done].index]) {
-        any near in found { near.index == entries[done].index }
-      }
-    }
 
     entry = entries[at]
     if entry.band != band or entry.x > body.center.x + range { break }
@@ -184,6 +173,7 @@ fn is_near(a: Body, b: Body) -> Bool {
   (dx, dy) = (a.center.x - b.center.x, a.center.y - b.center.y)
   limit = neighbor_distance(a, b)
   prove if a.could_meet(b) { dx * dx + dy * dy <= limit * limit } by {
+    // Each square is at most 4 times that of the radii together, and the limit's is 9 times.
     geometry.squares_keep_order(dx, 2 * (a.radius + b.radius))
     geometry.squares_keep_order(dy, 2 * (a.radius + b.radius))
   }

@@ -124,16 +124,7 @@ fn open_blocks(floor: Floor, span: Int) -> Grid<Bool> {
 
   var open = Grid.filled(floor.width(), floor.height(), false)
   for row in 0..floor.height() {
-    invariant open.width == floor.width() and open.height == floor.height()
-    invariant every block: Cell {
-      (open.get(block) == some(true))
-        == (block.row < row
-          and open.has(block)
-          and floor.has_no_wall(block.column, block.row, span, span))
-    }
-
     for column in 0..floor.width() {
-      invariant open.width == floor.width() and open.height == floor.height()
       invariant every block: Cell {
         (open.get(block) == some(true))
           == ((block.row < row or block.row == row and block.column < column)
@@ -243,8 +234,6 @@ pub proof fn no_distance_is_on_goal(map: DistanceMap, floor: Floor, body: Body, 
   require 0 < body.radius, (map.span - 1) * cell_size < 2 * body.radius <= map.span * cell_size
   require floor.is_clear(body.center, body.center, body.radius)
   claim map.is_over_at(block) == body.stands_on(map.goal)
-
-  prove floor.has_no_wall(block.column, block.row, map.span, map.span)
 }
 
 // Returns the square of the straight distance from a block to the goal, in cells.

@@ -102,10 +102,6 @@ pub proof fn quota_outlasts_moves(
 ) {
   require traffic.keeps_quota(earlier, before, directed), gain_no_turns(directed, after)
   claim traffic.keeps_quota(earlier, before, after)
-
-  prove every passage: PassageId {
-    0 <= newcomers(passage, before, after) <= newcomers(passage, before, directed)
-  }
 }
 
 // Admits whoever's turn it is, for one step.
@@ -153,21 +149,7 @@ pub fn Traffic.direct(edit self, edit walkers: [Walker]) {
     }
   } by {
     if rulings.get(passage) is some(ruling) {
-      prove every index in 0..walkers.size {
-        is_newcomer(passage, old walkers, walkers, index) == names(ruling.admitted, index)
-      }
-
       newcomers_are_counted(passage, old walkers, walkers, ruling.admitted)
-    }
-  }
-
-  prove every passage: PassageId {
-    if rulings.get(passage) is some(ruling) {
-      if ruling.admitted.size > 0 {
-        walkers[ruling.admitted[0].walker].is_at(passage, :admitted)
-      } else {
-        any walker in walkers { walker.is_at(passage, :admitted) }
-      }
     }
   }
 
@@ -324,10 +306,6 @@ pub fn Traffic.allows(self, trip: Trip?, body: Body, target: Point) -> Bool {
   own = trip else return true
   swept = body.sweep(target).cells()
   for row in swept.row..swept.row + swept.height {
-    invariant every cell: Cell {
-      if swept.holds(cell) and cell.row < row { @may_cover(own, body, cell) }
-    }
-
     for column in swept.column..swept.column + swept.width {
       invariant every cell: Cell {
         if swept.holds(cell) and (cell.row < row or cell.row == row and cell.column < column) {

@@ -87,11 +87,6 @@ proof fn newcomers_are_counted(
   claim newcomers(passage, before, after) == admitted.size
 
   each_names_one(admitted, before.size)
-  count_same(
-    range_list(0, before.size),
-    index => is_newcomer(passage, before, after, index),
-    index => names(admitted, index),
-  )
 }
 
 proof fn each_names_one(requests: [Request], size: Int) {
@@ -107,7 +102,5 @@ proof fn each_names_one(requests: [Request], size: Int) {
       index => names(requests, index),
       index => names(rest, index),
     )
-  } else {
-    count_range(range_list(0, size), index => names(requests, index))
   }
 }
