@@ -7,6 +7,9 @@
 - **What becomes of a walker that has arrived?** It stays, and makes way for those who pass, until the
   game removes it or gives it another goal.
 - **Can walls change?** The spec doesn't say so, and they can't. To shut a door, make a new crowd.
+- **How long may a walker wait?** The spec sets no limit. Alleys that adjoin are one passage, so in a busy
+  warren a turn can be thousands of steps away. We don't report that as stuck while others get through.
+  Granting a warren piece by piece would be quicker, but walkers could then lock each other in.
 
 ## Rules that must always hold
 1. No walker crosses a wall, or overlaps one.
