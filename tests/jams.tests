@@ -55,8 +55,10 @@ test "a grant is taken back from one who can't get past a walker that's waiting 
   expect scene.finishes_within(600)
 }
 
-test "a grant that's taken back passes on with its quota, since its holder now waits opposite" {
-  var scene = scene_on(".....##\n.....##\n.......\n.....##\n.....##", 500)
+// One walker is let into a dead end that's full, and five then ask to go another way.
+fn jam_at_dead_end(admissions_per_turn: Int, patience: Int) -> Scene {
+  settings = Settings { max_radius: 500, admissions_per_turn, patience }
+  var scene = Scene.new(Drawing.of(".....##\n.....##\n.......\n.....##\n.....##"), settings)
   _ = scene.add(6500, 2500, 500, 1)
   holder = scene.add(4500, 2500)
   scene.send(holder, cell(6, 2))
@@ -64,7 +66,17 @@ test "a grant that's taken back passes on with its quota, since its holder now w
   for row in 0..5 { scene.send(scene.add(500, row * 1000 + 500), cell(5, 2)) }
   while scene.actors[holder].status == :admitted and scene.steps < 500 { scene.step() }
   expect scene.actors[holder].status == :waiting
+  scene
+}
+
+test "a grant that's taken back passes on with its quota, since its holder now waits opposite" {
+  scene = jam_at_dead_end(3, 200)
   expect scene.actors.count(actor => actor.status == :admitted) == 3
+}
+
+test "a grant with no limit is taken back like any other" {
+  scene = jam_at_dead_end(Int.max_value(), 200)
+  expect scene.actors.count(actor => actor.status == :admitted) == 5
 }
 
 test "a walker with no goal gets out of a corner that it blocks a door from" {
