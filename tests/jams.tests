@@ -79,6 +79,13 @@ test "a grant with no limit is taken back like any other" {
   expect scene.actors.count(actor => actor.status == :admitted) == 5
 }
 
+// The shifts spread the settings over every size that an Int can have.
+test "a jam is handled with any settings that are accepted" (quota_shift: u8, patience_shift: u8) {
+  quota = Int.max_value() >> (quota_shift % 63)
+  scene = jam_at_dead_end(quota, Int.max_value() >> (patience_shift % 63))
+  expect scene.actors.count(actor => actor.status == :admitted) == min(quota, 5)
+}
+
 test "a walker with no goal gets out of a corner that it blocks a door from" {
   var scene = scene_on(".....\n.....\n.....\n##..#\n.....\n.....\n.....", 800)
   _ = scene.add(4200, 4800, 800)
