@@ -3,7 +3,7 @@
 import ./crossings { Direction }
 
 // A passage is given to one direction at a time. `admitted` counts those let in during this turn.
-pub data Grant { direction: Direction, admitted: Size = 0 }
+pub data Grant { direction: Direction, admitted: Int = 0 }
 
 // A walker that's waiting to be let in.
 pub data Request { walker: Size, direction: Direction }
