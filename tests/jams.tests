@@ -55,6 +55,26 @@ test "a grant is taken back from one who can't get past a walker that's waiting 
   expect scene.finishes_within(600)
 }
 
+const arcade = """
+  ...............
+  ...............
+  ...............
+  #.#.#.#.#.#.#.#
+  #.............#
+  #.###########.#
+  ......###......
+  ......###......
+  ......###......
+  """
+
+test "two take turns in an arcade, although they'll both leave it for the same street" {
+  var scene = scene_on(arcade, 500)
+  scene.send(scene.add(500, 7500, 500), cell(14, 2))
+  scene.send(scene.add(14_500, 7500, 500), cell(0, 2))
+  expect scene.finishes_within(500)
+  expect scene.events.all(event => event.0 == :arrived)
+}
+
 // One walker is let into a dead end that's full, and five then ask to go another way.
 fn jam_at_dead_end(admissions_per_turn: Int, patience: Int) -> Scene {
   settings = Settings { max_radius: 500, admissions_per_turn, patience }
