@@ -1,4 +1,6 @@
+import random
 import ./drawing { Drawing }
+import ./floor { Floor }
 
 const fork = """
   ...#####...
@@ -32,4 +34,36 @@ test "a goal inside the passage is a direction of its own" {
 
 test "a route that only passes a mouth has no crossing" {
   expect crossing((0, 4), (10, 4)) is none and crossing((8, 1), (10, 1)) is none
+}
+
+// Returns a walk between two streets, with arches anywhere in its walls.
+fn arcade(edit rng: random.Rng) -> Drawing {
+  cells = List.filled_by(14 * 9, at => u8(Int(at / 14 is 3 | 5 and rng.chance(0.6))))
+  Drawing { width: 14, height: 9, cells }
+}
+
+fn is_single_file(floor: Floor, cell: Cell) -> Bool {
+  floor.is_wall(cell.shifted(-1, 0)) and floor.is_wall(cell.shifted(1, 0))
+    or floor.is_wall(cell.shifted(0, -1)) and floor.is_wall(cell.shifted(0, 1))
+}
+
+test "routes that go the same way never meet head on in single file, in any arcade" {
+  var rng = random.new(each(0..200))
+  floor = arcade(edit rng).floor()
+  found = Passages.find(floor, rng.between(2, 3))
+  var strides = Set<(PassageId, Direction, Cell, Cell)>()
+  for _ in 0..12 {
+    goal = Cell { column: rng.below(14), row: rng.below(9) }.block(1)
+    map = DistanceMap.new(floor, goal, 1)
+    for at in 0..14 * 9 {
+      block = Cell { column: at % 14, row: at / 14 }
+      next = map.next(block) else continue
+      if not is_single_file(floor, block) and not is_single_file(floor, next) { continue }
+
+      way = try next_crossing(found, map, block)
+      strides.add((way.passage, way.direction, block, next))
+      is_head_on = strides.has((way.passage, way.direction, next, block))
+      expect not is_head_on
+    }
+  }
 }
