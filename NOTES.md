@@ -33,7 +33,7 @@
   trying, and is reported again only after it has got closer or its line has moved.
 - Routes ignore crowds, so a walker waits at the nearest door even if another is free.
 - A direction is the mouth that a walker will leave by, or its goal if that's inside the passage. All
-  other directions are opposite.
+  other directions are opposite. Two openings with a pillar between them are two mouths.
 - A small room between two narrow doors, or a corner cell that two doors share, makes them one passage.
 - A walker asks for its turn a few cells before a passage, or when it joins a line, and is admitted in
   the order of asking. It holds the passage until it's a body's width past it, or is removed, halted,

@@ -2,7 +2,8 @@
 //
 // A cell is narrow if no open square of the roomy size covers it, or if it lies between two corners
 // that such a square can't pass between. Narrow cells that adjoin form one passage, which may be a
-// door, a corridor, a dead end or a whole warren. Its mouths are the stretches of floor around it.
+// door, a corridor, a dead end or a whole warren. Its mouths are the stretches of floor that it
+// opens onto, so each arch of an arcade has its own.
 
 import ./floor { Floor }
 import ./geometry { Area, Cell, cell_size }
@@ -171,27 +172,29 @@ fn mark_shared_corners(edit narrow: Grid<Bool>, floor: Floor) {
 fn mark_vestibules(edit narrow: Grid<Bool>, floor: Floor, roomy: Int) {
   rooms = regions(floor, cell => not floor.is_wall(cell) and narrow.get(cell) == some(false))
   for room in rooms.filter(room => room.size < (2 * roomy).pow(2)) {
-    ways_in = stretches(surroundings(room, cell => narrow.get(cell) == some(true)))
+    ways_in = stretches(surroundings(floor, room, cell => narrow.get(cell) == some(true)))
     if ways_in.size < 2 { continue }
     for cell in room { narrow.set(cell, true) }
   }
 }
 
 fn Passages.add_mouths(edit self, floor: Floor, passage: PassageId, cells: [Cell]) {
-  outside = surroundings(cells, cell => not floor.is_wall(cell) and @at(cell) != some(passage))
+  outside = surroundings(floor, cells, cell => @at(cell) != some(passage))
   for mouth, stretch in stretches(outside) {
     for cell in stretch { @mouths[(passage, cell)] = mouth }
   }
 }
 
-// Returns the cells that pass a test and share a side or a corner with any of these. Some may
-// repeat.
-fn surroundings(cells: [Cell], is_wanted: fn(Cell) -> Bool) -> List<Cell> {
+// Returns the cells that pass a test and are a stride from any of these, without cutting a corner.
+// Some may repeat.
+fn surroundings(floor: Floor, cells: [Cell], is_wanted: fn(Cell) -> Bool) -> List<Cell> {
   var around = List<Cell>()
   for cell in cells {
     for row in cell.row - 1..=cell.row + 1 {
       for column in cell.column - 1..=cell.column + 1 {
-        if is_wanted(Cell { column, row }) { around.push(Cell { column, row }) }
+        next = Cell { column, row }
+        swept = [next, Cell { ..cell, column }, Cell { ..cell, row }]
+        if is_wanted(next) and not swept.any(at => floor.is_wall(at)) { around.push(next) }
       }
     }
   }

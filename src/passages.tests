@@ -97,11 +97,12 @@ test "a small room between two doors joins them, and a closet is left alone" {
 }
 
 test "each end of a door is one mouth" {
-  passages = Passages.find(Drawing.of("..#..\n.....\n..#..").floor(), 2)
-  row = each(0..3)
-  expect passages.mouth_in(0, Cell { column: 1, row }.block(1)) == some(0)
-  expect passages.mouth_in(0, Cell { column: 3, row }.block(1)) == some(1)
-  expect passages.mouth_in(0, Cell { column: each(0, 2, 4), row }.block(1)) is none
+  passages = Passages.find(Drawing.of("...#...\n.......\n.......\n...#...").floor(), 3)
+  row = each(1, 2)
+  expect passages.mouth_in(0, Cell { column: 2, row }.block(1)) == some(0)
+  expect passages.mouth_in(0, Cell { column: 4, row }.block(1)) == some(1)
+  expect passages.mouth_in(0, Cell { column: each(1, 3, 5), row }.block(1)) is none
+  expect passages.mouth_in(0, Cell { column: each(2, 4), row: each(0, 3) }.block(1)) is none
 }
 
 test "a cell is uncovered exactly if no open square holds it" (seed: u32) {
