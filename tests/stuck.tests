@@ -43,6 +43,21 @@ test "a slow walker isn't stuck, and nor are those who wait for it at a door" {
   expect scene.events.all(event => event.0 == :arrived)
 }
 
+// Lines up `count` walkers on each side of the door, and sends them to the other side.
+fn Scene.add_two_lines(edit self, count: Int, east_speed: Int, west_speed: Int) {
+  for place in 0..count {
+    @send(@add(3500 - place * 1000, 2500, speed: east_speed), cell(14, place))
+    @send(@add(11_500 + place * 1000, 2500, speed: west_speed), cell(0, place))
+  }
+}
+
+test "those who wait at a busy door aren't reported when its turn changes" {
+  var scene = scene_on(door, 30)
+  scene.add_two_lines(3, 20, 20)
+  expect scene.finishes_within(4000)
+  expect scene.events.all(event => event.0 == :arrived)
+}
+
 test "everyone is reported when the passage that they wait for never clears" {
   var scene = scene_on(".....##\n.....##\n.......\n.....##\n.....##", 100)
   _ = scene.add(6500, 2500, 500, 1)
