@@ -1,3 +1,4 @@
+import random
 import ../doorways { Settings }
 import ../src/drawing { Drawing }
 import ./scene { Scene, cell }
@@ -56,6 +57,28 @@ test "those who wait at a busy door aren't reported when its turn changes" {
   scene.add_two_lines(3, 20, 20)
   expect scene.finishes_within(4000)
   expect scene.events.all(event => event.0 == :arrived)
+}
+
+test "nobody in line at a door that's in use is stuck, whatever the speeds and the settings" {
+  var rng = random.new(each(0..30))
+  settings = Settings {
+    max_radius: 600,
+    admissions_per_turn: rng.between(1, 3),
+    patience: rng.between(1, 10),
+  }
+
+  var scene = Scene.new(Drawing.of(door), settings)
+  scene.add_two_lines(rng.between(1, 4), rng.between(30, 300), rng.between(30, 300))
+  while not scene.is_done() and scene.steps < 4000 {
+    scene.step()
+
+    // One that's through may really be held up, by those who come the other way.
+    for id, actor in scene.actors {
+      if actor.status is :waiting { expect not scene.events.has((:stuck, id)) }
+    }
+  }
+
+  expect scene.is_done()
 }
 
 test "everyone is reported when the passage that they wait for never clears" {
