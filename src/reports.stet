@@ -28,8 +28,12 @@ pub fn count_blocked_steps(edit walkers: [Walker], neighbors: Neighbors) {
   for index in 0..walkers.size {
     is_waiting_on_flow =
       waits_on(walkers, index, neighbors) is some(passage) and flowing.has(passage)
+    speed = walkers[index].speed
     edit trip = walkers[index].trip else continue
     is_excused = is_waiting_on_flow and trip.lost_turns < futile_turns
+
+    // One that's admitted does use up its time, or it would count as its own flow forever.
+    if is_excused and trip.turn is not :admitted { trip.overall.excuse(speed) }
     trip.blocked_steps = if is_excused or trip.overall.stalls() == 0 {
       0
     } else {

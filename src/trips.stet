@@ -26,6 +26,7 @@ pub data Trip {
   place: Place = :not_in_line,
   // Progress since `turn` last changed, or the walker was last in line.
   recent: Progress = Progress {},
+  // Progress over the whole trip, apart from waits at a passage that others were crossing.
   overall: Progress = Progress {},
   // The steps in a row for which the walker has been stalled, with no line's moving to excuse it.
   blocked_steps: Int = 0,
