@@ -119,3 +119,31 @@ test "a walker that loses turn after turn is reported, although others keep gett
   expect scene.steps < 1500
   expect scene.events.filter(event => event.0 == :stuck) == [(:stuck, blocked)]
 }
+
+const side_alley = """
+  ............#####.....
+  ............#####.....
+  ......................
+  ............##.##.....
+  ............##.##.....
+  """
+
+// Runs the scene for 400 steps, with a steady stream of walkers going east through the alley.
+fn Scene.run_stream(edit self, interval: Int) {
+  for step in 0..400 {
+    if step % interval == 0 { @send(@add(9500, 2500), cell(21, 2)) }
+    @step()
+    for id in @present() {
+      if @events.has((:arrived, id)) { @remove(id) }
+    }
+  }
+}
+
+test "a walker that's admitted and blocked is reported, although others keep passing it" {
+  var scene = scene_on(side_alley, 100)
+  _ = scene.add(14_500, 3500, 500, 1)
+  blocked = scene.add(14_500, 4500, 500)
+  scene.send(blocked, cell(21, 2))
+  scene.run_stream(40)
+  expect scene.events.filter(event => event.0 == :stuck) == [(:stuck, blocked)]
+}
