@@ -147,3 +147,25 @@ test "a walker that's admitted and blocked is reported, although others keep pas
   scene.run_stream(40)
   expect scene.events.filter(event => event.0 == :stuck) == [(:stuck, blocked)]
 }
+
+test "all who are penned in are reported, wherever that is and however many go by" {
+  var rng = random.new(each(0..16))
+  var scene = scene_on(side_alley, rng.between(1, 100))
+
+  // The pen is either the side alley, or the end of the yard, behind a row of very slow walkers.
+  var penned = List<Int>()
+  if rng.chance(0.3) {
+    _ = scene.add(14_500, 3500, 500, 1)
+    penned.push(scene.add(14_500, 4500, rng.between(300, 500)))
+  } else {
+    column = rng.between(3, 7)
+    for row in 0..5 { _ = scene.add(column * 1000 + 500, row * 1000 + 500, 500, 1) }
+    for back in 1..=rng.between(1, 3) {
+      penned.push(scene.add((column - back) * 1000 + 500, 2500, 500))
+    }
+  }
+
+  for id in penned { scene.send(id, cell(21, 2)) }
+  scene.run_stream(rng.between(15, 50))
+  expect penned.all(id => scene.events.has((:stuck, id)))
+}
