@@ -46,6 +46,8 @@
   opposite, the grant passes on although the passage isn't clear. Those who aren't through go to the
   back of the line. One that loses two turns without getting closer is reported as stuck after its
   patience, even while others get through.
+- A walker that isn't waiting for a turn is only excused from `stuck` by those who had asked for the
+  passage when it last got closer, or was admitted. Latecomers who pass it don't count.
 - A walker with no goal may be crowded into a passage, and one that stands in a passage goes out ahead of
   those admitted. Where one stride overlaps two passages, a turn at one lets a walker brush the other.
 - The same calls give the same positions.

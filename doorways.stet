@@ -198,7 +198,7 @@ fn Crowd.advance(edit self) -> List<Event> {
   moved = @plan_moves(neighbors)
   for index, edit walker in @walkers { walker.move_to(moved[index].center, @traffic.passages) }
 
-  reports.count_blocked_steps(edit @walkers, neighbors)
+  reports.count_blocked_steps(edit @walkers, neighbors, @traffic.now)
   prove every walker in @walkers {
     if walker.trip is some(trip) {
       trip.map.is_over_at(trip.block) == walker.body.stands_on(trip.map.goal)

@@ -21,16 +21,24 @@ pub data Event { kind: EventKind, walker: WalkerId, center: Point }
 const futile_turns = 2
 
 // Counts this step against each walker that's stalled, unless it's only waiting on a busy passage.
-pub fn count_blocked_steps(edit walkers: [Walker], neighbors: Neighbors) {
+pub fn count_blocked_steps(edit walkers: [Walker], neighbors: Neighbors, now: Int) {
   claim are_undisturbed(old walkers, walkers) and gain_no_turns(old walkers, walkers)
 
-  flowing = Set.of(walkers.filter_map(passage_being_crossed))
+  flows = flows_of(walkers)
   for index in 0..walkers.size {
-    is_waiting_on_flow =
-      waits_on(walkers, index, neighbors) is some(passage) and flowing.has(passage)
+    flow = if waits_on(walkers, index, neighbors) is some(passage) {
+      flows.get(passage)
+    } else {
+      none
+    }
+
     speed = walkers[index].speed
     edit trip = walkers[index].trip else continue
-    is_excused = is_waiting_on_flow and trip.lost_turns < futile_turns
+    if trip.turn is :waiting or trip.overall.wasted == 0 { trip.free_since = now }
+
+    // A walker that's free to go isn't waiting for latecomers, who are just passing it.
+    is_excused =
+      flow is some(asked_at) and asked_at <= trip.free_since and trip.lost_turns < futile_turns
 
     // One that's admitted does use up its time, or it would count as its own flow forever.
     if is_excused and trip.turn is not :admitted { trip.overall.excuse(speed) }
@@ -40,6 +48,18 @@ pub fn count_blocked_steps(edit walkers: [Walker], neighbors: Neighbors) {
       trip.blocked_steps + 1
     }
   }
+}
+
+// Returns each passage that's being crossed, with when the first of those crossing it asked to.
+fn flows_of(walkers: [Walker]) -> Map<PassageId, Int> {
+  var flows = Map<PassageId, Int>()
+  for walker in walkers {
+    passage = passage_being_crossed(walker) else continue
+    asked_at = walker.trip?.asked_at else panic("a walker that's admitted has asked")
+    flows[passage] = min(flows.get(passage) else asked_at, asked_at)
+  }
+
+  flows
 }
 
 // Only new ground counts. Walkers who take turns walking up to the same blockage aren't a flow.

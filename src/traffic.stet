@@ -17,7 +17,7 @@ pub type Traffic {
   standoff: Int,
   pub readonly quota: Int,
   grants: Map<PassageId, Grant> = Map(),
-  now: Int = 0,
+  pub readonly now: Int = 0,
 }
 
 // Walkers ask for a turn this far before they'd have to stop, so at a free door nobody breaks

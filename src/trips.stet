@@ -32,6 +32,8 @@ pub data Trip {
   blocked_steps: Int = 0,
   // How many turns have been taken back since the walker last got closer.
   lost_turns: Int = 0,
+  // The last step in which the walker got closer, or had to wait for its turn.
+  free_since: Int = 0,
 }
 
 pub fn Trip.new(take map: Frozen<DistanceMap>, center: Point, passages: Passages) -> Trip {
