@@ -112,6 +112,26 @@ test "a walker keeps its turn when it's given the same goal again" {
   }
 }
 
+test "a walker that chases a moving goal gets through a busy door" {
+  var scene = Doorway.new(single_door, 300, 2).scene
+  commuters = [4500, 5500, 11_500, 12_500].flat_map(x => [2500, 4500].map(y => scene.add(x, y)))
+  chaser = scene.add(2500, 3500)
+  while scene.actors[chaser].center.x < 9500 and scene.steps < 2000 {
+    for id in commuters {
+      if scene.actors[id].goal is not none { continue }
+      scene.send(id, Area {
+        ..cell(if scene.actors[id].center.x < 8500 { 13 } else { 3 }, 0),
+        height: 7,
+      })
+    }
+
+    scene.send(chaser, cell(16, scene.steps / 10 % 7))
+    scene.step()
+  }
+
+  expect scene.steps < 600
+}
+
 test "a grant passes on when its holder is removed or sent back" {
   var scene = Doorway.new(single_door, 300, 1).scene
   scene.send(scene.add(6500, 3500), cell(16, 3))
