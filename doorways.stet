@@ -132,6 +132,9 @@ export fn Crowd.send(edit self, walker: WalkerId, goal: Area) fails Problem {
     }
   }
 
+  // Nobody who's still going the same way loses its turn, or its place in line.
+  claim every index, before in old @walkers { @walkers[index].keeps_place_of(before) }
+
   index = @index_of(walker)
   if not @floor.contains(goal) { fail :bad_goal }
   if @walkers[index].trip is some(trip) and trip.map.goal == goal { return }

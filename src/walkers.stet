@@ -64,6 +64,19 @@ pub spec fn Walker.is_admitted_against(self, other: Walker) -> Bool {
     and not other.heads(crossing.direction)
 }
 
+// Says that a walker that's bound the same way through the same passage as before stands as it did.
+pub spec fn Walker.keeps_place_of(self, before: Walker) -> Bool {
+  trip = @trip else return true
+  earlier = before.trip else return true
+  if trip.crossing?.passage == earlier.crossing?.passage
+      and trip.crossing is some(crossing)
+      and before.heads(crossing.direction) {
+    trip.turn == earlier.turn and trip.asked_at == earlier.asked_at
+  } else {
+    true
+  }
+}
+
 pub spec fn bodies_of(walkers: [Walker]) -> [Body] { walkers.map(walker => walker.body) }
 
 pub spec fn are_in_order(walkers: [Walker]) -> Bool {
