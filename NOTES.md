@@ -36,8 +36,9 @@
   other directions are opposite. Two openings with a pillar between them are two mouths.
 - A small room between two narrow doors, or a corner cell that two doors share, makes them one passage.
 - A walker asks for its turn a few cells before a passage, or when it joins a line, and is admitted in
-  the order of asking. It holds the passage until it's a body's width past it, or is removed, halted,
-  sent elsewhere, or pushed to where its route takes another way.
+  the order of asking. It holds the passage until it's a body's width past it, or is removed or halted, or
+  is sent or pushed to where its route takes another way. A new goal that lies the same way keeps its turn
+  or its place in line. Every new goal starts its patience again.
 - A walker that's pushed onto another route keeps the time when it first asked, until it gets through a
   passage.
 - Admissions count from the start of a grant, even those made before anyone waited opposite. A grant also

@@ -124,7 +124,8 @@ export fn Crowd.remove(edit self, walker: WalkerId) fails Problem {
 
 // Gives a walker a goal, in place of any that it had. It arrives when it stands on any cell of it.
 // This builds a distance map, unless a walker of the same width in cells is on its way there.
-// Repeating a walker's goal changes nothing, so it keeps its place in line.
+// Repeating a walker's goal changes nothing. With a new one it keeps its turn or its place in line,
+// if it's still going the same way through its next passage.
 export fn Crowd.send(edit self, walker: WalkerId, goal: Area) fails Problem {
   claim if succeeds {
     any sent in @walkers {
@@ -140,8 +141,9 @@ export fn Crowd.send(edit self, walker: WalkerId, goal: Area) fails Problem {
   if @walkers[index].trip is some(trip) and trip.map.goal == goal { return }
 
   body = @walkers[index].body
-  @walkers[index].trip =
-    Trip.new(@map_for(goal, span_of(body.radius)), body.center, @traffic.passages)
+  var next = Trip.new(@map_for(goal, span_of(body.radius)), body.center, @traffic.passages)
+  if @walkers[index].trip is some(earlier) { next.take_over(earlier) }
+  @walkers[index].trip = next
 }
 
 // Takes away a walker's goal, if it has one. No arrival is reported for it.

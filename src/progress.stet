@@ -22,5 +22,10 @@ pub fn Progress.note(edit self, distance_left: Int, speed: Int) {
 // Call this after `note`, if that step shouldn't be held against the walker.
 pub fn Progress.excuse(edit self, speed: Int) { @wasted = max(@wasted - speed, 0) }
 
+// Returns the same progress, on a route that's longer by `extra`.
+pub fn Progress.lengthened(self, extra: Int) -> Progress {
+  Progress { closest: @closest.map(closest => closest + extra), wasted: @wasted }
+}
+
 // Returns how many times over the walker has had long enough to get closer, and hasn't.
 pub fn Progress.stalls(self) -> Int { @wasted / stall_length }

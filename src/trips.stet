@@ -42,6 +42,21 @@ pub fn Trip.new(take map: Frozen<DistanceMap>, center: Point, passages: Passages
   Trip { map, block, crossing }
 }
 
+// Keeps the turn of the trip that this one replaces, if both go the same way through their next
+// passage. It keeps the stalls too, or a jammed turn could be held forever by changing goals.
+pub fn Trip.take_over(edit self, earlier: Trip) {
+  if not (@crossing is some(ahead) and earlier.crossing is some(same) and ahead.is_same_way(same)) {
+    return
+  }
+
+  longer = @distance_on_route() - earlier.distance_on_route()
+  (@turn, @asked_at, @place) = (earlier.turn, earlier.asked_at, earlier.place)
+  (@recent, @overall) = (earlier.recent.lengthened(longer), earlier.overall.lengthened(longer))
+  (@lost_turns, @free_since) = (earlier.lost_turns, earlier.free_since)
+}
+
+fn Trip.distance_on_route(self) -> Int { @distance_left() else panic("it's bound for a passage") }
+
 // Returns the length of the route, or none if there's no way to the goal.
 pub fn Trip.distance_left(self) -> Int? { @map.distance(@block) }
 

@@ -106,6 +106,22 @@ test "a jam is handled with any settings that are accepted" (quota_shift: u8, pa
   expect scene.actors.count(actor => actor.status == :admitted) == min(quota, 5)
 }
 
+test "a jammed grant is taken back, although its holder's goal keeps moving" {
+  var scene = scene_on(corridor, 500)
+  _ = scene.add(5500, 2500, 500, 1)
+  chaser = scene.add(4500, 2500)
+  scene.send(chaser, cell(16, 0))
+  scene.step()
+  rival = scene.add(14_500, 2500)
+  scene.send(rival, cell(0, 2))
+  while scene.actors[rival].status != :admitted and scene.steps < 500 {
+    scene.send(chaser, cell(14 + scene.steps % 3, scene.steps % 5))
+    scene.step()
+  }
+
+  expect scene.steps < 150
+}
+
 test "a walker with no goal gets out of a corner that it blocks a door from" {
   var scene = scene_on(".....\n.....\n.....\n##..#\n.....\n.....\n.....", 800)
   _ = scene.add(4200, 4800, 800)

@@ -36,12 +36,14 @@ pub fn Warden.new(take floor: Floor, settings: Settings) -> Warden {
   Warden { floor, passages: found, quota: settings.admissions_per_turn }
 }
 
-// Call this when a walker gets a new goal.
+// Call this when a walker gets a new goal, with the actor as it was before.
 pub fn Warden.follow(edit self, id: Int, actor: Actor, goal: Area) {
   span = span_of(actor.radius)
   map = @maps.get_or_insert_by((goal, span), () => Frozen.of(DistanceMap.new(@floor, goal, span)))
   block = map.block_at(actor.center)
-  @travelers[id] = Traveler { map, block, ahead: way_from(@passages, map, block) }
+  ahead = way_from(@passages, map, block)
+  held = if actor.goal is none { none } else { @travelers[id].pass }
+  @travelers[id] = Traveler { map, block, ahead, pass: if held == ahead { held } else { none } }
 }
 
 fn way_from(passages: Passages, map: DistanceMap, block: Cell) -> Way? {
