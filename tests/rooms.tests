@@ -1,0 +1,60 @@
+// Crowds that have to cross rooms between passages.
+
+import ../doorways { Settings }
+import ../src/drawing { Drawing }
+import ../src/geometry { Area }
+import ./scene { Scene }
+
+// Returns two yards of 10 by 9 cells, with a row of rooms between them and a door in each wall.
+fn gatehouse(rooms: Int, width: Int, height: Int) -> Drawing {
+  columns = Size(21 + rooms * (width + 1))
+  top = 4 - height / 2
+  cells = List.filled_by(columns * 9, at => {
+    (column, row) = (at % columns, at / columns)
+    is_in_yard = column < 10 or column >= columns - 10
+    is_in_room = (column - 10) % (width + 1) != 0 and top <= row < top + height
+    u8(Int(not (is_in_yard or is_in_room or row == 4)))
+  })
+
+  Drawing { width: columns, height: 9, cells }
+}
+
+// Puts a group in each yard, and sends it to the far side of the other.
+fn Scene.add_groups(edit self, eastbound: Int, westbound: Int, radius: Int) {
+  last = @drawing.width - 1
+  for place in 0..max(eastbound, westbound) {
+    (x, y) = (8500 - place / 9 * 1000, 500 + place % 9 * 1000)
+    if place < eastbound {
+      @send(@add(x, y, radius, 150), Area { column: last, row: 0, width: 1, height: 9 })
+    }
+
+    if place < westbound {
+      @send(@add(last * 1000 + 1000 - x, y, radius, 150), Area {
+        column: 0,
+        row: 0,
+        width: 1,
+        height: 9,
+      })
+    }
+  }
+}
+
+// Takes each walker off the floor when it arrives. Returns whether all have, within `limit` steps.
+fn Scene.empties_within(edit self, limit: Int) -> Bool {
+  while not @is_done() and @steps < limit {
+    @step()
+    for id in @present() {
+      if @actors[id].goal is none { @remove(id) }
+    }
+  }
+
+  @is_done()
+}
+
+test "two groups get through a gatehouse, whose room couldn't hold them both" {
+  settings = Settings { max_radius: 350, admissions_per_turn: 4, patience: 300 }
+  var scene = Scene.new(gatehouse(1, 4, 4), settings)
+  scene.add_groups(27, 27, 350)
+  expect scene.empties_within(1500)
+  expect scene.events.all(event => event.0 == :arrived)
+}
