@@ -1,8 +1,10 @@
 // Crowds that have to cross rooms between passages.
 
+import random
 import ../doorways { Settings }
 import ../src/drawing { Drawing }
 import ../src/geometry { Area }
+import ../src/passages { roomy_width }
 import ./scene { Scene }
 
 // Returns two yards of 10 by 9 cells, with a row of rooms between them and a door in each wall.
@@ -57,4 +59,19 @@ test "two groups get through a gatehouse, whose room couldn't hold them both" {
   scene.add_groups(27, 27, 350)
   expect scene.empties_within(1500)
   expect scene.events.all(event => event.0 == :arrived)
+}
+
+test "large groups get through any row of rooms" {
+  set_time_limit(120s)
+  var rng = random.new(each(0..8))
+  max_radius = rng.between(300, 500)
+  settings = Settings { max_radius, admissions_per_turn: rng.between(2, 20), patience: 300 }
+
+  // Each room is only just large enough not to be part of the passage.
+  side = 2 * roomy_width(max_radius)
+  height = rng.between(side - 1, side + 1)
+  width = (side * side).ceil_div(height) + rng.below(2)
+  var scene = Scene.new(gatehouse(rng.between(1, 3), width, height), settings)
+  scene.add_groups(rng.between(40, 63), rng.between(20, 63), max_radius)
+  expect scene.empties_within(5000)
 }
