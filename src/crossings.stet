@@ -1,15 +1,19 @@
 // Finds the next passage on a walker's route, and which way the route goes through it.
 
 import ./geometry { Area, Cell }
-import ./passages { MouthId, PassageId, Passages }
+import ./passages { MouthId, PassageId, Passages, RoomId }
 import ./routes { DistanceMap }
 
 // A direction is where a walker is heading, and not where it came from. That also suits one that
 // starts inside the passage, and walkers who head for the same place never meet face to face.
 pub type Direction = out_by(MouthId) | to_goal(Area)
 
+// A room where a walker may have to wait, and the passage that it will leave by.
+pub data Stop { room: RoomId, way_out: PassageId }
+
 // `entry` and `exit` are how much of the route is left at the blocks just before and after it.
-pub data Crossing { passage: PassageId, direction: Direction, entry: Int, exit: Int }
+// `stop` is the room beyond, if the route soon leaves that by a passage.
+pub data Crossing { passage: PassageId, direction: Direction, entry: Int, exit: Int, stop: Stop? }
 
 // How many blocks along a route to look for a passage. Nobody farther off counts as being in line.
 const lookahead = 64
@@ -20,11 +24,17 @@ pub fn Crossing.is_same_way(self, other: Crossing) -> Bool {
 
 // Returns the first crossing on the route from a block, which may already be inside the passage.
 pub fn next_crossing(passages: Passages, map: DistanceMap, start: Cell) -> Crossing? {
+  (passage, block) = try next_passage(passages, map, start)
+  crossing_of(passages, map, passage, block)
+}
+
+// Returns the first passage on the route from a block, and the block from which it's entered.
+fn next_passage(passages: Passages, map: DistanceMap, start: Cell) -> (PassageId, Cell)? {
   var block = start
   for _ in 0..lookahead {
     next = try map.next(block)
     if passages.first_in(map.swept(block, next), _ => true) is some(passage) {
-      return crossing_of(passages, map, passage, block)
+      return (passage, block)
     }
 
     block = next
@@ -53,7 +63,14 @@ pub fn crossing_of(
   }
 
   entry = distance_on_route(map, start)
-  Crossing { passage, direction, entry, exit: distance_on_route(map, block) }
+  exit = distance_on_route(map, block)
+  Crossing { passage, direction, entry, exit, stop: stop_at(passages, map, block) }
+}
+
+fn stop_at(passages: Passages, map: DistanceMap, block: Cell) -> Stop? {
+  room = try passages.room_in(block.block(map.span))
+  (way_out, _) = try next_passage(passages, map, block)
+  Stop { room, way_out }
 }
 
 fn distance_on_route(map: DistanceMap, block: Cell) -> Int {

@@ -36,6 +36,16 @@ test "a route that only passes a mouth has no crossing" {
   expect crossing((0, 4), (10, 4)) is none and crossing((8, 1), (10, 1)) is none
 }
 
+test "a crossing has a stop only if the route goes on through another passage" {
+  floor = Drawing.of("..#....#..\n..........\n..#....#..\n..#....#..").floor()
+  found = Passages.find(floor, 2)
+  column = each(5, 9)
+  map = DistanceMap.new(floor, Cell { column, row: 1 }.block(1), 1)
+  stop = (try next_crossing(found, map, Cell { column: 0, row: 1 })).stop
+  expect stop == if column == 9 { some(Stop { room: 1, way_out: 1 }) } else { none }
+  expect found.cells_in_room(1) == 16
+}
+
 // Returns a walk between two streets, with arches anywhere in its walls.
 fn arcade(edit rng: random.Rng) -> Drawing {
   cells = List.filled_by(14 * 9, at => u8(Int(at / 14 is 3 | 5 and rng.chance(0.6))))

@@ -3,7 +3,7 @@
 // A cell is narrow if no open square of the roomy size covers it, or if it lies between two corners
 // that such a square can't pass between. Narrow cells that adjoin form one passage, which may be a
 // door, a corridor, a dead end or a whole warren. Its mouths are the stretches of floor that it
-// opens onto, so each arch of an arcade has its own.
+// opens onto, so each arch of an arcade has its own. The rest of the floor falls into rooms.
 
 import ./floor { Floor }
 import ./geometry { Area, Cell, cell_size }
@@ -14,8 +14,13 @@ pub type PassageId = Int
 // Tells one passage's mouths apart.
 pub type MouthId = Int
 
+pub type RoomId = Int
+
 // `labels` has each narrow cell's passage. `mouths` has the cells that adjoin a passage.
-pub type Passages { labels: Grid<i32>, mouths: Map<(PassageId, Cell), MouthId> }
+pub type Passages { labels: Grid<i32>, mouths: Map<(PassageId, Cell), MouthId>, rooms: Rooms }
+
+// `labels` has the room of each open cell that isn't narrow, and `sizes` how many cells each has.
+data Rooms { labels: Grid<i32>, sizes: List<Size> }
 
 const unlabeled: i32 = -1
 const sides: [(Int, Int); 4] = [(1, 0), (0, 1), (-1, 0), (0, -1)]
@@ -33,6 +38,7 @@ pub fn Passages.find(floor: Floor, roomy: Int) -> Passages {
   var passages = Passages {
     labels: Grid.filled(floor.width(), floor.height(), unlabeled),
     mouths: Map(),
+    rooms: Rooms.find(floor, narrow),
   }
 
   for id, cells in regions(floor, cell => narrow.get(cell) == some(true)) {
@@ -72,6 +78,30 @@ pub fn Passages.overlaps(self, passage: PassageId, area: Area) -> Bool {
 // Returns a mouth of the passage that has a cell in the area.
 pub fn Passages.mouth_in(self, passage: PassageId, area: Area) -> MouthId? {
   area.first_found(cell => @mouths.get((passage, cell)))
+}
+
+// Returns a room that has a cell in the area.
+pub fn Passages.room_in(self, area: Area) -> RoomId? {
+  area.first_found(cell => {
+    label = try @rooms.labels.get(cell)
+    if label == unlabeled { none } else { Int(label) }
+  })
+}
+
+pub fn Passages.cells_in_room(self, room: RoomId) -> Size { @rooms.sizes[room] }
+
+fn Rooms.find(floor: Floor, narrow: Grid<Bool>) -> Rooms {
+  var rooms = Rooms { labels: Grid.filled(floor.width(), floor.height(), unlabeled), sizes: [] }
+  for id, cells in roomy_regions(floor, narrow) {
+    for cell in cells { rooms.labels.set(cell, i32(id)) }
+    rooms.sizes.push(cells.size)
+  }
+
+  rooms
+}
+
+fn roomy_regions(floor: Floor, narrow: Grid<Bool>) -> List<List<Cell>> {
+  regions(floor, cell => not floor.is_wall(cell) and narrow.get(cell) == some(false))
 }
 
 // Marks the open cells that no open square of `side` cells covers.
@@ -170,8 +200,7 @@ fn mark_shared_corners(edit narrow: Grid<Bool>, floor: Floor) {
 // Marks each small room that has several narrow ways in. If those were granted separately, the room
 // would fill from both ends with walkers waiting to leave it, and neither end could clear.
 fn mark_vestibules(edit narrow: Grid<Bool>, floor: Floor, roomy: Int) {
-  rooms = regions(floor, cell => not floor.is_wall(cell) and narrow.get(cell) == some(false))
-  for room in rooms.filter(room => room.size < (2 * roomy).pow(2)) {
+  for room in roomy_regions(floor, narrow).filter(room => room.size < (2 * roomy).pow(2)) {
     ways_in = stretches(surroundings(floor, room, cell => narrow.get(cell) == some(true)))
     if ways_in.size < 2 { continue }
     for cell in room { narrow.set(cell, true) }
