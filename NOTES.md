@@ -39,6 +39,10 @@
   the order of asking. It holds the passage until it's a body's width past it, or is removed or halted, or
   is sent or pushed to where its route takes another way. A new goal that lies the same way keeps its turn
   or its place in line. Every new goal starts its patience again.
+- A walker that has to cross a room to another passage within 64 cells is `held` short of the passage that
+  leads there while the room is full. That's when a fifth of it is taken by those who wait to leave it or
+  are on their way in. Places go to the longest wait, and each way out always has one for a walker from
+  outside. If all who are bound for that way out are held too, a room that's at least as full goes on.
 - A walker that's pushed onto another route keeps the time when it first asked, until it gets through a
   passage.
 - Admissions count from the start of a grant, even those made before anyone waited opposite. A grant also

@@ -56,10 +56,12 @@ pub type Status =
   // It has no goal. It stands still, unless it has to make way.
   | idle
   | walking
-  // It waits for its turn at a narrow passage, or is in line behind others who do.
+  // It has asked for its turn at a narrow passage.
   | waiting
   // It has been let into a narrow passage, and isn't yet clear of it.
   | admitted
+  // It waits short of a narrow passage, since the room that it has to cross beyond is full.
+  | held
 
 pub data Position { walker: WalkerId, center: Point, status: Status }
 
@@ -229,6 +231,7 @@ export fn Crowd.positions(self) -> List<Position> {
     result[index].walker == walker.id
       and result[index].center == walker.body.center
       and (result[index].status is :idle) == (walker.trip is none)
+      and (result[index].status is :waiting) == (walker.trip?.turn == some(:waiting))
       and (result[index].status is :admitted) == (walker.trip?.turn == some(:admitted))
   }
 
@@ -258,7 +261,8 @@ fn Crowd.plan_moves(self, neighbors: Neighbors) -> List<Body> {
 fn status_of(walker: Walker) -> Status {
   trip = walker.trip else return :idle
   match trip.turn {
-    :approaching => if walker.is_in_line() { :waiting } else { :walking }
+    :approaching => :walking
+    :held => :held
     :waiting => :waiting
     :admitted => :admitted
   }

@@ -27,7 +27,7 @@ pub fn form(edit walkers: [Walker], neighbors: Neighbors) {
     edit trip = walkers[index].trip else panic("it's bound for a passage")
     if leader is some(near) {
       trip.place = :behind(near.gap)
-    } else if trip.turn is :waiting {
+    } else if trip.is_kept_out() {
       trip.place = :at_front
     }
   }

@@ -34,7 +34,7 @@ pub fn count_blocked_steps(edit walkers: [Walker], neighbors: Neighbors, now: In
 
     speed = walkers[index].speed
     edit trip = walkers[index].trip else continue
-    if trip.turn is :waiting or trip.overall.wasted == 0 { trip.free_since = now }
+    if trip.is_kept_out() or trip.overall.wasted == 0 { trip.free_since = now }
 
     // A walker that's free to go isn't waiting for latecomers, who are just passing it.
     is_excused =

@@ -1,5 +1,6 @@
 // Makes walkers take turns at the passages.
 
+import ./bookings { Bookings }
 import ./crossings { Direction }
 import ./floor { Floor }
 import ./geometry { Body, Cell, Point, cell_size }
@@ -137,10 +138,7 @@ pub fn Traffic.direct(edit self, edit walkers: [Walker]) {
   }
 
   @now += 1
-  for edit walker in walkers {
-    if edit walker.trip is some(trip) and @should_ask(trip) { trip.ask_for_turn(@now) }
-  }
-
+  @take_requests(edit walkers)
   rulings = @rule(walkers)
   carry_out(rulings, edit walkers, @now, @passages)
   prove every passage: PassageId {
@@ -156,6 +154,31 @@ pub fn Traffic.direct(edit self, edit walkers: [Walker]) {
   @grants = grants_in(rulings)
 }
 
+// Those who have come to a passage ask for a turn, in order, as they get places in the room beyond.
+fn Traffic.take_requests(self, edit walkers: [Walker]) {
+  claim are_undisturbed(old walkers, walkers)
+  claim every index, walker in old walkers {
+    if walker.trip?.has_asked() == some(true) or walkers[index].trip?.turn == some(:admitted) {
+      identical(walkers[index], walker)
+    }
+  }
+
+  var held = List<Size>()
+  for index, edit walker in walkers {
+    edit trip = walker.trip else continue
+    if @should_ask(trip) { trip.hold(@now) }
+    if trip.turn is :held { held.push(index) }
+  }
+
+  if held.is_empty() { return }
+
+  var bookings = Bookings.of(walkers, @passages)
+  for index in held.sorted_by(index => walkers[index].seniority()) {
+    if not bookings.let_on(walkers[index], @passages) { continue }
+    if edit walkers[index].trip is some(trip) and trip.turn is :held { trip.ask_for_turn(@now) }
+  }
+}
+
 fn grants_in(rulings: Map<PassageId, Ruling>) -> Map<PassageId, Grant> {
   claim every passage: PassageId { result.get(passage) == rulings.get(passage)?.grant }
 
@@ -169,9 +192,7 @@ fn Traffic.rule(self, walkers: [Walker]) -> Map<PassageId, Ruling> {
   proved require @is_obeyed_by(walkers)
   claim every passage, ruling in result { @is_fair(ruling, passage, walkers) }
   claim every walker in walkers {
-    if walker.trip is some(trip)
-        and trip.turn is not :approaching
-        and trip.crossing is some(crossing) {
+    if walker.trip is some(trip) and trip.has_asked() and trip.crossing is some(crossing) {
       result.has(crossing.passage)
     }
   }
@@ -229,7 +250,7 @@ fn Traffic.serve(self, passage: PassageId, demand: Demand, walkers: [Walker]) ->
 
 // Returns whether a walker has come as near to its passage as it may without a turn.
 pub fn Traffic.holds_back(self, trip: Trip) -> Bool {
-  trip.turn is :waiting and trip.distance_to_passage() is some(distance) and distance <= @standoff
+  trip.is_kept_out() and trip.distance_to_passage() is some(distance) and distance <= @standoff
 }
 
 // A walker at the back of a line asks too, since it may never get near if others keep cutting in.
@@ -244,9 +265,7 @@ fn demands(walkers: [Walker]) -> Map<PassageId, Demand> {
   claim every passage, demand in result { demand.is_for(passage, walkers) }
   claim every _, demand in result { demand.holders.size + demand.requests.size > 0 }
   claim every walker in walkers {
-    if walker.trip is some(trip)
-        and trip.turn is not :approaching
-        and trip.crossing is some(crossing) {
+    if walker.trip is some(trip) and trip.has_asked() and trip.crossing is some(crossing) {
       result.has(crossing.passage)
     }
   }
@@ -261,7 +280,7 @@ fn demands(walkers: [Walker]) -> Map<PassageId, Demand> {
     crossing = trip.crossing else continue
     request = Request { walker: index, direction: crossing.direction }
     match trip.turn {
-      :approaching => {}
+      :approaching | :held => {}
       :admitted => by_passage.get_or_insert(crossing.passage, Demand {}).holders.push(request)
       :waiting => by_passage.get_or_insert(crossing.passage, Demand {}).requests.push(request)
     }

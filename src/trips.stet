@@ -6,8 +6,9 @@ import ./passages { PassageId, Passages }
 import ./progress { Progress }
 import ./routes { DistanceMap }
 
-// Where a walker stands with the next passage on its route.
-pub type Turn = approaching | waiting | admitted
+// Where a walker stands with the next passage on its route. One that's `held` can't ask for a turn
+// until it has a place in the room beyond.
+pub type Turn = approaching | held | waiting | admitted
 
 // Those who wait for a turn are in line, and so are those held up behind them. `behind` has the gap
 // to the nearest walker ahead.
@@ -23,6 +24,8 @@ pub data Trip {
   // The step when the walker first asked for a turn, since it last got through a passage. It
   // outlasts a change of route, or one who's jostled between two routes would never be the next.
   asked_at: Int? = none,
+  // Whether the walker has got through a passage on this trip.
+  has_crossed: Bool = false,
   place: Place = :not_in_line,
   // Progress since `turn` last changed, or the walker was last in line.
   recent: Progress = Progress {},
@@ -53,6 +56,7 @@ pub fn Trip.take_over(edit self, earlier: Trip) {
   (@turn, @asked_at, @place) = (earlier.turn, earlier.asked_at, earlier.place)
   (@recent, @overall) = (earlier.recent.lengthened(longer), earlier.overall.lengthened(longer))
   (@lost_turns, @free_since) = (earlier.lost_turns, earlier.free_since)
+  @has_crossed = earlier.has_crossed
 }
 
 fn Trip.distance_on_route(self) -> Int { @distance_left() else panic("it's bound for a passage") }
@@ -65,6 +69,17 @@ pub fn Trip.distance_to_passage(self) -> Int? { (try @distance_left()) - (try @c
 
 pub fn Trip.set_turn(edit self, turn: Turn) {
   if turn != @turn { (@turn, @recent) = (turn, Progress {}) }
+}
+
+pub fn Trip.has_asked(self) -> Bool { @turn is :waiting | :admitted }
+
+// Returns whether the walker has come for a turn, and has none yet.
+pub fn Trip.is_kept_out(self) -> Bool { @turn is :held | :waiting }
+
+// The walker's wait counts from now, however long it's held.
+pub fn Trip.hold(edit self, now: Int) {
+  @asked_at = @asked_at else now
+  @set_turn(:held)
 }
 
 pub fn Trip.ask_for_turn(edit self, now: Int) {
@@ -84,7 +99,7 @@ pub fn Trip.give_up_turn(edit self, now: Int, passages: Passages) {
 }
 
 fn Trip.approach(edit self, next: Crossing?) {
-  if @is_through() { @asked_at = none }
+  if @is_through() { (@asked_at, @has_crossed) = (none, true) }
   @crossing = next
   @set_turn(:approaching)
 }

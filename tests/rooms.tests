@@ -5,7 +5,7 @@ import ../doorways { Settings }
 import ../src/drawing { Drawing }
 import ../src/geometry { Area }
 import ../src/passages { roomy_width }
-import ./scene { Scene }
+import ./scene { Scene, cell }
 
 // Returns two yards of 10 by 9 cells, with a row of rooms between them and a door in each wall.
 fn gatehouse(rooms: Int, width: Int, height: Int) -> Drawing {
@@ -74,4 +74,76 @@ test "large groups get through any row of rooms" {
   var scene = Scene.new(gatehouse(rng.between(1, 3), width, height), settings)
   scene.add_groups(rng.between(40, 63), rng.between(20, 63), max_radius)
   expect scene.empties_within(5000)
+}
+
+const hall_with_closet = """
+  ......#....#...
+  ......#....#...
+  ...............
+  ......#....#...
+  ......##.###...
+  ......##.###...
+  """
+
+test "a line that fills a room shuts out only those who would join it" {
+  settings = Settings { max_radius: 400, admissions_per_turn: 4, patience: 300 }
+  var scene = Scene.new(Drawing.of(hall_with_closet), settings)
+
+  // This one holds the closet throughout.
+  scene.send(scene.add(8500, 5500, 400, 1), cell(8, 0))
+  for place in 0..12 {
+    scene.send(scene.add(2500 + place / 6 * 1000, 500 + place % 6 * 1000, 400), cell(8, 5))
+  }
+
+  _ = scene.finishes_within(200)
+  expect scene.actors.any(actor => actor.status == :held)
+  passer = scene.add(500, 2500, 400)
+  scene.send(passer, cell(14, 2))
+  _ = scene.finishes_within(600)
+  expect scene.events.has((:arrived, passer))
+}
+
+test "those who set out from a room can't keep it to themselves" {
+  settings = Settings { max_radius: 400, admissions_per_turn: 4, patience: 300 }
+  var scene = Scene.new(Drawing.of(hall_with_closet), settings)
+  for place in 0..8 {
+    scene.send(scene.add(9500 + place / 4 * 1000, 500 + place % 4 * 1000, 400), cell(14, 2))
+  }
+
+  outsiders = [scene.add(4500, 2500, 400), scene.add(3500, 2500, 400)]
+  for id in outsiders { scene.send(id, cell(14, 2)) }
+  scene.step()
+  expect outsiders.map(id => scene.actors[id].status) == [:admitted, :held]
+}
+
+const cloister = """
+  ....#....#....
+  ..............
+  ....#....#....
+  ....#....#....
+  #.##########.#
+  ....######....
+  ....######....
+  ....######....
+  ....######....
+  #.##########.#
+  ....#....#....
+  ....#....#....
+  ..............
+  ....#....#....
+  """
+
+test "a ring of full rooms keeps moving" {
+  settings = Settings { max_radius: 300, admissions_per_turn: 4, patience: 300 }
+  var scene = Scene.new(Drawing.of(cloister), settings)
+  corners = [(0, 0), (5, 0), (10, 0), (10, 5), (10, 10), (5, 10), (0, 10), (0, 5)]
+  for room, (left, top) in corners {
+    (column, row) = corners[(room + 3) % 8]
+    for place in 0..12 {
+      id = scene.add((left + place % 4) * 1000 + 500, (top + place / 4) * 1000 + 500)
+      scene.send(id, Area { column, row, width: 4, height: 4 })
+    }
+  }
+
+  expect scene.empties_within(3000)
 }

@@ -87,7 +87,7 @@ fn Traveler.step(edit self, before: Actor, after: Actor, passages: Passages) -> 
 
   // A walker that's left waiting had no turn while it moved. Any other turn ends after the move.
   unseen = if after.goal is none or @ahead != ahead { ahead } else { none }
-  may_pass = if after.status is :waiting { none } else { @pass else held else unseen }
+  may_pass = if after.status is :waiting | :held { none } else { @pass else held else unseen }
   Stride { before, after, ahead, pass: @pass, may_pass, is_new: held is none and @pass is not none }
 }
 

@@ -53,7 +53,8 @@ static void draw(const doorways_Crowd *crowd, int step) {
   doorways_PositionList positions = doorways_Crowd_positions(crowd);
   for (size_t i = 0; i < positions.size; i++) {
     doorways_Position at = positions.data[i];
-    const char *marks = at.status == doorways_Status_waiting ? "ew" : "><";
+    bool waits = at.status == doorways_Status_waiting || at.status == doorways_Status_held;
+    const char *marks = waits ? "ew" : "><";
     picture[at.center.y / CELL][at.center.x / CELL] = marks[at.walker % 2];
   }
 
