@@ -129,6 +129,40 @@ test "a walker with no goal gets out of a corner that it blocks a door from" {
   expect scene.finishes_within(1500)
 }
 
+const two_gaps = """
+  ..........#........
+  ..........##.......
+  ...................
+  ........#..##......
+  ............#......
+  ...................
+  """
+
+test "two get past each other where there's only a cell between two gaps" {
+  var scene = scene_on(two_gaps)
+  scene.send(scene.add(2978, 2953, 272, 130), cell(18, 3))
+  scene.send(scene.add(17_042, 3687, 300, 100), cell(0, 1))
+  expect scene.finishes_within(2000)
+}
+
+const pocket = """
+  ......#.##...#.#......
+  ......#..#.....#......
+  .......#..#...#.......
+  ......................
+  .............#........
+  ...........###........
+  .......#.#..#.........
+  ........#.............
+  """
+
+test "a walker backs off from one that it has shut in beside a passage" {
+  var scene = scene_on(pocket, 500)
+  scene.send(scene.add(2575, 5606, 500, 96), cell(21, 7))
+  scene.send(scene.add(19_004, 3473, 500, 89), cell(0, 6))
+  expect scene.finishes_within(2000)
+}
+
 // Returns six rooms of 5 by 5 cells, with a door of 1 to 3 cells anywhere in each shared wall.
 fn six_rooms(edit rng: random.Rng) -> Drawing {
   var cells = List.filled_by(17 * 11, at => u8(Int(at % 17 % 6 == 5 or at / 17 == 5)))
