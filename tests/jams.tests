@@ -1,7 +1,7 @@
 import random
-import ../doorways { Settings }
+import ../doorways { Crowd, Settings }
 import ../src/drawing { Drawing }
-import ../src/geometry { Area }
+import ../src/geometry { Area, Point }
 import ./scene { Scene, cell }
 
 fn scene_on(text: Str, max_radius: Int = 300) -> Scene {
@@ -161,6 +161,31 @@ test "a walker backs off from one that it has shut in beside a passage" {
   scene.send(scene.add(2575, 5606, 500, 96), cell(21, 7))
   scene.send(scene.add(19_004, 3473, 500, 89), cell(0, 6))
   expect scene.finishes_within(2000)
+}
+
+// Jams are rare, so this plays many games, and leaves the other rules to the scenes.
+test "two who meet among scattered walls always get past each other" {
+  set_time_limit(120s)
+  var rng = random.new(each(0..60))
+  for _ in 0..100 {
+    cells = List.filled_by(15 * 5, at => u8(Int(4 <= at % 15 < 11 and rng.chance(0.2))))
+    max_radius = try rng.choice([300, 400, 500])
+    var crowd =
+      Crowd.new(15, 5, cells, Settings { max_radius, admissions_per_turn: 3, patience: 200 })
+    for column in [0, 14] {
+      center = Point { x: column * 1000 + 500, y: rng.below(5) * 1000 + 500 }
+      id = crowd.add(center, rng.between(max_radius - 50, max_radius), rng.between(100, 140))
+      crowd.send(id, cell(14 - column, rng.below(5)))
+    }
+
+    var trips_left = 2, steps = 0
+    while trips_left > 0 and steps < 5000 {
+      crowd.step(event => if event.kind is not :stuck { trips_left -= 1 })
+      steps += 1
+    }
+
+    expect trips_left == 0
+  }
 }
 
 // Returns six rooms of 5 by 5 cells, with a door of 1 to 3 cells anywhere in each shared wall.
