@@ -130,10 +130,15 @@ fn follow(walker: Walker, map: DistanceMap, floor: Floor, traffic: Traffic) -> V
 // differ.
 type Tactic = press_on | give_way | sidestep(F64)
 
-fn tactic(walker: Walker) -> Tactic {
-  if walker.stalls() == 0 { return :press_on }
+// Two who push each other in and out of passages never stall, since their turns keep changing. So
+// coming out of a passage this often without getting closer counts as a jam too.
+const repeats_in_a_jam = 6
 
-  var dice = random.stream(walker.id, walker.setbacks)
+fn tactic(walker: Walker) -> Tactic {
+  repeats = walker.trip?.repeats else 0
+  if walker.stalls() == 0 and repeats < repeats_in_a_jam { return :press_on }
+
+  var dice = random.stream(walker.id, walker.setbacks + repeats)
   match dice.below(8) {
     0 => :sidestep(1.0)
     1 => :sidestep(-1.0)

@@ -35,6 +35,8 @@ pub data Trip {
   blocked_steps: Int = 0,
   // How many turns have been taken back since the walker last got closer.
   lost_turns: Int = 0,
+  // How often it has come out of a passage since it last got closer, having been pushed back in.
+  repeats: Int = 0,
   // The last step in which the walker got closer, or had to wait for its turn.
   free_since: Int = 0,
 }
@@ -56,7 +58,7 @@ pub fn Trip.take_over(edit self, earlier: Trip) {
   (@turn, @asked_at, @place) = (earlier.turn, earlier.asked_at, earlier.place)
   (@recent, @overall) = (earlier.recent.lengthened(longer), earlier.overall.lengthened(longer))
   (@lost_turns, @free_since) = (earlier.lost_turns, earlier.free_since)
-  @has_crossed = earlier.has_crossed
+  (@has_crossed, @repeats) = (earlier.has_crossed, earlier.repeats)
 }
 
 fn Trip.distance_on_route(self) -> Int { @distance_left() else panic("it's bound for a passage") }
@@ -99,7 +101,10 @@ pub fn Trip.give_up_turn(edit self, now: Int, passages: Passages) {
 }
 
 fn Trip.approach(edit self, next: Crossing?) {
-  if @is_through() { (@asked_at, @has_crossed) = (none, true) }
+  if @is_through() {
+    (@asked_at, @has_crossed, @repeats) = (none, true, @repeats + 1)
+  }
+
   @crossing = next
   @set_turn(:approaching)
 }
@@ -116,7 +121,7 @@ pub fn Trip.note_step(edit self, center: Point, speed: Int, passages: Passages) 
   distance = @distance_left() else return
   @recent.note(distance, speed)
   @overall.note(distance, speed)
-  if @overall.wasted == 0 { @lost_turns = 0 }
+  if @overall.wasted == 0 { (@lost_turns, @repeats) = (0, 0) }
 }
 
 // The walker loses its turn when its next crossing is a different one.
