@@ -79,6 +79,7 @@ fn own_wish(walker: Walker, floor: Floor, traffic: Traffic) -> Vector? {
   onward = follow(walker, trip.map, floor, traffic) * pace
   match tactic(walker) {
     :press_on | :give_way => onward
+    :back_off => onward * -1.0
     :sidestep(side) => Vector { x: -onward.y, y: onward.x } * side
   }
 }
@@ -128,7 +129,7 @@ fn follow(walker: Walker, map: DistanceMap, floor: Floor, traffic: Traffic) -> V
 // Right of way can't help a walker that has pinned another in a corner. So one that has stalled
 // tries something else each time it stalls again. The choice looks random, so that neighbors
 // differ.
-type Tactic = press_on | give_way | sidestep(F64)
+type Tactic = press_on | give_way | back_off | sidestep(F64)
 
 // Two who push each other in and out of passages never stall, since their turns keep changing. So
 // coming out of a passage this often without getting closer counts as a jam too.
@@ -143,8 +144,15 @@ fn tactic(walker: Walker) -> Tactic {
     0 => :sidestep(1.0)
     1 => :sidestep(-1.0)
     2 | 3 => :give_way
+    4 if may_back_off(walker) => :back_off
     else => :press_on
   }
+}
+
+// A walker that's admitted may have shut another in, against a passage that's closed to that one.
+// Backing off slows a crowd, so it's a last resort.
+fn may_back_off(walker: Walker) -> Bool {
+  walker.trip?.turn == some(:admitted) and walker.stalls() >= 12
 }
 
 // A standing walker may be the one that's pinned. So while someone right beside it keeps stalling,
