@@ -101,6 +101,9 @@ test "a line that fills a room shuts out only those who would join it" {
   scene.send(passer, cell(14, 2))
   _ = scene.finishes_within(600)
   expect scene.events.has((:arrived, passer))
+
+  // Those who are held wait on the closet too, and that's being crossed.
+  expect scene.events.all(event => event.0 == :arrived)
 }
 
 test "those who set out from a room can't keep it to themselves" {
