@@ -43,6 +43,7 @@
   leads there while the room is full. That's when a fifth of it is taken by those who wait to leave it or
   are on their way in. Places go to the longest wait, and each way out always has one for a walker from
   outside. If all who are bound for that way out are held too, a room that's at least as full goes on.
+  Being held doesn't count toward `stuck` while the room's way in or out is being crossed.
 - A walker that's pushed onto another route keeps the time when it first asked, until it gets through a
   passage.
 - Admissions count from the start of a grant, even those made before anyone waited opposite. A grant also

@@ -26,12 +26,7 @@ pub fn count_blocked_steps(edit walkers: [Walker], neighbors: Neighbors, now: In
 
   flows = flows_of(walkers)
   for index in 0..walkers.size {
-    flow = if waits_on(walkers, index, neighbors) is some(passage) {
-      flows.get(passage)
-    } else {
-      none
-    }
-
+    flow = awaited_flow(walkers, index, neighbors, flows)
     speed = walkers[index].speed
     edit trip = walkers[index].trip else continue
     if trip.is_kept_out() or trip.overall.wasted == 0 { trip.free_since = now }
@@ -68,13 +63,24 @@ fn passage_being_crossed(walker: Walker) -> PassageId? {
   if trip.turn is :admitted and trip.overall.stalls() == 0 { trip.crossing?.passage } else { none }
 }
 
-fn waits_on(walkers: [Walker], index: Size, neighbors: Neighbors) -> PassageId? {
+// Returns the flow that a walker is waiting on. One that's held also waits on the room's way out.
+fn awaited_flow(
+  walkers: [Walker],
+  index: Size,
+  neighbors: Neighbors,
+  flows: Map<PassageId, Int>,
+) -> Int? {
   walker = walkers[index]
   trip = try walker.trip
+  crossing = try trip.crossing
+  if trip.turn is :held and crossing.stop is some(stop) and flows.get(stop.way_out) is some(flow) {
+    return flow
+  }
+
   is_waiting = trip.turn is not :approaching
     or neighbors.of(index).any(near => walker.is_behind(walkers[near.index]))
 
-  if is_waiting { trip.crossing?.passage } else { none }
+  if is_waiting { flows.get(crossing.passage) } else { none }
 }
 
 // Says that the events tell of each trip's end exactly once, and of nobody who had no goal.
