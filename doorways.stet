@@ -14,7 +14,7 @@ import ./src/routes { DistanceMap, span_of }
 import ./src/steering
 import ./src/traffic { Traffic }
 import ./src/trips { Trip }
-import ./src/walkers { Walker, WalkerId, are_in_order, bodies_of }
+import ./src/walkers { Walker, WalkerId, are_in_order, bodies_of, leaves_others_alone }
 
 // The most cells along a floor's side. It keeps the longest route within a distance map's 32 bits.
 export const max_side = 4096
@@ -108,6 +108,8 @@ export fn Crowd.add(edit self, center: Point, radius: Int, speed: Int) -> Walker
     @walkers.last() is some(added) and added.id == result and added.body == Body { center, radius }
   }
 
+  claim every index, other in old @walkers { identical(@walkers[index], other) }
+
   if not 1 <= radius <= @settings.max_radius { fail :bad_radius }
   if not 1 <= speed <= radius { fail :bad_speed }
 
@@ -121,6 +123,10 @@ export fn Crowd.add(edit self, center: Point, radius: Int, speed: Int) -> Walker
 }
 
 export fn Crowd.remove(edit self, walker: WalkerId) fails Problem {
+  claim every other in old @walkers {
+    other.id == walker or any kept in @walkers { identical(kept, other) }
+  }
+
   _ = @walkers.remove(@index_of(walker))
 }
 
@@ -134,6 +140,8 @@ export fn Crowd.send(edit self, walker: WalkerId, goal: Area) fails Problem {
       sent.id == walker and sent.trip is some(trip) and trip.map.goal == goal
     }
   }
+
+  claim leaves_others_alone(walker, old @walkers, @walkers)
 
   // Nobody who's still going the same way loses its turn, or its place in line.
   claim every index, before in old @walkers { @walkers[index].keeps_place_of(before) }
@@ -150,6 +158,8 @@ export fn Crowd.send(edit self, walker: WalkerId, goal: Area) fails Problem {
 
 // Takes away a walker's goal, if it has one. No arrival is reported for it.
 export fn Crowd.halt(edit self, walker: WalkerId) fails Problem {
+  claim leaves_others_alone(walker, old @walkers, @walkers)
+
   @walkers[@index_of(walker)].trip = none
 }
 

@@ -29,6 +29,15 @@ pub spec fn are_undisturbed(before: [Walker], after: [Walker]) -> Bool {
   }
 }
 
+// Says that nobody has moved, and that only this walker's trip can have changed.
+pub spec fn leaves_others_alone(id: WalkerId, before: [Walker], after: [Walker]) -> Bool {
+  after.size == before.size and every index, walker in before {
+    after[index].id == walker.id
+      and after[index].body == walker.body
+      and (walker.id == id or identical(after[index], walker))
+  }
+}
+
 // Says that each walker has the same turn at the same crossing as before, or else none.
 pub spec fn gain_no_turns(before: [Walker], after: [Walker]) -> Bool {
   after.size == before.size
