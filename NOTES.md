@@ -1,15 +1,24 @@
 # Notes
 
 ## Open questions about the spec
+- **Should a grant take back admissions when someone comes to wait opposite?** It doesn't. With nobody
+  opposite, everyone near the door is admitted, so with a quota of 4 a latecomer can see 50 go through
+  first. Admitting only a few at a time would shorten that wait, and slow one-way crowds.
+- **Does a walker that's `held` for a full room wait opposite?** We say no, since it couldn't use a turn,
+  and the room can only empty if the other direction goes on past its quota.
+- **May the callback use the crowd?** We say no, since the toolchain forbids it during a call that edits.
+  Nothing stops a game that does. Returning the events as a list would make that mistake impossible.
+- **Can a walker with a moving goal be stuck?** Each new goal starts its patience again, so one that's
+  sent more often than that is never reported.
 - **When is a passage too narrow to share?** We say: when two of the crowd's largest bodies
   (`max_radius`) don't fit side by side with a radius to spare. So in a town with carts, people also
   take turns at a door that two of them could share.
 - **What becomes of a walker that has arrived?** It stays, and makes way for those who pass, until the
   game removes it or gives it another goal.
 - **Can walls change?** The spec doesn't say so, and they can't. To shut a door, make a new crowd.
-- **How long may a walker wait?** The spec sets no limit. Alleys that adjoin are one passage, so in a busy
-  warren a turn can be thousands of steps away. We don't report that as stuck while others get through.
-  Granting a warren piece by piece would be quicker, but walkers could then lock each other in.
+- **How long may a walker wait?** The spec sets no limit. Alleys that adjoin are one passage, so in a
+  busy warren a turn can be thousands of steps away. We don't report that as stuck while others get
+  through. Granting a warren piece by piece would be quicker, but walkers could then lock each other in.
 
 ## Rules that must always hold
 1. No walker crosses a wall, or overlaps one.
@@ -18,13 +27,14 @@
    it out of turn.
 4. A grant ends after its set number of admissions if anyone waits opposite.
 5. Each arrival is reported exactly once.
-6. Walkers don't overlap each other.
+6. Walkers don't overlap each other after any call.
 7. Groups that meet at a door get through it. A walker that can't go on is reported as stuck.
 
 ## Other rules
 - A body is a disc to other walkers, and the square around that disc to walls. It fits a gap exactly as
   wide as itself. A slanted gap between two corners is as wide as its longer side along the grid.
 - A radius is at most 4 cells. A step may be up to a unit longer than the speed, from rounding.
+  Between one step and the next, two at top speed may graze by about a tenth of their radii together.
 - A walker up to a cell wide arrives when its center is in the goal. A wider one arrives when the square
   of cells that it stands on overlaps the goal.
 - A trip that's replaced, halted or removed has no event. Sending a walker to the goal that it has
@@ -33,17 +43,18 @@
   trying, and is reported again only after it has got closer or its line has moved.
 - Routes ignore crowds, so a walker waits at the nearest door even if another is free.
 - A direction is the mouth that a walker will leave by, or its goal if that's inside the passage. All
-  other directions are opposite. Two openings with a pillar between them are two mouths.
+  other directions are opposite. Two openings with a pillar between them are two mouths. Walkers who go
+  different ways round a pillar to one mouth can still meet, and one is pushed round the other way.
 - A small room between two narrow doors, or a corner cell that two doors share, makes them one passage.
 - A walker asks for its turn a few cells before a passage, or when it joins a line, and is admitted in
-  the order of asking. It holds the passage until it's a body's width past it, or is removed or halted, or
-  is sent or pushed to where its route takes another way. A new goal that lies the same way keeps its turn
-  or its place in line. Every new goal starts its patience again.
-- A walker that has to cross a room to another passage within 64 cells is `held` short of the passage that
-  leads there while the room is full. That's when a fifth of it is taken by those who wait to leave it or
-  are on their way in. Places go to the longest wait, and each way out always has one for a walker from
-  outside. If all who are bound for that way out are held too, a room that's at least as full goes on.
-  Being held doesn't count toward `stuck` while the room's way in or out is being crossed.
+  the order of asking. It holds the passage until it's a body's width past it, or is removed or halted,
+  or is sent or pushed to where its route takes another way. A new goal that lies the same way keeps its
+  turn or its place in line.
+- A walker that has to cross a room to another passage within 64 cells is `held` short of the passage
+  that leads there while the room is full. That's when a fifth of it is taken by those who wait to leave
+  it or are on their way in. Places go to the longest wait, and each way out always has one for a walker
+  from outside. If all who are bound for that way out are held too, a room that's at least as full goes
+  on. Being held doesn't count toward `stuck` while the room's way in or out is being crossed.
 - A walker that's pushed onto another route keeps the time when it first asked, until it gets through a
   passage.
 - Admissions count from the start of a grant, even those made before anyone waited opposite. A grant also
