@@ -18,6 +18,13 @@ typedef struct {
   int arrivals[MAX_WALKERS], arrived;
 } Hall;
 
+static uint64_t dice;
+
+static int between(int low, int high) {
+  dice = dice * 6364136223846793005u + 1442695040888963407u;
+  return low + (int)((dice >> 33) % (uint64_t)(high - low + 1));
+}
+
 static Walls wall_with_door(int width) {
   Walls walls = {0};
   for (int row = 0; row < HEIGHT; row++) {
@@ -111,8 +118,17 @@ static void two_crowds_take_turns_briskly(void) {
   swap_ends(2, 100, 8, SPEED, 3200);
 }
 
+static void a_wide_door_is_quicker_for_any_crowds(void) {
+  for (int draw = 0; draw < 6; draw++) {
+    int each = between(60, 120), quota = between(8, 16), speed = between(80, 150);
+    int narrow = swap_ends(1, each, quota, speed, 6000);
+    swap_ends(2, each, quota, speed, narrow * 9 / 10);
+  }
+}
+
 int main(void) {
   setvbuf(stdout, NULL, _IOLBF, 0);
   a_crowd_with_nobody_opposite_flows_freely();
   two_crowds_take_turns_briskly();
+  a_wide_door_is_quicker_for_any_crowds();
 }
