@@ -46,10 +46,11 @@
   other directions are opposite. Two openings with a pillar between them are two mouths. Walkers who go
   different ways round a pillar to one mouth can still meet, and one is pushed round the other way.
 - A small room between two narrow doors, or a corner cell that two doors share, makes them one passage.
-- A walker asks for its turn a few cells before a passage, or when it joins a line, and is admitted in
-  the order of asking. It holds the passage until it's a body's width past it, or is removed or halted,
-  or is sent or pushed to where its route takes another way. A new goal that lies the same way keeps its
-  turn or its place in line.
+- A walker asks for its turn a few cells before a passage. If a line stops it farther back, it asks when
+  it would have got there, and until then shows as `walking`. Walkers are admitted in the order of asking.
+- A walker holds a passage until it's a body's width past it, or is removed or halted, or is sent or
+  pushed to where its route takes another way. A new goal that lies the same way keeps its turn or its
+  place in line.
 - A walker that has to cross a room to another passage within 64 cells is `held` short of the passage
   that leads there while the room is full. That's when a fifth of it is taken by those who wait to leave
   it or are on their way in. Places go to the longest wait, and each way out always has one for a walker

@@ -27,9 +27,9 @@ pub fn count_blocked_steps(edit walkers: [Walker], neighbors: Neighbors, now: In
   flows = flows_of(walkers)
   for index in 0..walkers.size {
     flow = awaited_flow(walkers, index, neighbors, flows)
-    speed = walkers[index].speed
+    (speed, is_in_line) = (walkers[index].speed, walkers[index].is_in_line())
     edit trip = walkers[index].trip else continue
-    if trip.is_kept_out() or trip.overall.wasted == 0 { trip.free_since = now }
+    if is_in_line or trip.overall.wasted == 0 { trip.free_since = now }
 
     // A walker that's free to go isn't waiting for latecomers, who are just passing it.
     is_excused =

@@ -165,8 +165,9 @@ fn Traffic.take_requests(self, edit walkers: [Walker]) {
 
   var held = List<Size>()
   for index, edit walker in walkers {
+    speed = walker.speed
     edit trip = walker.trip else continue
-    if @should_ask(trip) { trip.hold(@now) }
+    if trip.turn is :approaching and @comes_to_ask(edit trip, speed) { trip.hold(@now) }
     if trip.turn is :held { held.push(index) }
   }
 
@@ -253,11 +254,17 @@ pub fn Traffic.holds_back(self, trip: Trip) -> Bool {
   trip.is_kept_out() and trip.distance_to_passage() is some(distance) and distance <= @standoff
 }
 
-// A walker at the back of a line asks too, since it may never get near if others keep cutting in.
-fn Traffic.should_ask(self, trip: Trip) -> Bool {
-  trip.turn is :approaching
-    and trip.distance_to_passage() is some(distance)
-    and (distance <= @standoff + notice or trip.place is :behind(_))
+// Returns whether it's time for a walker to ask. One at the back of a line may never get near, if
+// others keep cutting in, so it asks when it would have with a clear way. If it asked on joining,
+// each turn would have to wait for those who had joined early and far off.
+fn Traffic.comes_to_ask(self, edit trip: Trip, speed: Int) -> Bool {
+  left = (trip.distance_to_passage() else return false) - @standoff - notice
+  if left <= 0 { return true }
+  if trip.place is not :behind(_) { return false }
+
+  due_at = trip.due_at else (@now + left / speed)
+  trip.due_at = due_at
+  due_at <= @now
 }
 
 // Each passage's requests have the longest wait first, and then the nearest walker.

@@ -24,6 +24,9 @@ pub data Trip {
   // The step when the walker first asked for a turn, since it last got through a passage. It
   // outlasts a change of route, or one who's jostled between two routes would never be the next.
   asked_at: Int? = none,
+  // The step when it would have been near enough to ask, if it hadn't joined a line. This too lasts
+  // until it gets through a passage.
+  due_at: Int? = none,
   // Whether the walker has got through a passage on this trip.
   has_crossed: Bool = false,
   place: Place = :not_in_line,
@@ -55,7 +58,8 @@ pub fn Trip.take_over(edit self, earlier: Trip) {
   }
 
   longer = @distance_on_route() - earlier.distance_on_route()
-  (@turn, @asked_at, @place) = (earlier.turn, earlier.asked_at, earlier.place)
+  (@turn, @place) = (earlier.turn, earlier.place)
+  (@asked_at, @due_at) = (earlier.asked_at, earlier.due_at)
   (@recent, @overall) = (earlier.recent.lengthened(longer), earlier.overall.lengthened(longer))
   (@lost_turns, @free_since) = (earlier.lost_turns, earlier.free_since)
   (@has_crossed, @repeats) = (earlier.has_crossed, earlier.repeats)
@@ -102,7 +106,7 @@ pub fn Trip.give_up_turn(edit self, now: Int, passages: Passages) {
 
 fn Trip.approach(edit self, next: Crossing?) {
   if @is_through() {
-    (@asked_at, @has_crossed, @repeats) = (none, true, @repeats + 1)
+    (@asked_at, @due_at, @has_crossed, @repeats) = (none, none, true, @repeats + 1)
   }
 
   @crossing = next
