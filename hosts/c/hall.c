@@ -1,5 +1,5 @@
 // Large crowds cross a hall that has a wall down the middle. It prints how long they took, and
-// fails if they were too slow.
+// fails if they were too slow or anyone was kept waiting unfairly.
 #include "doorways.h"
 #include <assert.h>
 #include <stdio.h>
@@ -126,8 +126,48 @@ static void a_wide_door_is_quicker_for_any_crowds(void) {
   }
 }
 
+static bool is_in_door(doorways_Point center) {
+  return DOOR_COLUMN * CELL - RADIUS < center.x && center.x < (DOOR_COLUMN + 1) * CELL + RADIUS;
+}
+
+static void a_latecomer_waits_for_no_more_than_the_quota(void) {
+  doorways_Settings settings = usual;
+  settings.admissions_per_turn = 4;
+  Hall hall = open_hall(wall_with_door(1), settings);
+  for (int place = 0; place < 200; place++) {
+    add_walker(&hall, 28 - place / PER_COLUMN, 1 + place % PER_COLUMN, SPEED);
+  }
+
+  while (hall.steps < 400) step_and_remove_arrivals(&hall);
+  add_walker(&hall, 36, 0, SPEED);
+
+  bool has_entered[MAX_WALKERS] = {0};
+  int entries = 0, stuck_before = hall.stuck;
+  doorways_Status status = doorways_Status_walking;
+  while (status != doorways_Status_admitted) {
+    step_and_remove_arrivals(&hall);
+    doorways_PositionList positions = doorways_Crowd_positions(&hall.crowd);
+    status = positions.data[positions.size - 1].status;
+    for (size_t i = 0; i < positions.size; i++) {
+      doorways_Position at = positions.data[i];
+      bool is_in = is_in_door(at.center);
+      if (status == doorways_Status_waiting) entries += is_in && !has_entered[at.walker];
+      has_entered[at.walker] = is_in || (status == doorways_Status_waiting && has_entered[at.walker]);
+    }
+
+    doorways_drop_PositionList(&positions);
+    assert(hall.steps < 4000);
+  }
+
+  printf("%d entered while the latecomer waited\n", entries);
+  assert(entries <= 4);
+  finish(&hall, "latecomer", 4000);
+  assert(hall.stuck == stuck_before);
+}
+
 int main(void) {
   setvbuf(stdout, NULL, _IOLBF, 0);
+  a_latecomer_waits_for_no_more_than_the_quota();
   a_crowd_with_nobody_opposite_flows_freely();
   two_crowds_take_turns_briskly();
   a_wide_door_is_quicker_for_any_crowds();
