@@ -164,3 +164,33 @@ test "groups of any sizes and speeds take turns, and all get through" {
 
   expect doorway.clears_within(2000)
 }
+
+// The scene's warden counts those who enter.
+test "a latecomer costs the crowd that it interrupts neither its places nor a report" {
+  var rng = random.new(each(0..8))
+  door = Area { column: 8, row: rng.below(6), width: rng.between(1, 4), height: rng.between(1, 2) }
+  var scene = Doorway.new(door, door.height * 300, rng.between(1, 4)).scene
+  last = scene.drawing.width - 1
+  for place in 0..21 {
+    id = scene.add(5500 - place / 7 * 1000, 500 + place % 7 * 1000, speed: rng.between(80, 140))
+    scene.send(id, Area { ..cell(last, 0), height: 7 })
+  }
+
+  _ = scene.finishes_within(rng.between(10, 50))
+  latecomer =
+    scene.add((door.column + door.width + 3) * 1000 + 500, if door.row < 3 { 6500 } else { 500 })
+  scene.send(latecomer, Area { ..cell(0, 0), height: 7 })
+  while not scene.is_done() and scene.steps < 1500 {
+    before = copy scene.actors
+    scene.step()
+    for id in scene.present() {
+      if before[id].status is :admitted and overlaps(before[id].center, 300, door) {
+        expect scene.actors[id].status != :waiting
+      }
+
+      if scene.actors[id].goal is none { scene.remove(id) }
+    }
+  }
+
+  expect scene.is_done() and scene.events.all(event => event.0 == :arrived)
+}

@@ -17,10 +17,20 @@ data Traveler { map: Frozen<DistanceMap>, block: Cell, ahead: Way?, pass: Way? =
 
 // One step of a walker with a goal. `may_pass` is the way that it could have had a turn at. That
 // may never show in its status, if the walker was admitted and moved on within the step.
-data Stride { before: Actor, after: Actor, ahead: Way?, pass: Way?, may_pass: Way?, is_new: Bool }
+data Stride {
+  id: Int,
+  before: Actor,
+  after: Actor,
+  ahead: Way?,
+  pass: Way?,
+  may_pass: Way?,
+  is_new: Bool,
+}
 
-// The admissions that a passage has made in a row in one direction.
-data Run { direction: Direction, count: Int = 0 }
+// The admissions that a passage has made in a row in one direction. While someone waits opposite,
+// `inside` has all who have been in the passage since the wait began, and `entries` counts those
+// who weren't in it then.
+data Run { direction: Direction, count: Int = 0, inside: Set<Int> = Set(), entries: Int = 0 }
 
 pub type Warden {
   floor: Floor,
@@ -58,7 +68,7 @@ pub fn Warden.watch(edit self, before: [Actor], after: [Actor]) {
     if actor.goal is none { continue }
     edit traveler = @travelers[id]
     if traveler.pass is some(pass) { held.add(pass.passage) }
-    strides.push(traveler.step(actor, after[id], @passages))
+    strides.push(traveler.step(id, actor, after[id], @passages))
   }
 
   var directions = Map<PassageId, Direction>()
@@ -71,9 +81,10 @@ pub fn Warden.watch(edit self, before: [Actor], after: [Actor]) {
 
   @runs.retain((passage, _) => held.has(passage))
   @expect_quota(strides)
+  @expect_few_entries(strides)
 }
 
-fn Traveler.step(edit self, before: Actor, after: Actor, passages: Passages) -> Stride {
+fn Traveler.step(edit self, id: Int, before: Actor, after: Actor, passages: Passages) -> Stride {
   (ahead, held) = (@ahead, @pass)
   block = @map.block_at(after.center)
   if block != @block { (@block, @ahead) = (block, way_from(passages, @map, block)) }
@@ -88,7 +99,15 @@ fn Traveler.step(edit self, before: Actor, after: Actor, passages: Passages) -> 
   // A walker that's left waiting had no turn while it moved. Any other turn ends after the move.
   unseen = if after.goal is none or @ahead != ahead { ahead } else { none }
   may_pass = if after.status is :waiting | :held { none } else { @pass else held else unseen }
-  Stride { before, after, ahead, pass: @pass, may_pass, is_new: held is none and @pass is not none }
+  Stride {
+    id,
+    before,
+    after,
+    ahead,
+    pass: @pass,
+    may_pass,
+    is_new: held is none and @pass is not none,
+  }
 }
 
 // Nobody walks into a passage without a turn at it, or at another within the same stride.
@@ -124,13 +143,39 @@ fn Warden.expect_quota(edit self, strides: [Stride]) {
     if not stride.is_new { continue }
 
     run.count += 1
-    is_opposed = strides.any(other => {
-      other.after.status is :waiting
-        and other.ahead is some(wanted)
-        and wanted.passage == way.passage
-        and wanted.direction != way.direction
-    })
-
-    if is_opposed { expect run.count <= @quota }
+    if is_opposed(way, strides) { expect run.count <= @quota }
   }
+}
+
+// No more than the quota walk in while someone waits to go another way, whenever they were
+// admitted.
+fn Warden.expect_few_entries(edit self, strides: [Stride]) {
+  for passage, edit run in @runs {
+    way = Way { passage, direction: run.direction }
+    if not is_opposed(way, strides) {
+      (run.inside, run.entries) = (Set(), 0)
+      continue
+    }
+
+    for stride in strides {
+      if stride.may_pass != some(way) { continue }
+      if is_in(passage, stride.before, @passages) { run.inside.add(stride.id) }
+      if is_in(passage, stride.after, @passages) and run.inside.add(stride.id) { run.entries += 1 }
+    }
+
+    expect run.entries <= @quota
+  }
+}
+
+fn is_in(passage: PassageId, actor: Actor, passages: Passages) -> Bool {
+  passages.overlaps(passage, Body { center: actor.center, radius: actor.radius }.bounds().cells())
+}
+
+fn is_opposed(way: Way, strides: [Stride]) -> Bool {
+  strides.any(other => {
+    other.after.status is :waiting
+      and other.ahead is some(wanted)
+      and wanted.passage == way.passage
+      and wanted.direction != way.direction
+  })
 }
