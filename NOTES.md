@@ -1,9 +1,6 @@
 # Notes
 
 ## Open questions about the spec
-- **Should a grant take back admissions when someone comes to wait opposite?** It doesn't. With nobody
-  opposite, everyone near the door is admitted, so with a quota of 4 a latecomer can see 50 go through
-  first. Admitting only a few at a time would shorten that wait, and slow one-way crowds.
 - **Does a walker that's `held` for a full room wait opposite?** We say no, since it couldn't use a turn,
   and the room can only empty if the other direction goes on past its quota.
 - **May the callback use the crowd?** We say no, since the toolchain forbids it during a call that edits.
@@ -25,7 +22,8 @@
 2. No walker is routed through a gap narrower than its body.
 3. A narrow passage is granted to one direction at a time, and nobody on the way to a goal walks into
    it out of turn.
-4. A grant ends after its set number of admissions if anyone waits opposite.
+4. A grant ends after its set number of admissions if anyone waits opposite. Once a walker waits opposite,
+   no more than that number enter the passage before the grant passes on.
 5. Each arrival is reported exactly once.
 6. Walkers don't overlap each other after any call.
 7. Groups that meet at a door get through it. A walker that can't go on is reported as stuck.
@@ -52,7 +50,7 @@
   pushed to where its route takes another way. A new goal that lies the same way keeps its turn or its
   place in line.
 - A walker that has to cross a room to another passage within 64 cells is `held` short of the passage
-  that leads there while the room is full. That's when a fifth of it is taken by those who wait to leave
+  that leads there while the room is full. That's when a fifth of it is taken by those who have yet to leave
   it or are on their way in. Places go to the longest wait, and each way out always has one for a walker
   from outside. If all who are bound for that way out are held too, a room that's at least as full goes
   on. Being held doesn't count toward `stuck` while the room's way in or out is being crossed.
@@ -60,6 +58,9 @@
   passage.
 - Admissions count from the start of a grant, even those made before anyone waited opposite. A grant also
   passes on early if its own direction has nobody left.
+- While someone waits opposite, only a quota of those outside the passage keep their turns, the nearest
+  first. The rest go from `admitted` back to `waiting`, in their old places in line, and that isn't a lost
+  turn. Those whose bodies overlap the passage go on.
 - If everyone admitted has got no closer for as long as it takes to walk 9 cells, and someone waits
   opposite, the grant passes on although the passage isn't clear. Those who aren't through go to the
   back of the line. One that loses two turns without getting closer is reported as stuck after its

@@ -210,6 +210,9 @@ fn Crowd.advance(edit self) -> List<Event> {
 
   neighbors = Neighbors.find(@walkers.map(walker => walker.body))
   @traffic.direct(edit @walkers)
+  spec granted = @walkers
+  @traffic.recall(edit @walkers)
+  proof traffic.quota_outlasts_recall(@traffic, old @traffic, old @walkers, granted, @walkers)
   spec directed = @walkers
   queues.form(edit @walkers, neighbors)
   moved = @plan_moves(neighbors)

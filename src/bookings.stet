@@ -12,7 +12,7 @@ import ./walkers { Walker }
 // line.
 const full = cell_size * cell_size / 5
 
-// `taken` is the area of the walkers who have yet to be let out of each room, or are on the way in.
+// `taken` is the area of the walkers who have yet to leave each room, or are on the way in.
 // `booked` has the stops of those among them who come from outside, and `moving` has the stops
 // where anyone isn't held.
 pub type Bookings {
@@ -27,7 +27,9 @@ pub fn Bookings.of(walkers: [Walker], passages: Passages) -> Bookings {
     trip = walker.trip else continue
     crossing = trip.crossing else continue
     if trip.has_asked() and crossing.stop is some(stop) { bookings.book(stop, walker) }
-    if trip.turn is :admitted { continue }
+
+    // One that's admitted keeps its place until it's in the passage, since it may be recalled.
+    if trip.turn is :admitted and trip.distance_to_passage() is some(left) and left < 0 { continue }
 
     stop = Stop { room: room_of(trip, passages) else continue, way_out: crossing.passage }
     bookings.take_place(stop.room, walker)

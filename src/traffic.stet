@@ -105,6 +105,37 @@ pub proof fn quota_outlasts_moves(
   claim traffic.keeps_quota(earlier, before, after)
 }
 
+// Says that each walker is as it was, or else was admitted, and is now back in the same line or has
+// gone on from the passage.
+pub spec fn are_at_most_recalled(before: [Walker], after: [Walker]) -> Bool {
+  after.size == before.size and every index, walker in before {
+    identical(after[index], walker) or is_recalled(walker, after[index])
+  }
+}
+
+spec fn is_recalled(before: Walker, after: Walker) -> Bool {
+  earlier = before.trip else return false
+  trip = after.trip else return false
+  earlier.turn is :admitted
+    and trip.lost_turns == earlier.lost_turns
+    and (trip.turn is :approaching
+      or trip.turn is :waiting
+        and trip.crossing == earlier.crossing
+        and trip.asked_at == earlier.asked_at)
+}
+
+pub proof fn quota_outlasts_recall(
+  traffic: Traffic,
+  earlier: Traffic,
+  before: [Walker],
+  directed: [Walker],
+  after: [Walker],
+) {
+  require traffic.keeps_quota(earlier, before, directed), traffic.is_obeyed_by(directed)
+  require are_at_most_recalled(directed, after)
+  claim traffic.keeps_quota(earlier, before, after) and traffic.is_obeyed_by(after)
+}
+
 // Admits whoever's turn it is, for one step.
 pub fn Traffic.direct(edit self, edit walkers: [Walker]) {
   proved require @is_obeyed_by(walkers)
@@ -152,6 +183,33 @@ pub fn Traffic.direct(edit self, edit walkers: [Walker]) {
   }
 
   @grants = grants_in(rulings)
+}
+
+// With nobody opposite, a whole crowd may have been admitted. Once someone waits, only a quota of
+// those outside the passage keep their turns, and the rest go back to their places in line.
+pub fn Traffic.recall(self, edit walkers: [Walker]) {
+  claim are_undisturbed(old walkers, walkers) and are_at_most_recalled(old walkers, walkers)
+
+  for passage, demand in demands(walkers) {
+    invariant are_undisturbed(old walkers, walkers) and are_at_most_recalled(old walkers, walkers)
+
+    grant = @grants.get(passage) else panic("a passage that's asked for has a grant")
+    if grant.first_opposite(demand.requests) is none { continue }
+
+    // The nearest go on, since anyone else would have to push past those who now wait.
+    outside = demand.holders
+      .filter(
+        holder => not @passages.overlaps(passage, walkers[holder.walker].body.bounds().cells())
+      )
+      .sorted_by(holder => walkers[holder.walker].trip?.way_to_go() else panic("it's admitted"))
+
+    for holder in outside[min(@quota, outside.size)..] {
+      invariant are_undisturbed(old walkers, walkers) and are_at_most_recalled(old walkers, walkers)
+
+      edit trip = walkers[holder.walker].trip else panic("it's admitted")
+      if trip.turn is :admitted { trip.defer_turn(@passages) }
+    }
+  }
 }
 
 // Those who have come to a passage ask for a turn, in order, as they get places in the room beyond.

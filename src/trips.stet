@@ -93,15 +93,20 @@ pub fn Trip.ask_for_turn(edit self, now: Int) {
   @set_turn(:waiting)
 }
 
-// The walker goes to the back of the line, unless it has already left the passage behind.
+// The walker goes back to its place in line, unless it has already left the passage behind.
+pub fn Trip.defer_turn(edit self, passages: Passages) {
+  if @is_through() { @approach(next_crossing(passages, @map, @block)) } else { @set_turn(:waiting) }
+}
+
+// The same, but it goes to the back of the line.
 pub fn Trip.give_up_turn(edit self, now: Int, passages: Passages) {
-  if @is_through() {
-    @approach(next_crossing(passages, @map, @block))
-  } else {
-    @asked_at = now
-    @lost_turns += 1
-    @set_turn(:waiting)
-  }
+  if not @is_through() { (@asked_at, @lost_turns) = (now, @lost_turns + 1) }
+  @defer_turn(passages)
+}
+
+// Orders those who are admitted by how soon they'll enter. One that's through has no need to.
+pub fn Trip.way_to_go(self) -> (Bool, Int) {
+  (@is_through(), @distance_to_passage() else panic("it's bound for a passage"))
 }
 
 fn Trip.approach(edit self, next: Crossing?) {

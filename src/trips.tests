@@ -73,3 +73,13 @@ test "a lost turn counts against a walker only until it gets closer" {
   trip.note_step(middle(1, 0), 100, found)
   expect trip.lost_turns == 0
 }
+
+test "a walker that's recalled keeps its place in line, and has lost no turn" {
+  floor = Drawing.of(ring).floor()
+  found = Passages.find(floor, 2)
+  var trip = Trip.new(Frozen.of(DistanceMap.new(floor, bottom, 1)), middle(2, 0), found)
+  trip.ask_for_turn(5)
+  trip.set_turn(:admitted)
+  trip.defer_turn(found)
+  expect trip.turn == :waiting and trip.asked_at == 5 and trip.lost_turns == 0
+}
