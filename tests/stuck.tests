@@ -169,3 +169,41 @@ test "all who are penned in are reported, wherever that is and however many go b
   scene.run_stream(rng.between(15, 50))
   expect penned.all(id => scene.events.has((:stuck, id)))
 }
+
+fn open_floor(patience: Int) -> Scene {
+  drawing = Drawing { width: 20, height: 20, cells: List.filled(400, u8(0)) }
+  Scene.new(drawing, Settings { max_radius: 500, admissions_per_turn: 8, patience })
+}
+
+test "a chaser that's penned in is reported, and a new goal then starts the count afresh" {
+  var scene = open_floor(50), reports = List<Int>()
+  chaser = scene.add(500, 500, 500)
+  for (x, y) in [(1500, 500), (1500, 1500), (500, 1500)] { _ = scene.add(x, y, 500, 1) }
+  for step in 0..200 {
+    if step % 10 == 0 { scene.send(chaser, cell(18 + step / 10 % 2, 18)) }
+    scene.step()
+    if scene.events.size > reports.size { reports.push(scene.steps) }
+  }
+
+  expect reports == [80, 160] and scene.events.all(event => event == (:stuck, chaser))
+}
+
+test "a chaser that's turned to and fro in the open isn't reported" {
+  var scene = open_floor(50)
+  chaser = scene.add(10_500, 10_500)
+  if each(false, true) { _ = scene.add(10_500, 12_000) }
+  for step in 0..600 {
+    if step % 3 == 0 { scene.send(chaser, cell(step / 3 % 2 * 19, 10)) }
+    scene.step()
+  }
+
+  expect scene.events == []
+}
+
+test "a large walker at top speed isn't reported when it's alone" {
+  cells = List.filled_by(8 * 9, at => u8(Int(at == 6 * 8 + 7)))
+  settings = Settings { max_radius: 3000, admissions_per_turn: 8, patience: 1 }
+  var scene = Scene.new(Drawing { width: 8, height: 9, cells }, settings)
+  scene.send(scene.add(3500, 6000, 3000, 3000), cell(7, 0))
+  expect scene.finishes_within(10) and scene.events == [(:arrived, 0)]
+}
