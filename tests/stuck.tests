@@ -207,3 +207,43 @@ test "a large walker at top speed isn't reported when it's alone" {
   scene.send(scene.add(3500, 6000, 3000, 3000), cell(7, 0))
   expect scene.finishes_within(10) and scene.events == [(:arrived, 0)]
 }
+
+test "a penned walker is reported on time, wherever and however often its goal moves" {
+  var rng = random.new(each(0..24))
+  (patience, interval) = (rng.between(1, 60), rng.between(1, 20))
+  var scene = open_floor(patience)
+
+  // The pen has a little slack, and often lies across the edge of a cell.
+  (x, y) = (10_000 + rng.below(2) * 500, 10_000 + rng.below(2) * 500)
+  chaser = scene.add(x, y, rng.between(480, 500))
+  for (across, down) in [(1000, 0), (-1000, 0), (0, 1000), (0, -1000)] {
+    _ = scene.add(x + across, y + down, 500, 1)
+  }
+
+  for step in 0..patience + 31 {
+    if step % interval == 0 { scene.send(chaser, cell(rng.below(2) * 19, rng.below(20))) }
+    scene.step()
+  }
+
+  expect scene.events.has((:stuck, chaser))
+}
+
+test "a walker that's alone is never reported, whatever its size, speed and goals" {
+  var rng = random.new(each(0..40))
+  for _ in 0..10 {
+    radius = rng.between(1, [500, 4000][rng.below(2)])
+    settings = Settings { max_radius: radius, admissions_per_turn: 1, patience: rng.between(1, 3) }
+    var scene = Scene.new(Drawing.scattered(edit rng, 12, 12, 20.0 / F64(100 + radius)), settings)
+    scene.expects_no_route = true
+    (x, y) = (rng.between(radius, 12_000 - radius), rng.between(radius, 12_000 - radius))
+    speed = [radius, rng.between(1, radius)][rng.below(2)]
+    id = scene.add(x, y, radius, speed) catch :in_wall { continue }
+    interval = rng.between(1, 8)
+    for step in 0..60 {
+      if step % interval == 0 { scene.send(id, cell(rng.below(12), rng.below(12))) }
+      scene.step()
+    }
+
+    expect not scene.events.has((:stuck, id))
+  }
+}
