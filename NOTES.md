@@ -5,8 +5,6 @@
   and the room can only empty if the other direction goes on past its quota.
 - **May the callback use the crowd?** We say no, since the toolchain forbids it during a call that edits.
   Nothing stops a game that does. Returning the events as a list would make that mistake impossible.
-- **Can a walker with a moving goal be stuck?** Each new goal starts its patience again, so one that's
-  sent more often than that is never reported.
 - **When is a passage too narrow to share?** We say: when two of the crowd's largest bodies
   (`max_radius`) don't fit side by side with a radius to spare. So in a town with carts, people also
   take turns at a door that two of them could share.
@@ -26,7 +24,8 @@
    no more than that number enter the passage before the grant passes on.
 5. Each arrival is reported exactly once.
 6. Walkers don't overlap each other after any call.
-7. Groups that meet at a door get through it. A walker that can't go on is reported as stuck.
+7. Groups that meet at a door get through it. A walker that others keep from going on is reported as
+   stuck, however often its goal moves. One that's alone never is.
 
 ## Other rules
 - A body is a disc to other walkers, and the square around that disc to walls. It fits a gap exactly as
@@ -39,6 +38,10 @@
   changes nothing, and sending it to where it stands gives an arrival.
 - A walker with no route gets `no_route` in the next step, and loses its goal. One that's `stuck` keeps
   trying, and is reported again only after it has got closer or its line has moved.
+- A new goal doesn't start a walker's patience again, unless it had no goal or has been reported. It has
+  got closer when it's in a cell nearer to the goal of the moment, and half a cell from where it last got
+  closer, or when it has walked a whole cell freely toward its goals.
+- A report of `stuck` waits until the walker has a neighbor, or is kept out of a passage.
 - Routes ignore crowds, so a walker waits at the nearest door even if another is free.
 - A direction is the mouth that a walker will leave by, or its goal if that's inside the passage. All
   other directions are opposite. Two openings with a pillar between them are two mouths. Walkers who go

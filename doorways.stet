@@ -152,7 +152,7 @@ export fn Crowd.send(edit self, walker: WalkerId, goal: Area) fails Problem {
 
   body = @walkers[index].body
   var next = Trip.new(@map_for(goal, span_of(body.radius)), body.center, @traffic.passages)
-  if @walkers[index].trip is some(earlier) { next.take_over(earlier) }
+  if @walkers[index].trip is some(earlier) { next.take_over(earlier, @settings.patience) }
   @walkers[index].trip = next
 }
 
@@ -218,7 +218,7 @@ fn Crowd.advance(edit self) -> List<Event> {
   moved = @plan_moves(neighbors)
   for index, edit walker in @walkers { walker.move_to(moved[index].center, @traffic.passages) }
 
-  reports.count_blocked_steps(edit @walkers, neighbors, @traffic.now)
+  reports.count_blocked_steps(edit @walkers, neighbors, @traffic.now, @settings.patience)
   prove every walker in @walkers {
     if walker.trip is some(trip) {
       trip.map.is_over_at(trip.block) == walker.body.stands_on(trip.map.goal)

@@ -9,7 +9,7 @@ pub type EventKind =
   // The walker has reached its goal, and now has none.
   | arrived
   // Other walkers have kept it from getting any closer for too long. It keeps trying, and isn't
-  // reported again until it has got closer, or its line has moved.
+  // reported again until it has got closer, its line has moved, or it has been given a new goal.
   | stuck
   // There's no way to the goal that's wide enough for the walker. It now has no goal.
   | no_route
@@ -21,7 +21,7 @@ pub data Event { kind: EventKind, walker: WalkerId, center: Point }
 const futile_turns = 2
 
 // Counts this step against each walker that's stalled, unless it's only waiting on a busy passage.
-pub fn count_blocked_steps(edit walkers: [Walker], neighbors: Neighbors, now: Int) {
+pub fn count_blocked_steps(edit walkers: [Walker], neighbors: Neighbors, now: Int, patience: Int) {
   claim are_undisturbed(old walkers, walkers) and gain_no_turns(old walkers, walkers)
 
   flows = flows_of(walkers)
@@ -37,10 +37,13 @@ pub fn count_blocked_steps(edit walkers: [Walker], neighbors: Neighbors, now: In
 
     // One that's admitted does use up its time, or it would count as its own flow forever.
     if is_excused and trip.turn is not :admitted { trip.overall.excuse(speed) }
-    trip.blocked_steps = if is_excused or trip.overall.stalls() == 0 {
-      0
-    } else {
-      trip.blocked_steps + 1
+
+    // The step that makes a report needs someone to be in the walker's way.
+    is_alone = neighbors.of(index).is_empty() and not trip.is_kept_out()
+    if is_excused or trip.overall.stalls() == 0 {
+      trip.blocked_steps = trip.chase?.blocked_steps else 0
+    } else if not (is_alone and trip.blocked_steps + 1 == patience) {
+      trip.blocked_steps += 1
     }
   }
 }

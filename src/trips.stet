@@ -1,7 +1,7 @@
 // One walker's way to one goal.
 
 import ./crossings { Crossing, crossing_of, next_crossing }
-import ./geometry { Cell, Point, cell_size }
+import ./geometry { Cell, Point, Vector, cell_size }
 import ./passages { PassageId, Passages }
 import ./progress { Progress }
 import ./routes { DistanceMap }
@@ -42,27 +42,51 @@ pub data Trip {
   repeats: Int = 0,
   // The last step in which the walker got closer, or had to wait for its turn.
   free_since: Int = 0,
+  // Where the walker stood when it last got closer.
+  best: Point,
+  chase: Chase? = none,
 }
+
+// Kept from when a walker's goal changes until it next gets closer. `run` is how far it has just
+// walked freely toward the goal of the moment, less any ground that it lost before. `blocked_steps`
+// has those from goals that lay another way, which a moving line on this way doesn't excuse.
+pub data Chase { run: Int = 0, blocked_steps: Int = 0 }
 
 pub fn Trip.new(take map: Frozen<DistanceMap>, center: Point, passages: Passages) -> Trip {
   block = map.block_at(center)
   crossing = next_crossing(passages, map, block)
-  Trip { map, block, crossing }
+  Trip { map, block, crossing, best: center }
 }
 
 // Keeps the turn of the trip that this one replaces, if both go the same way through their next
 // passage. It keeps the stalls too, or a jammed turn could be held forever by changing goals.
-pub fn Trip.take_over(edit self, earlier: Trip) {
-  if not (@crossing is some(ahead) and earlier.crossing is some(same) and ahead.is_same_way(same)) {
-    return
+// Whichever way it goes, the count toward `stuck` carries on, unless that has been reported.
+pub fn Trip.take_over(edit self, earlier: Trip, patience: Int) {
+  is_same_way =
+    @crossing is some(ahead) and earlier.crossing is some(same) and ahead.is_same_way(same)
+  is_reported = earlier.blocked_steps >= patience
+  if is_same_way or not is_reported { @take_over_progress(earlier) }
+  if not is_reported {
+    @blocked_steps = earlier.blocked_steps
+    unexcused = if is_same_way { earlier.chase?.blocked_steps else 0 } else { @blocked_steps }
+    @chase = Chase { run: earlier.chase?.run else 0, blocked_steps: unexcused }
   }
 
-  longer = @distance_on_route() - earlier.distance_on_route()
+  if not is_same_way { return }
+
   (@turn, @place) = (earlier.turn, earlier.place)
   (@asked_at, @due_at) = (earlier.asked_at, earlier.due_at)
-  (@recent, @overall) = (earlier.recent.lengthened(longer), earlier.overall.lengthened(longer))
-  (@lost_turns, @free_since) = (earlier.lost_turns, earlier.free_since)
+  @recent = earlier.recent.lengthened(@distance_on_route() - earlier.distance_on_route())
   (@has_crossed, @repeats) = (earlier.has_crossed, earlier.repeats)
+}
+
+// To get closer to its new goal, a walker has to beat both where it stands and its best place.
+fn Trip.take_over_progress(edit self, earlier: Trip) {
+  closest =
+    @distance_left().map(here => min(here, @map.distance(@map.block_at(earlier.best)) else here))
+  (@overall, @best) = (Progress { closest, wasted: earlier.overall.wasted }, earlier.best)
+  (@lost_turns, @free_since) = (earlier.lost_turns, earlier.free_since)
+  @chase = Chase {}
 }
 
 fn Trip.distance_on_route(self) -> Int { @distance_left() else panic("it's bound for a passage") }
@@ -129,8 +153,30 @@ pub fn Trip.note_step(edit self, center: Point, speed: Int, passages: Passages) 
   if @place is not :not_in_line { @recent = Progress {} }
   distance = @distance_left() else return
   @recent.note(distance, speed)
-  @overall.note(distance, speed)
-  if @overall.wasted == 0 { (@lost_turns, @repeats) = (0, 0) }
+  if @chase is some(chase) and chase.run >= cell_size {
+    // A goal that keeps turning a walker round may never take it out of its cell.
+    @overall = Progress { closest: distance }
+  } else if @chase is not none and @best.offset_to(center).length() < F64(cell_size / 2) {
+    // One that's penned on the edge of a cell could otherwise get closer to each goal in turn.
+    @overall.wasted += speed
+  } else {
+    @overall.note(distance, speed)
+  }
+
+  if @overall.wasted == 0 {
+    (@lost_turns, @repeats, @best, @chase) = (0, 0, center, none)
+  }
+}
+
+// Call this before `note_step`. A step is free if it takes the walker along its route at a quarter
+// of its speed or more.
+pub fn Trip.note_stride(edit self, stride: Vector, speed: Int) {
+  chase = @chase else return
+  next = @map.next(@block) else return
+  ahead = @map.middle_of(@block).offset_to(@map.middle_of(next))
+  gain = (stride.dot(ahead) / ahead.length()).round().to_int() else panic("a stride is finite")
+  run = if 4 * gain >= speed { chase.run + gain } else { min(chase.run + gain, 0) }
+  @chase = Chase { ..chase, run }
 }
 
 // The walker loses its turn when its next crossing is a different one.

@@ -115,7 +115,11 @@ pub fn Walker.move_to(edit self, target: Point, passages: Passages) {
   @velocity = @body.center.offset_to(target)
   @body.center = target
   stalls = @stalls()
-  if edit @trip is some(trip) { trip.note_step(target, @speed, passages) }
+  if edit @trip is some(trip) {
+    trip.note_stride(@velocity, @speed)
+    trip.note_step(target, @speed, passages)
+  }
+
   if @stalls() > stalls { @setbacks += 1 }
 }
 

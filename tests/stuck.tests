@@ -1,6 +1,7 @@
 import random
 import ../doorways { Settings }
 import ../src/drawing { Drawing }
+import ../src/geometry { Area }
 import ./scene { Scene, cell }
 
 fn scene_on(text: Str, patience: Int) -> Scene {
@@ -220,9 +221,18 @@ test "a penned walker is reported on time, wherever and however often its goal m
     _ = scene.add(x + across, y + down, 500, 1)
   }
 
-  for step in 0..patience + 31 {
-    if step % interval == 0 { scene.send(chaser, cell(rng.below(2) * 19, rng.below(20))) }
+  // Until its goal first moves, slipping over the edge counts as getting closer.
+  var first_goal: Area? = none, has_moved = false, steps_left = patience + 31
+  while steps_left > 0 {
+    if scene.steps % interval == 0 {
+      goal = cell(rng.below(2) * 19, rng.below(20))
+      first_goal = first_goal else goal
+      has_moved = has_moved or first_goal != some(goal)
+      scene.send(chaser, goal)
+    }
+
     scene.step()
+    if has_moved { steps_left -= 1 }
   }
 
   expect scene.events.has((:stuck, chaser))
