@@ -150,3 +150,33 @@ test "a ring of full rooms keeps moving" {
 
   expect scene.empties_within(3000)
 }
+
+test "places in a full room go to the longest wait, in whatever order the walkers were added" {
+  var rng = random.new(each(0..4))
+  settings = Settings { max_radius: 400, admissions_per_turn: rng.between(1, 8), patience: 300 }
+  var scene = Scene.new(gatehouse(1, 4, 4), settings)
+  var places = List.filled_by(27, place => Int(place)), held_since = Map<Int, Int>(), waits = 0
+  rng.shuffle(edit places)
+  for place in places {
+    id = scene.add(4500 - place / 9 * 2000, 500 + place % 9 * 1000, 400, rng.between(100, 200))
+    scene.send(id, Area { ..cell(scene.drawing.width - 1, 0), height: 9 })
+  }
+
+  for step in 0..300 {
+    before = copy scene.actors
+    scene.step()
+    outside = scene.present().filter(id => scene.actors[id].center.x < 9000)
+    held = outside.filter(id => scene.actors[id].status is :held)
+    for id in held { _ = held_since.get_or_insert(id, step) }
+    for id in outside {
+      is_let_on =
+        before[id].status is :walking | :held and scene.actors[id].status is :waiting | :admitted
+      if not is_let_on { continue }
+      since = held_since.get_or_insert(id, step)
+      expect held.all(other => held_since[other] >= since)
+      if since < step { waits += 1 }
+    }
+  }
+
+  expect waits >= 5
+}

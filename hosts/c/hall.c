@@ -165,10 +165,36 @@ static void a_latecomer_waits_for_no_more_than_the_quota(void) {
   assert(hall.stuck == stuck_before);
 }
 
+static void commuters_all_keep_crossing_a_full_room(void) {
+  Walls walls = {0};
+  for (int row = 0; row < HEIGHT; row++) {
+    for (int column = 28; column <= 34; column++) {
+      bool is_in_room = 29 <= column && column <= 33 && 8 <= row && row <= 12;
+      walls.cells[row][column] = row != DOOR_ROW && !is_in_room;
+    }
+  }
+
+  Hall hall = open_hall(walls, usual);
+  add_crowds(&hall, 50, 50, SPEED);
+  int trips[MAX_WALKERS] = {0};
+  while (hall.steps < 12000) {
+    step(&hall);
+    for (int at = 0; at < hall.arrived; at++) {
+      // Those with even ids began in the west.
+      int walker = hall.arrivals[at];
+      send_to_column(&hall, walker, (walker + ++trips[walker]) % 2 == 0 ? WIDTH - 1 : 0);
+    }
+  }
+
+  for (int walker = 0; walker < hall.walkers; walker++) assert(trips[walker] >= 4);
+  doorways_drop_Crowd(&hall.crowd);
+}
+
 int main(void) {
   setvbuf(stdout, NULL, _IOLBF, 0);
   a_latecomer_waits_for_no_more_than_the_quota();
   a_crowd_with_nobody_opposite_flows_freely();
+  commuters_all_keep_crossing_a_full_room();
   two_crowds_take_turns_briskly();
   a_wide_door_is_quicker_for_any_crowds();
 }
