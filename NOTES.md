@@ -1,19 +1,7 @@
 # Notes
 
 ## Open questions about the spec
-- **Does a walker that's `held` for a full room wait opposite?** We say no, since it couldn't use a turn,
-  and the room can only empty if the other direction goes on past its quota.
-- **May the callback use the crowd?** We say no, since the toolchain forbids it during a call that edits.
-  Nothing stops a game that does. Returning the events as a list would make that mistake impossible.
-- **When is a passage too narrow to share?** We say: when two of the crowd's largest bodies
-  (`max_radius`) don't fit side by side with a radius to spare. So in a town with carts, people also
-  take turns at a door that two of them could share.
-- **What becomes of a walker that has arrived?** It stays, and makes way for those who pass, until the
-  game removes it or gives it another goal.
-- **Can walls change?** The spec doesn't say so, and they can't. To shut a door, make a new crowd.
-- **How long may a walker wait?** The spec sets no limit. Alleys that adjoin are one passage, so in a
-  busy warren a turn can be thousands of steps away. We don't report that as stuck while others get
-  through. Granting a warren piece by piece would be quicker, but walkers could then lock each other in.
+None.
 
 ## Rules that must always hold
 1. No walker crosses a wall, or overlaps one.
@@ -26,8 +14,15 @@
 6. Walkers don't overlap each other after any call.
 7. Groups that meet at a door get through it. A walker that others keep from going on is reported as
    stuck, however often its goal moves. One that's alone never is.
+8. Nobody who's held for a room is passed over for good by those who came later.
 
 ## Other rules
+- A `held` walker doesn't wait opposite. The room could never empty if it did.
+- The callback must not use the crowd. Nothing stops a game that does.
+- Floor less than five times `max_radius` wide is too narrow to share, even for two smaller walkers.
+- A walker that has arrived stays, and makes way, until the game removes it or gives it another goal.
+- Walls don't change. To shut a door, make a new crowd.
+- A wait has no limit, and isn't `stuck`, while its line is moving.
 - A body is a disc to other walkers, and the square around that disc to walls. It fits a gap exactly as
   wide as itself. A slanted gap between two corners is as wide as its longer side along the grid.
 - A radius is at most 4 cells. A step may be up to a unit longer than the speed, from rounding.
@@ -37,7 +32,7 @@
 - A trip that's replaced, halted or removed has no event. Sending a walker to the goal that it has
   changes nothing, and sending it to where it stands gives an arrival.
 - A walker with no route gets `no_route` in the next step, and loses its goal. One that's `stuck` keeps
-  trying, and is reported again only after it has got closer or its line has moved.
+  trying, and is reported again only after it has got closer, its line has moved, or it has a new goal.
 - A new goal doesn't start a walker's patience again, unless it had no goal or has been reported. It has
   got closer when it's in a cell nearer to the goal of the moment, and half a cell from where it last got
   closer, or when it has walked a whole cell freely toward its goals.
@@ -63,7 +58,7 @@
   passes on early if its own direction has nobody left.
 - While someone waits opposite, only a quota of those outside the passage keep their turns, the nearest
   first. The rest go from `admitted` back to `waiting`, in their old places in line, and that isn't a lost
-  turn. Those whose bodies overlap the passage go on.
+  turn. Those whose bodies overlap the passage go on, and those who are just past it may be let go early.
 - If everyone admitted has got no closer for as long as it takes to walk 9 cells, and someone waits
   opposite, the grant passes on although the passage isn't clear. Those who aren't through go to the
   back of the line. One that loses two turns without getting closer is reported as stuck after its

@@ -28,11 +28,12 @@ pub data Settings {
   // to be.
   max_radius: Int,
   // How many walkers a passage admits in one direction before it passes to those who wait opposite.
-  // It's at least 1.
+  // Once anyone waits opposite, no more than this many enter before it does. It's at least 1.
   admissions_per_turn: Int,
   // A walker is reported as stuck when it has got no closer for this many steps, on top of those
   // that it needs to walk three cells. Waiting at a passage that others are crossing doesn't count,
-  // unless it has had two turns there in vain. It's at least 1.
+  // unless it has had two turns there in vain. The count carries on when its goal moves. A walker
+  // that's alone is never reported. It's at least 1.
   patience: Int,
 }
 
@@ -55,12 +56,15 @@ pub type Problem =
 pub type Status =
   // It has no goal. It stands still, unless it has to make way.
   | idle
+  // It's on its way, or so far back in a line that it has yet to ask for a turn.
   | walking
-  // It has asked for its turn at a narrow passage.
+  // It has asked for its turn at a narrow passage. One that was admitted may wait again, in its old
+  // place in line, when someone comes to wait opposite.
   | waiting
   // It has been let into a narrow passage, and isn't yet clear of it.
   | admitted
-  // It waits short of a narrow passage, since the room that it has to cross beyond is full.
+  // It waits short of a narrow passage, since the room that it has to cross beyond is full. It
+  // doesn't count as waiting opposite.
   | held
 
 pub data Position { walker: WalkerId, center: Point, status: Status }
@@ -85,7 +89,7 @@ pub type Crowd {
   }
 
 // Makes an empty crowd. `cells` has a byte for each cell, row by row, which is 0 for open floor and
-// anything else for a wall. It's copied.
+// anything else for a wall. It's copied, and the walls never change.
 export fn Crowd.new(width: Int, height: Int, cells: [u8], settings: Settings) -> Crowd
     fails Problem {
   if not (1 <= width <= max_side and 1 <= height <= max_side) { fail :bad_floor }
@@ -133,7 +137,8 @@ export fn Crowd.remove(edit self, walker: WalkerId) fails Problem {
 // Gives a walker a goal, in place of any that it had. It arrives when it stands on any cell of it.
 // This builds a distance map, unless a walker of the same width in cells is on its way there.
 // Repeating a walker's goal changes nothing. With a new one it keeps its turn or its place in line,
-// if it's still going the same way through its next passage.
+// if it's still going the same way through its next passage. Its count toward `stuck` carries on,
+// unless it had no goal or has been reported.
 export fn Crowd.send(edit self, walker: WalkerId, goal: Area) fails Problem {
   claim if succeeds {
     any sent in @walkers {

@@ -6,7 +6,7 @@ import ./passages { PassageId }
 import ./walkers { Walker, WalkerId, are_in_order, are_undisturbed, gain_no_turns }
 
 pub type EventKind =
-  // The walker has reached its goal, and now has none.
+  // The walker has reached its goal, and now has none. It stays, and makes way for others.
   | arrived
   // Other walkers have kept it from getting any closer for too long. It keeps trying, and isn't
   // reported again until it has got closer, its line has moved, or it has been given a new goal.
