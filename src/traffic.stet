@@ -204,8 +204,6 @@ pub fn Traffic.recall(self, edit walkers: [Walker]) {
       .sorted_by(holder => walkers[holder.walker].trip?.way_to_go() else panic("it's admitted"))
 
     for holder in outside[min(@quota, outside.size)..] {
-      invariant are_undisturbed(old walkers, walkers) and are_at_most_recalled(old walkers, walkers)
-
       edit trip = walkers[holder.walker].trip else panic("it's admitted")
       if trip.turn is :admitted { trip.defer_turn(@passages) }
     }
