@@ -7,21 +7,22 @@ None.
 1. No walker crosses a wall, or overlaps one.
 2. No walker is routed through a gap narrower than its body.
 3. A narrow passage is granted to one direction at a time, and nobody on the way to a goal walks into
-   it out of turn.
+   it out of turn, however the doors change.
 4. A grant ends after its set number of admissions if anyone waits opposite. Once a walker waits opposite,
    no more than that number enter the passage before the grant passes on.
-5. Each arrival is reported exactly once.
+5. Each arrival is reported exactly once. A door never costs a walker its trip.
 6. Walkers don't overlap each other after any call.
 7. Groups that meet at a door get through it. A walker that others keep from going on is reported as
    stuck, however often its goal moves. One that's alone never is.
 8. Nobody who's held for a room is passed over for good by those who came later.
+9. No door shuts on a walker, and nobody enters one that's closing or shut.
 
 ## Other rules
 - A `held` walker doesn't wait opposite. The room could never empty if it did.
 - The callback must not use the crowd. Nothing stops a game that does.
 - Floor less than five times `max_radius` wide is too narrow to share, even for two smaller walkers.
 - A walker that has arrived stays, and makes way, until the game removes it or gives it another goal.
-- Walls don't change. To shut a door, make a new crowd.
+- Walls don't change. Only doors do.
 - A wait has no limit, and isn't `stuck`, while its line is moving.
 - A body is a disc to other walkers, and the square around that disc to walls. It fits a gap exactly as
   wide as itself. A slanted gap between two corners is as wide as its longer side along the grid.
@@ -31,8 +32,9 @@ None.
   of cells that it stands on overlaps the goal.
 - A trip that's replaced, halted or removed has no event. Sending a walker to the goal that it has
   changes nothing, and sending it to where it stands gives an arrival.
-- A walker with no route gets `no_route` in the next step, and loses its goal. One that's `stuck` keeps
-  trying, and is reported again only after it has got closer, its line has moved, or it has a new goal.
+- A walker that would have no route with every door open gets `no_route` in the next step, and loses its
+  goal. One that's `stuck` keeps trying, and is reported again only after it has got closer, its line has
+  moved, or it has a new goal.
 - A new goal doesn't start a walker's patience again, unless it had no goal or has been reported. It has
   got closer when it's in a cell nearer to the goal of the moment, and half a cell from where it last got
   closer, or when it has walked a whole cell freely toward its goals.
@@ -65,6 +67,18 @@ None.
   patience, even while others get through.
 - A walker that isn't waiting for a turn is only excused from `stuck` by those who had asked for the
   passage when it last got closer, or was admitted. Latecomers who pass it don't count.
-- A walker with no goal may be crowded into a passage, and one that stands in a passage goes out ahead of
-  those admitted. Where one stride overlaps two passages, a turn at one lets a walker brush the other.
+- A walker that has no goal or is shut out may be crowded into a passage, and doesn't count toward the
+  quota. One that stands in a passage goes out ahead of those admitted. Where one stride overlaps two
+  passages, a turn at one lets a walker brush the other.
 - The same calls give the same positions.
+- A closing door is a wall to all who don't overlap it, and to routes and passages from the next step. A
+  body is a square to a door, as to a wall. A walker that has left a closing door can't go back in.
+- Those in a closing door walk out along their routes, or by the nearest open side if they have no goal or
+  no way on. The door is shut at the end of the first step that leaves it clear.
+- A walker that has no route, but would with every door open, is shut out. It's told once each time, and
+  once for each new goal. It keeps its goal, holds no turn, isn't waiting opposite and is never `stuck`.
+  When a way opens, its patience starts afresh.
+- At a passage whose cells and mouths a door hasn't changed, the count of admissions carries on, and a
+  walker that still goes the same way keeps its turn or its place in line. At one that has changed, walkers
+  ask again, and those inside go on out. Whoever asks again keeps the time when it first asked, even after
+  being shut out, and hasn't lost a turn.
