@@ -3,6 +3,7 @@
 // Positions, radii and speeds are whole numbers, in thousandths of a cell. Time is counted in
 // steps. A call that fails changes nothing.
 
+import ./src/doors { DoorId, DoorState, Doors }
 import ./src/floor { Floor }
 import ./src/geometry { Area, Body, Point, are_apart, cell_size }
 import ./src/intents
@@ -45,13 +46,16 @@ pub type Problem =
   | bad_radius
   // The speed isn't from 1 to the walker's radius. A faster one could jump over another walker.
   | bad_speed
-  // The walker would overlap a wall or the floor's edge.
+  // The walker would overlap a wall, the floor's edge, or a door that's closing or shut.
   | in_wall
   // The walker would overlap another.
   | occupied
   // The goal is empty, or reaches outside the floor.
   | bad_goal
   | unknown_walker
+  // The rectangle is empty, reaches outside the floor, or has a wall or part of another door in it.
+  | bad_door
+  | unknown_door
 
 pub type Status =
   // It has no goal. It stands still, unless it has to make way.
@@ -72,6 +76,7 @@ pub data Position { walker: WalkerId, center: Point, status: Status }
 // The walkers are kept in the order of their ids.
 pub type Crowd {
   floor: Floor,
+  doors: Doors = Doors.new(),
   settings: Settings,
   traffic: Traffic,
   walkers: List<Walker> = [],
@@ -82,6 +87,7 @@ pub type Crowd {
     @floor.is_clear(walker.body.center, walker.body.center, walker.body.radius)
   }
   claim every walker in @walkers { walker.body.radius >= 1 and walker.is_tracked(@floor) }
+  claim every walker in @walkers { @doors.spare(walker.body) }
   claim are_apart(bodies_of(@walkers))
   claim @traffic.is_obeyed_by(@walkers) and @traffic.quota == @settings.admissions_per_turn
   claim every one in @walkers {
@@ -89,7 +95,7 @@ pub type Crowd {
   }
 
 // Makes an empty crowd. `cells` has a byte for each cell, row by row, which is 0 for open floor and
-// anything else for a wall. It's copied, and the walls never change.
+// anything else for a wall. It's copied, and the walls never change, though doors can.
 export fn Crowd.new(width: Int, height: Int, cells: [u8], settings: Settings) -> Crowd
     fails Problem {
   if not (1 <= width <= max_side and 1 <= height <= max_side) { fail :bad_floor }
@@ -107,6 +113,7 @@ export fn Crowd.add(edit self, center: Point, radius: Int, speed: Int) -> Walker
   claim succeeds
     == (1 <= speed <= radius <= @settings.max_radius
       and @floor.is_clear(center, center, radius)
+      and @doors.are_open_under(Body { center, radius })
       and every other in old @walkers { other.body.is_apart_from(Body { center, radius }) })
   claim if succeeds {
     @walkers.last() is some(added) and added.id == result and added.body == Body { center, radius }
@@ -119,6 +126,7 @@ export fn Crowd.add(edit self, center: Point, radius: Int, speed: Int) -> Walker
 
   body = Body { center, radius }
   if @floor.is_wall(center.cell()) or not @floor.allows(body, center) { fail :in_wall }
+  if not @doors.barred_under(body).is_empty() { fail :in_wall }
   if @walkers.any(other => other.body.overlaps(body)) { fail :occupied }
 
   @walkers.push(Walker { id: @next_id, body, speed })
@@ -168,25 +176,58 @@ export fn Crowd.halt(edit self, walker: WalkerId) fails Problem {
   @walkers[@index_of(walker)].trip = none
 }
 
-// Moves every walker once, and then calls `on_event` for each event, in the order of the walkers'
-// ids. `on_event` must not use this crowd, so note what to do, and do it when the step has
-// returned.
+// Names a rectangle of cells as a door, which is open.
+export fn Crowd.add_door(edit self, cells: Area) -> DoorId fails Problem {
+  @doors.add(cells, @floor) else fail :bad_door
+}
+
+// Starts to shut a door, if it's open. It's a wall at once to all who don't overlap it. Those who
+// do walk out, and the first step that leaves it clear calls back with `door_shut`.
+export fn Crowd.shut_door(edit self, door: DoorId) fails Problem {
+  @doors.close(@index_of_door(door))
+}
+
+// Opens a door at once. If it was closing, there will be no `door_shut`.
+export fn Crowd.open_door(edit self, door: DoorId) fails Problem {
+  @doors.open(@index_of_door(door))
+}
+
+export fn Crowd.door_state(self, door: DoorId) -> DoorState fails Problem {
+  @doors.all[@index_of_door(door)].state
+}
+
+// Moves every walker once, and then calls `on_event` for each event: the walkers' in the order of
+// their ids, and then the doors' in the order of theirs. `on_event` must not use this crowd, so
+// note what to do, and do it when the step has returned.
 export fn Crowd.step(edit self, on_event: fn(Event)) {
-  claim Crowd.advance.calls.size == 1
-  claim every Crowd.advance(_) returned events { notify.calls.size == events.size }
+  claim Crowd.take_step.calls.size == 1
+  claim every Crowd.take_step(_) returned events { notify.calls.size == events.size }
   claim before notify(event, _) {
-    last Crowd.advance(_) returned events and events.get(notify.calls.size) == some(event)
+    last Crowd.take_step(_) returned events and events.get(notify.calls.size) == some(event)
   }
 
-  for event in @advance() { notify(event, on_event) }
+  for event in @take_step() { notify(event, on_event) }
 }
 
 // Every callback goes through here, so that a claim can speak of them.
 fn notify(event: Event, on_event: fn(Event)) { on_event(event) }
 
+fn Crowd.take_step(edit self) -> List<Event> {
+  if @doors.all.is_empty() { return @advance() }
+
+  events = @advance()
+  events + @shut_clear_doors()
+}
+
+fn Crowd.shut_clear_doors(edit self) -> List<Event> {
+  shut = @doors.shut_clear(@walkers.map(walker => walker.body))
+  shut.map(door => Event { kind: :door_shut, center: @doors.all[door].area.middle(), door })
+}
+
 fn Crowd.advance(edit self) -> List<Event> {
   claim reports.are_faithful(result, old @walkers, @walkers)
-  claim identical(@floor, old @floor)
+  claim identical(@floor, old @floor) and identical(@doors, old @doors)
+  claim moves.keep_out_of(@doors, bodies_of(old @walkers), bodies_of(@walkers))
   claim @traffic.keeps_quota(old @traffic, old @walkers, @walkers)
   claim every index, walker in old @walkers {
     @walkers[index].id == walker.id
@@ -266,14 +307,15 @@ fn Crowd.plan_moves(self, neighbors: Neighbors) -> List<Body> {
   claim are_apart(result)
   claim moves.are_lawful_moves(@traffic, @walkers, result)
   claim moves.are_safe_moves(@floor, bodies_of(@walkers), result)
+  claim moves.keep_out_of(@doors, bodies_of(@walkers), result)
 
-  movers = intents.movers(@walkers, neighbors, @floor, @traffic)
+  movers = intents.movers(@walkers, neighbors, @floor, @doors, @traffic)
   order = intents.by_right_of_way(@walkers)
   proposals = steering.propose(movers, order, neighbors, (index, target) => {
-    intents.is_allowed(@walkers[index].trip, @walkers[index].body, target, @floor, @traffic)
+    intents.is_allowed(@walkers[index].trip, @walkers[index].body, target, @floor, @doors, @traffic)
   })
 
-  moves.apply(@floor, @traffic, @walkers, neighbors, proposals)
+  moves.apply(@floor, @doors, @traffic, @walkers, neighbors, proposals)
 }
 
 fn status_of(walker: Walker) -> Status {
@@ -290,6 +332,11 @@ fn Crowd.index_of(self, id: WalkerId) -> Size fails Problem {
   index = @walkers.partition_point(walker => walker.id < id)
   if index == @walkers.size or @walkers[index].id != id { fail :unknown_walker }
   index
+}
+
+fn Crowd.index_of_door(self, id: DoorId) -> Size fails Problem {
+  if not 0 <= id < @doors.all.size { fail :unknown_door }
+  id
 }
 
 fn Crowd.map_for(self, goal: Area, span: Int) -> Frozen<DistanceMap> {

@@ -54,6 +54,18 @@ pub spec fn Area.holds(self, cell: Cell) -> Bool {
   @column <= cell.column < @column + @width and @row <= cell.row < @row + @height
 }
 
+// Returns whether two areas that aren't empty have a cell in common.
+pub fn Area.meets(self, other: Area) -> Bool {
+  @column < other.column + other.width
+    and other.column < @column + @width
+    and @row < other.row + other.height
+    and other.row < @row + @height
+}
+
+pub fn Area.middle(self) -> Point {
+  Point { x: (2 * @column + @width) * cell_size / 2, y: (2 * @row + @height) * cell_size / 2 }
+}
+
 // Looks at the cells row by row, and returns the first thing that `look` finds.
 pub fn Area.first_found<T: Plain>(self, look: fn(Cell) -> T?) -> T? {
   claim (result is none) == every cell: Cell { not @holds(cell) or look(cell) is none }
@@ -99,6 +111,14 @@ pub spec fn Body.covers(self, cell: Cell, target: Point) -> Bool {
     and min(@center.x, target.x) - @radius < (cell.column + 1) * cell_size
     and cell.row * cell_size < max(@center.y, target.y) + @radius
     and min(@center.y, target.y) - @radius < (cell.row + 1) * cell_size
+}
+
+// The same, for any cell of an area.
+pub spec fn Body.touches(self, area: Area, target: Point) -> Bool {
+  area.column * cell_size < max(@center.x, target.x) + @radius
+    and min(@center.x, target.x) - @radius < (area.column + area.width) * cell_size
+    and area.row * cell_size < max(@center.y, target.y) + @radius
+    and min(@center.y, target.y) - @radius < (area.row + area.height) * cell_size
 }
 
 // Says that the center is in the area. Each further cell of a body's width, rounded up, lets it be

@@ -1,6 +1,6 @@
 // A value for each cell of a rectangle.
 
-import ./geometry { Cell }
+import ./geometry { Area, Cell }
 
 pub type Grid<T: Plain> { pub readonly width: Size, pub readonly height: Size, values: List<T> }
   where values.size == width * height
@@ -41,4 +41,14 @@ pub fn Grid.set(edit self, cell: Cell, value: T) {
   }
 
   @values[cell.row * @width + cell.column] = value
+}
+
+pub fn Grid.fill(edit self, area: Area, value: T) {
+  claim every cell: Cell {
+    identical(@get(cell), if area.holds(cell) { some(value) } else { (old self).get(cell) })
+  }
+
+  for row in area.row..area.row + area.height {
+    for column in area.column..area.column + area.width { @set(Cell { column, row }, value) }
+  }
 }

@@ -2,6 +2,7 @@
 
 import math { tau }
 import random
+import ./doors { Doors }
 import ./floor { Floor }
 import ./geometry { Body, Point, Vector, cell_size }
 import ./neighbors { Neighbor, Neighbors }
@@ -22,14 +23,15 @@ pub fn movers(
   walkers: [Walker],
   neighbors: Neighbors,
   floor: Floor,
+  doors: Doors,
   traffic: Traffic,
 ) -> List<Mover> {
   List.filled_by(walkers.size, index => {
     walker = walkers[index]
     near = neighbors.of(index)
-    wish = own_wish(walker, floor, traffic)
+    wish = own_wish(walker, floor, doors, traffic)
       else shuffle(walker, near, walkers)
-      else go_ahead(walker, near, walkers, floor, traffic)
+      else go_ahead(walker, near, walkers, floor, doors, traffic)
       else Vector.zero()
 
     Mover { body: walker.body, speed: walker.speed, velocity: walker.velocity, wish }
@@ -57,12 +59,19 @@ fn precedence(walker: Walker) -> (Rank, Int) {
 }
 
 // Returns whether a body on this trip may make a straight move, other walkers aside.
-pub fn is_allowed(trip: Trip?, body: Body, target: Point, floor: Floor, traffic: Traffic) -> Bool {
-  floor.allows(body, target) and traffic.allows(trip, body, target)
+pub fn is_allowed(
+  trip: Trip?,
+  body: Body,
+  target: Point,
+  floor: Floor,
+  doors: Doors,
+  traffic: Traffic,
+) -> Bool {
+  floor.allows(body, target) and doors.allow(body, target) and traffic.allows(trip, body, target)
 }
 
 // Returns the velocity that a walker would take if it were alone, or none if it would stand.
-fn own_wish(walker: Walker, floor: Floor, traffic: Traffic) -> Vector? {
+fn own_wish(walker: Walker, floor: Floor, doors: Doors, traffic: Traffic) -> Vector? {
   trip = try walker.trip
   if trip.distance_left() is none { return none }
   if traffic.holds_back(trip) { return retreat(walker, trip, traffic) }
@@ -76,7 +85,7 @@ fn own_wish(walker: Walker, floor: Floor, traffic: Traffic) -> Vector? {
 
   if pace <= 0.0 { return none }
 
-  onward = follow(walker, trip.map, floor, traffic) * pace
+  onward = follow(walker, trip.map, floor, doors, traffic) * pace
   match tactic(walker) {
     :press_on | :give_way => onward
     :back_off => onward * -1.0
@@ -103,6 +112,7 @@ fn go_ahead(
   neighbors: [Neighbor],
   walkers: [Walker],
   floor: Floor,
+  doors: Doors,
   traffic: Traffic,
 ) -> Vector? {
   if not traffic.passages.has_any(walker.body.bounds().cells()) { return none }
@@ -112,7 +122,7 @@ fn go_ahead(
     if trip.turn is not :admitted { continue }
     distance = trip.map.distance(trip.map.block_at(walker.body.center)) else continue
     if 0 < distance <= (try trip.distance_left()) {
-      return follow(walker, trip.map, floor, traffic)
+      return follow(walker, trip.map, floor, doors, traffic)
     }
   }
 
@@ -120,9 +130,18 @@ fn go_ahead(
 }
 
 // Returns the velocity that takes a walker along a map's route.
-fn follow(walker: Walker, map: DistanceMap, floor: Floor, traffic: Traffic) -> Vector {
-  target =
-    waypoint(map, walker.body, (body, to) => is_allowed(walker.trip, body, to, floor, traffic))
+fn follow(
+  walker: Walker,
+  map: DistanceMap,
+  floor: Floor,
+  doors: Doors,
+  traffic: Traffic,
+) -> Vector {
+  target = waypoint(
+    map,
+    walker.body,
+    (body, to) => is_allowed(walker.trip, body, to, floor, doors, traffic),
+  )
   steering.at_most(walker.body.center.offset_to(target), walker.speed)
 }
 

@@ -1,5 +1,6 @@
 // Turns proposals into moves that are allowed. Nothing here trusts the steering.
 
+import ./doors { Doors }
 import ./floor { Floor }
 import ./geometry { Body, Point, are_apart }
 import ./neighbors { Neighbors, lists_all }
@@ -20,6 +21,11 @@ pub spec fn are_lawful_moves(traffic: Traffic, walkers: [Walker], after: [Body])
   after.size == walkers.size and every index, walker in walkers {
     traffic.is_lawful(walker.trip, walker.body, after[index].center)
   }
+}
+
+pub spec fn keep_out_of(doors: Doors, before: [Body], after: [Body]) -> Bool {
+  after.size == before.size
+    and every index, body in before { doors.is_lawful(body, after[index].center) }
 }
 
 spec fn is_step(before: Body, after: Body) -> Bool {
@@ -48,10 +54,11 @@ proof fn far_bodies_stay_apart(one: Body, other: Body, one_after: Body, other_af
 }
 
 // Returns the bodies after each has gone to the first of its targets that keeps it off the walls
-// and off the others, and out of passages where it has no turn. One that has no such target stays
-// where it is.
+// and off the others, out of doors that aren't open, and out of passages where it has no turn. One
+// that has no such target stays where it is.
 pub fn apply(
   floor: Floor,
+  doors: Doors,
   traffic: Traffic,
   walkers: [Walker],
   neighbors: Neighbors,
@@ -60,6 +67,7 @@ pub fn apply(
   proved require are_apart(bodies_of(walkers)) and neighbors.cover(bodies_of(walkers))
   proved require every walker in walkers { walker.body.radius >= 1 }
   claim are_safe_moves(floor, bodies_of(walkers), result)
+  claim keep_out_of(doors, bodies_of(walkers), result)
   claim are_apart(result)
   claim are_lawful_moves(traffic, walkers, result)
 
@@ -76,6 +84,7 @@ pub fn apply(
       body = bodies[index].at(target)
       if neighbors.of(index).any(near => moved[near.index].overlaps(body)) { continue }
       if floor.allows(bodies[index], target)
+          and doors.allow(bodies[index], target)
           and traffic.allows(walkers[index].trip, bodies[index], target) {
         prove lists_all(neighbors.of(index), bodies, index)
         prove every other in 0..bodies.size {

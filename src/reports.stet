@@ -1,5 +1,6 @@
 // Decides what to tell the game after a step.
 
+import ./doors { DoorId }
 import ./geometry { Point }
 import ./neighbors { Neighbors }
 import ./passages { PassageId }
@@ -13,8 +14,12 @@ pub type EventKind =
   | stuck
   // There's no way to the goal that's wide enough for the walker. It now has no goal.
   | no_route
+  // A door that was closing is clear, and has shut.
+  | door_shut
 
-pub data Event { kind: EventKind, walker: WalkerId, center: Point }
+// `door_shut` has the door and its middle, and its `walker` is -1. The other kinds have the walker
+// and its center, and their `door` is -1.
+pub data Event { kind: EventKind, walker: WalkerId = -1, center: Point, door: DoorId = -1 }
 
 // A walker that has lost this many turns without getting closer is blocked, however busy the
 // passage.

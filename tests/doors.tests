@@ -1,0 +1,117 @@
+// Doors that shut and open, with a few walkers.
+
+import ../doorways { Crowd, Settings }
+import ../src/drawing { Drawing }
+import ../src/geometry { Area, Point }
+import ../src/reports { Event, EventKind }
+import ./scene { cell }
+
+const settings = Settings { max_radius: 300, admissions_per_turn: 8, patience: 200 }
+
+fn crowd_on(text: Str) -> Crowd {
+  drawing = Drawing.of(text)
+  Crowd.new(drawing.width, drawing.height, drawing.cells, settings)
+}
+
+// The gap is door 0.
+fn yard() -> Crowd {
+  var crowd = crowd_on("....#....\n.........\n....#....")
+  expect crowd.add_door(cell(4, 1)) == 0
+  crowd
+}
+
+const far_end = Area { column: 8, row: 0, width: 1, height: 3 }
+
+fn add(edit crowd: Crowd, x: Int, y: Int) -> Int { crowd.add(Point { x, y }, 300, 100) }
+
+// Returns each event with its step, counting from 1, and the id of its walker or door.
+fn run(edit crowd: Crowd, steps: Int) -> List<(Int, EventKind, Int)> {
+  var events = List<(Int, EventKind, Int)>()
+  for step in 1..=steps {
+    crowd.step(event => {
+      events.push(
+        (step, event.kind, if event.kind is :door_shut { event.door } else { event.walker })
+      )
+    })
+  }
+
+  events
+}
+
+test "a door has to be on open floor, and clear of other doors" {
+  var crowd = yard()
+  expect crowd.add_door(
+    each(
+      cell(4, 0),
+      cell(9, 1),
+      Area { column: 3, row: 1, width: 2, height: 1 },
+      Area { column: 6, row: 1, width: 0, height: 1 },
+    )
+  ) fails :bad_door
+
+  expect crowd.add_door(cell(3, 1)) == 1 and crowd.add_door(cell(6, 1)) == 2
+  expect crowd.door_state(1) == :open
+}
+
+test "any rectangle is named or refused" (area: Area) {
+  var crowd = crowd_on("...\n...")
+  fits = min(area.column, area.row) >= 0
+    and min(area.width, area.height) > 0
+    and i128(area.column) + area.width <= 3
+    and i128(area.row) + area.height <= 2
+
+  if fits { expect crowd.add_door(area) == 0 } else { expect crowd.add_door(area) fails :bad_door }
+}
+
+test "an unknown door is refused" {
+  var crowd = yard()
+  door = each(-1, 1, Int.max_value())
+  expect crowd.shut_door(door) fails :unknown_door
+  expect crowd.open_door(door) fails :unknown_door
+  expect crowd.door_state(door) fails :unknown_door
+}
+
+test "doors that shut are reported once, in the order of their ids" {
+  var crowd = yard()
+  expect crowd.add_door(cell(6, 1)) == 1
+  crowd.shut_door(0)
+  crowd.open_door(0)
+  expect run(edit crowd, 1) == [] and crowd.door_state(0) == :open
+
+  crowd.shut_door(1)
+  crowd.shut_door(0)
+  expect run(edit crowd, 1) == [(1, :door_shut, 0), (1, :door_shut, 1)]
+  crowd.shut_door(0)
+  expect crowd.door_state(0) == :shut and run(edit crowd, 1) == []
+}
+
+test "a door's event follows the walkers', and names no walker" {
+  var crowd = yard(), events = List<Event>()
+  crowd.shut_door(0)
+  crowd.send(add(edit crowd, 8500, 500), far_end)
+  crowd.step(event => events.push(event))
+  expect events.map(event => (event.walker, event.door)) == [(0, -1), (-1, 0)]
+  expect events[1].center == Point { x: 4500, y: 1500 }
+}
+
+test "nobody can be added in a door that's closing or shut" {
+  var crowd = yard()
+  crowd.shut_door(0)
+  _ = run(edit crowd, each(0, 1))
+  expect add(edit crowd, each(3701, 4500, 5299), 1500) fails :in_wall
+  expect add(edit crowd, 3700, 1500) == 0
+  crowd.open_door(0)
+  expect add(edit crowd, 4500, 1500) == 1
+}
+
+test "a door waits for a walker that's in it, and lets nobody else in" {
+  var crowd = yard()
+  for x in [4500, 1500] { crowd.send(add(edit crowd, x, 1500), far_end) }
+  crowd.shut_door(0)
+  _ = run(edit crowd, 7)
+  expect crowd.door_state(0) == :closing
+  expect run(edit crowd, 1) == [(1, :door_shut, 0)]
+  expect crowd.positions()[0].center == Point { x: 5300, y: 1500 }
+  expect run(edit crowd, 50) == [(27, :arrived, 0)]
+  expect crowd.positions()[1].center.x <= 3700
+}
