@@ -42,8 +42,10 @@ test "a crossing has a stop only if the route goes on through another passage" {
   column = each(5, 9)
   map = DistanceMap.new(floor, Cell { column, row: 1 }.block(1), 1)
   stop = (try next_crossing(found, map, Cell { column: 0, row: 1 })).stop
-  expect stop == if column == 9 { some(Stop { room: 1, way_out: 1 }) } else { none }
-  expect found.cells_in_room(1) == 16
+  room = try found.room_in(Cell { column: 5, row: 1 }.block(1))
+  way_out = try found.at(Cell { column: 7, row: 1 })
+  expect stop == if column == 9 { some(Stop { room, way_out }) } else { none }
+  expect found.cells_in_room(room) == 16
 }
 
 // Returns a walk between two streets, with arches anywhere in its walls.

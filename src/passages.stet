@@ -9,6 +9,7 @@ import ./floor { Floor }
 import ./geometry { Area, Cell, cell_size }
 import ./grid { Grid }
 
+// A passage or a room is named after its first cell, so a door elsewhere doesn't change its id.
 pub type PassageId = Int
 
 // Tells one passage's mouths apart.
@@ -20,7 +21,15 @@ pub type RoomId = Int
 pub type Passages { labels: Grid<i32>, mouths: Map<(PassageId, Cell), MouthId>, rooms: Rooms }
 
 // `labels` has the room of each open cell that isn't narrow, and `sizes` how many cells each has.
-data Rooms { labels: Grid<i32>, sizes: List<Size> }
+data Rooms { labels: Grid<i32>, sizes: Map<RoomId, Size> }
+
+// How the passages differ after doors have shut or opened. `changed` has those that have come or
+// gone, or whose cells or mouths differ. `successions` pairs each old passage with those of other
+// ids that now have any of its cells.
+pub type Changes {
+  changed: Set<PassageId> = Set(),
+  successions: Set<(PassageId, PassageId)> = Set(),
+}
 
 const unlabeled: i32 = -1
 const sides: [(Int, Int); 4] = [(1, 0), (0, 1), (-1, 0), (0, -1)]
@@ -41,12 +50,47 @@ pub fn Passages.find(floor: Floor, roomy: Int) -> Passages {
     rooms: Rooms.find(floor, narrow),
   }
 
-  for id, cells in regions(floor, cell => narrow.get(cell) == some(true)) {
+  for cells in regions(floor, cell => narrow.get(cell) == some(true)) {
+    id = id_of(cells, floor)
     for cell in cells { passages.labels.set(cell, i32(id)) }
     passages.add_mouths(floor, id, cells)
   }
 
   passages
+}
+
+fn id_of(region: [Cell], floor: Floor) -> Int { region[0].row * floor.width() + region[0].column }
+
+pub fn Changes.nothing() -> Changes { Changes {} }
+
+pub fn Changes.between(before: Passages, after: Passages) -> Changes {
+  var changes = Changes {}
+  for row in 0..before.labels.height {
+    for column in 0..before.labels.width {
+      (earlier, later) = (before.at(Cell { column, row }), after.at(Cell { column, row }))
+      if earlier == later { continue }
+      if earlier is some(passage) { changes.changed.add(passage) }
+      if later is some(passage) { changes.changed.add(passage) }
+      if earlier is some(from) and later is some(to) { changes.successions.add((from, to)) }
+    }
+  }
+
+  changes.add_lost_mouths(before, after)
+  changes.add_lost_mouths(after, before)
+  changes
+}
+
+fn Changes.add_lost_mouths(edit self, one: Passages, other: Passages) {
+  for (passage, cell), mouth in one.mouths {
+    if other.mouths.get((passage, cell)) != some(mouth) { @changed.add(passage) }
+  }
+}
+
+pub fn Changes.has(self, passage: PassageId) -> Bool { @changed.has(passage) }
+
+// Returns whether an old passage and a new one have a cell in common.
+pub fn Changes.has_turned(self, earlier: PassageId, later: PassageId) -> Bool {
+  earlier == later or @successions.has((earlier, later))
 }
 
 pub fn Passages.at(self, cell: Cell) -> PassageId? {
@@ -88,13 +132,16 @@ pub fn Passages.room_in(self, area: Area) -> RoomId? {
   })
 }
 
-pub fn Passages.cells_in_room(self, room: RoomId) -> Size { @rooms.sizes[room] }
+pub fn Passages.cells_in_room(self, room: RoomId) -> Size {
+  @rooms.sizes.get(room) else panic("the room is on this floor")
+}
 
 fn Rooms.find(floor: Floor, narrow: Grid<Bool>) -> Rooms {
-  var rooms = Rooms { labels: Grid.filled(floor.width(), floor.height(), unlabeled), sizes: [] }
-  for id, cells in roomy_regions(floor, narrow) {
+  var rooms = Rooms { labels: Grid.filled(floor.width(), floor.height(), unlabeled), sizes: Map() }
+  for cells in roomy_regions(floor, narrow) {
+    id = id_of(cells, floor)
     for cell in cells { rooms.labels.set(cell, i32(id)) }
-    rooms.sizes.push(cells.size)
+    rooms.sizes[id] = cells.size
   }
 
   rooms

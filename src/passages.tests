@@ -6,12 +6,13 @@ fn expect_passages(roomy: Int, text: Str) {
   drawing = Drawing.of(text)
   floor = drawing.floor()
   passages = Passages.find(floor, roomy)
-  var found = ""
+  var found = "", ids = List<PassageId>()
   for row in 0..drawing.height {
     for column in 0..drawing.width {
       cell = Cell { column, row }
+      if passages.at(cell) is some(id) { ids.push_unique(id) }
       found.push_char(match passages.at(cell) {
-        some(id) => Char(u8('a' + id))
+        some(id) => Char(u8('a' + (ids.find(id) else panic("it was added"))))
         none => if floor.is_wall(cell) { '#' } else { '.' }
       })
     }
@@ -98,11 +99,11 @@ test "a small room between two doors joins them, and a closet is left alone" {
 
 test "each end of a door is one mouth" {
   passages = Passages.find(Drawing.of("...#...\n.......\n.......\n...#...").floor(), 3)
-  row = each(1, 2)
-  expect passages.mouth_in(0, Cell { column: 2, row }.block(1)) == some(0)
-  expect passages.mouth_in(0, Cell { column: 4, row }.block(1)) == some(1)
-  expect passages.mouth_in(0, Cell { column: each(1, 3, 5), row }.block(1)) is none
-  expect passages.mouth_in(0, Cell { column: each(2, 4), row: each(0, 3) }.block(1)) is none
+  (door, row) = (try passages.at(Cell { column: 3, row: 1 }), each(1, 2))
+  expect passages.mouth_in(door, Cell { column: 2, row }.block(1)) == some(0)
+  expect passages.mouth_in(door, Cell { column: 4, row }.block(1)) == some(1)
+  expect passages.mouth_in(door, Cell { column: each(1, 3, 5), row }.block(1)) is none
+  expect passages.mouth_in(door, Cell { column: each(2, 4), row: each(0, 3) }.block(1)) is none
 }
 
 test "a cell is uncovered exactly if no open square holds it" (seed: u32) {
@@ -123,4 +124,46 @@ test "a cell is uncovered exactly if no open square holds it" (seed: u32) {
       expect uncovered.get(cell) == some(not floor.is_wall(cell) and not is_covered)
     }
   }
+}
+
+fn passages_of(text: Str) -> Passages { Passages.find(Drawing.of(text).floor(), 2) }
+
+const gatehouse = """
+  ...#....#...
+  ........#...
+  ...#....#...
+  ...#........
+  ...#....#...
+  """
+
+test "a passage stays as it was when another is shut" {
+  before = passages_of(gatehouse)
+  after = passages_of(gatehouse.replace("........#...", "...#....#..."))
+  changes = Changes.between(before, after)
+  east = try before.at(Cell { column: 8, row: 3 })
+  expect after.at(Cell { column: 8, row: 3 }) == some(east) and not changes.has(east)
+  expect changes.has(try before.at(Cell { column: 3, row: 1 }))
+}
+
+test "a passage has changed if only a mouth has" {
+  (wide, narrow) =
+    (passages_of(gatehouse), passages_of(gatehouse.replace("...#........", "...#.....#..")))
+  changes = if each(true, false) {
+    Changes.between(wide, narrow)
+  } else {
+    Changes.between(narrow, wide)
+  }
+
+  expect changes.has(try wide.at(Cell { column: 8, row: 3 }))
+  expect not changes.has(try wide.at(Cell { column: 3, row: 1 }))
+}
+
+test "a passage that grows has turned into the longer one" {
+  (before, after) =
+    (passages_of("....#..\n.......\n....#.."), passages_of("...##..\n.......\n...##.."))
+  (door, alley) =
+    (try before.at(Cell { column: 4, row: 1 }), try after.at(Cell { column: 4, row: 1 }))
+  changes = Changes.between(before, after)
+  expect changes.has(door) and changes.has(alley)
+  expect changes.has_turned(door, alley) and not changes.has_turned(alley, door)
 }
