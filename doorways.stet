@@ -270,9 +270,7 @@ fn Crowd.advance(edit self) -> List<Event> {
       trip.map.is_over_at(trip.block) == walker.body.stands_on(trip.map.goal)
     }
   } by {
-    if walker.trip is some(trip) {
-      routes.no_distance_is_on_goal(trip.map, @floor, walker.body, trip.block)
-    }
+    if walker.trip is some(trip) { routes.is_over_on_goal(trip.map, walker.body, trip.block) }
   }
 
   events = reports.collect(edit @walkers, @settings.patience)
@@ -340,7 +338,7 @@ fn Crowd.index_of_door(self, id: DoorId) -> Size fails Problem {
 }
 
 fn Crowd.map_for(self, goal: Area, span: Int) -> Frozen<DistanceMap> {
-  claim result.fits(@floor) and result.ends_at_goal(@floor)
+  claim result.fits(@floor)
   claim result.goal == goal and result.span == span
 
   for walker in @walkers {

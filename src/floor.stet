@@ -18,6 +18,19 @@ pub fn Floor.new(width: Size, height: Size, cells: [u8]) -> Floor {
   Floor { walls: Grid.new(width, height, cells.map(cell => cell != 0)) }
 }
 
+// Returns this floor with walls over the areas too.
+pub fn Floor.walled(self, areas: [Area]) -> Floor {
+  claim result.has_walls_of(self)
+
+  var walls = copy @walls
+  for area in areas { walls.fill(area, true) }
+  Floor { walls }
+}
+
+pub spec fn Floor.has_walls_of(self, other: Floor) -> Bool {
+  every cell: Cell { @is_wall(cell) or not other.is_wall(cell) }
+}
+
 pub fn Floor.width(self) -> Size { @walls.width }
 pub fn Floor.height(self) -> Size { @walls.height }
 

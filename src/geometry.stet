@@ -62,6 +62,14 @@ pub fn Area.meets(self, other: Area) -> Bool {
     and other.row < @row + @height
 }
 
+// Returns the smallest area that holds both.
+pub fn Area.joined(self, other: Area) -> Area {
+  (column, row) = (min(@column, other.column), min(@row, other.row))
+  width = max(@column + @width, other.column + other.width) - column
+  height = max(@row + @height, other.row + other.height) - row
+  Area { column, row, width, height }
+}
+
 pub fn Area.middle(self) -> Point {
   Point { x: (2 * @column + @width) * cell_size / 2, y: (2 * @row + @height) * cell_size / 2 }
 }

@@ -153,6 +153,7 @@ fn news_of(walker: Walker, patience: Int) -> EventKind? {
   claim if walker.trip is none { result is none }
 
   trip = try walker.trip
-  distance = trip.distance_left() else return :no_route
-  if distance == 0 { :arrived } else if trip.blocked_steps == patience { :stuck } else { none }
+  if trip.map.is_over_at(trip.block) { return :arrived }
+  if trip.distance_left() is none { return :no_route }
+  if trip.blocked_steps == patience { :stuck } else { none }
 }

@@ -33,31 +33,45 @@ pub fn span_of(radius: Int) -> Int {
   (2 * radius).ceil_div(cell_size)
 }
 
-pub type DistanceMap { pub readonly goal: Area, pub readonly span: Int, costs: Grid<u32> }
+// A walker in a closing door has a map of its own, which shares `costs` and lays a patch over them.
+// So any number of such doors cost one search of the floor.
+pub type DistanceMap {
+  pub readonly goal: Area,
+  pub readonly span: Int,
+  costs: Frozen<Grid<u32>>,
+  patch: Patch? = none,
+}
+
+// The costs of the blocks in and around some doors, from the block at `origin` on.
+data Patch { origin: Cell, costs: Grid<u32> }
 
 data Visit { block: Cell, cost: Int }
 
 fn is_cheaper(a: Visit, b: Visit) -> Bool { a.cost < b.cost }
 
 // Says that every block that has a route is free of walls.
-pub spec fn DistanceMap.fits(self, floor: Floor) -> Bool { reaches_only_open(@costs, floor, @span) }
-
-spec fn reaches_only_open(costs: Grid<u32>, floor: Floor, span: Int) -> Bool {
+pub spec fn DistanceMap.fits(self, floor: Floor) -> Bool {
   every block: Cell {
-    if costs.get(block) is some(cost) and cost != unreachable {
-      floor.has_no_wall(block.column, block.row, span, span)
+    if is_reached(@costs.value, block) or @has_route(block) {
+      floor.has_no_wall(block.column, block.row, @span, @span)
     }
+  }
+}
+
+spec fn is_reached(costs: Grid<u32>, block: Cell) -> Bool {
+  costs.get(block) is some(cost) and cost != unreachable
+}
+
+spec fn reaches_only_open(costs: Grid<u32>, open: Grid<Bool>) -> Bool {
+  every block: Cell {
+    not is_reached(costs, block) or open.get(block) == some(true)
   }
 }
 
 // Says that no distance is left at the open blocks that overlap the goal, and only at those.
 pub spec fn DistanceMap.ends_at_goal(self, floor: Floor) -> Bool {
-  is_zero_at(@costs, floor, @goal, @span)
-}
-
-spec fn is_zero_at(costs: Grid<u32>, floor: Floor, goal: Area, span: Int) -> Bool {
   every block: Cell {
-    (costs.get(block) == some(0)) == is_end(block, floor, goal, span)
+    (@cost(block) == some(0)) == is_end(block, floor, @goal, @span)
   }
 }
 
@@ -76,7 +90,7 @@ pub fn DistanceMap.new(floor: Floor, goal: Area, span: Int) -> DistanceMap {
   open = open_blocks(floor, span)
   var costs = Grid.filled(floor.width(), floor.height(), unreachable), frontier = Heap<Visit>()
   for row in goal.row - span + 1..goal.row + goal.height {
-    invariant reaches_only_open(costs, floor, span)
+    invariant reaches_only_open(costs, open)
     invariant every block: Cell {
       (costs.get(block) == some(0)) == (is_end(block, floor, goal, span) and block.row < row)
     }
@@ -95,9 +109,84 @@ pub fn DistanceMap.new(floor: Floor, goal: Area, span: Int) -> DistanceMap {
     }
   }
 
-  while frontier.pop(is_cheaper) is some(visit) {
-    invariant reaches_only_open(costs, floor, span) and is_zero_at(costs, floor, goal, span)
+  spread(edit costs, frontier, open)
+  DistanceMap { goal, span, costs: Frozen.of(costs) }
+}
 
+// Returns the map for a walker that may cross the doors in `doorway`, and no others. `standing` is
+// the floor that this map is for, on which they're walls, and `floor` has every door open.
+pub fn DistanceMap.through(self, doorway: [Area], floor: Floor, standing: Floor) -> DistanceMap {
+  claim result.goal == @goal and result.span == @span
+  claim if @fits(floor) { result.fits(floor) }
+
+  var map = DistanceMap { goal: @goal, span: @span, costs: @costs }
+  if doorway.is_empty() { return map }
+
+  map.patch = Patch.new(doorway, floor, standing, @span, block => {
+    if @is_over_at(block) { 0 } else { @costs.get(block) else unreachable }
+  })
+
+  map
+}
+
+pub fn DistanceMap.is_patched(self) -> Bool { @patch is not none }
+
+// Covers the blocks that overlap the doors, and a ring around those. `known` gives the cost of each
+// before any way through the doors is tried.
+fn Patch.new(
+  doorway: [Area],
+  floor: Floor,
+  standing: Floor,
+  span: Int,
+  known: fn(Cell) -> u32,
+) -> Patch {
+  claim every block: Cell {
+    if result.get(block) is some(cost) and cost != unreachable {
+      floor.has_no_wall(block.column, block.row, span, span)
+    }
+  }
+
+  var doors = doorway[0]
+  for door in doorway { doors = doors.joined(door) }
+  origin = Cell { column: doors.column - span, row: doors.row - span }
+  (width, height) = (Size(doors.width + span + 1), Size(doors.height + span + 1))
+  var open = Grid.filled(width, height, false), costs = Grid.filled(width, height, unreachable)
+  var frontier = Heap<Visit>()
+  for row in 0..height {
+    for column in 0..width {
+      block = origin.shifted(column, row)
+      barred = block.block(span).first_found(cell => {
+        if standing.is_wall(cell) and not doorway.any(door => door.has(cell)) { cell } else { none }
+      })
+
+      if barred is not none or not floor.is_open(block.block(span)) { continue }
+      (at, cost) = (Cell { column, row }, known(block))
+      open.set(at, true)
+      costs.set(at, cost)
+      if cost != unreachable { frontier.push(Visit { block: at, cost }, is_cheaper) }
+    }
+  }
+
+  spread(edit costs, frontier, open)
+  Patch { origin, costs }
+}
+
+fn Patch.get(self, block: Cell) -> u32? { @costs.get(block.shifted(-@origin.column, -@origin.row)) }
+
+fn DistanceMap.cost(self, block: Cell) -> u32? {
+  if @patch is some(patch) and patch.get(block) is some(cost) { cost } else { @costs.get(block) }
+}
+
+// Lowers the cost of each open block to that of its shortest way to the frontier.
+fn spread(edit costs: Grid<u32>, take start: Heap<Visit>, open: Grid<Bool>) {
+  proved require reaches_only_open(costs, open)
+  claim reaches_only_open(costs, open)
+  claim every block: Cell {
+    (costs.get(block) == some(0)) == ((old costs).get(block) == some(0))
+  }
+
+  var frontier = start
+  while frontier.pop(is_cheaper) is some(visit) {
     // A shorter way was found since.
     if costs.get(visit.block) != some(u32(visit.cost)) { continue }
     for move in moves {
@@ -112,8 +201,6 @@ pub fn DistanceMap.new(floor: Floor, goal: Area, span: Int) -> DistanceMap {
       frontier.push(Visit { block, cost }, is_cheaper)
     }
   }
-
-  DistanceMap { goal, span, costs }
 }
 
 fn open_blocks(floor: Floor, span: Int) -> Grid<Bool> {
@@ -176,13 +263,15 @@ pub fn DistanceMap.swept(self, block: Cell, next: Cell) -> Area {
   }
 }
 
-pub spec fn DistanceMap.is_over_at(self, block: Cell) -> Bool { @costs.get(block) == some(0) }
+// Returns whether the block overlaps the goal.
+pub fn DistanceMap.is_over_at(self, block: Cell) -> Bool {
+  @goal.column - @span < block.column < @goal.column + @goal.width
+    and @goal.row - @span < block.row < @goal.row + @goal.height
+}
 
 // Returns the length of the route from a block, in the units of positions, or none if there's none.
 pub fn DistanceMap.distance(self, block: Cell) -> Int? {
-  claim (result == some(0)) == @is_over_at(block)
-
-  cost = try @costs.get(block)
+  cost = try @cost(block)
   if cost == unreachable { none } else { Int(cost) * (cell_size / straight_cost) }
 }
 
@@ -191,14 +280,14 @@ pub fn DistanceMap.distance(self, block: Cell) -> Int? {
 pub fn DistanceMap.next(self, block: Cell) -> Cell? {
   claim if result is some(next) { @is_step(block, next) }
 
-  cost = try @costs.get(block)
+  cost = try @cost(block)
   if cost == unreachable { return none }
 
   var best: Cell? = none
   for move in moves {
     next = block.shifted(move.columns, move.rows)
-    rest = @costs.get(next) else continue
-    if Int(rest) + move.cost != cost { continue }
+    rest = @cost(next) else continue
+    if Int(rest) + move.cost > cost { continue }
     if not can_make(move, block, at => @distance(at) is not none) { continue }
     if best is some(other) and @beeline(other) <= @beeline(next) { continue }
     best = next
@@ -217,7 +306,7 @@ spec fn DistanceMap.is_step(self, block: Cell, next: Cell) -> Bool {
 }
 
 spec fn DistanceMap.has_route(self, block: Cell) -> Bool {
-  @costs.get(block) is some(cost) and cost != unreachable
+  @cost(block) is some(cost) and cost != unreachable
 }
 
 // A route never leads through a gap that's narrower than the body that it's for.
@@ -228,11 +317,10 @@ pub proof fn routes_are_wide_enough(map: DistanceMap, floor: Floor, radius: Int,
   }
 }
 
-// No distance is left exactly when the body stands on the goal.
-pub proof fn no_distance_is_on_goal(map: DistanceMap, floor: Floor, body: Body, block: Cell) {
-  require map.ends_at_goal(floor), map.is_block_at(block, body.center)
+// A trip is over exactly when the body stands on the goal.
+pub proof fn is_over_on_goal(map: DistanceMap, body: Body, block: Cell) {
+  require map.is_block_at(block, body.center)
   require 0 < body.radius, (map.span - 1) * cell_size < 2 * body.radius <= map.span * cell_size
-  require floor.is_clear(body.center, body.center, body.radius)
   claim map.is_over_at(block) == body.stands_on(map.goal)
 }
 

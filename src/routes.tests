@@ -85,3 +85,29 @@ test "routes are as short as a plain search's, and the widest body can follow th
     }
   }
 }
+
+test "a map through a closing door is as good as one of a floor where it's open" (seed: u32) {
+  var rng = random.new(seed)
+  floor = Drawing.scattered(edit rng, 10, 8, 0.25 * rng.float()).floor()
+  [door, other, goal] = List.filled_by(3, _ => {
+    (column, row) = (rng.below(8), rng.below(6))
+    Area { column, row, width: rng.between(1, 3), height: rng.between(1, 3) }
+  }) else return
+
+  if not floor.is_open(door) or door.meets(other) { return }
+  (span, standing) = (rng.between(1, 2), floor.walled([door, other]))
+  shared = DistanceMap.new(standing, goal, span)
+  map = shared.through([door], floor, standing)
+  whole = DistanceMap.new(floor.walled([other]), goal, span)
+  for row in door.row - span + 1..door.row + door.height {
+    for column in door.column - span + 1..door.column + door.width {
+      start = Cell { column, row }
+      expect shared.distance(start) is none and map.through([], floor, standing).next(start) is none
+      if map.distance(start) is not none { expect map.is_over_at(try route(map, start).last()) }
+
+      // A walker that has left the door can't come back through it.
+      stretches = route(whole, start).chunks_by(block => block.block(span).meets(door)).size
+      if stretches <= 2 { expect map.distance(start) == whole.distance(start) }
+    }
+  }
+}

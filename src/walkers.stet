@@ -98,7 +98,6 @@ pub spec fn are_in_order(walkers: [Walker]) -> Bool {
 pub spec fn Walker.is_tracked(self, floor: Floor) -> Bool {
   if @trip is some(trip) {
     trip.map.fits(floor)
-      and trip.map.ends_at_goal(floor)
       and (trip.map.span - 1) * cell_size < 2 * @body.radius <= trip.map.span * cell_size
       and trip.map.is_block_at(trip.block, @body.center)
   } else {
