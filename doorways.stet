@@ -7,6 +7,7 @@ import ./src/doors { DoorId, DoorState, Doors }
 import ./src/floor { Floor }
 import ./src/geometry { Area, Body, Point, are_apart, cell_size }
 import ./src/intents
+import ./src/layout { Layout }
 import ./src/moves
 import ./src/neighbors { Neighbors }
 import ./src/queues
@@ -70,6 +71,8 @@ pub type Status =
   // It waits short of a narrow passage, since the room that it has to cross beyond is full. It
   // doesn't count as waiting opposite.
   | held
+  // A door that isn't open cuts it off from its goal. It stands still, unless it has to make way.
+  | shut_out
 
 pub data Position { walker: WalkerId, center: Point, status: Status }
 
@@ -77,6 +80,7 @@ pub data Position { walker: WalkerId, center: Point, status: Status }
 pub type Crowd {
   floor: Floor,
   doors: Doors = Doors.new(),
+  layout: Layout,
   settings: Settings,
   traffic: Traffic,
   walkers: List<Walker> = [],
@@ -87,6 +91,7 @@ pub type Crowd {
     @floor.is_clear(walker.body.center, walker.body.center, walker.body.radius)
   }
   claim every walker in @walkers { walker.body.radius >= 1 and walker.is_tracked(@floor) }
+  claim @layout.standing.has_walls_of(@floor)
   claim every walker in @walkers { @doors.spare(walker.body) }
   claim are_apart(bodies_of(@walkers))
   claim @traffic.is_obeyed_by(@walkers) and @traffic.quota == @settings.admissions_per_turn
@@ -105,7 +110,7 @@ export fn Crowd.new(width: Int, height: Int, cells: [u8], settings: Settings) ->
 
   floor = Floor.new(width, height, cells)
   traffic = Traffic.new(floor, settings.max_radius, settings.admissions_per_turn)
-  Crowd { floor, settings, traffic }
+  Crowd { floor, layout: Layout.new(floor), settings, traffic }
 }
 
 // Adds a walker that has no goal yet. `speed` is how far it goes in a step.
@@ -164,7 +169,8 @@ export fn Crowd.send(edit self, walker: WalkerId, goal: Area) fails Problem {
   if @walkers[index].trip is some(trip) and trip.map.goal == goal { return }
 
   body = @walkers[index].body
-  var next = Trip.new(@map_for(goal, span_of(body.radius)), body.center, @traffic.passages)
+  map = @map_for(goal, span_of(body.radius), @walkers[index].doorway)
+  var next = Trip.new(map, body.center, @traffic.passages)
   if @walkers[index].trip is some(earlier) { next.take_over(earlier, @settings.patience) }
   @walkers[index].trip = next
 }
@@ -215,9 +221,12 @@ fn notify(event: Event, on_event: fn(Event)) { on_event(event) }
 fn Crowd.take_step(edit self) -> List<Event> {
   if @doors.all.is_empty() { return @advance() }
 
+  @heed_doors()
   events = @advance()
   events + @shut_clear_doors()
 }
+
+fn Crowd.heed_doors(edit self) { @layout.update(@floor, @doors, edit @traffic, edit @walkers) }
 
 fn Crowd.shut_clear_doors(edit self) -> List<Event> {
   shut = @doors.shut_clear(@walkers.map(walker => walker.body))
@@ -319,7 +328,7 @@ fn Crowd.plan_moves(self, neighbors: Neighbors) -> List<Body> {
 fn status_of(walker: Walker) -> Status {
   trip = walker.trip else return :idle
   match trip.turn {
-    :approaching => :walking
+    :approaching => if trip.is_shut_out() { :shut_out } else { :walking }
     :held => :held
     :waiting => :waiting
     :admitted => :admitted
@@ -337,15 +346,18 @@ fn Crowd.index_of_door(self, id: DoorId) -> Size fails Problem {
   id
 }
 
-fn Crowd.map_for(self, goal: Area, span: Int) -> Frozen<DistanceMap> {
+fn Crowd.map_for(self, goal: Area, span: Int, doorway: [Area] = []) -> Frozen<DistanceMap> {
   claim result.fits(@floor)
   claim result.goal == goal and result.span == span
 
   for walker in @walkers {
     if walker.trip is some(trip) and trip.map.goal == goal and trip.map.span == span {
-      return trip.map
+      if walker.doorway == doorway { return trip.map }
+      return Frozen.of(trip.map.through(doorway, @floor, @layout.standing))
     }
   }
 
-  Frozen.of(DistanceMap.new(@floor, goal, span))
+  Frozen.of(
+    DistanceMap.new(@layout.standing, goal, span).through(doorway, @floor, @layout.standing)
+  )
 }

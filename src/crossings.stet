@@ -6,7 +6,8 @@ import ./routes { DistanceMap }
 
 // A direction is where a walker is heading, and not where it came from. That also suits one that
 // starts inside the passage, and walkers who head for the same place never meet face to face.
-pub type Direction = out_by(MouthId) | to_goal(Area)
+// A closing door has no mouth, so one who leaves a passage by that has a direction of its own.
+pub type Direction = out_by(MouthId) | to_goal(Area) | by_door_at(Cell)
 
 // A room where a walker may have to wait, and the passage that it will leave by.
 pub data Stop { room: RoomId, way_out: PassageId }
@@ -57,9 +58,11 @@ pub fn crossing_of(
 
   direction = if passages.overlaps(passage, block.block(map.span)) {
     Direction.to_goal(map.goal)
+  } else if passages.mouth_in(passage, block.block(map.span)) is some(mouth) {
+    Direction.out_by(mouth)
   } else {
-    mouth = passages.mouth_in(passage, block.block(map.span))
-    Direction.out_by(mouth else panic("a block that has just left a passage adjoins it"))
+    if not map.is_patched() { panic("a block that has just left a passage adjoins it") }
+    Direction.by_door_at(block)
   }
 
   entry = distance_on_route(map, start)

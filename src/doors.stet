@@ -59,6 +59,11 @@ pub fn Doors.close(edit self, id: Size) {
 
 pub fn Doors.open(edit self, id: Size) { @all[id].state = :open }
 
+// Returns the cells of each door that isn't open.
+pub fn Doors.barred(self) -> List<Area> {
+  @all.filter(door => door.state is not :open).map(door => door.area)
+}
+
 // Says that a body overlaps no door that's closing or shut.
 pub spec fn Doors.are_open_under(self, body: Body) -> Bool {
   every door in @all {

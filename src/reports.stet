@@ -12,10 +12,13 @@ pub type EventKind =
   // Other walkers have kept it from getting any closer for too long. It keeps trying, and isn't
   // reported again until it has got closer, its line has moved, or it has been given a new goal.
   | stuck
-  // There's no way to the goal that's wide enough for the walker. It now has no goal.
+  // There's no way to the goal that's wide enough for the walker, even with every door open. It now
+  // has no goal.
   | no_route
   // A door that was closing is clear, and has shut.
   | door_shut
+  // A door that isn't open cuts the walker off. It keeps its goal, and goes on when a way opens.
+  | shut_out
 
 // `door_shut` has the door and its middle, and its `walker` is -1. The other kinds have the walker
 // and its center, and their `door` is -1.
@@ -102,7 +105,8 @@ pub spec fn are_faithful(events: [Event], before: [Walker], after: [Walker]) -> 
         before[index].id == event.walker
           and before[index].trip is not none
           and after[index].body.center == event.center
-          and (after[index].trip is none) == (event.kind is not :stuck)
+          and (after[index].trip is none) == (event.kind is :arrived | :no_route)
+          and event.kind is not :door_shut
       }
     }
     and every index, walker in before {
@@ -141,7 +145,7 @@ pub fn collect(edit walkers: [Walker], patience: Int) -> List<Event> {
   var events = List<Event>()
   for edit walker in walkers {
     kind = news_of(walker, patience) else continue
-    if kind is not :stuck { walker.trip = none }
+    if kind is :arrived | :no_route { walker.trip = none }
     events.push(Event { kind, walker: walker.id, center: walker.body.center })
   }
 
@@ -151,9 +155,13 @@ pub fn collect(edit walkers: [Walker], patience: Int) -> List<Event> {
 fn news_of(walker: Walker, patience: Int) -> EventKind? {
   claim (result == some(:arrived)) == has_arrived(walker)
   claim if walker.trip is none { result is none }
+  claim result != some(:door_shut)
 
   trip = try walker.trip
   if trip.map.is_over_at(trip.block) { return :arrived }
-  if trip.distance_left() is none { return :no_route }
-  if trip.blocked_steps == patience { :stuck } else { none }
+  if not trip.has_way { return :no_route }
+  if trip.steps_shut_out == 1 { return :shut_out }
+
+  // One that has just been pushed out of a closing door may have no route, and isn't yet shut out.
+  if trip.blocked_steps == patience and trip.distance_left() is not none { :stuck } else { none }
 }

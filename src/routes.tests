@@ -105,8 +105,9 @@ test "a map through a closing door is as good as one of a floor where it's open"
       expect shared.distance(start) is none and map.through([], floor, standing).next(start) is none
       if map.distance(start) is not none { expect map.is_over_at(try route(map, start).last()) }
 
-      // A walker that has left the door can't come back through it.
-      stretches = route(whole, start).chunks_by(block => block.block(span).meets(door)).size
+      // A walker that has left the door can't come back through it, or across its corner.
+      stretches = route(whole, start)
+        .chunks_by(block => whole.swept(block, whole.next(block) else block).meets(door)).size
       if stretches <= 2 { expect map.distance(start) == whole.distance(start) }
     }
   }

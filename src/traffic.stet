@@ -5,7 +5,7 @@ import ./crossings { Direction }
 import ./floor { Floor }
 import ./geometry { Body, Cell, Point, cell_size }
 import ./grants { Grant, Request, are_distinct }
-import ./passages { PassageId, Passages }
+import ./passages { Changes, PassageId, Passages }
 import ./trips { Trip, Turn }
 import ./walkers { Walker, are_undisturbed, gain_no_turns }
 
@@ -38,6 +38,16 @@ data Ruling { grant: Grant, admitted: List<Request>, is_taken_back: Bool }
 pub fn Traffic.new(floor: Floor, max_radius: Int, quota: Int) -> Traffic {
   roomy = passages.roomy_width(max_radius)
   Traffic { passages: Passages.find(floor, roomy), standoff: roomy * cell_size, quota }
+}
+
+// Finds the passages again, after doors have changed the floor. Those that are as they were keep
+// their grants.
+pub fn Traffic.survey(edit self, floor: Floor) -> Changes {
+  found = Passages.find(floor, @standoff / cell_size)
+  changes = Changes.between(@passages, found)
+  @passages = found
+  @grants.retain((passage, _) => not changes.has(passage))
+  changes
 }
 
 // Says that everyone who has been admitted is going the way that their passage is granted.
@@ -356,10 +366,11 @@ fn demands(walkers: [Walker]) -> Map<PassageId, Demand> {
   by_passage
 }
 
-// Says that a move takes a walker that has a goal into no passage out of turn.
+// Says that a move takes a walker that's on its way into no passage out of turn.
 pub spec fn Traffic.is_lawful(self, trip: Trip?, body: Body, target: Point) -> Bool {
   own = trip else return true
-  every cell: Cell { not body.covers(cell, target) or @may_cover(own, body, cell) }
+  own.is_shut_out()
+    or every cell: Cell { not body.covers(cell, target) or @may_cover(own, body, cell) }
 }
 
 spec fn Traffic.may_cover(self, trip: Trip, body: Body, cell: Cell) -> Bool {
@@ -380,12 +391,14 @@ spec fn Traffic.has_turn_for(self, trip: Trip, passage: PassageId) -> Bool {
 }
 
 // Returns whether a move keeps a walker's body off the passages that it isn't admitted to. One
-// that's already in a passage, as when it was put there, can still be moved along it. One with no
-// goal only moves to make way, and may have nowhere else to go.
+// that's already in a passage, as when it was put there, can still be moved along it. One that has
+// no goal or is shut out only moves to make way, and may have nowhere else to go.
 pub fn Traffic.allows(self, trip: Trip?, body: Body, target: Point) -> Bool {
   claim if result { @is_lawful(trip, body, target) }
 
   own = trip else return true
+  if own.is_shut_out() { return true }
+
   swept = body.sweep(target).cells()
   for row in swept.row..swept.row + swept.height {
     for column in swept.column..swept.column + swept.width {

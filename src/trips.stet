@@ -2,7 +2,7 @@
 
 import ./crossings { Crossing, crossing_of, next_crossing }
 import ./geometry { Cell, Point, Vector, cell_size }
-import ./passages { PassageId, Passages }
+import ./passages { Changes, PassageId, Passages }
 import ./progress { Progress }
 import ./routes { DistanceMap }
 
@@ -45,6 +45,10 @@ pub data Trip {
   // Where the walker stood when it last got closer.
   best: Point,
   chase: Chase? = none,
+  // Whether it's known to have a route when every door is open.
+  has_way: Bool,
+  // The steps in a row that have begun with a door cutting it off from its goal.
+  steps_shut_out: Int = 0,
 }
 
 // Kept from when a walker's goal changes until it next gets closer. `run` is how far it has just
@@ -55,7 +59,7 @@ pub data Chase { run: Int = 0, blocked_steps: Int = 0 }
 pub fn Trip.new(take map: Frozen<DistanceMap>, center: Point, passages: Passages) -> Trip {
   block = map.block_at(center)
   crossing = next_crossing(passages, map, block)
-  Trip { map, block, crossing, best: center }
+  Trip { map, block, crossing, best: center, has_way: map.distance(block) is not none }
 }
 
 // Keeps the turn of the trip that this one replaces, if both go the same way through their next
@@ -70,6 +74,11 @@ pub fn Trip.take_over(edit self, earlier: Trip, patience: Int) {
     @blocked_steps = earlier.blocked_steps
     unexcused = if is_same_way { earlier.chase?.blocked_steps else 0 } else { @blocked_steps }
     @chase = Chase { run: earlier.chase?.run else 0, blocked_steps: unexcused }
+  }
+
+  // A goal that a door cuts off lies no way at all, so the wait for that door carries on.
+  if not @has_way and not earlier.is_through() {
+    (@asked_at, @due_at) = (earlier.asked_at, earlier.due_at)
   }
 
   if not is_same_way { return }
@@ -88,6 +97,72 @@ fn Trip.take_over_progress(edit self, earlier: Trip) {
   (@lost_turns, @free_since) = (earlier.lost_turns, earlier.free_since)
   @chase = Chase {}
 }
+
+// Moves the trip to a map for the same goal, after doors have changed. It keeps its turn if it
+// still goes the same way through a passage that's as it was. If nothing on its route has changed,
+// then nor does the trip.
+pub fn Trip.reroute(
+  edit self,
+  take map: Frozen<DistanceMap>,
+  passages: Passages,
+  changes: Changes,
+) {
+  distance = map.distance(@block) else {
+    @approach(none)
+    @map = map
+    return
+  }
+
+  earlier = copy self
+  (@map, @has_way, @steps_shut_out) = (map, true, 0)
+  turns_off = @map.next(@block) != earlier.map.next(@block)
+  if earlier.distance_left() is some(before) {
+    @lengthen(distance - before)
+    if turns_off {
+      @take_over_progress(earlier)
+      @chase = earlier.chase else Chase {}
+    }
+  } else {
+    @overall = Progress {}
+  }
+
+  current = if @crossing is some(old_way) and not changes.has(old_way.passage) {
+    @crossing
+  } else {
+    none
+  }
+
+  inside = if current is none { none } else { @passage_midway(passages) }
+  next = @crossing_from_here(inside, passages)
+  if current is some(same) and next is some(ahead) and ahead.is_same_way(same) {
+    @crossing = Crossing { ..ahead, entry: if inside is none { ahead.entry } else { same.entry } }
+    return
+  }
+
+  turns_back = turns_off and next?.passage == current?.passage
+  if current is none or turns_back or not @is_stepping_clear(next) {
+    @approach(next)
+    if next is not none { @place = :not_in_line }
+  }
+}
+
+// Measures everything along a route that's longer by `extra`.
+fn Trip.lengthen(edit self, extra: Int) {
+  (@recent, @overall) = (@recent.lengthened(extra), @overall.lengthened(extra))
+  if edit @crossing is some(crossing) {
+    (crossing.entry, crossing.exit) = (crossing.entry + extra, crossing.exit + extra)
+  }
+}
+
+// Call this in each step that begins with a door cutting the walker off. None of them counts toward
+// `stuck`, and nor does anything before.
+pub fn Trip.shut_out(edit self, center: Point) {
+  (@has_way, @steps_shut_out) = (true, @steps_shut_out + 1)
+  (@recent, @overall, @best, @chase) = (Progress {}, Progress {}, center, none)
+  (@blocked_steps, @lost_turns, @repeats) = (0, 0, 0)
+}
+
+pub fn Trip.is_shut_out(self) -> Bool { @steps_shut_out > 0 }
 
 fn Trip.distance_on_route(self) -> Int { @distance_left() else panic("it's bound for a passage") }
 
@@ -189,17 +264,17 @@ fn Trip.enter(edit self, block: Cell, passages: Passages) {
   // route may now be heading for another mouth.
   if is_on_route and inside is not none { return }
 
-  next = if inside is some(passage) {
-    some(crossing_of(passages, @map, passage, block))
-  } else {
-    next_crossing(passages, @map, block)
-  }
-
+  next = @crossing_from_here(inside, passages)
   if @crossing is some(current) and next is some(ahead) and ahead.is_same_way(current) {
     @crossing = next
   } else if not @is_stepping_clear(next) {
     @approach(next)
   }
+}
+
+fn Trip.crossing_from_here(self, inside: PassageId?, passages: Passages) -> Crossing? {
+  passage = inside else return next_crossing(passages, @map, @block)
+  crossing_of(passages, @map, passage, @block)
 }
 
 // Returns the passage that the walker is partway through.

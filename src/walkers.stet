@@ -2,7 +2,7 @@
 
 import ./crossings { Direction }
 import ./floor { Floor }
-import ./geometry { Body, Point, Vector, cell_size }
+import ./geometry { Area, Body, Point, Vector, cell_size }
 import ./passages { PassageId, Passages }
 import ./trips { Trip, Turn }
 
@@ -17,6 +17,8 @@ pub data Walker {
   trip: Trip? = none,
   // Counts every stall, so that the walker doesn't try the same ways out of a jam over and over.
   setbacks: Int = 0,
+  // The closing doors that it overlapped when the last step began, which its route may cross.
+  doorway: List<Area> = [],
 }
 
 // Says that nobody has moved, and that nobody has gained, lost or changed a goal.

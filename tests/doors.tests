@@ -1,6 +1,6 @@
 // Doors that shut and open, with a few walkers.
 
-import ../doorways { Crowd, Settings }
+import ../doorways { Crowd, Settings, Status }
 import ../src/drawing { Drawing }
 import ../src/geometry { Area, Point }
 import ../src/reports { Event, EventKind }
@@ -108,10 +108,102 @@ test "a door waits for a walker that's in it, and lets nobody else in" {
   var crowd = yard()
   for x in [4500, 1500] { crowd.send(add(edit crowd, x, 1500), far_end) }
   crowd.shut_door(0)
-  _ = run(edit crowd, 7)
+  expect run(edit crowd, 7) == [(1, :shut_out, 1)]
   expect crowd.door_state(0) == :closing
   expect run(edit crowd, 1) == [(1, :door_shut, 0)]
   expect crowd.positions()[0].center == Point { x: 5300, y: 1500 }
   expect run(edit crowd, 50) == [(27, :arrived, 0)]
-  expect crowd.positions()[1].center.x <= 3700
+  expect crowd.positions()[1].center.x == 1500
+}
+
+fn statuses(crowd: Crowd) -> List<Status> { crowd.positions().map(position => position.status) }
+
+test "a walker that's shut out is told once, stands, and goes on when the door opens" {
+  var crowd = yard()
+  id = add(edit crowd, 500, 1500)
+  crowd.shut_door(0)
+  expect run(edit crowd, 1) == [(1, :door_shut, 0)]
+  crowd.send(id, far_end)
+  expect run(edit crowd, 499) == [(1, :shut_out, id)]
+  expect crowd.positions()[0].center == Point { x: 500, y: 1500 } and statuses(crowd) == [:shut_out]
+  crowd.open_door(0)
+  expect run(edit crowd, 100) == [(75, :arrived, id)]
+}
+
+test "a goal in a wall has no route, and one in a shut door is cut off" {
+  var crowd = yard()
+  crowd.shut_door(0)
+  _ = run(edit crowd, 1)
+  id = add(edit crowd, 500, 1500)
+  crowd.send(id, cell(4, 0))
+  expect run(edit crowd, 5) == [(1, :no_route, id)]
+  crowd.send(id, cell(4, 1))
+  expect run(edit crowd, 5) == [(1, :shut_out, id)]
+}
+
+test "a walker is told each time that it's cut off, and for each new goal" {
+  var crowd = yard()
+  expect crowd.add_door(cell(6, 0)) == 1
+  crowd.send(add(edit crowd, 500, 1500), far_end)
+  for _ in 0..2 {
+    crowd.shut_door(0)
+    expect run(edit crowd, 3) == [(1, :shut_out, 0), (1, :door_shut, 0)]
+    crowd.open_door(0)
+    expect run(edit crowd, 1) == []
+  }
+
+  crowd.shut_door(0)
+  _ = run(edit crowd, 1)
+  crowd.shut_door(1)
+  crowd.send(0, far_end)
+  expect run(edit crowd, 3) == [(1, :door_shut, 1)]
+  crowd.send(0, cell(7, 1))
+  expect run(edit crowd, 3) == [(1, :shut_out, 0)]
+}
+
+test "a walker that only has an edge in a closing door goes through it" {
+  var crowd = yard()
+  x = each(3700, 3701)
+  id = add(edit crowd, x, 1500)
+  if each(true, false) {
+    crowd.send(id, far_end)
+    crowd.shut_door(0)
+  } else {
+    crowd.shut_door(0)
+    crowd.send(id, far_end)
+  }
+
+  expect run(edit crowd, 50)
+    == if x == 3700 {
+      [(1, :shut_out, id), (1, :door_shut, 0)]
+    } else {
+      [(16, :door_shut, 0), (43, :arrived, id)]
+    }
+}
+
+test "a walker goes round a shut door, and takes the shortcut when it opens" {
+  cells = List.filled_by(64 * 21, at => u8(Int(at % 64 == 32 and at / 64 != 10 and at / 64 != 20)))
+  var crowd = Crowd.new(64, 21, cells, settings)
+  for row in [10, 20] { _ = crowd.add_door(cell(32, row)) }
+  crowd.shut_door(0)
+  crowd.send(add(edit crowd, 20500, 10500), cell(44, 10))
+  expect run(edit crowd, 20) == [(1, :door_shut, 0)]
+  if each(true, false) {
+    expect run(edit crowd, 300) == [(290, :arrived, 0)]
+  } else {
+    crowd.open_door(0)
+    expect run(edit crowd, 230) is [(_, :arrived, 0)]
+  }
+}
+
+test "a cart is shut out by one leaf of a double gate" {
+  cells = List.filled_by(64 * 21, at => u8(Int(at % 64 == 32 and at / 64 != 10 and at / 64 != 11)))
+  var crowd = Crowd.new(64, 21, cells, Settings { ..settings, max_radius: 600 })
+  for row in [10, 11] { _ = crowd.add_door(cell(32, row)) }
+  crowd.shut_door(1)
+  cart = crowd.add(Point { x: 20500, y: 10500 }, 600, 100)
+  crowd.send(cart, Area { column: 63, row: 0, width: 1, height: 21 })
+  expect run(edit crowd, 10) == [(1, :shut_out, cart), (1, :door_shut, 1)]
+  crowd.open_door(1)
+  expect run(edit crowd, 500) is [(_, :arrived, 0)]
 }

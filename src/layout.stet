@@ -1,0 +1,80 @@
+// Keeps routes and passages in step with the doors. It does that as a step begins, so that any
+// number of changes since the last one cost as much as one.
+
+import ./doors { Doors }
+import ./floor { Floor }
+import ./geometry { Area }
+import ./passages { Changes }
+import ./routes { DistanceMap }
+import ./traffic { Traffic }
+import ./walkers { Walker }
+
+// `standing` is the floor as it stood when the last step began. It has walls for the doors that
+// weren't open, which are those in `barred`. Every trip's map is for that floor.
+pub type Layout { pub readonly standing: Floor, barred: List<Area> = [] }
+
+pub fn Layout.new(take floor: Floor) -> Layout { Layout { standing: floor } }
+
+// Gives each walker the route that it has as the doors now stand. `floor` has them all open.
+pub fn Layout.update(
+  edit self,
+  floor: Floor,
+  doors: Doors,
+  edit traffic: Traffic,
+  edit walkers: [Walker],
+) {
+  barred = doors.barred()
+  has_changed = barred != @barred
+  var changes = Changes.nothing()
+  if has_changed {
+    (@standing, @barred) = (floor.walled(barred), barred)
+    changes = traffic.survey(@standing)
+  }
+
+  var atlas = Atlas {}
+  for edit walker in walkers {
+    doorway = doors.barred_under(walker.body).sorted().map(id => doors.all[id].area)
+    if not has_changed and doorway == walker.doorway { continue }
+    walker.doorway = doorway
+    edit trip = walker.trip else continue
+    base = if has_changed { atlas.plain(@standing, trip.map) } else { trip.map }
+    trip.reroute(atlas.through(base, doorway, floor, @standing), traffic.passages, changes)
+  }
+
+  if not @barred.is_empty() { shut_out(edit walkers, floor) }
+}
+
+// Shuts out those who have no route, but would have one on this floor.
+fn shut_out(edit walkers: [Walker], floor: Floor) {
+  var atlas = Atlas {}
+  for edit walker in walkers {
+    center = walker.body.center
+    edit trip = walker.trip else continue
+    if trip.distance_left() is not none { continue }
+    if trip.has_way or atlas.plain(floor, trip.map).distance(trip.block) is not none {
+      trip.shut_out(center)
+    }
+  }
+}
+
+// The maps of one floor that have been built so far, by goal, span and doorway.
+data Atlas { maps: Map<(Area, Int, List<Area>), Frozen<DistanceMap>> = Map() }
+
+// Returns the map for the same goal and span as another.
+fn Atlas.plain(edit self, floor: Floor, like: Frozen<DistanceMap>) -> Frozen<DistanceMap> {
+  @maps.get_or_insert_by((like.goal, like.span, []), () => {
+    Frozen.of(DistanceMap.new(floor, like.goal, like.span))
+  })
+}
+
+fn Atlas.through(
+  edit self,
+  base: Frozen<DistanceMap>,
+  doorway: List<Area>,
+  floor: Floor,
+  standing: Floor,
+) -> Frozen<DistanceMap> {
+  @maps.get_or_insert_by((base.goal, base.span, doorway), () => {
+    Frozen.of(base.through(doorway, floor, standing))
+  })
+}
