@@ -45,14 +45,17 @@ pub fn by_right_of_way(walkers: [Walker]) -> List<Size> {
 }
 
 // The earlier of these has the right of way.
-type Rank = admitted | walking | in_line | standing | giving_way
+type Rank = through_door | out_of_door | admitted | walking | in_line | standing | giving_way
 
 // Within a rank, whoever has less far to go is first. Going first only brings it nearer, so two
 // don't keep swapping that right.
 fn precedence(walker: Walker) -> (Rank, Int) {
+  if walker.exit is not none { return (:out_of_door, 0) }
+
   trip = walker.trip else return (:standing, 0)
   distance = trip.distance_left() else return (:standing, 0)
   if tactic(walker) is :give_way { return (:giving_way, distance) }
+  if not walker.doorway.is_empty() and not trip.is_kept_out() { return (:through_door, distance) }
   crossing = trip.crossing else return (:walking, distance)
   if trip.turn is :admitted { return (:admitted, distance - crossing.exit) }
   if walker.is_in_line() { (:in_line, distance - crossing.entry) } else { (:walking, distance) }
@@ -72,12 +75,19 @@ pub fn is_allowed(
 
 // Returns the velocity that a walker would take if it were alone, or none if it would stand.
 fn own_wish(walker: Walker, floor: Floor, doors: Doors, traffic: Traffic) -> Vector? {
+  if walker.exit?.nearest(walker.body.center) is some((way, _)) {
+    return follow(walker, way.map, floor, doors, traffic)
+  }
+
   trip = try walker.trip
   if trip.distance_left() is none { return none }
-  if traffic.holds_back(trip) { return retreat(walker, trip, traffic) }
+
+  // Nobody stops to wait in a closing door, if it can get out of it first.
+  may_wait = walker.doorway.is_empty()
+  if may_wait and traffic.holds_back(trip) { return retreat(walker, trip, traffic) }
 
   // A walker in line slows to a stop, about its own width short of the one ahead.
-  pace = if trip.place is :behind(gap) {
+  pace = if may_wait and trip.place is :behind(gap) {
     min(gap / F64(walker.body.radius) - 1.5, 1.0)
   } else {
     1.0

@@ -2,10 +2,11 @@
 // number of changes since the last one cost as much as one.
 
 import ./doors { Doors }
+import ./exits { Exit, Way }
 import ./floor { Floor }
 import ./geometry { Area }
 import ./passages { Changes }
-import ./routes { DistanceMap }
+import ./routes { DistanceMap, span_of }
 import ./traffic { Traffic }
 import ./walkers { Walker }
 
@@ -36,12 +37,38 @@ pub fn Layout.update(
     doorway = doors.barred_under(walker.body).sorted().map(id => doors.all[id].area)
     if not has_changed and doorway == walker.doorway { continue }
     walker.doorway = doorway
+    if edit walker.exit is some(exit) { exit.ways.clear() }
     edit trip = walker.trip else continue
     base = if has_changed { atlas.plain(@standing, trip.map) } else { trip.map }
     trip.reroute(atlas.through(base, doorway, floor, @standing), traffic.passages, changes)
   }
 
-  if not @barred.is_empty() { shut_out(edit walkers, floor) }
+  if @barred.is_empty() { return }
+
+  shut_out(edit walkers, floor)
+  @show_ways_out(edit walkers, floor)
+}
+
+// Gives an exit to each walker that's in a closing door and has no route.
+fn Layout.show_ways_out(self, edit walkers: [Walker], floor: Floor) {
+  var known = Map<(List<Area>, Int), List<Way>>()
+  for edit walker in walkers {
+    (center, span, speed) = (walker.body.center, span_of(walker.body.radius), walker.speed)
+    if walker.doorway.is_empty() or walker.has_route() {
+      walker.exit = none
+      continue
+    }
+
+    var exit = walker.exit.take() else Exit {}
+    if exit.ways.is_empty() {
+      exit.ways = known.get_or_insert_by((walker.doorway, span), () => {
+        exits.ways_out(walker.doorway, floor, @standing, span)
+      })
+    }
+
+    exit.note_step(center, speed)
+    walker.exit = exit
+  }
 }
 
 // Shuts out those who have no route, but would have one on this floor.

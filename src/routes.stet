@@ -129,6 +129,22 @@ pub fn DistanceMap.through(self, doorway: [Area], floor: Floor, standing: Floor)
   map
 }
 
+// Returns a map that leads out of the doors, to any open block beside them that passes a test. It
+// has no routes from farther off.
+pub fn DistanceMap.out_of(
+  doorway: [Area],
+  floor: Floor,
+  standing: Floor,
+  span: Int,
+  is_wanted: fn(Cell) -> Bool,
+) -> DistanceMap {
+  patch = Patch.new(doorway, floor, standing, span, block => {
+    if is_wanted(block) and standing.is_open(block.block(span)) { 0 } else { unreachable }
+  })
+
+  DistanceMap { goal: doorway[0], span, costs: Frozen.of(Grid.filled(0, 0, unreachable)), patch }
+}
+
 pub fn DistanceMap.is_patched(self) -> Bool { @patch is not none }
 
 // Covers the blocks that overlap the doors, and a ring around those. `known` gives the cost of each

@@ -1,6 +1,7 @@
 // One walker.
 
 import ./crossings { Direction }
+import ./exits { Exit }
 import ./floor { Floor }
 import ./geometry { Area, Body, Point, Vector, cell_size }
 import ./passages { PassageId, Passages }
@@ -19,6 +20,8 @@ pub data Walker {
   setbacks: Int = 0,
   // The closing doors that it overlapped when the last step began, which its route may cross.
   doorway: List<Area> = [],
+  // Its way out of those doors, if it has no route.
+  exit: Exit? = none,
 }
 
 // Says that nobody has moved, and that nobody has gained, lost or changed a goal.
@@ -129,6 +132,8 @@ pub fn Walker.stalls(self) -> Int {
   trip = @trip else return 0
   trip.recent.stalls()
 }
+
+pub fn Walker.has_route(self) -> Bool { @trip?.distance_left() is not none }
 
 pub fn Walker.is_in_line(self) -> Bool { @trip is some(trip) and trip.place is not :not_in_line }
 

@@ -207,3 +207,50 @@ test "a cart is shut out by one leaf of a double gate" {
   crowd.open_door(1)
   expect run(edit crowd, 500) is [(_, :arrived, 0)]
 }
+
+test "a walker with no goal or no way on leaves a closing door by the nearest side" {
+  var crowd = yard()
+  (x, end) = each((3800, 3700), (4400, 3700), (4600, 5300), (5200, 5300))
+  id = add(edit crowd, x, 1500)
+  if each(true, false) {
+    crowd.send(id, cell(8, 1))
+    crowd.shut_door(crowd.add_door(cell(8, 1)))
+  }
+
+  crowd.shut_door(0)
+  _ = run(edit crowd, 7)
+  expect crowd.door_state(0) == :shut
+  _ = run(edit crowd, 5)
+  expect crowd.positions()[0].center == Point { x: end, y: 1500 }
+}
+
+test "a walker in the very middle of a closing door leaves it" {
+  var crowd = yard()
+  _ = add(edit crowd, 4500, 1500)
+  crowd.shut_door(0)
+  expect run(edit crowd, 30) == [(8, :door_shut, 0)]
+}
+
+test "a walker finds the one gap that leads out of a large door" {
+  var crowd = crowd_on("#####\n#...#\n#...#\n#.###\n.....")
+  _ = add(edit crowd, 3500, 1500)
+  crowd.shut_door(crowd.add_door(Area { column: 1, row: 1, width: 3, height: 2 }))
+  expect run(edit crowd, 40) is [(_, :door_shut, 0)]
+}
+
+test "a walker tries another side if the nearest is full" {
+  var crowd = crowd_on("....")
+  for x in [500, 1300] { _ = add(edit crowd, x, 500) }
+  crowd.shut_door(crowd.add_door(cell(1, 0)))
+  expect run(edit crowd, 200) is [(_, :door_shut, 0)]
+  expect crowd.positions()[1].center.x >= 2300
+}
+
+test "a door with no open side stays closing until it has one" {
+  var crowd = crowd_on("....")
+  _ = add(edit crowd, 500, 500)
+  for column in [0, 1] { crowd.shut_door(crowd.add_door(cell(column, 0))) }
+  expect run(edit crowd, 100) == [(1, :door_shut, 1)] and crowd.door_state(0) == :closing
+  crowd.open_door(1)
+  expect run(edit crowd, 100) == [(8, :door_shut, 0)]
+}
