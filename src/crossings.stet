@@ -1,7 +1,7 @@
 // Finds the next passage on a walker's route, and which way the route goes through it.
 
 import ./geometry { Area, Cell }
-import ./passages { MouthId, PassageId, Passages, RoomId }
+import ./passages { Changes, MouthId, PassageId, Passages, RoomId }
 import ./routes { DistanceMap }
 
 // A direction is where a walker is heading, and not where it came from. That also suits one that
@@ -21,6 +21,14 @@ const lookahead = 64
 
 pub fn Crossing.is_same_way(self, other: Crossing) -> Bool {
   @passage == other.passage and @direction == other.direction
+}
+
+// Returns the same crossing of what its passage has turned into, if these cells are at a mouth of
+// it.
+pub fn Crossing.just_left(self, passages: Passages, changes: Changes, cells: Area) -> Crossing? {
+  around = Cell { column: cells.column - 1, row: cells.row - 1 }.block(cells.width + 2)
+  passage = try passages.first_in(around, later => changes.has_turned(@passage, later))
+  Crossing { ..self, passage, direction: :out_by(try passages.mouth_in(passage, cells)) }
 }
 
 // Returns the first crossing on the route from a block, which may already be inside the passage.

@@ -29,7 +29,8 @@ pub fn movers(
   List.filled_by(walkers.size, index => {
     walker = walkers[index]
     near = neighbors.of(index)
-    wish = own_wish(walker, floor, doors, traffic)
+    wish = go_on_out(walker, near, walkers, floor, doors, traffic)
+      else own_wish(walker, floor, doors, traffic)
       else shuffle(walker, near, walkers)
       else go_ahead(walker, near, walkers, floor, doors, traffic)
       else Vector.zero()
@@ -101,6 +102,26 @@ fn own_wish(walker: Walker, floor: Floor, doors: Doors, traffic: Traffic) -> Vec
     :back_off => onward * -1.0
     :sidestep(side) => Vector { x: -onward.y, y: onward.x } * side
   }
+}
+
+// A walker that was inside a passage when it changed needs no turn to go on, unless it meets one
+// who has a turn.
+fn go_on_out(
+  walker: Walker,
+  neighbors: [Neighbor],
+  walkers: [Walker],
+  floor: Floor,
+  doors: Doors,
+  traffic: Traffic,
+) -> Vector? {
+  trip = try walker.trip
+  if not trip.is_going_out { return none }
+  if not traffic.passages.overlaps((try trip.crossing).passage, walker.body.bounds().cells()) {
+    return none
+  }
+
+  go_ahead(walker, neighbors, walkers, floor, doors, traffic)
+    else follow(walker, trip.map, floor, doors, traffic)
 }
 
 // A waiting walker that's right in front of a passage backs away from it.

@@ -7,7 +7,7 @@ import ./floor { Floor }
 import ./geometry { Area }
 import ./passages { Changes }
 import ./routes { DistanceMap, span_of }
-import ./traffic { Traffic }
+import ./traffic { Stance, Traffic }
 import ./walkers { Walker }
 
 // `standing` is the floor as it stood when the last step began. It has walls for the doors that
@@ -26,9 +26,10 @@ pub fn Layout.update(
 ) {
   barred = doors.barred()
   has_changed = barred != @barred
-  var changes = Changes.nothing()
+  var changes = Changes.nothing(), stances = List<Stance?>()
   if has_changed {
     (@standing, @barred) = (floor.walled(barred), barred)
+    stances = walkers.map(walker => traffic.stance_of(walker))
     changes = traffic.survey(@standing)
   }
 
@@ -43,6 +44,7 @@ pub fn Layout.update(
     trip.reroute(atlas.through(base, doorway, floor, @standing), traffic.passages, changes)
   }
 
+  if has_changed { traffic.hand_over(stances, changes, edit walkers) }
   if @barred.is_empty() { return }
 
   shut_out(edit walkers, floor)

@@ -1,15 +1,16 @@
 // Makes walkers take turns at the passages.
 
 import ./bookings { Bookings }
-import ./crossings { Direction }
+import ./crossings { Crossing, Direction }
 import ./floor { Floor }
 import ./geometry { Body, Cell, Point, cell_size }
 import ./grants { Grant, Request, are_distinct }
 import ./passages { Changes, PassageId, Passages }
+import ./progress { Progress }
 import ./trips { Trip, Turn }
 import ./walkers { Walker, are_undisturbed, gain_no_turns }
 
-part proofs/traffic
+part handover, proofs/traffic
 
 // Only a passage that's in use or asked for has a grant. Walkers wait `standoff` short of a
 // passage, which leaves room for those coming out.

@@ -49,6 +49,8 @@ pub data Trip {
   has_way: Bool,
   // The steps in a row that have begun with a door cutting it off from its goal.
   steps_shut_out: Int = 0,
+  // Whether doors changed a passage around the walker, which goes on out while it waits for a turn.
+  is_going_out: Bool = false,
 }
 
 // Kept from when a walker's goal changes until it next gets closer. `run` is how far it has just
@@ -83,7 +85,7 @@ pub fn Trip.take_over(edit self, earlier: Trip, patience: Int) {
 
   if not is_same_way { return }
 
-  (@turn, @place) = (earlier.turn, earlier.place)
+  (@turn, @place, @is_going_out) = (earlier.turn, earlier.place, earlier.is_going_out)
   (@asked_at, @due_at) = (earlier.asked_at, earlier.due_at)
   @recent = earlier.recent.lengthened(@distance_on_route() - earlier.distance_on_route())
   (@has_crossed, @repeats) = (earlier.has_crossed, earlier.repeats)
@@ -126,24 +128,39 @@ pub fn Trip.reroute(
     @overall = Progress {}
   }
 
-  current = if @crossing is some(old_way) and not changes.has(old_way.passage) {
-    @crossing
-  } else {
-    none
-  }
+  @find_crossing_again(passages, changes, turns_off)
+}
 
-  inside = if current is none { none } else { @passage_midway(passages) }
+fn Trip.find_crossing_again(edit self, passages: Passages, changes: Changes, turns_off: Bool) {
+  is_changed = @crossing is some(current) and changes.has(current.passage)
+  inside = if is_changed { none } else { @passage_midway(passages) }
   next = @crossing_from_here(inside, passages)
-  if current is some(same) and next is some(ahead) and ahead.is_same_way(same) {
-    @crossing = Crossing { ..ahead, entry: if inside is none { ahead.entry } else { same.entry } }
-    return
+  if @crossing is some(current) {
+    if not is_changed and next is some(ahead) and ahead.is_same_way(current) {
+      @crossing = Crossing {
+        ..ahead,
+        entry: if inside is none { ahead.entry } else { current.entry },
+      }
+
+      return
+    }
+
+    turns_back =
+      turns_off and next is some(ahead) and changes.has_turned(current.passage, ahead.passage)
+    if @is_stepping_clear(next) and not turns_back {
+      if not is_changed { return }
+
+      // It asks again where it's coming out, or those let in next would push it back.
+      if current.just_left(passages, changes, @block.block(@map.span)) is some(renamed) {
+        @crossing = renamed
+        @set_turn(:approaching)
+        return
+      }
+    }
   }
 
-  turns_back = turns_off and next?.passage == current?.passage
-  if current is none or turns_back or not @is_stepping_clear(next) {
-    @approach(next)
-    if next is not none { @place = :not_in_line }
-  }
+  @approach(next)
+  @place = :not_in_line
 }
 
 // Measures everything along a route that's longer by `extra`.
@@ -164,7 +181,9 @@ pub fn Trip.shut_out(edit self, center: Point) {
 
 pub fn Trip.is_shut_out(self) -> Bool { @steps_shut_out > 0 }
 
-fn Trip.distance_on_route(self) -> Int { @distance_left() else panic("it's bound for a passage") }
+pub fn Trip.distance_on_route(self) -> Int {
+  @distance_left() else panic("it's bound for a passage")
+}
 
 // Returns the length of the route, or none if there's no way to the goal.
 pub fn Trip.distance_left(self) -> Int? { @map.distance(@block) }
@@ -174,6 +193,7 @@ pub fn Trip.distance_to_passage(self) -> Int? { (try @distance_left()) - (try @c
 
 pub fn Trip.set_turn(edit self, turn: Turn) {
   if turn != @turn { (@turn, @recent) = (turn, Progress {}) }
+  if turn is :approaching | :admitted { @is_going_out = false }
 }
 
 pub fn Trip.has_asked(self) -> Bool { @turn is :waiting | :admitted }
@@ -217,7 +237,7 @@ fn Trip.approach(edit self, next: Crossing?) {
   @set_turn(:approaching)
 }
 
-fn Trip.is_through(self) -> Bool {
+pub fn Trip.is_through(self) -> Bool {
   @crossing is some(crossing) and @distance_left() is some(distance) and distance <= crossing.exit
 }
 
