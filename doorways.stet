@@ -168,6 +168,7 @@ export fn Crowd.send(edit self, walker: WalkerId, goal: Area) fails Problem {
   if not @floor.contains(goal) { fail :bad_goal }
   if @walkers[index].trip is some(trip) and trip.map.goal == goal { return }
 
+  if not @doors.all.is_empty() { @layout.note_new_goal(@walkers[index]) }
   body = @walkers[index].body
   map = @map_for(goal, span_of(body.radius), @walkers[index].doorway)
   var next = Trip.new(map, body.center, @traffic.passages)

@@ -42,6 +42,21 @@ pub fn Traffic.hand_over(edit self, stances: [Stance?], changes: Changes, edit w
   }
 }
 
+// A goal that was given since the last step was judged by the doors as they stood then. If it turns
+// out to lie the same way as the one that it replaced, the walker has its turn back.
+pub fn Traffic.restore_turn(self, edit trip: Trip, replaced: Trip, changes: Changes) {
+  ahead = trip.crossing else return
+  same = replaced.crossing else return
+  if trip.turn is not :approaching or changes.has(ahead.passage) or not ahead.is_same_way(same) {
+    return
+  }
+
+  if replaced.turn is not :admitted
+      or @grants.get(ahead.passage)?.direction == some(ahead.direction) {
+    trip.take_over_turn(replaced)
+  }
+}
+
 // A grant follows its walkers, with its count. Otherwise a door that kept moving beside a passage
 // would keep renewing the quota.
 fn Traffic.carry_grants(edit self, comers: [Comer]) {

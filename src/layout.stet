@@ -8,13 +8,25 @@ import ./geometry { Area }
 import ./passages { Changes }
 import ./routes { DistanceMap, span_of }
 import ./traffic { Stance, Traffic }
-import ./walkers { Walker }
+import ./trips { Trip }
+import ./walkers { Walker, WalkerId }
 
 // `standing` is the floor as it stood when the last step began. It has walls for the doors that
-// weren't open, which are those in `barred`. Every trip's map is for that floor.
-pub type Layout { pub readonly standing: Floor, barred: List<Area> = [] }
+// weren't open, which are those in `barred`. Every trip's map is for that floor. `replaced` has
+// the trips that new goals have replaced since then.
+pub type Layout {
+  pub readonly standing: Floor,
+  barred: List<Area> = [],
+  replaced: Map<WalkerId, Trip> = Map(),
+}
 
 pub fn Layout.new(take floor: Floor) -> Layout { Layout { standing: floor } }
+
+// Call this before a walker gets a new goal.
+pub fn Layout.note_new_goal(edit self, walker: Walker) {
+  if walker.trip is none { _ = @replaced.swap_remove(walker.id) }
+  if walker.trip is some(trip) and walker.has_route() { @replaced[walker.id] = trip }
+}
 
 // Gives each walker the route that it has as the doors now stand. `floor` has them all open.
 pub fn Layout.update(
@@ -35,15 +47,18 @@ pub fn Layout.update(
 
   var atlas = Atlas {}
   for edit walker in walkers {
-    doorway = doors.barred_under(walker.body).sorted().map(id => doors.all[id].area)
+    doorway = doors.barred_under(walker.body).sorted().map(door => doors.all[door].area)
     if not has_changed and doorway == walker.doorway { continue }
     walker.doorway = doorway
     if edit walker.exit is some(exit) { exit.ways.clear() }
+    id = walker.id
     edit trip = walker.trip else continue
     base = if has_changed { atlas.plain(@standing, trip.map) } else { trip.map }
     trip.reroute(atlas.through(base, doorway, floor, @standing), traffic.passages, changes)
+    if @replaced.get(id) is some(earlier) { traffic.restore_turn(edit trip, earlier, changes) }
   }
 
+  @replaced.clear()
   if has_changed { traffic.hand_over(stances, changes, edit walkers) }
   if @barred.is_empty() { return }
 

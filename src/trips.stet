@@ -83,8 +83,11 @@ pub fn Trip.take_over(edit self, earlier: Trip, patience: Int) {
     (@asked_at, @due_at) = (earlier.asked_at, earlier.due_at)
   }
 
-  if not is_same_way { return }
+  if is_same_way { @take_over_turn(earlier) }
+}
 
+// Both trips must go the same way through their next passage.
+pub fn Trip.take_over_turn(edit self, earlier: Trip) {
   (@turn, @place, @is_going_out) = (earlier.turn, earlier.place, earlier.is_going_out)
   (@asked_at, @due_at) = (earlier.asked_at, earlier.due_at)
   @recent = earlier.recent.lengthened(@distance_on_route() - earlier.distance_on_route())

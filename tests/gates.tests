@@ -178,3 +178,21 @@ test "those who were shut out are admitted in the order that they first asked" {
   street.run(600)
   expect street.arrivals == [0, first, 3, 3 - first]
 }
+
+test "a walker keeps its turn when it's sent on through a door that has only just opened" {
+  var street = Street.alley(1)
+  shop = cell(17, 5)
+  door = street.crowd.add_door(shop)
+  street.toggle(door)
+  _ = street.add(4500, 3500, true)
+  _ = street.add(14500, 2500, false)
+  street.run(each(2, 40))
+  opens_first = each(true, false)
+  if opens_first { street.toggle(door) }
+  street.crowd.send(0, shop)
+  if not opens_first { street.toggle(door) }
+  street.run(1)
+  expect street.statuses() == [:admitted, :waiting]
+  street.run(300)
+  expect street.arrivals == [0, 1]
+}
