@@ -1,0 +1,204 @@
+// Doors shut and open on large crowds. It prints how long they took, and fails if they were too
+// slow, or if many doors cost much more than one.
+#include "hall.h"
+#include <stdlib.h>
+#include <time.h>
+
+static int add_door(doorways_Crowd *crowd, int column, int row) {
+  doorways_Area cell = {.column = column, .row = row, .width = 1, .height = 1};
+  doorways_IntOrProblem added = doorways_Crowd_add_door(crowd, &cell);
+  assert(added.kind == doorways_IntOrProblem_ok);
+  return (int)added.ok;
+}
+
+static void set_door(doorways_Crowd *crowd, int door, bool is_open) {
+  doorways_NothingOrProblem result =
+      is_open ? doorways_Crowd_open_door(crowd, door) : doorways_Crowd_shut_door(crowd, door);
+  assert(result.kind == doorways_NothingOrProblem_ok);
+}
+
+// The gaps are doors 0 and 1. `other_row` is -1 if there's only one.
+static Hall crowded_hall(int row, int other_row) {
+  Walls walls = wall_with_door(0);
+  walls.cells[row][DOOR_COLUMN] = 0;
+  if (other_row >= 0) walls.cells[other_row][DOOR_COLUMN] = 0;
+
+  Hall hall = open_hall(walls, usual);
+  add_door(&hall.crowd, DOOR_COLUMN, row);
+  if (other_row >= 0) add_door(&hall.crowd, DOOR_COLUMN, other_row);
+  add_crowds(&hall, 100, 100, SPEED);
+  return hall;
+}
+
+static bool is_in_gap(doorways_Point center, int row) {
+  return llabs(center.x - DOOR_COLUMN * CELL - CELL / 2) < CELL / 2 + RADIUS &&
+         llabs(center.y - row * CELL - CELL / 2) < CELL / 2 + RADIUS;
+}
+
+// Shuts a door, and steps until it's shut. Nobody may enter it meanwhile.
+static void shut_within(Hall *hall, int door, int row, int limit) {
+  bool has_left[MAX_WALKERS] = {0};
+  set_door(&hall->crowd, door, false);
+  for (int last = hall->steps + limit;; step_and_remove_arrivals(hall)) {
+    bool is_shut = doorways_Crowd_door_state(&hall->crowd, door).ok == doorways_DoorState_shut;
+    doorways_PositionList positions = doorways_Crowd_positions(&hall->crowd);
+    for (size_t i = 0; i < positions.size; i++) {
+      doorways_Position at = positions.data[i];
+      if (is_in_gap(at.center, row)) assert(!is_shut && !has_left[at.walker]);
+      else has_left[at.walker] = true;
+    }
+
+    doorways_drop_PositionList(&positions);
+    if (is_shut) return;
+    assert(hall->steps < last);
+  }
+}
+
+// Returns a bit for each crowd that has a walker with this status.
+static int crowds_that_are(const Hall *hall, doorways_Status status) {
+  int crowds = 0;
+  doorways_PositionList positions = doorways_Crowd_positions(&hall->crowd);
+  for (size_t i = 0; i < positions.size; i++) {
+    if (positions.data[i].status == status) crowds |= 1 << positions.data[i].walker % 2;
+  }
+
+  doorways_drop_PositionList(&positions);
+  return crowds;
+}
+
+static void crowds_go_round_a_door_that_shuts(void) {
+  Hall hall = crowded_hall(7, 13);
+  while (hall.steps < 600) step_and_remove_arrivals(&hall);
+  shut_within(&hall, 0, 7, 200);
+  finish(&hall, "one of two doors shut", 4000);
+  assert(hall.shut_out == 0);
+}
+
+static void one_leaf_of_a_double_gate_takes_turns(int shut_after, int limit) {
+  Hall hall = crowded_hall(10, 11);
+  while (hall.steps < shut_after) {
+    step_and_remove_arrivals(&hall);
+    assert(crowds_that_are(&hall, doorways_Status_waiting) == 0);
+  }
+
+  shut_within(&hall, 1, 11, 200);
+  while (hall.present > 0 && hall.steps < limit) {
+    step_and_remove_arrivals(&hall);
+    assert(crowds_that_are(&hall, doorways_Status_admitted) != 3);
+  }
+
+  finish(&hall, "one leaf shut", limit);
+  assert(shut_after > 0 || hall.stuck == 0);
+}
+
+static void crowds_get_through_a_door_that_keeps_shutting(void) {
+  Hall hall = crowded_hall(10, -1);
+  while (hall.present > 0 && hall.steps < 7500) {
+    if (hall.steps % 600 == 400) set_door(&hall.crowd, 0, false);
+    if (hall.steps % 600 == 0) set_door(&hall.crowd, 0, true);
+    step_and_remove_arrivals(&hall);
+  }
+
+  finish(&hall, "shut a third of the time", 7500);
+}
+
+// Below the hall there's a row of wall, and then a lane with a door in it.
+static Hall hall_with_lane(void) {
+  struct { Walls hall; uint8_t wall[WIDTH], lane[WIDTH]; } walls = {.hall = wall_with_door(1)};
+  for (int column = 0; column < WIDTH; column++) walls.wall[column] = 1;
+  doorways_Bytes cells = {(const uint8_t *)&walls, sizeof walls};
+  doorways_CrowdOrProblem made = doorways_Crowd_new(WIDTH, HEIGHT + 2, cells, &usual);
+  assert(made.kind == doorways_CrowdOrProblem_ok);
+
+  Hall hall = {.crowd = made.ok};
+  add_door(&hall.crowd, 5, HEIGHT + 1);
+  add_crowds(&hall, 100, 100, SPEED);
+  return hall;
+}
+
+static void a_door_elsewhere_changes_nothing(void) {
+  Hall calm = hall_with_lane(), busy = hall_with_lane();
+  while (calm.present > 0 && calm.steps < 3900) {
+    if (busy.steps % 5 == 0) set_door(&busy.crowd, 0, busy.steps % 10 != 0);
+    step_and_remove_arrivals(&calm);
+    step_and_remove_arrivals(&busy);
+    assert(busy.present == calm.present && busy.stuck == calm.stuck && busy.shut_out == 0);
+
+    doorways_PositionList expected = doorways_Crowd_positions(&calm.crowd);
+    doorways_PositionList found = doorways_Crowd_positions(&busy.crowd);
+    for (size_t i = 0; i < expected.size; i++) {
+      doorways_Position one = expected.data[i], other = found.data[i];
+      assert(one.walker == other.walker && one.status == other.status);
+      assert(one.center.x == other.center.x && one.center.y == other.center.y);
+    }
+
+    doorways_drop_PositionList(&expected);
+    doorways_drop_PositionList(&found);
+  }
+
+  finish(&calm, "door in the lane left alone", 3900);
+  finish(&busy, "door in the lane kept moving", 3900);
+}
+
+static void ignore(void *context, const doorways_Event *event) { (void)context, (void)event; }
+
+// A wall has 60 doors, with a walker in each. Returns the processor time that it takes to shut some,
+// with a new goal for a walker after each, and to step until they're shut.
+static double seconds_to_shut(int side, int doors) {
+  uint8_t *cells = calloc(side, side);
+  assert(cells);
+  for (int row = 0; row < side; row++) cells[row * side + side / 2] = row % 8 != 0;
+  doorways_Bytes bytes = {cells, (size_t)side * side};
+  doorways_CrowdOrProblem made = doorways_Crowd_new(side, side, bytes, &usual);
+  assert(made.kind == doorways_CrowdOrProblem_ok);
+  free(cells);
+
+  doorways_Crowd *crowd = &made.ok;
+  doorways_Area ends[] = {{0, 0, 1, side}, {side - 1, 0, 1, side}};
+  for (int door = 0; door < 60; door++) {
+    doorways_Point center = {side / 2 * CELL + CELL / 2, door * 8 * CELL + CELL / 2};
+    add_door(crowd, side / 2, door * 8);
+    assert(doorways_Crowd_add(crowd, &center, RADIUS, SPEED).kind == doorways_IntOrProblem_ok);
+    assert(doorways_Crowd_send(crowd, door, &ends[door % 2]).kind == doorways_NothingOrProblem_ok);
+  }
+
+  clock_t start = clock();
+  for (int door = 0; door < doors; door++) {
+    set_door(crowd, door, false);
+    assert(doorways_Crowd_send(crowd, door, &ends[1 - door % 2]).kind == doorways_NothingOrProblem_ok);
+  }
+
+  for (int step = 0; step < 10; step++) doorways_Crowd_step(crowd, ignore, NULL);
+  double seconds = (double)(clock() - start) / CLOCKS_PER_SEC;
+  assert(doorways_Crowd_door_state(crowd, doors - 1).ok == doorways_DoorState_shut);
+  doorways_drop_Crowd(crowd);
+  printf("shutting %d of the doors took %.3f s, on a floor of %d a side\n", doors, seconds, side);
+  return seconds;
+}
+
+static void fifty_doors_cost_about_as_much_as_one(void) {
+  double one = 0, fifty = 0;
+  for (int run = 0; run < 3; run++) {
+    one += seconds_to_shut(1024, 1);
+    fifty += seconds_to_shut(1024, 50);
+  }
+
+  assert(fifty < 2 * one);
+  seconds_to_shut(doorways_max_side, 50);
+}
+
+// With an argument it measures the cost, and otherwise it runs the crowds.
+int main(int count, char **args) {
+  (void)args;
+  setvbuf(stdout, NULL, _IOLBF, 0);
+  if (count > 1) {
+    fifty_doors_cost_about_as_much_as_one();
+    return 0;
+  }
+
+  crowds_go_round_a_door_that_shuts();
+  one_leaf_of_a_double_gate_takes_turns(0, 3900);
+  one_leaf_of_a_double_gate_takes_turns(600, 5000);
+  crowds_get_through_a_door_that_keeps_shutting();
+  a_door_elsewhere_changes_nothing();
+}
