@@ -296,17 +296,27 @@ pub fn DistanceMap.distance(self, block: Cell) -> Int? {
 pub fn DistanceMap.next(self, block: Cell) -> Cell? {
   claim if result is some(next) { @is_step(block, next) }
 
-  cost = try @cost(block)
+  // Steps spend much of their time here, so a map with no patch gets a search of its own.
+  if @patch is none {
+    @next_by(block, at => @costs.get(at))
+  } else {
+    @next_by(block, at => @cost(at))
+  }
+}
+
+fn DistanceMap.next_by(self, block: Cell, cost_at: fn(Cell) -> u32?) -> Cell? {
+  cost = try cost_at(block)
   if cost == unreachable { return none }
 
   var best: Cell? = none
   for move in moves {
     next = block.shifted(move.columns, move.rows)
-    rest = @cost(next) else continue
+    rest = cost_at(next) else continue
     if Int(rest) + move.cost > cost { continue }
-    if not can_make(move, block, at => @distance(at) is not none) { continue }
     if best is some(other) and @beeline(other) <= @beeline(next) { continue }
-    best = next
+    if can_make(move, block, at => cost_at(at) is some(known) and known != unreachable) {
+      best = next
+    }
   }
 
   best
