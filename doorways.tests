@@ -120,3 +120,13 @@ test "a removed walker's id is never used again" {
   expect crowd.remove(0) fails :unknown_walker
   expect crowd.positions() == [Position { walker: 1, center: start, status: :idle }]
 }
+
+test "a walker loses its right of way out of a door when that opens again" {
+  var crowd = crowd_on(Drawing.of(bend))
+  _ = crowd.add(start, 300, 100)
+  door = crowd.add_door(start.cell().block(1))
+  crowd.shut_door(door)
+  expect crowd.run(1) == [] and crowd.walkers[0].exit is not none
+  crowd.open_door(door)
+  expect crowd.run(1) == [] and crowd.walkers[0].exit is none
+}

@@ -60,9 +60,7 @@ pub fn Layout.update(
 
   @replaced.clear()
   if has_changed { traffic.hand_over(stances, changes, edit walkers) }
-  if @barred.is_empty() { return }
-
-  shut_out(edit walkers, floor)
+  if not @barred.is_empty() { shut_out(edit walkers, floor) }
   @show_ways_out(edit walkers, floor)
 }
 
