@@ -118,6 +118,63 @@ test "walkers take turns where passages fork, adjoin or hold their goals" (seed:
   }
 }
 
+// Tries to name a door, which is most often one cell.
+fn add_any_door(edit scene: Scene, edit rng: random.Rng) {
+  (column, row) = (rng.below(scene.drawing.width), rng.below(scene.drawing.height))
+  (width, height) = ([1, 1, 2, 3][rng.below(4)], [1, 1, 2, 3][rng.below(4)])
+  scene.add_door(Area { column, row, width, height }) catch :bad_door {}
+}
+
+test "the rules hold however doors shut and open" (seed: u32) {
+  set_time_limit(120s)
+  play_with_doors(seed)
+}
+
+test "they hold where a door splits a passage under a walker, or it would have to come back in" {
+  set_time_limit(120s)
+  play_with_doors(each(8259, 15608, 23189))
+}
+
+fn play_with_doors(seed: u32) {
+  var rng = random.new(seed)
+  scale = rng.between(1, 2)
+  drawing = if rng.chance(0.5) {
+    Drawing.scattered(edit rng, 9, 7, 0.25 * rng.float())
+  } else {
+    Drawing.of(knots[rng.below(knots.size)])
+  }
+
+  max_radius = scale * [200, 300, 400, 500][rng.below(4)]
+  settings = Settings {
+    max_radius,
+    admissions_per_turn: rng.between(1, 3),
+    patience: rng.between(1, 20),
+  }
+
+  var scene = Scene.new(drawing.enlarged(scale), settings)
+  scene.expects_no_route = true
+  for _ in 0..20 { add_anywhere(edit scene, edit rng, max_radius) }
+  for _ in 0..12 { add_any_door(edit scene, edit rng) }
+
+  bustle = [0.1, 0.3, 0.7][rng.below(3)]
+  for _ in 0..80 {
+    while rng.chance(bustle) {
+      match rng.below(10) {
+        0 => add_any_door(edit scene, edit rng)
+        1..=5 if not scene.doors.is_empty() => scene.toggle(rng.below(scene.doors.size))
+        else => give_any_order(edit scene, edit rng, max_radius)
+      }
+    }
+
+    for id in scene.present() {
+      if scene.actors[id].goal is not none or rng.chance(0.7) { continue }
+      scene.send(id, cell(rng.below(scene.drawing.width), rng.below(scene.drawing.height)))
+    }
+
+    scene.step()
+  }
+}
+
 const crossroads = """
   #####.....#####
   #####.....#####

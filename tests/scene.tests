@@ -1,6 +1,7 @@
 // Runs a crowd as a game would, and checks the rules after every step, from its positions alone.
 
 import ../doorways { Crowd, Settings, Status }
+import ../src/doors { Door }
 import ../src/drawing { Drawing }
 import ../src/geometry { Area, Point }
 import ../src/reports { Event, EventKind }
@@ -11,18 +12,21 @@ pub data Actor {
   radius: Int,
   speed: Int,
   goal: Area? = none,
-  // Whether a plain search found a way to the goal.
+  // Whether a plain search found a way to the goal, with every door open.
   has_way: Bool = true,
+  // Whether it then found none as the doors stood, when the last step began.
+  is_cut_off: Bool = false,
   status: Status = :idle,
   is_removed: Bool = false,
 }
 
-// Actor i is walker i.
+// Actor i is walker i. `events` has those of the walkers.
 pub data Scene {
   drawing: Drawing,
   crowd: Crowd,
   warden: Warden,
   actors: List<Actor> = [],
+  doors: List<Door> = [],
   events: List<(EventKind, Int)> = [],
   steps: Int = 0,
   expects_no_route: Bool = false,
@@ -47,7 +51,8 @@ pub fn Scene.send(edit self, id: Int, goal: Area) {
   if @actors[id].goal == goal { return }
   @warden.follow(id, @actors[id], goal)
   @actors[id].goal = goal
-  @actors[id].has_way = has_way(@drawing, @actors[id], goal)
+  @actors[id].has_way = has_way(@drawing, @actors[id], goal, [])
+  @actors[id].is_cut_off = false
 }
 
 pub fn Scene.halt(edit self, id: Int) {
@@ -58,6 +63,19 @@ pub fn Scene.halt(edit self, id: Int) {
 pub fn Scene.remove(edit self, id: Int) {
   @crowd.remove(id)
   @actors[id] = Actor { ..@actors[id], goal: none, status: :idle, is_removed: true }
+}
+
+pub fn Scene.add_door(edit self, area: Area) {
+  id = @crowd.add_door(area)
+  expect id == @doors.size
+  @doors.push(Door { area, state: :open })
+}
+
+// Shuts a door that's open, and opens any other.
+pub fn Scene.toggle(edit self, door: Int) {
+  is_open = @doors[door].state is :open
+  if is_open { @crowd.shut_door(door) } else { @crowd.open_door(door) }
+  @doors[door].state = if is_open { :closing } else { :open }
 }
 
 // Returns the ids of those who are on the floor.
@@ -80,6 +98,9 @@ pub fn Scene.finishes_within(edit self, limit: Int) -> Bool {
 }
 
 pub fn Scene.step(edit self) {
+  barred = @doors.filter(door => door.state is not :open).map(door => door.area)
+  newly_cut_off = @cut_off(barred)
+  @warden.survey(barred, @actors)
   before = copy @actors
   var events = List<Event>()
   @crowd.step(event => events.push(event))
@@ -90,19 +111,60 @@ pub fn Scene.step(edit self) {
     edit actor = @actors[position.walker]
     expect squared_distance(actor.center, position.center) <= (actor.speed + 1).pow(2)
     expect not hits_wall(@drawing, actor, position.center)
+    expect not barred.any(door => enters(door, actor, position.center))
     actor.center = position.center
     actor.status = position.status
   }
 
   @expect_no_overlap()
+  shut = @shut_clear_doors()
+  expect events.split_off(events.size - shut.size).map(event => (event.kind, event.door)) == shut
+  expect events.filter(event => event.kind is :shut_out).map(event => event.walker) == newly_cut_off
   for event in events { @take_event(event) }
   @warden.watch(before, @actors)
 
   // Every trip that's over has been reported, in this very step.
   for actor in @actors {
     expect (actor.status == :idle) == (actor.goal is none)
+    expect (actor.status == :shut_out) == actor.is_cut_off
     if actor.goal is some(goal) { expect actor.has_way and not stands_on(actor, goal) }
   }
+}
+
+// Works out who is cut off, and returns those who have yet to be told.
+fn Scene.cut_off(edit self, barred: [Area]) -> List<Int> {
+  var untold = List<Int>()
+  for id, edit actor in @actors {
+    was_told = actor.is_cut_off
+    actor.is_cut_off = not barred.is_empty()
+      and actor.goal is some(goal)
+      and actor.has_way
+      and not has_way(@drawing, actor, goal, barred)
+    if actor.is_cut_off and not was_told { untold.push(id) }
+  }
+
+  untold
+}
+
+// Returns the events of the doors that this step has to shut.
+fn Scene.shut_clear_doors(edit self) -> List<(EventKind, Int)> {
+  var events = List<(EventKind, Int)>()
+  for id, edit door in @doors {
+    is_clear =
+      @actors.all(actor => actor.is_removed or not overlaps(actor.center, actor.radius, door.area))
+    if door.state is :closing and is_clear {
+      door.state = :shut
+      events.push((:door_shut, id))
+    }
+
+    expect @crowd.door_state(id) == door.state
+  }
+
+  events
+}
+
+fn enters(door: Area, actor: Actor, target: Point) -> Bool {
+  overlaps(target, actor.radius, door) and not overlaps(actor.center, actor.radius, door)
 }
 
 fn Scene.expect_no_overlap(self) {
@@ -127,7 +189,8 @@ fn Scene.take_event(edit self, event: Event) {
   }
 
   if event.kind is :no_route { expect @expects_no_route }
-  if event.kind is not :stuck { actor.goal = none }
+  if event.kind is :stuck { expect not actor.is_cut_off }
+  if event.kind is :arrived | :no_route { actor.goal = none }
   @events.push((event.kind, event.walker))
 }
 
@@ -146,15 +209,23 @@ fn meets(column: Int, row: Int, side: Int, goal: Area) -> Bool {
     and goal.row - side < row < goal.row + goal.height
 }
 
-// Slides a square as wide as the actor everywhere that it can go, a cell at a time.
-fn has_way(drawing: Drawing, actor: Actor, goal: Area) -> Bool {
+// Slides a square as wide as the actor everywhere that it can go, a cell at a time. The barred
+// doors are walls, but those that the actor is in aren't until it has gone away from them.
+fn has_way(drawing: Drawing, actor: Actor, goal: Area, barred: [Area]) -> Bool {
+  own = barred.filter(door => overlaps(actor.center, actor.radius, door))
   side = span(actor)
-  start = ((actor.center.x - actor.radius) / 1000, (actor.center.y - actor.radius) / 1000)
-  var seen = Set.of([start]), left: List<(Int, Int)> = [start]
-  while left.pop() is some((column, row)) {
+  start = ((actor.center.x - actor.radius) / 1000, (actor.center.y - actor.radius) / 1000, false)
+  var seen = Set.of([start]), left: List<(Int, Int, Bool)> = [start]
+  while left.pop() is some((column, row, was_away)) {
     if not drawing.has_no_wall(column, row, side, side) { continue }
+    is_away = was_away or not own.any(door => meets(column - 1, row - 1, side + 2, door))
+    if barred.any(door => meets(column, row, side, door) and (is_away or not own.has(door))) {
+      continue
+    }
+
     if meets(column, row, side, goal) { return true }
-    for next in [(column + 1, row), (column - 1, row), (column, row + 1), (column, row - 1)] {
+    for (columns, rows) in [(1, 0), (-1, 0), (0, 1), (0, -1)] {
+      next = (column + columns, row + rows, is_away)
       if seen.add(next) { left.push(next) }
     }
   }

@@ -5,15 +5,24 @@ import ../doorways { Settings }
 import ../src/crossings { Direction, crossing_of, next_crossing }
 import ../src/floor { Floor }
 import ../src/geometry { Area, Body, Cell, Point }
-import ../src/passages { PassageId, Passages, roomy_width }
+import ../src/passages { Changes, PassageId, Passages, roomy_width }
 import ../src/routes { DistanceMap, span_of }
 import ./scene { Actor, cell, overlaps }
 
 data Way { passage: PassageId, direction: Direction }
 
 // `ahead` is the next way through a passage from `block`, and `pass` is the one that the walker was
-// admitted to.
-data Traveler { map: Frozen<DistanceMap>, block: Cell, ahead: Way?, pass: Way? = none }
+// admitted to. `doorway` has the closing doors that it's in.
+data Traveler {
+  map: Frozen<DistanceMap>,
+  block: Cell,
+  ahead: Way?,
+  pass: Way? = none,
+  doorway: List<Area> = [],
+  // Doors changed its route while it was admitted, and its status can't show at which passage it
+  // has its turn now. This lasts until that turn ends.
+  is_in_doubt: Bool = false,
+}
 
 // One step of a walker with a goal. `may_pass` is the way that it could have had a turn at. That
 // may never show in its status, if the walker was admitted and moved on within the step.
@@ -34,6 +43,8 @@ data Run { direction: Direction, count: Int = 0, inside: Set<Int> = Set(), entri
 
 pub type Warden {
   floor: Floor,
+  barred: List<Area> = [],
+  roomy: Int,
   passages: Passages,
   quota: Int,
   maps: Map<(Area, Int), Frozen<DistanceMap>> = Map(),
@@ -42,18 +53,50 @@ pub type Warden {
 }
 
 pub fn Warden.new(take floor: Floor, settings: Settings) -> Warden {
-  found = Passages.find(floor, roomy_width(settings.max_radius))
-  Warden { floor, passages: found, quota: settings.admissions_per_turn }
+  roomy = roomy_width(settings.max_radius)
+  found = Passages.find(floor, roomy)
+  Warden { floor, roomy, passages: found, quota: settings.admissions_per_turn }
 }
 
 // Call this when a walker gets a new goal, with the actor as it was before.
 pub fn Warden.follow(edit self, id: Int, actor: Actor, goal: Area) {
-  span = span_of(actor.radius)
-  map = @maps.get_or_insert_by((goal, span), () => Frozen.of(DistanceMap.new(@floor, goal, span)))
+  doorway = @doorway_of(actor)
+  map = @map_for(goal, span_of(actor.radius), doorway)
   block = map.block_at(actor.center)
   ahead = way_from(@passages, map, block)
   held = if actor.goal is none { none } else { @travelers[id].pass }
-  @travelers[id] = Traveler { map, block, ahead, pass: if held == ahead { held } else { none } }
+  is_in_doubt = actor.goal is not none and @travelers[id].is_in_doubt
+  pass = if held == ahead { held } else { none }
+  @travelers[id] = Traveler { map, block, ahead, pass, doorway, is_in_doubt }
+}
+
+// Call this before each step, with the doors that aren't open. Only the runs at passages that have
+// changed start again.
+pub fn Warden.survey(edit self, barred: List<Area>, actors: [Actor]) {
+  has_changed = barred != @barred
+  if has_changed {
+    found = Passages.find(@floor.walled(barred), @roomy)
+    changes = Changes.between(@passages, found)
+    @runs.retain((passage, _) => not changes.has(passage))
+    (@barred, @passages, @maps) = (barred, found, Map())
+  }
+
+  for id, actor in actors {
+    goal = actor.goal else continue
+    if not has_changed and @doorway_of(actor) == @travelers[id].doorway { continue }
+    @follow(id, actor, goal)
+    @travelers[id].is_in_doubt = actor.status is :admitted and @travelers[id].pass is none
+  }
+}
+
+fn Warden.doorway_of(self, actor: Actor) -> List<Area> {
+  @barred.filter(door => overlaps(actor.center, actor.radius, door))
+}
+
+fn Warden.map_for(edit self, goal: Area, span: Int, doorway: [Area]) -> Frozen<DistanceMap> {
+  standing = @floor.walled(@barred)
+  map = @maps.get_or_insert_by((goal, span), () => Frozen.of(DistanceMap.new(standing, goal, span)))
+  Frozen.of(map.through(doorway, @floor, standing))
 }
 
 fn way_from(passages: Passages, map: DistanceMap, block: Cell) -> Way? {
@@ -65,8 +108,14 @@ fn way_from(passages: Passages, map: DistanceMap, block: Cell) -> Way? {
 pub fn Warden.watch(edit self, before: [Actor], after: [Actor]) {
   var strides = List<Stride>(), held = Set<PassageId>()
   for id, actor in before {
-    if actor.goal is none { continue }
+    if actor.goal is none or actor.is_cut_off { continue }
     edit traveler = @travelers[id]
+    if traveler.is_in_doubt or traveler.straddles(@passages) {
+      (traveler.is_in_doubt, traveler.pass) = (after[id].status is :admitted, none)
+      traveler.move_to(after[id].center, @passages)
+      continue
+    }
+
     if traveler.pass is some(pass) { held.add(pass.passage) }
     strides.push(traveler.step(id, actor, after[id], @passages))
   }
@@ -84,16 +133,28 @@ pub fn Warden.watch(edit self, before: [Actor], after: [Actor]) {
   @expect_few_entries(strides)
 }
 
+// A closing door can split a passage under a walker, whose turn may then be at either part.
+fn Traveler.straddles(self, passages: Passages) -> Bool {
+  not @doorway.is_empty()
+    and @ahead is some(way)
+    and @map.next(@block) is some(next)
+    and passages.first_in(@map.swept(@block, next), other => other != way.passage) is not none
+}
+
+fn Traveler.move_to(edit self, center: Point, passages: Passages) {
+  block = @map.block_at(center)
+  if block != @block { (@block, @ahead) = (block, way_from(passages, @map, block)) }
+}
+
 fn Traveler.step(edit self, id: Int, before: Actor, after: Actor, passages: Passages) -> Stride {
   (ahead, held) = (@ahead, @pass)
-  block = @map.block_at(after.center)
-  if block != @block { (@block, @ahead) = (block, way_from(passages, @map, block)) }
+  @move_to(after.center, passages)
   @pass = if after.status is :admitted { held else ahead } else { none }
   expect (@pass is not none) == (after.status is :admitted)
 
   // A walker that's admitted is going the way that it was admitted to, until it's through.
-  if @pass is some(pass) and passages.overlaps(pass.passage, block.block(@map.span)) {
-    expect crossing_of(passages, @map, pass.passage, block).direction == pass.direction
+  if @pass is some(pass) and passages.overlaps(pass.passage, @block.block(@map.span)) {
+    expect crossing_of(passages, @map, pass.passage, @block).direction == pass.direction
   }
 
   // A walker that's left waiting had no turn while it moved. Any other turn ends after the move.
