@@ -118,6 +118,30 @@ test "walkers take turns where passages fork, adjoin or hold their goals" (seed:
   }
 }
 
+fn any_town(edit rng: random.Rng) -> (Drawing, Settings) {
+  scale = rng.between(1, 2)
+  drawing = if rng.chance(0.5) {
+    Drawing.scattered(edit rng, 9, 7, 0.25 * rng.float())
+  } else {
+    Drawing.of(knots[rng.below(knots.size)])
+  }
+
+  settings = Settings {
+    max_radius: scale * [200, 300, 400, 500][rng.below(4)],
+    admissions_per_turn: rng.between(1, 3),
+    patience: rng.between(1, 20),
+  }
+
+  (drawing.enlarged(scale), settings)
+}
+
+fn send_some_idlers(edit scene: Scene, edit rng: random.Rng) {
+  for id in scene.present() {
+    if scene.actors[id].goal is not none or rng.chance(0.7) { continue }
+    scene.send(id, cell(rng.below(scene.drawing.width), rng.below(scene.drawing.height)))
+  }
+}
+
 // Tries to name a door, which is most often one cell.
 fn add_any_door(edit scene: Scene, edit rng: random.Rng) {
   (column, row) = (rng.below(scene.drawing.width), rng.below(scene.drawing.height))
@@ -137,21 +161,9 @@ test "they hold where a door splits a passage under a walker, or it would have t
 
 fn play_with_doors(seed: u32) {
   var rng = random.new(seed)
-  scale = rng.between(1, 2)
-  drawing = if rng.chance(0.5) {
-    Drawing.scattered(edit rng, 9, 7, 0.25 * rng.float())
-  } else {
-    Drawing.of(knots[rng.below(knots.size)])
-  }
-
-  max_radius = scale * [200, 300, 400, 500][rng.below(4)]
-  settings = Settings {
-    max_radius,
-    admissions_per_turn: rng.between(1, 3),
-    patience: rng.between(1, 20),
-  }
-
-  var scene = Scene.new(drawing.enlarged(scale), settings)
+  (drawing, settings) = any_town(edit rng)
+  max_radius = settings.max_radius
+  var scene = Scene.new(drawing, settings)
   scene.expects_no_route = true
   for _ in 0..20 { add_anywhere(edit scene, edit rng, max_radius) }
   for _ in 0..12 { add_any_door(edit scene, edit rng) }
@@ -166,13 +178,64 @@ fn play_with_doors(seed: u32) {
       }
     }
 
-    for id in scene.present() {
-      if scene.actors[id].goal is not none or rng.chance(0.7) { continue }
-      scene.send(id, cell(rng.below(scene.drawing.width), rng.below(scene.drawing.height)))
-    }
-
+    send_some_idlers(edit scene, edit rng)
     scene.step()
   }
+}
+
+test "a door that nobody can reach changes nothing in any game" (seed: u32) {
+  set_time_limit(120s)
+  var rng = random.new(seed)
+  (town, settings) = any_town(edit rng)
+
+  // Below the town there are two rows of wall, and the door is their last cell.
+  cells = town.cells + List.filled(2 * town.width - 1, u8(1)) + [0]
+  var calm = Scene.new(Drawing { width: town.width, height: town.height + 2, cells }, settings)
+  calm.drawing = town  // This keeps walkers and goals in the town.
+  calm.expects_no_route = true
+  for _ in 0..16 { add_anywhere(edit calm, edit rng, settings.max_radius) }
+
+  var busy = copy calm, same_rng = copy rng, keeper = random.stream(seed, 1)
+  busy.add_door(cell(town.width - 1, town.height + 1))
+  for _ in 0..40 {
+    if keeper.chance(0.5) { busy.toggle(0) }
+    play_a_step(edit calm, edit rng, settings.max_radius)
+    play_a_step(edit busy, edit same_rng, settings.max_radius)
+    expect busy.actors == calm.actors and busy.events == calm.events
+  }
+}
+
+fn play_a_step(edit scene: Scene, edit rng: random.Rng, max_radius: Int) {
+  give_any_order(edit scene, edit rng, max_radius)
+  send_some_idlers(edit scene, edit rng)
+  scene.step()
+}
+
+test "whatever doors have done to a lone walker, it arrives once when they're all open" (
+  seed: u32,
+) {
+  set_time_limit(120s)
+  var rng = random.new(seed)
+  (drawing, settings) = any_town(edit rng)
+  var scene = Scene.new(drawing, settings)
+  radius = rng.between(100, settings.max_radius)
+  (x, y) = (rng.below(2 * drawing.width) * 500, rng.below(2 * drawing.height) * 500)
+  id = scene.add(x, y, radius, rng.between(100, radius)) catch :in_wall { return }
+  scene.send(id, cell(rng.below(drawing.width), rng.below(drawing.height)))
+  for _ in 0..30 { add_any_door(edit scene, edit rng) }
+  if not scene.actors[id].has_way or scene.doors.is_empty() { return }
+
+  for _ in 0..40 {
+    while rng.chance(0.5) { scene.toggle(rng.below(scene.doors.size)) }
+    scene.step()
+  }
+
+  for door in 0..scene.doors.size {
+    if scene.doors[door].state is not :open { scene.toggle(door) }
+  }
+
+  expect scene.finishes_within(1000) and scene.events.count(event => event.0 is :arrived) == 1
+  expect scene.events.all(event => event.0 is :arrived | :shut_out)
 }
 
 const crossroads = """
