@@ -11,12 +11,14 @@ import ./src/layout { Layout }
 import ./src/moves
 import ./src/neighbors { Neighbors }
 import ./src/queues
-import ./src/reports { Event }
+import ./src/reports { Event, News }
 import ./src/routes { DistanceMap, span_of }
 import ./src/steering
 import ./src/traffic { Traffic }
 import ./src/trips { Trip }
-import ./src/walkers { Walker, WalkerId, are_in_order, bodies_of, leaves_others_alone }
+import ./src/walkers {
+  Walker, WalkerId, are_in_order, bodies_of, keep_their_goals, leaves_others_alone,
+}
 
 // The most cells along a floor's side. It keeps the longest route within a distance map's 32 bits.
 export const max_side = 4096
@@ -208,30 +210,67 @@ export fn Crowd.door_state(self, door: DoorId) -> DoorState fails Problem {
 // note what to do, and do it when the step has returned.
 export fn Crowd.step(edit self, on_event: fn(Event)) {
   claim Crowd.take_step.calls.size == 1
-  claim every Crowd.take_step(_) returned events { notify.calls.size == events.size }
-  claim before notify(event, _) {
-    last Crowd.take_step(_) returned events and events.get(notify.calls.size) == some(event)
+  claim every Crowd.take_step(_) returned news {
+    notify.calls.size == news.of_walkers.size + news.shut.size
   }
 
-  for event in @take_step() { notify(event, on_event) }
+  claim before notify(event, _) {
+    last Crowd.take_step(_) returned news and news.has_at(notify.calls.size, event)
+  }
+
+  news = @take_step()
+  for index, event in news.of_walkers {
+    invariant notify.calls.size == index
+
+    notify(event, on_event)
+  }
+
+  for index, door in news.shut {
+    invariant notify.calls.size == news.of_walkers.size + index
+
+    notify(Event { kind: :door_shut, center: @doors.all[door].area.middle(), door }, on_event)
+  }
 }
 
 // Every callback goes through here, so that a claim can speak of them.
 fn notify(event: Event, on_event: fn(Event)) { on_event(event) }
 
-fn Crowd.take_step(edit self) -> List<Event> {
-  if @doors.all.is_empty() { return @advance() }
+fn Crowd.take_step(edit self) -> News {
+  claim reports.are_faithful(result.of_walkers, old @walkers, @walkers)
+  claim moves.are_safe_moves(old @floor, bodies_of(old @walkers), bodies_of(@walkers))
+
+  // Nobody enters a door that isn't open, and each shuts in the first step that leaves it clear.
+  claim moves.keep_out_of(old @doors, bodies_of(old @walkers), bodies_of(@walkers))
+  claim @doors.have_shut(result.shut, old @doors, bodies_of(@walkers))
+
+  // Whatever the doors do, an arrival is reported, and nothing else ends a trip that has had a
+  // route.
+  claim every index, walker in old @walkers {
+    if walker.trip is some(trip) {
+      has_arrived = @walkers[index].body.stands_on(trip.map.goal)
+      reports.tell_of_arrival(result.of_walkers, walker.id) == has_arrived
+        and (has_arrived or not trip.has_way or @walkers[index].keeps_goal_of(walker))
+    }
+  }
 
   @heed_doors()
-  events = @advance()
-  events + @shut_clear_doors()
+  of_walkers = @advance()
+  News { of_walkers, shut: @shut_clear_doors() }
 }
 
-fn Crowd.heed_doors(edit self) { @layout.update(@floor, @doors, edit @traffic, edit @walkers) }
+fn Crowd.heed_doors(edit self) {
+  claim keep_their_goals(old @walkers, @walkers)
+  claim identical(@floor, old @floor) and identical(@doors, old @doors)
 
-fn Crowd.shut_clear_doors(edit self) -> List<Event> {
-  shut = @doors.shut_clear(@walkers.map(walker => walker.body))
-  shut.map(door => Event { kind: :door_shut, center: @doors.all[door].area.middle(), door })
+  if not @doors.all.is_empty() { @layout.update(@floor, @doors, edit @traffic, edit @walkers) }
+}
+
+fn Crowd.shut_clear_doors(edit self) -> List<DoorId> {
+  claim @doors.have_shut(result, old @doors, bodies_of(@walkers))
+    and identical(@walkers, old @walkers)
+
+  if @doors.all.is_empty() { return [] }
+  @doors.shut_clear(@walkers.map(walker => walker.body))
 }
 
 fn Crowd.advance(edit self) -> List<Event> {
@@ -261,6 +300,12 @@ fn Crowd.advance(edit self) -> List<Event> {
       } else {
         not body.is_within(trip.map.goal, 0)
       }
+    }
+  }
+
+  claim every index, walker in old @walkers {
+    if walker.trip is some(trip) and trip.has_way {
+      reports.tell_of_arrival(result, walker.id) or @walkers[index].keeps_goal_of(walker)
     }
   }
 

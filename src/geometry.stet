@@ -62,6 +62,11 @@ pub fn Area.meets(self, other: Area) -> Bool {
     and other.row < @row + @height
 }
 
+// Returns the first cell that two areas have in common, if they meet.
+pub spec fn Area.first_shared(self, other: Area) -> Cell {
+  Cell { column: max(@column, other.column), row: max(@row, other.row) }
+}
+
 // Returns the smallest area that holds both.
 pub fn Area.joined(self, other: Area) -> Area {
   (column, row) = (min(@column, other.column), min(@row, other.row))

@@ -32,10 +32,16 @@ pub fn Traffic.stance_of(self, walker: Walker) -> Stance? {
 // Call this when the walkers have their new routes. Those who had come to a changed passage ask
 // again, and those inside it go on out.
 pub fn Traffic.hand_over(edit self, stances: [Stance?], changes: Changes, edit walkers: [Walker]) {
+  proved require @is_obeyed_by(walkers)
+  claim @is_obeyed_by(walkers) and @quota == old @quota
+  claim are_undisturbed(old walkers, walkers)
+
   comers = @comers(stances, changes, walkers)
   @carry_grants(comers)
   var contested = Set<PassageId>()
   for comer in comers {
+    invariant @is_obeyed_by(walkers) and are_undisturbed(old walkers, walkers)
+
     edit trip = walkers[comer.walker].trip else panic("it's bound for a passage")
     @ask_again(comer, edit trip, edit contested)
     if trip.turn is :held and trip.is_through() { trip.defer_turn(@passages) }
@@ -45,6 +51,9 @@ pub fn Traffic.hand_over(edit self, stances: [Stance?], changes: Changes, edit w
 // A goal that was given since the last step was judged by the doors as they stood then. If it turns
 // out to lie the same way as the one that it replaced, the walker has its turn back.
 pub fn Traffic.restore_turn(self, edit trip: Trip, replaced: Trip, changes: Changes) {
+  claim if @is_obeyed_on(old trip) { @is_obeyed_on(trip) }
+  claim trip.has_route_of(old trip)
+
   ahead = trip.crossing else return
   same = replaced.crossing else return
   if trip.turn is not :approaching or changes.has(ahead.passage) or not ahead.is_same_way(same) {
@@ -57,9 +66,19 @@ pub fn Traffic.restore_turn(self, edit trip: Trip, replaced: Trip, changes: Chan
   }
 }
 
+spec fn Traffic.keeps_directions_of(self, earlier: Traffic) -> Bool {
+  every passage: PassageId {
+    if earlier.grants.get(passage) is some(grant) {
+      @grants.get(passage)?.direction == some(grant.direction)
+    }
+  }
+}
+
 // A grant follows its walkers, with its count. Otherwise a door that kept moving beside a passage
 // would keep renewing the quota.
 fn Traffic.carry_grants(edit self, comers: [Comer]) {
+  claim @keeps_directions_of(old self) and @quota == old @quota
+
   var counted = Set<(PassageId, PassageId)>()
   for comer in comers {
     stance = comer.stance else continue
@@ -74,6 +93,18 @@ fn Traffic.carry_grants(edit self, comers: [Comer]) {
 
 // `contested` has the passages where someone is going out against the grant.
 fn Traffic.ask_again(edit self, comer: Comer, edit trip: Trip, edit contested: Set<PassageId>) {
+  claim @keeps_directions_of(old self) and @quota == old @quota
+  claim if (old self).is_obeyed_on(old trip) { @is_obeyed_on(trip) }
+  claim trip.has_route_of(old trip)
+
+  // A walker that had no turn before the change is counted, and isn't let in past the quota.
+  spec had_turn = (old trip).turn is :admitted or comer.stance?.turn == some(:admitted)
+  claim if trip.turn is :admitted and not had_turn and trip.crossing is some(way) {
+    (old self).admissions(way.passage, way.direction)
+      < @admissions(way.passage, way.direction)
+      <= @quota
+  }
+
   crossing = trip.crossing else panic("it's bound for a passage")
   goes_on = comer.is_inside and comer.stance?.was_stopped != some(true)
   turn = comer.stance?.turn else :approaching

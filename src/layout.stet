@@ -9,7 +9,7 @@ import ./passages { Changes }
 import ./routes { DistanceMap, span_of }
 import ./traffic { Stance, Traffic }
 import ./trips { Trip }
-import ./walkers { Walker, WalkerId }
+import ./walkers { Walker, WalkerId, are_tracked, are_undisturbed, gain_no_turns, keep_their_goals }
 
 // `standing` is the floor as it stood when the last step began. It has walls for the doors that
 // weren't open, which are those in `barred`. Every trip's map is for that floor. `replaced` has
@@ -36,6 +36,12 @@ pub fn Layout.update(
   edit traffic: Traffic,
   edit walkers: [Walker],
 ) {
+  proved require @standing.has_walls_of(floor) and are_tracked(walkers, floor)
+  proved require traffic.is_obeyed_by(walkers)
+  claim @standing.has_walls_of(floor) and are_tracked(walkers, floor)
+  claim traffic.is_obeyed_by(walkers) and traffic.quota == old traffic.quota
+  claim keep_their_goals(old walkers, walkers)
+
   barred = doors.barred()
   has_changed = barred != @barred
   var changes = Changes.nothing(), stances = List<Stance?>()
@@ -45,15 +51,21 @@ pub fn Layout.update(
     changes = traffic.survey(@standing)
   }
 
-  var atlas = Atlas {}
-  for edit walker in walkers {
+  var bases = Atlas {}, atlas = Atlas {}
+  for index, edit walker in walkers {
+    invariant bases.fits(@standing) and atlas.fits(floor)
+    invariant keep_their_goals(old walkers, walkers) and are_tracked(walkers, floor)
+    invariant every done in 0..index {
+      if walkers[done].trip is some(trip) { traffic.is_obeyed_on(trip) }
+    }
+
     doorway = doors.barred_under(walker.body).sorted().map(door => doors.all[door].area)
     if not has_changed and doorway == walker.doorway { continue }
     walker.doorway = doorway
     if edit walker.exit is some(exit) { exit.ways.clear() }
     id = walker.id
     edit trip = walker.trip else continue
-    base = if has_changed { atlas.plain(@standing, trip.map) } else { trip.map }
+    base = if has_changed { bases.plain(@standing, trip.map) } else { trip.map }
     trip.reroute(atlas.through(base, doorway, floor, @standing), traffic.passages, changes)
     if @replaced.get(id) is some(earlier) { traffic.restore_turn(edit trip, earlier, changes) }
   }
@@ -66,6 +78,8 @@ pub fn Layout.update(
 
 // Gives an exit to each walker that's in a closing door and has no route.
 fn Layout.show_ways_out(self, edit walkers: [Walker], floor: Floor) {
+  claim are_undisturbed(old walkers, walkers) and gain_no_turns(old walkers, walkers)
+
   var known = Map<(List<Area>, Int), List<Way>>()
   for edit walker in walkers {
     (center, span, speed) = (walker.body.center, span_of(walker.body.radius), walker.speed)
@@ -88,6 +102,8 @@ fn Layout.show_ways_out(self, edit walkers: [Walker], floor: Floor) {
 
 // Shuts out those who have no route, but would have one on this floor.
 fn shut_out(edit walkers: [Walker], floor: Floor) {
+  claim are_undisturbed(old walkers, walkers) and gain_no_turns(old walkers, walkers)
+
   var atlas = Atlas {}
   for edit walker in walkers {
     center = walker.body.center
@@ -102,8 +118,16 @@ fn shut_out(edit walkers: [Walker], floor: Floor) {
 // The maps of one floor that have been built so far, by goal, span and doorway.
 data Atlas { maps: Map<(Area, Int, List<Area>), Frozen<DistanceMap>> = Map() }
 
+spec fn Atlas.fits(self, floor: Floor) -> Bool {
+  every key, map in @maps { map.goal == key.0 and map.span == key.1 and map.fits(floor) }
+}
+
 // Returns the map for the same goal and span as another.
 fn Atlas.plain(edit self, floor: Floor, like: Frozen<DistanceMap>) -> Frozen<DistanceMap> {
+  claim if (old self).fits(floor) {
+    @fits(floor) and result.fits(floor) and result.goal == like.goal and result.span == like.span
+  }
+
   @maps.get_or_insert_by((like.goal, like.span, []), () => {
     Frozen.of(DistanceMap.new(floor, like.goal, like.span))
   })
@@ -116,6 +140,10 @@ fn Atlas.through(
   floor: Floor,
   standing: Floor,
 ) -> Frozen<DistanceMap> {
+  claim if (old self).fits(floor) and base.fits(floor) {
+    @fits(floor) and result.fits(floor) and result.goal == base.goal and result.span == base.span
+  }
+
   @maps.get_or_insert_by((base.goal, base.span, doorway), () => {
     Frozen.of(base.through(doorway, floor, standing))
   })

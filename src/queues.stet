@@ -7,6 +7,9 @@ import ./walkers { Walker, are_undisturbed, gain_no_turns }
 // Gives each walker its place in line, for one step.
 pub fn form(edit walkers: [Walker], neighbors: Neighbors) {
   claim are_undisturbed(old walkers, walkers) and gain_no_turns(old walkers, walkers)
+  claim every index, walker in old walkers {
+    walkers[index].trip?.steps_shut_out == walker.trip?.steps_shut_out
+  }
 
   var bound = List<(Int, Size)>()
   for index, edit walker in walkers {

@@ -24,6 +24,18 @@ pub type EventKind =
 // and its center, and their `door` is -1.
 pub data Event { kind: EventKind, walker: WalkerId = -1, center: Point, door: DoorId = -1 }
 
+// What a step has to report. `shut` has the doors that it shut.
+pub data News { of_walkers: List<Event>, shut: List<DoorId> }
+
+// Says that an event is the one to report after `count` others.
+pub spec fn News.has_at(self, count: Int, event: Event) -> Bool {
+  if count < @of_walkers.size {
+    @of_walkers.get(count) == some(event)
+  } else {
+    event.kind is :door_shut and @shut.get(count - @of_walkers.size) == some(event.door)
+  }
+}
+
 // A walker that has lost this many turns without getting closer is blocked, however busy the
 // passage.
 const futile_turns = 2
@@ -141,6 +153,9 @@ pub fn collect(edit walkers: [Walker], patience: Int) -> List<Event> {
   }
 
   claim every walker in old walkers { has_arrived(walker) == tell_of_arrival(result, walker.id) }
+  claim every index, walker in old walkers {
+    if walker.trip?.has_way == some(true) { (walkers[index].trip is none) == has_arrived(walker) }
+  }
 
   var events = List<Event>()
   for edit walker in walkers {
@@ -156,6 +171,7 @@ fn news_of(walker: Walker, patience: Int) -> EventKind? {
   claim (result == some(:arrived)) == has_arrived(walker)
   claim if walker.trip is none { result is none }
   claim result != some(:door_shut)
+  claim if walker.trip?.has_way == some(true) { result != some(:no_route) }
 
   trip = try walker.trip
   if trip.map.is_over_at(trip.block) { return :arrived }

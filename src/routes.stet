@@ -170,6 +170,13 @@ fn Patch.new(
   var frontier = Heap<Visit>()
   for row in 0..height {
     for column in 0..width {
+      invariant reaches_only_open(costs, open)
+      invariant every at: Cell {
+        if open.get(at) == some(true) {
+          floor.has_no_wall(origin.column + at.column, origin.row + at.row, span, span)
+        }
+      }
+
       block = origin.shifted(column, row)
       barred = block.block(span).first_found(cell => {
         if standing.is_wall(cell) and not doorway.any(door => door.has(cell)) { cell } else { none }
@@ -184,10 +191,30 @@ fn Patch.new(
   }
 
   spread(edit costs, frontier, open)
-  Patch { origin, costs }
+  patch = Patch { origin, costs }
+  prove every block: Cell {
+    if patch.get(block) is some(cost) and cost != unreachable {
+      floor.has_no_wall(block.column, block.row, span, span)
+    }
+  } by {
+    if patch.place_of(block) is some(at) and is_reached(patch.costs, at) {
+      prove open.get(at) == some(true)
+      prove floor.has_no_wall(origin.column + at.column, origin.row + at.row, span, span)
+    }
+  }
+
+  patch
 }
 
-fn Patch.get(self, block: Cell) -> u32? { @costs.get(block.shifted(-@origin.column, -@origin.row)) }
+fn Patch.get(self, block: Cell) -> u32? { @costs.get(try @place_of(block)) }
+
+// Returns where a block is from the origin, or none if it's too far off to say.
+fn Patch.place_of(self, block: Cell) -> Cell? {
+  Cell {
+    column: try block.column.checked_sub(@origin.column),
+    row: try block.row.checked_sub(@origin.row),
+  }
+}
 
 fn DistanceMap.cost(self, block: Cell) -> u32? {
   if @patch is some(patch) and patch.get(block) is some(cost) { cost } else { @costs.get(block) }

@@ -44,6 +44,11 @@ pub fn Traffic.new(floor: Floor, max_radius: Int, quota: Int) -> Traffic {
 // Finds the passages again, after doors have changed the floor. Those that are as they were keep
 // their grants.
 pub fn Traffic.survey(edit self, floor: Floor) -> Changes {
+  claim @quota == old @quota
+  claim every passage: PassageId {
+    result.has(passage) or @grants.get(passage) == (old @grants).get(passage)
+  }
+
   found = Passages.find(floor, @standoff / cell_size)
   changes = Changes.between(@passages, found)
   @passages = found
@@ -54,12 +59,15 @@ pub fn Traffic.survey(edit self, floor: Floor) -> Changes {
 // Says that everyone who has been admitted is going the way that their passage is granted.
 pub spec fn Traffic.is_obeyed_by(self, walkers: [Walker]) -> Bool {
   every walker in walkers {
-    if walker.trip is some(trip) and trip.turn is :admitted {
-      trip.crossing is some(crossing)
-        and @grants.get(crossing.passage) is some(grant)
-        and grant.direction == crossing.direction
-    }
+    if walker.trip is some(trip) { @is_obeyed_on(trip) }
   }
+}
+
+pub spec fn Traffic.is_obeyed_on(self, trip: Trip) -> Bool {
+  trip.turn is not :admitted
+    or trip.crossing is some(crossing)
+      and @grants.get(crossing.passage) is some(grant)
+      and grant.direction == crossing.direction
 }
 
 // Returns how many have been admitted in this direction, since the passage was granted to it.

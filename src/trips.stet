@@ -59,9 +59,15 @@ pub data Trip {
 pub data Chase { run: Int = 0, blocked_steps: Int = 0 }
 
 pub fn Trip.new(take map: Frozen<DistanceMap>, center: Point, passages: Passages) -> Trip {
+  claim result.has_way == (result.distance_left() is not none)
+
   block = map.block_at(center)
   crossing = next_crossing(passages, map, block)
   Trip { map, block, crossing, best: center, has_way: map.distance(block) is not none }
+}
+
+pub spec fn Trip.has_route_of(self, earlier: Trip) -> Bool {
+  identical(@map, earlier.map) and @block == earlier.block and @has_way == earlier.has_way
 }
 
 // Keeps the turn of the trip that this one replaces, if both go the same way through their next
@@ -112,6 +118,25 @@ pub fn Trip.reroute(
   passages: Passages,
   changes: Changes,
 ) {
+  claim identical(@map, map) and @block == old @block
+  claim @has_way == (old @has_way or map.distance(@block) is not none)
+
+  // A turn only lasts at a passage that's as it was, and none counts as lost.
+  claim @lost_turns == old @lost_turns
+  claim if @turn is :admitted {
+    old @turn is :admitted
+      and @crossing is some(crossing)
+      and old @crossing is some(same)
+      and crossing.is_same_way(same)
+      and not changes.has(crossing.passage)
+  }
+
+  // A walker that was shut out, or not yet through its passage, keeps the time when it first asked.
+  claim if old @crossing is none { @asked_at == old @asked_at }
+  claim if old @crossing is some(crossing) and (old self).distance_left() is some(left) {
+    left <= crossing.exit or @asked_at == old @asked_at
+  }
+
   distance = map.distance(@block) else {
     @approach(none)
     @map = map

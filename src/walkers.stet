@@ -31,7 +31,23 @@ pub spec fn are_undisturbed(before: [Walker], after: [Walker]) -> Bool {
       and after[index].body == walker.body
       and identical(after[index].trip?.map, walker.trip?.map)
       and after[index].trip?.block == walker.trip?.block
+      and (after[index].trip?.has_way == some(true) or walker.trip?.has_way != some(true))
   }
+}
+
+// Says that nobody has moved, and that each has the goal that it had, though maybe another route.
+pub spec fn keep_their_goals(before: [Walker], after: [Walker]) -> Bool {
+  after.size == before.size and every index, walker in before {
+    after[index].id == walker.id
+      and after[index].body == walker.body
+      and after[index].keeps_goal_of(walker)
+  }
+}
+
+// Says that the walker has the same goal, and is still known to have a way there if it was.
+pub spec fn Walker.keeps_goal_of(self, before: Walker) -> Bool {
+  @trip?.map.goal == before.trip?.map.goal
+    and (@trip?.has_way == some(true) or before.trip?.has_way != some(true))
 }
 
 // Says that nobody has moved, and that only this walker's trip can have changed.
@@ -99,6 +115,10 @@ pub spec fn are_in_order(walkers: [Walker]) -> Bool {
   }
 }
 
+pub spec fn are_tracked(walkers: [Walker], floor: Floor) -> Bool {
+  every walker in walkers { walker.body.radius >= 1 and walker.is_tracked(floor) }
+}
+
 // Says that a walker's trip has the map for its width on this floor, and the block where it stands.
 pub spec fn Walker.is_tracked(self, floor: Floor) -> Bool {
   if @trip is some(trip) {
@@ -114,6 +134,7 @@ pub fn Walker.move_to(edit self, target: Point, passages: Passages) {
   claim if @trip is some(trip) { trip.map.is_block_at(trip.block, target) }
   claim @gained_no_turn(old self)
   claim @id == old @id and identical(@trip?.map, (old @trip)?.map)
+  claim @trip?.has_way == (old @trip)?.has_way
   claim @body.center == target and @body.radius == old @body.radius
 
   @velocity = @body.center.offset_to(target)
