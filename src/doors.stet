@@ -104,7 +104,6 @@ pub fn Doors.barred_under(self, body: Body) -> List<DoorId> {
   cells = body.bounds().cells()
   for row in cells.row..cells.row + cells.height {
     for column in cells.column..cells.column + cells.width {
-      invariant every id in found { @bars(id, body) }
       invariant every cell: Cell {
         is_done = cells.holds(cell) and (cell.row < row or cell.row == row and cell.column < column)
         if is_done and @at(cell) is some(id) { @all[id].state is :open or found.has(id) }

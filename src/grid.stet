@@ -49,11 +49,6 @@ pub fn Grid.fill(edit self, area: Area, value: T) {
   }
 
   for row in area.row..area.row + area.height {
-    invariant every cell: Cell {
-      is_done = area.holds(cell) and cell.row < row
-      identical(@get(cell), if is_done { some(value) } else { (old self).get(cell) })
-    }
-
     for column in area.column..area.column + area.width {
       invariant every cell: Cell {
         is_done = area.holds(cell) and (cell.row < row or cell.row == row and cell.column < column)

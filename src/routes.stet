@@ -91,9 +91,6 @@ pub fn DistanceMap.new(floor: Floor, goal: Area, span: Int) -> DistanceMap {
   var costs = Grid.filled(floor.width(), floor.height(), unreachable), frontier = Heap<Visit>()
   for row in goal.row - span + 1..goal.row + goal.height {
     invariant reaches_only_open(costs, open)
-    invariant every block: Cell {
-      (costs.get(block) == some(0)) == (is_end(block, floor, goal, span) and block.row < row)
-    }
 
     for column in goal.column - span + 1..goal.column + goal.width {
       invariant every block: Cell {
@@ -170,7 +167,6 @@ fn Patch.new(
   var frontier = Heap<Visit>()
   for row in 0..height {
     for column in 0..width {
-      invariant reaches_only_open(costs, open)
       invariant every at: Cell {
         if open.get(at) == some(true) {
           floor.has_no_wall(origin.column + at.column, origin.row + at.row, span, span)
