@@ -98,14 +98,16 @@ fn best_targets(mover: Mover, obstacles: [Obstacle], is_allowed: fn(Point) -> Bo
   ]
 
   if not obstacles.is_empty() {
+    velocities.reserve(1 + samples.size)
     velocities.push(least_deviation(mover, obstacles))
     for sample in samples { velocities.push(sample * F64(mover.speed)) }
   }
 
   var rated = velocities.map(velocity => (cost(mover, velocity, obstacles), velocity))
   rated.sort_by(choice => choice.0)
-  targets = rated.map(choice => mover.body.center.moved(choice.1))
-  copy targets[(targets.find_where(is_allowed) else targets.size)..]
+  var targets = rated.map(choice => mover.body.center.moved(choice.1))
+  targets.remove_range(0, targets.find_where(is_allowed) else targets.size)
+  targets
 }
 
 // Returns the wish, bent just enough to keep clear of those who have the right of way.
