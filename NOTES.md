@@ -71,14 +71,21 @@ None.
   quota. One that stands in a passage goes out ahead of those admitted. Where one stride overlaps two
   passages, a turn at one lets a walker brush the other.
 - The same calls give the same positions.
-- A closing door is a wall to all who don't overlap it, and to routes and passages from the next step. A
-  body is a square to a door, as to a wall. A walker that has left a closing door can't go back in.
-- Those in a closing door walk out along their routes, or by the nearest open side if they have no goal or
-  no way on. The door is shut at the end of the first step that leaves it clear.
-- A walker that has no route, but would with every door open, is shut out. It's told once each time, and
-  once for each new goal. It keeps its goal, holds no turn, isn't waiting opposite and is never `stuck`.
-  When a way opens, its patience starts afresh.
+- A body is a square to a door, as to a wall. A walker that has left a closing door can't go back in, even
+  if it was pushed out on the wrong side.
+- Those in a closing door have the right of way, and walk out along their routes. One that has no goal or
+  no way on takes the nearest open side, and tries the next if it gets nowhere for as long as it takes to
+  walk 9 cells.
+- A door stays `closing` for as long as someone can't get out of it: when no side is open, or its route
+  leads straight into a passage where it has to wait for a turn.
+- Opening a shut door and shutting it again before a step gives another `door_shut`.
+- A walker that's shut out stands and makes way. It holds no turn, isn't waiting opposite and is never
+  `stuck`. Its status changes in the step after a way opens, and its patience starts afresh.
 - At a passage whose cells and mouths a door hasn't changed, the count of admissions carries on, and a
   walker that still goes the same way keeps its turn or its place in line. At one that has changed, walkers
-  ask again, and those inside go on out. Whoever asks again keeps the time when it first asked, even after
-  being shut out, and hasn't lost a turn.
+  ask again. Whoever asks again keeps the time when it first asked, even after being shut out, and hasn't
+  lost a turn.
+- Those who had a turn at a passage that has changed get it back at once, if they still go the way of its
+  grant. The grant keeps its count, so that a door that keeps moving can't renew the quota.
+- Those inside a passage that has changed go on out. They show as `waiting` if they're past the quota or
+  going against the grant. One that meets an admitted walker face to face backs out ahead of it.

@@ -185,7 +185,7 @@ export fn Crowd.halt(edit self, walker: WalkerId) fails Problem {
   @walkers[@index_of(walker)].trip = none
 }
 
-// Names a rectangle of cells as a door, which is open.
+// Names a rectangle of cells as a door, which is open. Its id counts up from 0.
 export fn Crowd.add_door(edit self, cells: Area) -> DoorId fails Problem {
   @doors.add(cells, @floor) else fail :bad_door
 }
@@ -201,6 +201,7 @@ export fn Crowd.open_door(edit self, door: DoorId) fails Problem {
   @doors.open(@index_of_door(door))
 }
 
+// Returns whether a door is open, closing or shut.
 export fn Crowd.door_state(self, door: DoorId) -> DoorState fails Problem {
   @doors.all[@index_of_door(door)].state
 }
