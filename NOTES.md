@@ -1,7 +1,11 @@
 # Notes
 
 ## Open questions about the spec
-None.
+- What should `resize` do when there's no room to grow? The ticket lists no refusal for that, and moves
+  nobody, so it would break rules 1, 6 and 9. It's refused as `add` would be, after the ticket's three
+  refusals: `in_wall` for a wall, the edge or a door that isn't open, and then `occupied` for another walker.
+- May a walker grow into a passage where it has no turn? Once in, it could go through out of turn, against
+  rules 3 and 4. So that gives `occupied` too, unless it has no goal or is shut out.
 
 ## Rules that must always hold
 1. No walker crosses a wall, or overlaps one.
@@ -13,9 +17,10 @@ None.
 5. Each arrival is reported exactly once. A door never costs a walker its trip.
 6. Walkers don't overlap each other after any call.
 7. Groups that meet at a door get through it. A walker that others keep from going on is reported as
-   stuck, however often its goal moves. One that's alone never is.
+   stuck, however often its goal moves or its size changes. One that's alone never is.
 8. Nobody who's held for a room is passed over for good by those who came later.
 9. No door shuts on a walker, and nobody enters one that's closing or shut.
+10. A change of speed alone never costs a walker its goal, its turn or its place in line.
 
 ## Other rules
 - A `held` walker doesn't wait opposite. The room could never empty if it did.
@@ -89,3 +94,13 @@ None.
   grant. The grant keeps its count, so that a door that keeps moving can't renew the quota.
 - Those inside a passage that has changed go on out. They show as `waiting` if they're past the quota or
   going against the grant. One that meets an admitted walker face to face backs out ahead of it.
+- `resize` takes effect at once, and moves nobody. Giving a walker the radius and speed that it has changes
+  nothing. One that's in a closing door or a passage may grow there, if it fits.
+- A walker's route only changes with its width in whole cells. If it's left with none, it gets `no_route` or
+  `shut_out` in the next step. One that was shut out, and still is when that step begins, isn't told again.
+- A walker that's resized keeps its turn or its place in line if it still goes the same way through its next
+  passage, and its turn at one that it's just leaving. If it goes another way it asks afresh, unless it had
+  been cut off while it waited.
+- A new size or speed doesn't start a walker's patience again, and one that's `stuck` isn't told again for it.
+- A walker that's far back in a line asks no later for slowing down. If it speeds up, it asks no later than it
+  would get there at the new speed.
