@@ -185,6 +185,44 @@ export fn Crowd.halt(edit self, walker: WalkerId) fails Problem {
   @walkers[@index_of(walker)].trip = none
 }
 
+// Gives a walker a new radius and speed at once, and moves nobody. They have the same limits as in
+// `add`. It can only grow where there's room, and otherwise this gives `in_wall` or `occupied`. It
+// keeps its goal, and its turn or its place in line if it's still going the same way through its
+// next passage. A new width in whole cells needs a distance map, as in `send`.
+export fn Crowd.resize(edit self, walker: WalkerId, radius: Int, speed: Int) fails Problem {
+  index = @index_of(walker)
+  if not 1 <= radius <= @settings.max_radius { fail :bad_radius }
+  if not 1 <= speed <= radius { fail :bad_speed }
+
+  before = @walkers[index]
+  body = Body { ..before.body, radius }
+  if radius > before.body.radius { @check_room(before, body) }
+
+  var after = Walker { ..before, body }
+  if speed != before.speed {
+    (after.speed, after.velocity) = (speed, steering.at_most(before.velocity, speed))
+  }
+
+  if before.trip is some(earlier) and span_of(radius) != earlier.map.span {
+    map = @map_for(earlier.map.goal, span_of(radius), before.doorway)
+    var next = Trip.new(map, body.center, @traffic.passages)
+    next.take_over(earlier, @settings.patience)
+    after.trip = next
+  }
+
+  @walkers[index] = after
+}
+
+// Fails unless the walker has room for a larger body. A closing door is no wall to one that's in
+// it.
+fn Crowd.check_room(self, walker: Walker, grown: Body) fails Problem {
+  if not @floor.allows(grown, grown.center) { fail :in_wall }
+
+  doorway = @doors.barred_under(walker.body)
+  if @doors.barred_under(grown).any(door => not doorway.has(door)) { fail :in_wall }
+  if @walkers.any(other => other.id != walker.id and other.body.overlaps(grown)) { fail :occupied }
+}
+
 // Names a rectangle of cells as a door, which is open. Its id counts up from 0.
 export fn Crowd.add_door(edit self, cells: Area) -> DoorId fails Problem {
   @doors.add(cells, @floor) else fail :bad_door
