@@ -203,11 +203,15 @@ export fn Crowd.resize(edit self, walker: WalkerId, radius: Int, speed: Int) fai
     (after.speed, after.velocity) = (speed, steering.at_most(before.velocity, speed))
   }
 
-  if before.trip is some(earlier) and span_of(radius) != earlier.map.span {
-    map = @map_for(earlier.map.goal, span_of(radius), before.doorway)
-    var next = Trip.new(map, body.center, @traffic.passages)
-    next.take_over(earlier, @settings.patience)
-    after.trip = next
+  span = span_of(radius)
+  if span != span_of(before.body.radius) {
+    if edit after.exit is some(exit) { exit.ways.clear() }
+    if before.trip is some(earlier) {
+      map = @map_for(earlier.map.goal, span, before.doorway)
+      var next = Trip.new(map, body.center, @traffic.passages)
+      next.carry_on(earlier, @settings.patience)
+      after.trip = next
+    }
   }
 
   @walkers[index] = after

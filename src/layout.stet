@@ -100,7 +100,8 @@ fn Layout.show_ways_out(self, edit walkers: [Walker], floor: Floor) {
   }
 }
 
-// Shuts out those who have no route, but would have one on this floor.
+// Shuts out those who have no route, but would have one on this floor. One that was shut out may
+// have shrunk since, and have a route although no door has moved.
 fn shut_out(edit walkers: [Walker], floor: Floor) {
   claim are_undisturbed(old walkers, walkers) and gain_no_turns(old walkers, walkers)
 
@@ -108,8 +109,9 @@ fn shut_out(edit walkers: [Walker], floor: Floor) {
   for edit walker in walkers {
     center = walker.body.center
     edit trip = walker.trip else continue
-    if trip.distance_left() is not none { continue }
-    if trip.has_way or atlas.plain(floor, trip.map).distance(trip.block) is not none {
+    if trip.distance_left() is not none {
+      trip.steps_shut_out = 0
+    } else if trip.has_way or atlas.plain(floor, trip.map).distance(trip.block) is not none {
       trip.shut_out(center)
     }
   }

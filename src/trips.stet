@@ -92,6 +92,13 @@ pub fn Trip.take_over(edit self, earlier: Trip, patience: Int) {
   if is_same_way { @take_over_turn(earlier) }
 }
 
+// Takes over from the walker's trip to the same goal, when its width has changed. It stays shut out
+// until the next step finds that it has a route, so that it isn't told twice.
+pub fn Trip.carry_on(edit self, earlier: Trip, patience: Int) {
+  @take_over(earlier, patience)
+  @steps_shut_out = earlier.steps_shut_out
+}
+
 // Both trips must go the same way through their next passage.
 pub fn Trip.take_over_turn(edit self, earlier: Trip) {
   (@turn, @place, @is_going_out) = (earlier.turn, earlier.place, earlier.is_going_out)

@@ -152,3 +152,52 @@ test "a walker that grows onto its goal arrives once" {
   crowd.resize(0, 600, 1)
   expect run(edit crowd, 1, 5) == [(1, :arrived, 0)]
 }
+
+// Cell (32, 11) is door 0, which cuts off the cart.
+fn cart_at_half_shut_gate() -> Crowd {
+  var crowd = hall([10, 11])
+  crowd.shut_door(crowd.add_door(cell(32, 11)))
+  crowd.send(add(edit crowd, 20500, 10500, 600), column(63, 21))
+  expect run(edit crowd, 1, 20) == [(1, :shut_out, 0), (1, :door_shut, -1)]
+  crowd
+}
+
+test "a cart that's shut out goes on by itself once it's small enough" {
+  var crowd = cart_at_half_shut_gate()
+  crowd.resize(0, 550, 100)
+  expect run(edit crowd, 21, 50) == [] and statuses(crowd) == [:shut_out]
+  crowd.resize(0, 300, 100)
+  expect run(edit crowd, 51, 51) == [] and statuses(crowd) == [:walking]
+  expect run(edit crowd, 52, 500) == [(475, :arrived, 0)]
+}
+
+test "a cart is only told again that it's shut out if it has had a way for a step" {
+  var crowd = cart_at_half_shut_gate()
+  steps = each(0, 1)
+  crowd.resize(0, 300, 100)
+  expect run(edit crowd, 1, steps) == []
+  crowd.resize(0, 600, 100)
+  expect run(edit crowd, 1, 5) == if steps == 0 { [] } else { [(1, :shut_out, 0)] }
+  expect statuses(crowd) == [:shut_out]
+}
+
+test "a walker that's shut out at either width isn't told again, unless it now has no route" {
+  is_wide = each(true, false)
+  var crowd = hall(if is_wide { [10, 11] } else { [10] })
+  crowd.shut_door(crowd.add_door(Area { ..cell(32, 10), height: 1 + Int(is_wide) }))
+  crowd.send(add(edit crowd, 20500, 10500), column(63, 21))
+  expect run(edit crowd, 1, each(1, 2)) == [(1, :shut_out, 0), (1, :door_shut, -1)]
+  crowd.resize(0, 600, 100)
+  expect statuses(crowd) == [:shut_out]
+  expect run(edit crowd, 1, 5) == if is_wide { [] } else { [(1, :no_route, 0)] }
+  expect statuses(crowd) == if is_wide { [:shut_out] } else { [:idle] }
+}
+
+test "a cart with no goal that shrinks in a closing door takes the way out that it now fits" {
+  var crowd = crowd_on(Drawing.of("..#..\n....."))
+  _ = add(edit crowd, 1000, 1000, 600)
+  crowd.shut_door(crowd.add_door(Area { column: 0, row: 0, width: 2, height: 2 }))
+  expect run(edit crowd, 1, 50) == []
+  crowd.resize(0, 300, 100)
+  expect run(edit crowd, 51, 80) is [(_, :door_shut, _)]
+}
