@@ -51,7 +51,7 @@ pub type Problem =
   | bad_speed
   // The walker would overlap a wall, the floor's edge, or a door that's closing or shut.
   | in_wall
-  // The walker would overlap another.
+  // The walker would overlap another, or grow into a narrow passage where it has no turn.
   | occupied
   // The goal is empty, or reaches outside the floor.
   | bad_goal
@@ -225,6 +225,7 @@ fn Crowd.check_room(self, walker: Walker, grown: Body) fails Problem {
   doorway = @doors.barred_under(walker.body)
   if @doors.barred_under(grown).any(door => not doorway.has(door)) { fail :in_wall }
   if @walkers.any(other => other.id != walker.id and other.body.overlaps(grown)) { fail :occupied }
+  if not @traffic.lets_grow(walker.trip, walker.body, grown) { fail :occupied }
 }
 
 // Names a rectangle of cells as a door, which is open. Its id counts up from 0.

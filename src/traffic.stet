@@ -427,6 +427,16 @@ pub fn Traffic.allows(self, trip: Trip?, body: Body, target: Point) -> Bool {
   true
 }
 
+// The same, for a body that grows where it stands. If it had an edge in a passage, the next walker
+// to be admitted could take it all the way through.
+pub fn Traffic.lets_grow(self, trip: Trip?, body: Body, grown: Body) -> Bool {
+  own = trip else return true
+  own.is_shut_out()
+    or @passages.first_in(grown.bounds().cells(), passage => {
+      not @is_open_to(own, passage) and not @passages.overlaps(passage, body.bounds().cells())
+    }) is none
+}
+
 fn Traffic.is_open_to(self, trip: Trip, passage: PassageId) -> Bool {
   claim if result { @has_turn_for(trip, passage) }
 

@@ -55,6 +55,17 @@ pub fn Scene.send(edit self, id: Int, goal: Area) {
   @actors[id].is_cut_off = false
 }
 
+pub fn Scene.resize(edit self, id: Int, radius: Int, speed: Int) {
+  @crowd.resize(id, radius, speed)
+  before = @actors[id]
+  edit actor = @actors[id]
+  (actor.radius, actor.speed) = (radius, speed)
+  if actor.goal is some(goal) and span(actor) != span(before) {
+    @warden.follow(id, actor, goal)
+    actor.has_way = has_way(@drawing, actor, goal, [])
+  }
+}
+
 pub fn Scene.halt(edit self, id: Int) {
   @crowd.halt(id)
   @actors[id].goal = none
