@@ -207,9 +207,10 @@ export fn Crowd.resize(edit self, walker: WalkerId, radius: Int, speed: Int) fai
   if span != span_of(before.body.radius) {
     if edit after.exit is some(exit) { exit.ways.clear() }
     if before.trip is some(earlier) {
+      if not @doors.all.is_empty() { @layout.note_new_width(before) }
       map = @map_for(earlier.map.goal, span, before.doorway)
       var next = Trip.new(map, body.center, @traffic.passages)
-      next.carry_on(earlier, @settings.patience)
+      next.carry_on(earlier, @traffic.passages, @settings.patience)
       after.trip = next
     }
   }

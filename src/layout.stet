@@ -13,7 +13,7 @@ import ./walkers { Walker, WalkerId, are_tracked, are_undisturbed, gain_no_turns
 
 // `standing` is the floor as it stood when the last step began. It has walls for the doors that
 // weren't open, which are those in `barred`. Every trip's map is for that floor. `replaced` has
-// the trips that new goals have replaced since then.
+// the trips that new goals or widths have replaced since then.
 pub type Layout {
   pub readonly standing: Floor,
   barred: List<Area> = [],
@@ -26,6 +26,11 @@ pub fn Layout.new(take floor: Floor) -> Layout { Layout { standing: floor } }
 pub fn Layout.note_new_goal(edit self, walker: Walker) {
   if walker.trip is none { _ = @replaced.swap_remove(walker.id) }
   if walker.trip is some(trip) and walker.has_route() { @replaced[walker.id] = trip }
+}
+
+// Call this before a walker's trip is replaced by one for another width.
+pub fn Layout.note_new_width(edit self, walker: Walker) {
+  if not @replaced.has(walker.id) { @note_new_goal(walker) }
 }
 
 // Gives each walker the route that it has as the doors now stand. `floor` has them all open.

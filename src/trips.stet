@@ -94,9 +94,28 @@ pub fn Trip.take_over(edit self, earlier: Trip, patience: Int) {
 
 // Takes over from the walker's trip to the same goal, when its width has changed. It stays shut out
 // until the next step finds that it has a route, so that it isn't told twice.
-pub fn Trip.carry_on(edit self, earlier: Trip, patience: Int) {
+pub fn Trip.carry_on(edit self, earlier: Trip, passages: Passages, patience: Int) {
+  @crossing = @unfinished_crossing(earlier, passages) else @crossing
   @take_over(earlier, patience)
-  @steps_shut_out = earlier.steps_shut_out
+  (@steps_shut_out, @has_crossed) = (earlier.steps_shut_out, earlier.has_crossed)
+  if earlier.distance_left() is none { (@asked_at, @due_at) = (earlier.asked_at, earlier.due_at) }
+}
+
+// Returns the crossing that the walker was admitted to, if it's partway through or stepping clear
+// and this trip's route doesn't show that.
+fn Trip.unfinished_crossing(self, earlier: Trip, passages: Passages) -> Crossing? {
+  (crossing, distance) = (try earlier.crossing, try @distance_left())
+  if earlier.turn is not :admitted or @crossing?.passage == some(crossing.passage) { return none }
+
+  cells = @block.block(@map.span)
+  if passages.overlaps(crossing.passage, cells) {
+    return crossing_of(passages, @map, crossing.passage, @block)
+  }
+
+  // It can't keep its turn if it needs one for another passage by now.
+  mouth = try passages.mouth_in(crossing.passage, cells)
+  if crossing.direction != :out_by(mouth) or @distance_to_passage() == some(0) { return none }
+  Crossing { ..crossing, entry: distance + crossing.entry - crossing.exit, exit: distance }
 }
 
 // Both trips must go the same way through their next passage.

@@ -55,3 +55,102 @@ test "a walker that was put in a passage may grow there without a turn" {
   scene.send(scene.add(11500, 3000), east)
   scene.resize(0, 600, 100)
 }
+
+// Returns the walkers in the order that they're first seen to be admitted, once all have arrived.
+fn Scene.admissions(edit self) -> List<Int> {
+  var order = List<Int>()
+  while not @is_done() {
+    expect @steps < 2000
+    @step()
+    for id, actor in @actors {
+      if actor.status is :admitted { order.push_unique(id) }
+    }
+  }
+
+  order
+}
+
+// Walker 0 has the turn. Walkers 1 and 2 wait opposite, and the farther one asked first. Walker 3
+// waits behind walker 0, so that each grant is for one.
+fn Scene.form_line(edit self, radius: Int) {
+  for (x, y, goal) in [
+    (6000, 3000, east),
+    (18000, 2000, west),
+    (16000, 4000, west),
+    (5000, 4500, east),
+  ] {
+    @send(@add(x, y, radius), goal)
+    @run(1)
+  }
+
+  expect @statuses() == [:admitted, :waiting, :waiting, :waiting]
+}
+
+test "a walker that still goes the same way keeps its turn or its place in line" {
+  var scene = scene_on(gate)
+  scene.form_line(each(300, 600))
+  scene.resize(each(0, 1), each(300, 450, 600), each(60, 300))
+  expect scene.statuses() == [:admitted, :waiting, :waiting, :waiting]
+  expect scene.admissions() == [0, 1, 3, 2]
+}
+
+test "a walker that changes its width as it leaves a passage holds it until it's clear" {
+  var scene = scene_on(gate)
+  (radius, later) = each((600, 450), (300, 600))
+  scene.form_line(radius)
+  x = each(11000, 12500, 13000, 13300, 13600)
+  while scene.actors[0].center.x < x { scene.step() }
+  scene.resize(0, later, 20)
+  while scene.actors[0].center.x < 13000 + later {
+    expect scene.statuses() == [:admitted, :waiting, :waiting, :waiting]
+    scene.step()
+  }
+
+  scene.run(100)
+  expect scene.statuses()[..2] == [:walking, :admitted]
+}
+
+// A walker fits the upper gap, and a cart has to take the lower one.
+const two_gates = """
+  ..........###..........
+  .......................
+  ..........###..........
+  ..........###..........
+  .......................
+  .......................
+  """
+
+test "a walker that grows and takes another way lets its turn go" {
+  var scene = scene_on(two_gates)
+  scene.send(scene.add(7500, 1500), east)
+  scene.send(scene.add(16500, 1500), west)
+  scene.run(1)
+  expect scene.statuses() == [:admitted, :waiting]
+  scene.resize(0, 600, 100)
+  scene.run(1)
+  expect scene.statuses()[1] == :admitted and scene.finishes_within(400)
+}
+
+test "a walker keeps its turn when it grows to fit a door that has only just opened" {
+  var scene = scene_on(gate)
+  scene.add_door(Area { ..west, column: 21, height: 5 })
+  scene.toggle(0)
+  scene.form_line(300)
+  opens_first = each(true, false)
+  if opens_first { scene.toggle(0) }
+  scene.resize(0, 600, 100)
+  if not opens_first { scene.toggle(0) }
+  expect scene.admissions() == [0, 1, 3, 2]
+}
+
+test "a walker that was cut off while it waited has its old place when it shrinks" {
+  var scene = scene_on(gate)
+  scene.add_door(Area { ..west, column: 1, height: 5 })
+  scene.toggle(0)
+  scene.form_line(300)
+  scene.resize(1, 600, 100)
+  scene.run(3)
+  expect scene.statuses() == [:admitted, :shut_out, :waiting, :waiting]
+  scene.resize(1, 300, 100)
+  expect scene.admissions() == [0, 1, 3, 2]
+}

@@ -61,7 +61,8 @@ pub fn Scene.resize(edit self, id: Int, radius: Int, speed: Int) {
   edit actor = @actors[id]
   (actor.radius, actor.speed) = (radius, speed)
   if actor.goal is some(goal) and span(actor) != span(before) {
-    @warden.follow(id, actor, goal)
+    status = @crowd.positions().first_where(position => position.walker == id)?.status
+    @warden.refit(id, actor, goal, status == some(:admitted))
     actor.has_way = has_way(@drawing, actor, goal, [])
   }
 }

@@ -70,6 +70,18 @@ pub fn Warden.follow(edit self, id: Int, actor: Actor, goal: Area) {
   @travelers[id] = Traveler { map, block, ahead, pass, doorway, is_in_doubt }
 }
 
+// Call this when a walker's width has changed, with the actor as it is now. It may keep its turn at
+// a passage that it's in or beside, although that's no longer the next on its route.
+pub fn Warden.refit(edit self, id: Int, actor: Actor, goal: Area, is_admitted: Bool) {
+  held = @travelers[id].pass
+  @follow(id, actor, goal)
+  if is_admitted and held is some(way) and @travelers[id].pass is none {
+    reach = Body { center: actor.center, radius: span_of(actor.radius) * 500 + 1000 }
+    expect @passages_under(reach).has(way.passage)
+    @travelers[id].pass = held
+  }
+}
+
 // Call this before each step, with the doors that aren't open. Only the runs at passages that have
 // changed start again.
 pub fn Warden.survey(edit self, barred: List<Area>, actors: [Actor]) {
