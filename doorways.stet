@@ -215,6 +215,7 @@ export fn Crowd.resize(edit self, walker: WalkerId, radius: Int, speed: Int) fai
     }
   }
 
+  if speed > before.speed and edit after.trip is some(trip) { @traffic.hasten(edit trip, speed) }
   @walkers[index] = after
 }
 

@@ -333,13 +333,25 @@ pub fn Traffic.holds_back(self, trip: Trip) -> Bool {
 // others keep cutting in, so it asks when it would have with a clear way. If it asked on joining,
 // each turn would have to wait for those who had joined early and far off.
 fn Traffic.comes_to_ask(self, edit trip: Trip, speed: Int) -> Bool {
-  left = (trip.distance_to_passage() else return false) - @standoff - notice
+  left = @way_to_asking(trip) else return false
   if left <= 0 { return true }
   if trip.place is not :behind(_) { return false }
 
   due_at = trip.due_at else (@now + left / speed)
   trip.due_at = due_at
   due_at <= @now
+}
+
+// Call this when a walker speeds up. If it's in a line, it may be due to ask sooner.
+pub fn Traffic.hasten(self, edit trip: Trip, speed: Int) {
+  if trip.due_at is some(due_at) and @way_to_asking(trip) is some(left) {
+    trip.due_at = min(due_at, @now + left / speed)
+  }
+}
+
+// Returns how far a walker is from where it asks for its turn.
+fn Traffic.way_to_asking(self, trip: Trip) -> Int? {
+  (try trip.distance_to_passage()) - @standoff - notice
 }
 
 // Each passage's requests have the longest wait first, and then the nearest walker.

@@ -99,13 +99,20 @@ pub fn Trip.carry_on(edit self, earlier: Trip, passages: Passages, patience: Int
   @take_over(earlier, patience)
   (@steps_shut_out, @has_crossed) = (earlier.steps_shut_out, earlier.has_crossed)
   if earlier.distance_left() is none { (@asked_at, @due_at) = (earlier.asked_at, earlier.due_at) }
+
+  // Unlike a new goal, this doesn't give a walker that has been reported a fresh start.
+  if earlier.blocked_steps >= patience {
+    @take_over_progress(earlier)
+    @blocked_steps = earlier.blocked_steps
+  }
 }
 
 // Returns the crossing that the walker was admitted to, if it's partway through or stepping clear
 // and this trip's route doesn't show that.
 fn Trip.unfinished_crossing(self, earlier: Trip, passages: Passages) -> Crossing? {
   (crossing, distance) = (try earlier.crossing, try @distance_left())
-  if earlier.turn is not :admitted or @crossing?.passage == some(crossing.passage) { return none }
+  if earlier.turn is not :admitted { return none }
+  if @crossing is some(ahead) and ahead.is_same_way(crossing) { return none }
 
   cells = @block.block(@map.span)
   if passages.overlaps(crossing.passage, cells) {

@@ -154,3 +154,17 @@ test "a walker that was cut off while it waited has its old place when it shrink
   scene.resize(1, 300, 100)
   expect scene.admissions() == [0, 1, 3, 2]
 }
+
+test "a walker that's far back in a line asks sooner if it speeds up, and no later if it slows" {
+  var scene = scene_on(gate)
+  scene.send(scene.add(14500, 3000, speed: 1), west)
+  for x in [6500, 5500, 4500, 3500, 2500] { scene.send(scene.add(x, 2500), east) }
+  (speed, later, asks_by) = each((1, 300, 15), (100, 1, 35))
+  last = scene.add(1500, 2500, speed: speed)
+  scene.send(last, east)
+  scene.run(2)
+  scene.resize(last, 300, later)
+  expect scene.statuses()[last] == :walking
+  scene.run(asks_by)
+  expect scene.statuses()[last] == :waiting
+}

@@ -257,3 +257,26 @@ test "a walker that's alone is never reported, whatever its size, speed and goal
     expect not scene.events.has((:stuck, id))
   }
 }
+
+test "a penned walker is reported on time and just once, however often its width changes" {
+  drawing = Drawing { width: 20, height: 20, cells: List.filled(400, u8(0)) }
+  var scene = Scene.new(drawing, Settings { max_radius: 501, admissions_per_turn: 8, patience: 50 })
+  penned = scene.add(501, 501, 501)
+  for (x, y) in [(1502, 501), (1502, 1502), (501, 1502)] { _ = scene.add(x, y, 500, 1) }
+  scene.send(penned, cell(18, 18))
+
+  // A trip's first step is only free if nothing has changed since it began, as with a goal that
+  // moves.
+  scene.step()
+
+  // It grows back at once, before the others can close in.
+  interval = each(1, 7)
+  for step in 0..200 {
+    if step % interval == 0 {
+      for radius in [300, 501] { scene.resize(penned, radius, 100) }
+    }
+
+    scene.step()
+    expect scene.events == if scene.steps < 80 { [] } else { [(:stuck, penned)] }
+  }
+}
