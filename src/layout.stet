@@ -72,6 +72,7 @@ pub fn Layout.update(
     edit trip = walker.trip else continue
     base = if has_changed { bases.plain(@standing, trip.map) } else { trip.map }
     trip.reroute(atlas.through(base, doorway, floor, @standing), traffic.passages, changes)
+    if @barred.is_empty() { trip.steps_shut_out = 0 }
     if @replaced.get(id) is some(earlier) { traffic.restore_turn(edit trip, earlier, changes) }
   }
 
@@ -106,7 +107,7 @@ fn Layout.show_ways_out(self, edit walkers: [Walker], floor: Floor) {
 }
 
 // Shuts out those who have no route, but would have one on this floor. One that was shut out may
-// have shrunk since, and have a route although no door has moved.
+// have a new width since, and so a route or no way at all, although no door has moved.
 fn shut_out(edit walkers: [Walker], floor: Floor) {
   claim are_undisturbed(old walkers, walkers) and gain_no_turns(old walkers, walkers)
 
@@ -114,11 +115,10 @@ fn shut_out(edit walkers: [Walker], floor: Floor) {
   for edit walker in walkers {
     center = walker.body.center
     edit trip = walker.trip else continue
-    if trip.distance_left() is not none {
-      trip.steps_shut_out = 0
-    } else if trip.has_way or atlas.plain(floor, trip.map).distance(trip.block) is not none {
-      trip.shut_out(center)
-    }
+    is_cut_off = trip.distance_left() is none
+      and (trip.has_way or atlas.plain(floor, trip.map).distance(trip.block) is not none)
+
+    if is_cut_off { trip.shut_out(center) } else { trip.steps_shut_out = 0 }
   }
 }
 

@@ -238,6 +238,73 @@ test "whatever doors have done to a lone walker, it arrives once when they're al
   expect scene.events.all(event => event.0 is :arrived | :shut_out)
 }
 
+// Tries to give a walker another size, another speed or both.
+fn resize_anyone(edit scene: Scene, edit rng: random.Rng, max_radius: Int) {
+  id = rng.choice(scene.present()) else return
+  radius = [scene.actors[id].radius, max_radius, rng.between(1, max_radius)][rng.below(3)]
+  speed = [radius, min(scene.actors[id].speed, radius), rng.between(1, radius)][rng.below(3)]
+  scene.resize(id, radius, speed) catch :in_wall | :occupied {}
+}
+
+test "the rules hold however sizes and speeds change" (seed: u32) {
+  set_time_limit(120s)
+  play_with_sizes(seed)
+}
+
+test "they hold where doors turn a cart that stands in one passage toward another" {
+  set_time_limit(120s)
+  play_with_sizes(2054)
+}
+
+test "they hold where a cart shrinks out of a closing door, or one that's shut out grows too wide" {
+  set_time_limit(120s)
+  play_with_sizes(each(37286, 67315, 42890))
+}
+
+fn play_with_sizes(seed: u32) {
+  var rng = random.new(seed)
+  (drawing, usual) = any_town(edit rng)
+  max_radius = usual.max_radius + rng.below(2) * 400
+  var scene = Scene.new(drawing, Settings { ..usual, max_radius })
+  scene.expects_no_route = true
+  for _ in 0..20 { add_anywhere(edit scene, edit rng, max_radius) }
+  for _ in 0..rng.below(2) * 12 { add_any_door(edit scene, edit rng) }
+
+  bustle = [0.3, 0.6, 0.8][rng.below(3)]
+  for _ in 0..80 {
+    while rng.chance(bustle) {
+      match rng.below(10) {
+        0 => give_any_order(edit scene, edit rng, max_radius)
+        1 if not scene.doors.is_empty() => scene.toggle(rng.below(scene.doors.size))
+        else => resize_anyone(edit scene, edit rng, max_radius)
+      }
+    }
+
+    send_some_idlers(edit scene, edit rng)
+    scene.step()
+  }
+}
+
+test "whatever sizes a lone walker has had, it arrives once, where every gap fits it" (seed: u32) {
+  set_time_limit(120s)
+  var rng = random.new(seed)
+  drawing = Drawing.scattered(edit rng, 7, 6, 0.2).enlarged(3)
+  var scene = Scene.new(drawing, Settings { max_radius: 1500, admissions_per_turn: 1, patience: 5 })
+  id = scene.add(rng.below(42) * 500, rng.below(36) * 500) catch :in_wall { return }
+  scene.send(id, cell(rng.below(drawing.width), rng.below(drawing.height)))
+  if not scene.actors[id].has_way { return }
+
+  for _ in 0..60 {
+    resize_anyone(edit scene, edit rng, 1500)
+    scene.step()
+  }
+
+  radius = scene.actors[id].radius
+  scene.resize(id, radius, radius)
+  _ = scene.finishes_within(1 + 200_000 / radius)
+  expect scene.events == [(:arrived, id)]
+}
+
 const crossroads = """
   #####.....#####
   #####.....#####

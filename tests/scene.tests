@@ -1,6 +1,6 @@
 // Runs a crowd as a game would, and checks the rules after every step, from its positions alone.
 
-import ../doorways { Crowd, Settings, Status }
+import ../doorways { Crowd, Problem, Settings, Status }
 import ../src/doors { Door }
 import ../src/drawing { Drawing }
 import ../src/geometry { Area, Point }
@@ -55,16 +55,49 @@ pub fn Scene.send(edit self, id: Int, goal: Area) {
   @actors[id].is_cut_off = false
 }
 
+// The numbers must be within their limits.
 pub fn Scene.resize(edit self, id: Int, radius: Int, speed: Int) {
-  @crowd.resize(id, radius, speed)
-  before = @actors[id]
-  edit actor = @actors[id]
-  (actor.radius, actor.speed) = (radius, speed)
-  if actor.goal is some(goal) and span(actor) != span(before) {
-    status = @crowd.positions().first_where(position => position.walker == id)?.status
-    @warden.refit(id, actor, goal, status == some(:admitted))
-    actor.has_way = has_way(@drawing, actor, goal, [])
+  (before, earlier) = (@actors[id], @crowd.positions())
+  after = Actor { ..before, radius, speed }
+  index = @present().find(id) else panic("walker {id} isn't on the floor")
+  status = earlier[index].status
+  obstacle = @obstacle_to_growing(id, after)
+  may_trespass = status is not :idle | :shut_out and @warden.grows_into_passage(before, after)
+  @crowd.resize(id, radius, speed) catch problem {
+    expect problem == (obstacle else :occupied) and (obstacle is not none or may_trespass)
+    expect @crowd.positions() == earlier
+    fail problem
   }
+
+  expect obstacle is none and (status is :admitted or not may_trespass)
+  @actors[id] = after
+
+  // Nobody has moved, and a status only changes with the walker's width.
+  var positions = @crowd.positions()
+  if after.goal is some(goal) and span(after) != span(before) {
+    @warden.refit(id, after, goal, status, positions[index].status)
+    @actors[id].has_way = has_way(@drawing, after, goal, [])
+    positions[index].status = status
+  }
+
+  expect positions == earlier
+}
+
+fn Scene.obstacle_to_growing(self, id: Int, grown: Actor) -> Problem? {
+  (center, radius) = (grown.center, @actors[id].radius)
+  enters_door = @doors.any(
+    door => door.state is not :open
+      and overlaps(center, grown.radius, door.area)
+      and not overlaps(center, radius, door.area)
+  )
+  if enters_door or hits_wall(@drawing, grown, center) { return :in_wall }
+
+  is_crowded = @present().any(
+    other => other != id
+      and squared_distance(center, @actors[other].center)
+        < (grown.radius + @actors[other].radius).pow(2)
+  )
+  if is_crowded { :occupied } else { none }
 }
 
 pub fn Scene.halt(edit self, id: Int) {

@@ -1,7 +1,7 @@
 // Checks that walkers take turns, on any floor. It sees only their positions and statuses, and
 // traces each route afresh, so it doesn't depend on what the crowd remembers.
 
-import ../doorways { Settings }
+import ../doorways { Settings, Status }
 import ../src/crossings { Direction, crossing_of, next_crossing }
 import ../src/floor { Floor }
 import ../src/geometry { Area, Body, Cell, Point }
@@ -60,7 +60,10 @@ pub fn Warden.new(take floor: Floor, settings: Settings) -> Warden {
 
 // Call this when a walker gets a new goal, with the actor as it was before.
 pub fn Warden.follow(edit self, id: Int, actor: Actor, goal: Area) {
-  doorway = @doorway_of(actor)
+  @trace_route(id, actor, goal, @doorway_of(actor))
+}
+
+fn Warden.trace_route(edit self, id: Int, actor: Actor, goal: Area, doorway: List<Area>) {
   map = @map_for(goal, span_of(actor.radius), doorway)
   block = map.block_at(actor.center)
   ahead = way_from(@passages, map, block)
@@ -72,20 +75,33 @@ pub fn Warden.follow(edit self, id: Int, actor: Actor, goal: Area) {
 
 // Call this when a walker's width has changed, with the actor as it is now. It may keep its turn at
 // a passage that it's in or beside, although that's no longer the next on its route.
-pub fn Warden.refit(edit self, id: Int, actor: Actor, goal: Area, is_admitted: Bool) {
-  held = @travelers[id].pass
-  @follow(id, actor, goal)
-  if is_admitted and held is some(way) and @travelers[id].pass is none {
+pub fn Warden.refit(edit self, id: Int, actor: Actor, goal: Area, earlier: Status, status: Status) {
+  before = @travelers[id]
+  @trace_route(id, actor, goal, before.doorway)
+  if status is :admitted and before.pass is some(way) and @travelers[id].pass is none {
     reach = Body { center: actor.center, radius: span_of(actor.radius) * 500 + 1000 }
     expect @passages_under(reach).has(way.passage)
-    @travelers[id].pass = held
+    @travelers[id].pass = way
   }
+
+  // Whoever still goes the same way stands as it did.
+  way = if earlier is :admitted { before.pass } else { before.ahead }
+  if way is not none and way == @travelers[id].ahead and not before.is_in_doubt {
+    expect status == earlier
+  }
+}
+
+pub fn Warden.grows_into_passage(self, before: Actor, after: Actor) -> Bool {
+  under = @passages_under(Body { center: before.center, radius: before.radius })
+  @passages_under(Body { center: after.center, radius: after.radius })
+    .any(other => not under.has(other))
 }
 
 // Call this before each step, with the doors that aren't open. Only the runs at passages that have
 // changed start again.
 pub fn Warden.survey(edit self, barred: List<Area>, actors: [Actor]) {
   has_changed = barred != @barred
+  var changes = Changes.nothing()
   if has_changed {
     found = Passages.find(@floor.walled(barred), @roomy)
     changes = Changes.between(@passages, found)
@@ -96,9 +112,21 @@ pub fn Warden.survey(edit self, barred: List<Area>, actors: [Actor]) {
   for id, actor in actors {
     goal = actor.goal else continue
     if not has_changed and @doorway_of(actor) == @travelers[id].doorway { continue }
+    earlier = @travelers[id]
     @follow(id, actor, goal)
+    @travelers[id].stay_with(earlier, @passages, changes)
     @travelers[id].is_in_doubt = actor.status is :admitted and @travelers[id].pass is none
   }
+}
+
+// A walker that stands in its passage is still bound through that, if doors turn it toward another.
+fn Traveler.stay_with(edit self, earlier: Traveler, passages: Passages, changes: Changes) {
+  passage = earlier.ahead?.passage else return
+  if @ahead is none or changes.has(passage) { return }
+  if not passages.overlaps(passage, @block.block(@map.span)) { return }
+
+  @ahead = Way { passage, direction: crossing_of(passages, @map, passage, @block).direction }
+  @pass = if earlier.pass == @ahead { earlier.pass } else { none }
 }
 
 fn Warden.doorway_of(self, actor: Actor) -> List<Area> {
