@@ -190,6 +190,42 @@ export fn Crowd.halt(edit self, walker: WalkerId) fails Problem {
 // keeps its goal, and its turn or its place in line if it's still going the same way through its
 // next passage. A new width in whole cells needs a distance map, as in `send`.
 export fn Crowd.resize(edit self, walker: WalkerId, radius: Int, speed: Int) fails Problem {
+  claim if fails { identical(self, old self) }
+  claim if succeeds {
+    any known in @walkers { known.id == walker }
+  }
+
+  // Nobody moves, or loses a goal. Nobody who's still going the same way loses its turn or its
+  // place.
+  claim @walkers.size == (old @walkers).size and every index, before in old @walkers {
+    after = @walkers[index]
+    after.id == before.id
+      and after.body.center == before.body.center
+      and after.trip?.map.goal == before.trip?.map.goal
+      and after.keeps_place_of(before)
+      and (before.id == walker or identical(after, before))
+  }
+
+  // It's accepted exactly when the numbers are valid, and there's room for any growth.
+  claim every index, before in old @walkers {
+    if before.id == walker {
+      body = Body { ..before.body, radius }
+      succeeds
+          == (1 <= speed <= radius <= @settings.max_radius
+            and (radius <= before.body.radius or (old self).has_room(before, body)))
+        and (fails or @walkers[index].body == body and @walkers[index].speed == speed)
+    }
+  }
+
+  // A change of speed alone costs a walker nothing, and no change does nothing at all.
+  claim every index, before in old @walkers {
+    if before.id == walker and before.body.radius == radius {
+      @walkers[index].stands_as_well_as(before)
+        and (before.speed != speed or identical(@walkers[index], before))
+        and identical(self, Crowd { ..old self, walkers: @walkers })
+    }
+  }
+
   index = @index_of(walker)
   if not 1 <= radius <= @settings.max_radius { fail :bad_radius }
   if not 1 <= speed <= radius { fail :bad_speed }
@@ -219,9 +255,23 @@ export fn Crowd.resize(edit self, walker: WalkerId, radius: Int, speed: Int) fai
   @walkers[index] = after
 }
 
-// Fails unless the walker has room for a larger body. A closing door is no wall to one that's in
-// it.
+// Says that a larger body overlaps no wall and nobody else. It enters no door that isn't open, and
+// no passage out of turn, though it may be in one already.
+spec fn Crowd.has_room(self, walker: Walker, grown: Body) -> Bool {
+  @floor.is_clear(grown.center, grown.center, grown.radius)
+    and every door in @doors.all {
+      door.state is :open
+        or walker.body.touches(door.area, grown.center)
+        or not grown.touches(door.area, grown.center)
+    }
+    and every other in @walkers { other.id == walker.id or other.body.is_apart_from(grown) }
+    and @traffic.lets_grow(walker.trip, walker.body, grown)
+}
+
 fn Crowd.check_room(self, walker: Walker, grown: Body) fails Problem {
+  proved require 1 <= walker.body.radius <= grown.radius and grown.center == walker.body.center
+  claim succeeds == @has_room(walker, grown)
+
   if not @floor.allows(grown, grown.center) { fail :in_wall }
 
   doorway = @doors.barred_under(walker.body)

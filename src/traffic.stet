@@ -3,7 +3,7 @@
 import ./bookings { Bookings }
 import ./crossings { Crossing, Direction }
 import ./floor { Floor }
-import ./geometry { Body, Cell, Point, cell_size }
+import ./geometry { Area, Body, Cell, Point, cell_size }
 import ./grants { Grant, Request, are_distinct }
 import ./passages { Changes, PassageId, Passages }
 import ./progress { Progress }
@@ -418,19 +418,46 @@ pub fn Traffic.allows(self, trip: Trip?, body: Body, target: Point) -> Bool {
   claim if result { @is_lawful(trip, body, target) }
 
   own = trip else return true
-  if own.is_shut_out() { return true }
+  own.is_shut_out() or @lets_cover(own, body, body.sweep(target).cells())
+}
 
-  swept = body.sweep(target).cells()
-  for row in swept.row..swept.row + swept.height {
-    for column in swept.column..swept.column + swept.width {
+// The same, for a body that grows where it stands. If it had an edge in a passage, the next walker
+// to be admitted could take it all the way through.
+pub fn Traffic.lets_grow(self, trip: Trip?, body: Body, grown: Body) -> Bool {
+  claim if result and trip is some(own) and not own.is_shut_out() {
+    every cell: Cell {
+      not grown.covers(cell, grown.center) or @may_cover(own, body, cell)
+    }
+  }
+
+  // It only refuses a walker with a goal, and only for a passage that it isn't admitted to.
+  claim result
+    or trip is some(own) and any cell: Cell {
+      grown.covers(cell, grown.center) and @lacks_turn_at(own, cell)
+    }
+
+  own = trip else return true
+  own.is_shut_out() or @lets_cover(own, body, grown.bounds().cells())
+}
+
+// Steps spend much of their time here, so it isn't worth a call.
+inline fn Traffic.lets_cover(self, trip: Trip, body: Body, cells: Area) -> Bool {
+  claim if result {
+    every cell: Cell { not cells.holds(cell) or @may_cover(trip, body, cell) }
+  }
+
+  claim result or any cell: Cell { cells.holds(cell) and @lacks_turn_at(trip, cell) }
+
+  for row in cells.row..cells.row + cells.height {
+    for column in cells.column..cells.column + cells.width {
       invariant every cell: Cell {
-        if swept.holds(cell) and (cell.row < row or cell.row == row and cell.column < column) {
-          @may_cover(own, body, cell)
+        if cells.holds(cell) and (cell.row < row or cell.row == row and cell.column < column) {
+          @may_cover(trip, body, cell)
         }
       }
 
       passage = @passages.at(Cell { column, row }) else continue
-      if not @is_open_to(own, passage) and not @passages.overlaps(passage, body.bounds().cells()) {
+      if not @is_open_to(trip, passage) and not @passages.overlaps(passage, body.bounds().cells()) {
         return false
       }
     }
@@ -439,14 +466,9 @@ pub fn Traffic.allows(self, trip: Trip?, body: Body, target: Point) -> Bool {
   true
 }
 
-// The same, for a body that grows where it stands. If it had an edge in a passage, the next walker
-// to be admitted could take it all the way through.
-pub fn Traffic.lets_grow(self, trip: Trip?, body: Body, grown: Body) -> Bool {
-  own = trip else return true
-  own.is_shut_out()
-    or @passages.first_in(grown.bounds().cells(), passage => {
-      not @is_open_to(own, passage) and not @passages.overlaps(passage, body.bounds().cells())
-    }) is none
+spec fn Traffic.lacks_turn_at(self, trip: Trip, cell: Cell) -> Bool {
+  @passages.at(cell) is some(passage)
+    and not (trip.turn is :admitted and trip.crossing?.passage == some(passage))
 }
 
 fn Traffic.is_open_to(self, trip: Trip, passage: PassageId) -> Bool {

@@ -107,6 +107,19 @@ pub spec fn Walker.keeps_place_of(self, before: Walker) -> Bool {
   }
 }
 
+// Says that a walker's trip is just as it was, except that it may be due to ask for its turn
+// sooner.
+pub spec fn Walker.stands_as_well_as(self, before: Walker) -> Bool {
+  earlier = before.trip else return @trip is none
+  trip = @trip else return false
+  identical(trip, Trip { ..earlier, due_at: trip.due_at })
+    and if earlier.due_at is some(due_at) {
+      trip.due_at is some(now_due) and now_due <= due_at
+    } else {
+      trip.due_at is none
+    }
+}
+
 pub spec fn bodies_of(walkers: [Walker]) -> [Body] { walkers.map(walker => walker.body) }
 
 pub spec fn are_in_order(walkers: [Walker]) -> Bool {
