@@ -51,8 +51,8 @@
 - A small room between two narrow doors, or a corner cell that two doors share, makes them one passage.
 - A walker asks for its turn a few cells before a passage. If a line stops it farther back, it asks when
   it would have got there, and until then shows as `walking`. Walkers are admitted in the order of asking.
-- A walker holds a passage until it's a body's width past it, or is removed or halted, or is sent or
-  pushed to where its route takes another way. A new goal that lies the same way keeps its turn or its
+- A walker holds a passage until it's a body's width past it, or is removed or halted, or is sent, resized
+  or pushed so that its route takes another way. A new goal that lies the same way keeps its turn or its
   place in line.
 - A walker that has to cross a room to another passage within 64 cells is `held` short of the passage
   that leads there while the room is full. That's when a fifth of it is taken by those who have yet to leave
@@ -99,8 +99,8 @@
 - A walker's route only changes with its width in whole cells. If it's left with none, it gets `no_route` or
   `shut_out` in the next step. One that was shut out, and still is when that step begins, isn't told again.
 - A walker that's resized keeps its turn or its place in line if it still goes the same way through its next
-  passage, and its turn at one that it's just leaving. If it goes another way it asks afresh, unless it had
-  been cut off while it waited.
+  passage, and its turn at one that it's just leaving. If it goes another way it asks again. It keeps the time
+  when it first asked if that's at the same passage, or if it had been cut off.
 - A new size or speed doesn't start a walker's patience again, and one that's `stuck` isn't told again for it.
 - A walker that's far back in a line asks no later for slowing down. If it speeds up, it asks no later than it
   would get there at the new speed.

@@ -98,7 +98,12 @@ pub fn Trip.carry_on(edit self, earlier: Trip, passages: Passages, patience: Int
   @crossing = @unfinished_crossing(earlier, passages) else @crossing
   @take_over(earlier, patience)
   (@steps_shut_out, @has_crossed) = (earlier.steps_shut_out, earlier.has_crossed)
-  if earlier.distance_left() is none { (@asked_at, @due_at) = (earlier.asked_at, earlier.due_at) }
+
+  // A goal just beyond a passage is inside it for a wider walker, which makes it another direction.
+  is_same_line = @crossing?.passage == earlier.crossing?.passage and not earlier.is_through()
+  if is_same_line or earlier.distance_left() is none {
+    (@asked_at, @due_at) = (earlier.asked_at, earlier.due_at)
+  }
 
   // Unlike a new goal, this doesn't give a walker that has been reported a fresh start.
   if earlier.blocked_steps >= patience {

@@ -168,3 +168,11 @@ test "a walker that's far back in a line asks sooner if it speeds up, and no lat
   scene.run(asks_by)
   expect scene.statuses()[last] == :waiting
 }
+
+test "a walker keeps its place in line when it grows so that its trip will end in the passage" {
+  var scene = scene_on(gate)
+  scene.form_line(300)
+  scene.send(1, Area { ..west, column: 9 })
+  scene.resize(1, 600, 100)
+  expect scene.admissions() == [0, 1, 2, 3]
+}
