@@ -17,7 +17,7 @@ import ./src/steering
 import ./src/traffic { Traffic }
 import ./src/trips { Trip }
 import ./src/walkers {
-  Walker, WalkerId, are_in_order, bodies_of, keep_their_goals, leaves_others_alone,
+  Walker, WalkerId, are_in_order, bodies_of, gain_no_turns, keep_their_goals, leaves_others_alone,
 }
 
 // The most cells along a floor's side. It keeps the longest route within a distance map's 32 bits.
@@ -205,6 +205,9 @@ export fn Crowd.resize(edit self, walker: WalkerId, radius: Int, speed: Int) fai
       and after.keeps_place_of(before)
       and (before.id == walker or identical(after, before))
   }
+
+  // Nobody gains a turn, and the grants keep their counts.
+  claim gain_no_turns(old @walkers, @walkers) and identical(@traffic, old @traffic)
 
   // It's accepted exactly when the numbers are valid, and there's room for any growth.
   claim every index, before in old @walkers {
