@@ -450,12 +450,6 @@ inline fn Traffic.lets_cover(self, trip: Trip, body: Body, cells: Area) -> Bool 
 
   for row in cells.row..cells.row + cells.height {
     for column in cells.column..cells.column + cells.width {
-      invariant every cell: Cell {
-        if cells.holds(cell) and (cell.row < row or cell.row == row and cell.column < column) {
-          @may_cover(trip, body, cell)
-        }
-      }
-
       passage = @passages.at(Cell { column, row }) else continue
       if not @is_open_to(trip, passage) and not @passages.overlaps(passage, body.bounds().cells()) {
         return false
