@@ -69,3 +69,57 @@ quota is 8, the patience is 200, walkers have radius 300 and speed 100, and each
   10 alone and `max_radius` 300, send one from (27500, 10500) to column 63, and one from (37500, 10500) to column 0.
   After step 1, give the first speed 1. The second waits until step 6,402, against step 66, and nobody is reported.
   That follows from "a change of speed never costs a turn", but a game may well use speed 1 to mean "pause".
+
+## 2027-01-07, a second look
+Everything here was run from C, on the library as built from e785de7. I looked mostly at large crowds and long runs:
+long lines, steady streams, doors of each width, and gates whose leaf keeps moving. I found two bugs.
+
+These showed nothing wrong:
+- 72,000 trips by a lone walker, with speeds down to 1 and gaps that it only just fits.
+- Over 40,000 random games with radii up to 4000, doors that adjoin, and several calls between steps. None aborted.
+- 3,000 games with no `resize`, against 64a7ea8. The positions and events were the same, and so was the time.
+- Four crowds on four threads, a check for leaks, `doorways_TRY` with too little memory, and forests and houses
+  of 4,096 cells a side.
+
+Unless it says otherwise, `max_radius` is 300, the quota is 8, the patience is 200, and walkers have radius 300 and
+speed 100. They start at the centers of cells, given as (column, row), and each is removed when it arrives. `i` counts
+from 0, and `/` rounds down. The *hall* is 64 by 21 cells, with a wall down column 32 but for the gaps that are
+given. The *crowds* are 100 a side. West walker `i` is at (3 + 2 * (i / 19), 1 + i % 19), and is sent to column 63.
+The east ones are their mirror images, and are sent to column 0. They're added by turns, west first.
+
+### Bugs
+**1. Walkers in a moving line are reported as `stuck`, if they're over 64 cells from the door.**
+- Input: a floor of 200 by 21 cells. Columns 0 to 160 are wall, but for a street along rows 10 and 11 of columns 0
+  to 159, and a gap at (160, 10). Add 300 walkers at (155 - i / 2, 10 + i % 2), sent to column 199. Then add 40 at
+  (165 + i / 19, 1 + i % 19), sent to rows 10 and 11 of column 159.
+- Right answer: no `stuck`. NOTES.md says that a wait "has no limit, and isn't `stuck`, while its line is moving",
+  and README.md and the header agree. Someone went through the gap at least every 126 steps, and all 340 arrived by
+  step 3,760.
+- What it did: 64 reports, about 62 walkers. The first was in step 1,164, for walker 291 at (90255, 10648). All were
+  at x below 96000, and nobody nearer the front of the same line was reported. With 240 in the street there were 10.
+  A game that removes or sends away those who are stuck would lose the tail of its line.
+
+**2. While a gate's leaf moves in every step, those at the back of its line don't ask for a turn.**
+- Input: the hall with gaps in rows 10 and 11, `max_radius` 500, and the crowds. Name (32, 11) as a door. Shut it
+  before each odd step, and open it before each even one. Note when each walker first stops being `walking`.
+- Right answer: all have asked by about step 273. NOTES.md says that one that a line stops "asks when it would have
+  got there". They do with the leaf left open, left shut, or moved in every second step.
+- What it did: walker 1 didn't ask until step 2,400. That hurts when others keep joining the line, since they can
+  get ahead of it. If each walker is sent back on arriving, and not removed, one goes 5,187 steps without asking,
+  against at most 398 with the leaf left open. In a like game with mixed sizes and speeds, one had still not got
+  through after 14,697 steps, where the longest trip with the leaf left open took 4,595. None of them was reported.
+
+### Gaps for the owner to decide
+- **A crowd with nobody opposite forms no line, and latecomers can pass an admitted walker for many thousands of
+  steps.** In the hall with a gap in row 10, add walkers at (28 - i / 19, 1 + i % 19), sent to column 63. With 300
+  there are 57 reports of `stuck`, and with 500 there are 313, though the door is busy throughout. With as many
+  again coming the other way there are none. Now start with 200, and for each arrival add one more in column 0, in
+  rows 1 to 19 by turns. In 20,000 steps 1,992 arrive, so a fair trip would take about 2,000, but one took 18,686.
+  NOTES.md allows the reports, and README.md puts no bound on a trip. But the header says that waiting at a passage
+  that others are crossing doesn't count, and a crowd that's leaving by one door is an everyday scene.
+- **A door that's just wide enough to need no turns can be slower than a narrower one, and gives hundreds
+  of reports.** Give the crowds radius 400, with `max_radius` 400. With a gap in row 10 they take 4,109 steps, with no
+  report. With gaps in rows 10 and 11 they take 5,214, with 340 reports of `stuck`. With `max_radius` 401, so that
+  they take turns there, it's 3,316 and none. At radius 300 the double gap gives 256 reports, and none with
+  `max_radius` 401. README.md says to keep `max_radius` as small as you can, and that crowds get through sooner if
+  a door is wider. hosts/c/hall.c shows the second by raising `max_radius` to 401.
