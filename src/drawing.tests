@@ -11,6 +11,12 @@ pub fn Drawing.of(text: Str) -> Drawing {
   Drawing { width: rows[0].size, height: rows.size, cells }
 }
 
+// Returns a floor of 64 by 21 cells, with a wall down column 32 but for the rows in `gaps`.
+pub fn Drawing.hall(gaps: [Int]) -> Drawing {
+  cells = List.filled_by(64 * 21, at => u8(Int(at % 64 == 32 and not gaps.has(at / 64))))
+  Drawing { width: 64, height: 21, cells }
+}
+
 // Returns a floor on which each cell is a wall with the given chance.
 pub fn Drawing.scattered(edit rng: random.Rng, width: Size, height: Size, chance: F64) -> Drawing {
   Drawing { width, height, cells: List.filled_by(width * height, _ => u8(Int(rng.chance(chance)))) }

@@ -15,11 +15,7 @@ fn field(max_radius: Int = 600) -> Crowd {
   crowd_on(Drawing { width: 20, height: 5, cells: List.filled(100, u8(0)) }, max_radius)
 }
 
-// It has a wall down column 32, but for the rows in `gaps`.
-fn hall(gaps: [Int]) -> Crowd {
-  cells = List.filled_by(64 * 21, at => u8(Int(at % 64 == 32 and not gaps.has(at / 64))))
-  crowd_on(Drawing { width: 64, height: 21, cells })
-}
+fn hall(gaps: [Int]) -> Crowd { crowd_on(Drawing.hall(gaps)) }
 
 fn column(at: Int, height: Int) -> Area { Area { column: at, row: 0, width: 1, height } }
 
