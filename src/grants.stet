@@ -1,9 +1,23 @@
-// Decides whose turn it is at one passage.
+// Decides whose turn it is at one passage. A quota can be any size, so only this module does sums
+// with one, and they're proved not to overflow.
 
 import ./crossings { Direction }
 
 // A passage is given to one direction at a time. `admitted` counts those let in during this turn.
-pub data Grant { direction: Direction, admitted: Int = 0 }
+pub type Grant { pub readonly direction: Direction, pub readonly admitted: Int = 0 }
+
+Grant is Equal
+
+pub fn Grant.new(direction: Direction) -> Grant { Grant { direction } }
+
+pub fn Grant.count(edit self, admissions: Int) {
+  claim never panics
+
+  @admitted += admissions
+}
+
+// Nobody more will be let in while anyone waits opposite.
+pub fn Grant.use_up(edit self, quota: Int) { @admitted = max(@admitted, quota) }
 
 // A walker that's waiting to be let in.
 pub data Request { walker: Size, direction: Direction }
@@ -18,6 +32,7 @@ pub spec fn are_distinct(requests: [Request]) -> Bool {
 // the longest wait first. `is_in_use` says whether anyone who was admitted has yet to leave.
 pub fn Grant.admit(edit self, requests: [Request], is_in_use: Bool, quota: Int) -> List<Request> {
   require quota >= 1
+  claim never panics
 
   // Everyone admitted asked for the grant's direction, which stays while the passage is in use.
   claim every request in result { requests.has(request) and request.direction == @direction }
@@ -46,7 +61,7 @@ pub fn Grant.admit(edit self, requests: [Request], is_in_use: Bool, quota: Int) 
 
   var admitted = requests.filter(request => request.direction == @direction)
   if @first_opposite(requests) is not none { admitted.truncate(max(quota - @admitted, 0)) }
-  @admitted += admitted.size
+  @count(admitted.size)
   admitted
 }
 

@@ -84,9 +84,9 @@ fn Traffic.carry_grants(edit self, comers: [Comer]) {
     stance = comer.stance else continue
     admissions = stance.admissions else continue
     (passage, direction) = (comer.crossing.passage, comer.crossing.direction)
-    edit grant = @grants.get_or_insert(passage, Grant { direction })
+    edit grant = @grants.get_or_insert(passage, Grant.new(direction))
     if grant.direction == direction and counted.add((stance.passage, passage)) {
-      grant.admitted += admissions
+      grant.count(admissions)
     }
   }
 }
@@ -114,12 +114,12 @@ fn Traffic.ask_again(edit self, comer: Comer, edit trip: Trip, edit contested: S
   trip.is_going_out = goes_on
   if not goes_on and (turn is not :admitted or contested.has(crossing.passage)) { return }
 
-  edit grant = @grants.get_or_insert(crossing.passage, Grant { direction: crossing.direction })
+  edit grant = @grants.get_or_insert(crossing.passage, Grant.new(crossing.direction))
   if grant.direction != crossing.direction {
     if not goes_on { return }
 
     // The grant counts as used up, so that nobody more is let in against this walker.
-    grant.admitted = max(grant.admitted, @quota)
+    grant.use_up(@quota)
     contested.add(crossing.passage)
   } else if comer.stance is some(stance) and turn is :admitted {
     // It has been counted. It keeps its stalls, or a jam could last as long as the door kept
@@ -127,7 +127,7 @@ fn Traffic.ask_again(edit self, comer: Comer, edit trip: Trip, edit contested: S
     trip.set_turn(:admitted)
     trip.recent = stance.recent.lengthened(trip.distance_on_route())
   } else if grant.admitted < @quota {
-    grant.admitted += 1
+    grant.count(1)
     trip.set_turn(:admitted)
   }
 }

@@ -305,7 +305,7 @@ fn Traffic.serve(self, passage: PassageId, demand: Demand, walkers: [Walker]) ->
   proved require demand.holders.size + demand.requests.size > 0
   claim @is_fair(result, passage, walkers)
 
-  var grant = @grants.get(passage) else Grant { direction: demand.requests[0].direction }
+  var grant = @grants.get(passage) else Grant.new(demand.requests[0].direction)
   is_in_use = not demand.holders.is_empty()
 
   // A walker who began inside the passage may be blocking those admitted, while it waits for them.
@@ -315,7 +315,7 @@ fn Traffic.serve(self, passage: PassageId, demand: Demand, walkers: [Walker]) ->
 
   admitted = if is_taken_back {
     // The turn counts as used up, and those who held it wait behind everyone else.
-    grant.admitted = max(grant.admitted, @quota)
+    grant.use_up(@quota)
     grant.admit(demand.requests + demand.holders, false, @quota)
   } else {
     grant.admit(demand.requests, is_in_use, @quota)

@@ -159,9 +159,26 @@ test "they hold where a door splits a passage under a walker, or it would have t
   play_with_doors(each(8259, 15608, 23189))
 }
 
+// Returns a setting that's the greatest there is, or just short of it, or of any other size.
+fn any_large(edit rng: random.Rng) -> Int {
+  if rng.chance(0.7) { Int.max_value() - rng.below(3) } else { Int.max_value() >> rng.below(63) }
+}
+
+test "they hold with doors however large the settings are" (seed: u32) {
+  set_time_limit(120s)
+  var rng = random.new(seed)
+  (drawing, usual) = any_town(edit rng)
+  (admissions_per_turn, patience) = (any_large(edit rng), any_large(edit rng))
+  play_in_town(edit rng, drawing, Settings { ..usual, admissions_per_turn, patience })
+}
+
 fn play_with_doors(seed: u32) {
   var rng = random.new(seed)
   (drawing, settings) = any_town(edit rng)
+  play_in_town(edit rng, drawing, settings)
+}
+
+fn play_in_town(edit rng: random.Rng, drawing: Drawing, settings: Settings) {
   max_radius = settings.max_radius
   var scene = Scene.new(drawing, settings)
   scene.expects_no_route = true
