@@ -3,21 +3,29 @@
 
 import ./crossings { Direction }
 
-// A passage is given to one direction at a time. `admitted` counts those let in during this turn.
+// A passage is given to one direction at a time. `admitted` counts those let in during this turn,
+// up to the quota. Past that, it makes no difference how many there were.
 pub type Grant { pub readonly direction: Direction, pub readonly admitted: Int = 0 }
+  where admitted >= 0
 
 Grant is Equal
 
 pub fn Grant.new(direction: Direction) -> Grant { Grant { direction } }
 
-pub fn Grant.count(edit self, admissions: Int) {
+pub fn Grant.count(edit self, admissions: Int, quota: Int) {
+  require admissions >= 0, quota >= 1
   claim never panics
+  claim @admitted == min(old @admitted + admissions, quota) and @direction == old @direction
 
-  @admitted += admissions
+  @admitted += min(admissions, quota - @admitted)
 }
 
 // Nobody more will be let in while anyone waits opposite.
-pub fn Grant.use_up(edit self, quota: Int) { @admitted = max(@admitted, quota) }
+pub fn Grant.use_up(edit self, quota: Int) {
+  require quota >= 1
+
+  @admitted = quota
+}
 
 // A walker that's waiting to be let in.
 pub data Request { walker: Size, direction: Direction }
@@ -40,8 +48,11 @@ pub fn Grant.admit(edit self, requests: [Request], is_in_use: Bool, quota: Int) 
   claim if is_in_use { @direction == old @direction }
 
   // Each admission is counted, and none is past the quota if anyone waits opposite.
-  claim @admitted == result.size + if @direction == old @direction { old @admitted } else { 0 }
-  claim if @is_opposed(requests) and result.size > 0 { @admitted <= quota }
+  claim @admitted
+    == min(result.size + if @direction == old @direction { old @admitted } else { 0 }, quota)
+  claim if @is_opposed(requests) and result.size > 0 {
+    result.size + (if @direction == old @direction { old @admitted } else { 0 }) <= quota
+  }
 
   // A grant that's used up passes to the longest wait opposite, as soon as the passage is clear.
   claim if old @admitted >= quota and not is_in_use {
@@ -61,7 +72,7 @@ pub fn Grant.admit(edit self, requests: [Request], is_in_use: Bool, quota: Int) 
 
   var admitted = requests.filter(request => request.direction == @direction)
   if @first_opposite(requests) is not none { admitted.truncate(max(quota - @admitted, 0)) }
-  @count(admitted.size)
+  @count(admitted.size, quota)
   admitted
 }
 

@@ -86,7 +86,7 @@ fn Traffic.carry_grants(edit self, comers: [Comer]) {
     (passage, direction) = (comer.crossing.passage, comer.crossing.direction)
     edit grant = @grants.get_or_insert(passage, Grant.new(direction))
     if grant.direction == direction and counted.add((stance.passage, passage)) {
-      grant.count(admissions)
+      grant.count(admissions, @quota)
     }
   }
 }
@@ -127,7 +127,7 @@ fn Traffic.ask_again(edit self, comer: Comer, edit trip: Trip, edit contested: S
     trip.set_turn(:admitted)
     trip.recent = stance.recent.lengthened(trip.distance_on_route())
   } else if grant.admitted < @quota {
-    grant.count(1)
+    grant.count(1, @quota)
     trip.set_turn(:admitted)
   }
 }

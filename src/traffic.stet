@@ -70,7 +70,8 @@ pub spec fn Traffic.is_obeyed_on(self, trip: Trip) -> Bool {
       and grant.direction == crossing.direction
 }
 
-// Returns how many have been admitted in this direction, since the passage was granted to it.
+// Returns how many have been admitted in this direction, since the passage was granted to it,
+// up to the quota.
 spec fn Traffic.admissions(self, passage: PassageId, direction: Direction) -> Int {
   if @grants.get(passage) is some(grant) and grant.direction == direction {
     grant.admitted
@@ -102,10 +103,9 @@ pub spec fn Traffic.keeps_quota(self, earlier: Traffic, before: [Walker], after:
   every passage: PassageId {
     added = newcomers(passage, before, after)
     if @grants.get(passage) is some(grant) {
-      earlier.admissions(passage, grant.direction) + added <= grant.admitted
-        and (added == 0
-          or grant.admitted <= @quota
-          or not is_opposed(passage, grant.direction, after))
+      total = earlier.admissions(passage, grant.direction) + added
+      min(total, @quota) <= grant.admitted
+        and (added == 0 or total <= @quota or not is_opposed(passage, grant.direction, after))
     } else {
       added == 0
     }
@@ -161,12 +161,12 @@ pub fn Traffic.direct(edit self, edit walkers: [Walker]) {
   claim are_undisturbed(old walkers, walkers)
   claim @is_obeyed_by(walkers) and @quota == old @quota and identical(@passages, old @passages)
 
-  // A grant's count is carried from step to step, and grows by just those who are let in.
+  // A grant's count is carried from step to step, and grows by just those who are let in, up to
+  // the quota.
   claim every passage: PassageId {
     if @grants.get(passage) is some(grant) {
-      grant.admitted
-        == (old self).admissions(passage, grant.direction)
-          + newcomers(passage, old walkers, walkers)
+      earlier = (old self).admissions(passage, grant.direction)
+      grant.admitted == min(earlier + newcomers(passage, old walkers, walkers), @quota)
     }
   }
 

@@ -5,6 +5,7 @@ part of traffic
 // Says all that `direct` relies on about the ruling for one passage.
 spec fn Traffic.is_fair(self, ruling: Ruling, passage: PassageId, walkers: [Walker]) -> Bool {
   direction = ruling.grant.direction
+  total = @admissions(passage, direction) + ruling.admitted.size
   are_from(ruling.admitted, passage, :waiting, walkers)
     and every request in ruling.admitted { request.direction == direction }
     and every walker in walkers {
@@ -17,8 +18,8 @@ spec fn Traffic.is_fair(self, ruling: Ruling, passage: PassageId, walkers: [Walk
       }
     }
     and are_distinct(ruling.admitted)
-    and ruling.grant.admitted == @admissions(passage, direction) + ruling.admitted.size
-    and (ruling.admitted.size == 0 or ruling.grant.admitted <= @quota or every walker in walkers {
+    and ruling.grant.admitted == min(total, @quota)
+    and (ruling.admitted.size == 0 or total <= @quota or every walker in walkers {
       if walker.is_at(passage, :waiting) or walker.is_at(passage, :admitted) {
         walker.heads(direction)
       }
