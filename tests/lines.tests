@@ -176,3 +176,50 @@ test "a walker keeps its place in line when it grows so that its trip will end i
   scene.resize(1, 600, 100)
   expect scene.admissions() == [0, 1, 2, 3]
 }
+
+// Walkers 0 and 1 are sent to the column just past a gate that a cart fits.
+fn two_for_just_past_the_gate(first_x: Int, first_radius: Int, second_radius: Int) -> Scene {
+  settings = Settings { max_radius: 600, admissions_per_turn: 8, patience: 200 }
+  var scene = Scene.new(Drawing.hall([10, 11]), settings)
+  for (x, radius) in [(first_x, first_radius), (27500, second_radius)] {
+    scene.send(scene.add(x, 11000, radius), Area { ..cell(33, 0), height: 21 })
+  }
+
+  scene
+}
+
+// Steps until a walker arrives, and takes it off the floor.
+fn Scene.next_arrival(edit self, check: fn(Scene)) -> Int {
+  told = @events.size
+  while @events.size == told {
+    expect @steps < 500
+    @step()
+    check(self)
+  }
+
+  (kind, id) = @events[told]
+  expect kind is :arrived
+  @remove(id)
+  id
+}
+
+test "a walker whose goal is just past a gate keeps its turn as it takes up a cart or sets it down" {
+  (x, radius, later, steps) = each((29500, 300, 600, 10), (30500, 600, 300, 16))
+  var scene = two_for_just_past_the_gate(x, radius, radius)
+  scene.send(scene.add(38500, 11000), Area { ..west, height: 21 })
+  scene.run(steps)
+  expect scene.statuses()[0] == :admitted
+  scene.resize(0, later, 100)
+  expect scene.statuses()[0] == :admitted
+  scene.run(1)
+  expect scene.statuses()[0] == :admitted and scene.next_arrival(_ => {}) == 0
+}
+
+test "a cart and a walker whose goal is just past a gate go through together" {
+  var scene = two_for_just_past_the_gate(29500, 300, 600)
+  scene.run(1)
+  expect scene.statuses() == [:admitted, :admitted]
+  for id in 0..2 {
+    expect scene.next_arrival(now => { expect not now.statuses().has(:waiting) }) == id
+  }
+}
