@@ -59,6 +59,11 @@ pub fn crossing_of(
   passage: PassageId,
   start: Cell,
 ) -> Crossing {
+  // A goal outside the passage is never a direction of its own.
+  claim if result.direction is :to_goal(goal) {
+    any cell: Cell { goal.holds(cell) and passages.at(cell) == some(passage) }
+  }
+
   var block = start
   while map.next(block) is some(next) and passages.overlaps(passage, map.swept(block, next)) {
     block = next

@@ -79,3 +79,72 @@ test "routes that go the same way never meet head on in single file, in any arca
     }
   }
 }
+
+// Returns a cell by how far it is along a route and across it.
+fn turned(along: Int, across: Int, goes_down: Bool) -> Cell {
+  if goes_down { Cell { column: across, row: along } } else { Cell { column: along, row: across } }
+}
+
+test "routes of every width leave any gate by the mouth on their goal's side" {
+  var rng = random.new(each(0..40))
+  (length, gap, top, goes_down) =
+    (rng.between(1, 4), rng.between(2, 4), rng.below(5), rng.chance(0.5))
+
+  // The gate goes through a wall that's `length` thick, and has a yard on each side.
+  cells = List.filled_by(18 * 18, at => {
+    cell = turned(at % 18, at / 18, goes_down)
+    u8(Int(7 <= cell.column < 7 + length and not top <= cell.row < top + gap))
+  })
+
+  floor = Floor.new(18, 18, cells)
+  found = Passages.find(floor, 5)
+  passage = try found.at(turned(7, top, goes_down))
+  for (start, beyond, onward) in [(0, 7 + length, 1), (14, 6, -1)] {
+    mouth = try found.mouth_in(passage, turned(beyond, top, goes_down).block(1))
+    for _ in 0..10 {
+      goal = turned(beyond + onward * rng.below(4), rng.below(10), goes_down).block(1)
+      for span in 1..=gap {
+        map = DistanceMap.new(floor, goal, span)
+        crossing = try next_crossing(found, map, Cell { column: start, row: start })
+        expect crossing.direction == :out_by(mouth)
+      }
+    }
+  }
+}
+
+// An alley goes round the corner of a large yard, and opens onto it on each side of the corner.
+const cloister = """
+  ##########.....##
+  ##########.###.##
+  .................
+  .................
+  .................
+  """
+
+test "routes of every width leave by the same mouth, though a wide one then touches another" {
+  yard = ".............####\n".repeat(10)
+  floor = Drawing.of("{cloister}\n{yard}").floor()
+  found = Passages.find(floor, 6)
+  goal = Cell { column: 0, row: 2 }.block(1)
+  mouth = try found.mouth_in(
+    try found.at(Cell { column: 14, row: 2 }),
+    Cell { column: 12, row: 2 }.block(1),
+  )
+  crossing =
+    try next_crossing(found, DistanceMap.new(floor, goal, each(1..=3)), Cell { column: 14, row: 2 })
+  expect crossing.direction == :out_by(mouth)
+}
+
+test "routes of every width that leave by the same closing door go the same way" {
+  floor = Drawing.of("....####....\n............\n............\n....####....").floor()
+  door = Area { column: 7, row: 1, width: 1, height: 2 }
+  standing = floor.walled([door])
+  found = Passages.find(standing, 3)
+  goal = Area { column: 11, row: 0, width: 1, height: 4 }
+  directions = [(1, 1), (1, 2), (2, 1)].map(((span, row)) => {
+    map = DistanceMap.new(standing, goal, span).through([door], floor, standing)
+    next_crossing(found, map, Cell { column: 6, row })?.direction
+  })
+
+  expect directions[0] is not none and directions.all(other => other == directions[0])
+}
