@@ -21,6 +21,8 @@
 8. Nobody who's held for a room is passed over for good by those who came later.
 9. No door shuts on a walker, and nobody enters one that's closing or shut.
 10. A change of speed alone never costs a walker its goal, its turn or its place in line.
+11. No setting that's accepted makes a call abort.
+12. Walkers who go the same way through a passage never count as opposite, whatever their widths.
 
 ## Other rules
 - A `held` walker doesn't wait opposite. The room could never empty if it did.
@@ -45,9 +47,10 @@
   closer, or when it has walked a whole cell freely toward its goals.
 - A report of `stuck` waits until the walker has a neighbor, or is kept out of a passage.
 - Routes ignore crowds, so a walker waits at the nearest door even if another is free.
-- A direction is the mouth that a walker will leave by, or its goal if that's inside the passage. All
-  other directions are opposite. Two openings with a pillar between them are two mouths. Walkers who go
-  different ways round a pillar to one mouth can still meet, and one is pushed round the other way.
+- A direction is the mouth that a walker will leave by, or its goal if that's inside the passage. A wide
+  walker that will reach a goal outside before it's clear of the passage goes by the mouth on that goal's
+  side. All other directions are opposite. Two openings with a pillar between them are two mouths. Walkers
+  who go different ways round a pillar to one mouth can still meet, and one is pushed round the other way.
 - A small room between two narrow doors, or a corner cell that two doors share, makes them one passage.
 - A walker asks for its turn a few cells before a passage. If a line stops it farther back, it asks when
   it would have got there, and until then shows as `walking`. Walkers are admitted in the order of asking.

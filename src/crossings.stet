@@ -6,8 +6,8 @@ import ./routes { DistanceMap }
 
 // A direction is where a walker is heading, and not where it came from. That also suits one that
 // starts inside the passage, and walkers who head for the same place never meet face to face.
-// A closing door has no mouth, so one who leaves a passage by that has a direction of its own.
-pub type Direction = out_by(MouthId) | to_goal(Area) | by_door_at(Cell)
+// A closing door has no mouth, so it's a direction of its own. None depends on the walker's width.
+pub type Direction = out_by(MouthId) | to_goal(Area) | by_door(Area)
 
 // A room where a walker may have to wait, and the passage that it will leave by.
 pub data Stop { room: RoomId, way_out: PassageId }
@@ -64,23 +64,37 @@ pub fn crossing_of(
     any cell: Cell { goal.holds(cell) and passages.at(cell) == some(passage) }
   }
 
-  var block = start
+  var before = start, block = start
   while map.next(block) is some(next) and passages.overlaps(passage, map.swept(block, next)) {
-    block = next
+    (before, block) = (block, next)
   }
 
-  direction = if passages.overlaps(passage, block.block(map.span)) {
-    Direction.to_goal(map.goal)
-  } else if passages.mouth_in(passage, block.block(map.span)) is some(mouth) {
-    Direction.out_by(mouth)
-  } else {
-    if not map.is_patched() { panic("a block that has just left a passage adjoins it") }
-    Direction.by_door_at(block)
-  }
-
+  direction = direction_of(passages, map, passage, before, block)
   entry = distance_on_route(map, start)
   exit = distance_on_route(map, block)
   Crossing { passage, direction, entry, exit, stop: stop_at(passages, map, block) }
+}
+
+// Returns where a route is heading, from its last stride that overlaps the passage. A wide block
+// may then touch several mouths, or end its trip on a goal outside while it's still partly in.
+fn direction_of(
+  passages: Passages,
+  map: DistanceMap,
+  passage: PassageId,
+  before: Cell,
+  block: Cell,
+) -> Direction {
+  cells = block.block(map.span)
+  landmark = if passages.overlaps(passage, cells) {
+    reached = cells.shared(map.goal)
+    if passages.overlaps(passage, reached) { return :to_goal(map.goal) }
+    Cell { column: reached.column, row: reached.row }
+  } else {
+    passages.cell_in(passage, map.swept(before, block)) else panic("the stride leaves the passage")
+  }
+
+  if passages.mouth_nearest(passage, cells, landmark) is some(mouth) { return :out_by(mouth) }
+  :by_door(map.doorway() else panic("a block that has just left a passage adjoins it"))
 }
 
 fn stop_at(passages: Passages, map: DistanceMap, block: Cell) -> Stop? {

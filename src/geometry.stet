@@ -67,6 +67,14 @@ pub spec fn Area.first_shared(self, other: Area) -> Cell {
   Cell { column: max(@column, other.column), row: max(@row, other.row) }
 }
 
+// Returns the cells that two areas have in common, if they meet.
+pub fn Area.shared(self, other: Area) -> Area {
+  (column, row) = (max(@column, other.column), max(@row, other.row))
+  width = min(@column + @width, other.column + other.width) - column
+  height = min(@row + @height, other.row + other.height) - row
+  Area { column, row, width, height }
+}
+
 // Returns the smallest area that holds both.
 pub fn Area.joined(self, other: Area) -> Area {
   (column, row) = (min(@column, other.column), min(@row, other.row))

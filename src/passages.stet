@@ -119,9 +119,27 @@ pub fn Passages.overlaps(self, passage: PassageId, area: Area) -> Bool {
   @first_in(area, other => other == passage) is not none
 }
 
+pub fn Passages.cell_in(self, passage: PassageId, area: Area) -> Cell? {
+  area.first_found(cell => if @at(cell) == some(passage) { cell } else { none })
+}
+
 // Returns a mouth of the passage that has a cell in the area.
 pub fn Passages.mouth_in(self, passage: PassageId, area: Area) -> MouthId? {
   area.first_found(cell => @mouths.get((passage, cell)))
+}
+
+// The same, but of several it's the one that comes nearest to `landmark`.
+pub fn Passages.mouth_nearest(self, passage: PassageId, area: Area, landmark: Cell) -> MouthId? {
+  var nearest: (Int, MouthId)? = none
+  for row in area.row..area.row + area.height {
+    for column in area.column..area.column + area.width {
+      mouth = @mouths.get((passage, Cell { column, row })) else continue
+      found = ((column - landmark.column).abs() + (row - landmark.row).abs(), mouth)
+      nearest = min(nearest else found, found)
+    }
+  }
+
+  (try nearest).1
 }
 
 // Returns a room that has a cell in the area.

@@ -43,7 +43,7 @@ pub type DistanceMap {
 }
 
 // The costs of the blocks in and around some doors, from the block at `origin` on.
-data Patch { origin: Cell, costs: Grid<u32> }
+data Patch { doors: Area, origin: Cell, costs: Grid<u32> }
 
 data Visit { block: Cell, cost: Int }
 
@@ -142,7 +142,8 @@ pub fn DistanceMap.out_of(
   DistanceMap { goal: doorway[0], span, costs: Frozen.of(Grid.filled(0, 0, unreachable)), patch }
 }
 
-pub fn DistanceMap.is_patched(self) -> Bool { @patch is not none }
+// Returns the smallest area that holds the doors that this map may cross, if there are any.
+pub fn DistanceMap.doorway(self) -> Area? { @patch?.doors }
 
 // Covers the blocks that overlap the doors, and a ring around those. `known` gives the cost of each
 // before any way through the doors is tried.
@@ -187,7 +188,7 @@ fn Patch.new(
   }
 
   spread(edit costs, frontier, open)
-  patch = Patch { origin, costs }
+  patch = Patch { doors, origin, costs }
   prove every block: Cell {
     if patch.get(block) is some(cost) and cost != unreachable {
       floor.has_no_wall(block.column, block.row, span, span)

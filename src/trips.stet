@@ -99,7 +99,7 @@ pub fn Trip.carry_on(edit self, earlier: Trip, passages: Passages, patience: Int
   @take_over(earlier, patience)
   (@steps_shut_out, @has_crossed) = (earlier.steps_shut_out, earlier.has_crossed)
 
-  // A goal just beyond a passage is inside it for a wider walker, which makes it another direction.
+  // It may now leave the same passage by another mouth.
   is_same_line = @crossing?.passage == earlier.crossing?.passage and not earlier.is_through()
   if is_same_line or earlier.distance_left() is none {
     (@asked_at, @due_at) = (earlier.asked_at, earlier.due_at)

@@ -174,7 +174,7 @@ test "a walker keeps its place in line when it grows so that its trip will end i
   scene.form_line(300)
   scene.send(1, Area { ..west, column: 9 })
   scene.resize(1, 600, 100)
-  expect scene.admissions() == [0, 1, 2, 3]
+  expect scene.admissions() == [0, 1, 3, 2]
 }
 
 // Walkers 0 and 1 are sent to the column just past a gate that a cart fits.
