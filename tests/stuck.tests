@@ -280,3 +280,36 @@ test "a penned walker is reported on time and just once, however often its width
     expect scene.events == if scene.steps < 80 { [] } else { [(:stuck, penned)] }
   }
 }
+
+const dead_end = """
+  ..........######
+  ..........######
+  ................
+  ................
+  ..........######
+  ..........######
+  ..........######
+  """
+
+// Walker 0 is sent into a dead end that three others plug for good.
+fn plugged_dead_end(x: Int, y: Int, radius: Int, patience: Int) -> Scene {
+  settings = Settings { max_radius: 1000, admissions_per_turn: 8, patience }
+  var scene = Scene.new(Drawing.of(dead_end), settings)
+  scene.send(scene.add(x, y, radius), Area { ..cell(15, 2), height: 2 })
+  for plug in [11_000, 13_000, 15_000] { _ = scene.add(plug, 3000, 1000, 1) }
+  scene
+}
+
+test "a stuck walker isn't told again when its width changes" {
+  var scene = plugged_dead_end(4000, 3000, 300, 200)
+  is_once = each(false, true)
+  while scene.steps < 6000 {
+    scene.step()
+    is_due = if is_once { scene.steps == 500 } else { scene.steps % 10 == 0 }
+    if is_due {
+      scene.resize(0, 900 - scene.actors[0].radius, 100) catch :in_wall | :occupied {}
+    }
+  }
+
+  expect scene.events == [(:stuck, 0)]
+}
