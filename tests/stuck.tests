@@ -313,3 +313,55 @@ test "a stuck walker isn't told again when its width changes" {
 
   expect scene.events == [(:stuck, 0)]
 }
+
+test "a blocked walker is reported once and in good time, whatever sizes it takes and when" {
+  var rng = random.new(each(0..24))
+  (patience, chance) = (rng.between(50, 200), [0.002, 0.03, 0.3][rng.below(3)])
+  (x, y) = (rng.between(4000, 7000), rng.between(1000, 6000))
+  var scene = plugged_dead_end(x, y, rng.between(300, 1000), patience)
+  while scene.steps < 2000 {
+    scene.step()
+    if rng.chance(chance) {
+      scene.resize(0, rng.between(300, 1000), 100) catch :in_wall | :occupied {}
+    }
+
+    // It takes up to 80 steps to get to the plug, and may then edge forward once or twice.
+    if scene.steps == 400 + 2 * patience { expect scene.events == [(:stuck, 0)] }
+  }
+
+  expect scene.events == [(:stuck, 0)]
+}
+
+test "a stuck walker that has been resized is told again once it has really got closer" {
+  var scene = plugged_dead_end(4000, 3000, 300, 50)
+  _ = scene.finishes_within(300)
+  radius = each(200, 600)
+  while scene.actors[0].radius != radius {
+    expect scene.steps < 1000
+    scene.resize(0, radius, 100) catch :in_wall | :occupied { scene.step() }
+  }
+
+  for plug in [1, 2] { scene.remove(plug) }
+  _ = scene.finishes_within(300)
+  expect scene.events == [(:stuck, 0), (:stuck, 0)]
+}
+
+test "a walker that keeps changing its width isn't stuck as it walks beside another" {
+  var rng = random.new(each(0..24))
+  drawing = Drawing { width: 40, height: 40, cells: List.filled(1600, u8(0)) }
+  var scene = Scene.new(drawing, Settings { max_radius: 600, admissions_per_turn: 8, patience: 1 })
+  (x, y, interval) = (rng.between(1000, 2000), rng.between(1000, 2000), rng.between(1, 12))
+  row = rng.below(38)
+  for beside in [0, 2] {
+    scene.send(scene.add(x, y + beside * 1000, 500), cell(39, row + beside))
+  }
+
+  while scene.actors[0].goal is not none and scene.steps < 1000 {
+    scene.step()
+    if scene.steps % interval == 0 {
+      scene.resize(0, 1001 - scene.actors[0].radius, 100) catch :occupied {}
+    }
+  }
+
+  expect scene.events.has((:arrived, 0)) and not scene.events.has((:stuck, 0))
+}
