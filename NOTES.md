@@ -105,5 +105,7 @@
   passage, and its turn at one that it's just leaving. If it goes another way it asks again. It keeps the time
   when it first asked if that's at the same passage, or if it had been cut off.
 - A new size or speed doesn't start a walker's patience again, and one that's `stuck` isn't told again for it.
+  After a new width, it has only got closer when it's over a cell nearer than where it last did. After any new
+  size, one that has been reported must get over two cells nearer.
 - A walker that's far back in a line asks no later for slowing down. If it speeds up, it asks no later than it
   would get there at the new speed.

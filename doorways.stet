@@ -254,7 +254,11 @@ export fn Crowd.resize(edit self, walker: WalkerId, radius: Int, speed: Int) fai
     }
   }
 
-  if speed > before.speed and edit after.trip is some(trip) { @traffic.hasten(edit trip, speed) }
+  if edit after.trip is some(trip) {
+    if radius != before.body.radius { trip.note_new_size(@settings.patience) }
+    if speed > before.speed { @traffic.hasten(edit trip, speed) }
+  }
+
   @walkers[index] = after
 }
 

@@ -315,6 +315,18 @@ pub fn DistanceMap.distance(self, block: Cell) -> Int? {
   if cost == unreachable { none } else { Int(cost) * (cell_size / straight_cost) }
 }
 
+// The same, from the nearest block that has a route and holds this point. A narrower body may have
+// stood there, too near a wall for this span.
+pub fn DistanceMap.distance_near(self, center: Point) -> Int? {
+  blocks =
+    List.filled_by(Size(@span * @span), at => center.cell().shifted(-(at % @span), -(at / @span)))
+  nearest = blocks
+    .filter(block => @distance(block) is not none)
+    .min_by(block => center.offset_to(@middle_of(block)).length())
+
+  @distance(try nearest)
+}
+
 // Returns the block after this one on a shortest route, or none at the goal or if there's no route.
 // Of equally short routes it takes the one that heads most directly for the goal.
 pub fn DistanceMap.next(self, block: Cell) -> Cell? {

@@ -53,10 +53,11 @@ pub data Trip {
   is_going_out: Bool = false,
 }
 
-// Kept from when a walker's goal changes until it next gets closer. `run` is how far it has just
-// walked freely toward the goal of the moment, less any ground that it lost before. `blocked_steps`
-// has those from goals that lay another way, which a moving line on this way doesn't excuse.
-pub data Chase { run: Int = 0, blocked_steps: Int = 0 }
+// Kept from when a walker's route changes until it next gets closer. `run` is how far it has just
+// walked freely toward the goal of the moment, less any ground that it lost before. It's none if
+// only the walker's width has changed. `blocked_steps` has those from routes that lay another way,
+// which a moving line on this way doesn't excuse.
+pub data Chase { run: Int? = 0, blocked_steps: Int = 0 }
 
 pub fn Trip.new(take map: Frozen<DistanceMap>, center: Point, passages: Passages) -> Trip {
   claim result.has_way == (result.distance_left() is not none)
@@ -109,6 +110,19 @@ pub fn Trip.carry_on(edit self, earlier: Trip, passages: Passages, patience: Int
   if earlier.blocked_steps >= patience {
     @take_over_progress(earlier)
     @blocked_steps = earlier.blocked_steps
+  }
+
+  // A new width isn't getting closer. It shifts the blocks by half a cell, so the walker has to
+  // beat its best place by more than a cell, and walking back up to that place doesn't count.
+  @overall.closest = (@map.distance_near(@best) else @distance_left()).map(best => best - cell_size)
+  if edit @chase is some(chase) { chase.run = earlier.chase?.run }
+}
+
+// Call this when a walker's radius has changed. That may let it edge into another cell, which isn't
+// enough for one that has been reported to be told again.
+pub fn Trip.note_new_size(edit self, patience: Int) {
+  if @blocked_steps >= patience and @map.distance_near(@best) is some(best) {
+    @overall.closest = best - 2 * cell_size
   }
 }
 
@@ -314,7 +328,7 @@ pub fn Trip.note_step(edit self, center: Point, speed: Int, passages: Passages) 
   if @place is not :not_in_line { @recent = Progress {} }
   distance = @distance_left() else return
   @recent.note(distance, speed)
-  if @chase is some(chase) and chase.run >= cell_size {
+  if @chase?.run is some(run) and run >= cell_size {
     // A goal that keeps turning a walker round may never take it out of its cell.
     @overall = Progress { closest: distance }
   } else if @chase is not none and @best.offset_to(center).length() < F64(cell_size / 2) {
@@ -333,10 +347,11 @@ pub fn Trip.note_step(edit self, center: Point, speed: Int, passages: Passages) 
 // of its speed or more.
 pub fn Trip.note_stride(edit self, stride: Vector, speed: Int) {
   chase = @chase else return
+  earlier = chase.run else return
   next = @map.next(@block) else return
   ahead = @map.middle_of(@block).offset_to(@map.middle_of(next))
   gain = (stride.dot(ahead) / ahead.length()).round().to_int() else panic("a stride is finite")
-  run = if 4 * gain >= speed { chase.run + gain } else { min(chase.run + gain, 0) }
+  run = if 4 * gain >= speed { earlier + gain } else { min(earlier + gain, 0) }
   @chase = Chase { ..chase, run }
 }
 

@@ -318,18 +318,25 @@ test "a blocked walker is reported once and in good time, whatever sizes it take
   var rng = random.new(each(0..24))
   (patience, chance) = (rng.between(50, 200), [0.002, 0.03, 0.3][rng.below(3)])
   (x, y) = (rng.between(4000, 7000), rng.between(1000, 6000))
-  var scene = plugged_dead_end(x, y, rng.between(300, 1000), patience)
+  var scene = plugged_dead_end(x, y, rng.between(100, 1000), patience)
+  var is_in = false, due = 1
   while scene.steps < 2000 {
     scene.step()
+
+    // A small walker can really get closer, just once, by squeezing into the dead end's first cell.
+    if not is_in and scene.actors[0].center.x >= 10_000 {
+      (is_in, due) = (true, scene.events.size + 1)
+    }
+
     if rng.chance(chance) {
-      scene.resize(0, rng.between(300, 1000), 100) catch :in_wall | :occupied {}
+      scene.resize(0, rng.between(100, 1000), 100) catch :in_wall | :occupied {}
     }
 
     // It takes up to 80 steps to get to the plug, and may then edge forward once or twice.
-    if scene.steps == 400 + 2 * patience { expect scene.events == [(:stuck, 0)] }
+    if scene.steps == 400 + 2 * patience { expect scene.events.has((:stuck, 0)) }
   }
 
-  expect scene.events == [(:stuck, 0)]
+  expect scene.events.size <= due
 }
 
 test "a stuck walker that has been resized is told again once it has really got closer" {
