@@ -101,6 +101,13 @@ test "a walker with nobody opposite goes through without slowing" {
   expect scene.actors.map(actor => actor.center.x) == [12_500, 11_500, 10_500]
 }
 
+test "a lone walker crosses a hall as if it had no wall" {
+  settings = Settings { max_radius: 300, admissions_per_turn: 8, patience: 200 }
+  var scene = Scene.new(Drawing.hall([10]), settings)
+  scene.send(scene.add(20_500, 10_500), cell(44, 10))
+  expect scene.finishes_within(235) and scene.steps == 235
+}
+
 test "a walker keeps its turn when it's given the same goal again" {
   var scene = Doorway.new(single_door, 300, 1).scene
   scene.send(scene.add(6500, 3500), cell(16, 3))

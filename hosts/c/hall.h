@@ -4,7 +4,7 @@
 #include <stdio.h>
 
 enum { WIDTH = 64, HEIGHT = 21, DOOR_COLUMN = 32, DOOR_ROW = 10, PER_COLUMN = 19 };
-enum { MAX_WALKERS = 256, RADIUS = 300, SPEED = 100, CELL = doorways_cell_size };
+enum { MAX_WALKERS = 4096, RADIUS = 300, SPEED = 100, CELL = doorways_cell_size };
 
 static const doorways_Settings usual = {.max_radius = RADIUS, .admissions_per_turn = 8, .patience = 200};
 

@@ -1,0 +1,76 @@
+// Large crowds queue for a door. It prints how long they took, and fails if they were too slow, if
+// anyone was passed over, or if anyone in a moving queue was reported as stuck.
+#include "hall.h"
+
+// Fills the columns from `column` westward, and sends everyone east.
+static void add_throng(Hall *hall, int column, int count) {
+  for (int place = 0; place < count; place++) {
+    add_walker(hall, column - place / PER_COLUMN, 1 + place % PER_COLUMN, SPEED);
+  }
+}
+
+static void a_crowd_leaves_by_one_door(void) {
+  Hall hall = open_hall(wall_with_door(1), usual);
+  add_throng(&hall, 28, 500);
+  finish(&hall, "all one way", 6500);
+  assert(hall.stuck == 0);
+}
+
+// Each walker that arrives in the east is made up for by a new one in the west. `born` has the step
+// when each was added, or -1 once it has arrived.
+typedef struct { int born[MAX_WALKERS], owed, added, arrived, longest; } Stream;
+
+static void step_stream(Hall *hall, Stream *stream) {
+  step_and_remove_arrivals(hall);
+  for (int at = 0; at < hall->arrived; at++) {
+    int *born = &stream->born[hall->arrivals[at]];
+    if (hall->steps - *born > stream->longest) stream->longest = hall->steps - *born;
+    *born = -1;
+    stream->arrived++;
+    stream->owed++;
+  }
+
+  for (; stream->owed > 0; stream->owed--, stream->added++) {
+    doorways_Point center = {CELL / 2, (1 + stream->added % PER_COLUMN) * CELL + CELL / 2};
+    if (doorways_Crowd_add(&hall->crowd, &center, RADIUS, SPEED).kind != doorways_IntOrProblem_ok) return;
+    assert(hall->walkers < MAX_WALKERS);
+    stream->born[hall->walkers] = hall->steps;
+    send_to_column(hall, hall->walkers++, WIDTH - 1);
+  }
+}
+
+// Runs a stream until step `limit`, and then frees the hall. Trips that aren't over count too.
+static Stream run_stream(Hall *hall, int limit) {
+  Stream stream = {0};
+  while (hall->steps < limit) step_stream(hall, &stream);
+  for (int walker = 0; walker < hall->walkers; walker++) {
+    int born = stream.born[walker];
+    if (born >= 0 && limit - born > stream.longest) stream.longest = limit - born;
+  }
+
+  printf("stream: %d arrived in %d steps, the longest trip took %d, with %d reports of stuck\n",
+         stream.arrived, limit, stream.longest, hall->stuck);
+  doorways_drop_Crowd(&hall->crowd);
+  return stream;
+}
+
+static void a_steady_stream_passes_nobody_over(void) {
+  Hall hall = open_hall(wall_with_door(1), usual);
+  add_throng(&hall, 28, 200);
+  Stream stream = run_stream(&hall, 20000);
+  assert(stream.arrived >= 1700 && stream.longest <= 8000 && hall.stuck == 0);
+}
+
+static void two_crowds_take_turns(void) {
+  Hall hall = open_hall(wall_with_door(1), usual);
+  add_crowds(&hall, 100, 100, SPEED);
+  finish(&hall, "both ways", 3900);
+  assert(hall.stuck == 0);
+}
+
+int main(void) {
+  setvbuf(stdout, NULL, _IOLBF, 0);
+  two_crowds_take_turns();
+  a_crowd_leaves_by_one_door();
+  a_steady_stream_passes_nobody_over();
+}
