@@ -2,13 +2,6 @@
 // fails if they were too slow or anyone was kept waiting unfairly.
 #include "hall.h"
 
-static uint64_t dice;
-
-static int between(int low, int high) {
-  dice = dice * 6364136223846793005u + 1442695040888963407u;
-  return low + (int)((dice >> 33) % (uint64_t)(high - low + 1));
-}
-
 // Two crowds swap ends, with no report of stuck. Returns how many steps that took. `max_radius` is
 // the least that makes them take turns at the door.
 static int swap_ends(int door_width, int each, int quota, int speed, int limit) {

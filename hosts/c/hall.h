@@ -13,9 +13,16 @@ typedef struct { uint8_t cells[HEIGHT][WIDTH]; } Walls;
 // `arrivals` has those who arrived in the last step.
 typedef struct {
   doorways_Crowd crowd;
-  int walkers, present, steps, stuck, shut_out;
+  int walkers, present, steps, stuck, last_stuck, shut_out;
   int arrivals[MAX_WALKERS], arrived;
 } Hall;
+
+// The same numbers come in every run.
+static inline int between(int low, int high) {
+  static uint64_t dice;
+  dice = dice * 6364136223846793005u + 1442695040888963407u;
+  return low + (int)((dice >> 33) % (uint64_t)(high - low + 1));
+}
 
 static Walls wall_with_door(int width) {
   Walls walls = {0};
@@ -60,6 +67,7 @@ static void on_event(void *context, const doorways_Event *event) {
   Hall *hall = context;
   assert(event->kind != doorways_EventKind_no_route);
   hall->stuck += event->kind == doorways_EventKind_stuck;
+  if (event->kind == doorways_EventKind_stuck) hall->last_stuck = (int)event->walker;
   hall->shut_out += event->kind == doorways_EventKind_shut_out;
   if (event->kind == doorways_EventKind_arrived) hall->arrivals[hall->arrived++] = (int)event->walker;
 }
