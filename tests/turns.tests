@@ -174,7 +174,8 @@ test "groups of any sizes and speeds take turns, and all get through" {
 
 // The scene's warden counts those who enter.
 test "a latecomer costs the crowd that it interrupts neither its places nor a report" {
-  var rng = random.new(each(0..8))
+  set_time_limit(120s)
+  var rng = random.new(each(0..200))
   door = Area { column: 8, row: rng.below(6), width: rng.between(1, 4), height: rng.between(1, 2) }
   var scene = Doorway.new(door, door.height * 300, rng.between(1, 4)).scene
   last = scene.drawing.width - 1
