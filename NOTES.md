@@ -57,6 +57,8 @@
 - A walker holds a passage until it's a body's width past it, or is removed or halted, or is sent, resized
   or pushed so that its route takes another way. A new goal that lies the same way keeps its turn or its
   place in line.
+- A walker that's pushed back to a passage that it has come through gets the right of way, once it has got no
+  closer for as long as it takes to walk 6 cells.
 - A walker that has to cross a room to another passage within 64 cells is `held` short of the passage
   that leads there while the room is full. That's when a fifth of it is taken by those who have yet to leave
   it or are on their way in. Places go to the longest wait, and each way out always has one for a walker

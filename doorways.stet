@@ -466,7 +466,7 @@ fn Crowd.plan_moves(self, neighbors: Neighbors) -> List<Body> {
   claim moves.keep_out_of(@doors, bodies_of(@walkers), result)
 
   movers = intents.movers(@walkers, neighbors, @floor, @doors, @traffic)
-  order = intents.by_right_of_way(@walkers)
+  order = intents.by_right_of_way(@walkers, @traffic.passages)
   proposals = steering.propose(movers, order, neighbors, (index, target) => {
     intents.is_allowed(@walkers[index].trip, @walkers[index].body, target, @floor, @doors, @traffic)
   })

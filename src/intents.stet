@@ -6,6 +6,7 @@ import ./doors { Doors }
 import ./floor { Floor }
 import ./geometry { Body, Point, Vector, cell_size }
 import ./neighbors { Neighbor, Neighbors }
+import ./passages { Passages }
 import ./routes { DistanceMap }
 import ./steering { Mover }
 import ./traffic { Traffic }
@@ -40,8 +41,10 @@ pub fn movers(
 }
 
 // Returns the walkers' indexes, by right of way.
-pub fn by_right_of_way(walkers: [Walker]) -> List<Size> {
-  precedences = walkers.map(precedence).map(((rank, distance)) => (Int(rank), distance))
+pub fn by_right_of_way(walkers: [Walker], passages: Passages) -> List<Size> {
+  precedences = walkers
+    .map(walker => precedence(walker, passages))
+    .map(((rank, distance)) => (Int(rank), distance))
   List.filled_by(walkers.size, index => Size(index)).sorted_by(index => precedences[index])
 }
 
@@ -50,16 +53,25 @@ type Rank = through_door | out_of_door | admitted | walking | in_line | standing
 
 // Within a rank, whoever has less far to go is first. Going first only brings it nearer, so two
 // don't keep swapping that right.
-fn precedence(walker: Walker) -> (Rank, Int) {
+fn precedence(walker: Walker, passages: Passages) -> (Rank, Int) {
   if walker.exit is not none { return (:out_of_door, 0) }
 
   trip = walker.trip else return (:standing, 0)
   distance = trip.distance_left() else return (:standing, 0)
   if tactic(walker) is :give_way { return (:giving_way, distance) }
   if not walker.doorway.is_empty() and not trip.is_kept_out() { return (:through_door, distance) }
+  if is_pinned_in_mouth(trip, passages) { return (:out_of_door, distance) }
   crossing = trip.crossing else return (:walking, distance)
   if trip.turn is :admitted { return (:admitted, distance - crossing.exit) }
   if walker.is_in_line() { (:in_line, distance - crossing.entry) } else { (:walking, distance) }
+}
+
+// Those who are let in next can push a walker back to the passage that it has just come through.
+fn is_pinned_in_mouth(trip: Trip, passages: Passages) -> Bool {
+  trip.has_crossed
+    and trip.turn is :approaching
+    and trip.recent.stalls() >= 2
+    and passages.has_any(trip.block.shifted(-1, -1).block(trip.map.span + 2))
 }
 
 // Returns whether a body on this trip may make a straight move, other walkers aside.
