@@ -23,6 +23,8 @@
 10. A change of speed alone never costs a walker its goal, its turn or its place in line.
 11. No setting that's accepted makes a call abort.
 12. Walkers who go the same way through a passage never count as opposite, whatever their widths.
+13. Nobody in a moving queue is reported as stuck, or passed over for good, however long it is and whether or
+    not anyone waits opposite.
 
 ## Other rules
 - A `held` walker doesn't wait opposite. The room could never empty if it did.
@@ -54,6 +56,11 @@
 - A small room between two narrow doors, or a corner cell that two doors share, makes them one passage.
 - A walker asks for its turn a few cells before a passage. If a line stops it farther back, it asks when
   it would have got there, and until then shows as `walking`. Walkers are admitted in the order of asking.
+- A line is admitted a few at a time, with or without anyone opposite, and the rest show as `waiting`. The next
+  goes when those who are on their way ahead of it wouldn't cover the floor in front of the door, which is
+  about a dozen at a door of one cell. One that has been put or pushed in the passage doesn't wait for that.
+- When an admitted walker near the passage has got no closer for as long as it takes to walk 12 cells, the line
+  goes one at a time. It does so until that walker gets closer, or has had the time to walk 60.
 - A walker holds a passage until it's a body's width past it, or is removed or halted, or is sent, resized
   or pushed so that its route takes another way. A new goal that lies the same way keeps its turn or its
   place in line.
@@ -76,7 +83,8 @@
   back of the line. One that loses two turns without getting closer is reported as stuck after its
   patience, even while others get through.
 - A walker that isn't waiting for a turn is only excused from `stuck` by those who had asked for the
-  passage when it last got closer, or was admitted. Latecomers who pass it don't count.
+  passage when it last got closer, or was admitted. Latecomers who pass it don't count. Once an admitted
+  one has got no nearer to the passage for as long as it takes to walk 120 cells, nor do any who asked after it.
 - A walker that has no goal or is shut out may be crowded into a passage, and doesn't count toward the
   quota. One that stands in a passage goes out ahead of those admitted. Where one stride overlaps two
   passages, a turn at one lets a walker brush the other.

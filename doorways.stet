@@ -35,9 +35,10 @@ pub data Settings {
   // Once anyone waits opposite, no more than this many enter before it does. It's at least 1.
   admissions_per_turn: Int,
   // A walker is reported as stuck when it has got no closer for this many steps, on top of those
-  // that it needs to walk three cells. Waiting at a passage that others are crossing doesn't count,
-  // unless it has had two turns there in vain. The count carries on when its goal moves. A walker
-  // that's alone is never reported. It's at least 1.
+  // that it needs to walk three cells. Waiting in line for a passage that others are crossing
+  // doesn't count, unless it has had two turns there in vain, or has its turn and is left behind.
+  // The count carries on when its goal moves or its size changes. A walker that's alone is never
+  // reported. It's at least 1.
   patience: Int,
 }
 
@@ -65,8 +66,9 @@ pub type Status =
   | idle
   // It's on its way, or so far back in a line that it has yet to ask for a turn.
   | walking
-  // It has asked for its turn at a narrow passage. One that was admitted may wait again, in its old
-  // place in line, when someone comes to wait opposite.
+  // It has asked for its turn at a narrow passage, and waits for those opposite or those ahead of
+  // it in line. One that was admitted may wait again, in its old place, when someone comes to wait
+  // opposite.
   | waiting
   // It has been let into a narrow passage, and isn't yet clear of it.
   | admitted

@@ -70,7 +70,7 @@ fn Bookings.book(edit self, stop: Stop, walker: Walker) {
 }
 
 fn Bookings.take_place(edit self, room: RoomId, walker: Walker) {
-  @taken.get_or_insert(room, 0) += (2 * walker.body.radius).pow(2)
+  @taken.get_or_insert(room, 0) += walker.area()
 }
 
 fn Bookings.crowding(self, room: RoomId, passages: Passages) -> Int {

@@ -17,8 +17,14 @@ pub type MouthId = Int
 
 pub type RoomId = Int
 
-// `labels` has each narrow cell's passage. `mouths` has the cells that adjoin a passage.
-pub type Passages { labels: Grid<i32>, mouths: Map<(PassageId, Cell), MouthId>, rooms: Rooms }
+// `labels` has each narrow cell's passage. `mouths` has the cells that adjoin a passage, and
+// `widths` has how many of those are in each passage's widest mouth.
+pub type Passages {
+  labels: Grid<i32>,
+  mouths: Map<(PassageId, Cell), MouthId>,
+  widths: Map<PassageId, Size>,
+  rooms: Rooms,
+}
 
 // `labels` has the room of each open cell that isn't narrow, and `sizes` how many cells each has.
 data Rooms { labels: Grid<i32>, sizes: Map<RoomId, Size> }
@@ -47,6 +53,7 @@ pub fn Passages.find(floor: Floor, roomy: Int) -> Passages {
   var passages = Passages {
     labels: Grid.filled(floor.width(), floor.height(), unlabeled),
     mouths: Map(),
+    widths: Map(),
     rooms: Rooms.find(floor, narrow),
   }
 
@@ -140,6 +147,10 @@ pub fn Passages.mouth_nearest(self, passage: PassageId, area: Area, landmark: Ce
   }
 
   (try nearest).1
+}
+
+pub fn Passages.cells_in_widest_mouth(self, passage: PassageId) -> Size {
+  @widths.get(passage) else panic("the passage is on this floor")
 }
 
 // Returns a room that has a cell in the area.
@@ -274,9 +285,12 @@ fn mark_vestibules(edit narrow: Grid<Bool>, floor: Floor, roomy: Int) {
 
 fn Passages.add_mouths(edit self, floor: Floor, passage: PassageId, cells: [Cell]) {
   outside = surroundings(floor, cells, cell => @at(cell) != some(passage))
-  for mouth, stretch in stretches(outside) {
+  mouths = stretches(outside)
+  for mouth, stretch in mouths {
     for cell in stretch { @mouths[(passage, cell)] = mouth }
   }
+
+  @widths[passage] = mouths.map(stretch => stretch.size).max() else 0
 }
 
 // Returns the cells that pass a test and are a stride from any of these, without cutting a corner.

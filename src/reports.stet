@@ -4,6 +4,7 @@ import ./doors { DoorId }
 import ./geometry { Point }
 import ./neighbors { Neighbors }
 import ./passages { PassageId }
+import ./trips { Trip }
 import ./walkers { Walker, WalkerId, are_in_order, are_undisturbed, gain_no_turns }
 
 pub type EventKind =
@@ -40,6 +41,10 @@ pub spec fn News.has_at(self, count: Int, event: Event) -> Bool {
 // passage.
 const futile_turns = 2
 
+// So is one that has stalled this often on its way up to a passage, while those who were behind it
+// in line go by. That's long after the line has made way for it.
+const futile_stalls = 40
+
 // Counts this step against each walker that's stalled, unless it's only waiting on a busy passage.
 pub fn count_blocked_steps(edit walkers: [Walker], neighbors: Neighbors, now: Int, patience: Int) {
   claim are_undisturbed(old walkers, walkers) and gain_no_turns(old walkers, walkers)
@@ -51,9 +56,8 @@ pub fn count_blocked_steps(edit walkers: [Walker], neighbors: Neighbors, now: In
     edit trip = walkers[index].trip else continue
     if is_in_line or trip.overall.wasted == 0 { trip.free_since = now }
 
-    // A walker that's free to go isn't waiting for latecomers, who are just passing it.
     is_excused =
-      flow is some(asked_at) and asked_at <= trip.free_since and trip.lost_turns < futile_turns
+      flow is some(asked_at) and asked_at <= last_awaited(trip) and trip.lost_turns < futile_turns
 
     // One that's admitted does use up its time, or it would count as its own flow forever.
     if is_excused and trip.turn is not :admitted { trip.overall.excuse(speed) }
@@ -65,6 +69,21 @@ pub fn count_blocked_steps(edit walkers: [Walker], neighbors: Neighbors, now: In
     } else if not (is_alone and trip.blocked_steps + 1 == patience) {
       trip.blocked_steps += 1
     }
+  }
+}
+
+// Returns the last step in which those whom a walker is waiting for asked for their turns. One
+// that's free to go isn't waiting for latecomers, who are just passing it.
+fn last_awaited(trip: Trip) -> Int {
+  is_left_behind = trip.turn is :admitted
+    and trip.recent.stalls() >= futile_stalls
+    and trip.distance_to_passage() is some(distance)
+    and distance > 0
+
+  if is_left_behind and trip.asked_at is some(asked_at) {
+    min(asked_at, trip.free_since)
+  } else {
+    trip.free_since
   }
 }
 

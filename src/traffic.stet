@@ -5,6 +5,7 @@ import ./crossings { Crossing, Direction }
 import ./floor { Floor }
 import ./geometry { Area, Body, Cell, Point, cell_size }
 import ./grants { Grant, Request, are_distinct }
+import ./pacing { Apron }
 import ./passages { Changes, PassageId, Passages }
 import ./progress { Progress }
 import ./trips { Trip, Turn }
@@ -204,8 +205,8 @@ pub fn Traffic.direct(edit self, edit walkers: [Walker]) {
   @grants = grants_in(rulings)
 }
 
-// With nobody opposite, a whole crowd may have been admitted. Once someone waits, only a quota of
-// those outside the passage keep their turns, and the rest go back to their places in line.
+// With nobody opposite, more than a quota may have been admitted. Once someone waits, only a quota
+// of those outside the passage keep their turns, and the rest go back to their places in line.
 pub fn Traffic.recall(self, edit walkers: [Walker]) {
   claim are_undisturbed(old walkers, walkers) and are_at_most_recalled(old walkers, walkers)
 
@@ -313,12 +314,15 @@ fn Traffic.serve(self, passage: PassageId, demand: Demand, walkers: [Walker]) ->
     and demand.holders.all(holder => walkers[holder.walker].stalls() >= stalls_in_a_jam)
     and grant.first_opposite(demand.requests) is not none
 
+  width = min(@passages.cells_in_widest_mouth(passage) * cell_size, @standoff)
+  apron = Apron { width, depth: @standoff + notice }
+  called = pacing.call_up(demand.requests, demand.holders, walkers, apron)
   admitted = if is_taken_back {
     // The turn counts as used up, and those who held it wait behind everyone else.
     grant.use_up(@quota)
-    grant.admit(demand.requests + demand.holders, false, @quota)
+    grant.admit(called + demand.holders, false, @quota)
   } else {
-    grant.admit(demand.requests, is_in_use, @quota)
+    grant.admit(called, is_in_use, @quota)
   }
 
   Ruling { grant, admitted, is_taken_back }

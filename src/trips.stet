@@ -271,6 +271,9 @@ pub fn Trip.distance_left(self) -> Int? { @map.distance(@block) }
 // Returns how far it is to the next passage, which is negative once the walker is in it.
 pub fn Trip.distance_to_passage(self) -> Int? { (try @distance_left()) - (try @crossing).entry }
 
+// Returns the least that that has been, since the walker's turn last changed.
+pub fn Trip.nearest_to_passage(self) -> Int? { (try @recent.closest) - (try @crossing).entry }
+
 pub fn Trip.set_turn(edit self, turn: Turn) {
   if turn != @turn { (@turn, @recent) = (turn, Progress {}) }
   if turn is :approaching | :admitted { @is_going_out = false }

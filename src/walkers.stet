@@ -167,6 +167,9 @@ pub fn Walker.stalls(self) -> Int {
   trip.recent.stalls()
 }
 
+// Returns how much floor the walker takes up in a crowd.
+pub fn Walker.area(self) -> Int { (2 * @body.radius).pow(2) }
+
 pub fn Walker.has_route(self) -> Bool { @trip?.distance_left() is not none }
 
 pub fn Walker.is_in_line(self) -> Bool { @trip is some(trip) and trip.place is not :not_in_line }

@@ -116,15 +116,16 @@ static int add_at(Hall *hall, doorways_Point center, int speed) {
   return added.kind == doorways_IntOrProblem_ok ? (int)added.ok : -1;
 }
 
-// The pen is four very slow walkers against the wall. Each is put back when it has been pushed.
-static void a_walker_that_is_penned_beside_a_busy_door_is_reported(void) {
+// The pen is four very slow walkers against the wall. Each is put back when it has been pushed. The
+// walker in it sets out after `delay` steps, by when there's a line.
+static void a_walker_that_is_penned_beside_a_busy_door_is_reported(int delay) {
   const doorways_Point posts[] = {{31700, 7380}, {31160, 7690}, {31160, 8310}, {31700, 8620}};
   Hall hall = open_hall(wall_with_door(1), usual);
   add_throng(&hall, 28, 500);
   int pen[4], penned = add_at(&hall, (doorways_Point){31700, 8000}, SPEED);
   for (int post = 0; post < 4; post++) pen[post] = add_at(&hall, posts[post], 1);
-  send_to_column(&hall, penned, WIDTH - 1);
   while (hall.steps < 2500 && hall.stuck == 0) {
+    if (hall.steps == delay) send_to_column(&hall, penned, WIDTH - 1);
     step_and_remove_arrivals(&hall);
     doorways_PositionList positions = doorways_Crowd_positions(&hall.crowd);
     for (size_t i = positions.size - 4; i < positions.size; i++) {
@@ -154,7 +155,8 @@ int main(int count, char **args) {
   }
 
   two_crowds_take_turns();
-  a_walker_that_is_penned_beside_a_busy_door_is_reported();
+  a_walker_that_is_penned_beside_a_busy_door_is_reported(0);
+  a_walker_that_is_penned_beside_a_busy_door_is_reported(30);
   a_crowd_leaves_by_one_door();
   a_steady_stream_passes_nobody_over();
 }
