@@ -24,7 +24,7 @@ static inline int between(int low, int high) {
   return low + (int)((dice >> 33) % (uint64_t)(high - low + 1));
 }
 
-static Walls wall_with_door(int width) {
+static inline Walls wall_with_door(int width) {
   Walls walls = {0};
   for (int row = 0; row < HEIGHT; row++) {
     walls.cells[row][DOOR_COLUMN] = row < DOOR_ROW || row >= DOOR_ROW + width;
@@ -33,7 +33,7 @@ static Walls wall_with_door(int width) {
   return walls;
 }
 
-static Hall open_hall(Walls walls, doorways_Settings settings) {
+static inline Hall open_hall(Walls walls, doorways_Settings settings) {
   doorways_Bytes cells = {(const uint8_t *)walls.cells, sizeof walls.cells};
   doorways_CrowdOrProblem made = doorways_Crowd_new(WIDTH, HEIGHT, cells, &settings);
   assert(made.kind == doorways_CrowdOrProblem_ok);
@@ -55,7 +55,7 @@ static int add_walker(Hall *hall, int column, int row, int speed) {
   return hall->walkers++;
 }
 
-static void add_crowds(Hall *hall, int west, int east, int speed) {
+static inline void add_crowds(Hall *hall, int west, int east, int speed) {
   for (int place = 0; place < west || place < east; place++) {
     int column = 3 + place / PER_COLUMN * 2, row = 1 + place % PER_COLUMN;
     if (place < west) add_walker(hall, column, row, speed);

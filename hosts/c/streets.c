@@ -1,0 +1,62 @@
+// Long lines wait in a street for the gap at its end. It prints how long they took, and fails if they
+// were too slow, or if anyone in a moving line was reported as stuck.
+#include "hall.h"
+#include <stdlib.h>
+
+enum { YARD = 40 };
+
+// A street that's `lanes` wide ends at a wall in column `length`, which has a gap that leads to a yard.
+static Hall open_street(int length, int lanes, doorways_Settings settings) {
+  int width = length + YARD;
+  uint8_t *cells = calloc(width, HEIGHT);
+  assert(cells);
+  for (int row = 0; row < HEIGHT; row++) {
+    for (int column = 0; column <= length; column++) {
+      cells[row * width + column] = row < DOOR_ROW || row >= DOOR_ROW + (column < length ? lanes : 1);
+    }
+  }
+
+  doorways_Bytes bytes = {cells, (size_t)width * HEIGHT};
+  doorways_CrowdOrProblem made = doorways_Crowd_new(width, HEIGHT, bytes, &settings);
+  assert(made.kind == doorways_CrowdOrProblem_ok);
+  free(cells);
+  return (Hall){.crowd = made.ok};
+}
+
+static int add_bound_for(Hall *hall, doorways_Area goal, int column, int row, int radius, int speed) {
+  doorways_Point center = {column * CELL + CELL / 2, row * CELL + CELL / 2};
+  assert(doorways_Crowd_add(&hall->crowd, &center, radius, speed).kind == doorways_IntOrProblem_ok);
+  assert(doorways_Crowd_send(&hall->crowd, hall->walkers, &goal).kind == doorways_NothingOrProblem_ok);
+  hall->present++;
+  return hall->walkers++;
+}
+
+static doorways_Area far_side(int length) { return (doorways_Area){length + YARD - 1, 0, 1, HEIGHT}; }
+
+static void add_line(Hall *hall, int length, int lanes, int count, int radius, int spread) {
+  for (int place = 0; place < count; place++) {
+    int speed = SPEED + between(-spread, spread);
+    add_bound_for(hall, far_side(length), length - 5 - place / lanes, DOOR_ROW + place % lanes, radius, speed);
+  }
+}
+
+// These come from the yard, for the end of the street.
+static void add_visitors(Hall *hall, int length, int count) {
+  doorways_Area end = {length - 1, DOOR_ROW, 1, 2};
+  for (int place = 0; place < count; place++) {
+    add_bound_for(hall, end, length + 5 + place / PER_COLUMN, 1 + place % PER_COLUMN, RADIUS, SPEED);
+  }
+}
+
+static void the_tail_of_a_long_line_waits(void) {
+  Hall hall = open_street(160, 2, usual);
+  add_line(&hall, 160, 2, 300, RADIUS, 0);
+  add_visitors(&hall, 160, 40);
+  finish(&hall, "a long line", 4500);
+  assert(hall.stuck == 0);
+}
+
+int main(void) {
+  setvbuf(stdout, NULL, _IOLBF, 0);
+  the_tail_of_a_long_line_waits();
+}
