@@ -56,7 +56,52 @@ static void the_tail_of_a_long_line_waits(void) {
   assert(hall.stuck == 0);
 }
 
+// Walkers of radius 500 start shoulder to shoulder, so the tail is pushed far back as they spread out.
+// In some lines, everyone's goal keeps moving.
+static void nobody_in_any_moving_line_is_stuck(void) {
+  for (int draw = 0; draw < 4; draw++) {
+    int radius = draw % 2 ? 500 : RADIUS, lanes = 2 + draw % 2, length = between(200, 400);
+    doorways_Settings settings = {radius, between(1, 30), between(50, 200)};
+    Hall hall = open_street(length, lanes, settings);
+    add_line(&hall, length, lanes, between(350, 2 * length - 10), radius, draw < 2 ? 0 : 20);
+    if (draw == 0) add_visitors(&hall, length, 20);
+    while (hall.steps < 3500) {
+      step_and_remove_arrivals(&hall);
+      if (draw < 2 || hall.steps % 25 != 0) continue;
+
+      doorways_Area goal = far_side(length - hall.steps / 25 % 2);
+      for (int walker = 0; walker < hall.walkers; walker++) (void)doorways_Crowd_send(&hall.crowd, walker, &goal);
+    }
+
+    int arrived = hall.walkers - hall.present;
+    printf("a drawn line: %d of %d arrived, with %d reports of stuck\n", arrived, hall.walkers, hall.stuck);
+    assert(arrived >= 150 && hall.stuck == 0);
+    doorways_drop_Crowd(&hall.crowd);
+  }
+}
+
+static void a_jam_that_is_not_in_the_line_is_reported_on_time(void) {
+  Hall hall = open_street(160, 2, usual);
+  add_line(&hall, 160, 2, 100, RADIUS, 0);
+  for (int place = 0; place < 6; place++) {
+    add_bound_for(&hall, far_side(160), 19 - place / 2, DOOR_ROW + place % 2, RADIUS, SPEED);
+  }
+
+  // These very slow walkers block the street.
+  for (int post = 0; post < 9; post++) {
+    doorways_Point center = {20400 + post / 3 * 600, DOOR_ROW * CELL + 400 + post % 3 * 600};
+    assert(doorways_Crowd_add(&hall.crowd, &center, RADIUS, 1).kind == doorways_IntOrProblem_ok);
+  }
+
+  while (hall.steps < 600) step_and_remove_arrivals(&hall);
+  printf("a blocked street: %d reports of stuck\n", hall.stuck);
+  assert(hall.stuck >= 6);
+  doorways_drop_Crowd(&hall.crowd);
+}
+
 int main(void) {
   setvbuf(stdout, NULL, _IOLBF, 0);
+  a_jam_that_is_not_in_the_line_is_reported_on_time();
+  nobody_in_any_moving_line_is_stuck();
   the_tail_of_a_long_line_waits();
 }
