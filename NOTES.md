@@ -56,6 +56,9 @@
 - A small room between two narrow doors, or a corner cell that two doors share, makes them one passage.
 - A walker asks for its turn a few cells before a passage. If a line stops it farther back, it asks when
   it would have got there, and until then shows as `walking`. Walkers are admitted in the order of asking.
+- A walker that's over 64 cells from a passage doesn't ask until it's nearer. It's in that passage's line once it
+  has come up behind someone who is, going the same way. While it has someone to follow, it's excused from `stuck`
+  until all have gone who asked before it could have finished its trip, from where it last got closer.
 - A line is admitted a few at a time, with or without anyone opposite, and the rest show as `waiting`. The next
   goes when those who are on their way ahead of it wouldn't cover the floor in front of the door, which is
   about a dozen at a door of one cell. One that has been put or pushed in the passage doesn't wait for that.

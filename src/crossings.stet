@@ -16,7 +16,7 @@ pub data Stop { room: RoomId, way_out: PassageId }
 // `stop` is the room beyond, if the route soon leaves that by a passage.
 pub data Crossing { passage: PassageId, direction: Direction, entry: Int, exit: Int, stop: Stop? }
 
-// How many blocks along a route to look for a passage. Nobody farther off counts as being in line.
+// How many blocks along a route to look for a passage. Nobody farther off asks for a turn.
 const lookahead = 64
 
 pub fn Crossing.is_same_way(self, other: Crossing) -> Bool {

@@ -22,6 +22,11 @@ pub fn Progress.note(edit self, distance_left: Int, speed: Int) {
 // Call this after `note`, if that step shouldn't be held against the walker.
 pub fn Progress.excuse(edit self, speed: Int) { @wasted = max(@wasted - speed, 0) }
 
+// Returns whether the walker has lost more ground than it could by jostling.
+pub fn Progress.is_set_back(self, distance_left: Int) -> Bool {
+  @closest is some(closest) and distance_left - closest > stall_length
+}
+
 // Returns the same progress, on a route that's longer by `extra`.
 pub fn Progress.lengthened(self, extra: Int) -> Progress {
   Progress { closest: @closest.map(closest => closest + extra), wasted: @wasted }

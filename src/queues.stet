@@ -34,4 +34,31 @@ pub fn form(edit walkers: [Walker], neighbors: Neighbors) {
       trip.place = :at_front
     }
   }
+
+  if not bound.is_empty() { add_tails(edit walkers, neighbors) }
+}
+
+// Those who are too far back to see a passage learn of its line from whoever they follow. They
+// remember it, since gaps keep opening in a long line.
+fn add_tails(edit walkers: [Walker], neighbors: Neighbors) {
+  claim are_undisturbed(old walkers, walkers) and gain_no_turns(old walkers, walkers)
+  claim every index, walker in old walkers {
+    walkers[index].trip?.steps_shut_out == walker.trip?.steps_shut_out
+  }
+
+  var leaders = List.filled_by(walkers.size, index => Size(index))
+  while leaders.pop() is some(leader) {
+    line = walkers[leader].trip?.line() else continue
+    for near in neighbors.of(leader) {
+      is_joining = walkers[near.index].trip is some(own)
+        and own.crossing is none
+        and own.far_line is none
+        and walkers[near.index].follows(walkers[leader])
+
+      if is_joining and edit walkers[near.index].trip is some(trip) {
+        trip.far_line = line
+        leaders.push(near.index)
+      }
+    }
+  }
 }

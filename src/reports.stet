@@ -53,14 +53,18 @@ pub fn count_blocked_steps(edit walkers: [Walker], neighbors: Neighbors, now: In
   for index in 0..walkers.size {
     flow = awaited_flow(walkers, index, neighbors, flows)
     (speed, is_in_line) = (walkers[index].speed, walkers[index].is_in_line())
+    center = walkers[index].body.center
     edit trip = walkers[index].trip else continue
     if is_in_line or trip.overall.wasted == 0 { trip.free_since = now }
 
-    is_excused =
-      flow is some(asked_at) and asked_at <= last_awaited(trip) and trip.lost_turns < futile_turns
+    is_excused = flow is some(asked_at)
+      and asked_at <= last_awaited(trip, speed)
+      and trip.lost_turns < futile_turns
 
     // One that's admitted does use up its time, or it would count as its own flow forever.
     if is_excused and trip.turn is not :admitted { trip.overall.excuse(speed) }
+
+    if is_excused and trip.crossing is none { trip.give_ground(center) }
 
     // The step that makes a report needs someone to be in the walker's way.
     is_alone = neighbors.of(index).is_empty() and not trip.is_kept_out()
@@ -74,7 +78,10 @@ pub fn count_blocked_steps(edit walkers: [Walker], neighbors: Neighbors, now: In
 
 // Returns the last step in which those whom a walker is waiting for asked for their turns. One
 // that's free to go isn't waiting for latecomers, who are just passing it.
-fn last_awaited(trip: Trip) -> Int {
+fn last_awaited(trip: Trip, speed: Int) -> Int {
+  // One that's too far back to ask waits for all who asked before it could have got there.
+  if trip.crossing is none { return trip.free_since + trip.distance_on_route() / speed }
+
   is_left_behind = trip.turn is :admitted
     and trip.recent.stalls() >= futile_stalls
     and trip.distance_to_passage() is some(distance)
@@ -87,13 +94,22 @@ fn last_awaited(trip: Trip) -> Int {
   }
 }
 
-// Returns each passage that's being crossed, with when the first of those crossing it asked to.
+// Returns each passage that's being crossed, with when the first of those who are crossing it or
+// waiting to had asked.
 fn flows_of(walkers: [Walker]) -> Map<PassageId, Int> {
   var flows = Map<PassageId, Int>()
   for walker in walkers {
     passage = passage_being_crossed(walker) else continue
     asked_at = walker.trip?.asked_at else panic("a walker that's admitted has asked")
     flows[passage] = min(flows.get(passage) else asked_at, asked_at)
+  }
+
+  // The first may be waiting while latecomers from the other side have their turn.
+  for walker in walkers {
+    trip = walker.trip else continue
+    if trip.turn is not :waiting { continue }
+    edit first = flows.get(trip.crossing?.passage else continue) else continue
+    first = min(first, walker.seniority().0)
   }
 
   flows
@@ -114,7 +130,12 @@ fn awaited_flow(
 ) -> Int? {
   walker = walkers[index]
   trip = try walker.trip
-  crossing = try trip.crossing
+  crossing = trip.crossing else {
+    flow = try flows.get(try trip.far_line)
+    is_following = neighbors.of(index).any(near => walker.follows(walkers[near.index]))
+    return if is_following { flow } else { none }
+  }
+
   if trip.turn is :held and crossing.stop is some(stop) and flows.get(stop.way_out) is some(flow) {
     return flow
   }

@@ -30,6 +30,8 @@ pub data Trip {
   // Whether the walker has got through a passage on this trip.
   has_crossed: Bool = false,
   place: Place = :not_in_line,
+  // The passage whose line the walker joined while it was too far back to have a crossing.
+  far_line: PassageId? = none,
   // Progress since `turn` last changed, or the walker was last in line.
   recent: Progress = Progress {},
   // Progress over the whole trip, apart from waits at a passage that others were crossing.
@@ -157,7 +159,7 @@ fn Trip.take_over_progress(edit self, earlier: Trip) {
   closest =
     @distance_left().map(here => min(here, @map.distance(@map.block_at(earlier.best)) else here))
   (@overall, @best) = (Progress { closest, wasted: earlier.overall.wasted }, earlier.best)
-  (@lost_turns, @free_since) = (earlier.lost_turns, earlier.free_since)
+  (@lost_turns, @free_since, @far_line) = (earlier.lost_turns, earlier.free_since, earlier.far_line)
   @chase = Chase {}
 }
 
@@ -188,6 +190,8 @@ pub fn Trip.reroute(
   claim if old @crossing is some(crossing) and (old self).distance_left() is some(left) {
     left <= crossing.exit or @asked_at == old @asked_at
   }
+
+  if @far_line is some(passage) and changes.has(passage) { @far_line = none }
 
   distance = map.distance(@block) else {
     @approach(none)
@@ -274,6 +278,17 @@ pub fn Trip.distance_to_passage(self) -> Int? { (try @distance_left()) - (try @c
 // Returns the least that that has been, since the walker's turn last changed.
 pub fn Trip.nearest_to_passage(self) -> Int? { (try @recent.closest) - (try @crossing).entry }
 
+// Returns the passage whose line the walker is in, however far back.
+pub fn Trip.line(self) -> PassageId? {
+  crossing = @crossing else return @far_line
+  if @place is :not_in_line { none } else { crossing.passage }
+}
+
+// Returns the next stride of the route.
+pub fn Trip.heading(self) -> Vector? {
+  @map.middle_of(@block).offset_to(@map.middle_of(try @map.next(@block)))
+}
+
 pub fn Trip.set_turn(edit self, turn: Turn) {
   if turn != @turn { (@turn, @recent) = (turn, Progress {}) }
   if turn is :approaching | :admitted { @is_going_out = false }
@@ -314,6 +329,7 @@ pub fn Trip.way_to_go(self) -> (Bool, Int) {
 fn Trip.approach(edit self, next: Crossing?) {
   if @is_through() {
     (@asked_at, @due_at, @has_crossed, @repeats) = (none, none, true, @repeats + 1)
+    @far_line = none
   }
 
   @crossing = next
@@ -346,13 +362,19 @@ pub fn Trip.note_step(edit self, center: Point, speed: Int, passages: Passages) 
   }
 }
 
+// A long line can push its tail far back as it spreads out. Progress then counts from there.
+pub fn Trip.give_ground(edit self, center: Point) {
+  if @distance_left() is some(distance) and @overall.is_set_back(distance) {
+    (@overall.closest, @best) = (distance, center)
+  }
+}
+
 // Call this before `note_step`. A step is free if it takes the walker along its route at a quarter
 // of its speed or more.
 pub fn Trip.note_stride(edit self, stride: Vector, speed: Int) {
   chase = @chase else return
   earlier = chase.run else return
-  next = @map.next(@block) else return
-  ahead = @map.middle_of(@block).offset_to(@map.middle_of(next))
+  ahead = @heading() else return
   gain = (stride.dot(ahead) / ahead.length()).round().to_int() else panic("a stride is finite")
   run = if 4 * gain >= speed { earlier + gain } else { min(earlier + gain, 0) }
   @chase = Chase { ..chase, run }

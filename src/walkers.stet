@@ -186,6 +186,14 @@ pub fn Walker.is_behind(self, other: Walker) -> Bool {
     and near < far
 }
 
+// Returns whether the other walker is in front of this one, and going its way.
+pub fn Walker.follows(self, other: Walker) -> Bool {
+  @trip?.heading() is some(own)
+    and own.dot(@body.center.offset_to(other.body.center)) > 0.0
+    and other.trip?.heading() is some(theirs)
+    and own.dot(theirs) > 0.0
+}
+
 // Returns when a waiting walker began to wait, and how far it is from the passage.
 pub fn Walker.seniority(self) -> (Int, Int) {
   if @trip is some(trip)
