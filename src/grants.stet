@@ -37,7 +37,8 @@ pub spec fn are_distinct(requests: [Request]) -> Bool {
 }
 
 // Returns the requests to admit now, and passes the grant on if its turn is over. `requests` has
-// the longest wait first. `is_in_use` says whether anyone who was admitted has yet to leave.
+// those that there's room for, with the longest wait first. `is_in_use` says whether anyone who was
+// admitted has yet to leave.
 pub fn Grant.admit(edit self, requests: [Request], is_in_use: Bool, quota: Int) -> List<Request> {
   require quota >= 1
   claim never panics

@@ -35,16 +35,7 @@ pub fn call_up(
   }
 
   // Nobody outside the passage is called ahead of an earlier request to go the same way.
-  claim if are_distinct(requests) {
-    every later in 0..requests.size {
-      every earlier in 0..later {
-        if result.has(requests[later])
-            and requests[earlier].direction == requests[later].direction {
-          result.has(requests[earlier]) or way_in(walkers[requests[later].walker]) <= 0
-        }
-      }
-    }
-  }
+  claim if are_distinct(requests) { are_in_turn(result, requests, walkers) }
 
   if requests.is_empty() { return [] }
 
@@ -52,7 +43,16 @@ pub fn call_up(
   passed = outside.first_where(holder => is_being_passed(walkers[holder.walker], apron))
   var going = outside.filter(holder => walkers[holder.walker].stalls() < stalls_when_passed)
   var called = List<Request>(), full = List<Direction>()
-  for request in requests {
+  for at, request in requests {
+    invariant every done in called { requests[..at].has(done) }
+    invariant every other in going { go(called, other.direction) or go(holders, other.direction) }
+    invariant every way in full { go(called, way) or go(holders, way) }
+    invariant every done in 0..at {
+      called.has(requests[done]) or full.has(requests[done].direction)
+    }
+
+    invariant if are_distinct(requests) { are_in_turn(called, requests, walkers) }
+
     walker = walkers[request.walker]
 
     // One that has been put or pushed in the passage would block it if it waited.
@@ -80,6 +80,16 @@ pub fn call_up(
 
 spec fn go(requests: [Request], direction: Direction) -> Bool {
   any request in requests { request.direction == direction }
+}
+
+spec fn are_in_turn(called: [Request], requests: [Request], walkers: [Walker]) -> Bool {
+  every later in 0..requests.size {
+    every earlier in 0..later {
+      if called.has(requests[later]) and requests[earlier].direction == requests[later].direction {
+        called.has(requests[earlier]) or way_in(walkers[requests[later].walker]) <= 0
+      }
+    }
+  }
 }
 
 fn is_being_passed(walker: Walker, apron: Apron) -> Bool {
