@@ -1,11 +1,7 @@
 # Notes
 
 ## Open questions about the spec
-- What should `resize` do when there's no room to grow? The ticket lists no refusal for that, and moves
-  nobody, so it would break rules 1, 6 and 9. It's refused as `add` would be, after the ticket's three
-  refusals: `in_wall` for a wall, the edge or a door that isn't open, and then `occupied` for another walker.
-- May a walker grow into a passage where it has no turn? Once in, it could go through out of turn, against
-  rules 3 and 4. So that gives `occupied` too, unless it has no goal or is shut out.
+None.
 
 ## Rules that must always hold
 1. No walker crosses a wall, or overlaps one.
@@ -32,7 +28,8 @@
 - Floor less than five times `max_radius` wide is too narrow to share, even for two smaller walkers.
 - A walker that has arrived stays, and makes way, until the game removes it or gives it another goal.
 - Walls don't change. Only doors do.
-- A wait has no limit, and isn't `stuck`, while its line is moving.
+- A wait has no limit while its line is moving. A penned walker that's in a line may have to wait for its turn
+  before it's reported.
 - A body is a disc to other walkers, and the square around that disc to walls. It fits a gap exactly as
   wide as itself. A slanted gap between two corners is as wide as its longer side along the grid.
 - A radius is at most 4 cells. A step may be up to a unit longer than the speed, from rounding.
@@ -85,9 +82,9 @@
   opposite, the grant passes on although the passage isn't clear. Those who aren't through go to the
   back of the line. One that loses two turns without getting closer is reported as stuck after its
   patience, even while others get through.
-- A walker that isn't waiting for a turn is only excused from `stuck` by those who had asked for the
-  passage when it last got closer, or was admitted. Latecomers who pass it don't count. Once an admitted
-  one has got no nearer to the passage for as long as it takes to walk 120 cells, nor do any who asked after it.
+- A walker that isn't waiting for a turn is only excused from `stuck` until those have gone who had asked for the
+  passage when it last got closer, or was admitted. Latecomers who pass it don't count. Once an admitted one
+  has got no nearer to the passage for as long as it takes to walk 120 cells, nor do any who asked after it.
 - A walker that has no goal or is shut out may be crowded into a passage, and doesn't count toward the
   quota. One that stands in a passage goes out ahead of those admitted. Where one stride overlaps two
   passages, a turn at one lets a walker brush the other.
@@ -112,6 +109,10 @@
   going against the grant. One that meets an admitted walker face to face backs out ahead of it.
 - `resize` takes effect at once, and moves nobody. Giving a walker the radius and speed that it has changes
   nothing. One that's in a closing door or a passage may grow there, if it fits.
+- A walker only grows where there's room. After the refusals for its id, radius and speed, `resize` refuses as
+  `add` would: `in_wall` for a wall, the edge or a door that isn't open, and then `occupied` for another walker.
+- A walker can't grow into a passage where it has no turn. That gives `occupied` too, unless it has no goal or
+  is shut out.
 - A walker's route only changes with its width in whole cells. If it's left with none, it gets `no_route` or
   `shut_out` in the next step. One that was shut out, and still is when that step begins, isn't told again.
 - A walker that's resized keeps its turn or its place in line if it still goes the same way through its next
