@@ -85,6 +85,7 @@ None.
 - A walker that isn't waiting for a turn is only excused from `stuck` until those have gone who had asked for the
   passage when it last got closer, or was admitted. Latecomers who pass it don't count. Once an admitted one
   has got no nearer to the passage for as long as it takes to walk 120 cells, nor do any who asked after it.
+  That's at its own speed, or that of the slowest who's crossing.
 - A walker that has no goal or is shut out may be crowded into a passage, and doesn't count toward the
   quota. One that stands in a passage goes out ahead of those admitted. Where one stride overlaps two
   passages, a turn at one lets a walker brush the other.

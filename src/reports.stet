@@ -42,8 +42,13 @@ pub spec fn News.has_at(self, count: Int, event: Event) -> Bool {
 const futile_turns = 2
 
 // So is one that has stalled this often on its way up to a passage, while those who were behind it
-// in line go by. That's long after the line has made way for it.
+// in line go by. That's long after the line has made way for it. If they're slower, it takes as
+// much longer.
 const futile_stalls = 40
+
+// A passage that's being crossed. `asked_at` is when the first of those who are crossing it or
+// waiting to had asked, and `speed` is that of the slowest who's crossing.
+data Flow { asked_at: Int, speed: Int }
 
 // Counts this step against each walker that's stalled, unless it's only waiting on a busy passage.
 pub fn count_blocked_steps(edit walkers: [Walker], neighbors: Neighbors, now: Int, patience: Int) {
@@ -57,13 +62,12 @@ pub fn count_blocked_steps(edit walkers: [Walker], neighbors: Neighbors, now: In
     edit trip = walkers[index].trip else continue
     if is_in_line or trip.overall.wasted == 0 { trip.free_since = now }
 
-    is_excused = flow is some(asked_at)
-      and asked_at <= last_awaited(trip, speed)
+    is_excused = flow is some(going)
+      and going.asked_at <= last_awaited(trip, speed, going.speed)
       and trip.lost_turns < futile_turns
 
     // One that's admitted does use up its time, or it would count as its own flow forever.
     if is_excused and trip.turn is not :admitted { trip.overall.excuse(speed) }
-
     if is_excused and trip.crossing is none { trip.give_ground(center) }
 
     // The step that makes a report needs someone to be in the walker's way.
@@ -78,12 +82,12 @@ pub fn count_blocked_steps(edit walkers: [Walker], neighbors: Neighbors, now: In
 
 // Returns the last step in which those whom a walker is waiting for asked for their turns. One
 // that's free to go isn't waiting for latecomers, who are just passing it.
-fn last_awaited(trip: Trip, speed: Int) -> Int {
+fn last_awaited(trip: Trip, speed: Int, flow_speed: Int) -> Int {
   // One that's too far back to ask waits for all who asked before it could have got there.
   if trip.crossing is none { return trip.free_since + trip.distance_on_route() / speed }
 
   is_left_behind = trip.turn is :admitted
-    and trip.recent.stalls() >= futile_stalls
+    and trip.recent.stalls() * min(flow_speed, speed) >= futile_stalls * speed
     and trip.distance_to_passage() is some(distance)
     and distance > 0
 
@@ -94,22 +98,21 @@ fn last_awaited(trip: Trip, speed: Int) -> Int {
   }
 }
 
-// Returns each passage that's being crossed, with when the first of those who are crossing it or
-// waiting to had asked.
-fn flows_of(walkers: [Walker]) -> Map<PassageId, Int> {
-  var flows = Map<PassageId, Int>()
+fn flows_of(walkers: [Walker]) -> Map<PassageId, Flow> {
+  var flows = Map<PassageId, Flow>()
   for walker in walkers {
     passage = passage_being_crossed(walker) else continue
     asked_at = walker.trip?.asked_at else panic("a walker that's admitted has asked")
-    flows[passage] = min(flows.get(passage) else asked_at, asked_at)
+    edit flow = flows.get_or_insert(passage, Flow { asked_at, speed: walker.speed })
+    (flow.asked_at, flow.speed) = (min(flow.asked_at, asked_at), min(flow.speed, walker.speed))
   }
 
   // The first may be waiting while latecomers from the other side have their turn.
   for walker in walkers {
     trip = walker.trip else continue
     if trip.turn is not :waiting { continue }
-    edit first = flows.get(trip.crossing?.passage else continue) else continue
-    first = min(first, walker.seniority().0)
+    edit flow = flows.get(trip.crossing?.passage else continue) else continue
+    flow.asked_at = min(flow.asked_at, walker.seniority().0)
   }
 
   flows
@@ -126,8 +129,8 @@ fn awaited_flow(
   walkers: [Walker],
   index: Size,
   neighbors: Neighbors,
-  flows: Map<PassageId, Int>,
-) -> Int? {
+  flows: Map<PassageId, Flow>,
+) -> Flow? {
   walker = walkers[index]
   trip = try walker.trip
   crossing = trip.crossing else {

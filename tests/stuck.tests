@@ -45,6 +45,15 @@ test "a slow walker isn't stuck, and nor are those who wait for it at a door" {
   expect scene.events.all(event => event.0 == :arrived)
 }
 
+test "nor are those whose turn it is, while one who asked later crawls through ahead of them" {
+  var scene = scene_on(door, 30)
+  for y in [500, 1500, 2500, 3500, 4500] { scene.send(scene.add(4500, y, 500), cell(14, 2)) }
+  scene.step()
+  scene.send(scene.add(6600, 2500, 500, 1), cell(8, 2))
+  _ = scene.finishes_within(1390)
+  expect scene.events == []
+}
+
 // Lines up `count` walkers on each side of the door, and sends them to the other side.
 fn Scene.add_two_lines(edit self, count: Int, east_speed: Int, west_speed: Int) {
   for place in 0..count {
