@@ -135,6 +135,9 @@ fn add_from_band(
 
   body = bodies[index]
   first = entries.partition_point(entry => (entry.band, entry.x) < (band, body.center.x - range))
+
+  // The entries are sorted, so those before `first` are just the ones that are above or too far
+  // left.
   prove if first < entries.size {
     entries[first].band > band
       or entries[first].band == band and entries[first].x >= body.center.x - range
