@@ -11,6 +11,10 @@ pub fn Drawing.of(text: Str) -> Drawing {
   Drawing { width: rows[0].size, height: rows.size, cells }
 }
 
+pub fn Drawing.open(width: Size, height: Size) -> Drawing {
+  Drawing { width, height, cells: List.filled(width * height, u8(0)) }
+}
+
 // Returns a floor of 64 by 21 cells, with a wall down column 32 but for the rows in `gaps`.
 pub fn Drawing.hall(gaps: [Int]) -> Drawing {
   cells = List.filled_by(64 * 21, at => u8(Int(at % 64 == 32 and not gaps.has(at / 64))))

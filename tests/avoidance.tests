@@ -1,16 +1,10 @@
 import math { tau }
 import ../doorways { Settings }
 import ../src/drawing { Drawing }
-import ./scene { Scene, cell }
-
-const settings = Settings { max_radius: 300, admissions_per_turn: 5, patience: 200 }
-
-fn open_floor(width: Size, height: Size) -> Scene {
-  Scene.new(Drawing { width, height, cells: List.filled(width * height, u8(0)) }, settings)
-}
+import ./scene { Scene, cell, scene_on }
 
 test "two who meet head on both keep right, and are hardly slowed" {
-  var scene = open_floor(11, 5)
+  var scene = scene_on(Drawing.open(11, 5), quota: 5)
   scene.send(scene.add(500, 2500), cell(10, 2))
   scene.send(scene.add(10_500, 2500), cell(0, 2))
   while scene.actors[0].center.x < scene.actors[1].center.x and scene.steps < 60 { scene.step() }
@@ -19,7 +13,7 @@ test "two who meet head on both keep right, and are hardly slowed" {
 }
 
 test "a fast walker overtakes a slow one" {
-  var scene = open_floor(16, 5)
+  var scene = scene_on(Drawing.open(16, 5), quota: 5)
   scene.send(scene.add(2500, 2500, speed: 30), cell(15, 2))
   scene.send(scene.add(500, 2500, speed: 200), cell(15, 2))
   _ = scene.finishes_within(100)
@@ -27,7 +21,7 @@ test "a fast walker overtakes a slow one" {
 }
 
 test "a circle of walkers all cross to the other side" {
-  var scene = open_floor(15, 15)
+  var scene = scene_on(Drawing.open(15, 15), quota: 5)
   for index in 0..24 {
     angle = tau * F64(index) / 24.0
     (x, y) = (try (6000.0 * angle.cos()).to_int(), try (6000.0 * angle.sin()).to_int())
@@ -38,7 +32,7 @@ test "a circle of walkers all cross to the other side" {
 }
 
 test "everyone reaches a goal of one cell, since those who arrived before make way" {
-  var scene = open_floor(12, 12)
+  var scene = scene_on(Drawing.open(12, 12), quota: 5)
   for row in 0..8 {
     for column in 0..8 {
       scene.send(scene.add(750 + column * 1500, 750 + row * 1500), cell(6, 6))
@@ -49,7 +43,7 @@ test "everyone reaches a goal of one cell, since those who arrived before make w
 }
 
 test "a walker with no goal stays put if nobody needs its place" {
-  var scene = open_floor(9, 4)
+  var scene = scene_on(Drawing.open(9, 4), quota: 5)
   idler = scene.add(4500, 500)
   scene.send(scene.add(500, 1500), cell(8, 1))
   expect scene.finishes_within(80)

@@ -2,11 +2,7 @@ import random
 import ../doorways { Crowd, Settings }
 import ../src/drawing { Drawing }
 import ../src/geometry { Area, Point }
-import ./scene { Scene, cell }
-
-fn scene_on(text: Str, max_radius: Int = 300) -> Scene {
-  Scene.new(Drawing.of(text), Settings { max_radius, admissions_per_turn: 3, patience: 200 })
-}
+import ./scene { Scene, cell, scene_on }
 
 const corridor = """
   .....#######.....
@@ -17,14 +13,14 @@ const corridor = """
   """
 
 test "two who start face to face in a corridor sort themselves out" {
-  var scene = scene_on(corridor)
+  var scene = scene_on(Drawing.of(corridor), quota: 3)
   scene.send(scene.add(6500, 2500), cell(16, 2))
   scene.send(scene.add(10_500, 2500), cell(0, 2))
   expect scene.finishes_within(500)
 }
 
 test "a walker with no goal is moved out of a corridor" {
-  var scene = scene_on(corridor)
+  var scene = scene_on(Drawing.of(corridor), quota: 3)
   _ = scene.add(8500, 2500)
   scene.send(scene.add(500, 2500), cell(16, 2))
   expect scene.finishes_within(400)
@@ -38,7 +34,7 @@ const winding = """
   """
 
 test "a walker that starts in a winding corridor goes out ahead of one who's admitted" {
-  var scene = scene_on(winding, 500)
+  var scene = scene_on(Drawing.of(winding), max_radius: 500, quota: 3)
   scene.send(scene.add(3500, 2500, 500), cell(16, 0))
   scene.step()
   other = scene.add(7500, 500, 500)
@@ -48,7 +44,8 @@ test "a walker that starts in a winding corridor goes out ahead of one who's adm
 }
 
 test "a grant is taken back from one who can't get past a walker that's waiting to leave a dead end" {
-  var scene = scene_on(".....####\n.....####\n.........\n.....####\n.....####")
+  var scene =
+    scene_on(Drawing.of(".....####\n.....####\n.........\n.....####\n.....####"), quota: 3)
   scene.send(scene.add(4500, 2500), cell(8, 2))
   scene.step()
   scene.send(scene.add(8500, 2500), cell(0, 0))
@@ -68,7 +65,7 @@ const arcade = """
   """
 
 test "two take turns in an arcade, although they'll both leave it for the same street" {
-  var scene = scene_on(arcade, 500)
+  var scene = scene_on(Drawing.of(arcade), max_radius: 500, quota: 3)
   scene.send(scene.add(500, 7500, 500), cell(14, 2))
   scene.send(scene.add(14_500, 7500, 500), cell(0, 2))
   expect scene.finishes_within(500)
@@ -76,9 +73,9 @@ test "two take turns in an arcade, although they'll both leave it for the same s
 }
 
 // One walker is let into a dead end that's full, and five then ask to go another way.
-fn jam_at_dead_end(admissions_per_turn: Int, patience: Int) -> Scene {
-  settings = Settings { max_radius: 500, admissions_per_turn, patience }
-  var scene = Scene.new(Drawing.of(".....##\n.....##\n.......\n.....##\n.....##"), settings)
+fn jam_at_dead_end(quota: Int, patience: Int) -> Scene {
+  var scene =
+    scene_on(Drawing.of(".....##\n.....##\n.......\n.....##\n.....##"), 500, quota, patience)
   _ = scene.add(6500, 2500, 500, 1)
   holder = scene.add(4500, 2500)
   scene.send(holder, cell(6, 2))
@@ -107,7 +104,7 @@ test "a jam is handled with any settings that are accepted" (quota_shift: u8, pa
 }
 
 test "a jammed grant is taken back, although its holder's goal keeps moving" {
-  var scene = scene_on(corridor, 500)
+  var scene = scene_on(Drawing.of(corridor), max_radius: 500, quota: 3)
   _ = scene.add(5500, 2500, 500, 1)
   chaser = scene.add(4500, 2500)
   scene.send(chaser, cell(16, 0))
@@ -123,7 +120,11 @@ test "a jammed grant is taken back, although its holder's goal keeps moving" {
 }
 
 test "a walker with no goal gets out of a corner that it blocks a door from" {
-  var scene = scene_on(".....\n.....\n.....\n##..#\n.....\n.....\n.....", 800)
+  var scene = scene_on(
+    Drawing.of(".....\n.....\n.....\n##..#\n.....\n.....\n....."),
+    max_radius: 800,
+    quota: 3,
+  )
   _ = scene.add(4200, 4800, 800)
   scene.send(scene.add(1000, 6000, 800), cell(0, 0))
   expect scene.finishes_within(1500)
@@ -139,7 +140,7 @@ const two_gaps = """
   """
 
 test "two get past each other where there's only a cell between two gaps" {
-  var scene = scene_on(two_gaps)
+  var scene = scene_on(Drawing.of(two_gaps), quota: 3)
   scene.send(scene.add(2978, 2953, 272, 130), cell(18, 3))
   scene.send(scene.add(17_042, 3687, 300, 100), cell(0, 1))
   expect scene.finishes_within(2000)
@@ -157,7 +158,7 @@ const pocket = """
   """
 
 test "a walker backs off from one that it has shut in beside a passage" {
-  var scene = scene_on(pocket, 500)
+  var scene = scene_on(Drawing.of(pocket), max_radius: 500, quota: 3)
   scene.send(scene.add(2575, 5606, 500, 96), cell(21, 7))
   scene.send(scene.add(19_004, 3473, 500, 89), cell(0, 6))
   expect scene.finishes_within(2000)

@@ -3,7 +3,7 @@
 import ../doorways { Settings, Status }
 import ../src/drawing { Drawing }
 import ../src/geometry { Area }
-import ./scene { Scene, cell }
+import ./scene { Scene, cell, scene_on }
 
 // A cart fits the gate, and everyone takes turns at it.
 const gate = """
@@ -18,18 +18,8 @@ const gate = """
 const west = Area { column: 0, row: 0, width: 1, height: 6 }
 const east = Area { ..west, column: 22 }
 
-fn scene_on(text: Str) -> Scene {
-  Scene.new(Drawing.of(text), Settings { max_radius: 600, admissions_per_turn: 1, patience: 200 })
-}
-
-fn Scene.run(edit self, steps: Int) {
-  for _ in 0..steps { @step() }
-}
-
-fn Scene.statuses(self) -> List<Status> { @crowd.positions().map(position => position.status) }
-
 test "a walker only grows into a passage if it has a turn there, or no goal" {
-  var scene = scene_on(gate)
+  var scene = scene_on(Drawing.of(gate), max_radius: 600, quota: 1)
   scene.send(scene.add(14500, 3000), west)
   scene.run(1)
   id = scene.add(9600, 3000, speed: 1)
@@ -51,7 +41,7 @@ test "a walker only grows into a passage if it has a turn there, or no goal" {
 }
 
 test "a walker that was put in a passage may grow there without a turn" {
-  var scene = scene_on(gate)
+  var scene = scene_on(Drawing.of(gate), max_radius: 600, quota: 1)
   scene.send(scene.add(11500, 3000), east)
   scene.resize(0, 600, 100)
 }
@@ -87,7 +77,7 @@ fn Scene.form_line(edit self, radius: Int) {
 }
 
 test "a walker that still goes the same way keeps its turn or its place in line" {
-  var scene = scene_on(gate)
+  var scene = scene_on(Drawing.of(gate), max_radius: 600, quota: 1)
   scene.form_line(each(300, 600))
   scene.resize(each(0, 1), each(300, 450, 600), each(60, 300))
   expect scene.statuses() == [:admitted, :waiting, :waiting, :waiting]
@@ -95,7 +85,7 @@ test "a walker that still goes the same way keeps its turn or its place in line"
 }
 
 test "a walker that changes its width as it leaves a passage holds it until it's clear" {
-  var scene = scene_on(gate)
+  var scene = scene_on(Drawing.of(gate), max_radius: 600, quota: 1)
   (radius, later) = each((600, 450), (300, 600))
   scene.form_line(radius)
   x = each(11000, 12500, 13000, 13300, 13600)
@@ -121,7 +111,7 @@ const two_gates = """
   """
 
 test "a walker that grows and takes another way lets its turn go" {
-  var scene = scene_on(two_gates)
+  var scene = scene_on(Drawing.of(two_gates), max_radius: 600, quota: 1)
   scene.send(scene.add(7500, 1500), east)
   scene.send(scene.add(16500, 1500), west)
   scene.run(1)
@@ -132,7 +122,7 @@ test "a walker that grows and takes another way lets its turn go" {
 }
 
 test "a walker keeps its turn when it grows to fit a door that has only just opened" {
-  var scene = scene_on(gate)
+  var scene = scene_on(Drawing.of(gate), max_radius: 600, quota: 1)
   scene.add_door(Area { ..west, column: 21, height: 5 })
   scene.toggle(0)
   scene.form_line(300)
@@ -144,7 +134,7 @@ test "a walker keeps its turn when it grows to fit a door that has only just ope
 }
 
 test "a walker that was cut off while it waited has its old place when it shrinks" {
-  var scene = scene_on(gate)
+  var scene = scene_on(Drawing.of(gate), max_radius: 600, quota: 1)
   scene.add_door(Area { ..west, column: 1, height: 5 })
   scene.toggle(0)
   scene.form_line(300)
@@ -156,7 +146,7 @@ test "a walker that was cut off while it waited has its old place when it shrink
 }
 
 test "a walker that's far back in a line asks sooner if it speeds up, and no later if it slows" {
-  var scene = scene_on(gate)
+  var scene = scene_on(Drawing.of(gate), max_radius: 600, quota: 1)
   scene.send(scene.add(14500, 3000, speed: 1), west)
   for x in [6500, 5500, 4500, 3500, 2500] { scene.send(scene.add(x, 2500), east) }
   (speed, later, asks_by) = each((1, 300, 15), (100, 1, 35))
@@ -170,7 +160,7 @@ test "a walker that's far back in a line asks sooner if it speeds up, and no lat
 }
 
 test "a walker keeps its place in line when it grows so that its trip will end in the passage" {
-  var scene = scene_on(gate)
+  var scene = scene_on(Drawing.of(gate), max_radius: 600, quota: 1)
   scene.form_line(300)
   scene.send(1, Area { ..west, column: 9 })
   scene.resize(1, 600, 100)
@@ -179,10 +169,9 @@ test "a walker keeps its place in line when it grows so that its trip will end i
 
 // Walkers 0 and 1 are sent to the column just past a gate that a cart fits.
 fn two_for_just_past_the_gate(first_x: Int, first_radius: Int, second_radius: Int) -> Scene {
-  settings = Settings { max_radius: 600, admissions_per_turn: 8, patience: 200 }
-  var scene = Scene.new(Drawing.hall([10, 11]), settings)
+  var scene = scene_on(Drawing.hall([10, 11]), max_radius: 600)
   for (x, radius) in [(first_x, first_radius), (27500, second_radius)] {
-    scene.send(scene.add(x, 11000, radius), Area { ..cell(33, 0), height: 21 })
+    scene.send(scene.add(x, 11000, radius), scene.column(33))
   }
 
   scene
@@ -206,7 +195,7 @@ fn Scene.next_arrival(edit self, check: fn(Scene)) -> Int {
 test "a walker whose goal is just past a gate keeps its turn as it takes up a cart or sets it down" {
   (x, radius, later, steps) = each((29500, 300, 600, 10), (30500, 600, 300, 16))
   var scene = two_for_just_past_the_gate(x, radius, radius)
-  scene.send(scene.add(38500, 11000), Area { ..west, height: 21 })
+  scene.send(scene.add(38500, 11000), scene.column(0))
   scene.run(steps)
   expect scene.statuses()[0] == :admitted
   scene.resize(0, later, 100)

@@ -5,7 +5,7 @@ import ../doorways { Settings }
 import ../src/drawing { Drawing }
 import ../src/geometry { Area }
 import ../src/passages { roomy_width }
-import ./scene { Scene, cell }
+import ./scene { Scene, cell, scene_on }
 
 // Returns two yards of 10 by 9 cells, with a row of rooms between them and a door in each wall.
 fn gatehouse(rooms: Int, width: Int, height: Int) -> Drawing {
@@ -26,38 +26,18 @@ fn Scene.add_groups(edit self, eastbound: Int, westbound: Int, radius: Int) {
   last = @drawing.width - 1
   for place in 0..max(eastbound, westbound) {
     (x, y) = (8500 - place / 9 * 1000, 500 + place % 9 * 1000)
-    if place < eastbound {
-      @send(@add(x, y, radius, 150), Area { column: last, row: 0, width: 1, height: 9 })
-    }
-
+    if place < eastbound { @send(@add(x, y, radius, 150), @column(last)) }
     if place < westbound {
-      @send(@add(last * 1000 + 1000 - x, y, radius, 150), Area {
-        column: 0,
-        row: 0,
-        width: 1,
-        height: 9,
-      })
+      @send(@add(last * 1000 + 1000 - x, y, radius, 150), @column(0))
     }
   }
-}
-
-// Takes each walker off the floor when it arrives. Returns whether all have, within `limit` steps.
-fn Scene.empties_within(edit self, limit: Int) -> Bool {
-  while not @is_done() and @steps < limit {
-    @step()
-    for id in @present() {
-      if @actors[id].goal is none { @remove(id) }
-    }
-  }
-
-  @is_done()
 }
 
 test "two groups get through a gatehouse, whose room couldn't hold them both" {
-  settings = Settings { max_radius: 350, admissions_per_turn: 4, patience: 300 }
-  var scene = Scene.new(gatehouse(1, 4, 4), settings)
+  var scene = scene_on(gatehouse(1, 4, 4), max_radius: 350, quota: 4, patience: 300)
   scene.add_groups(27, 27, 350)
-  expect scene.empties_within(1500)
+  scene.removes_arrivals = true
+  expect scene.finishes_within(1500)
   expect scene.events.all(event => event.0 == :arrived)
 }
 
@@ -73,7 +53,8 @@ test "large groups get through any row of rooms" {
   width = (side * side).ceil_div(height) + rng.below(2)
   var scene = Scene.new(gatehouse(rng.between(1, 3), width, height), settings)
   scene.add_groups(rng.between(40, 63), rng.between(20, 63), max_radius)
-  expect scene.empties_within(5000)
+  scene.removes_arrivals = true
+  expect scene.finishes_within(5000)
 }
 
 const hall_with_closet = """
@@ -86,8 +67,7 @@ const hall_with_closet = """
   """
 
 test "a line that fills a room shuts out only those who would join it" {
-  settings = Settings { max_radius: 400, admissions_per_turn: 4, patience: 300 }
-  var scene = Scene.new(Drawing.of(hall_with_closet), settings)
+  var scene = scene_on(Drawing.of(hall_with_closet), max_radius: 400, quota: 4, patience: 300)
 
   // This one holds the closet throughout.
   scene.send(scene.add(8500, 5500, 400, 1), cell(8, 0))
@@ -107,8 +87,7 @@ test "a line that fills a room shuts out only those who would join it" {
 }
 
 test "those who set out from a room can't keep it to themselves" {
-  settings = Settings { max_radius: 400, admissions_per_turn: 4, patience: 300 }
-  var scene = Scene.new(Drawing.of(hall_with_closet), settings)
+  var scene = scene_on(Drawing.of(hall_with_closet), max_radius: 400, quota: 4, patience: 300)
   for place in 0..8 {
     scene.send(scene.add(9500 + place / 4 * 1000, 500 + place % 4 * 1000, 400), cell(14, 2))
   }
@@ -137,8 +116,7 @@ const cloister = """
   """
 
 test "a ring of full rooms keeps moving" {
-  settings = Settings { max_radius: 300, admissions_per_turn: 4, patience: 300 }
-  var scene = Scene.new(Drawing.of(cloister), settings)
+  var scene = scene_on(Drawing.of(cloister), quota: 4, patience: 300)
   corners = [(0, 0), (5, 0), (10, 0), (10, 5), (10, 10), (5, 10), (0, 10), (0, 5)]
   for room, (left, top) in corners {
     (column, row) = corners[(room + 3) % 8]
@@ -148,18 +126,18 @@ test "a ring of full rooms keeps moving" {
     }
   }
 
-  expect scene.empties_within(3000)
+  scene.removes_arrivals = true
+  expect scene.finishes_within(3000)
 }
 
 test "places in a full room go to the longest wait, in whatever order the walkers were added" {
   var rng = random.new(each(0..4))
-  settings = Settings { max_radius: 400, admissions_per_turn: rng.between(1, 8), patience: 300 }
-  var scene = Scene.new(gatehouse(1, 4, 4), settings)
+  var scene = scene_on(gatehouse(1, 4, 4), max_radius: 400, quota: rng.between(1, 8), patience: 300)
   var places = List.filled_by(27, place => Int(place)), held_since = Map<Int, Int>(), waits = 0
   rng.shuffle(edit places)
   for place in places {
     id = scene.add(4500 - place / 9 * 2000, 500 + place % 9 * 1000, 400, rng.between(100, 200))
-    scene.send(id, Area { ..cell(scene.drawing.width - 1, 0), height: 9 })
+    scene.send(id, scene.column(scene.drawing.width - 1))
   }
 
   for step in 0..300 {

@@ -20,7 +20,8 @@ pub data Actor {
   is_removed: Bool = false,
 }
 
-// Actor i is walker i. `events` has those of the walkers.
+// Actor i is walker i. `events` has all of the walkers' so far, and `latest` has the last step's,
+// with those of the doors.
 pub data Scene {
   drawing: Drawing,
   crowd: Crowd,
@@ -28,14 +29,26 @@ pub data Scene {
   actors: List<Actor> = [],
   doors: List<Door> = [],
   events: List<(EventKind, Int)> = [],
+  latest: List<Event> = [],
   steps: Int = 0,
   expects_no_route: Bool = false,
+  // Whether each walker is taken off the floor after the step in which it arrives.
+  removes_arrivals: Bool = false,
 }
 
 pub fn Scene.new(take drawing: Drawing, settings: Settings) -> Scene {
   crowd = Crowd.new(drawing.width, drawing.height, drawing.cells, settings)
   warden = Warden.new(drawing.floor(), settings)
   Scene { drawing, crowd, warden }
+}
+
+pub fn scene_on(
+  take drawing: Drawing,
+  max_radius: Int = 300,
+  quota: Int = 8,
+  patience: Int = 200,
+) -> Scene {
+  Scene.new(drawing, Settings { max_radius, admissions_per_turn: quota, patience })
 }
 
 pub fn Scene.add(edit self, x: Int, y: Int, radius: Int = 300, speed: Int = 100) -> Int {
@@ -130,6 +143,17 @@ pub fn Scene.present(self) -> List<Int> {
 
 pub fn cell(column: Int, row: Int) -> Area { Area { column, row, width: 1, height: 1 } }
 
+pub fn Scene.column(self, at: Int) -> Area { Area { ..cell(at, 0), height: @drawing.height } }
+
+// These two ask the crowd, so they also show what has changed since the last step.
+pub fn Scene.statuses(self) -> List<Status> { @crowd.positions().map(position => position.status) }
+pub fn Scene.centers(self) -> List<Point> { @crowd.positions().map(position => position.center) }
+
+// Returns the walkers in the order that they arrived.
+pub fn Scene.arrivals(self) -> List<Int> {
+  @events.filter(event => event.0 is :arrived).map(event => event.1)
+}
+
 pub fn Scene.is_done(self) -> Bool { @actors.all(actor => actor.goal is none) }
 
 // Steps until everyone has arrived, or for `limit` steps. Returns whether everyone has.
@@ -142,6 +166,25 @@ pub fn Scene.finishes_within(edit self, limit: Int) -> Bool {
   @is_done()
 }
 
+pub fn Scene.run(edit self, steps: Int) {
+  for _ in 0..steps { @step() }
+}
+
+// Steps up to step `last`, counting from the scene's first. Returns each event with its step, and
+// the id of its walker or door.
+pub fn Scene.events_until(edit self, last: Int) -> List<(Int, EventKind, Int)> {
+  var events = List<(Int, EventKind, Int)>()
+  while @steps < last {
+    @step()
+    for event in @latest {
+      id = if event.kind is :door_shut { event.door } else { event.walker }
+      events.push((@steps, event.kind, id))
+    }
+  }
+
+  events
+}
+
 pub fn Scene.step(edit self) {
   barred = @doors.filter(door => door.state is not :open).map(door => door.area)
   newly_cut_off = @cut_off(barred)
@@ -149,7 +192,7 @@ pub fn Scene.step(edit self) {
   before = copy @actors
   var events = List<Event>()
   @crowd.step(event => events.push(event))
-  @steps += 1
+  (@latest, @steps) = (events, @steps + 1)
   positions = @crowd.positions()
   expect positions.map(position => position.walker) == @present()
   for position in positions {
@@ -173,6 +216,10 @@ pub fn Scene.step(edit self) {
     expect (actor.status == :idle) == (actor.goal is none)
     expect (actor.status == :shut_out) == actor.is_cut_off
     if actor.goal is some(goal) { expect actor.has_way and not stands_on(actor, goal) }
+  }
+
+  for event in events {
+    if @removes_arrivals and event.kind is :arrived { @remove(event.walker) }
   }
 }
 

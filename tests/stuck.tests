@@ -2,11 +2,7 @@ import random
 import ../doorways { Settings }
 import ../src/drawing { Drawing }
 import ../src/geometry { Area }
-import ./scene { Scene, cell }
-
-fn scene_on(text: Str, patience: Int) -> Scene {
-  Scene.new(Drawing.of(text), Settings { max_radius: 600, admissions_per_turn: 1, patience })
-}
+import ./scene { Scene, cell, scene_on }
 
 const door = """
   .......#.......
@@ -17,16 +13,16 @@ const door = """
   """
 
 test "a walker that's too wide for the only door is told at once, and doesn't set off" {
-  var scene = scene_on(door, 50)
+  var scene = scene_on(Drawing.of(door), max_radius: 600, quota: 1, patience: 50)
   scene.expects_no_route = true
   scene.send(scene.add(2500, 2500, 501), cell(14, 2))
-  for _ in 0..200 { scene.step() }
+  scene.run(200)
   expect scene.events == [(:no_route, 0)]
   expect scene.actors[0].center.x == 2500 and scene.actors[0].status == :idle
 }
 
 test "a walker that can't move is reported once, after three cells' time and its patience" {
-  var scene = scene_on("..", 50)
+  var scene = scene_on(Drawing.of(".."), max_radius: 600, quota: 1, patience: 50)
   scene.send(scene.add(500, 500, 500, 100), cell(1, 0))
   _ = scene.add(1500, 500, 500)
   _ = scene.finishes_within(79)
@@ -38,7 +34,7 @@ test "a walker that can't move is reported once, after three cells' time and its
 }
 
 test "a slow walker isn't stuck, and nor are those who wait for it at a door" {
-  var scene = scene_on(door, 30)
+  var scene = scene_on(Drawing.of(door), max_radius: 600, quota: 1, patience: 30)
   scene.send(scene.add(8500, 2500, speed: 5), cell(4, 4))
   for x in [3500, 2500, 1500, 500] { scene.send(scene.add(x, 1500), cell(14, 2)) }
   expect scene.finishes_within(1500)
@@ -46,7 +42,7 @@ test "a slow walker isn't stuck, and nor are those who wait for it at a door" {
 }
 
 test "nor are those whose turn it is, while one who asked later crawls through ahead of them" {
-  var scene = scene_on(door, 30)
+  var scene = scene_on(Drawing.of(door), max_radius: 600, quota: 1, patience: 30)
   for y in [500, 1500, 2500, 3500, 4500] { scene.send(scene.add(4500, y, 500), cell(14, 2)) }
   scene.step()
   scene.send(scene.add(6600, 2500, 500, 1), cell(8, 2))
@@ -63,7 +59,7 @@ fn Scene.add_two_lines(edit self, count: Int, east_speed: Int, west_speed: Int) 
 }
 
 test "those who wait at a busy door aren't reported when its turn changes" {
-  var scene = scene_on(door, 30)
+  var scene = scene_on(Drawing.of(door), max_radius: 600, quota: 1, patience: 30)
   scene.add_two_lines(3, 20, 20)
   expect scene.finishes_within(4000)
   expect scene.events.all(event => event.0 == :arrived)
@@ -92,7 +88,12 @@ test "nobody in line at a door that's in use is stuck, whatever the speeds and t
 }
 
 test "everyone is reported when the passage that they wait for never clears" {
-  var scene = scene_on(".....##\n.....##\n.......\n.....##\n.....##", 100)
+  var scene = scene_on(
+    Drawing.of(".....##\n.....##\n.......\n.....##\n.....##"),
+    max_radius: 600,
+    quota: 1,
+    patience: 100,
+  )
   _ = scene.add(6500, 2500, 500, 1)
   _ = scene.add(5500, 2500, 500, 1)
   scene.send(scene.add(2500, 2500), cell(6, 2))
@@ -111,7 +112,7 @@ const blind_alley = """
   """
 
 test "a walker that loses turn after turn is reported, although others keep getting through" {
-  var scene = scene_on(blind_alley, 200)
+  var scene = scene_on(Drawing.of(blind_alley), max_radius: 600, quota: 1, patience: 200)
   _ = scene.add(8500, 500, 500, 1)
   _ = scene.add(8500, 1500, 500, 1)
   blocked = scene.add(3500, 3500)
@@ -140,17 +141,15 @@ const side_alley = """
 
 // Runs the scene for 400 steps, with a steady stream of walkers going east through the alley.
 fn Scene.run_stream(edit self, interval: Int) {
+  @removes_arrivals = true
   for step in 0..400 {
     if step % interval == 0 { @send(@add(9500, 2500), cell(21, 2)) }
     @step()
-    for id in @present() {
-      if @events.has((:arrived, id)) { @remove(id) }
-    }
   }
 }
 
 test "a walker that's admitted and blocked is reported, although others keep passing it" {
-  var scene = scene_on(side_alley, 100)
+  var scene = scene_on(Drawing.of(side_alley), max_radius: 600, quota: 1, patience: 100)
   _ = scene.add(14_500, 3500, 500, 1)
   blocked = scene.add(14_500, 4500, 500)
   scene.send(blocked, cell(21, 2))
@@ -160,7 +159,8 @@ test "a walker that's admitted and blocked is reported, although others keep pas
 
 test "all who are penned in are reported, wherever that is and however many go by" {
   var rng = random.new(each(0..16))
-  var scene = scene_on(side_alley, rng.between(1, 100))
+  var scene =
+    scene_on(Drawing.of(side_alley), max_radius: 600, quota: 1, patience: rng.between(1, 100))
 
   // The pen is either the side alley, or the end of the yard, behind a row of very slow walkers.
   var penned = List<Int>()
@@ -180,13 +180,8 @@ test "all who are penned in are reported, wherever that is and however many go b
   expect penned.all(id => scene.events.has((:stuck, id)))
 }
 
-fn open_floor(patience: Int) -> Scene {
-  drawing = Drawing { width: 20, height: 20, cells: List.filled(400, u8(0)) }
-  Scene.new(drawing, Settings { max_radius: 500, admissions_per_turn: 8, patience })
-}
-
 test "a chaser that's penned in is reported, and a new goal then starts the count afresh" {
-  var scene = open_floor(50), reports = List<Int>()
+  var scene = scene_on(Drawing.open(20, 20), max_radius: 500, patience: 50), reports = List<Int>()
   chaser = scene.add(500, 500, 500)
   for (x, y) in [(1500, 500), (1500, 1500), (500, 1500)] { _ = scene.add(x, y, 500, 1) }
   for step in 0..200 {
@@ -199,7 +194,7 @@ test "a chaser that's penned in is reported, and a new goal then starts the coun
 }
 
 test "a chaser that's turned to and fro in the open isn't reported" {
-  var scene = open_floor(50)
+  var scene = scene_on(Drawing.open(20, 20), max_radius: 500, patience: 50)
   chaser = scene.add(10_500, 10_500)
   if each(false, true) { _ = scene.add(10_500, 12_000) }
   for step in 0..600 {
@@ -212,8 +207,7 @@ test "a chaser that's turned to and fro in the open isn't reported" {
 
 test "a large walker at top speed isn't reported when it's alone" {
   cells = List.filled_by(8 * 9, at => u8(Int(at == 6 * 8 + 7)))
-  settings = Settings { max_radius: 3000, admissions_per_turn: 8, patience: 1 }
-  var scene = Scene.new(Drawing { width: 8, height: 9, cells }, settings)
+  var scene = scene_on(Drawing { width: 8, height: 9, cells }, max_radius: 3000, patience: 1)
   scene.send(scene.add(3500, 6000, 3000, 3000), cell(7, 0))
   expect scene.finishes_within(10) and scene.events == [(:arrived, 0)]
 }
@@ -221,7 +215,7 @@ test "a large walker at top speed isn't reported when it's alone" {
 test "a penned walker is reported on time, wherever and however often its goal moves" {
   var rng = random.new(each(0..24))
   (patience, interval) = (rng.between(1, 60), rng.between(1, 20))
-  var scene = open_floor(patience)
+  var scene = scene_on(Drawing.open(20, 20), max_radius: 500, patience: patience)
 
   // The pen has a little slack, and often lies across the edge of a cell.
   (x, y) = (10_000 + rng.below(2) * 500, 10_000 + rng.below(2) * 500)
@@ -268,8 +262,7 @@ test "a walker that's alone is never reported, whatever its size, speed and goal
 }
 
 test "a penned walker is reported on time and just once, however often its width changes" {
-  drawing = Drawing { width: 20, height: 20, cells: List.filled(400, u8(0)) }
-  var scene = Scene.new(drawing, Settings { max_radius: 501, admissions_per_turn: 8, patience: 50 })
+  var scene = scene_on(Drawing.open(20, 20), max_radius: 501, patience: 50)
   penned = scene.add(501, 501, 501)
   for (x, y) in [(1502, 501), (1502, 1502), (501, 1502)] { _ = scene.add(x, y, 500, 1) }
   scene.send(penned, cell(18, 18))
@@ -302,8 +295,7 @@ const dead_end = """
 
 // Walker 0 is sent into a dead end that three others plug for good.
 fn plugged_dead_end(x: Int, y: Int, radius: Int, patience: Int) -> Scene {
-  settings = Settings { max_radius: 1000, admissions_per_turn: 8, patience }
-  var scene = Scene.new(Drawing.of(dead_end), settings)
+  var scene = scene_on(Drawing.of(dead_end), max_radius: 1000, patience: patience)
   scene.send(scene.add(x, y, radius), Area { ..cell(15, 2), height: 2 })
   for plug in [11_000, 13_000, 15_000] { _ = scene.add(plug, 3000, 1000, 1) }
   scene
@@ -364,8 +356,7 @@ test "a stuck walker that has been resized is told again once it has really got 
 
 test "a walker that keeps changing its width isn't stuck as it walks beside another" {
   var rng = random.new(each(0..24))
-  drawing = Drawing { width: 40, height: 40, cells: List.filled(1600, u8(0)) }
-  var scene = Scene.new(drawing, Settings { max_radius: 600, admissions_per_turn: 8, patience: 1 })
+  var scene = scene_on(Drawing.open(40, 40), max_radius: 600, patience: 1)
   (x, y, interval) = (rng.between(1000, 2000), rng.between(1000, 2000), rng.between(1, 12))
   row = rng.below(38)
   for beside in [0, 2] {

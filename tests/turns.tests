@@ -2,7 +2,7 @@ import random
 import ../doorways { Settings }
 import ../src/drawing { Drawing }
 import ../src/geometry { Area }
-import ./scene { Scene, cell, overlaps }
+import ./scene { Scene, cell, overlaps, scene_on }
 
 // Two rooms of 8 by 7 cells, with a door between. Walkers with even ids go east, and the others
 // west. `turns` has the length of each run of admissions in one direction.
@@ -15,8 +15,7 @@ fn Doorway.new(door: Area, max_radius: Int, quota: Int) -> Doorway {
     u8(Int(8 <= column < 8 + door.width and not door.row <= row < door.row + door.height))
   })
 
-  settings = Settings { max_radius, admissions_per_turn: quota, patience: 200 }
-  Doorway { scene: Scene.new(Drawing { width, height: 7, cells }, settings), door, quota }
+  Doorway { scene: scene_on(Drawing { width, height: 7, cells }, max_radius, quota), door, quota }
 }
 
 // Adds a walker to each room, at mirrored places.
@@ -93,17 +92,14 @@ test "a walker at the back of a long line is admitted before one who cuts in lat
 
 test "a walker with nobody opposite goes through without slowing" {
   var scene = Doorway.new(single_door, 300, 1).scene
-  for x in [2500, 1500, 500] {
-    scene.send(scene.add(x, 3500), Area { ..cell(14, 0), height: 7 })
-  }
+  for x in [2500, 1500, 500] { scene.send(scene.add(x, 3500), scene.column(14)) }
 
   _ = scene.finishes_within(100)
   expect scene.actors.map(actor => actor.center.x) == [12_500, 11_500, 10_500]
 }
 
 test "a lone walker crosses a hall as if it had no wall" {
-  settings = Settings { max_radius: 300, admissions_per_turn: 8, patience: 200 }
-  var scene = Scene.new(Drawing.hall([10]), settings)
+  var scene = scene_on(Drawing.hall([10]))
   scene.send(scene.add(20_500, 10_500), cell(44, 10))
   expect scene.finishes_within(235) and scene.steps == 235
 }
@@ -115,7 +111,7 @@ test "a walker keeps its turn when it's given the same goal again" {
   for _ in 0..20 {
     scene.send(0, cell(16, 3))
     scene.step()
-    expect scene.actors.map(actor => actor.status) == [:admitted, :waiting]
+    expect scene.statuses() == [:admitted, :waiting]
   }
 }
 
@@ -126,10 +122,7 @@ test "a walker that chases a moving goal gets through a busy door" {
   while scene.actors[chaser].center.x < 9500 and scene.steps < 2000 {
     for id in commuters {
       if scene.actors[id].goal is not none { continue }
-      scene.send(id, Area {
-        ..cell(if scene.actors[id].center.x < 8500 { 13 } else { 3 }, 0),
-        height: 7,
-      })
+      scene.send(id, scene.column(if scene.actors[id].center.x < 8500 { 13 } else { 3 }))
     }
 
     scene.send(chaser, cell(16, scene.steps / 10 % 7))
@@ -144,7 +137,7 @@ test "a grant passes on when its holder is removed or sent back" {
   scene.send(scene.add(6500, 3500), cell(16, 3))
   scene.send(scene.add(11_500, 3500), cell(0, 0))
   scene.step()
-  expect scene.actors.map(actor => actor.status) == [:admitted, :waiting]
+  expect scene.statuses() == [:admitted, :waiting]
   match each(0..3) {
     0 => scene.remove(0)
     1 => scene.halt(0)
@@ -181,13 +174,13 @@ test "a latecomer costs the crowd that it interrupts neither its places nor a re
   last = scene.drawing.width - 1
   for place in 0..21 {
     id = scene.add(5500 - place / 7 * 1000, 500 + place % 7 * 1000, speed: rng.between(80, 140))
-    scene.send(id, Area { ..cell(last, 0), height: 7 })
+    scene.send(id, scene.column(last))
   }
 
   _ = scene.finishes_within(rng.between(10, 50))
   latecomer =
     scene.add((door.column + door.width + 3) * 1000 + 500, if door.row < 3 { 6500 } else { 500 })
-  scene.send(latecomer, Area { ..cell(0, 0), height: 7 })
+  scene.send(latecomer, scene.column(0))
   while not scene.is_done() and scene.steps < 1500 {
     before = copy scene.actors
     scene.step()
