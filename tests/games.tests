@@ -146,7 +146,7 @@ fn send_some_idlers(edit scene: Scene, edit rng: random.Rng) {
 fn add_any_door(edit scene: Scene, edit rng: random.Rng) {
   (column, row) = (rng.below(scene.drawing.width), rng.below(scene.drawing.height))
   (width, height) = ([1, 1, 2, 3][rng.below(4)], [1, 1, 2, 3][rng.below(4)])
-  scene.add_door(Area { column, row, width, height }) catch :bad_door {}
+  _ = scene.add_door(Area { column, row, width, height }) catch :bad_door { return }
 }
 
 test "the rules hold however doors shut and open" (seed: u32) {
@@ -213,7 +213,7 @@ test "a door that nobody can reach changes nothing in any game" (seed: u32) {
   for _ in 0..16 { add_anywhere(edit calm, edit rng, settings.max_radius) }
 
   var busy = copy calm, same_rng = copy rng, keeper = random.stream(seed, 1)
-  busy.add_door(cell(town.width - 1, town.height + 1))
+  _ = busy.add_door(cell(town.width - 1, town.height + 1))
   for _ in 0..40 {
     if keeper.chance(0.5) { busy.toggle(0) }
     play_a_step(edit calm, edit rng, settings.max_radius)

@@ -10,7 +10,7 @@ import ./scene { Scene, cell, scene_on }
 fn shut_a_leaf_on_three(quota: Int) -> List<(Int, EventKind, Int)> {
   var scene = scene_on(Drawing.hall([10, 11]), quota: quota)
   scene.removes_arrivals = true
-  scene.add_door(cell(32, 11))
+  _ = scene.add_door(cell(32, 11))
   for (x, column) in [(32200, 0), (32900, 63), (35500, 0)] {
     scene.send(scene.add(x, 10500), scene.column(column))
   }
@@ -34,7 +34,7 @@ const twin_alleys = """
 
 test "a door may join and part two busy passages any number of times" {
   var scene = scene_on(Drawing.of(twin_alleys), quota: each(8, Int.max_value()))
-  scene.add_door(cell(8, 1))
+  _ = scene.add_door(cell(8, 1))
   for y in [500, 2500] { scene.send(scene.add(6500, y, speed: 10), scene.column(11)) }
 
   while not scene.is_done() and scene.steps < 500 {

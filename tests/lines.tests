@@ -123,7 +123,7 @@ test "a walker that grows and takes another way lets its turn go" {
 
 test "a walker keeps its turn when it grows to fit a door that has only just opened" {
   var scene = scene_on(Drawing.of(gate), max_radius: 600, quota: 1)
-  scene.add_door(Area { ..west, column: 21, height: 5 })
+  _ = scene.add_door(Area { ..west, column: 21, height: 5 })
   scene.toggle(0)
   scene.form_line(300)
   opens_first = each(true, false)
@@ -135,7 +135,7 @@ test "a walker keeps its turn when it grows to fit a door that has only just ope
 
 test "a walker that was cut off while it waited has its old place when it shrinks" {
   var scene = scene_on(Drawing.of(gate), max_radius: 600, quota: 1)
-  scene.add_door(Area { ..west, column: 1, height: 5 })
+  _ = scene.add_door(Area { ..west, column: 1, height: 5 })
   scene.toggle(0)
   scene.form_line(300)
   scene.resize(1, 600, 100)

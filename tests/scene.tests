@@ -32,6 +32,7 @@ pub data Scene {
   latest: List<Event> = [],
   steps: Int = 0,
   expects_no_route: Bool = false,
+  forbids_stuck: Bool = false,
   // Whether each walker is taken off the floor after the step in which it arrives.
   removes_arrivals: Bool = false,
 }
@@ -123,10 +124,11 @@ pub fn Scene.remove(edit self, id: Int) {
   @actors[id] = Actor { ..@actors[id], goal: none, status: :idle, is_removed: true }
 }
 
-pub fn Scene.add_door(edit self, area: Area) {
+pub fn Scene.add_door(edit self, area: Area) -> Int {
   id = @crowd.add_door(area)
   expect id == @doors.size
   @doors.push(Door { area, state: :open })
+  id
 }
 
 // Shuts a door that's open, and opens any other.
@@ -281,7 +283,7 @@ fn Scene.take_event(edit self, event: Event) {
   }
 
   if event.kind is :no_route { expect @expects_no_route }
-  if event.kind is :stuck { expect not actor.is_cut_off }
+  if event.kind is :stuck { expect not actor.is_cut_off and not @forbids_stuck }
   if event.kind is :arrived | :no_route { actor.goal = none }
   @events.push((event.kind, event.walker))
 }
