@@ -1,7 +1,7 @@
 import random
 import ./src/drawing { Drawing }
 import ./src/geometry { Cell }
-import ./src/reports { EventKind }
+import ./tests/scene { Scene }
 
 const settings = Settings { max_radius: 1000, admissions_per_turn: 5, patience: 100 }
 
@@ -14,58 +14,50 @@ const bend = """
 const top_right = Area { column: 4, row: 0, width: 1, height: 1 }
 const start = Point { x: 500, y: 500 }
 
-fn crowd_on(drawing: Drawing) -> Crowd {
-  Crowd.new(drawing.width, drawing.height, drawing.cells, settings)
-}
-
-fn Crowd.run(edit self, steps: Int) -> List<(EventKind, WalkerId)> {
-  var events = List<(EventKind, WalkerId)>()
-  for _ in 0..steps { @step(event => events.push((event.kind, event.walker))) }
-  events
-}
-
 test "each trip's arrival is reported once" {
-  var crowd = crowd_on(Drawing.of(bend))
-  id = crowd.add(start, each(100, 499, 500), 100)
+  var scene = Scene.new(Drawing.of(bend), settings)
+  id = scene.add(start.x, start.y, each(100, 499, 500), 100)
   for goal in [top_right, top_right, start.cell().block(1)] {
-    crowd.send(id, goal)
-    expect crowd.run(200) == [(:arrived, id)]
-    expect goal.has(crowd.positions()[0].center.cell())
+    scene.send(id, goal)
+    expect scene.events_until(scene.steps + 200) is [(_, :arrived, 0)]
+    expect goal.has(scene.centers()[0].cell())
   }
 }
 
 test "a trip that's replaced, halted or removed has no arrival" {
-  var crowd = crowd_on(Drawing.of(bend))
-  id = crowd.add(start, 300, 100)
-  crowd.send(id, start.cell().block(1))
-  crowd.send(id, top_right)
-  expect crowd.run(10) == []
-  if each(true, false) { crowd.halt(id) } else { crowd.remove(id) }
-  expect crowd.run(200) == []
+  var scene = Scene.new(Drawing.of(bend), settings)
+  id = scene.add(start.x, start.y, 300, 100)
+  scene.send(id, start.cell().block(1))
+  scene.send(id, top_right)
+  expect scene.events_until(10) == []
+  if each(true, false) { scene.halt(id) } else { scene.remove(id) }
+  expect scene.events_until(210) == []
 }
 
 test "a walker in the open goes straight, at its speed" {
-  var crowd = crowd_on(Drawing.of(bend))
-  crowd.send(crowd.add(Point { x: 500, y: 2500 }, 300, 70), Cell { column: 4, row: 2 }.block(1))
-  _ = crowd.run(10)
-  expect crowd.positions()[0].center == Point { x: 1200, y: 2500 }
+  var scene = Scene.new(Drawing.of(bend), settings)
+  scene.send(scene.add(500, 2500, 300, 70), Cell { column: 4, row: 2 }.block(1))
+  scene.run(10)
+  expect scene.centers()[0] == Point { x: 1200, y: 2500 }
 }
 
 test "a lone walker arrives if it has a route, even with no room to spare" (seed: u32) {
   var rng = random.new(seed)
   radius = try rng.choice([100, 333, 490, 499, 500, 501, 800, 999, 1000])
-  var crowd = crowd_on(Drawing.scattered(edit rng, 9, 9, if radius > 500 { 0.08 } else { 0.3 }))
+  drawing = Drawing.scattered(edit rng, 9, 9, if radius > 500 { 0.08 } else { 0.3 })
+  var scene = Scene.new(drawing, settings)
   center = Point { x: rng.between(2, 16) * 500, y: rng.between(2, 16) * 500 }
-  id = crowd.add(center, radius, rng.between(30, radius)) catch :in_wall { return }
+  id = scene.add(center.x, center.y, radius, rng.between(30, radius)) catch :in_wall { return }
   goal = Cell { column: rng.below(9), row: rng.below(9) }.block(1)
-  map = DistanceMap.new(crowd.floor, goal, span_of(radius))
+  map = DistanceMap.new(drawing.floor(), goal, span_of(radius))
   distance = map.distance(map.block_at(center)) else return
-  crowd.send(id, goal)
-  expect crowd.run(10 + 2 * (distance + 1000) / crowd.walkers[0].speed) == [(:arrived, id)]
+  scene.send(id, goal)
+  scene.run(10 + 2 * (distance + 1000) / scene.actors[0].speed)
+  expect scene.events == [(:arrived, id)]
 }
 
 test "walkers share a map only if they have the same goal and span" {
-  var crowd = crowd_on(Drawing.of(bend))
+  var crowd = Scene.new(Drawing.of(bend), settings).crowd
   crowd.send(crowd.add(Point { x: 500, y: 2500 }, 300, 100), top_right)
   expect crowd.map_for(top_right, 2).span == 2
   expect crowd.map_for(start.cell().block(1), 1).goal == start.cell().block(1)
@@ -84,7 +76,7 @@ test "a bad floor or bad settings are refused" {
 }
 
 test "a bad walker is refused" {
-  var crowd = crowd_on(Drawing.of(bend))
+  var crowd = Scene.new(Drawing.of(bend), settings).crowd
   expect crowd.add(start, each(0, 1001), 1) fails :bad_radius
   expect crowd.add(start, 300, each(0, 301)) fails :bad_speed
   expect crowd.add(
@@ -99,7 +91,7 @@ test "a bad walker is refused" {
 }
 
 test "a goal is taken only if it's on the floor" (goal: Area) {
-  var crowd = crowd_on(Drawing.of(bend))
+  var crowd = Scene.new(Drawing.of(bend), settings).crowd
   id = crowd.add(start, 300, 100)
   fits = goal.column >= 0
     and goal.row >= 0
@@ -112,7 +104,7 @@ test "a goal is taken only if it's on the floor" (goal: Area) {
 }
 
 test "a removed walker's id is never used again" {
-  var crowd = crowd_on(Drawing.of(bend))
+  var crowd = Scene.new(Drawing.of(bend), settings).crowd
   crowd.remove(crowd.add(start, 300, 100))
   expect crowd.add(start, 300, 100) == 1
   expect crowd.send(each(-1, 0, 2), top_right) fails :unknown_walker
@@ -122,11 +114,11 @@ test "a removed walker's id is never used again" {
 }
 
 test "a walker loses its right of way out of a door when that opens again" {
-  var crowd = crowd_on(Drawing.of(bend))
-  _ = crowd.add(start, 300, 100)
-  door = crowd.add_door(start.cell().block(1))
-  crowd.shut_door(door)
-  expect crowd.run(1) == [] and crowd.walkers[0].exit is not none
-  crowd.open_door(door)
-  expect crowd.run(1) == [] and crowd.walkers[0].exit is none
+  var scene = Scene.new(Drawing.of(bend), settings)
+  _ = scene.add(start.x, start.y, 300, 100)
+  door = scene.add_door(start.cell().block(1))
+  scene.shut(door)
+  expect scene.events_until(1) == [] and scene.crowd.walkers[0].exit is not none
+  scene.open(door)
+  expect scene.events_until(2) == [] and scene.crowd.walkers[0].exit is none
 }

@@ -131,11 +131,18 @@ pub fn Scene.add_door(edit self, area: Area) -> Int {
   id
 }
 
-// Shuts a door that's open, and opens any other.
+pub fn Scene.shut(edit self, door: Int) {
+  @crowd.shut_door(door)
+  if @doors[door].state is :open { @doors[door].state = :closing }
+}
+
+pub fn Scene.open(edit self, door: Int) {
+  @crowd.open_door(door)
+  @doors[door].state = :open
+}
+
 pub fn Scene.toggle(edit self, door: Int) {
-  is_open = @doors[door].state is :open
-  if is_open { @crowd.shut_door(door) } else { @crowd.open_door(door) }
-  @doors[door].state = if is_open { :closing } else { :open }
+  if @doors[door].state is :open { @shut(door) } else { @open(door) }
 }
 
 // Returns the ids of those who are on the floor.
