@@ -1,7 +1,8 @@
+// Walkers steer round each other in the open.
+
 import math { tau }
-import ../doorways { Settings }
 import ../src/drawing { Drawing }
-import ./scene { Scene, cell, scene_on }
+import ./scene { cell, scene_on }
 
 test "two who meet head on both keep right, and are hardly slowed" {
   var scene = scene_on(Drawing.open(11, 5), quota: 5)

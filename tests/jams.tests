@@ -1,3 +1,5 @@
+// Walkers who block each other get free.
+
 import random
 import ../doorways { Crowd, Settings }
 import ../src/drawing { Drawing }

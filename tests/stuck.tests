@@ -1,25 +1,11 @@
+// Those whom others keep from going on are reported as stuck, and nobody else is.
+
 import random
 import ../doorways { Settings }
 import ../src/drawing { Drawing }
 import ../src/geometry { Area }
+import ./places { wall_with_gap }
 import ./scene { Scene, cell, scene_on }
-
-const door = """
-  .......#.......
-  .......#.......
-  ...............
-  .......#.......
-  .......#.......
-  """
-
-test "a walker that's too wide for the only door is told at once, and doesn't set off" {
-  var scene = scene_on(Drawing.of(door), max_radius: 600, quota: 1, patience: 50)
-  scene.expects_no_route = true
-  scene.send(scene.add(2500, 2500, 501), cell(14, 2))
-  scene.run(200)
-  expect scene.events == [(:no_route, 0)]
-  expect scene.actors[0].center.x == 2500 and scene.actors[0].status == :idle
-}
 
 test "a walker that can't move is reported once, after three cells' time and its patience" {
   var scene = scene_on(Drawing.of(".."), max_radius: 600, quota: 1, patience: 50)
@@ -34,7 +20,7 @@ test "a walker that can't move is reported once, after three cells' time and its
 }
 
 test "a slow walker isn't stuck, and nor are those who wait for it at a door" {
-  var scene = scene_on(Drawing.of(door), max_radius: 600, quota: 1, patience: 30)
+  var scene = scene_on(Drawing.of(wall_with_gap), max_radius: 600, quota: 1, patience: 30)
   scene.send(scene.add(8500, 2500, speed: 5), cell(4, 4))
   for x in [3500, 2500, 1500, 500] { scene.send(scene.add(x, 1500), cell(14, 2)) }
   expect scene.finishes_within(1500)
@@ -42,7 +28,7 @@ test "a slow walker isn't stuck, and nor are those who wait for it at a door" {
 }
 
 test "nor are those whose turn it is, while one who asked later crawls through ahead of them" {
-  var scene = scene_on(Drawing.of(door), max_radius: 600, quota: 1, patience: 30)
+  var scene = scene_on(Drawing.of(wall_with_gap), max_radius: 600, quota: 1, patience: 30)
   for y in [500, 1500, 2500, 3500, 4500] { scene.send(scene.add(4500, y, 500), cell(14, 2)) }
   scene.step()
   scene.send(scene.add(6600, 2500, 500, 1), cell(8, 2))
@@ -59,7 +45,7 @@ fn Scene.add_two_lines(edit self, count: Int, east_speed: Int, west_speed: Int) 
 }
 
 test "those who wait at a busy door aren't reported when its turn changes" {
-  var scene = scene_on(Drawing.of(door), max_radius: 600, quota: 1, patience: 30)
+  var scene = scene_on(Drawing.of(wall_with_gap), max_radius: 600, quota: 1, patience: 30)
   scene.add_two_lines(3, 20, 20)
   expect scene.finishes_within(4000)
   expect scene.events.all(event => event.0 == :arrived)
@@ -73,7 +59,7 @@ test "nobody in line at a door that's in use is stuck, whatever the speeds and t
     patience: rng.between(1, 10),
   }
 
-  var scene = Scene.new(Drawing.of(door), settings)
+  var scene = Scene.new(Drawing.of(wall_with_gap), settings)
   scene.add_two_lines(rng.between(1, 4), rng.between(30, 300), rng.between(30, 300))
   while not scene.is_done() and scene.steps < 4000 {
     scene.step()

@@ -1,21 +1,17 @@
+// Those who go opposite ways take turns at a passage, in order and within the quota.
+
 import random
-import ../doorways { Settings }
 import ../src/drawing { Drawing }
 import ../src/geometry { Area }
+import ./places { single_door, two_rooms }
 import ./scene { Scene, cell, overlaps, scene_on }
 
-// Two rooms of 8 by 7 cells, with a door between. Walkers with even ids go east, and the others
-// west. `turns` has the length of each run of admissions in one direction.
+// Two rooms with a door between. Walkers with even ids go east, and the others west. `turns` has
+// the length of each run of admissions in one direction.
 data Doorway { scene: Scene, door: Area, quota: Int, turns: List<Int> = [], side: Int? = none }
 
 fn Doorway.new(door: Area, max_radius: Int, quota: Int) -> Doorway {
-  width = Size(16 + door.width)
-  cells = List.filled_by(width * 7, at => {
-    (column, row) = (at % width, at / width)
-    u8(Int(8 <= column < 8 + door.width and not door.row <= row < door.row + door.height))
-  })
-
-  Doorway { scene: scene_on(Drawing { width, height: 7, cells }, max_radius, quota), door, quota }
+  Doorway { scene: two_rooms(door, max_radius, quota), door, quota }
 }
 
 // Adds a walker to each room, at mirrored places.
@@ -54,8 +50,6 @@ fn Doorway.clears_within(edit self, limit: Int) -> Bool {
   @scene.is_done()
 }
 
-const single_door = Area { column: 8, row: 3, width: 1, height: 1 }
-
 test "two groups alternate, a quota at a time" {
   var doorway = Doorway.new(single_door, 300, 3)
   for index in 0..8 {
@@ -67,7 +61,7 @@ test "two groups alternate, a quota at a time" {
 }
 
 test "latecomers line up behind those who wait, and leave the door clear" {
-  var scene = Doorway.new(single_door, 300, 1).scene
+  var scene = two_rooms(single_door, 300, 1)
   scene.send(scene.add(9500, 3500, speed: 5), cell(0, 3))
   for x in [3500, 2500, 1500, 500] { scene.send(scene.add(x, 3500), cell(16, 3)) }
   _ = scene.finishes_within(100)
@@ -77,7 +71,7 @@ test "latecomers line up behind those who wait, and leave the door clear" {
 }
 
 test "a walker at the back of a long line is admitted before one who cuts in later" {
-  var scene = Doorway.new(single_door, 300, 4).scene
+  var scene = two_rooms(single_door, 300, 4)
   scene.send(scene.add(9500, 3500, speed: 5), cell(0, 3))
   for x in [3500, 2500, 1500, 500] { scene.send(scene.add(x, 3500), cell(16, 3)) }
   _ = scene.finishes_within(100)
@@ -91,7 +85,7 @@ test "a walker at the back of a long line is admitted before one who cuts in lat
 }
 
 test "a walker with nobody opposite goes through without slowing" {
-  var scene = Doorway.new(single_door, 300, 1).scene
+  var scene = two_rooms(single_door, 300, 1)
   for x in [2500, 1500, 500] { scene.send(scene.add(x, 3500), scene.column(14)) }
 
   _ = scene.finishes_within(100)
@@ -102,50 +96,6 @@ test "a lone walker crosses a hall as if it had no wall" {
   var scene = scene_on(Drawing.hall([10]))
   scene.send(scene.add(20_500, 10_500), cell(44, 10))
   expect scene.finishes_within(235) and scene.steps == 235
-}
-
-test "a walker keeps its turn when it's given the same goal again" {
-  var scene = Doorway.new(single_door, 300, 1).scene
-  scene.send(scene.add(6500, 3500), cell(16, 3))
-  scene.send(scene.add(11_500, 3500), cell(0, 0))
-  for _ in 0..20 {
-    scene.send(0, cell(16, 3))
-    scene.step()
-    expect scene.statuses() == [:admitted, :waiting]
-  }
-}
-
-test "a walker that chases a moving goal gets through a busy door" {
-  var scene = Doorway.new(single_door, 300, 2).scene
-  commuters = [4500, 5500, 11_500, 12_500].flat_map(x => [2500, 4500].map(y => scene.add(x, y)))
-  chaser = scene.add(2500, 3500)
-  while scene.actors[chaser].center.x < 9500 and scene.steps < 2000 {
-    for id in commuters {
-      if scene.actors[id].goal is not none { continue }
-      scene.send(id, scene.column(if scene.actors[id].center.x < 8500 { 13 } else { 3 }))
-    }
-
-    scene.send(chaser, cell(16, scene.steps / 10 % 7))
-    scene.step()
-  }
-
-  expect scene.steps < 600
-}
-
-test "a grant passes on when its holder is removed or sent back" {
-  var scene = Doorway.new(single_door, 300, 1).scene
-  scene.send(scene.add(6500, 3500), cell(16, 3))
-  scene.send(scene.add(11_500, 3500), cell(0, 0))
-  scene.step()
-  expect scene.statuses() == [:admitted, :waiting]
-  match each(0..3) {
-    0 => scene.remove(0)
-    1 => scene.halt(0)
-    else => scene.send(0, cell(0, 6))
-  }
-
-  scene.step()
-  expect scene.actors[1].status == :admitted
 }
 
 test "groups of any sizes and speeds take turns, and all get through" {
@@ -170,7 +120,7 @@ test "a latecomer costs the crowd that it interrupts neither its places nor a re
   set_time_limit(120s)
   var rng = random.new(each(0..200))
   door = Area { column: 8, row: rng.below(6), width: rng.between(1, 4), height: rng.between(1, 2) }
-  var scene = Doorway.new(door, door.height * 300, rng.between(1, 4)).scene
+  var scene = two_rooms(door, door.height * 300, rng.between(1, 4))
   last = scene.drawing.width - 1
   for place in 0..21 {
     id = scene.add(5500 - place / 7 * 1000, 500 + place % 7 * 1000, speed: rng.between(80, 140))

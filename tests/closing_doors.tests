@@ -1,15 +1,9 @@
-// Doors that shut and open, with a few walkers.
+// A door is named, and shuts as soon as those who are in it have walked out.
 
 import ../src/drawing { Drawing }
 import ../src/geometry { Area, Point }
-import ./scene { Scene, cell, scene_on }
-
-// The gap is door 0.
-fn yard() -> Scene {
-  var scene = scene_on(Drawing.of("....#....\n.........\n....#...."))
-  expect scene.add_door(cell(4, 1)) == 0
-  scene
-}
+import ./places { yard }
+import ./scene { cell, scene_on }
 
 test "a door has to be on open floor, and clear of other doors" {
   var scene = yard()
@@ -89,50 +83,6 @@ test "a door waits for a walker that's in it, and lets nobody else in" {
   expect scene.centers()[1].x == 1500
 }
 
-test "a walker that's shut out is told once, stands, and goes on when the door opens" {
-  var scene = yard()
-  id = scene.add(500, 1500)
-  scene.shut(0)
-  expect scene.events_until(1) == [(1, :door_shut, 0)]
-  scene.send(id, scene.column(8))
-  expect scene.events_until(500) == [(2, :shut_out, id)]
-  expect scene.centers()[0] == Point { x: 500, y: 1500 } and scene.statuses() == [:shut_out]
-  scene.open(0)
-  expect scene.events_until(600) == [(575, :arrived, id)]
-}
-
-test "a goal in a wall has no route, and one in a shut door is cut off" {
-  var scene = yard()
-  scene.shut(0)
-  scene.step()
-  id = scene.add(500, 1500)
-  scene.expects_no_route = true
-  scene.send(id, cell(4, 0))
-  expect scene.events_until(6) == [(2, :no_route, id)]
-  scene.send(id, cell(4, 1))
-  expect scene.events_until(11) == [(7, :shut_out, id)]
-}
-
-test "a walker is told each time that it's cut off, and for each new goal" {
-  var scene = yard()
-  expect scene.add_door(cell(6, 0)) == 1
-  scene.send(scene.add(500, 1500), scene.column(8))
-  for start in [0, 4] {
-    scene.shut(0)
-    expect scene.events_until(start + 3) == [(start + 1, :shut_out, 0), (start + 1, :door_shut, 0)]
-    scene.open(0)
-    expect scene.events_until(start + 4) == []
-  }
-
-  scene.shut(0)
-  scene.step()
-  scene.shut(1)
-  scene.send(0, scene.column(8))
-  expect scene.events_until(12) == [(10, :door_shut, 1)]
-  scene.send(0, cell(7, 1))
-  expect scene.events_until(15) == [(13, :shut_out, 0)]
-}
-
 test "a walker that only has an edge in a closing door goes through it" {
   var scene = yard()
   x = each(3700, 3701)
@@ -151,31 +101,6 @@ test "a walker that only has an edge in a closing door goes through it" {
     } else {
       [(16, :door_shut, 0), (43, :arrived, id)]
     }
-}
-
-test "a walker goes round a shut door, and takes the shortcut when it opens" {
-  var scene = scene_on(Drawing.hall([10, 20]))
-  for row in [10, 20] { _ = scene.add_door(cell(32, row)) }
-  scene.shut(0)
-  scene.send(scene.add(20500, 10500), cell(44, 10))
-  expect scene.events_until(20) == [(1, :door_shut, 0)]
-  if each(true, false) {
-    expect scene.events_until(320) == [(310, :arrived, 0)]
-  } else {
-    scene.open(0)
-    expect scene.events_until(250) is [(_, :arrived, 0)]
-  }
-}
-
-test "a cart is shut out by one leaf of a double gate" {
-  var scene = scene_on(Drawing.hall([10, 11]), max_radius: 600)
-  for row in [10, 11] { _ = scene.add_door(cell(32, row)) }
-  scene.shut(1)
-  cart = scene.add(20500, 10500, 600)
-  scene.send(cart, scene.column(63))
-  expect scene.events_until(10) == [(1, :shut_out, cart), (1, :door_shut, 1)]
-  scene.open(1)
-  expect scene.events_until(510) is [(_, :arrived, 0)]
 }
 
 test "a walker with no goal or no way on leaves a closing door by the nearest side" {
@@ -223,4 +148,13 @@ test "a door with no open side stays closing until it has one" {
   expect scene.events_until(100) == [(1, :door_shut, 1)] and scene.crowd.door_state(0) == :closing
   scene.open(1)
   expect scene.events_until(200) == [(108, :door_shut, 0)]
+}
+
+test "a cart with no goal that shrinks in a closing door takes the way out that it now fits" {
+  var scene = scene_on(Drawing.of("..#..\n....."), max_radius: 600)
+  _ = scene.add(1000, 1000, 600)
+  scene.shut(scene.add_door(Area { column: 0, row: 0, width: 2, height: 2 }))
+  expect scene.events_until(50) == []
+  scene.resize(0, 300, 100)
+  expect scene.events_until(80) is [(_, :door_shut, _)]
 }

@@ -1,10 +1,8 @@
 // Settings and counts that are as large as they can be.
 
-import ../doorways { Settings }
 import ../src/drawing { Drawing }
-import ../src/geometry { Area }
 import ../src/reports { EventKind }
-import ./scene { Scene, cell, scene_on }
+import ./scene { cell, scene_on }
 
 // Returns each event with its step.
 fn shut_a_leaf_on_three(quota: Int) -> List<(Int, EventKind, Int)> {

@@ -1,49 +1,56 @@
-// Turns at passages while walkers change their size and speed. The scene checks the rules.
+// A walker keeps its turn or its place in line through a new goal, a new size or a door, as long as
+// it goes the same way.
 
-import ../doorways { Settings, Status }
 import ../src/drawing { Drawing }
 import ../src/geometry { Area }
+import ./places { alley_with_doors, cart_gate, single_door, street_east, street_west, two_rooms }
 import ./scene { Scene, cell, scene_on }
-
-// A cart fits the gate, and everyone takes turns at it.
-const gate = """
-  ..........###..........
-  ..........###..........
-  .......................
-  .......................
-  ..........###..........
-  ..........###..........
-  """
 
 const west = Area { column: 0, row: 0, width: 1, height: 6 }
 const east = Area { ..west, column: 22 }
 
-test "a walker only grows into a passage if it has a turn there, or no goal" {
-  var scene = scene_on(Drawing.of(gate), max_radius: 600, quota: 1)
-  scene.send(scene.add(14500, 3000), west)
-  scene.run(1)
-  id = scene.add(9600, 3000, speed: 1)
-  scene.send(id, east)
-  scene.run(1)
-  expect scene.statuses() == [:admitted, :waiting]
-  expect scene.resize(id, each(450, 600), 100) fails :occupied
-  scene.resize(id, 400, 100)
-
-  if each(true, false) {
-    scene.halt(id)
-  } else {
-    scene.remove(0)
-    scene.run(1)
-    expect scene.statuses() == [:admitted]
+test "a walker keeps its turn when it's given the same goal again" {
+  var scene = two_rooms(single_door, 300, 1)
+  scene.send(scene.add(6500, 3500), cell(16, 3))
+  scene.send(scene.add(11_500, 3500), cell(0, 0))
+  for _ in 0..20 {
+    scene.send(0, cell(16, 3))
+    scene.step()
+    expect scene.statuses() == [:admitted, :waiting]
   }
-
-  scene.resize(id, 600, 100)
 }
 
-test "a walker that was put in a passage may grow there without a turn" {
-  var scene = scene_on(Drawing.of(gate), max_radius: 600, quota: 1)
-  scene.send(scene.add(11500, 3000), east)
-  scene.resize(0, 600, 100)
+test "a walker that chases a moving goal gets through a busy door" {
+  var scene = two_rooms(single_door, 300, 2)
+  commuters = [4500, 5500, 11_500, 12_500].flat_map(x => [2500, 4500].map(y => scene.add(x, y)))
+  chaser = scene.add(2500, 3500)
+  while scene.actors[chaser].center.x < 9500 and scene.steps < 2000 {
+    for id in commuters {
+      if scene.actors[id].goal is not none { continue }
+      scene.send(id, scene.column(if scene.actors[id].center.x < 8500 { 13 } else { 3 }))
+    }
+
+    scene.send(chaser, cell(16, scene.steps / 10 % 7))
+    scene.step()
+  }
+
+  expect scene.steps < 600
+}
+
+test "a grant passes on when its holder is removed or sent back" {
+  var scene = two_rooms(single_door, 300, 1)
+  scene.send(scene.add(6500, 3500), cell(16, 3))
+  scene.send(scene.add(11_500, 3500), cell(0, 0))
+  scene.step()
+  expect scene.statuses() == [:admitted, :waiting]
+  match each(0..3) {
+    0 => scene.remove(0)
+    1 => scene.halt(0)
+    else => scene.send(0, cell(0, 6))
+  }
+
+  scene.step()
+  expect scene.actors[1].status == :admitted
 }
 
 // Returns the walkers in the order that they're first seen to be admitted, once all have arrived.
@@ -77,7 +84,7 @@ fn Scene.form_line(edit self, radius: Int) {
 }
 
 test "a walker that still goes the same way keeps its turn or its place in line" {
-  var scene = scene_on(Drawing.of(gate), max_radius: 600, quota: 1)
+  var scene = cart_gate()
   scene.form_line(each(300, 600))
   scene.resize(each(0, 1), each(300, 450, 600), each(60, 300))
   expect scene.statuses() == [:admitted, :waiting, :waiting, :waiting]
@@ -85,7 +92,7 @@ test "a walker that still goes the same way keeps its turn or its place in line"
 }
 
 test "a walker that changes its width as it leaves a passage holds it until it's clear" {
-  var scene = scene_on(Drawing.of(gate), max_radius: 600, quota: 1)
+  var scene = cart_gate()
   (radius, later) = each((600, 450), (300, 600))
   scene.form_line(radius)
   x = each(11000, 12500, 13000, 13300, 13600)
@@ -122,7 +129,7 @@ test "a walker that grows and takes another way lets its turn go" {
 }
 
 test "a walker keeps its turn when it grows to fit a door that has only just opened" {
-  var scene = scene_on(Drawing.of(gate), max_radius: 600, quota: 1)
+  var scene = cart_gate()
   _ = scene.add_door(Area { ..west, column: 21, height: 5 })
   scene.toggle(0)
   scene.form_line(300)
@@ -134,7 +141,7 @@ test "a walker keeps its turn when it grows to fit a door that has only just ope
 }
 
 test "a walker that was cut off while it waited has its old place when it shrinks" {
-  var scene = scene_on(Drawing.of(gate), max_radius: 600, quota: 1)
+  var scene = cart_gate()
   _ = scene.add_door(Area { ..west, column: 1, height: 5 })
   scene.toggle(0)
   scene.form_line(300)
@@ -146,7 +153,7 @@ test "a walker that was cut off while it waited has its old place when it shrink
 }
 
 test "a walker that's far back in a line asks sooner if it speeds up, and no later if it slows" {
-  var scene = scene_on(Drawing.of(gate), max_radius: 600, quota: 1)
+  var scene = cart_gate()
   scene.send(scene.add(14500, 3000, speed: 1), west)
   for x in [6500, 5500, 4500, 3500, 2500] { scene.send(scene.add(x, 2500), east) }
   (speed, later, asks_by) = each((1, 300, 15), (100, 1, 35))
@@ -160,7 +167,7 @@ test "a walker that's far back in a line asks sooner if it speeds up, and no lat
 }
 
 test "a walker keeps its place in line when it grows so that its trip will end in the passage" {
-  var scene = scene_on(Drawing.of(gate), max_radius: 600, quota: 1)
+  var scene = cart_gate()
   scene.form_line(300)
   scene.send(1, Area { ..west, column: 9 })
   scene.resize(1, 600, 100)
@@ -211,4 +218,44 @@ test "a cart and a walker whose goal is just past a gate go through together" {
   for id in 0..2 {
     expect scene.next_arrival(now => { expect not now.statuses().has(:waiting) }) == id
   }
+}
+
+test "those who were shut out are admitted in the order that they first asked" {
+  var scene = alley_with_doors(1)
+  scene.send(scene.add(4500, 3500), street_east)
+  scene.run(2)
+  first = each(1, 2)
+  for id in [1, 2] { _ = scene.add(14500, 500 + id * 2000) }
+
+  for id in [first, 3 - first] {
+    scene.send(id, street_west)
+    scene.run(2)
+  }
+
+  scene.send(scene.add(3500, 4500), street_east)
+  scene.run(2)
+  scene.toggle(1)
+  scene.run(300)
+  expect scene.statuses().all(status => status is :shut_out)
+  scene.toggle(1)
+  scene.run(600)
+  expect scene.arrivals() == [0, first, 3, 3 - first]
+}
+
+test "a walker keeps its turn when it's sent on through a door that has only just opened" {
+  var scene = alley_with_doors(1)
+  shop = cell(17, 5)
+  door = scene.add_door(shop)
+  scene.toggle(door)
+  scene.send(scene.add(4500, 3500), street_east)
+  scene.send(scene.add(14500, 2500), street_west)
+  scene.run(each(2, 40))
+  opens_first = each(true, false)
+  if opens_first { scene.toggle(door) }
+  scene.send(0, shop)
+  if not opens_first { scene.toggle(door) }
+  scene.step()
+  expect scene.statuses() == [:admitted, :waiting]
+  scene.run(300)
+  expect scene.arrivals() == [0, 1]
 }

@@ -1,7 +1,8 @@
-// Walkers whose size and speed change.
+// A new size or speed takes effect at once, and a walker only grows where there's room.
 
 import ../src/drawing { Drawing }
-import ../src/geometry { Area, Point }
+import ../src/geometry { Point }
+import ./places { cart_gate }
 import ./scene { Scene, cell, scene_on }
 
 fn field(max_radius: Int = 600) -> Scene { scene_on(Drawing.open(20, 5), max_radius) }
@@ -90,25 +91,32 @@ test "a walker may grow in a closing door, but not back into it or into another"
   expect scene.events_until(5) == [(1, :door_shut, 0), (1, :door_shut, 1)]
 }
 
-test "a cart that shrinks takes the shortcut that it now fits" {
-  var scene = scene_on(Drawing.hall([10, 18, 19, 20]), max_radius: 600)
-  scene.send(scene.add(20500, 10500, 600), cell(44, 10))
-  expect scene.events_until(10) == []
-  var left_alone = copy scene
-  expect left_alone.events_until(300) == [(286, :arrived, 0)]
+test "a walker only grows into a passage if it has a turn there, or no goal" {
+  var scene = cart_gate()
+  scene.send(scene.add(14500, 3000), scene.column(0))
+  scene.run(1)
+  id = scene.add(9600, 3000, speed: 1)
+  scene.send(id, scene.column(22))
+  scene.run(1)
+  expect scene.statuses() == [:admitted, :waiting]
+  expect scene.resize(id, each(450, 600), 100) fails :occupied
+  scene.resize(id, 400, 100)
 
-  scene.resize(0, 300, 100)
-  expect scene.events_until(125) == [] and scene.centers()[0].cell() == cell(32, 10).middle().cell()
-  expect scene.events_until(245) is [(_, :arrived, 0)]
+  if each(true, false) {
+    scene.halt(id)
+  } else {
+    scene.remove(0)
+    scene.run(1)
+    expect scene.statuses() == [:admitted]
+  }
+
+  scene.resize(id, 600, 100)
 }
 
-test "a walker that grows too wide for the only gap has no route" {
-  var scene = scene_on(Drawing.hall([10]), max_radius: 600)
-  scene.send(scene.add(20500, 10500), cell(44, 10))
-  expect scene.events_until(10) == [] and scene.centers() == [Point { x: 21500, y: 10500 }]
+test "a walker that was put in a passage may grow there without a turn" {
+  var scene = cart_gate()
+  scene.send(scene.add(11500, 3000), scene.column(22))
   scene.resize(0, 600, 100)
-  scene.expects_no_route = true
-  expect scene.events_until(11) == [(11, :no_route, 0)] and scene.statuses() == [:idle]
 }
 
 test "a walker that grows onto its goal arrives once" {
@@ -116,55 +124,4 @@ test "a walker that grows onto its goal arrives once" {
   scene.send(scene.add(4700, 2500), cell(5, 2))
   scene.resize(0, 600, 1)
   expect scene.events_until(5) == [(1, :arrived, 0)]
-}
-
-// Cell (32, 11) is door 0, which cuts off the cart.
-fn cart_at_half_shut_gate() -> Scene {
-  var scene = scene_on(Drawing.hall([10, 11]), max_radius: 600)
-  scene.shut(scene.add_door(cell(32, 11)))
-  scene.send(scene.add(20500, 10500, 600), scene.column(63))
-  expect scene.events_until(20) == [(1, :shut_out, 0), (1, :door_shut, 0)]
-  scene
-}
-
-test "a cart that's shut out goes on by itself once it's small enough" {
-  var scene = cart_at_half_shut_gate()
-  scene.resize(0, 550, 100)
-  expect scene.events_until(50) == [] and scene.statuses() == [:shut_out]
-  scene.resize(0, 300, 100)
-  expect scene.events_until(51) == [] and scene.statuses() == [:walking]
-  expect scene.events_until(500) == [(475, :arrived, 0)]
-}
-
-test "a cart is only told again that it's shut out if it has had a way for a step" {
-  var scene = cart_at_half_shut_gate()
-  steps = each(0, 1)
-  scene.resize(0, 300, 100)
-  expect scene.events_until(20 + steps) == []
-  scene.resize(0, 600, 100)
-  expect scene.events_until(25 + steps) == if steps == 0 { [] } else { [(22, :shut_out, 0)] }
-  expect scene.statuses() == [:shut_out]
-}
-
-test "a walker that's shut out at either width isn't told again, unless it now has no route" {
-  is_wide = each(true, false)
-  var scene = scene_on(Drawing.hall(if is_wide { [10, 11] } else { [10] }), max_radius: 600)
-  scene.shut(scene.add_door(Area { ..cell(32, 10), height: 1 + Int(is_wide) }))
-  scene.send(scene.add(20500, 10500), scene.column(63))
-  steps = each(1, 2)
-  expect scene.events_until(steps) == [(1, :shut_out, 0), (1, :door_shut, 0)]
-  scene.resize(0, 600, 100)
-  expect scene.statuses() == [:shut_out]
-  scene.expects_no_route = not is_wide
-  expect scene.events_until(steps + 5) == if is_wide { [] } else { [(steps + 1, :no_route, 0)] }
-  expect scene.statuses() == if is_wide { [:shut_out] } else { [:idle] }
-}
-
-test "a cart with no goal that shrinks in a closing door takes the way out that it now fits" {
-  var scene = scene_on(Drawing.of("..#..\n....."), max_radius: 600)
-  _ = scene.add(1000, 1000, 600)
-  scene.shut(scene.add_door(Area { column: 0, row: 0, width: 2, height: 2 }))
-  expect scene.events_until(50) == []
-  scene.resize(0, 300, 100)
-  expect scene.events_until(80) is [(_, :door_shut, _)]
 }
