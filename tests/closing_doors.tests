@@ -83,6 +83,16 @@ test "a door waits for a walker that's in it, and lets nobody else in" {
   expect scene.centers()[1].x == 1500
 }
 
+test "a closing door shuts in the step after the walker in it is removed" {
+  var scene = yard()
+  id = scene.add(4500, 1500, speed: 1)
+  scene.shut(0)
+  expect scene.events_until(10) == [] and scene.crowd.door_state(0) == :closing
+  scene.remove(id)
+  expect scene.crowd.door_state(0) == :closing
+  expect scene.events_until(20) == [(11, :door_shut, 0)]
+}
+
 test "a walker that only has an edge in a closing door goes through it" {
   var scene = yard()
   x = each(3700, 3701)

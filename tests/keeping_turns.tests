@@ -259,3 +259,26 @@ test "a walker keeps its turn when it's sent on through a door that has only jus
   scene.run(300)
   expect scene.arrivals() == [0, 1]
 }
+
+test "a walker keeps its turn through an opened door, a new goal and a new width, in any order" {
+  var scene = cart_gate()
+  scene.removes_arrivals = true
+  door = scene.add_door(scene.column(21))
+  scene.shut(door)
+  scene.send(scene.add(6000, 3000), scene.column(20))
+  scene.step()
+  scene.send(scene.add(16_000, 3000), west)
+  scene.step()
+  expect scene.statuses() == [:admitted, :waiting]
+  for call in each([0, 1, 2], [0, 2, 1], [1, 0, 2], [1, 2, 0], [2, 0, 1], [2, 1, 0]) {
+    match call {
+      0 => scene.open(door)
+      1 => scene.send(0, east)
+      else => scene.resize(0, 600, 100)
+    }
+  }
+
+  scene.step()
+  expect scene.statuses() == [:admitted, :waiting]
+  expect scene.events_until(251) == [(158, :arrived, 0), (251, :arrived, 1)]
+}

@@ -58,6 +58,25 @@ test "a walker is told each time that it's cut off, and for each new goal" {
   expect scene.events_until(15) == [(13, :shut_out, 0)]
 }
 
+test "a walker that's shut out isn't told again if its door opens and shuts between two steps" {
+  var scene = yard()
+  scene.send(scene.add(500, 1500), scene.column(8))
+  scene.shut(0)
+  for step in 1..=20 {
+    expect scene.events_until(step) == match step {
+      1 => [(1, :shut_out, 0), (1, :door_shut, 0)]
+      11 => [(11, :door_shut, 0)]
+      else => []
+    }
+
+    expect scene.centers() == [Point { x: 500, y: 1500 }]
+    if step == 10 {
+      scene.open(0)
+      scene.shut(0)
+    }
+  }
+}
+
 test "a walker goes round a shut door, and takes the shortcut when it opens" {
   var scene = scene_on(Drawing.hall([10, 20]))
   for row in [10, 20] { _ = scene.add_door(cell(32, row)) }

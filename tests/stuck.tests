@@ -19,6 +19,31 @@ test "a walker that can't move is reported once, after three cells' time and its
   expect scene.events == [(:stuck, 0)]
 }
 
+test "a stuck walker isn't told again for the same goal, unless it was halted first" {
+  var scene = scene_on(Drawing.open(2, 1), max_radius: 500, patience: 50)
+  for x in [500, 1500] { _ = scene.add(x, 500, 500) }
+  scene.send(0, cell(1, 0))
+  expect scene.events_until(100) == [(80, :stuck, 0)]
+  is_halted = each(false, true)
+  if is_halted { scene.halt(0) }
+  scene.send(0, cell(1, 0))
+  expect scene.events_until(400) == if is_halted { [(180, :stuck, 0)] } else { [] }
+}
+
+test "a walker that has been shut out starts its patience afresh, whether or not it was reported" {
+  var scene = scene_on(Drawing.open(5, 1), max_radius: 500, patience: 50)
+  door = scene.add_door(cell(3, 0))
+  scene.send(scene.add(500, 500, 500), cell(4, 0))
+  _ = scene.add(1500, 500, 500, 1)
+  shut_after = each(60, 100)
+  expect scene.events_until(shut_after) == if shut_after == 60 { [] } else { [(80, :stuck, 0)] }
+  scene.shut(door)
+  expect scene.events_until(200)
+    == [(shut_after + 1, :shut_out, 0), (shut_after + 1, :door_shut, door)]
+  scene.open(door)
+  expect scene.events_until(400) == [(280, :stuck, 0)]
+}
+
 test "a slow walker isn't stuck, and nor are those who wait for it at a door" {
   var scene = scene_on(Drawing.of(wall_with_gap), max_radius: 600, quota: 1, patience: 30)
   scene.send(scene.add(8500, 2500, speed: 5), cell(4, 4))
