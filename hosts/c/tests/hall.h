@@ -40,19 +40,32 @@ static inline Hall open_hall(Walls walls, doorways_Settings settings) {
   return (Hall){.crowd = made.ok};
 }
 
-static void send_to_column(Hall *hall, int walker, int column) {
+static inline void send_to_column(Hall *hall, int walker, int column) {
   doorways_Area goal = {.column = column, .row = 0, .width = 1, .height = HEIGHT};
   assert(doorways_Crowd_send(&hall->crowd, walker, &goal).kind == doorways_NothingOrProblem_ok);
 }
 
 // Adds a walker at the center of a cell, and sends it to the far end.
-static int add_walker(Hall *hall, int column, int row, int speed) {
+static inline int add_walker(Hall *hall, int column, int row, int speed) {
   doorways_Point center = {column * CELL + CELL / 2, row * CELL + CELL / 2};
   assert(hall->walkers < MAX_WALKERS);
   assert(doorways_Crowd_add(&hall->crowd, &center, RADIUS, speed).kind == doorways_IntOrProblem_ok);
   send_to_column(hall, hall->walkers, column < DOOR_COLUMN ? WIDTH - 1 : 0);
   hall->present++;
   return hall->walkers++;
+}
+
+static inline int add_door(doorways_Crowd *crowd, int column, int row) {
+  doorways_Area cell = {.column = column, .row = row, .width = 1, .height = 1};
+  doorways_IntOrProblem added = doorways_Crowd_add_door(crowd, &cell);
+  assert(added.kind == doorways_IntOrProblem_ok);
+  return (int)added.ok;
+}
+
+static inline void set_door(doorways_Crowd *crowd, int door, bool is_open) {
+  doorways_NothingOrProblem result =
+      is_open ? doorways_Crowd_open_door(crowd, door) : doorways_Crowd_shut_door(crowd, door);
+  assert(result.kind == doorways_NothingOrProblem_ok);
 }
 
 static inline void add_crowds(Hall *hall, int west, int east, int speed) {
@@ -63,7 +76,7 @@ static inline void add_crowds(Hall *hall, int west, int east, int speed) {
   }
 }
 
-static void on_event(void *context, const doorways_Event *event) {
+static inline void on_event(void *context, const doorways_Event *event) {
   Hall *hall = context;
   assert(event->kind != doorways_EventKind_no_route);
   hall->stuck += event->kind == doorways_EventKind_stuck;
@@ -72,13 +85,13 @@ static void on_event(void *context, const doorways_Event *event) {
   if (event->kind == doorways_EventKind_arrived) hall->arrivals[hall->arrived++] = (int)event->walker;
 }
 
-static void step(Hall *hall) {
+static inline void step(Hall *hall) {
   hall->arrived = 0;
   hall->steps++;
   doorways_Crowd_step(&hall->crowd, on_event, hall);
 }
 
-static void step_and_remove_arrivals(Hall *hall) {
+static inline void step_and_remove_arrivals(Hall *hall) {
   step(hall);
   for (int at = 0; at < hall->arrived; at++) {
     assert(doorways_Crowd_remove(&hall->crowd, hall->arrivals[at]).kind == doorways_NothingOrProblem_ok);
@@ -87,7 +100,7 @@ static void step_and_remove_arrivals(Hall *hall) {
 }
 
 // Runs the hall until everyone has arrived, which must be by step `limit`, and then frees it.
-static void finish(Hall *hall, const char *title, int limit) {
+static inline void finish(Hall *hall, const char *title, int limit) {
   while (hall->present > 0 && hall->steps < limit) step_and_remove_arrivals(hall);
   printf("%s: %d of %d arrived in %d steps, with %d reports of stuck\n", title,
          hall->walkers - hall->present, hall->walkers, hall->steps, hall->stuck);
