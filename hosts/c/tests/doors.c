@@ -1,18 +1,16 @@
 // Doors shut and open on large crowds. It prints how long they took, and fails if they were too
 // slow, or if anyone entered a door that was closing.
 #include "hall.h"
-#include <stdlib.h>
 
 // The gaps are doors 0 and 1. `other_row` is -1 if there's only one.
-static Hall crowded_hall(int row, int other_row) {
+static Hall crowds_at_doors(int row, int other_row) {
   Walls walls = wall_with_door(0);
   walls.cells[row][DOOR_COLUMN] = 0;
   if (other_row >= 0) walls.cells[other_row][DOOR_COLUMN] = 0;
 
-  Hall hall = open_hall(walls, usual);
+  Hall hall = crowded_hall(walls, usual);
   add_door(&hall.crowd, DOOR_COLUMN, row);
   if (other_row >= 0) add_door(&hall.crowd, DOOR_COLUMN, other_row);
-  add_crowds(&hall, 100, 100, SPEED);
   return hall;
 }
 
@@ -26,16 +24,16 @@ static void shut_within(Hall *hall, int door, int row, int limit) {
   bool has_left[MAX_WALKERS] = {0};
   set_door(&hall->crowd, door, false);
   for (int last = hall->steps + limit;; step_and_remove_arrivals(hall)) {
-    bool is_shut = doorways_Crowd_door_state(&hall->crowd, door).ok == doorways_DoorState_shut;
+    bool has_shut = is_shut(&hall->crowd, door);
     doorways_PositionList positions = doorways_Crowd_positions(&hall->crowd);
     for (size_t i = 0; i < positions.size; i++) {
       doorways_Position at = positions.data[i];
-      if (is_in_gap(at.center, row)) assert(!is_shut && !has_left[at.walker]);
+      if (is_in_gap(at.center, row)) assert(!has_shut && !has_left[at.walker]);
       else has_left[at.walker] = true;
     }
 
     doorways_drop_PositionList(&positions);
-    if (is_shut) return;
+    if (has_shut) return;
     assert(hall->steps < last);
   }
 }
@@ -53,7 +51,7 @@ static int crowds_that_are(const Hall *hall, doorways_Status status) {
 }
 
 static void crowds_go_round_a_door_that_shuts(void) {
-  Hall hall = crowded_hall(7, 13);
+  Hall hall = crowds_at_doors(7, 13);
   while (hall.steps < 600) step_and_remove_arrivals(&hall);
   shut_within(&hall, 0, 7, 200);
   finish(&hall, "one of two doors shut", 4000);
@@ -61,7 +59,7 @@ static void crowds_go_round_a_door_that_shuts(void) {
 }
 
 static void one_leaf_of_a_double_gate_takes_turns(int shut_after, int limit) {
-  Hall hall = crowded_hall(10, 11);
+  Hall hall = crowds_at_doors(10, 11);
   while (hall.steps < shut_after) {
     step_and_remove_arrivals(&hall);
     assert(crowds_that_are(&hall, doorways_Status_waiting) == 0);
@@ -78,7 +76,7 @@ static void one_leaf_of_a_double_gate_takes_turns(int shut_after, int limit) {
 }
 
 static void crowds_get_through_a_door_that_keeps_shutting(void) {
-  Hall hall = crowded_hall(10, -1);
+  Hall hall = crowds_at_doors(10, -1);
   while (hall.present > 0 && hall.steps < 7500) {
     if (hall.steps % 600 == 400) set_door(&hall.crowd, 0, false);
     if (hall.steps % 600 == 0) set_door(&hall.crowd, 0, true);
@@ -92,11 +90,7 @@ static void crowds_get_through_a_door_that_keeps_shutting(void) {
 static Hall hall_with_lane(void) {
   struct { Walls hall; uint8_t wall[WIDTH], lane[WIDTH]; } walls = {.hall = wall_with_door(1)};
   for (int column = 0; column < WIDTH; column++) walls.wall[column] = 1;
-  doorways_Bytes cells = {(const uint8_t *)&walls, sizeof walls};
-  doorways_CrowdOrProblem made = doorways_Crowd_new(WIDTH, HEIGHT + 2, cells, &usual);
-  assert(made.kind == doorways_CrowdOrProblem_ok);
-
-  Hall hall = {.crowd = made.ok};
+  Hall hall = {.crowd = new_crowd(WIDTH, HEIGHT + 2, &walls, usual)};
   add_door(&hall.crowd, 5, HEIGHT + 1);
   add_crowds(&hall, 100, 100, SPEED);
   return hall;
@@ -109,17 +103,7 @@ static void a_door_elsewhere_changes_nothing(void) {
     step_and_remove_arrivals(&calm);
     step_and_remove_arrivals(&busy);
     assert(busy.present == calm.present && busy.stuck == calm.stuck && busy.shut_out == 0);
-
-    doorways_PositionList expected = doorways_Crowd_positions(&calm.crowd);
-    doorways_PositionList found = doorways_Crowd_positions(&busy.crowd);
-    for (size_t i = 0; i < expected.size; i++) {
-      doorways_Position one = expected.data[i], other = found.data[i];
-      assert(one.walker == other.walker && one.status == other.status);
-      assert(one.center.x == other.center.x && one.center.y == other.center.y);
-    }
-
-    doorways_drop_PositionList(&expected);
-    doorways_drop_PositionList(&found);
+    expect_same(doorways_Crowd_positions(&calm.crowd), doorways_Crowd_positions(&busy.crowd));
   }
 
   finish(&calm, "door in the lane left alone", 3900);

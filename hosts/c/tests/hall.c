@@ -42,12 +42,9 @@ static void a_latecomer_waits_for_no_more_than_the_quota(void) {
   doorways_Settings settings = usual;
   settings.admissions_per_turn = 4;
   Hall hall = open_hall(wall_with_door(1), settings);
-  for (int place = 0; place < 200; place++) {
-    add_walker(&hall, 28 - place / PER_COLUMN, 1 + place % PER_COLUMN, SPEED);
-  }
-
+  add_throng(&hall, 200);
   while (hall.steps < 400) step_and_remove_arrivals(&hall);
-  add_walker(&hall, 36, 0, SPEED);
+  add_crosser(&hall, 36, 0, SPEED);
 
   bool has_entered[MAX_WALKERS] = {0};
   int entries = 0, stuck_before = hall.stuck;
@@ -90,7 +87,7 @@ static void commuters_all_keep_crossing_a_full_room(void) {
     for (int at = 0; at < hall.arrived; at++) {
       // Those with even ids began in the west.
       int walker = hall.arrivals[at];
-      send_to_column(&hall, walker, (walker + ++trips[walker]) % 2 == 0 ? WIDTH - 1 : 0);
+      send(&hall.crowd, walker, whole_column((walker + ++trips[walker]) % 2 == 0 ? WIDTH - 1 : 0));
     }
   }
 

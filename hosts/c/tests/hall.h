@@ -1,28 +1,20 @@
 // A hall that has a wall down the middle, and crowds to cross it.
-#include "doorways.h"
-#include <assert.h>
-#include <stdio.h>
+#include "calls.h"
 
 enum { WIDTH = 64, HEIGHT = 21, DOOR_COLUMN = 32, DOOR_ROW = 10, PER_COLUMN = 19 };
-enum { MAX_WALKERS = 4096, RADIUS = 300, SPEED = 100, CELL = doorways_cell_size };
+enum { MAX_WALKERS = 4096, RADIUS = 300, SPEED = 100 };
 
 static const doorways_Settings usual = {.max_radius = RADIUS, .admissions_per_turn = 8, .patience = 200};
 
 typedef struct { uint8_t cells[HEIGHT][WIDTH]; } Walls;
 
+// `walkers` counts those who have set out, and `present` those of them who are still on the floor.
 // `arrivals` has those who arrived in the last step.
 typedef struct {
   doorways_Crowd crowd;
   int walkers, present, steps, stuck, last_stuck, shut_out;
   int arrivals[MAX_WALKERS], arrived;
 } Hall;
-
-// The same numbers come in every run.
-static inline int between(int low, int high) {
-  static uint64_t dice;
-  dice = dice * 6364136223846793005u + 1442695040888963407u;
-  return low + (int)((dice >> 33) % (uint64_t)(high - low + 1));
-}
 
 static inline Walls wall_with_door(int width) {
   Walls walls = {0};
@@ -34,46 +26,48 @@ static inline Walls wall_with_door(int width) {
 }
 
 static inline Hall open_hall(Walls walls, doorways_Settings settings) {
-  doorways_Bytes cells = {(const uint8_t *)walls.cells, sizeof walls.cells};
-  doorways_CrowdOrProblem made = doorways_Crowd_new(WIDTH, HEIGHT, cells, &settings);
-  assert(made.kind == doorways_CrowdOrProblem_ok);
-  return (Hall){.crowd = made.ok};
+  return (Hall){.crowd = new_crowd(WIDTH, HEIGHT, walls.cells, settings)};
 }
 
-static inline void send_to_column(Hall *hall, int walker, int column) {
-  doorways_Area goal = {.column = column, .row = 0, .width = 1, .height = HEIGHT};
-  assert(doorways_Crowd_send(&hall->crowd, walker, &goal).kind == doorways_NothingOrProblem_ok);
+static inline doorways_Area whole_column(int column) {
+  return (doorways_Area){.column = column, .row = 0, .width = 1, .height = HEIGHT};
 }
 
-// Adds a walker at the center of a cell, and sends it to the far end.
-static inline int add_walker(Hall *hall, int column, int row, int speed) {
-  doorways_Point center = {column * CELL + CELL / 2, row * CELL + CELL / 2};
-  assert(hall->walkers < MAX_WALKERS);
-  assert(doorways_Crowd_add(&hall->crowd, &center, RADIUS, speed).kind == doorways_IntOrProblem_ok);
-  send_to_column(hall, hall->walkers, column < DOOR_COLUMN ? WIDTH - 1 : 0);
+// Counts a walker that has just been added, and gives it its first goal.
+static inline void set_out(Hall *hall, int walker, doorways_Area goal) {
+  assert(walker == hall->walkers && walker < MAX_WALKERS);
+  send(&hall->crowd, walker, goal);
+  hall->walkers++;
   hall->present++;
-  return hall->walkers++;
 }
 
-static inline int add_door(doorways_Crowd *crowd, int column, int row) {
-  doorways_Area cell = {.column = column, .row = row, .width = 1, .height = 1};
-  doorways_IntOrProblem added = doorways_Crowd_add_door(crowd, &cell);
-  assert(added.kind == doorways_IntOrProblem_ok);
-  return (int)added.ok;
+// Adds a walker at the center of a cell, and sends it to the far end of the hall.
+static inline void add_crosser(Hall *hall, int column, int row, int speed) {
+  int walker = add(&hall->crowd, middle_of(column, row), RADIUS, speed);
+  set_out(hall, walker, whole_column(column < DOOR_COLUMN ? WIDTH - 1 : 0));
 }
 
-static inline void set_door(doorways_Crowd *crowd, int door, bool is_open) {
-  doorways_NothingOrProblem result =
-      is_open ? doorways_Crowd_open_door(crowd, door) : doorways_Crowd_shut_door(crowd, door);
-  assert(result.kind == doorways_NothingOrProblem_ok);
-}
-
+// Fills every other column from each end, with west and east by turns.
 static inline void add_crowds(Hall *hall, int west, int east, int speed) {
   for (int place = 0; place < west || place < east; place++) {
     int column = 3 + place / PER_COLUMN * 2, row = 1 + place % PER_COLUMN;
-    if (place < west) add_walker(hall, column, row, speed);
-    if (place < east) add_walker(hall, WIDTH - 1 - column, row, speed);
+    if (place < west) add_crosser(hall, column, row, speed);
+    if (place < east) add_crosser(hall, WIDTH - 1 - column, row, speed);
   }
+}
+
+// Fills every column, from just short of the door westward.
+static inline void add_throng(Hall *hall, int count) {
+  for (int place = 0; place < count; place++) {
+    add_crosser(hall, 28 - place / PER_COLUMN, 1 + place % PER_COLUMN, SPEED);
+  }
+}
+
+// Returns a hall with a hundred at each end.
+static inline Hall crowded_hall(Walls walls, doorways_Settings settings) {
+  Hall hall = open_hall(walls, settings);
+  add_crowds(&hall, 100, 100, SPEED);
+  return hall;
 }
 
 static inline void on_event(void *context, const doorways_Event *event) {
@@ -94,7 +88,7 @@ static inline void step(Hall *hall) {
 static inline void step_and_remove_arrivals(Hall *hall) {
   step(hall);
   for (int at = 0; at < hall->arrived; at++) {
-    assert(doorways_Crowd_remove(&hall->crowd, hall->arrivals[at]).kind == doorways_NothingOrProblem_ok);
+    expect_ok(doorways_Crowd_remove(&hall->crowd, hall->arrivals[at]));
     hall->present--;
   }
 }

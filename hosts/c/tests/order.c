@@ -35,7 +35,7 @@ static void any_crowd_gets_through_roughly_in_order(void) {
     Hall hall = open_hall(wall_with_door(width), settings);
     for (int place = 0; place < count + opposite; place++) {
       int column = place < count ? 26 - place / PER_COLUMN : 38 + (place - count) / PER_COLUMN;
-      add_walker(&hall, column, 1 + place % PER_COLUMN, between(slowest, fastest));
+      add_crosser(&hall, column, 1 + place % PER_COLUMN, between(slowest, fastest));
     }
 
     int passes = most_passes(&hall, count, 12000);

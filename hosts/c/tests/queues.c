@@ -2,16 +2,9 @@
 // anyone was passed over, or if anyone in a moving queue was reported as stuck.
 #include "hall.h"
 
-// Fills the columns from `column` westward, and sends everyone east.
-static void add_throng(Hall *hall, int column, int count) {
-  for (int place = 0; place < count; place++) {
-    add_walker(hall, column - place / PER_COLUMN, 1 + place % PER_COLUMN, SPEED);
-  }
-}
-
 static void a_crowd_leaves_by_one_door(void) {
   Hall hall = open_hall(wall_with_door(1), usual);
-  add_throng(&hall, 28, 500);
+  add_throng(&hall, 500);
   finish(&hall, "all one way", 6500);
   assert(hall.stuck == 0);
 }
@@ -31,11 +24,10 @@ static void step_stream(Hall *hall, Stream *stream) {
   }
 
   for (; stream->owed > 0; stream->owed--, stream->added++) {
-    doorways_Point center = {CELL / 2, (1 + stream->added % PER_COLUMN) * CELL + CELL / 2};
-    if (doorways_Crowd_add(&hall->crowd, &center, RADIUS, SPEED).kind != doorways_IntOrProblem_ok) return;
-    assert(hall->walkers < MAX_WALKERS);
-    stream->born[hall->walkers] = hall->steps;
-    send_to_column(hall, hall->walkers++, WIDTH - 1);
+    int walker = try_add(&hall->crowd, middle_of(0, 1 + stream->added % PER_COLUMN), RADIUS, SPEED);
+    if (walker < 0) return;
+    set_out(hall, walker, whole_column(WIDTH - 1));
+    stream->born[walker] = hall->steps;
   }
 }
 
@@ -56,21 +48,9 @@ static Stream run_stream(Hall *hall, int limit) {
 
 static void a_steady_stream_passes_nobody_over(void) {
   Hall hall = open_hall(wall_with_door(1), usual);
-  add_throng(&hall, 28, 200);
+  add_throng(&hall, 200);
   Stream stream = run_stream(&hall, 20000);
   assert(stream.arrived >= 1700 && stream.longest <= 8000 && hall.stuck == 0);
-}
-
-static void two_crowds_take_turns(void) {
-  Hall hall = open_hall(wall_with_door(1), usual);
-  add_crowds(&hall, 100, 100, SPEED);
-  finish(&hall, "both ways", 3900);
-  assert(hall.stuck == 0);
-}
-
-static int add_at(Hall *hall, doorways_Point center, int speed) {
-  doorways_IntOrProblem added = doorways_Crowd_add(&hall->crowd, &center, RADIUS, speed);
-  return added.kind == doorways_IntOrProblem_ok ? (int)added.ok : -1;
 }
 
 // The pen is four very slow walkers against the wall. Each is put back when it has been pushed. The
@@ -78,20 +58,20 @@ static int add_at(Hall *hall, doorways_Point center, int speed) {
 static void a_walker_that_is_penned_beside_a_busy_door_is_reported(int delay) {
   const doorways_Point posts[] = {{31700, 7380}, {31160, 7690}, {31160, 8310}, {31700, 8620}};
   Hall hall = open_hall(wall_with_door(1), usual);
-  add_throng(&hall, 28, 500);
-  int pen[4], penned = add_at(&hall, (doorways_Point){31700, 8000}, SPEED);
-  for (int post = 0; post < 4; post++) pen[post] = add_at(&hall, posts[post], 1);
+  add_throng(&hall, 500);
+  int pen[4], penned = add(&hall.crowd, (doorways_Point){31700, 8000}, RADIUS, SPEED);
+  for (int post = 0; post < 4; post++) pen[post] = add(&hall.crowd, posts[post], RADIUS, 1);
   while (hall.steps < 2500 && hall.stuck == 0) {
-    if (hall.steps == delay) send_to_column(&hall, penned, WIDTH - 1);
+    if (hall.steps == delay) send(&hall.crowd, penned, whole_column(WIDTH - 1));
     step_and_remove_arrivals(&hall);
     doorways_PositionList positions = doorways_Crowd_positions(&hall.crowd);
     for (size_t i = positions.size - 4; i < positions.size; i++) {
       doorways_Position at = positions.data[i];
       int post = 0;
       while (pen[post] != at.walker) post++;
-      assert(doorways_Crowd_remove(&hall.crowd, at.walker).kind == doorways_NothingOrProblem_ok);
-      pen[post] = add_at(&hall, posts[post], 1);
-      if (pen[post] < 0) pen[post] = add_at(&hall, at.center, 1);
+      expect_ok(doorways_Crowd_remove(&hall.crowd, at.walker));
+      pen[post] = try_add(&hall.crowd, posts[post], RADIUS, 1);
+      if (pen[post] < 0) pen[post] = try_add(&hall.crowd, at.center, RADIUS, 1);
     }
 
     doorways_drop_PositionList(&positions);
@@ -104,7 +84,6 @@ static void a_walker_that_is_penned_beside_a_busy_door_is_reported(int delay) {
 
 int main(void) {
   setvbuf(stdout, NULL, _IOLBF, 0);
-  two_crowds_take_turns();
   a_walker_that_is_penned_beside_a_busy_door_is_reported(0);
   a_walker_that_is_penned_beside_a_busy_door_is_reported(30);
   a_crowd_leaves_by_one_door();

@@ -1,42 +1,30 @@
 // Long lines wait in a street for the gap at its end. It prints how long they took, and fails if they
 // were too slow, or if anyone in a moving line was reported as stuck.
 #include "hall.h"
-#include <stdlib.h>
 
 enum { YARD = 40 };
 
 // A street that's `lanes` wide ends at a wall in column `length`, which has a gap that leads to a yard.
 static Hall open_street(int length, int lanes, doorways_Settings settings) {
   int width = length + YARD;
-  uint8_t *cells = calloc(width, HEIGHT);
-  assert(cells);
+  uint8_t *cells = open_cells(width, HEIGHT);
   for (int row = 0; row < HEIGHT; row++) {
     for (int column = 0; column <= length; column++) {
       cells[row * width + column] = row < DOOR_ROW || row >= DOOR_ROW + (column < length ? lanes : 1);
     }
   }
 
-  doorways_Bytes bytes = {cells, (size_t)width * HEIGHT};
-  doorways_CrowdOrProblem made = doorways_Crowd_new(width, HEIGHT, bytes, &settings);
-  assert(made.kind == doorways_CrowdOrProblem_ok);
+  Hall hall = {.crowd = new_crowd(width, HEIGHT, cells, settings)};
   free(cells);
-  return (Hall){.crowd = made.ok};
+  return hall;
 }
 
-static int add_bound_for(Hall *hall, doorways_Area goal, int column, int row, int radius, int speed) {
-  doorways_Point center = {column * CELL + CELL / 2, row * CELL + CELL / 2};
-  assert(doorways_Crowd_add(&hall->crowd, &center, radius, speed).kind == doorways_IntOrProblem_ok);
-  assert(doorways_Crowd_send(&hall->crowd, hall->walkers, &goal).kind == doorways_NothingOrProblem_ok);
-  hall->present++;
-  return hall->walkers++;
-}
-
-static doorways_Area far_side(int length) { return (doorways_Area){length + YARD - 1, 0, 1, HEIGHT}; }
+static doorways_Area far_side(int length) { return whole_column(length + YARD - 1); }
 
 static void add_line(Hall *hall, int length, int lanes, int count, int radius, int spread) {
   for (int place = 0; place < count; place++) {
-    int speed = SPEED + between(-spread, spread);
-    add_bound_for(hall, far_side(length), length - 5 - place / lanes, DOOR_ROW + place % lanes, radius, speed);
+    doorways_Point center = middle_of(length - 5 - place / lanes, DOOR_ROW + place % lanes);
+    set_out(hall, add(&hall->crowd, center, radius, SPEED + between(-spread, spread)), far_side(length));
   }
 }
 
@@ -44,7 +32,8 @@ static void add_line(Hall *hall, int length, int lanes, int count, int radius, i
 static void add_visitors(Hall *hall, int length, int count) {
   doorways_Area end = {length - 1, DOOR_ROW, 1, 2};
   for (int place = 0; place < count; place++) {
-    add_bound_for(hall, end, length + 5 + place / PER_COLUMN, 1 + place % PER_COLUMN, RADIUS, SPEED);
+    doorways_Point center = middle_of(length + 5 + place / PER_COLUMN, 1 + place % PER_COLUMN);
+    set_out(hall, add(&hall->crowd, center, RADIUS, SPEED), end);
   }
 }
 
@@ -84,13 +73,14 @@ static void a_jam_that_is_not_in_the_line_is_reported_on_time(void) {
   Hall hall = open_street(160, 2, usual);
   add_line(&hall, 160, 2, 100, RADIUS, 0);
   for (int place = 0; place < 6; place++) {
-    add_bound_for(&hall, far_side(160), 19 - place / 2, DOOR_ROW + place % 2, RADIUS, SPEED);
+    doorways_Point center = middle_of(19 - place / 2, DOOR_ROW + place % 2);
+    set_out(&hall, add(&hall.crowd, center, RADIUS, SPEED), far_side(160));
   }
 
   // These very slow walkers block the street.
   for (int post = 0; post < 9; post++) {
     doorways_Point center = {20400 + post / 3 * 600, DOOR_ROW * CELL + 400 + post % 3 * 600};
-    assert(doorways_Crowd_add(&hall.crowd, &center, RADIUS, 1).kind == doorways_IntOrProblem_ok);
+    add(&hall.crowd, center, RADIUS, 1);
   }
 
   while (hall.steps < 600) step_and_remove_arrivals(&hall);
