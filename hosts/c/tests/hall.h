@@ -12,7 +12,7 @@ typedef struct { uint8_t cells[HEIGHT][WIDTH]; } Walls;
 // `arrivals` has those who arrived in the last step.
 typedef struct {
   doorways_Crowd crowd;
-  int walkers, present, steps, stuck, last_stuck, shut_out;
+  int walkers, present, steps, stuck, last_stuck, shut_out, doors_shut;
   int arrivals[MAX_WALKERS], arrived;
 } Hall;
 
@@ -76,6 +76,7 @@ static inline void on_event(void *context, const doorways_Event *event) {
   hall->stuck += event->kind == doorways_EventKind_stuck;
   if (event->kind == doorways_EventKind_stuck) hall->last_stuck = (int)event->walker;
   hall->shut_out += event->kind == doorways_EventKind_shut_out;
+  hall->doors_shut += event->kind == doorways_EventKind_door_shut;
   if (event->kind == doorways_EventKind_arrived) hall->arrivals[hall->arrived++] = (int)event->walker;
 }
 

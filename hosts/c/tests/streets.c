@@ -89,9 +89,25 @@ static void a_jam_that_is_not_in_the_line_is_reported_on_time(void) {
   doorways_drop_Crowd(&hall.crowd);
 }
 
+static void a_long_line_outlasts_the_shutting_of_its_door(void) {
+  Hall hall = open_street(160, 2, usual);
+  int door = add_door(&hall.crowd, 160, DOOR_ROW);
+  add_line(&hall, 160, 2, 300, RADIUS, 0);
+  while (hall.steps < 1000) {
+    if (hall.steps == 600) set_door(&hall.crowd, door, false);
+    step_and_remove_arrivals(&hall);
+    assert(hall.shut_out == (hall.steps < 601 ? 0 : 230) && hall.doors_shut == (hall.steps >= 613));
+  }
+
+  set_door(&hall.crowd, door, true);
+  finish(&hall, "a long line at a door that shuts", 3488);
+  assert(hall.steps == 3488 && hall.shut_out == 230 && hall.doors_shut == 1 && hall.stuck == 0);
+}
+
 int main(void) {
   setvbuf(stdout, NULL, _IOLBF, 0);
   a_jam_that_is_not_in_the_line_is_reported_on_time();
   nobody_in_any_moving_line_is_stuck();
   the_tail_of_a_long_line_waits();
+  a_long_line_outlasts_the_shutting_of_its_door();
 }
