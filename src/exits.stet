@@ -2,6 +2,7 @@
 
 import ./floor { Floor }
 import ./geometry { Area, Cell, Point }
+import ./ladder { stalls_per_way_out }
 import ./progress { Progress }
 import ./routes { DistanceMap }
 
@@ -13,10 +14,6 @@ pub data Way { side: Side, map: Frozen<DistanceMap> }
 // `ways` has one for each side, and is empty until they're found. `given_up` has the sides that the
 // walker has tried in vain.
 pub data Exit { ways: List<Way> = [], given_up: List<Side> = [], progress: Progress = Progress {} }
-
-// A side may be packed with walkers who have nowhere to go. After this many stalls, the next is
-// tried.
-const stalls_per_way = 3
 
 // `standing` has walls for the doors, and `floor` has them open.
 pub fn ways_out(doorway: [Area], floor: Floor, standing: Floor, span: Int) -> List<Way> {
@@ -58,7 +55,7 @@ pub fn Exit.nearest(self, center: Point) -> (Way, Int)? {
 pub fn Exit.note_step(edit self, center: Point, speed: Int) {
   if @nearest(center) is some((way, length)) {
     @progress.note(length, speed)
-    if @progress.stalls() < stalls_per_way { return }
+    if @progress.stalls() < stalls_per_way_out { return }
     @given_up.push(way.side)
   }
 

@@ -5,6 +5,7 @@ import random
 import ./doors { Doors }
 import ./floor { Floor }
 import ./geometry { Body, Point, Vector, cell_size }
+import ./ladder { stalls_to_back_off, stalls_to_stir_others, stalls_when_pinned }
 import ./neighbors { Neighbor, Neighbors }
 import ./passages { Passages }
 import ./routes { DistanceMap }
@@ -48,19 +49,21 @@ pub fn by_right_of_way(walkers: [Walker], passages: Passages) -> List<Size> {
   List.filled_by(walkers.size, index => Size(index)).sorted_by(index => precedences[index])
 }
 
-// The earlier of these has the right of way.
-type Rank = through_door | out_of_door | admitted | walking | in_line | standing | giving_way
+// The earlier of these has the right of way. One that's `through_door` is in a closing door, and on
+// its route. One that's `getting_clear` is leaving such a door with no route, or is pinned in the
+// mouth of a passage.
+type Rank = through_door | getting_clear | admitted | walking | in_line | standing | giving_way
 
 // Within a rank, whoever has less far to go is first. Going first only brings it nearer, so two
 // don't keep swapping that right.
 fn precedence(walker: Walker, passages: Passages) -> (Rank, Int) {
-  if walker.exit is not none { return (:out_of_door, 0) }
+  if walker.exit is not none { return (:getting_clear, 0) }
 
   trip = walker.trip else return (:standing, 0)
   distance = trip.distance_left() else return (:standing, 0)
   if tactic(walker) is :give_way { return (:giving_way, distance) }
   if not walker.doorway.is_empty() and not trip.is_kept_out() { return (:through_door, distance) }
-  if is_pinned_in_mouth(trip, passages) { return (:out_of_door, distance) }
+  if is_pinned_in_mouth(trip, passages) { return (:getting_clear, distance) }
   crossing = trip.crossing else return (:walking, distance)
   if trip.turn is :admitted { return (:admitted, distance - crossing.exit) }
   if walker.is_in_line() { (:in_line, distance - crossing.entry) } else { (:walking, distance) }
@@ -70,7 +73,7 @@ fn precedence(walker: Walker, passages: Passages) -> (Rank, Int) {
 fn is_pinned_in_mouth(trip: Trip, passages: Passages) -> Bool {
   trip.has_crossed
     and trip.turn is :approaching
-    and trip.recent.stalls() >= 2
+    and trip.recent.stalls() >= stalls_when_pinned
     and passages.has_any(trip.block.shifted(-1, -1).block(trip.map.span + 2))
 }
 
@@ -212,9 +215,8 @@ fn tactic(walker: Walker) -> Tactic {
 }
 
 // A walker that's admitted may have shut another in, against a passage that's closed to that one.
-// Backing off slows a crowd, so it's a last resort.
 fn may_back_off(walker: Walker) -> Bool {
-  walker.trip?.turn == some(:admitted) and walker.stalls() >= 12
+  walker.trip?.turn == some(:admitted) and walker.stalls() >= stalls_to_back_off
 }
 
 // A standing walker may be the one that's pinned. So while someone right beside it keeps stalling,
@@ -223,7 +225,7 @@ fn shuffle(walker: Walker, neighbors: [Neighbor], walkers: [Walker]) -> Vector? 
   for near in neighbors {
     if near.gap > F64(walker.body.radius) { break }
     other = walkers[near.index]
-    if other.stalls() < 2 { continue }
+    if other.stalls() < stalls_to_stir_others { continue }
 
     var dice = random.stream(walker.id, other.setbacks)
     angle = tau * dice.float()

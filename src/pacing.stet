@@ -4,17 +4,12 @@
 import ./crossings { Direction }
 import ./geometry { cell_size }
 import ./grants { Request, are_distinct }
+import ./ladder { stalls_when_passed, stalls_when_penned }
 import ./walkers { Walker }
 
 // The floor in front of a passage, where those who are admitted walk up to it. As many as would
 // cover it are enough to keep the passage busy.
 pub data Apron { width: Int, depth: Int }
-
-// One that has stalled this often on the apron is being passed, and the line makes way for it.
-const stalls_when_passed = 4
-
-// If that hasn't helped by now, something else is keeping it, and the line goes on.
-const stalls_when_penned = 20
 
 // Nobody waits for those who would reach the passage when it had walked this much farther.
 const headway = 2 * cell_size

@@ -33,4 +33,5 @@ pub fn Progress.lengthened(self, extra: Int) -> Progress {
 }
 
 // Returns how many times over the walker has had long enough to get closer, and hasn't.
+// ladder.stet says what follows from that.
 pub fn Progress.stalls(self) -> Int { @wasted / stall_length }

@@ -2,6 +2,7 @@
 
 import ./doors { DoorId }
 import ./geometry { Point }
+import ./ladder { stalls_when_left_behind }
 import ./neighbors { Neighbors }
 import ./passages { PassageId }
 import ./trips { Trip }
@@ -40,11 +41,6 @@ pub spec fn News.has_at(self, count: Int, event: Event) -> Bool {
 // A walker that has lost this many turns without getting closer is blocked, however busy the
 // passage.
 const futile_turns = 2
-
-// So is one that has stalled this often on its way up to a passage, while those who were behind it
-// in line go by. That's long after the line has made way for it. If they're slower, it takes as
-// much longer.
-const futile_stalls = 40
 
 // A passage that's being crossed. `asked_at` is when the first of those who are crossing it or
 // waiting to had asked, and `speed` is that of the slowest who's crossing.
@@ -87,7 +83,7 @@ fn last_awaited(trip: Trip, speed: Int, flow_speed: Int) -> Int {
   if trip.crossing is none { return trip.free_since + trip.distance_on_route() / speed }
 
   is_left_behind = trip.turn is :admitted
-    and trip.recent.stalls() * min(flow_speed, speed) >= futile_stalls * speed
+    and trip.recent.stalls() * min(flow_speed, speed) >= stalls_when_left_behind * speed
     and trip.distance_to_passage() is some(distance)
     and distance > 0
 

@@ -5,6 +5,7 @@ import ./crossings { Crossing, Direction }
 import ./floor { Floor }
 import ./geometry { Area, Body, Cell, Point, cell_size }
 import ./grants { Grant, Request, are_distinct }
+import ./ladder { stalls_in_a_jam }
 import ./pacing { Apron }
 import ./passages { Changes, PassageId, Passages }
 import ./progress { Progress }
@@ -26,10 +27,6 @@ pub type Traffic {
 // Walkers ask for a turn this far before they'd have to stop, so at a free door nobody breaks
 // stride.
 const notice = 2 * cell_size
-
-// A grant is taken back if everyone that it admitted has stalled this often, and others are
-// waiting.
-const stalls_in_a_jam = 3
 
 // Those who have been admitted to one passage, and those who wait for it.
 data Demand { holders: List<Request> = [], requests: List<Request> = [] }
