@@ -3,6 +3,7 @@
 // Positions, radii and speeds are whole numbers, in thousandths of a cell. Time is counted in
 // steps. A call that fails changes nothing.
 
+import ./src/access
 import ./src/doors { DoorId, DoorState, Doors }
 import ./src/floor { Floor }
 import ./src/geometry { Area, Body, Point, are_apart, cell_size }
@@ -274,7 +275,7 @@ spec fn Crowd.has_room(self, walker: Walker, grown: Body) -> Bool {
         or not grown.touches(door.area, grown.center)
     }
     and every other in @walkers { other.id == walker.id or other.body.is_apart_from(grown) }
-    and @traffic.lets_grow(walker.trip, walker.body, grown)
+    and access.lets_grow(@traffic.passages, walker.trip, walker.body, grown)
 }
 
 fn Crowd.check_room(self, walker: Walker, grown: Body) fails Problem {
@@ -286,7 +287,7 @@ fn Crowd.check_room(self, walker: Walker, grown: Body) fails Problem {
   doorway = @doors.barred_under(walker.body)
   if @doors.barred_under(grown).any(door => not doorway.has(door)) { fail :in_wall }
   if @walkers.any(other => other.id != walker.id and other.body.overlaps(grown)) { fail :occupied }
-  if not @traffic.lets_grow(walker.trip, walker.body, grown) { fail :occupied }
+  if not access.lets_grow(@traffic.passages, walker.trip, walker.body, grown) { fail :occupied }
 }
 
 // Names a rectangle of cells as a door, which is open. Its id counts up from 0.
@@ -437,7 +438,7 @@ fn Crowd.advance(edit self) -> List<Event> {
   proof traffic.quota_outlasts_moves(@traffic, old @traffic, old @walkers, directed, @walkers)
 
   // Nobody has gone into a passage without the turn that it had when it moved.
-  prove moves.are_lawful_moves(@traffic, directed, bodies_of(@walkers))
+  prove moves.are_lawful_moves(@traffic.passages, directed, bodies_of(@walkers))
 
   events
 }
@@ -463,7 +464,7 @@ export fn Crowd.positions(self) -> List<Position> {
 fn Crowd.plan_moves(self, neighbors: Neighbors) -> List<Body> {
   proved require neighbors.cover(bodies_of(@walkers))
   claim are_apart(result)
-  claim moves.are_lawful_moves(@traffic, @walkers, result)
+  claim moves.are_lawful_moves(@traffic.passages, @walkers, result)
   claim moves.are_safe_moves(@floor, bodies_of(@walkers), result)
   claim moves.keep_out_of(@doors, bodies_of(@walkers), result)
 
@@ -473,7 +474,7 @@ fn Crowd.plan_moves(self, neighbors: Neighbors) -> List<Body> {
     intents.is_allowed(@walkers[index].trip, @walkers[index].body, target, @floor, @doors, @traffic)
   })
 
-  moves.apply(@floor, @doors, @traffic, @walkers, neighbors, proposals)
+  moves.apply(@floor, @doors, @traffic.passages, @walkers, neighbors, proposals)
 }
 
 fn status_of(walker: Walker) -> Status {

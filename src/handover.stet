@@ -66,14 +66,6 @@ pub fn Traffic.restore_turn(self, edit trip: Trip, replaced: Trip, changes: Chan
   }
 }
 
-spec fn Traffic.keeps_directions_of(self, earlier: Traffic) -> Bool {
-  every passage: PassageId {
-    if earlier.grants.get(passage) is some(grant) {
-      @grants.get(passage)?.direction == some(grant.direction)
-    }
-  }
-}
-
 // A grant follows its walkers, with its count. Otherwise a door that kept moving beside a passage
 // would keep renewing the quota.
 fn Traffic.carry_grants(edit self, comers: [Comer]) {

@@ -2,6 +2,7 @@
 
 import math { tau }
 import random
+import ./access
 import ./doors { Doors }
 import ./floor { Floor }
 import ./geometry { Body, Point, Vector, cell_size }
@@ -86,7 +87,9 @@ pub fn is_allowed(
   doors: Doors,
   traffic: Traffic,
 ) -> Bool {
-  floor.allows(body, target) and doors.allow(body, target) and traffic.allows(trip, body, target)
+  floor.allows(body, target)
+    and doors.allow(body, target)
+    and access.allows(traffic.passages, trip, body, target)
 }
 
 // Returns the velocity that a walker would take if it were alone, or none if it would stand.

@@ -1,11 +1,12 @@
 // Turns proposals into moves that are allowed. Nothing here trusts the steering.
 
+import ./access
 import ./doors { Doors }
 import ./floor { Floor }
 import ./geometry { Body, Point, are_apart }
 import ./neighbors { Neighbors, lists_all }
+import ./passages { Passages }
 import ./steering { Proposal }
-import ./traffic { Traffic }
 import ./walkers { Walker, bodies_of }
 
 // Says that each body has stayed put, or gone straight to its new place without overlapping a wall.
@@ -17,9 +18,9 @@ pub spec fn are_safe_moves(floor: Floor, before: [Body], after: [Body]) -> Bool 
   }
 }
 
-pub spec fn are_lawful_moves(traffic: Traffic, walkers: [Walker], after: [Body]) -> Bool {
+pub spec fn are_lawful_moves(passages: Passages, walkers: [Walker], after: [Body]) -> Bool {
   after.size == walkers.size and every index, walker in walkers {
-    traffic.is_lawful(walker.trip, walker.body, after[index].center)
+    access.is_lawful(passages, walker.trip, walker.body, after[index].center)
   }
 }
 
@@ -59,7 +60,7 @@ proof fn far_bodies_stay_apart(one: Body, other: Body, one_after: Body, other_af
 pub fn apply(
   floor: Floor,
   doors: Doors,
-  traffic: Traffic,
+  passages: Passages,
   walkers: [Walker],
   neighbors: Neighbors,
   proposals: [Proposal],
@@ -69,7 +70,7 @@ pub fn apply(
   claim are_safe_moves(floor, bodies_of(walkers), result)
   claim keep_out_of(doors, bodies_of(walkers), result)
   claim are_apart(result)
-  claim are_lawful_moves(traffic, walkers, result)
+  claim are_lawful_moves(passages, walkers, result)
 
   bodies = walkers.map(walker => walker.body)
   var moved = copy bodies
@@ -85,7 +86,7 @@ pub fn apply(
       if neighbors.of(index).any(near => moved[near.index].overlaps(body)) { continue }
       if floor.allows(bodies[index], target)
           and doors.allow(bodies[index], target)
-          and traffic.allows(walkers[index].trip, bodies[index], target) {
+          and access.allows(passages, walkers[index].trip, bodies[index], target) {
         prove lists_all(neighbors.of(index), bodies, index)
         prove every other in 0..bodies.size {
           other == index or moved[other].is_apart_from(body)

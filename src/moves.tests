@@ -9,6 +9,6 @@ test "a move is refused if it's so long that it could reach a body that isn't a 
   floor = Drawing.of("...").floor()
   walkers = [0, 1].map(id => Walker { id, body: bodies[id], speed: 100 })
   proposals = [Proposal { index: 0, targets }]
-  moved = apply(floor, Doors.new(), Traffic.new(floor, 100, 1), walkers, neighbors, proposals)
+  moved = apply(floor, Doors.new(), Passages.find(floor, 1), walkers, neighbors, proposals)
   expect moved.map(body => body.center.x) == [600, 2500]
 }

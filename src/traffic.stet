@@ -1,9 +1,10 @@
-// Makes walkers take turns at the passages.
+// Gives out the turns at the passages. access.stet keeps those who have none out of them, and the
+// terms that the claims here use are all in proofs/traffic.stet.
 
 import ./bookings { Bookings }
 import ./crossings { Crossing, Direction }
 import ./floor { Floor }
-import ./geometry { Area, Body, Cell, Point, cell_size }
+import ./geometry { cell_size }
 import ./grants { Grant, Request, are_distinct }
 import ./ladder { stalls_in_a_jam }
 import ./pacing { Apron }
@@ -14,11 +15,11 @@ import ./walkers { Walker, are_undisturbed, gain_no_turns }
 
 part handover, proofs/traffic
 
-// Only a passage that's in use or asked for has a grant. Walkers wait `standoff` short of a
-// passage, which leaves room for those coming out.
+// Only a passage that's in use or asked for has a grant. Floor that's less than `roomy` cells wide
+// is a passage.
 pub type Traffic {
   pub readonly passages: Passages,
-  standoff: Int,
+  roomy: Int,
   pub readonly quota: Int,
   grants: Map<PassageId, Grant> = Map(),
   pub readonly now: Int = 0,
@@ -36,8 +37,11 @@ data Ruling { grant: Grant, admitted: List<Request>, is_taken_back: Bool }
 
 pub fn Traffic.new(floor: Floor, max_radius: Int, quota: Int) -> Traffic {
   roomy = passages.roomy_width(max_radius)
-  Traffic { passages: Passages.find(floor, roomy), standoff: roomy * cell_size, quota }
+  Traffic { passages: Passages.find(floor, roomy), roomy, quota }
 }
+
+// Walkers wait this far short of a passage, which leaves room for those coming out.
+fn Traffic.standoff(self) -> Int { @roomy * cell_size }
 
 // Finds the passages again, after doors have changed the floor. Those that are as they were keep
 // their grants.
@@ -47,110 +51,11 @@ pub fn Traffic.survey(edit self, floor: Floor) -> Changes {
     result.has(passage) or @grants.get(passage) == (old @grants).get(passage)
   }
 
-  found = Passages.find(floor, @standoff / cell_size)
+  found = Passages.find(floor, @roomy)
   changes = Changes.between(@passages, found)
   @passages = found
   @grants.retain((passage, _) => not changes.has(passage))
   changes
-}
-
-// Says that everyone who has been admitted is going the way that their passage is granted.
-pub spec fn Traffic.is_obeyed_by(self, walkers: [Walker]) -> Bool {
-  every walker in walkers {
-    if walker.trip is some(trip) { @is_obeyed_on(trip) }
-  }
-}
-
-pub spec fn Traffic.is_obeyed_on(self, trip: Trip) -> Bool {
-  trip.turn is not :admitted
-    or trip.crossing is some(crossing)
-      and @grants.get(crossing.passage) is some(grant)
-      and grant.direction == crossing.direction
-}
-
-// Returns how many have been admitted in this direction, since the passage was granted to it,
-// up to the quota.
-spec fn Traffic.admissions(self, passage: PassageId, direction: Direction) -> Int {
-  if @grants.get(passage) is some(grant) and grant.direction == direction {
-    grant.admitted
-  } else {
-    0
-  }
-}
-
-// Returns how many walkers hold the passage now, and didn't before.
-spec fn newcomers(passage: PassageId, before: [Walker], after: [Walker]) -> Int {
-  range_list(0, before.size).count(index => is_newcomer(passage, before, after, index))
-}
-
-spec fn is_newcomer(passage: PassageId, before: [Walker], after: [Walker], index: Int) -> Bool {
-  0 <= index < min(before.size, after.size)
-    and after[index].is_at(passage, :admitted)
-    and not before[index].is_at(passage, :admitted)
-}
-
-spec fn is_opposed(passage: PassageId, direction: Direction, walkers: [Walker]) -> Bool {
-  any walker in walkers {
-    walker.is_at(passage, :waiting) and not walker.heads(direction)
-  }
-}
-
-// Says that since `earlier`, each admission has been counted, and none has been past the quota at a
-// passage where someone is left waiting to go another way.
-pub spec fn Traffic.keeps_quota(self, earlier: Traffic, before: [Walker], after: [Walker]) -> Bool {
-  every passage: PassageId {
-    added = newcomers(passage, before, after)
-    if @grants.get(passage) is some(grant) {
-      total = earlier.admissions(passage, grant.direction) + added
-      min(total, @quota) <= grant.admitted
-        and (added == 0 or total <= @quota or not is_opposed(passage, grant.direction, after))
-    } else {
-      added == 0
-    }
-  }
-}
-
-// The rest of a step can end turns, and that doesn't break the quota.
-pub proof fn quota_outlasts_moves(
-  traffic: Traffic,
-  earlier: Traffic,
-  before: [Walker],
-  directed: [Walker],
-  after: [Walker],
-) {
-  require traffic.keeps_quota(earlier, before, directed), gain_no_turns(directed, after)
-  claim traffic.keeps_quota(earlier, before, after)
-}
-
-// Says that each walker is as it was, or else was admitted, and is now back in the same line or has
-// gone on from the passage.
-pub spec fn are_at_most_recalled(before: [Walker], after: [Walker]) -> Bool {
-  after.size == before.size and every index, walker in before {
-    identical(after[index], walker) or is_recalled(walker, after[index])
-  }
-}
-
-spec fn is_recalled(before: Walker, after: Walker) -> Bool {
-  earlier = before.trip else return false
-  trip = after.trip else return false
-  earlier.turn is :admitted
-    and trip.lost_turns == earlier.lost_turns
-    and (trip.turn is :approaching
-      or trip.turn is :waiting
-        and trip.crossing == earlier.crossing
-        and trip.asked_at == earlier.asked_at)
-}
-
-pub proof fn quota_outlasts_recall(
-  traffic: Traffic,
-  earlier: Traffic,
-  before: [Walker],
-  directed: [Walker],
-  after: [Walker],
-) {
-  require traffic.keeps_quota(earlier, before, directed), traffic.is_obeyed_by(directed)
-  require are_at_most_recalled(directed, after)
-  claim traffic.keeps_quota(earlier, before, after) and traffic.is_obeyed_by(after)
 }
 
 // Admits whoever's turn it is, for one step.
@@ -311,8 +216,8 @@ fn Traffic.serve(self, passage: PassageId, demand: Demand, walkers: [Walker]) ->
     and demand.holders.all(holder => walkers[holder.walker].stalls() >= stalls_in_a_jam)
     and grant.first_opposite(demand.requests) is not none
 
-  width = min(@passages.cells_in_widest_mouth(passage) * cell_size, @standoff)
-  apron = Apron { width, depth: @standoff + notice }
+  width = min(@passages.cells_in_widest_mouth(passage) * cell_size, @standoff())
+  apron = Apron { width, depth: @standoff() + notice }
   called = pacing.call_up(demand.requests, demand.holders, walkers, apron)
   admitted = if is_taken_back {
     // The turn counts as used up, and those who held it wait behind everyone else.
@@ -327,7 +232,7 @@ fn Traffic.serve(self, passage: PassageId, demand: Demand, walkers: [Walker]) ->
 
 // Returns whether a walker has come as near to its passage as it may without a turn.
 pub fn Traffic.holds_back(self, trip: Trip) -> Bool {
-  trip.is_kept_out() and trip.distance_to_passage() is some(distance) and distance <= @standoff
+  trip.is_kept_out() and trip.distance_to_passage() is some(distance) and distance <= @standoff()
 }
 
 // Returns whether it's time for a walker to ask. One at the back of a line may never get near, if
@@ -352,7 +257,7 @@ pub fn Traffic.hasten(self, edit trip: Trip, speed: Int) {
 
 // Returns how far a walker is from where it asks for its turn.
 fn Traffic.way_to_asking(self, trip: Trip) -> Int? {
-  (try trip.distance_to_passage()) - @standoff - notice
+  (try trip.distance_to_passage()) - @standoff() - notice
 }
 
 // Each passage's requests have the longest wait first, and then the nearest walker.
@@ -386,93 +291,4 @@ fn demands(walkers: [Walker]) -> Map<PassageId, Demand> {
   }
 
   by_passage
-}
-
-// Says that a move takes a walker that's on its way into no passage out of turn.
-pub spec fn Traffic.is_lawful(self, trip: Trip?, body: Body, target: Point) -> Bool {
-  own = trip else return true
-  own.is_shut_out()
-    or every cell: Cell { not body.covers(cell, target) or @may_cover(own, body, cell) }
-}
-
-spec fn Traffic.may_cover(self, trip: Trip, body: Body, cell: Cell) -> Bool {
-  passage = @passages.at(cell) else return true
-  @has_turn_for(trip, passage) or any under: Cell {
-    body.covers(under, body.center) and @passages.at(under) == some(passage)
-  }
-}
-
-// Says that the walker is admitted to the passage, or to another while this one adjoins its block.
-spec fn Traffic.has_turn_for(self, trip: Trip, passage: PassageId) -> Bool {
-  trip.turn is :admitted
-    and (trip.crossing?.passage == some(passage) or any cell: Cell {
-      @passages.at(cell) == some(passage)
-        and -1 <= cell.column - trip.block.column <= trip.map.span
-        and -1 <= cell.row - trip.block.row <= trip.map.span
-    })
-}
-
-// Returns whether a move keeps a walker's body off the passages that it isn't admitted to. One
-// that's already in a passage, as when it was put there, can still be moved along it. One that has
-// no goal or is shut out only moves to make way, and may have nowhere else to go.
-pub fn Traffic.allows(self, trip: Trip?, body: Body, target: Point) -> Bool {
-  claim if result { @is_lawful(trip, body, target) }
-
-  own = trip else return true
-  own.is_shut_out() or @lets_cover(own, body, body.sweep(target).cells())
-}
-
-// The same, for a body that grows where it stands. If it had an edge in a passage, the next walker
-// to be admitted could take it all the way through.
-pub fn Traffic.lets_grow(self, trip: Trip?, body: Body, grown: Body) -> Bool {
-  claim if result and trip is some(own) and not own.is_shut_out() {
-    every cell: Cell {
-      not grown.covers(cell, grown.center) or @may_cover(own, body, cell)
-    }
-  }
-
-  // It only refuses a walker with a goal, and only for a passage that it isn't admitted to.
-  claim result
-    or trip is some(own) and any cell: Cell {
-      grown.covers(cell, grown.center) and @lacks_turn_at(own, cell)
-    }
-
-  own = trip else return true
-  own.is_shut_out() or @lets_cover(own, body, grown.bounds().cells())
-}
-
-// Steps spend much of their time here, so it isn't worth a call.
-inline fn Traffic.lets_cover(self, trip: Trip, body: Body, cells: Area) -> Bool {
-  claim if result {
-    every cell: Cell { not cells.holds(cell) or @may_cover(trip, body, cell) }
-  }
-
-  claim result or any cell: Cell { cells.holds(cell) and @lacks_turn_at(trip, cell) }
-
-  for row in cells.row..cells.row + cells.height {
-    for column in cells.column..cells.column + cells.width {
-      passage = @passages.at(Cell { column, row }) else continue
-      if not @is_open_to(trip, passage) and not @passages.overlaps(passage, body.bounds().cells()) {
-        return false
-      }
-    }
-  }
-
-  true
-}
-
-spec fn Traffic.lacks_turn_at(self, trip: Trip, cell: Cell) -> Bool {
-  @passages.at(cell) is some(passage)
-    and not (trip.turn is :admitted and trip.crossing?.passage == some(passage))
-}
-
-fn Traffic.is_open_to(self, trip: Trip, passage: PassageId) -> Bool {
-  claim if result { @has_turn_for(trip, passage) }
-
-  if trip.turn is not :admitted { return false }
-  if trip.crossing?.passage == some(passage) { return true }
-
-  // Where two passages are so close that one stride overlaps both, a turn at either has to do.
-  trip.map.next(trip.block) is some(next)
-    and @passages.overlaps(passage, trip.map.swept(trip.block, next))
 }

@@ -1,6 +1,113 @@
-// What the steps of `Traffic.direct` promise each other, and the lemmas that count admissions.
+// All of the spec functions and lemmas that traffic.stet and handover.stet use in their claims.
 
 part of traffic
+
+// Says that everyone who has been admitted is going the way that their passage is granted.
+pub spec fn Traffic.is_obeyed_by(self, walkers: [Walker]) -> Bool {
+  every walker in walkers {
+    if walker.trip is some(trip) { @is_obeyed_on(trip) }
+  }
+}
+
+pub spec fn Traffic.is_obeyed_on(self, trip: Trip) -> Bool {
+  trip.turn is not :admitted
+    or trip.crossing is some(crossing)
+      and @grants.get(crossing.passage) is some(grant)
+      and grant.direction == crossing.direction
+}
+
+// Returns how many have been admitted in this direction, since the passage was granted to it,
+// up to the quota.
+spec fn Traffic.admissions(self, passage: PassageId, direction: Direction) -> Int {
+  if @grants.get(passage) is some(grant) and grant.direction == direction {
+    grant.admitted
+  } else {
+    0
+  }
+}
+
+// Returns how many walkers hold the passage now, and didn't before.
+spec fn newcomers(passage: PassageId, before: [Walker], after: [Walker]) -> Int {
+  range_list(0, before.size).count(index => is_newcomer(passage, before, after, index))
+}
+
+spec fn is_newcomer(passage: PassageId, before: [Walker], after: [Walker], index: Int) -> Bool {
+  0 <= index < min(before.size, after.size)
+    and after[index].is_at(passage, :admitted)
+    and not before[index].is_at(passage, :admitted)
+}
+
+spec fn is_opposed(passage: PassageId, direction: Direction, walkers: [Walker]) -> Bool {
+  any walker in walkers {
+    walker.is_at(passage, :waiting) and not walker.heads(direction)
+  }
+}
+
+// Says that since `earlier`, each admission has been counted, and none has been past the quota at a
+// passage where someone is left waiting to go another way.
+pub spec fn Traffic.keeps_quota(self, earlier: Traffic, before: [Walker], after: [Walker]) -> Bool {
+  every passage: PassageId {
+    added = newcomers(passage, before, after)
+    if @grants.get(passage) is some(grant) {
+      total = earlier.admissions(passage, grant.direction) + added
+      min(total, @quota) <= grant.admitted
+        and (added == 0 or total <= @quota or not is_opposed(passage, grant.direction, after))
+    } else {
+      added == 0
+    }
+  }
+}
+
+// The rest of a step can end turns, and that doesn't break the quota.
+pub proof fn quota_outlasts_moves(
+  traffic: Traffic,
+  earlier: Traffic,
+  before: [Walker],
+  directed: [Walker],
+  after: [Walker],
+) {
+  require traffic.keeps_quota(earlier, before, directed), gain_no_turns(directed, after)
+  claim traffic.keeps_quota(earlier, before, after)
+}
+
+// Says that each walker is as it was, or else was admitted, and is now back in the same line or has
+// gone on from the passage.
+pub spec fn are_at_most_recalled(before: [Walker], after: [Walker]) -> Bool {
+  after.size == before.size and every index, walker in before {
+    identical(after[index], walker) or is_recalled(walker, after[index])
+  }
+}
+
+spec fn is_recalled(before: Walker, after: Walker) -> Bool {
+  earlier = before.trip else return false
+  trip = after.trip else return false
+  earlier.turn is :admitted
+    and trip.lost_turns == earlier.lost_turns
+    and (trip.turn is :approaching
+      or trip.turn is :waiting
+        and trip.crossing == earlier.crossing
+        and trip.asked_at == earlier.asked_at)
+}
+
+pub proof fn quota_outlasts_recall(
+  traffic: Traffic,
+  earlier: Traffic,
+  before: [Walker],
+  directed: [Walker],
+  after: [Walker],
+) {
+  require traffic.keeps_quota(earlier, before, directed), traffic.is_obeyed_by(directed)
+  require are_at_most_recalled(directed, after)
+  claim traffic.keeps_quota(earlier, before, after) and traffic.is_obeyed_by(after)
+}
+
+spec fn Traffic.keeps_directions_of(self, earlier: Traffic) -> Bool {
+  every passage: PassageId {
+    if earlier.grants.get(passage) is some(grant) {
+      @grants.get(passage)?.direction == some(grant.direction)
+    }
+  }
+}
 
 // Says all that `direct` relies on about the ruling for one passage.
 spec fn Traffic.is_fair(self, ruling: Ruling, passage: PassageId, walkers: [Walker]) -> Bool {
