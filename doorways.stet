@@ -7,7 +7,7 @@ import ./src/access
 import ./src/doors { DoorId, DoorState, Doors }
 import ./src/floor { Floor }
 import ./src/geometry { Area, Body, Point, are_apart, cell_size }
-import ./src/intents
+import ./src/intents { Terrain }
 import ./src/layout { Layout }
 import ./src/moves
 import ./src/neighbors { Neighbors }
@@ -468,10 +468,11 @@ fn Crowd.plan_moves(self, neighbors: Neighbors) -> List<Body> {
   claim moves.are_safe_moves(@floor, bodies_of(@walkers), result)
   claim moves.keep_out_of(@doors, bodies_of(@walkers), result)
 
-  movers = intents.movers(@walkers, neighbors, @floor, @doors, @traffic)
+  terrain = Terrain { floor: @floor, doors: @doors, traffic: @traffic }
+  movers = intents.movers(@walkers, neighbors, terrain)
   order = intents.by_right_of_way(@walkers, @traffic.passages)
   proposals = steering.propose(movers, order, neighbors, (index, target) => {
-    intents.is_allowed(@walkers[index].trip, @walkers[index].body, target, @floor, @doors, @traffic)
+    terrain.allows(@walkers[index].trip, @walkers[index].body, target)
   })
 
   moves.apply(@floor, @doors, @traffic.passages, @walkers, neighbors, proposals)

@@ -21,21 +21,27 @@ const sight = 6
 // A straight line is tested against the walls in pieces of this length.
 const sight_piece = F64(cell_size) / 3.0
 
+// All that can stop a walker, other walkers aside.
+pub data Terrain { floor: read Floor, doors: read Doors, traffic: read Traffic }
+
+fn Terrain.passages(self) -> read Passages { @traffic.passages }
+
+// Returns whether a body on this trip may make a straight move.
+pub fn Terrain.allows(self, trip: Trip?, body: Body, target: Point) -> Bool {
+  @floor.allows(body, target)
+    and @doors.allow(body, target)
+    and access.allows(@passages(), trip, body, target)
+}
+
 // Returns each walker with the velocity that it wishes for.
-pub fn movers(
-  walkers: [Walker],
-  neighbors: Neighbors,
-  floor: Floor,
-  doors: Doors,
-  traffic: Traffic,
-) -> List<Mover> {
+pub fn movers(walkers: [Walker], neighbors: Neighbors, terrain: Terrain) -> List<Mover> {
   List.filled_by(walkers.size, index => {
     walker = walkers[index]
     near = neighbors.of(index)
-    wish = go_on_out(walker, near, walkers, floor, doors, traffic)
-      else own_wish(walker, floor, doors, traffic)
+    wish = go_on_out(walker, near, walkers, terrain)
+      else own_wish(walker, terrain)
       else shuffle(walker, near, walkers)
-      else go_ahead(walker, near, walkers, floor, doors, traffic)
+      else go_ahead(walker, near, walkers, terrain)
       else Vector.zero()
 
     Mover { body: walker.body, speed: walker.speed, velocity: walker.velocity, wish }
@@ -78,24 +84,10 @@ fn is_pinned_in_mouth(trip: Trip, passages: Passages) -> Bool {
     and passages.has_any(trip.block.shifted(-1, -1).block(trip.map.span + 2))
 }
 
-// Returns whether a body on this trip may make a straight move, other walkers aside.
-pub fn is_allowed(
-  trip: Trip?,
-  body: Body,
-  target: Point,
-  floor: Floor,
-  doors: Doors,
-  traffic: Traffic,
-) -> Bool {
-  floor.allows(body, target)
-    and doors.allow(body, target)
-    and access.allows(traffic.passages, trip, body, target)
-}
-
 // Returns the velocity that a walker would take if it were alone, or none if it would stand.
-fn own_wish(walker: Walker, floor: Floor, doors: Doors, traffic: Traffic) -> Vector? {
+fn own_wish(walker: Walker, terrain: Terrain) -> Vector? {
   if walker.exit?.nearest(walker.body.center) is some((way, _)) {
-    return follow(walker, way.map, floor, doors, traffic)
+    return follow(walker, way.map, terrain)
   }
 
   trip = try walker.trip
@@ -103,7 +95,9 @@ fn own_wish(walker: Walker, floor: Floor, doors: Doors, traffic: Traffic) -> Vec
 
   // Nobody stops to wait in a closing door, if it can get out of it first.
   may_wait = walker.doorway.is_empty()
-  if may_wait and traffic.holds_back(trip) { return retreat(walker, trip, traffic) }
+  if may_wait and terrain.traffic.holds_back(trip) {
+    return retreat(walker, trip, terrain.passages())
+  }
 
   // A walker in line slows to a stop, about its own width short of the one ahead.
   pace = if may_wait and trip.place is :behind(gap) {
@@ -114,7 +108,7 @@ fn own_wish(walker: Walker, floor: Floor, doors: Doors, traffic: Traffic) -> Vec
 
   if pace <= 0.0 { return none }
 
-  onward = follow(walker, trip.map, floor, doors, traffic) * pace
+  onward = follow(walker, trip.map, terrain) * pace
   match tactic(walker) {
     :press_on | :give_way => onward
     :back_off => onward * -1.0
@@ -128,69 +122,45 @@ fn go_on_out(
   walker: Walker,
   neighbors: [Neighbor],
   walkers: [Walker],
-  floor: Floor,
-  doors: Doors,
-  traffic: Traffic,
+  terrain: Terrain,
 ) -> Vector? {
   trip = try walker.trip
   if not trip.is_going_out { return none }
-  if not traffic.passages.overlaps((try trip.crossing).passage, walker.body.bounds().cells()) {
+  if not terrain.passages().overlaps((try trip.crossing).passage, walker.body.bounds().cells()) {
     return none
   }
 
-  go_ahead(walker, neighbors, walkers, floor, doors, traffic)
-    else follow(walker, trip.map, floor, doors, traffic)
+  go_ahead(walker, neighbors, walkers, terrain) else follow(walker, trip.map, terrain)
 }
 
 // A waiting walker that's right in front of a passage backs away from it.
-fn retreat(walker: Walker, trip: Trip, traffic: Traffic) -> Vector? {
+fn retreat(walker: Walker, trip: Trip, passages: Passages) -> Vector? {
   if (try trip.distance_to_passage()) >= cell_size { return none }
 
   back = trip.map.middle_of(try trip.map.next(trip.block)).offset_to(trip.map.middle_of(trip.block))
-  if traffic.passages.has_any(walker.body.sweep(walker.body.center.moved(back)).cells()) {
-    return none
-  }
+  if passages.has_any(walker.body.sweep(walker.body.center.moved(back)).cells()) { return none }
 
   steering.at_most(back, walker.speed)
 }
 
 // A walker that stands in a passage can't step aside. So it goes ahead of whoever has been admitted
 // there, along that one's route, which takes it round bends that it couldn't be crowded round.
-fn go_ahead(
-  walker: Walker,
-  neighbors: [Neighbor],
-  walkers: [Walker],
-  floor: Floor,
-  doors: Doors,
-  traffic: Traffic,
-) -> Vector? {
-  if not traffic.passages.has_any(walker.body.bounds().cells()) { return none }
+fn go_ahead(walker: Walker, neighbors: [Neighbor], walkers: [Walker], terrain: Terrain) -> Vector? {
+  if not terrain.passages().has_any(walker.body.bounds().cells()) { return none }
 
   for near in neighbors {
     trip = walkers[near.index].trip else continue
     if trip.turn is not :admitted { continue }
     distance = trip.map.distance(trip.map.block_at(walker.body.center)) else continue
-    if 0 < distance <= (try trip.distance_left()) {
-      return follow(walker, trip.map, floor, doors, traffic)
-    }
+    if 0 < distance <= (try trip.distance_left()) { return follow(walker, trip.map, terrain) }
   }
 
   none
 }
 
 // Returns the velocity that takes a walker along a map's route.
-fn follow(
-  walker: Walker,
-  map: DistanceMap,
-  floor: Floor,
-  doors: Doors,
-  traffic: Traffic,
-) -> Vector {
-  target = waypoint(
-    map,
-    walker.body,
-    (body, to) => is_allowed(walker.trip, body, to, floor, doors, traffic),
-  )
+fn follow(walker: Walker, map: DistanceMap, terrain: Terrain) -> Vector {
+  target = waypoint(map, walker.body, (body, to) => terrain.allows(walker.trip, body, to))
   steering.at_most(walker.body.center.offset_to(target), walker.speed)
 }
 
