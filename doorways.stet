@@ -5,6 +5,7 @@
 
 import ./src/access
 import ./src/doors { DoorId, DoorState, Doors }
+import ./src/excuses
 import ./src/floor { Floor }
 import ./src/geometry { Area, Body, Point, are_apart, cell_size }
 import ./src/intents { Terrain }
@@ -258,7 +259,10 @@ export fn Crowd.resize(edit self, walker: WalkerId, radius: Int, speed: Int) fai
   }
 
   if edit after.trip is some(trip) {
-    if radius != before.body.radius { trip.note_new_size(@settings.patience) }
+    if radius != before.body.radius and span == span_of(before.body.radius) {
+      trip.watch.note_new_radius(trip.map, @settings.patience)
+    }
+
     if speed > before.speed { @traffic.hasten(edit trip, speed) }
   }
 
@@ -425,7 +429,7 @@ fn Crowd.advance(edit self) -> List<Event> {
   moved = @plan_moves(neighbors)
   for index, edit walker in @walkers { walker.move_to(moved[index].center, @traffic.passages) }
 
-  reports.count_blocked_steps(edit @walkers, neighbors, @traffic.now, @settings.patience)
+  excuses.count_blocked_steps(edit @walkers, neighbors, @traffic.now, @settings.patience)
   prove every walker in @walkers {
     if walker.trip is some(trip) {
       trip.map.is_over_at(trip.block) == walker.body.stands_on(trip.map.goal)

@@ -5,7 +5,7 @@
 // A block is named by its first cell.
 
 import ./floor { Floor }
-import ./geometry { Area, Body, Cell, Point, cell_size }
+import ./geometry { Area, Body, Cell, Point, Vector, cell_size }
 import ./grid { Grid }
 
 // Distances are stored in tenths of a cell, so that those of the largest floor fit in 32 bits.
@@ -338,6 +338,11 @@ pub fn DistanceMap.next(self, block: Cell) -> Cell? {
   } else {
     @next_by(block, at => @cost(at))
   }
+}
+
+// Returns the next stride of the route from a block.
+pub fn DistanceMap.heading(self, block: Cell) -> Vector? {
+  @middle_of(block).offset_to(@middle_of(try @next(block)))
 }
 
 fn DistanceMap.next_by(self, block: Cell, cost_at: fn(Cell) -> u32?) -> Cell? {

@@ -5,6 +5,7 @@ import ./geometry { Cell, Point, Vector, cell_size }
 import ./passages { Changes, PassageId, Passages }
 import ./progress { Progress }
 import ./routes { DistanceMap }
+import ./watch { Watch }
 
 // Where a walker stands with the next passage on its route. One that's `held` can't ask for a turn
 // until it has a place in the room beyond.
@@ -34,19 +35,9 @@ pub data Trip {
   far_line: PassageId? = none,
   // Progress since `turn` last changed, or the walker was last in line.
   recent: Progress = Progress {},
-  // Progress over the whole trip, apart from waits at a passage that others were crossing.
-  overall: Progress = Progress {},
-  // The steps in a row for which the walker has been stalled, with no line's moving to excuse it.
-  blocked_steps: Int = 0,
-  // How many turns have been taken back since the walker last got closer.
-  lost_turns: Int = 0,
   // How often it has come out of a passage since it last got closer, having been pushed back in.
   repeats: Int = 0,
-  // The last step in which the walker got closer, or had to wait for its turn.
-  free_since: Int = 0,
-  // Where the walker stood when it last got closer.
-  best: Point,
-  chase: Chase? = none,
+  watch: Watch,
   // Whether it's known to have a route when every door is open.
   has_way: Bool,
   // The steps in a row that have begun with a door cutting it off from its goal.
@@ -55,18 +46,12 @@ pub data Trip {
   is_going_out: Bool = false,
 }
 
-// Kept from when a walker's route changes until it next gets closer. `run` is how far it has just
-// walked freely toward the goal of the moment, less any ground that it lost before. It's none if
-// only the walker's width has changed. `blocked_steps` has those from routes that lay another way,
-// which a moving line on this way doesn't excuse.
-pub data Chase { run: Int? = 0, blocked_steps: Int = 0 }
-
 pub fn Trip.new(take map: Frozen<DistanceMap>, center: Point, passages: Passages) -> Trip {
   claim result.has_way == (result.distance_left() is not none)
 
   block = map.block_at(center)
   crossing = next_crossing(passages, map, block)
-  Trip { map, block, crossing, best: center, has_way: map.distance(block) is not none }
+  Trip { map, block, crossing, watch: Watch.new(center), has_way: map.distance(block) is not none }
 }
 
 pub spec fn Trip.has_route_of(self, earlier: Trip) -> Bool {
@@ -77,55 +62,41 @@ pub spec fn Trip.has_route_of(self, earlier: Trip) -> Bool {
 // passage. It keeps the stalls too, or a jammed turn could be held forever by changing goals.
 // Whichever way it goes, the count toward `stuck` carries on, unless that has been reported.
 pub fn Trip.take_over(edit self, earlier: Trip, patience: Int) {
-  is_same_way =
-    @crossing is some(ahead) and earlier.crossing is some(same) and ahead.is_same_way(same)
-  is_reported = earlier.blocked_steps >= patience
-  if is_same_way or not is_reported { @take_over_progress(earlier) }
-  if not is_reported {
-    @blocked_steps = earlier.blocked_steps
-    unexcused = if is_same_way { earlier.chase?.blocked_steps else 0 } else { @blocked_steps }
-    @chase = Chase { run: earlier.chase?.run else 0, blocked_steps: unexcused }
-  }
-
-  // A goal that a door cuts off lies no way at all, so the wait for that door carries on.
-  if not @has_way and not earlier.is_through() {
-    (@asked_at, @due_at) = (earlier.asked_at, earlier.due_at)
-  }
-
+  is_same_way = @is_same_way(earlier)
   if is_same_way { @take_over_turn(earlier) }
+  if @is_cut_off_in_line(earlier) { (@asked_at, @due_at) = (earlier.asked_at, earlier.due_at) }
+  if is_same_way or not earlier.watch.is_reported(patience) {
+    @far_line = earlier.far_line
+    @watch = earlier.watch.for_new_goal(@map, @block, is_same_way, patience)
+  }
 }
 
 // Takes over from the walker's trip to the same goal, when its width has changed. It stays shut out
 // until the next step finds that it has a route, so that it isn't told twice.
 pub fn Trip.carry_on(edit self, earlier: Trip, passages: Passages, patience: Int) {
   @crossing = @unfinished_crossing(earlier, passages) else @crossing
-  @take_over(earlier, patience)
+  is_same_way = @is_same_way(earlier)
+  if is_same_way { @take_over_turn(earlier) }
   (@steps_shut_out, @has_crossed) = (earlier.steps_shut_out, earlier.has_crossed)
 
   // It may now leave the same passage by another mouth.
   is_same_line = @crossing?.passage == earlier.crossing?.passage and not earlier.is_through()
-  if is_same_line or earlier.distance_left() is none {
+  if is_same_line or @is_cut_off_in_line(earlier) or earlier.distance_left() is none {
     (@asked_at, @due_at) = (earlier.asked_at, earlier.due_at)
   }
 
-  // Unlike a new goal, this doesn't give a walker that has been reported a fresh start.
-  if earlier.blocked_steps >= patience {
-    @take_over_progress(earlier)
-    @blocked_steps = earlier.blocked_steps
-  }
-
-  // A new width isn't getting closer. It shifts the blocks by half a cell, so the walker has to
-  // beat its best place by more than a cell, and walking back up to that place doesn't count.
-  @overall.closest = (@map.distance_near(@best) else @distance_left()).map(best => best - cell_size)
-  if edit @chase is some(chase) { chase.run = earlier.chase?.run }
+  @far_line = earlier.far_line
+  @watch = earlier.watch.for_new_width(@map, @block, is_same_way, patience)
 }
 
-// Call this when a walker's radius has changed. That may let it edge into another cell, which isn't
-// enough for one that has been reported to be told again.
-pub fn Trip.note_new_size(edit self, patience: Int) {
-  if @blocked_steps >= patience and @map.distance_near(@best) is some(best) {
-    @overall.closest = best - 2 * cell_size
-  }
+// Returns whether both trips go the same way through the same next passage.
+pub fn Trip.is_same_way(self, other: Trip) -> Bool {
+  @crossing is some(ahead) and other.crossing is some(same) and ahead.is_same_way(same)
+}
+
+// A trip that has no route lies no way at all, so the earlier one's wait carries on.
+fn Trip.is_cut_off_in_line(self, earlier: Trip) -> Bool {
+  not @has_way and not earlier.is_through()
 }
 
 // Returns the crossing that the walker was admitted to, if it's partway through or stepping clear
@@ -154,15 +125,6 @@ pub fn Trip.take_over_turn(edit self, earlier: Trip) {
   (@has_crossed, @repeats) = (earlier.has_crossed, earlier.repeats)
 }
 
-// To get closer to its new goal, a walker has to beat both where it stands and its best place.
-fn Trip.take_over_progress(edit self, earlier: Trip) {
-  closest =
-    @distance_left().map(here => min(here, @map.distance(@map.block_at(earlier.best)) else here))
-  (@overall, @best) = (Progress { closest, wasted: earlier.overall.wasted }, earlier.best)
-  (@lost_turns, @free_since, @far_line) = (earlier.lost_turns, earlier.free_since, earlier.far_line)
-  @chase = Chase {}
-}
-
 // Moves the trip to a map for the same goal, after doors have changed. It keeps its turn if it
 // still goes the same way through a passage that's as it was. If nothing on its route has changed,
 // then nor does the trip.
@@ -176,7 +138,7 @@ pub fn Trip.reroute(
   claim @has_way == (old @has_way or map.distance(@block) is not none)
 
   // A turn only lasts at a passage that's as it was, and none counts as lost.
-  claim @lost_turns == old @lost_turns
+  claim @watch.lost_turns == old @watch.lost_turns
   claim if @turn is :admitted {
     old @turn is :admitted
       and @crossing is some(crossing)
@@ -199,17 +161,17 @@ pub fn Trip.reroute(
     return
   }
 
-  earlier = copy self
+  (before, turns_off) = (@distance_left(), map.next(@block) != @map.next(@block))
   (@map, @has_way, @steps_shut_out) = (map, true, 0)
-  turns_off = @map.next(@block) != earlier.map.next(@block)
-  if earlier.distance_left() is some(before) {
-    @lengthen(distance - before)
+  if before is some(earlier) {
+    @lengthen(distance - earlier)
     if turns_off {
-      @take_over_progress(earlier)
-      @chase = earlier.chase else Chase {}
+      @watch.note_detour(@map, @block)
+    } else {
+      @watch.note_longer_route(distance - earlier)
     }
   } else {
-    @overall = Progress {}
+    @watch.note_way_open()
   }
 
   @find_crossing_again(passages, changes, turns_off)
@@ -247,9 +209,9 @@ fn Trip.find_crossing_again(edit self, passages: Passages, changes: Changes, tur
   @place = :not_in_line
 }
 
-// Measures everything along a route that's longer by `extra`.
+// Measures the turn and the crossing along a route that's longer by `extra`.
 fn Trip.lengthen(edit self, extra: Int) {
-  (@recent, @overall) = (@recent.lengthened(extra), @overall.lengthened(extra))
+  @recent = @recent.lengthened(extra)
   if edit @crossing is some(crossing) {
     (crossing.entry, crossing.exit) = (crossing.entry + extra, crossing.exit + extra)
   }
@@ -259,8 +221,7 @@ fn Trip.lengthen(edit self, extra: Int) {
 // `stuck`, and nor does anything before.
 pub fn Trip.shut_out(edit self, center: Point) {
   (@has_way, @steps_shut_out) = (true, @steps_shut_out + 1)
-  (@recent, @overall, @best, @chase) = (Progress {}, Progress {}, center, none)
-  (@blocked_steps, @lost_turns, @repeats) = (0, 0, 0)
+  (@recent, @repeats, @watch) = (Progress {}, 0, Watch.new(center))
 }
 
 pub fn Trip.is_shut_out(self) -> Bool { @steps_shut_out > 0 }
@@ -284,10 +245,7 @@ pub fn Trip.line(self) -> PassageId? {
   if @place is :not_in_line { none } else { crossing.passage }
 }
 
-// Returns the next stride of the route.
-pub fn Trip.heading(self) -> Vector? {
-  @map.middle_of(@block).offset_to(@map.middle_of(try @map.next(@block)))
-}
+pub fn Trip.heading(self) -> Vector? { @map.heading(@block) }
 
 pub fn Trip.set_turn(edit self, turn: Turn) {
   if turn != @turn { (@turn, @recent) = (turn, Progress {}) }
@@ -317,7 +275,11 @@ pub fn Trip.defer_turn(edit self, passages: Passages) {
 
 // The same, but it goes to the back of the line.
 pub fn Trip.give_up_turn(edit self, now: Int, passages: Passages) {
-  if not @is_through() { (@asked_at, @lost_turns) = (now, @lost_turns + 1) }
+  if not @is_through() {
+    @asked_at = now
+    @watch.note_lost_turn()
+  }
+
   @defer_turn(passages)
 }
 
@@ -347,37 +309,8 @@ pub fn Trip.note_step(edit self, center: Point, speed: Int, passages: Passages) 
   if @place is not :not_in_line { @recent = Progress {} }
   distance = @distance_left() else return
   @recent.note(distance, speed)
-  if @chase?.run is some(run) and run >= cell_size {
-    // A goal that keeps turning a walker round may never take it out of its cell.
-    @overall = Progress { closest: distance }
-  } else if @chase is not none and @best.offset_to(center).length() < F64(cell_size / 2) {
-    // One that's penned on the edge of a cell could otherwise get closer to each goal in turn.
-    @overall.wasted += speed
-  } else {
-    @overall.note(distance, speed)
-  }
-
-  if @overall.wasted == 0 {
-    (@lost_turns, @repeats, @best, @chase) = (0, 0, center, none)
-  }
-}
-
-// A long line can push its tail far back as it spreads out. Progress then counts from there.
-pub fn Trip.give_ground(edit self, center: Point) {
-  if @distance_left() is some(distance) and @overall.is_set_back(distance) {
-    (@overall.closest, @best) = (distance, center)
-  }
-}
-
-// Call this before `note_step`. A step is free if it takes the walker along its route at a quarter
-// of its speed or more.
-pub fn Trip.note_stride(edit self, stride: Vector, speed: Int) {
-  chase = @chase else return
-  earlier = chase.run else return
-  ahead = @heading() else return
-  gain = (stride.dot(ahead) / ahead.length()).round().to_int() else panic("a stride is finite")
-  run = if 4 * gain >= speed { earlier + gain } else { min(earlier + gain, 0) }
-  @chase = Chase { ..chase, run }
+  @watch.note_position(center, distance, speed)
+  if @watch.is_gaining() { @repeats = 0 }
 }
 
 // The walker loses its turn when its next crossing is a different one.

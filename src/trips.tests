@@ -69,9 +69,9 @@ test "a lost turn counts against a walker only until it gets closer" {
   trip.set_turn(:admitted)
   trip.give_up_turn(7, found)
   trip.note_step(middle(2, 0), 100, found)
-  expect trip.lost_turns == 1
+  expect trip.watch.lost_turns == 1
   trip.note_step(middle(1, 0), 100, found)
-  expect trip.lost_turns == 0
+  expect trip.watch.lost_turns == 0
 }
 
 test "a walker that's recalled keeps its place in line, and has lost no turn" {
@@ -81,5 +81,5 @@ test "a walker that's recalled keeps its place in line, and has lost no turn" {
   trip.ask_for_turn(5)
   trip.set_turn(:admitted)
   trip.defer_turn(found)
-  expect trip.turn == :waiting and trip.asked_at == 5 and trip.lost_turns == 0
+  expect trip.turn == :waiting and trip.asked_at == 5 and trip.watch.lost_turns == 0
 }

@@ -154,7 +154,7 @@ pub fn Walker.move_to(edit self, target: Point, passages: Passages) {
   @body.center = target
   stalls = @stalls()
   if edit @trip is some(trip) {
-    trip.note_stride(@velocity, @speed)
+    trip.watch.note_stride(@velocity, @speed, trip.map, trip.block)
     trip.note_step(target, @speed, passages)
   }
 

@@ -82,7 +82,7 @@ spec fn is_recalled(before: Walker, after: Walker) -> Bool {
   earlier = before.trip else return false
   trip = after.trip else return false
   earlier.turn is :admitted
-    and trip.lost_turns == earlier.lost_turns
+    and trip.watch.lost_turns == earlier.watch.lost_turns
     and (trip.turn is :approaching
       or trip.turn is :waiting
         and trip.crossing == earlier.crossing
