@@ -453,8 +453,8 @@ export fn Crowd.positions(self) -> List<Position> {
     result[index].walker == walker.id
       and result[index].center == walker.body.center
       and (result[index].status is :idle) == (walker.trip is none)
-      and (result[index].status is :waiting) == (walker.trip?.turn == some(:waiting))
-      and (result[index].status is :admitted) == (walker.trip?.turn == some(:admitted))
+      and (result[index].status is :waiting) == (walker.trip?.turn.stage == some(:waiting))
+      and (result[index].status is :admitted) == (walker.trip?.turn.stage == some(:admitted))
   }
 
   @walkers.map(walker => Position {
@@ -484,7 +484,7 @@ fn Crowd.plan_moves(self, neighbors: Neighbors) -> List<Body> {
 
 fn status_of(walker: Walker) -> Status {
   trip = walker.trip else return :idle
-  match trip.turn {
+  match trip.turn.stage {
     :approaching => if trip.is_shut_out() { :shut_out } else { :walking }
     :held => :held
     :waiting => :waiting

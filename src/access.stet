@@ -21,7 +21,7 @@ spec fn may_cover(passages: Passages, trip: Trip, body: Body, cell: Cell) -> Boo
 
 // Says that the walker is admitted to the passage, or to another while this one adjoins its block.
 spec fn has_turn_for(passages: Passages, trip: Trip, passage: PassageId) -> Bool {
-  trip.turn is :admitted
+  trip.turn.stage is :admitted
     and (trip.crossing?.passage == some(passage) or any cell: Cell {
       passages.at(cell) == some(passage)
         and -1 <= cell.column - trip.block.column <= trip.map.span
@@ -83,13 +83,13 @@ inline fn lets_cover(passages: Passages, trip: Trip, body: Body, cells: Area) ->
 
 spec fn lacks_turn_at(passages: Passages, trip: Trip, cell: Cell) -> Bool {
   passages.at(cell) is some(passage)
-    and not (trip.turn is :admitted and trip.crossing?.passage == some(passage))
+    and not (trip.turn.stage is :admitted and trip.crossing?.passage == some(passage))
 }
 
 fn is_open_to(passages: Passages, trip: Trip, passage: PassageId) -> Bool {
   claim if result { has_turn_for(passages, trip, passage) }
 
-  if trip.turn is not :admitted { return false }
+  if trip.turn.stage is not :admitted { return false }
   if trip.crossing?.passage == some(passage) { return true }
 
   // Where two passages are so close that one stride overlaps both, a turn at either has to do.

@@ -26,15 +26,17 @@ pub fn Bookings.of(walkers: [Walker], passages: Passages) -> Bookings {
   for walker in walkers {
     trip = walker.trip else continue
     crossing = trip.crossing else continue
-    if trip.has_asked() and crossing.stop is some(stop) { bookings.book(stop, walker) }
+    if trip.turn.has_asked() and crossing.stop is some(stop) { bookings.book(stop, walker) }
 
     // One that's admitted keeps its place until it's in the passage, since it may be recalled.
-    if trip.turn is :admitted and trip.distance_to_passage() is some(left) and left < 0 { continue }
+    if trip.turn.stage is :admitted and trip.distance_to_passage() is some(left) and left < 0 {
+      continue
+    }
 
     stop = Stop { room: room_of(trip, passages) else continue, way_out: crossing.passage }
     bookings.take_place(stop.room, walker)
-    if trip.has_crossed { bookings.booked.add(stop) }
-    if trip.turn is not :held { bookings.moving.add(stop) }
+    if trip.turn.has_crossed { bookings.booked.add(stop) }
+    if trip.turn.stage is not :held { bookings.moving.add(stop) }
   }
 
   bookings

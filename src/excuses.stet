@@ -26,7 +26,7 @@ pub fn count_blocked_steps(edit walkers: [Walker], neighbors: Neighbors, now: In
     if flow is some(going) and excuse_for(trip, speed, going) is some(excuse) {
       trip.watch.excuse_step(excuse, center, trip.distance_left(), speed)
     } else {
-      is_alone = neighbors.of(index).is_empty() and not trip.is_kept_out()
+      is_alone = neighbors.of(index).is_empty() and not trip.turn.is_kept_out()
       trip.watch.count_step(is_alone, patience)
     }
   }
@@ -38,7 +38,7 @@ fn excuse_for(trip: Trip, speed: Int, flow: Flow) -> Excuse? {
   }
 
   if trip.crossing is none { return :too_far_back_to_ask }
-  if trip.turn is :admitted { :admitted } else { :in_line }
+  if trip.turn.stage is :admitted { :admitted } else { :in_line }
 }
 
 // Returns the last step in which those whom a walker is waiting for asked for their turns. One
@@ -49,12 +49,12 @@ fn last_awaited(trip: Trip, speed: Int, flow_speed: Int) -> Int {
     return trip.watch.free_since + trip.distance_on_route() / speed
   }
 
-  is_left_behind = trip.turn is :admitted
-    and trip.recent.stalls() * min(flow_speed, speed) >= stalls_when_left_behind * speed
+  is_left_behind = trip.turn.stage is :admitted
+    and trip.turn.progress.stalls() * min(flow_speed, speed) >= stalls_when_left_behind * speed
     and trip.distance_to_passage() is some(distance)
     and distance > 0
 
-  if is_left_behind and trip.asked_at is some(asked_at) {
+  if is_left_behind and trip.ticket.asked_at is some(asked_at) {
     min(asked_at, trip.watch.free_since)
   } else {
     trip.watch.free_since
@@ -65,7 +65,7 @@ fn flows_of(walkers: [Walker]) -> Map<PassageId, Flow> {
   var flows = Map<PassageId, Flow>()
   for walker in walkers {
     passage = passage_being_crossed(walker) else continue
-    asked_at = walker.trip?.asked_at else panic("a walker that's admitted has asked")
+    asked_at = walker.trip?.ticket.asked_at else panic("a walker that's admitted has asked")
     edit flow = flows.get_or_insert(passage, Flow { asked_at, speed: walker.speed })
     (flow.asked_at, flow.speed) = (min(flow.asked_at, asked_at), min(flow.speed, walker.speed))
   }
@@ -73,7 +73,7 @@ fn flows_of(walkers: [Walker]) -> Map<PassageId, Flow> {
   // The first may be waiting while latecomers from the other side have their turn.
   for walker in walkers {
     trip = walker.trip else continue
-    if trip.turn is not :waiting { continue }
+    if trip.turn.stage is not :waiting { continue }
     edit flow = flows.get(trip.crossing?.passage else continue) else continue
     flow.asked_at = min(flow.asked_at, walker.seniority().0)
   }
@@ -84,7 +84,11 @@ fn flows_of(walkers: [Walker]) -> Map<PassageId, Flow> {
 // Only new ground counts. Walkers who take turns walking up to the same blockage aren't a flow.
 fn passage_being_crossed(walker: Walker) -> PassageId? {
   trip = try walker.trip
-  if trip.turn is :admitted and not trip.watch.is_stalled() { trip.crossing?.passage } else { none }
+  if trip.turn.stage is :admitted and not trip.watch.is_stalled() {
+    trip.crossing?.passage
+  } else {
+    none
+  }
 }
 
 // Returns the flow that a walker is waiting on. One that's held also waits on the room's way out.
@@ -102,11 +106,13 @@ fn awaited_flow(
     return if is_following { flow } else { none }
   }
 
-  if trip.turn is :held and crossing.stop is some(stop) and flows.get(stop.way_out) is some(flow) {
+  if trip.turn.stage is :held
+      and crossing.stop is some(stop)
+      and flows.get(stop.way_out) is some(flow) {
     return flow
   }
 
-  is_waiting = trip.turn is not :approaching
+  is_waiting = trip.turn.stage is not :approaching
     or neighbors.of(index).any(near => walker.is_behind(walkers[near.index]))
 
   if is_waiting { flows.get(crossing.passage) } else { none }

@@ -3,13 +3,14 @@
 part of traffic
 
 // How a walker stood with its next passage, before the change. `admissions` is the count of that
-// passage's grant, if it was for the walker's direction. `recent` is measured from where it stood.
+// passage's grant, if it was for the walker's direction. `progress` is measured from where it
+// stood.
 pub data Stance {
   passage: PassageId,
-  turn: Turn,
+  stage: Stage,
   was_stopped: Bool,
   admissions: Int?,
-  recent: Progress,
+  progress: Progress,
 }
 
 // A walker that's now bound for a changed passage. It has a stance if it was bound for the same
@@ -22,10 +23,10 @@ pub fn Traffic.stance_of(self, walker: Walker) -> Stance? {
   grant = @grants.get(crossing.passage)
   Stance {
     passage: crossing.passage,
-    turn: trip.turn,
-    was_stopped: trip.is_kept_out() and not trip.is_going_out,
+    stage: trip.turn.stage,
+    was_stopped: trip.turn.is_kept_out() and not trip.turn.is_going_out,
     admissions: if grant?.direction == some(crossing.direction) { grant?.admitted } else { none },
-    recent: trip.recent.lengthened(-trip.distance_on_route()),
+    progress: trip.turn.progress.lengthened(-trip.distance_on_route()),
   }
 }
 
@@ -44,7 +45,7 @@ pub fn Traffic.hand_over(edit self, stances: [Stance?], changes: Changes, edit w
 
     edit trip = walkers[comer.walker].trip else panic("it's bound for a passage")
     @ask_again(comer, edit trip, edit contested)
-    if trip.turn is :held and trip.is_through() { trip.defer_turn(@passages) }
+    if trip.turn.stage is :held and trip.is_through() { trip.defer_turn(@passages) }
   }
 }
 
@@ -56,11 +57,13 @@ pub fn Traffic.restore_turn(self, edit trip: Trip, replaced: Trip, changes: Chan
 
   ahead = trip.crossing else return
   same = replaced.crossing else return
-  if trip.turn is not :approaching or changes.has(ahead.passage) or not ahead.is_same_way(same) {
+  if trip.turn.stage is not :approaching
+      or changes.has(ahead.passage)
+      or not ahead.is_same_way(same) {
     return
   }
 
-  if replaced.turn is not :admitted
+  if replaced.turn.stage is not :admitted
       or @grants.get(ahead.passage)?.direction == some(ahead.direction) {
     trip.take_over_turn(replaced)
   }
@@ -90,8 +93,8 @@ fn Traffic.ask_again(edit self, comer: Comer, edit trip: Trip, edit contested: S
   claim trip.has_route_of(old trip)
 
   // A walker that had no turn before the change is counted, and isn't let in past the quota.
-  spec had_turn = (old trip).turn is :admitted or comer.stance?.turn == some(:admitted)
-  claim if trip.turn is :admitted and not had_turn and trip.crossing is some(way) {
+  spec had_turn = (old trip).turn.stage is :admitted or comer.stance?.stage == some(:admitted)
+  claim if trip.turn.stage is :admitted and not had_turn and trip.crossing is some(way) {
     (old self).admissions(way.passage, way.direction)
       < @admissions(way.passage, way.direction)
       <= @quota
@@ -99,12 +102,12 @@ fn Traffic.ask_again(edit self, comer: Comer, edit trip: Trip, edit contested: S
 
   crossing = trip.crossing else panic("it's bound for a passage")
   goes_on = comer.is_inside and comer.stance?.was_stopped != some(true)
-  turn = comer.stance?.turn else :approaching
-  if not goes_on and turn is :approaching { return }
+  stage = comer.stance?.stage else :approaching
+  if not goes_on and stage is :approaching { return }
 
   trip.hold(@now)
-  trip.is_going_out = goes_on
-  if not goes_on and (turn is not :admitted or contested.has(crossing.passage)) { return }
+  trip.turn.is_going_out = goes_on
+  if not goes_on and (stage is not :admitted or contested.has(crossing.passage)) { return }
 
   edit grant = @grants.get_or_insert(crossing.passage, Grant.new(crossing.direction))
   if grant.direction != crossing.direction {
@@ -113,14 +116,14 @@ fn Traffic.ask_again(edit self, comer: Comer, edit trip: Trip, edit contested: S
     // The grant counts as used up, so that nobody more is let in against this walker.
     grant.use_up(@quota)
     contested.add(crossing.passage)
-  } else if comer.stance is some(stance) and turn is :admitted {
+  } else if comer.stance is some(stance) and stage is :admitted {
     // It has been counted. It keeps its stalls, or a jam could last as long as the door kept
     // moving.
-    trip.set_turn(:admitted)
-    trip.recent = stance.recent.lengthened(trip.distance_on_route())
+    trip.turn.set_stage(:admitted)
+    trip.turn.progress = stance.progress.lengthened(trip.distance_on_route())
   } else if grant.admitted < @quota {
     grant.count(1, @quota)
-    trip.set_turn(:admitted)
+    trip.turn.set_stage(:admitted)
   }
 }
 

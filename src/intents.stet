@@ -69,18 +69,21 @@ fn precedence(walker: Walker, passages: Passages) -> (Rank, Int) {
   trip = walker.trip else return (:standing, 0)
   distance = trip.distance_left() else return (:standing, 0)
   if tactic(walker) is :give_way { return (:giving_way, distance) }
-  if not walker.doorway.is_empty() and not trip.is_kept_out() { return (:through_door, distance) }
+  if not walker.doorway.is_empty() and not trip.turn.is_kept_out() {
+    return (:through_door, distance)
+  }
+
   if is_pinned_in_mouth(trip, passages) { return (:getting_clear, distance) }
   crossing = trip.crossing else return (:walking, distance)
-  if trip.turn is :admitted { return (:admitted, distance - crossing.exit) }
+  if trip.turn.stage is :admitted { return (:admitted, distance - crossing.exit) }
   if walker.is_in_line() { (:in_line, distance - crossing.entry) } else { (:walking, distance) }
 }
 
 // Those who are let in next can push a walker back to the passage that it has just come through.
 fn is_pinned_in_mouth(trip: Trip, passages: Passages) -> Bool {
-  trip.has_crossed
-    and trip.turn is :approaching
-    and trip.recent.stalls() >= stalls_when_pinned
+  trip.turn.has_crossed
+    and trip.turn.stage is :approaching
+    and trip.turn.progress.stalls() >= stalls_when_pinned
     and passages.has_any(trip.block.shifted(-1, -1).block(trip.map.span + 2))
 }
 
@@ -100,7 +103,7 @@ fn own_wish(walker: Walker, terrain: Terrain) -> Vector? {
   }
 
   // A walker in line slows to a stop, about its own width short of the one ahead.
-  pace = if may_wait and trip.place is :behind(gap) {
+  pace = if may_wait and trip.turn.place is :behind(gap) {
     min(gap / F64(walker.body.radius) - 1.5, 1.0)
   } else {
     1.0
@@ -125,7 +128,7 @@ fn go_on_out(
   terrain: Terrain,
 ) -> Vector? {
   trip = try walker.trip
-  if not trip.is_going_out { return none }
+  if not trip.turn.is_going_out { return none }
   if not terrain.passages().overlaps((try trip.crossing).passage, walker.body.bounds().cells()) {
     return none
   }
@@ -150,7 +153,7 @@ fn go_ahead(walker: Walker, neighbors: [Neighbor], walkers: [Walker], terrain: T
 
   for near in neighbors {
     trip = walkers[near.index].trip else continue
-    if trip.turn is not :admitted { continue }
+    if trip.turn.stage is not :admitted { continue }
     distance = trip.map.distance(trip.map.block_at(walker.body.center)) else continue
     if 0 < distance <= (try trip.distance_left()) { return follow(walker, trip.map, terrain) }
   }
@@ -174,7 +177,7 @@ type Tactic = press_on | give_way | back_off | sidestep(F64)
 const repeats_in_a_jam = 6
 
 fn tactic(walker: Walker) -> Tactic {
-  repeats = walker.trip?.repeats else 0
+  repeats = walker.trip?.turn.repeats else 0
   if walker.stalls() == 0 and repeats < repeats_in_a_jam { return :press_on }
 
   var dice = random.stream(walker.id, walker.setbacks + repeats)
@@ -189,7 +192,7 @@ fn tactic(walker: Walker) -> Tactic {
 
 // A walker that's admitted may have shut another in, against a passage that's closed to that one.
 fn may_back_off(walker: Walker) -> Bool {
-  walker.trip?.turn == some(:admitted) and walker.stalls() >= stalls_to_back_off
+  walker.trip?.turn.stage == some(:admitted) and walker.stalls() >= stalls_to_back_off
 }
 
 // A standing walker may be the one that's pinned. So while someone right beside it keeps stalling,

@@ -30,7 +30,7 @@ fn called(walkers: [Walker], holders: Size) -> List<Int> {
 
 fn stall(edit walker: Walker, stalls: Int) {
   if edit walker.trip is some(trip) {
-    trip.recent = Progress { closest: trip.distance_left(), wasted: stalls * 3000 }
+    trip.turn.progress = Progress { closest: trip.distance_left(), wasted: stalls * 3000 }
   }
 }
 

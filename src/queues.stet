@@ -14,8 +14,8 @@ pub fn form(edit walkers: [Walker], neighbors: Neighbors) {
   var bound = List<(Int, Size)>()
   for index, edit walker in walkers {
     edit trip = walker.trip else continue
-    trip.place = :not_in_line
-    if trip.turn is not :admitted and trip.distance_to_passage() is some(distance) {
+    trip.turn.place = :not_in_line
+    if trip.turn.stage is not :admitted and trip.distance_to_passage() is some(distance) {
       bound.push((distance, index))
     }
   }
@@ -29,9 +29,9 @@ pub fn form(edit walkers: [Walker], neighbors: Neighbors) {
 
     edit trip = walkers[index].trip else panic("it's bound for a passage")
     if leader is some(near) {
-      trip.place = :behind(near.gap)
-    } else if trip.is_kept_out() {
-      trip.place = :at_front
+      trip.turn.place = :behind(near.gap)
+    } else if trip.turn.is_kept_out() {
+      trip.turn.place = :at_front
     }
   }
 

@@ -10,7 +10,8 @@ import ./ladder { stalls_in_a_jam }
 import ./pacing { Apron }
 import ./passages { Changes, PassageId, Passages }
 import ./progress { Progress }
-import ./trips { Trip, Turn }
+import ./trips { Trip }
+import ./turns { Stage }
 import ./walkers { Walker, are_undisturbed, gain_no_turns }
 
 part handover, proofs/traffic
@@ -85,7 +86,7 @@ pub fn Traffic.direct(edit self, edit walkers: [Walker]) {
 
   // A turn is only taken back from a walker that has stalled again and again.
   claim every index, walker in old walkers {
-    if walker.trip?.turn == some(:admitted) and walker.stalls() < 3 {
+    if walker.trip?.turn.stage == some(:admitted) and walker.stalls() < 3 {
       identical(walkers[index], walker)
     }
   }
@@ -127,7 +128,7 @@ pub fn Traffic.recall(self, edit walkers: [Walker]) {
 
     for holder in outside[min(@quota, outside.size)..] {
       edit trip = walkers[holder.walker].trip else panic("it's admitted")
-      if trip.turn is :admitted { trip.defer_turn(@passages) }
+      if trip.turn.stage is :admitted { trip.defer_turn(@passages) }
     }
   }
 }
@@ -136,7 +137,8 @@ pub fn Traffic.recall(self, edit walkers: [Walker]) {
 fn Traffic.take_requests(self, edit walkers: [Walker]) {
   claim are_undisturbed(old walkers, walkers)
   claim every index, walker in old walkers {
-    if walker.trip?.has_asked() == some(true) or walkers[index].trip?.turn == some(:admitted) {
+    if walker.trip?.turn.has_asked() == some(true)
+        or walkers[index].trip?.turn.stage == some(:admitted) {
       identical(walkers[index], walker)
     }
   }
@@ -145,8 +147,8 @@ fn Traffic.take_requests(self, edit walkers: [Walker]) {
   for index, edit walker in walkers {
     speed = walker.speed
     edit trip = walker.trip else continue
-    if trip.turn is :approaching and @comes_to_ask(edit trip, speed) { trip.hold(@now) }
-    if trip.turn is :held { held.push(index) }
+    if trip.turn.stage is :approaching and @comes_to_ask(edit trip, speed) { trip.hold(@now) }
+    if trip.turn.stage is :held { held.push(index) }
   }
 
   if held.is_empty() { return }
@@ -154,7 +156,9 @@ fn Traffic.take_requests(self, edit walkers: [Walker]) {
   var bookings = Bookings.of(walkers, @passages)
   for index in held.sorted_by(index => walkers[index].seniority()) {
     if not bookings.let_on(walkers[index], @passages) { continue }
-    if edit walkers[index].trip is some(trip) and trip.turn is :held { trip.ask_for_turn(@now) }
+    if edit walkers[index].trip is some(trip) and trip.turn.stage is :held {
+      trip.ask_for_turn(@now)
+    }
   }
 }
 
@@ -171,7 +175,7 @@ fn Traffic.rule(self, walkers: [Walker]) -> Map<PassageId, Ruling> {
   proved require @is_obeyed_by(walkers)
   claim every passage, ruling in result { @is_fair(ruling, passage, walkers) }
   claim every walker in walkers {
-    if walker.trip is some(trip) and trip.has_asked() and trip.crossing is some(crossing) {
+    if walker.trip is some(trip) and trip.turn.has_asked() and trip.crossing is some(crossing) {
       result.has(crossing.passage)
     }
   }
@@ -196,8 +200,8 @@ fn carry_out(
     edit trip = walker.trip else continue
     ruling = rulings.get(trip.crossing?.passage else continue) else continue
     if ruling.admitted.any(request => request.walker == index) {
-      trip.set_turn(:admitted)
-    } else if ruling.is_taken_back and trip.turn is :admitted {
+      trip.turn.set_stage(:admitted)
+    } else if ruling.is_taken_back and trip.turn.stage is :admitted {
       trip.give_up_turn(now, passages)
     }
   }
@@ -232,7 +236,9 @@ fn Traffic.serve(self, passage: PassageId, demand: Demand, walkers: [Walker]) ->
 
 // Returns whether a walker has come as near to its passage as it may without a turn.
 pub fn Traffic.holds_back(self, trip: Trip) -> Bool {
-  trip.is_kept_out() and trip.distance_to_passage() is some(distance) and distance <= @standoff()
+  trip.turn.is_kept_out()
+    and trip.distance_to_passage() is some(distance)
+    and distance <= @standoff()
 }
 
 // Returns whether it's time for a walker to ask. One at the back of a line may never get near, if
@@ -241,17 +247,17 @@ pub fn Traffic.holds_back(self, trip: Trip) -> Bool {
 fn Traffic.comes_to_ask(self, edit trip: Trip, speed: Int) -> Bool {
   left = @way_to_asking(trip) else return false
   if left <= 0 { return true }
-  if trip.place is not :behind(_) { return false }
+  if trip.turn.place is not :behind(_) { return false }
 
-  due_at = trip.due_at else (@now + left / speed)
-  trip.due_at = due_at
+  due_at = trip.ticket.due_at else (@now + left / speed)
+  trip.ticket.due_at = due_at
   due_at <= @now
 }
 
 // Call this when a walker speeds up. If it's in a line, it may be due to ask sooner.
 pub fn Traffic.hasten(self, edit trip: Trip, speed: Int) {
-  if trip.due_at is some(due_at) and @way_to_asking(trip) is some(left) {
-    trip.due_at = min(due_at, @now + left / speed)
+  if trip.ticket.due_at is some(due_at) and @way_to_asking(trip) is some(left) {
+    trip.ticket.due_at = min(due_at, @now + left / speed)
   }
 }
 
@@ -265,7 +271,7 @@ fn demands(walkers: [Walker]) -> Map<PassageId, Demand> {
   claim every passage, demand in result { demand.is_for(passage, walkers) }
   claim every _, demand in result { demand.holders.size + demand.requests.size > 0 }
   claim every walker in walkers {
-    if walker.trip is some(trip) and trip.has_asked() and trip.crossing is some(crossing) {
+    if walker.trip is some(trip) and trip.turn.has_asked() and trip.crossing is some(crossing) {
       result.has(crossing.passage)
     }
   }
@@ -279,7 +285,7 @@ fn demands(walkers: [Walker]) -> Map<PassageId, Demand> {
     trip = walker.trip else continue
     crossing = trip.crossing else continue
     request = Request { walker: index, direction: crossing.direction }
-    match trip.turn {
+    match trip.turn.stage {
       :approaching | :held => {}
       :admitted => by_passage.get_or_insert(crossing.passage, Demand {}).holders.push(request)
       :waiting => by_passage.get_or_insert(crossing.passage, Demand {}).requests.push(request)

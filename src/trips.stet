@@ -5,45 +5,26 @@ import ./geometry { Cell, Point, Vector, cell_size }
 import ./passages { Changes, PassageId, Passages }
 import ./progress { Progress }
 import ./routes { DistanceMap }
+import ./turns { Ticket, Turn }
 import ./watch { Watch }
 
-// Where a walker stands with the next passage on its route. One that's `held` can't ask for a turn
-// until it has a place in the room beyond.
-pub type Turn = approaching | held | waiting | admitted
-
-// Those who wait for a turn are in line, and so are those held up behind them. `behind` has the gap
-// to the nearest walker ahead.
-pub type Place = not_in_line | at_front | behind(F64)
-
-// Walkers with the same goal and span share a map, which is freed when the last of their trips
-// ends. `block` is where the walker stands.
+// The first five fields are the route.
 pub data Trip {
+  // Walkers with the same goal and span share a map, which is freed when the last of their trips
+  // ends.
   map: Frozen<DistanceMap>,
+  // Where the walker stands.
   block: Cell,
   crossing: Crossing?,
-  turn: Turn = :approaching,
-  // The step when the walker first asked for a turn, since it last got through a passage. It
-  // outlasts a change of route, or one who's jostled between two routes would never be the next.
-  asked_at: Int? = none,
-  // The step when it would have been near enough to ask, if it hadn't joined a line. This too lasts
-  // until it gets through a passage.
-  due_at: Int? = none,
-  // Whether the walker has got through a passage on this trip.
-  has_crossed: Bool = false,
-  place: Place = :not_in_line,
-  // The passage whose line the walker joined while it was too far back to have a crossing.
-  far_line: PassageId? = none,
-  // Progress since `turn` last changed, or the walker was last in line.
-  recent: Progress = Progress {},
-  // How often it has come out of a passage since it last got closer, having been pushed back in.
-  repeats: Int = 0,
-  watch: Watch,
   // Whether it's known to have a route when every door is open.
   has_way: Bool,
   // The steps in a row that have begun with a door cutting it off from its goal.
   steps_shut_out: Int = 0,
-  // Whether doors changed a passage around the walker, which goes on out while it waits for a turn.
-  is_going_out: Bool = false,
+  turn: Turn = Turn {},
+  ticket: Ticket = Ticket {},
+  // The passage whose line the walker joined while it was too far back to have a crossing.
+  far_line: PassageId? = none,
+  watch: Watch,
 }
 
 pub fn Trip.new(take map: Frozen<DistanceMap>, center: Point, passages: Passages) -> Trip {
@@ -64,7 +45,7 @@ pub spec fn Trip.has_route_of(self, earlier: Trip) -> Bool {
 pub fn Trip.take_over(edit self, earlier: Trip, patience: Int) {
   is_same_way = @is_same_way(earlier)
   if is_same_way { @take_over_turn(earlier) }
-  if @is_cut_off_in_line(earlier) { (@asked_at, @due_at) = (earlier.asked_at, earlier.due_at) }
+  if @is_cut_off_in_line(earlier) { @ticket = earlier.ticket }
   if is_same_way or not earlier.watch.is_reported(patience) {
     @far_line = earlier.far_line
     @watch = earlier.watch.for_new_goal(@map, @block, is_same_way, patience)
@@ -77,12 +58,12 @@ pub fn Trip.carry_on(edit self, earlier: Trip, passages: Passages, patience: Int
   @crossing = @unfinished_crossing(earlier, passages) else @crossing
   is_same_way = @is_same_way(earlier)
   if is_same_way { @take_over_turn(earlier) }
-  (@steps_shut_out, @has_crossed) = (earlier.steps_shut_out, earlier.has_crossed)
+  (@steps_shut_out, @turn.has_crossed) = (earlier.steps_shut_out, earlier.turn.has_crossed)
 
   // It may now leave the same passage by another mouth.
   is_same_line = @crossing?.passage == earlier.crossing?.passage and not earlier.is_through()
   if is_same_line or @is_cut_off_in_line(earlier) or earlier.distance_left() is none {
-    (@asked_at, @due_at) = (earlier.asked_at, earlier.due_at)
+    @ticket = earlier.ticket
   }
 
   @far_line = earlier.far_line
@@ -103,7 +84,7 @@ fn Trip.is_cut_off_in_line(self, earlier: Trip) -> Bool {
 // and this trip's route doesn't show that.
 fn Trip.unfinished_crossing(self, earlier: Trip, passages: Passages) -> Crossing? {
   (crossing, distance) = (try earlier.crossing, try @distance_left())
-  if earlier.turn is not :admitted { return none }
+  if earlier.turn.stage is not :admitted { return none }
   if @crossing is some(ahead) and ahead.is_same_way(crossing) { return none }
 
   cells = @block.block(@map.span)
@@ -119,10 +100,8 @@ fn Trip.unfinished_crossing(self, earlier: Trip, passages: Passages) -> Crossing
 
 // Both trips must go the same way through their next passage.
 pub fn Trip.take_over_turn(edit self, earlier: Trip) {
-  (@turn, @place, @is_going_out) = (earlier.turn, earlier.place, earlier.is_going_out)
-  (@asked_at, @due_at) = (earlier.asked_at, earlier.due_at)
-  @recent = earlier.recent.lengthened(@distance_on_route() - earlier.distance_on_route())
-  (@has_crossed, @repeats) = (earlier.has_crossed, earlier.repeats)
+  @turn = earlier.turn.lengthened(@distance_on_route() - earlier.distance_on_route())
+  @ticket = earlier.ticket
 }
 
 // Moves the trip to a map for the same goal, after doors have changed. It keeps its turn if it
@@ -139,8 +118,8 @@ pub fn Trip.reroute(
 
   // A turn only lasts at a passage that's as it was, and none counts as lost.
   claim @watch.lost_turns == old @watch.lost_turns
-  claim if @turn is :admitted {
-    old @turn is :admitted
+  claim if @turn.stage is :admitted {
+    old @turn.stage is :admitted
       and @crossing is some(crossing)
       and old @crossing is some(same)
       and crossing.is_same_way(same)
@@ -148,9 +127,9 @@ pub fn Trip.reroute(
   }
 
   // A walker that was shut out, or not yet through its passage, keeps the time when it first asked.
-  claim if old @crossing is none { @asked_at == old @asked_at }
+  claim if old @crossing is none { @ticket.asked_at == old @ticket.asked_at }
   claim if old @crossing is some(crossing) and (old self).distance_left() is some(left) {
-    left <= crossing.exit or @asked_at == old @asked_at
+    left <= crossing.exit or @ticket.asked_at == old @ticket.asked_at
   }
 
   if @far_line is some(passage) and changes.has(passage) { @far_line = none }
@@ -199,19 +178,19 @@ fn Trip.find_crossing_again(edit self, passages: Passages, changes: Changes, tur
       // It asks again where it's coming out, or those let in next would push it back.
       if current.just_left(passages, changes, @block.block(@map.span)) is some(renamed) {
         @crossing = renamed
-        @set_turn(:approaching)
+        @turn.set_stage(:approaching)
         return
       }
     }
   }
 
   @approach(next)
-  @place = :not_in_line
+  @turn.place = :not_in_line
 }
 
 // Measures the turn and the crossing along a route that's longer by `extra`.
 fn Trip.lengthen(edit self, extra: Int) {
-  @recent = @recent.lengthened(extra)
+  @turn = @turn.lengthened(extra)
   if edit @crossing is some(crossing) {
     (crossing.entry, crossing.exit) = (crossing.entry + extra, crossing.exit + extra)
   }
@@ -221,7 +200,7 @@ fn Trip.lengthen(edit self, extra: Int) {
 // `stuck`, and nor does anything before.
 pub fn Trip.shut_out(edit self, center: Point) {
   (@has_way, @steps_shut_out) = (true, @steps_shut_out + 1)
-  (@recent, @repeats, @watch) = (Progress {}, 0, Watch.new(center))
+  (@turn.progress, @turn.repeats, @watch) = (Progress {}, 0, Watch.new(center))
 }
 
 pub fn Trip.is_shut_out(self) -> Bool { @steps_shut_out > 0 }
@@ -237,46 +216,42 @@ pub fn Trip.distance_left(self) -> Int? { @map.distance(@block) }
 pub fn Trip.distance_to_passage(self) -> Int? { (try @distance_left()) - (try @crossing).entry }
 
 // Returns the least that that has been, since the walker's turn last changed.
-pub fn Trip.nearest_to_passage(self) -> Int? { (try @recent.closest) - (try @crossing).entry }
+pub fn Trip.nearest_to_passage(self) -> Int? {
+  (try @turn.progress.closest) - (try @crossing).entry
+}
 
 // Returns the passage whose line the walker is in, however far back.
 pub fn Trip.line(self) -> PassageId? {
   crossing = @crossing else return @far_line
-  if @place is :not_in_line { none } else { crossing.passage }
+  if @turn.is_in_line() { crossing.passage } else { none }
 }
 
 pub fn Trip.heading(self) -> Vector? { @map.heading(@block) }
 
-pub fn Trip.set_turn(edit self, turn: Turn) {
-  if turn != @turn { (@turn, @recent) = (turn, Progress {}) }
-  if turn is :approaching | :admitted { @is_going_out = false }
-}
-
-pub fn Trip.has_asked(self) -> Bool { @turn is :waiting | :admitted }
-
-// Returns whether the walker has come for a turn, and has none yet.
-pub fn Trip.is_kept_out(self) -> Bool { @turn is :held | :waiting }
-
 // The walker's wait counts from now, however long it's held.
 pub fn Trip.hold(edit self, now: Int) {
-  @asked_at = @asked_at else now
-  @set_turn(:held)
+  @ticket.asked_at = @ticket.asked_at else now
+  @turn.set_stage(:held)
 }
 
 pub fn Trip.ask_for_turn(edit self, now: Int) {
-  @asked_at = @asked_at else now
-  @set_turn(:waiting)
+  @ticket.asked_at = @ticket.asked_at else now
+  @turn.set_stage(:waiting)
 }
 
 // The walker goes back to its place in line, unless it has already left the passage behind.
 pub fn Trip.defer_turn(edit self, passages: Passages) {
-  if @is_through() { @approach(next_crossing(passages, @map, @block)) } else { @set_turn(:waiting) }
+  if @is_through() {
+    @approach(next_crossing(passages, @map, @block))
+  } else {
+    @turn.set_stage(:waiting)
+  }
 }
 
 // The same, but it goes to the back of the line.
 pub fn Trip.give_up_turn(edit self, now: Int, passages: Passages) {
   if not @is_through() {
-    @asked_at = now
+    @ticket.asked_at = now
     @watch.note_lost_turn()
   }
 
@@ -290,12 +265,12 @@ pub fn Trip.way_to_go(self) -> (Bool, Int) {
 
 fn Trip.approach(edit self, next: Crossing?) {
   if @is_through() {
-    (@asked_at, @due_at, @has_crossed, @repeats) = (none, none, true, @repeats + 1)
-    @far_line = none
+    (@ticket, @far_line) = (Ticket {}, none)
+    (@turn.has_crossed, @turn.repeats) = (true, @turn.repeats + 1)
   }
 
   @crossing = next
-  @set_turn(:approaching)
+  @turn.set_stage(:approaching)
 }
 
 pub fn Trip.is_through(self) -> Bool {
@@ -306,11 +281,11 @@ pub fn Trip.is_through(self) -> Bool {
 pub fn Trip.note_step(edit self, center: Point, speed: Int, passages: Passages) {
   block = @map.block_at(center)
   if block != @block { @enter(block, passages) }
-  if @place is not :not_in_line { @recent = Progress {} }
+  if @turn.is_in_line() { @turn.progress = Progress {} }
   distance = @distance_left() else return
-  @recent.note(distance, speed)
+  @turn.progress.note(distance, speed)
   @watch.note_position(center, distance, speed)
-  if @watch.is_gaining() { @repeats = 0 }
+  if @watch.is_gaining() { @turn.repeats = 0 }
 }
 
 // The walker loses its turn when its next crossing is a different one.
@@ -348,7 +323,7 @@ fn Trip.passage_midway(self, passages: Passages) -> PassageId? {
 // A walker keeps its admission until it's a body's width past the exit, so that the next to be let
 // in don't find it in the doorway. It can't if it needs one for another passage by then.
 fn Trip.is_stepping_clear(self, next: Crossing?) -> Bool {
-  @turn is :admitted
+  @turn.stage is :admitted
     and @crossing is some(crossing)
     and @distance_left() is some(distance)
     and crossing.exit - @map.span * cell_size < distance <= crossing.exit

@@ -5,7 +5,8 @@ import ./exits { Exit }
 import ./floor { Floor }
 import ./geometry { Area, Body, Point, Vector, cell_size }
 import ./passages { PassageId, Passages }
-import ./trips { Trip, Turn }
+import ./trips { Trip }
+import ./turns { Stage, Ticket }
 
 // Names a walker. A crowd counts up from 0, and never uses a number twice.
 pub type WalkerId = Int
@@ -66,9 +67,9 @@ pub spec fn gain_no_turns(before: [Walker], after: [Walker]) -> Bool {
 }
 
 pub spec fn Walker.gained_no_turn(self, before: Walker) -> Bool {
-  if @trip is some(trip) and trip.turn is not :approaching {
+  if @trip is some(trip) and trip.turn.stage is not :approaching {
     before.trip is some(earlier)
-      and earlier.turn == trip.turn
+      and earlier.turn.stage == trip.turn.stage
       and earlier.crossing?.passage == trip.crossing?.passage
       and earlier.crossing?.direction == trip.crossing?.direction
   } else {
@@ -76,9 +77,9 @@ pub spec fn Walker.gained_no_turn(self, before: Walker) -> Bool {
   }
 }
 
-// Says that the walker is bound for a passage, and stands with it as `turn` says.
-pub spec fn Walker.is_at(self, passage: PassageId, turn: Turn) -> Bool {
-  @trip is some(trip) and trip.turn == turn and trip.crossing?.passage == some(passage)
+// Says that the walker is bound for a passage, and stands with it as `stage` says.
+pub spec fn Walker.is_at(self, passage: PassageId, stage: Stage) -> Bool {
+  @trip is some(trip) and trip.turn.stage == stage and trip.crossing?.passage == some(passage)
 }
 
 pub spec fn Walker.heads(self, direction: Direction) -> Bool {
@@ -88,7 +89,7 @@ pub spec fn Walker.heads(self, direction: Direction) -> Bool {
 // Says that both have been let into the same passage, to go different ways.
 pub spec fn Walker.is_admitted_against(self, other: Walker) -> Bool {
   @trip is some(trip)
-    and trip.turn is :admitted
+    and trip.turn.stage is :admitted
     and trip.crossing is some(crossing)
     and other.is_at(crossing.passage, :admitted)
     and not other.heads(crossing.direction)
@@ -101,7 +102,7 @@ pub spec fn Walker.keeps_place_of(self, before: Walker) -> Bool {
   if trip.crossing?.passage == earlier.crossing?.passage
       and trip.crossing is some(crossing)
       and before.heads(crossing.direction) {
-    trip.turn == earlier.turn and trip.asked_at == earlier.asked_at
+    trip.turn.stage == earlier.turn.stage and trip.ticket.asked_at == earlier.ticket.asked_at
   } else {
     true
   }
@@ -112,11 +113,14 @@ pub spec fn Walker.keeps_place_of(self, before: Walker) -> Bool {
 pub spec fn Walker.stands_as_well_as(self, before: Walker) -> Bool {
   earlier = before.trip else return @trip is none
   trip = @trip else return false
-  identical(trip, Trip { ..earlier, due_at: trip.due_at })
-    and if earlier.due_at is some(due_at) {
-      trip.due_at is some(now_due) and now_due <= due_at
+  identical(trip, Trip {
+    ..earlier,
+    ticket: Ticket { ..earlier.ticket, due_at: trip.ticket.due_at },
+  })
+    and if earlier.ticket.due_at is some(due_at) {
+      trip.ticket.due_at is some(now_due) and now_due <= due_at
     } else {
-      trip.due_at is none
+      trip.ticket.due_at is none
     }
 }
 
@@ -164,7 +168,7 @@ pub fn Walker.move_to(edit self, target: Point, passages: Passages) {
 // Returns how often in a row the walker has tried to get closer to its goal, and failed.
 pub fn Walker.stalls(self) -> Int {
   trip = @trip else return 0
-  trip.recent.stalls()
+  trip.turn.progress.stalls()
 }
 
 // Returns how much floor the walker takes up in a crowd.
@@ -172,7 +176,7 @@ pub fn Walker.area(self) -> Int { (2 * @body.radius).pow(2) }
 
 pub fn Walker.has_route(self) -> Bool { @trip?.distance_left() is not none }
 
-pub fn Walker.is_in_line(self) -> Bool { @trip is some(trip) and trip.place is not :not_in_line }
+pub fn Walker.is_in_line(self) -> Bool { @trip is some(trip) and trip.turn.is_in_line() }
 
 // Returns whether the other walker is nearer to the same crossing.
 pub fn Walker.is_behind(self, other: Walker) -> Bool {
@@ -197,7 +201,7 @@ pub fn Walker.follows(self, other: Walker) -> Bool {
 // Returns when a waiting walker began to wait, and how far it is from the passage.
 pub fn Walker.seniority(self) -> (Int, Int) {
   if @trip is some(trip)
-      and trip.asked_at is some(since)
+      and trip.ticket.asked_at is some(since)
       and trip.distance_to_passage() is some(distance) {
     return (since, distance)
   }

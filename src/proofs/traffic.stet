@@ -10,7 +10,7 @@ pub spec fn Traffic.is_obeyed_by(self, walkers: [Walker]) -> Bool {
 }
 
 pub spec fn Traffic.is_obeyed_on(self, trip: Trip) -> Bool {
-  trip.turn is not :admitted
+  trip.turn.stage is not :admitted
     or trip.crossing is some(crossing)
       and @grants.get(crossing.passage) is some(grant)
       and grant.direction == crossing.direction
@@ -81,12 +81,12 @@ pub spec fn are_at_most_recalled(before: [Walker], after: [Walker]) -> Bool {
 spec fn is_recalled(before: Walker, after: Walker) -> Bool {
   earlier = before.trip else return false
   trip = after.trip else return false
-  earlier.turn is :admitted
+  earlier.turn.stage is :admitted
     and trip.watch.lost_turns == earlier.watch.lost_turns
-    and (trip.turn is :approaching
-      or trip.turn is :waiting
+    and (trip.turn.stage is :approaching
+      or trip.turn.stage is :waiting
         and trip.crossing == earlier.crossing
-        and trip.asked_at == earlier.asked_at)
+        and trip.ticket.asked_at == earlier.ticket.asked_at)
 }
 
 pub proof fn quota_outlasts_recall(
@@ -147,9 +147,9 @@ spec fn is_carried_out(
   ruling = rulings.get(crossing.passage) else return identical(after, before)
   if names(ruling.admitted, index) {
     after.is_at(crossing.passage, :admitted) and after.heads(crossing.direction)
-  } else if ruling.is_taken_back and trip.turn is :admitted {
+  } else if ruling.is_taken_back and trip.turn.stage is :admitted {
     after.is_at(crossing.passage, :waiting) and after.heads(crossing.direction)
-      or after.trip?.turn == some(:approaching)
+      or after.trip?.turn.stage == some(:approaching)
   } else {
     identical(after, before)
   }
@@ -159,20 +159,20 @@ spec fn Demand.is_for(self, passage: PassageId, walkers: [Walker]) -> Bool {
   are_all(@holders, passage, :admitted, walkers) and are_all(@requests, passage, :waiting, walkers)
 }
 
-// Says that the requests are those of all the walkers with this turn at the passage.
-spec fn are_all(requests: [Request], passage: PassageId, turn: Turn, walkers: [Walker]) -> Bool {
-  are_from(requests, passage, turn, walkers)
+// Says that the requests are those of all the walkers at this stage with the passage.
+spec fn are_all(requests: [Request], passage: PassageId, stage: Stage, walkers: [Walker]) -> Bool {
+  are_from(requests, passage, stage, walkers)
     and are_distinct(requests)
     and every index, walker in walkers {
-      if walker.is_at(passage, turn) { names(requests, index) }
+      if walker.is_at(passage, stage) { names(requests, index) }
     }
 }
 
-// Says that each request is that of a walker with this turn at the passage.
-spec fn are_from(requests: [Request], passage: PassageId, turn: Turn, walkers: [Walker]) -> Bool {
+// Says that each request is that of a walker at this stage with the passage.
+spec fn are_from(requests: [Request], passage: PassageId, stage: Stage, walkers: [Walker]) -> Bool {
   every request in requests {
     request.walker < walkers.size
-      and walkers[request.walker].is_at(passage, turn)
+      and walkers[request.walker].is_at(passage, stage)
       and walkers[request.walker].heads(request.direction)
   }
 }
