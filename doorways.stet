@@ -178,7 +178,10 @@ export fn Crowd.send(edit self, walker: WalkerId, goal: Area) fails Problem {
   body = @walkers[index].body
   map = @map_for(goal, span_of(body.radius), @walkers[index].doorway)
   var next = Trip.new(map, body.center, @traffic.passages)
-  if @walkers[index].trip is some(earlier) { next.take_over(earlier, @settings.patience) }
+  if @walkers[index].trip is some(earlier) {
+    next.take_over_for_new_goal(earlier, @settings.patience)
+  }
+
   @walkers[index].trip = next
 }
 
@@ -253,7 +256,7 @@ export fn Crowd.resize(edit self, walker: WalkerId, radius: Int, speed: Int) fai
       if not @doors.all.is_empty() { @layout.note_new_width(before) }
       map = @map_for(earlier.map.goal, span, before.doorway)
       var next = Trip.new(map, body.center, @traffic.passages)
-      next.carry_on(earlier, @traffic.passages, @settings.patience)
+      next.take_over_for_new_width(earlier, @traffic.passages, @settings.patience)
       after.trip = next
     }
   }

@@ -56,16 +56,12 @@ pub fn Traffic.restore_turn(self, edit trip: Trip, replaced: Trip, changes: Chan
   claim trip.has_route_of(old trip)
 
   ahead = trip.crossing else return
-  same = replaced.crossing else return
-  if trip.turn.stage is not :approaching
-      or changes.has(ahead.passage)
-      or not ahead.is_same_way(same) {
-    return
-  }
+  if trip.turn.stage is not :approaching or changes.has(ahead.passage) { return }
+  if not trip.is_same_way(replaced) { return }
 
   if replaced.turn.stage is not :admitted
       or @grants.get(ahead.passage)?.direction == some(ahead.direction) {
-    trip.take_over_turn(replaced)
+    trip.take_back_turn(replaced)
   }
 }
 
