@@ -174,10 +174,8 @@ export fn Crowd.send(edit self, walker: WalkerId, goal: Area) fails Problem {
   if not @floor.contains(goal) { fail :bad_goal }
   if @walkers[index].trip is some(trip) and trip.map.goal == goal { return }
 
-  if not @doors.all.is_empty() { @layout.note_new_goal(@walkers[index]) }
-  body = @walkers[index].body
-  map = @map_for(goal, span_of(body.radius), @walkers[index].doorway)
-  var next = Trip.new(map, body.center, @traffic.passages)
+  @layout.note_new_goal(@walkers[index], @doors)
+  var next = @plan_trip(@walkers[index], goal)
   if @walkers[index].trip is some(earlier) {
     next.take_over_for_new_goal(earlier, @settings.patience)
   }
@@ -244,32 +242,46 @@ export fn Crowd.resize(edit self, walker: WalkerId, radius: Int, speed: Int) fai
   body = Body { ..before.body, radius }
   if radius > before.body.radius { @check_room(before, body) }
 
-  var after = Walker { ..before, body }
-  if speed != before.speed {
-    (after.speed, after.velocity) = (speed, steering.at_most(before.velocity, speed))
-  }
-
-  span = span_of(radius)
-  if span != span_of(before.body.radius) {
-    if edit after.exit is some(exit) { exit.ways.clear() }
-    if before.trip is some(earlier) {
-      if not @doors.all.is_empty() { @layout.note_new_width(before) }
-      map = @map_for(earlier.map.goal, span, before.doorway)
-      var next = Trip.new(map, body.center, @traffic.passages)
-      next.take_over_for_new_width(earlier, @traffic.passages, @settings.patience)
-      after.trip = next
+  // A body that shrinks stays apart from the others.
+  prove every at, other in @walkers { at == index or other.body.is_apart_from(body) } by {
+    if radius <= before.body.radius {
+      geometry.squares_keep_order(
+        other.body.radius + radius,
+        other.body.radius + before.body.radius,
+      )
     }
   }
 
-  if edit after.trip is some(trip) {
-    if radius != before.body.radius and span == span_of(before.body.radius) {
-      trip.watch.note_new_radius(trip.map, @settings.patience)
-    }
+  if not before.keeps_width_at(radius) { @layout.note_new_width(before, @doors) }
+  @walkers[index] = @with_speed(@with_radius(before, radius), speed)
+}
 
-    if speed > before.speed { @traffic.hasten(edit trip, speed) }
+// Returns the walker with a new radius. A new width in whole cells needs new routes.
+fn Crowd.with_radius(self, walker: Walker, radius: Int) -> Walker {
+  if radius == walker.body.radius { return walker }
+
+  var resized = Walker { ..walker, body: Body { ..walker.body, radius } }
+  if walker.keeps_width_at(radius) {
+    if edit resized.trip is some(trip) { trip.watch.note_new_radius(trip.map, @settings.patience) }
+    return resized
   }
 
-  @walkers[index] = after
+  resized.forget_ways_out()
+  if walker.trip is some(earlier) {
+    var next = @plan_trip(resized, earlier.map.goal)
+    next.take_over_for_new_width(earlier, @traffic.passages, @settings.patience)
+    resized.trip = next
+  }
+
+  resized
+}
+
+fn Crowd.with_speed(self, take walker: Walker, speed: Int) -> Walker {
+  if speed == walker.speed { return walker }
+
+  if speed > walker.speed and edit walker.trip is some(trip) { @traffic.hasten(edit trip, speed) }
+  (walker.speed, walker.velocity) = (speed, steering.at_most(walker.velocity, speed))
+  walker
 }
 
 // Says that a larger body overlaps no wall and nobody else. It enters no door that isn't open, and
@@ -375,14 +387,13 @@ fn Crowd.heed_doors(edit self) {
   claim keep_their_goals(old @walkers, @walkers)
   claim identical(@floor, old @floor) and identical(@doors, old @doors)
 
-  if not @doors.all.is_empty() { @layout.update(@floor, @doors, edit @traffic, edit @walkers) }
+  @layout.update(@floor, @doors, edit @traffic, edit @walkers)
 }
 
 fn Crowd.shut_clear_doors(edit self) -> List<DoorId> {
   claim @doors.have_shut(result, old @doors, bodies_of(@walkers))
     and identical(@walkers, old @walkers)
 
-  if @doors.all.is_empty() { return [] }
   @doors.shut_clear(@walkers.map(walker => walker.body))
 }
 
@@ -504,6 +515,12 @@ fn Crowd.index_of(self, id: WalkerId) -> Size fails Problem {
 fn Crowd.index_of_door(self, id: DoorId) -> Size fails Problem {
   if not 0 <= id < @doors.all.size { fail :unknown_door }
   id
+}
+
+// Returns a trip from where the walker stands, for its width, with nothing carried over.
+fn Crowd.plan_trip(self, walker: Walker, goal: Area) -> Trip {
+  map = @map_for(goal, span_of(walker.body.radius), walker.doorway)
+  Trip.new(map, walker.body.center, @traffic.passages)
 }
 
 fn Crowd.map_for(self, goal: Area, span: Int, doorway: [Area] = []) -> Frozen<DistanceMap> {

@@ -163,6 +163,8 @@ pub fn Doors.shut_clear(edit self, bodies: [Body]) -> List<DoorId> {
   proved require every body in bodies { body.radius >= 1 }
   claim @have_shut(result, old self, bodies)
 
+  if not @all.any(door => door.state is :closing) { return [] }
+
   var occupied = Set<DoorId>()
   for index, body in bodies {
     invariant every id in 0..@all.size {

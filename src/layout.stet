@@ -22,15 +22,23 @@ pub type Layout {
 
 pub fn Layout.new(take floor: Floor) -> Layout { Layout { standing: floor } }
 
-// Call this before a walker gets a new goal.
-pub fn Layout.note_new_goal(edit self, walker: Walker) {
+// Call this before a walker gets a new goal. Its new trip is planned for the doors as they last
+// stood, so it may only seem to lie another way, and the next step may give it back the turn of
+// this one. Each goal that has a route is an order to go that way, so only the latest can have that
+// claim.
+pub fn Layout.note_new_goal(edit self, walker: Walker, doors: Doors) {
+  if doors.all.is_empty() { return }
+
   if walker.trip is none { _ = @replaced.swap_remove(walker.id) }
   if walker.trip is some(trip) and walker.has_route() { @replaced[walker.id] = trip }
 }
 
-// Call this before a walker's trip is replaced by one for another width.
-pub fn Layout.note_new_width(edit self, walker: Walker) {
-  if not @replaced.has(walker.id) { @note_new_goal(walker) }
+// Call this before a walker gets a new width. That isn't an order to go elsewhere, so it mustn't
+// cost the walker its claim to a turn. If a trip is noted already, that's the one that had the
+// turn, and the walker's present trip may have lost it only because it was planned for the old
+// doors.
+pub fn Layout.note_new_width(edit self, walker: Walker, doors: Doors) {
+  if not @replaced.has(walker.id) { @note_new_goal(walker, doors) }
 }
 
 // Gives each walker the route that it has as the doors now stand. `floor` has them all open.
@@ -46,6 +54,8 @@ pub fn Layout.update(
   claim @standing.has_walls_of(floor) and are_tracked(walkers, floor)
   claim traffic.is_obeyed_by(walkers) and traffic.quota == old traffic.quota
   claim keep_their_goals(old walkers, walkers)
+
+  if doors.all.is_empty() { return }
 
   barred = doors.barred()
   has_changed = barred != @barred
@@ -67,7 +77,7 @@ pub fn Layout.update(
     doorway = doors.barred_under(walker.body).sorted().map(door => doors.all[door].area)
     if not has_changed and doorway == walker.doorway { continue }
     walker.doorway = doorway
-    if edit walker.exit is some(exit) { exit.ways.clear() }
+    walker.forget_ways_out()
     id = walker.id
     edit trip = walker.trip else continue
     base = if has_changed { bases.plain(@standing, trip.map) } else { trip.map }

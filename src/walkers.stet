@@ -5,6 +5,7 @@ import ./exits { Exit }
 import ./floor { Floor }
 import ./geometry { Area, Body, Point, Vector, cell_size }
 import ./passages { PassageId, Passages }
+import ./routes { span_of }
 import ./trips { Trip }
 import ./turns { Stage, Ticket }
 
@@ -169,6 +170,14 @@ pub fn Walker.move_to(edit self, target: Point, passages: Passages) {
 pub fn Walker.stalls(self) -> Int {
   trip = @trip else return 0
   trip.turn.progress.stalls()
+}
+
+// Returns whether the walker would be as wide as it is, in whole cells, with this radius.
+pub fn Walker.keeps_width_at(self, radius: Int) -> Bool { span_of(radius) == span_of(@body.radius) }
+
+// Call this when its width or its doorway changes. The next step finds them again.
+pub fn Walker.forget_ways_out(edit self) {
+  if edit @exit is some(exit) { exit.ways.clear() }
 }
 
 // Returns how much floor the walker takes up in a crowd.
