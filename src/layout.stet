@@ -1,13 +1,14 @@
 // Keeps routes and passages in step with the doors. It does that as a step begins, so that any
 // number of changes since the last one cost as much as one.
 
+import ./atlases { Atlas, DoorwayAtlas }
 import ./doors { Doors }
 import ./exits { Exit, Way }
 import ./floor { Floor }
 import ./geometry { Area }
 import ./passages { Changes }
-import ./routes { DistanceMap, span_of }
-import ./traffic { Stance, Traffic }
+import ./routes { span_of }
+import ./traffic { Traffic }
 import ./trips { Trip }
 import ./walkers { Walker, WalkerId, are_tracked, are_undisturbed, gain_no_turns, keep_their_goals }
 
@@ -58,38 +59,80 @@ pub fn Layout.update(
   if doors.all.is_empty() { return }
 
   barred = doors.barred()
-  has_changed = barred != @barred
-  var changes = Changes.nothing(), stances = List<Stance?>()
-  if has_changed {
+  if barred == @barred {
+    @reroute(edit walkers, floor, doors, traffic, none)
+  } else {
     (@standing, @barred) = (floor.walled(barred), barred)
     stances = walkers.map(walker => traffic.stance_of(walker))
     changes = traffic.survey(@standing)
+    @reroute(edit walkers, floor, doors, traffic, changes)
+    traffic.hand_over(stances, changes, edit walkers)
   }
 
-  var bases = Atlas {}, atlas = Atlas {}
+  @replaced.clear()
+  @shut_out(edit walkers, floor)
+  @show_ways_out(edit walkers, floor)
+}
+
+// `survey` has the changes to the passages if a door has moved, and then everyone gets a new route.
+// Otherwise only those do who are no longer in the same closing doors.
+fn Layout.reroute(
+  self,
+  edit walkers: [Walker],
+  floor: Floor,
+  doors: Doors,
+  traffic: Traffic,
+  survey: Changes?,
+) {
+  proved require @standing.has_walls_of(floor) and are_tracked(walkers, floor)
+  proved require every walker in walkers {
+    if walker.trip is some(trip) {
+      traffic.is_obeyed_on(trip)
+        or survey is some(found) and trip.crossing is some(crossing) and found.has(crossing.passage)
+    }
+  }
+
+  claim keep_their_goals(old walkers, walkers) and are_tracked(walkers, floor)
+  claim traffic.is_obeyed_by(walkers)
+
+  changes = survey else Changes.nothing()
+  var standing_maps = Atlas { floor: @standing }
+  var doorway_maps = DoorwayAtlas { floor, standing: @standing }
   for index, edit walker in walkers {
-    invariant bases.fits(@standing) and atlas.fits(floor)
+    invariant standing_maps.fits_its_floor() and doorway_maps.fits_its_floor()
     invariant keep_their_goals(old walkers, walkers) and are_tracked(walkers, floor)
     invariant every done in 0..index {
       if walkers[done].trip is some(trip) { traffic.is_obeyed_on(trip) }
     }
 
     doorway = doors.barred_under(walker.body).sorted().map(door => doors.all[door].area)
-    if not has_changed and doorway == walker.doorway { continue }
+    if survey is none and doorway == walker.doorway { continue }
     walker.doorway = doorway
     walker.forget_ways_out()
     id = walker.id
     edit trip = walker.trip else continue
-    base = if has_changed { bases.plain(@standing, trip.map) } else { trip.map }
-    trip.reroute(atlas.through(base, doorway, floor, @standing), traffic.passages, changes)
-    if @barred.is_empty() { trip.steps_shut_out = 0 }
+    base = if survey is none { trip.map } else { standing_maps.like(trip.map) }
+    trip.reroute(doorway_maps.through(base, doorway), traffic.passages, changes)
     if @replaced.get(id) is some(earlier) { traffic.restore_turn(edit trip, earlier, changes) }
   }
+}
 
-  @replaced.clear()
-  if has_changed { traffic.hand_over(stances, changes, edit walkers) }
-  if not @barred.is_empty() { shut_out(edit walkers, floor) }
-  @show_ways_out(edit walkers, floor)
+// Shuts out those who have no route, but would have one with every door open, and lets the rest go.
+// One that was shut out may have a new width since, and so a route or no way at all, although no
+// door has moved.
+fn Layout.shut_out(self, edit walkers: [Walker], floor: Floor) {
+  claim are_undisturbed(old walkers, walkers) and gain_no_turns(old walkers, walkers)
+
+  var open_maps = Atlas { floor }
+  for edit walker in walkers {
+    center = walker.body.center
+    edit trip = walker.trip else continue
+    is_cut_off = not @barred.is_empty()
+      and trip.distance_left() is none
+      and (trip.has_way or open_maps.like(trip.map).distance(trip.block) is not none)
+
+    if is_cut_off { trip.shut_out(center) } else { trip.steps_shut_out = 0 }
+  }
 }
 
 // Gives an exit to each walker that's in a closing door and has no route.
@@ -114,54 +157,4 @@ fn Layout.show_ways_out(self, edit walkers: [Walker], floor: Floor) {
     exit.note_step(center, speed)
     walker.exit = exit
   }
-}
-
-// Shuts out those who have no route, but would have one on this floor. One that was shut out may
-// have a new width since, and so a route or no way at all, although no door has moved.
-fn shut_out(edit walkers: [Walker], floor: Floor) {
-  claim are_undisturbed(old walkers, walkers) and gain_no_turns(old walkers, walkers)
-
-  var atlas = Atlas {}
-  for edit walker in walkers {
-    center = walker.body.center
-    edit trip = walker.trip else continue
-    is_cut_off = trip.distance_left() is none
-      and (trip.has_way or atlas.plain(floor, trip.map).distance(trip.block) is not none)
-
-    if is_cut_off { trip.shut_out(center) } else { trip.steps_shut_out = 0 }
-  }
-}
-
-// The maps of one floor that have been built so far, by goal, span and doorway.
-data Atlas { maps: Map<(Area, Int, List<Area>), Frozen<DistanceMap>> = Map() }
-
-spec fn Atlas.fits(self, floor: Floor) -> Bool {
-  every key, map in @maps { map.goal == key.0 and map.span == key.1 and map.fits(floor) }
-}
-
-// Returns the map for the same goal and span as another.
-fn Atlas.plain(edit self, floor: Floor, like: Frozen<DistanceMap>) -> Frozen<DistanceMap> {
-  claim if (old self).fits(floor) {
-    @fits(floor) and result.fits(floor) and result.goal == like.goal and result.span == like.span
-  }
-
-  @maps.get_or_insert_by((like.goal, like.span, []), () => {
-    Frozen.of(DistanceMap.new(floor, like.goal, like.span))
-  })
-}
-
-fn Atlas.through(
-  edit self,
-  base: Frozen<DistanceMap>,
-  doorway: List<Area>,
-  floor: Floor,
-  standing: Floor,
-) -> Frozen<DistanceMap> {
-  claim if (old self).fits(floor) and base.fits(floor) {
-    @fits(floor) and result.fits(floor) and result.goal == base.goal and result.span == base.span
-  }
-
-  @maps.get_or_insert_by((base.goal, base.span, doorway), () => {
-    Frozen.of(base.through(doorway, floor, standing))
-  })
 }
