@@ -252,36 +252,30 @@ export fn Crowd.resize(edit self, walker: WalkerId, radius: Int, speed: Int) fai
     }
   }
 
-  if not before.keeps_width_at(radius) { @layout.note_new_width(before, @doors) }
-  @walkers[index] = @with_speed(@with_radius(before, radius), speed)
-}
-
-// Returns the walker with a new radius. A new width in whole cells needs new routes.
-fn Crowd.with_radius(self, walker: Walker, radius: Int) -> Walker {
-  if radius == walker.body.radius { return walker }
-
-  var resized = Walker { ..walker, body: Body { ..walker.body, radius } }
-  if walker.keeps_width_at(radius) {
-    if edit resized.trip is some(trip) { trip.watch.note_new_radius(trip.map, @settings.patience) }
-    return resized
+  var after = Walker { ..before, body }
+  if span_of(radius) != span_of(before.body.radius) {
+    @layout.note_new_width(before, @doors)
+    @fit_routes_to_width(edit after)
+  } else if radius != before.body.radius and edit after.trip is some(trip) {
+    trip.watch.note_new_radius(trip.map, @settings.patience)
   }
 
-  resized.forget_ways_out()
-  if walker.trip is some(earlier) {
-    var next = @plan_trip(resized, earlier.map.goal)
-    next.take_over_for_new_width(earlier, @traffic.passages, @settings.patience)
-    resized.trip = next
-  }
-
-  resized
+  if speed != before.speed { @change_speed(edit after, speed) }
+  @walkers[index] = after
 }
 
-fn Crowd.with_speed(self, take walker: Walker, speed: Int) -> Walker {
-  if speed == walker.speed { return walker }
+// Call this when a walker's width in whole cells has changed.
+fn Crowd.fit_routes_to_width(self, edit walker: Walker) {
+  walker.forget_ways_out()
+  earlier = walker.trip else return
+  var next = @plan_trip(walker, earlier.map.goal)
+  next.take_over_for_new_width(earlier, @traffic.passages, @settings.patience)
+  walker.trip = next
+}
 
+fn Crowd.change_speed(self, edit walker: Walker, speed: Int) {
   if speed > walker.speed and edit walker.trip is some(trip) { @traffic.hasten(edit trip, speed) }
   (walker.speed, walker.velocity) = (speed, steering.at_most(walker.velocity, speed))
-  walker
 }
 
 // Says that a larger body overlaps no wall and nobody else. It enters no door that isn't open, and
@@ -394,6 +388,7 @@ fn Crowd.shut_clear_doors(edit self) -> List<DoorId> {
   claim @doors.have_shut(result, old @doors, bodies_of(@walkers))
     and identical(@walkers, old @walkers)
 
+  if not @doors.has_closing() { return [] }
   @doors.shut_clear(@walkers.map(walker => walker.body))
 }
 

@@ -60,6 +60,8 @@ pub fn Doors.close(edit self, id: Size) {
 
 pub fn Doors.open(edit self, id: Size) { @all[id].state = :open }
 
+pub fn Doors.has_closing(self) -> Bool { @all.any(door => door.state is :closing) }
+
 // Returns the cells of each door that isn't open.
 pub fn Doors.barred(self) -> List<Area> {
   @all.filter(door => door.state is not :open).map(door => door.area)
@@ -162,8 +164,6 @@ pub spec fn Doors.have_shut(self, ids: [DoorId], before: Doors, bodies: [Body]) 
 pub fn Doors.shut_clear(edit self, bodies: [Body]) -> List<DoorId> {
   proved require every body in bodies { body.radius >= 1 }
   claim @have_shut(result, old self, bodies)
-
-  if not @all.any(door => door.state is :closing) { return [] }
 
   var occupied = Set<DoorId>()
   for index, body in bodies {

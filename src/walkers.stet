@@ -5,7 +5,6 @@ import ./exits { Exit }
 import ./floor { Floor }
 import ./geometry { Area, Body, Point, Vector, cell_size }
 import ./passages { PassageId, Passages }
-import ./routes { span_of }
 import ./trips { Trip }
 import ./turns { Stage, Ticket }
 
@@ -171,9 +170,6 @@ pub fn Walker.stalls(self) -> Int {
   trip = @trip else return 0
   trip.turn.progress.stalls()
 }
-
-// Returns whether the walker would be as wide as it is, in whole cells, with this radius.
-pub fn Walker.keeps_width_at(self, radius: Int) -> Bool { span_of(radius) == span_of(@body.radius) }
 
 // Call this when its width or its doorway changes. The next step finds them again.
 pub fn Walker.forget_ways_out(edit self) {
