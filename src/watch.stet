@@ -151,11 +151,7 @@ pub fn Watch.for_new_width(
   is_same_way: Bool,
   patience: Int,
 ) -> Watch {
-  closest = @mark_once_reported(map, patience)
-    else (map.distance_near(@best) else map.distance(block)).map(
-      best => best - margin_after_new_width
-    )
-
+  closest = @mark_once_reported(map, patience) else @mark_at_new_width(map, block)
   Watch {
     ..self,
     progress: Progress { ..@progress, closest },
@@ -190,6 +186,11 @@ fn Watch.progress_on(self, map: DistanceMap, block: Cell) -> Progress {
 // Returns the distance that a walker has to beat after a new size, if it has been reported.
 fn Watch.mark_once_reported(self, map: DistanceMap, patience: Int) -> Int? {
   if @is_reported(patience) { (try map.distance_near(@best)) - margin_once_reported } else { none }
+}
+
+// The same, after a new width, if it hasn't.
+fn Watch.mark_at_new_width(self, map: DistanceMap, block: Cell) -> Int? {
+  (try (map.distance_near(@best) else map.distance(block))) - margin_after_new_width
 }
 
 // Returns the blocked steps that a moving line on the walker's next route won't excuse.

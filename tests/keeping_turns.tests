@@ -6,6 +6,7 @@ import ../src/geometry { Area }
 import ./places { alley_with_doors, cart_gate, single_door, street_east, street_west, two_rooms }
 import ./scene { Scene, cell, scene_on }
 
+// The ends of the floor that `cart_gate` has.
 const west = Area { column: 0, row: 0, width: 1, height: 6 }
 const east = Area { ..west, column: 22 }
 
